@@ -10,11 +10,13 @@ import server/config
 import server/http
 import server/saved_state
 import ./access
+import ./shift_routes
 import ./state { database }
 import ./team_routes
 
 fn add_routes(edit router: http.Router<Text>) {
   team_routes.add_routes(edit router)
+  shift_routes.add_routes(edit router)
   router.health("/healthz", () => true)
 }
 

@@ -1,4 +1,15 @@
 // What managers enter about the work.
-import ./terms { Software }
+import ./terms { Name, Software, Time }
 
 pub data Team { software: Software }
+
+pub const longest_shift = 24h
+
+pub type Roster = List<Name>
+  where 1 <= it.size <= 200 and Set.of(it).size == it.size, "must be 1 to 200 different people"
+
+// A shift includes the moment that it starts, and not the moment that it ends.
+pub data Shift { team: Name, starts: Time, ends: Time, people: Roster }
+  where is_fair_length(starts, ends)
+
+pub fn is_fair_length(starts: Moment, ends: Moment) -> Bool { 0s < ends - starts <= longest_shift }

@@ -1,0 +1,10 @@
+// Values that several test files use.
+import time
+import ./terms { Time }
+
+// Returns a time on Monday 2027-03-01, as in `at("09:30")` or `at("09:30:15")`. A scene starts just
+// after 09:00 on that day.
+pub fn at(clock: Str) -> Time {
+  seconds = if clock.size == 5 { ":00" } else { "" }
+  time.parse("2027-03-01T{clock}{seconds}Z") else panic("that's a time of day")
+}

@@ -1,0 +1,85 @@
+// The routes for shifts.
+import error
+import json { Json }
+import server/http { Request, Response }
+import server/verbs { Verbs }
+import ./access { Manager }
+import ./schedule { Roster, Shift }
+import ./state { State, database }
+import ./terms { Name, Time }
+
+// This bounds the work of planning, which each host's report waits for.
+const max_shifts_a_day = 100
+
+pub fn add_routes(edit router: http.Router<Text>) {
+  router.read("GET /shifts", list)
+  router.write("POST /shifts", add)
+  router.write("PUT /shifts/:id", change)
+  router.write("DELETE /shifts/:id", remove)
+}
+
+data ShiftView is Json { id: Text, team: Text, starts: Moment, ends: Moment, people: Roster }
+
+fn view(id: Str, shift: Shift) -> ShiftView {
+  ShiftView { id, team: shift.team, starts: shift.starts, ends: shift.ends, people: shift.people }
+}
+
+type PageSize = Int where 1 <= it <= 200
+data Wanted is http.Query { from: Time?, cursor: Text = "", limit: PageSize = 50 }
+
+data ShiftPage { shifts: List<ShiftView>, next: Text? }
+ShiftPage is Json { writes_null = true }
+
+fn list(_: Manager, request: Request, wanted: Wanted) -> ShiftPage {
+  database.read(request, state => {
+    rows = state.shifts.all_by(it => it.starts).from(wanted.from else Moment.epoch())
+    page = rows.page(wanted.cursor, wanted.limit, (id, shift) => some(view(id, shift)))
+    ShiftPage { shifts: page.items, next: page.next }
+  })
+}
+
+data ShiftInput is Json { team: Name, starts: Time, ends: Time, people: Roster }
+
+fn add(manager: Manager, request: Request, input: ShiftInput) -> Response {
+  database.write(request, manager.by, (state, tx) => {
+    http.json_of(201, save(edit state, tx.new_id(), input))
+  })
+}
+
+fn change(manager: Manager, request: Request, id: Str, input: ShiftInput) -> Response {
+  database.write(request, manager.by, (state, _) => {
+    if not state.shifts.has(id) { fail error.not_found() }
+    http.json_of(200, save(edit state, id, input))
+  })
+}
+
+fn remove(manager: Manager, request: Request, id: Str) -> Response {
+  database.write(request, manager.by, (state, _) => {
+    if not state.shifts.has(id) { fail error.not_found() }
+    state.shifts.remove(id)
+    http.empty(204)
+  })
+}
+
+fn save(edit state: State, id: Str, input: ShiftInput) -> ShiftView {
+  if not schedule.is_fair_length(input.starts, input.ends) {
+    fail error.bad_request("A shift ends after it starts, within 24 hours.", code: "bad_length")
+  }
+
+  if not state.teams.has(input.team) { fail error.conflict(code: "unknown_team") }
+
+  people = Set.of(input.people)
+  for (other_id, other) in state.shifts_during(input.starts, input.ends) {
+    if other_id != id and other.people.any(person => people.has(person)) {
+      fail error.conflict("Someone is on another shift at that time.", code: "double_booked")
+    }
+  }
+
+  shift = Shift { team: input.team, starts: input.starts, ends: input.ends, people: input.people }
+  state.shifts.put(id, shift)
+
+  midnight = shift.starts.round_down(24h)
+  that_day = state.shifts.all_by(it => it.starts).from(midnight).before(midnight + 24h)
+  if that_day.count() > max_shifts_a_day { fail error.conflict(code: "too_many_shifts") }
+  view(id, shift)
+}
