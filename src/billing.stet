@@ -1,0 +1,99 @@
+// Rentals and their billing hours. A rental's first hour starts with the machine, and another
+// starts every 60 minutes for as long as the machine is on.
+import ./terms { Time }
+
+// Providers quote fractions of a cent.
+pub type Money = Decimal(4)
+pub type Price = Money where 0 <= it <= 10_000
+
+// One stretch for which a machine was on. `until` is when it stopped or, while it's running, when
+// it was last seen on. `price` is for each hour.
+pub data Rental { started: Time, until: Time, is_running: Bool, price: Price }
+  where started <= until
+
+const hour = 3_600_000_000  // in microseconds
+
+// Counts the billing hours that start before `time`, for a machine that's on from `started` until
+// `ended`.
+pub fn hours_before(started: Moment, ended: Moment, time: Moment) -> Int {
+  claim result >= 0
+  claim every n: Int {
+    (0 <= n < result) == (is_billed(started, ended, n) and hour_start(started, n) < time.micros())
+  }
+
+  if time <= started { return 0 }
+  max((min(ended, time).micros() - started.micros()).ceil_div(hour), 1)
+}
+
+// When hour number `n` of a rental starts, in microseconds. The first is number 0.
+spec fn hour_start(started: Moment, n: Int) -> Int { started.micros() + n * 60 * 60 * 1_000_000 }
+
+spec fn is_billed(started: Moment, ended: Moment, n: Int) -> Bool {
+  n == 0 or (n > 0 and hour_start(started, n) < ended.micros())
+}
+
+// A machine that hasn't been reported off is still being paid for.
+pub fn Rental.ended(self, now: Moment) -> Moment {
+  claim result >= @until
+  claim if @is_running {
+    result >= now and (result == now or result == @until)
+  } else {
+    result == @until
+  }
+
+  if @is_running { max(now, @until) } else { @until }
+}
+
+// Counts the billing hours that start in a period. An hour belongs to the period that it starts
+// in, however long it runs on.
+pub fn Rental.hours_in(self, from: Moment, to: Moment, now: Moment) -> Int {
+  require from <= to
+  claim result == range_list(0, hours_before(@started, @ended(now), to))
+    .count(n => hour_start(@started, n) >= from.micros())
+
+  ended = @ended(now)
+  hours_before(@started, ended, to) - hours_before(@started, ended, from)
+}
+
+// Wherever a period is cut in two, no hour is lost at the cut, and none is in both parts.
+pub proof fn periods_add_up(rental: Rental, from: Moment, cut: Moment, to: Moment, now: Moment) {
+  require from <= cut <= to
+  claim rental.hours_in(from, cut, now) + rental.hours_in(cut, to, now)
+    == rental.hours_in(from, to, now)
+}
+
+// Adds what a host has just reported to its latest rental. Returns the rental that's now the
+// latest, and the one that it replaces, if the machine has been started again.
+pub fn follow(latest: Rental?, seen: Rental) -> (Rental, Rental?) {
+  // A start that's reported again, or reported a little differently, isn't a new rental.
+  claim if latest is some(was) and seen.started <= was.until {
+    result.1 is none
+      and result.0.started == was.started
+      and result.0.price == was.price
+      and result.0.until >= was.until
+      and result.0.until >= seen.until
+      and result.0.is_running == seen.is_running
+  } else {
+    result.0 == seen
+  }
+
+  // A rental that's replaced is kept, and is over by the time that the next one starts.
+  claim if latest is some(was) and seen.started > was.until {
+    result.1 is some(past)
+      and past.started == was.started
+      and past.price == was.price
+      and not past.is_running
+      and was.until <= past.until <= seen.started
+  } else {
+    result.1 is none
+  }
+
+  was = latest else return (seen, none)
+  if seen.started <= was.until {
+    return (Rental { ..was, until: max(was.until, seen.until), is_running: seen.is_running }, none)
+  }
+
+  // If its stop was never reported, all that's known is that it came before this start.
+  until = if was.is_running { seen.started } else { was.until }
+  (seen, Rental { ..was, until, is_running: false })
+}
