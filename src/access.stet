@@ -1,11 +1,14 @@
 // Who may call what. A handler names the kind of caller that it serves as its first parameter.
+import codec
 import error
 import server/auth
 import server/config
 import server/http { SignedIn }
 import server/verbs { NoDatabase }
+import ./state { database }
 
 // These are kinds of caller, and not ranks: none may do another's work.
+pub const agent_role = 1
 pub const manager_role = 3
 
 // The tokens that the operator sets.
@@ -16,8 +19,20 @@ pub fn read_tokens() -> Tokens {
 }
 
 pub fn sign_in(tokens: Tokens, request: http.SignInRequest) -> auth.SignIn<Text> {
-  auth.by_proof(auth.verify_token(request.bearer(), tokens.managers), manager_role)
+  if auth.verify_token(request.bearer(), tokens.managers) is some(proof) {
+    return auth.by_proof(proof, manager_role)
+  }
+
+  auth.by_hash(request.bearer(), hash => {
+    name = database.state().host_with_key(codec.hex(hash)) else return :unknown
+    :found(agent_id(name), agent_role)
+  })
 }
+
+// The prefix keeps a host apart from a person who has the same name.
+const agent_prefix = "host:"
+
+pub fn agent_id(host_name: Str) -> Text { "{agent_prefix}{host_name}" }
 
 pub check Manager { pub by: SignedIn<Text> }
 

@@ -10,6 +10,7 @@ import server/config
 import server/http
 import server/saved_state
 import ./access
+import ./host_routes
 import ./shift_routes
 import ./state { database }
 import ./team_routes
@@ -17,6 +18,7 @@ import ./team_routes
 fn add_routes(edit router: http.Router<Text>) {
   team_routes.add_routes(edit router)
   shift_routes.add_routes(edit router)
+  host_routes.add_routes(edit router)
   router.health("/healthz", () => true)
 }
 

@@ -113,3 +113,36 @@ test "at most 100 shifts start in a day" {
     expect post_shift("returns", "23:00", "23:30", ["ann"]).text_at("error") == "too_many_shifts"
   })
 }
+
+fn put_host(name: Str, places: Int, price: Str = "1.5", retired: Bool = false) -> Reply {
+  fields = "\"places\":{places},\"hourly_price\":{price},\"retired\":{retired}"
+  manager().put("/hosts/{name}", "\{{fields},\"startup_minutes\":10}")
+}
+
+// Adds a host, and returns its agent.
+fn add_host(name: Str, places: Int, price: Str = "1.5") -> TestClient {
+  expect put_host(name, places, price).status() == 200
+  with_token(name, manager().post("/hosts/{name}/key", "").text_at("key"))
+}
+
+test "a host's key isn't a manager's, and a new key replaces the old" {
+  with_server(() => {
+    expect manager().post("/hosts/oak/key", "").status() == 404
+    first = add_host("oak", 2)
+    expect first.get("/hosts").status() == 403
+    expect first.post("/hosts/oak/key", "").status() == 403
+
+    second = add_host("oak", 3)
+    expect first.get("/hosts").status() == 401 and second.get("/hosts").status() == 403
+    expect manager().get("/hosts").int_at("hosts.0.places") == 3
+  })
+}
+
+test "at most 200 hosts are in service" {
+  with_server(() => {
+    for i in 0..200 { expect put_host("host-{i}", 1).status() == 200 }
+    expect put_host("another", 1).text_at("error") == "too_many_hosts"
+    expect put_host("host-0", 1, retired: true).status() == 200
+    expect put_host("another", 1).status() == 200
+  })
+}

@@ -1,5 +1,6 @@
 // Values that several test files use.
 import time
+import ./host { Places, Settings }
 import ./terms { Time }
 
 // Returns a time on Monday 2027-03-01, as in `at("09:30")` or `at("09:30:15")`. A scene starts just
@@ -7,4 +8,8 @@ import ./terms { Time }
 pub fn at(clock: Str) -> Time {
   seconds = if clock.size == 5 { ":00" } else { "" }
   time.parse("2027-03-01T{clock}{seconds}Z") else panic("that's a time of day")
+}
+
+pub fn settings(places: Places) -> Settings {
+  Settings { places, hourly_price: 1, startup_minutes: 10 }
 }

@@ -1,12 +1,18 @@
 // The stored data, and the rules that every change to it has to pass.
+import error
 import server/saved_state { Tx }
 import server/store
 import ./access
+import ./host { Host }
 import ./schedule { Shift, Team }
 
 pub type State {
   pub teams: store.Table<Text, Team> = store.Table(),                                  // by name
   pub shifts: store.Table<Text, Shift, store.InMemory, ShiftIndexes> = store.Table(),  // by id
+  pub hosts: store.Table<Text, Host> = store.Table(),                                  // by name
+
+  // The hash of each host's key, by the host's name.
+  pub host_keys: store.Table<Text, Text, store.InMemory, KeyIndexes> = store.Table(),
 }
 
 pub State is store.Tables
@@ -15,6 +21,12 @@ pub data ShiftIndexes { starts: store.Index<Moment> }
 
 ShiftIndexes is store.Indexes<Text, Shift> {
   fn add_keys(edit self, _id: Text, shift: Shift) { @starts.add(shift.starts) }
+}
+
+pub data KeyIndexes { hash: store.Index<Text> }
+
+KeyIndexes is store.Indexes<Text, Text> {
+  fn add_keys(edit self, _host: Text, hash: Text) { @hash.add_unique(hash) }
 }
 
 pub const database = saved_state.Database<State>.new()
@@ -26,10 +38,21 @@ pub fn State.shifts_during(self, from: Moment, to: Moment) -> List<(Text, Shift)
   nearby.to_list().filter(((_, shift)) => shift.ends > from)
 }
 
+pub fn State.host_with_key(self, hash: Str) -> Text? {
+  (name, _) = try @host_keys.find(it => it.hash, hash)
+  name
+}
+
 pub State is saved_state.Stored {
+  // A key may be replaced while a request that used it is still running.
+  fn check_caller(self, user: saved_state.AppUser, _now: Moment) {
+    hash = user.key_hash else return
+    if @host_with_key(hash) is none { fail error.new(401, code: "key_revoked") }
+  }
+
   fn rules(before: State, after: State, edit tx: Tx) {
     // A new table won't compile until it's listed here.
-    State { teams, shifts } = after
+    State { teams, shifts, hosts, host_keys } = after
 
     same_schedule = teams.all_changes(before.teams, (_, _, _) => false)
       and shifts.all_changes(before.shifts, (_, _, _) => false)
@@ -39,5 +62,11 @@ pub State is saved_state.Stored {
     teams_exist = shifts.all_new_values(before.shifts, shift => shift.team, name => teams.has(name))
       and teams.all_changes(before.teams, (_, _, team) => team is not none)
     tx.guard_rule("every shift has a team", teams_exist)
+
+    same_hosts =
+      hosts.all_changes(before.hosts, (_, was, machine) => { was?.settings == machine?.settings })
+
+    same_keys = host_keys.all_changes(before.host_keys, (_, _, _) => false)
+    tx.guard_rule("only a manager sets a host up", by_manager or (same_hosts and same_keys))
   }
 }

@@ -5,6 +5,7 @@ import ./samples { at }
 fn office() -> State {
   var state = State {}
   state.teams.put("returns", Team { software: ["lacerte"] })
+  state.hosts.put("oak", Host(samples.settings(2)))
   state
 }
 
@@ -31,4 +32,12 @@ test "every shift has a team" {
   rule = "every shift has a team"
   expect broken_by(office(), "mia", access.manager_role, s => add_shift(edit s, "audit")) == rule
   expect broken_by(office(), "mia", access.manager_role, s => s.teams.remove("returns")) == rule
+}
+
+test "only a manager sets a host up" {
+  rule = "only a manager sets a host up"
+  expect broken_by(office(), "host:oak", access.agent_role, s => s.host_keys.put("oak", "")) == rule
+  expect broken_by(office(), "host:oak", access.agent_role, state => {
+    _ = state.hosts.update("oak", oak => { oak.settings.places = 9 })
+  }) == rule
 }

@@ -1,0 +1,69 @@
+// The routes with which managers look after hosts.
+import codec
+import error
+import json { Json }
+import server/auth
+import server/http { Request, Response }
+import server/verbs { Verbs }
+import ./access { Manager }
+import ./billing { Price }
+import ./host { Host, Places, Settings, StartupMinutes }
+import ./state { database }
+import ./terms { Name }
+
+// This bounds the work of planning. Retired hosts don't count.
+const max_hosts = 200
+
+pub fn add_routes(edit router: http.Router<Text>) {
+  router.read("GET /hosts", list)
+  router.write("PUT /hosts/:name", save)
+  router.write("POST /hosts/:name/key", issue_key)
+}
+
+data HostView { name: Text, places: Int, hourly_price: Price, startup_minutes: Int, retired: Bool }
+
+HostView is Json { writes_null = true }
+
+fn view(name: Str, machine: Host) -> HostView {
+  Settings { places, hourly_price, startup_minutes, is_retired } = machine.settings
+  HostView { name, places, hourly_price, startup_minutes, retired: is_retired }
+}
+
+data HostList is Json { hosts: List<HostView> }
+
+fn list(_: Manager, request: Request) -> HostList {
+  database.read(request, state => {
+    HostList { hosts: state.hosts.all().to_list().map(((name, machine)) => view(name, machine)) }
+  })
+}
+
+data HostInput is Json {
+  places: Places,
+  hourly_price: Price,
+  startup_minutes: StartupMinutes,
+  retired: Bool = false,
+}
+
+fn save(manager: Manager, request: Request, name: Name, input: HostInput) -> Response {
+  HostInput { places, hourly_price, startup_minutes, retired } = input
+  settings = Settings { places, hourly_price, startup_minutes, is_retired: retired }
+  database.write(request, manager.by, (state, _) => {
+    var machine = state.hosts.get(name) else Host(settings)
+    machine.settings = settings
+    state.hosts.put(name, machine)
+
+    in_service = state.hosts.all().values().count(other => not other.settings.is_retired)
+    if in_service > max_hosts { fail error.conflict(code: "too_many_hosts") }
+    http.json_of(200, view(name, machine))
+  })
+}
+
+// Makes the key that the host's agent signs in with. Its earlier key stops working.
+fn issue_key(manager: Manager, request: Request, name: Name) -> Response {
+  database.write(request, manager.by, (state, _) => {
+    if not state.hosts.has(name) { fail error.not_found() }
+    key = auth.new_token()
+    state.host_keys.put(name, codec.hex(key.hash))
+    http.json(201, json.object().put("host", name).finish()).with_token("key", key)
+  })
+}
