@@ -44,3 +44,16 @@ pub Manager is verbs.Caller<Text> {
     Manager { by }
   }
 }
+
+pub check Agent { pub by: SignedIn<Text> }
+
+pub Agent is verbs.Caller<Text> {
+  checks = ["agent"]
+
+  fn admit(take by: SignedIn<Text>, _given: (), edit _tx: NoDatabase) -> Agent {
+    if by.role != agent_role { fail error.forbidden() }
+    Agent { by }
+  }
+}
+
+pub fn Agent.host_name(self) -> Str { @by.id.trim_prefix(agent_prefix) }

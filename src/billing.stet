@@ -62,6 +62,11 @@ pub proof fn periods_add_up(rental: Rental, from: Moment, cut: Moment, to: Momen
     == rental.hours_in(from, to, now)
 }
 
+// Returns whether this is the same rental as `earlier`, with nothing taken off it.
+pub fn Rental.continues(self, earlier: Rental) -> Bool {
+  @started == earlier.started and @price == earlier.price and @until >= earlier.until
+}
+
 // Adds what a host has just reported to its latest rental. Returns the rental that's now the
 // latest, and the one that it replaces, if the machine has been started again.
 pub fn follow(latest: Rental?, seen: Rental) -> (Rental, Rental?) {

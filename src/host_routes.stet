@@ -8,6 +8,7 @@ import server/verbs { Verbs }
 import ./access { Manager }
 import ./billing { Price }
 import ./host { Host, Places, Settings, StartupMinutes }
+import ./report { Report }
 import ./state { database }
 import ./terms { Name }
 
@@ -20,20 +21,39 @@ pub fn add_routes(edit router: http.Router<Text>) {
   router.write("POST /hosts/:name/key", issue_key)
 }
 
-data HostView { name: Text, places: Int, hourly_price: Price, startup_minutes: Int, retired: Bool }
+data HostView {
+  name: Text,
+  places: Int,
+  hourly_price: Price,
+  startup_minutes: Int,
+  retired: Bool,
+  silent: Bool,
+  report: Report?,
+}
 
 HostView is Json { writes_null = true }
 
-fn view(name: Str, machine: Host) -> HostView {
+fn view(name: Str, machine: Host, now: Moment) -> HostView {
   Settings { places, hourly_price, startup_minutes, is_retired } = machine.settings
-  HostView { name, places, hourly_price, startup_minutes, retired: is_retired }
+  HostView {
+    name,
+    places,
+    hourly_price,
+    startup_minutes,
+    retired: is_retired,
+    silent: machine.is_silent(now),
+    report: machine.report,
+  }
 }
 
 data HostList is Json { hosts: List<HostView> }
 
 fn list(_: Manager, request: Request) -> HostList {
+  now = Clock.now()
   database.read(request, state => {
-    HostList { hosts: state.hosts.all().to_list().map(((name, machine)) => view(name, machine)) }
+    HostList {
+      hosts: state.hosts.all().to_list().map(((name, machine)) => view(name, machine, now)),
+    }
   })
 }
 
@@ -47,14 +67,14 @@ data HostInput is Json {
 fn save(manager: Manager, request: Request, name: Name, input: HostInput) -> Response {
   HostInput { places, hourly_price, startup_minutes, retired } = input
   settings = Settings { places, hourly_price, startup_minutes, is_retired: retired }
-  database.write(request, manager.by, (state, _) => {
+  database.write(request, manager.by, (state, tx) => {
     var machine = state.hosts.get(name) else Host(settings)
     machine.settings = settings
     state.hosts.put(name, machine)
 
     in_service = state.hosts.all().values().count(other => not other.settings.is_retired)
     if in_service > max_hosts { fail error.conflict(code: "too_many_hosts") }
-    http.json_of(200, view(name, machine))
+    http.json_of(200, view(name, machine, tx.now))
   })
 }
 

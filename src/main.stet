@@ -10,6 +10,7 @@ import server/config
 import server/http
 import server/saved_state
 import ./access
+import ./agent_routes
 import ./host_routes
 import ./shift_routes
 import ./state { database }
@@ -19,6 +20,7 @@ fn add_routes(edit router: http.Router<Text>) {
   team_routes.add_routes(edit router)
   shift_routes.add_routes(edit router)
   host_routes.add_routes(edit router)
+  agent_routes.add_routes(edit router)
   router.health("/healthz", () => true)
 }
 

@@ -1,8 +1,9 @@
 // These tests run the real server on a simulated network, disk and clock.
 import json
 import tasks
-import server/scenarios { Reply, TestClient, anonymous, as_user, kill, start }
-import ./samples { at }
+import server/scenarios { Reply, TestClient, anonymous, as_user, kill, start, wait }
+import ./report { Report }
+import ./samples { at, off, ready }
 
 with scenarios
 
@@ -144,5 +145,25 @@ test "at most 200 hosts are in service" {
     expect put_host("another", 1).text_at("error") == "too_many_hosts"
     expect put_host("host-0", 1, retired: true).status() == 200
     expect put_host("another", 1).status() == 200
+  })
+}
+
+fn send(agent: TestClient, news: Report) -> Reply { agent.post("/reports", json.encode(news)) }
+
+test "managers see a host's latest report, and when it has gone silent" {
+  with_server(() => {
+    oak = add_host("oak", 2)
+    expect manager().get("/hosts").json_at("hosts.0.silent") == "true"
+    expect send(oak, ready(at("09:00:30"), at("08:00"), ["ann"])).status() == 204
+    expect send(oak, ready(at("09:00:20"), at("08:00"))).text_at("error") == "stale"
+    expect send(oak, off(at("09:10"))).text_at("error") == "wrong_clock"
+    expect send(oak, ready(at("09:01"), at("09:02"))).text_at("error") == "impossible"
+    expect send(manager(), off(at("09:01"))).status() == 403
+
+    hosts = manager().get("/hosts")
+    expect hosts.json_at("hosts.0.report.sessions") == `["ann"]`
+    expect hosts.json_at("hosts.0.silent") == "false"
+    wait(181s)
+    expect manager().get("/hosts").json_at("hosts.0.silent") == "true"
   })
 }

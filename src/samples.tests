@@ -1,6 +1,7 @@
 // Values that several test files use.
 import time
 import ./host { Places, Settings }
+import ./report { Report, Sessions }
 import ./terms { Time }
 
 // Returns a time on Monday 2027-03-01, as in `at("09:30")` or `at("09:30:15")`. A scene starts just
@@ -12,4 +13,12 @@ pub fn at(clock: Str) -> Time {
 
 pub fn settings(places: Places) -> Settings {
   Settings { places, hourly_price: 1, startup_minutes: 10 }
+}
+
+pub fn off(now: Time) -> Report {
+  Report { at: now, phase: :off, accepts_logins: false, software: ["lacerte"], sessions: [] }
+}
+
+pub fn ready(now: Time, started: Time, sessions: Sessions = []) -> Report {
+  Report { ..off(now), phase: :ready, started_at: started, accepts_logins: true, sessions }
 }

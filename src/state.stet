@@ -3,7 +3,9 @@ import error
 import server/saved_state { Tx }
 import server/store
 import ./access
+import ./billing { Rental }
 import ./host { Host }
+import ./report { Report }
 import ./schedule { Shift, Team }
 
 pub type State {
@@ -13,6 +15,9 @@ pub type State {
 
   // The hash of each host's key, by the host's name.
   pub host_keys: store.Table<Text, Text, store.InMemory, KeyIndexes> = store.Table(),
+
+  // Every rental but each host's latest, which is in its Host. The key is the host and the start.
+  pub past_rentals: store.Table<(Text, Moment), Rental> = store.Table(),
 }
 
 pub State is store.Tables
@@ -43,6 +48,12 @@ pub fn State.host_with_key(self, hash: Str) -> Text? {
   name
 }
 
+pub fn State.record_report(edit self, name: Str, news: Report, now: Moment) {
+  var machine = @hosts.get(name) else panic("a host is never removed")
+  if machine.record(news, now) is some(past) { @past_rentals.insert((name, past.started), past) }
+  @hosts.put(name, machine)
+}
+
 pub State is saved_state.Stored {
   // A key may be replaced while a request that used it is still running.
   fn check_caller(self, user: saved_state.AppUser, _now: Moment) {
@@ -52,7 +63,7 @@ pub State is saved_state.Stored {
 
   fn rules(before: State, after: State, edit tx: Tx) {
     // A new table won't compile until it's listed here.
-    State { teams, shifts, hosts, host_keys } = after
+    State { teams, shifts, hosts, host_keys, past_rentals } = after
 
     same_schedule = teams.all_changes(before.teams, (_, _, _) => false)
       and shifts.all_changes(before.shifts, (_, _, _) => false)
@@ -68,5 +79,25 @@ pub State is saved_state.Stored {
 
     same_keys = host_keys.all_changes(before.host_keys, (_, _, _) => false)
     tx.guard_rule("only a manager sets a host up", by_manager or (same_hosts and same_keys))
+
+    own_reports = hosts.all_changes(before.hosts, (name, was, machine) => {
+      was?.report == machine?.report or tx.user_id == access.agent_id(name)
+    })
+
+    tx.guard_rule("a host reports only for itself", own_reports)
+
+    none_lost = past_rentals.all_old_rows(before.past_rentals, _ => false)
+      and hosts.all_changes(before.hosts, (name, was, machine) => {
+        earlier = was?.rental else return true
+        later = machine?.rental else return false
+        if later.started == earlier.started { return later.continues(earlier) }
+        past_rentals.get((name, earlier.started)) is some(past)
+          and past.continues(earlier)
+          and not past.is_running
+          and past.until <= later.started
+      })
+
+    kept_rentals = tx.keeps_rule("a rental is never lost, shortened or overlapped", none_lost)
+    proved require kept_rentals
   }
 }

@@ -41,3 +41,37 @@ test "only a manager sets a host up" {
     _ = state.hosts.update("oak", oak => { oak.settings.places = 9 })
   }) == rule
 }
+
+fn hear_from_oak(edit state: State, now: Str, started: Str) {
+  state.record_report("oak", samples.ready(at(now), at(started)), at(now))
+}
+
+test "a host reports only for itself" {
+  rule = "a host reports only for itself"
+  role = access.agent_role
+  expect broken_by(office(), "host:oak", role, s => hear_from_oak(edit s, "09:00", "08:00")) == ""
+  expect broken_by(office(), "host:elm", role, s => hear_from_oak(edit s, "09:00", "08:00")) == rule
+}
+
+test "a rental is never lost, shortened or overlapped" {
+  var before = office()
+  hear_from_oak(edit before, "07:30", "07:00")
+  hear_from_oak(edit before, "08:30", "08:00")
+
+  rule = "a rental is never lost, shortened or overlapped"
+  role = access.agent_role
+  expect broken_by(before, "host:oak", role, s => hear_from_oak(edit s, "09:00", "08:45")) == ""
+  expect broken_by(before, "host:oak", role, s => s.past_rentals.clear()) == rule
+  expect broken_by(before, "host:oak", role, s => s.hosts = office().hosts) == rule
+  expect broken_by(before, "host:oak", role, state => {
+    hear_from_oak(edit state, "09:00", "08:45")
+    state.past_rentals.remove(("oak", at("08:00")))
+  }) == rule
+
+  for until in [at("08:15"), at("08:50")] {
+    expect broken_by(before, "host:oak", role, state => {
+      hear_from_oak(edit state, "09:00", "08:45")
+      _ = state.past_rentals.update(("oak", at("08:00")), past => { past.until = until })
+    }) == rule
+  }
+}

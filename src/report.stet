@@ -1,0 +1,32 @@
+// What a host's agent says about its machine. Each report is complete, so a lost one does no harm.
+import json { Json }
+import ./terms { Software, Time }
+
+pub type Phase = off | starting | ready
+pub type Percent = Int where 0 <= it <= 100
+
+// Anyone may have a session, so this is wider than a name on a shift.
+pub type Login = Text where 1 <= it.size <= 100
+pub type Sessions = List<Login> where it.size <= 500
+
+// `sessions` and `accepts_logins` have no defaults, since a host is stopped on their word.
+pub data Report is Json {
+  at: Time,  // when the agent looked
+  phase: Phase,
+  started_at: Time? = none,  // for a machine that's off, its last start
+  stopped_at: Time? = none,
+  progress: Percent = 0,
+  accepts_logins: Bool,
+  software: Software,
+  sessions: Sessions,
+}
+
+// Returns whether the report could be true of a machine.
+pub fn Report.is_possible(self) -> Bool {
+  match (@phase, @started_at, @stopped_at) {
+    (:off, none, none) => @sessions.is_empty()
+    (:off, some(started), some(stopped)) => @sessions.is_empty() and started <= stopped <= @at
+    (:starting | :ready, some(started), none) => started <= @at
+    else => false
+  }
+}
