@@ -62,6 +62,22 @@ pub proof fn periods_add_up(rental: Rental, from: Moment, cut: Moment, to: Momen
     == rental.hours_in(from, to, now)
 }
 
+// Returns the hours that these rentals start in a period, and what they cost.
+pub fn charge(rentals: [Rental], from: Moment, to: Moment, now: Moment) -> (Int, Money) {
+  require from <= to
+  claim result.0 == rentals.sum(rental => rental.hours_in(from, to, now))
+  claim result.1.units == rentals.sum(rental => rental.price.units * rental.hours_in(from, to, now))
+
+  var hours = 0, cost: Money = 0
+  for rental in rentals {
+    started = rental.hours_in(from, to, now)
+    hours += started
+    cost += rental.price * started
+  }
+
+  (hours, cost)
+}
+
 // Returns whether this is the same rental as `earlier`, with nothing taken off it.
 pub fn Rental.continues(self, earlier: Rental) -> Bool {
   @started == earlier.started and @price == earlier.price and @until >= earlier.until

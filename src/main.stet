@@ -11,6 +11,7 @@ import server/http
 import server/saved_state
 import ./access
 import ./agent_routes
+import ./cost_routes
 import ./host_routes
 import ./shift_routes
 import ./state { database }
@@ -21,6 +22,7 @@ fn add_routes(edit router: http.Router<Text>) {
   shift_routes.add_routes(edit router)
   host_routes.add_routes(edit router)
   agent_routes.add_routes(edit router)
+  cost_routes.add_routes(edit router)
   router.health("/healthz", () => true)
 }
 

@@ -1,7 +1,7 @@
 // These tests run the real server on a simulated network, disk and clock.
 import json
 import tasks
-import server/scenarios { Reply, TestClient, anonymous, as_user, kill, start, wait }
+import server/scenarios { Reply, TestClient, anonymous, as_user, kill, power_loss, start, wait }
 import ./report { Report }
 import ./samples { at, off, ready }
 
@@ -165,5 +165,47 @@ test "managers see a host's latest report, and when it has gone silent" {
     expect hosts.json_at("hosts.0.silent") == "false"
     wait(181s)
     expect manager().get("/hosts").json_at("hosts.0.silent") == "true"
+  })
+}
+
+fn wait_until(clock: Str) { wait(at(clock) - Clock.now()) }
+
+fn costs(from: Str, to: Str) -> Reply { manager().get("/costs?from={at(from)}&to={at(to)}") }
+
+test "each started hour is charged once, at the price when its rental began" {
+  with_server(() => {
+    (oak, elm) = (add_host("oak", 2, price: "0.376"), add_host("elm", 2, price: "2"))
+    _ = send(oak, ready(at("09:00"), at("08:30")))
+    _ = send(elm, ready(at("09:00"), at("08:59")))
+    _ = put_host("oak", 2, price: "1")
+
+    wait_until("09:40")
+    stopped = Report { ..off(at("09:40")), started_at: at("08:30"), stopped_at: at("09:31") }
+    for news in [stopped, stopped, Report { ..stopped, at: at("09:41") }] { _ = send(oak, news) }
+    wait_until("09:50")
+    _ = send(oak, ready(at("09:50"), at("09:45")))
+    power_loss()
+    start([])
+
+    wait_until("10:10")
+    day = costs("00:00", "23:00")
+    expect day.json_at("hosts")
+      == `[{"host":"elm","hours":2,"cost":4.0000},{"host":"oak","hours":3,"cost":1.7520}]`
+    expect day.int_at("hours") == 5 and day.json_at("cost") == "5.7520"
+    expect costs("00:00", "09:30").int_at("hours") == 2
+    expect costs("09:30", "23:00").int_at("hours") == 3
+    expect costs("23:00", "09:30").status() == 400
+    expect oak.get("/costs?from={at("00:00")}&to={at("23:00")}").status() == 403
+  })
+}
+
+test "whatever fails while a restart is reported, both rentals are charged once" {
+  with_server(() => {
+    oak = add_host("oak", 2)
+    _ = send(oak, ready(at("08:59"), at("08:30")))
+    _ = simulate(() => tasks.map_index(2, _ => send(oak, ready(Clock.now(), at("08:59:30")))))
+    wait(1s)
+    expect send(oak, ready(Clock.now(), at("08:59:30"))).status() == 204
+    expect costs("08:00", "09:00").int_at("hours") == 2
   })
 }

@@ -48,6 +48,13 @@ pub fn State.host_with_key(self, hash: Str) -> Text? {
   name
 }
 
+// Returns every rental that a host has had, oldest first.
+pub fn State.rentals_of(self, name: Str) -> List<Rental> {
+  var rentals = @past_rentals.all().under(name).values()
+  if @hosts.get(name)?.rental is some(latest) { rentals.push(latest) }
+  rentals
+}
+
 pub fn State.record_report(edit self, name: Str, news: Report, now: Moment) {
   var machine = @hosts.get(name) else panic("a host is never removed")
   if machine.record(news, now) is some(past) { @past_rentals.insert((name, past.started), past) }

@@ -75,3 +75,36 @@ test "a rental is never lost, shortened or overlapped" {
     }) == rule
   }
 }
+
+type Minutes = Int where 1 <= it <= 150
+
+// How a machine was really used, and how well its agent told of it.
+data Use { minutes_on: Minutes, minutes_off: Minutes, is_seen_on: Bool, is_told_twice: Bool }
+
+test "the hours charged are the hours that the provider would bill" (uses: List<Use>, cut: u16) {
+  var state = office(), now: Moment = at("00:00"), billed = 0
+  for use in uses {
+    (started, stopped) = (now, now + use.minutes_on * 1m)
+    var hour_starts = started
+    while hour_starts < stopped {
+      billed += 1
+      hour_starts += 1h
+    }
+
+    if use.is_seen_on {
+      state.record_report("oak", samples.ready(started + 30s, started), started + 30s)
+    }
+
+    for delay in if use.is_told_twice { [1s, 2s] } else { [1s, 1s] } {
+      news = Report { ..samples.off(stopped + delay), started_at: started, stopped_at: stopped }
+      state.record_report("oak", news, news.at) catch :stale {}
+    }
+
+    now = stopped + use.minutes_off * 1m
+  }
+
+  (from, middle) = (at("00:00"), min(at("00:00") + Int(cut) * 1m, now))
+  rentals = state.rentals_of("oak")
+  expect billing.charge(rentals, from, middle, now).0 + billing.charge(rentals, middle, now, now).0
+    == billed
+}
