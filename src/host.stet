@@ -1,4 +1,5 @@
-// One rented host: what its manager and its agent have said about it.
+// One rented host: what its manager and its agent have said about it, and what it has been told.
+// Only this module can change a host's order, so its claims hold for every route.
 import server/store
 import ./billing { Price, Rental }
 import ./report { Phase, Report }
@@ -14,12 +15,25 @@ pub data Settings {
   is_retired: Bool = false,
 }
 
+pub type Order =
+  | prepare  // Start the machine, or go on starting it.
+  | accept   // Let people log in.
+  | drain    // Let nobody new log in, and leave open sessions alone.
+  | stop     // Stop the machine, or leave it off.
+
 pub type Host {
   pub settings: Settings,
   pub readonly report: Report? = none,             // the latest
   pub readonly heard_at: Moment = Moment.epoch(),  // when that came, by the service's clock
   pub readonly rental: Rental? = none,             // the latest
+  pub readonly order: Order = :stop,
+  ordered_at: Moment = Moment.epoch(),  // when the order last changed
 }
+  // **Open sessions are left alone.** A host that's told to stop has no session, and has closed
+  // itself to logins, so that none can have begun since its report.
+  claim if @order is :stop and @report is some(latest) {
+    latest.sessions.is_empty() and (latest.phase is :off or not latest.accepts_logins)
+  }
 
 pub Host is store.Row
 
@@ -40,6 +54,21 @@ pub fn Host.sessions(self) -> List<Text> {
   latest.sessions.map(login => copy login)
 }
 
+pub fn Host.running_rental(self) -> Rental? {
+  latest = try @rental
+  if latest.is_running { latest } else { none }
+}
+
+// A machine that's shutting down can't be called back.
+pub fn Host.is_stopping(self) -> Bool { @order is :stop and @phase() is not :off }
+
+// When the machine was started. An agent that was told to prepare may already have asked the
+// provider, so that counts as a start too.
+pub fn Host.began(self) -> Moment? {
+  if @running_rental() is some(current) { return current.started }
+  if @order is :prepare { @ordered_at } else { none }
+}
+
 pub type BadReport = impossible | wrong_clock | stale
 
 // Takes in a report. If the machine has been started again, returns the rental before that, which
@@ -53,12 +82,19 @@ pub fn Host.record(edit self, news: Report, now: Moment) -> Rental? {
   if (news.at - now).abs() > max_skew { fail BadReport.wrong_clock }
   if @report is some(latest) and news.at <= latest.at { fail BadReport.stale }
 
+  var past: Rental? = none
+  was_running = @running_rental() is not none
+  if @rental_seen_in(news) is some(seen) {
+    (current, replaced) = billing.follow(@rental, seen)
+    @rental = current
+    past = replaced
+  }
+
+  // An order to stop lapses if the machine has been started again since, or is in use after all.
+  is_new_start = news.phase is not :off and (not was_running or past is not none)
+  if @order is :stop and (is_new_start or not news.is_vacant()) { @order = :drain }
   @report = news
   @heard_at = now
-
-  seen = try @rental_seen_in(news)
-  (current, past) = billing.follow(@rental, seen)
-  @rental = current
   past
 }
 
@@ -76,7 +112,56 @@ fn Host.rental_seen_in(self, news: Report) -> Rental? {
 
   // The machine is off and the agent doesn't say since when, so it was by this report at the
   // latest.
-  latest = try @rental
-  if not latest.is_running { return none }
+  latest = try @running_rental()
   Rental { ..latest, until: max(latest.until, news.at), is_running: false }
+}
+
+// Draining and stopping take a report each, and then the machine has to shut down.
+const closing_time = 5m
+
+fn Host.has_paid_time(self, now: Moment) -> Bool {
+  age = max(now - (@began() else return false), 0s)
+  age - age.round_down(1h) < 1h - closing_time
+}
+
+// Chooses the order that answers the latest report. `is_needed` is the plan's opinion, and no
+// claim relies on its being right.
+pub fn Host.give_order(edit self, is_needed: Bool, now: Moment) {
+  claim identical(self, Host { ..old self, order: @order, ordered_at: @ordered_at })
+  claim if @order is :accept and @report is some(latest) { latest.phase is :ready }
+
+  spec is_usable =
+    old @report is not none and not old @settings.is_retired and not (old self).is_stopping()
+  claim if is_usable and is_needed { @order is :prepare | :accept }
+
+  // **Paid hours are used fully.** An idle host stays on for the first 55 minutes of each hour.
+  // In the last five it's drained, and stopped as soon as that's safe.
+  claim if is_usable
+      and not is_needed
+      and @sessions().is_empty()
+      and @rental is some(current)
+      and current.is_running
+      and current.started <= now {
+    (@order is :prepare | :accept) == (minute_of_hour(current.started, now) < 55)
+  }
+
+  claim if @order is :drain and @report is some(latest) { not latest.is_vacant() }
+
+  latest = @report else return
+  is_idle_and_paid = latest.sessions.is_empty() and @has_paid_time(now)
+  stays_on = not @settings.is_retired and not @is_stopping() and (is_needed or is_idle_and_paid)
+  order: Order = if stays_on {
+    if latest.phase is :ready { :accept } else { :prepare }
+  } else if latest.is_vacant() {
+    :stop
+  } else {
+    :drain
+  }
+
+  if order != @order { @ordered_at = now }
+  @order = order
+}
+
+spec fn minute_of_hour(started: Moment, now: Moment) -> Int {
+  (now.micros() - started.micros()) / 60_000_000 % 60
 }

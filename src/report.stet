@@ -30,3 +30,8 @@ pub fn Report.is_possible(self) -> Bool {
     else => false
   }
 }
+
+// Returns whether the machine has no session, and can't get one before it's told to accept again.
+pub fn Report.is_vacant(self) -> Bool {
+  @sessions.is_empty() and (@phase is :off or not @accepts_logins)
+}
