@@ -1,22 +1,30 @@
-// The route on which a host's agent reports.
+// The route on which a host's agent reports. An order is only ever given in the reply to a new
+// report, so it can't rest on an old one.
 import error
+import json { Json }
 import server/http { Request, Response }
 import server/rules
 import server/verbs { Verbs }
 import ./access { Agent }
-import ./host { BadReport }
+import ./dispatch
+import ./host { BadReport, Order }
 import ./report { Report }
 import ./state { database }
 
 pub fn add_routes(edit router: http.Router<Text>) { router.write("POST /reports", receive) }
+
+data Answer is Json { order: Order }
 
 fn receive(agent: Agent, request: Request, news: Report) -> Response {
   // A report's time already tells a repeat apart, and a repeat mustn't get an old reply.
   caller = rules.caller(agent.by).ignore_idempotency_key()
   database.write(request, caller, (state, tx) => {
     tx.allow_when_full()  // Hosts go on costing money until they can be stopped.
-    state.record_report(agent.host_name(), news, tx.now) catch e { fail refusal(e) }
-    http.empty(204)
+    machine = dispatch.answer(edit state, agent.host_name(), news, tx.now) catch e {
+      fail refusal(e)
+    }
+
+    http.json_of(200, Answer { order: machine.order })
   })
 }
 

@@ -3,6 +3,7 @@
 import server/store
 import ./billing { Price, Rental }
 import ./report { Phase, Report }
+import ./terms { Software }
 
 pub type Places = Int where 1 <= it <= 100
 pub type StartupMinutes = Int where 1 <= it <= 60
@@ -52,6 +53,13 @@ pub fn Host.phase(self) -> Phase { @report?.phase else :off }
 pub fn Host.sessions(self) -> List<Text> {
   latest = @report else return []
   latest.sessions.map(login => copy login)
+}
+
+pub fn Host.startup(self) -> Duration { @settings.startup_minutes * 1m }
+
+pub fn Host.has_software(self, needs: Software) -> Bool {
+  latest = @report else return false
+  needs.all(name => latest.software.has(name))
 }
 
 pub fn Host.running_rental(self) -> Rental? {

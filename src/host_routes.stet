@@ -7,7 +7,7 @@ import server/http { Request, Response }
 import server/verbs { Verbs }
 import ./access { Manager }
 import ./billing { Price }
-import ./host { Host, Places, Settings, StartupMinutes }
+import ./host { Host, Order, Places, Settings, StartupMinutes }
 import ./report { Report }
 import ./state { database }
 import ./terms { Name }
@@ -28,6 +28,7 @@ data HostView {
   startup_minutes: Int,
   retired: Bool,
   silent: Bool,
+  order: Order,
   report: Report?,
 }
 
@@ -42,6 +43,7 @@ fn view(name: Str, machine: Host, now: Moment) -> HostView {
     startup_minutes,
     retired: is_retired,
     silent: machine.is_silent(now),
+    order: machine.order,
     report: machine.report,
   }
 }

@@ -154,7 +154,7 @@ test "managers see a host's latest report, and when it has gone silent" {
   with_server(() => {
     oak = add_host("oak", 2)
     expect manager().get("/hosts").json_at("hosts.0.silent") == "true"
-    expect send(oak, ready(at("09:00:30"), at("08:00"), ["ann"])).status() == 204
+    expect send(oak, ready(at("09:00:30"), at("08:00"), ["ann"])).status() == 200
     expect send(oak, ready(at("09:00:20"), at("08:00"))).text_at("error") == "stale"
     expect send(oak, off(at("09:10"))).text_at("error") == "wrong_clock"
     expect send(oak, ready(at("09:01"), at("09:02"))).text_at("error") == "impossible"
@@ -205,7 +205,19 @@ test "whatever fails while a restart is reported, both rentals are charged once"
     _ = send(oak, ready(at("08:59"), at("08:30")))
     _ = simulate(() => tasks.map_index(2, _ => send(oak, ready(Clock.now(), at("08:59:30")))))
     wait(1s)
-    expect send(oak, ready(Clock.now(), at("08:59:30"))).status() == 204
+    expect send(oak, ready(Clock.now(), at("08:59:30"))).status() == 200
     expect costs("08:00", "09:00").int_at("hours") == 2
+  })
+}
+
+test "a repeated report never gets an old order to stop" {
+  with_server(() => {
+    oak = add_host("oak", 2).with_header("idempotency-key", "k")
+    vacant = Report { ..ready(at("09:00"), at("08:03")), accepts_logins: false }
+    expect send(oak, vacant).text_at("order") == "stop"
+    expect send(oak, Report { ..vacant, at: at("09:00:01"), sessions: ["ann"] }).text_at("order")
+      == "drain"
+    expect send(oak, vacant).text_at("error") == "stale"
+    expect manager().get("/hosts").text_at("hosts.0.order") == "drain"
   })
 }

@@ -1,7 +1,9 @@
 // Values that several test files use.
 import time
-import ./host { Places, Settings }
+import ./host { Host, Places, Settings }
 import ./report { Report, Sessions }
+import ./schedule { Roster, Shift, Team }
+import ./state { State }
 import ./terms { Time }
 
 // Returns a time on Monday 2027-03-01, as in `at("09:30")` or `at("09:30:15")`. A scene starts just
@@ -21,4 +23,17 @@ pub fn off(now: Time) -> Report {
 
 pub fn ready(now: Time, started: Time, sessions: Sessions = []) -> Report {
   Report { ..off(now), phase: :ready, started_at: started, accepts_logins: true, sessions }
+}
+
+// Returns an office with one team, "returns", and these hosts, each of which has two places.
+pub fn office(hosts: [Str]) -> State {
+  var state = State()
+  state.teams.put("returns", Team { software: ["lacerte"] })
+  for name in hosts { state.hosts.put(name, Host(settings(2))) }
+  state
+}
+
+// The shift's id is the name of its first person.
+pub fn add_shift(edit state: State, starts: Str, ends: Str, people: Roster, team: Str = "returns") {
+  state.shifts.put(people[0], Shift { team, starts: at(starts), ends: at(ends), people })
 }

@@ -5,6 +5,9 @@ pub data Team { software: Software }
 
 pub const longest_shift = 24h
 
+// How long before their shift someone may ask for a session.
+pub const early_arrival = 15m
+
 pub type Roster = List<Name>
   where 1 <= it.size <= 200 and Set.of(it).size == it.size, "must be 1 to 200 different people"
 

@@ -7,6 +7,7 @@ import ./billing { Rental }
 import ./host { Host }
 import ./report { Report }
 import ./schedule { Shift, Team }
+import ./terms { Software }
 
 pub type State {
   pub teams: store.Table<Text, Team> = store.Table(),                                  // by name
@@ -18,9 +19,14 @@ pub type State {
 
   // Every rental but each host's latest, which is in its Host. The key is the host and the start.
   pub past_rentals: store.Table<(Text, Moment), Rental> = store.Table(),
+
+  last_report_at: Moment = Moment.epoch(),  // from any host
+  hearing_since: Moment = Moment.epoch(),   // when reports last resumed after all had been silent
 }
 
 pub State is store.Tables
+
+pub fn State.new() -> State { State {} }
 
 pub data ShiftIndexes { starts: store.Index<Moment> }
 
@@ -59,6 +65,20 @@ pub fn State.record_report(edit self, name: Str, news: Report, now: Moment) {
   var machine = @hosts.get(name) else panic("a host is never removed")
   if machine.record(news, now) is some(past) { @past_rentals.insert((name, past.started), past) }
   @hosts.put(name, machine)
+
+  if now - @last_report_at > host.silence { @hearing_since = now }
+  @last_report_at = now
+}
+
+// Returns whether a plan may count on a host. After an outage of the service, every host is silent
+// until its next report, and the first to be heard mustn't be started to replace all the rest.
+pub fn State.is_in_touch(self, machine: Host, now: Moment) -> Bool {
+  not machine.is_silent(now)
+    or (machine.report is not none and now - @hearing_since <= host.silence)
+}
+
+pub fn State.software_of(self, team: Str) -> Software {
+  (@teams.get(team) else panic("every shift has a team")).software
 }
 
 pub State is saved_state.Stored {
@@ -70,7 +90,8 @@ pub State is saved_state.Stored {
 
   fn rules(before: State, after: State, edit tx: Tx) {
     // A new table won't compile until it's listed here.
-    State { teams, shifts, hosts, host_keys, past_rentals } = after
+    State { teams, shifts, hosts, host_keys, past_rentals, last_report_at: _, hearing_since: _ } =
+      after
 
     same_schedule = teams.all_changes(before.teams, (_, _, _) => false)
       and shifts.all_changes(before.shifts, (_, _, _) => false)

@@ -2,12 +2,7 @@
 // would notice if a rule were weakened or removed.
 import ./samples { at }
 
-fn office() -> State {
-  var state = State {}
-  state.teams.put("returns", Team { software: ["lacerte"] })
-  state.hosts.put("oak", Host(samples.settings(2)))
-  state
-}
+fn office() -> State { samples.office(["oak"]) }
 
 // Returns the name of a rule that this edit breaks, or "" if it's allowed.
 fn broken_by(before: State, caller: Str, role: Int, make_edit: fn(edit State)) -> Text {

@@ -1,0 +1,70 @@
+import ./host { Order }
+import ./samples { add_shift, at, off, office, ready }
+
+fn order(edit state: State, name: Str, news: Report) -> Order {
+  answer(edit state, name, news, news.at).order
+}
+
+fn starting(now: Moment, started: Str, progress: report.Percent) -> Report {
+  Report { ..ready(now, at(started)), phase: :starting, accepts_logins: false, progress }
+}
+
+test "only as many hosts as a shift needs are prepared, and only just in time" {
+  var state = office(["elm", "oak"])
+  add_shift(edit state, "09:00", "17:00", ["ann", "bo"])
+  for name in ["elm", "oak"] { expect order(edit state, name, off(at("08:44"))) == :stop }
+  expect order(edit state, "oak", off(at("08:45"))) == :stop
+  expect order(edit state, "elm", off(at("08:45"))) == :prepare
+  expect order(edit state, "elm", starting(at("08:46"), "08:45", 10)) == :prepare
+  expect order(edit state, "oak", off(at("08:47"))) == :stop
+  expect order(edit state, "elm", ready(at("08:48"), at("08:45"))) == :accept
+}
+
+test "a host that lacks the software is left off" {
+  var state = office(["oak"])
+  add_shift(edit state, "09:00", "17:00", ["ann"])
+  expect order(edit state, "oak", Report { ..off(at("08:50")), software: ["drake"] }) == :stop
+  expect order(edit state, "oak", off(at("08:51"))) == :prepare
+}
+
+test "another host is prepared once a start is as overdue as a new one would take" {
+  var state = office(["elm", "oak"])
+  add_shift(edit state, "09:00", "17:00", ["ann"])
+  expect order(edit state, "elm", off(at("08:45"))) == :prepare
+
+  has_begun = each(false, true)
+  for minute in 1..=21 {
+    now = at("08:45") + minute * 1m
+    stuck = if has_begun { starting(now, "08:45", 90) } else { off(now) }
+    expect order(edit state, "elm", stuck) == :prepare
+    expect order(edit state, "oak", off(now)) == if minute <= 20 { :stop } else { :prepare }
+  }
+}
+
+test "a silent host is replaced, but not when it was the service that was down" {
+  var state = office(["elm", "oak"])
+  add_shift(edit state, "09:00", "17:00", ["ann"])
+  expect order(edit state, "elm", ready(at("09:30"), at("08:45"), ["ann"])) == :accept
+  for now in ["10:00", "10:02"] { expect order(edit state, "oak", off(at(now))) == :stop }
+  expect order(edit state, "oak", off(at("10:04"))) == :prepare
+}
+
+test "a host drains around overtime, and takes newcomers again if the plan needs it" {
+  var state = office(["oak"])
+  add_shift(edit state, "09:00", "17:00", ["ann"])
+  expect order(edit state, "oak", ready(at("16:59"), at("08:45"), ["ann"])) == :accept
+  expect order(edit state, "oak", ready(at("17:00"), at("08:45"), ["ann"])) == :drain
+  add_shift(edit state, "17:30", "19:00", ["bo"])
+  expect order(edit state, "oak", ready(at("17:01"), at("08:45"), ["ann"])) == :accept
+}
+
+test "a slow logout doesn't start a host for the next shift, but long overtime does" {
+  var state = office(["elm", "oak"])
+  add_shift(edit state, "09:00", "13:00", ["ann", "bo"])
+  add_shift(edit state, "13:00", "17:00", ["cy"])
+  for minute in 0..=26 {
+    now = at("12:45") + minute * 1m
+    expect order(edit state, "elm", ready(now, at("08:45"), ["ann", "bo"])) is :accept | :drain
+    expect order(edit state, "oak", off(now)) == if now <= at("13:10") { :stop } else { :prepare }
+  }
+}

@@ -1,0 +1,174 @@
+// Turns the stored shifts and reports into what the planner needs, and makes a plan. The guesses
+// about how long people and machines will take are all here.
+import ./host { Host }
+import ./planner { Demand, Plan, Pools, Run, Supply }
+import ./schedule { Shift }
+import ./state { State }
+
+// The longest that something overdue is expected to go on for.
+const longest_overrun = 1h
+
+pub data Outlook {
+  plan: Plan,
+  machines: List<Host>,  // in the order of the plan's hosts
+  pools: Pools,
+  demands: List<Demand>,
+  duties: Map<Text, Duty>,  // by person
+}
+
+// The shift that someone is on or about to start, or else the one that they last finished.
+pub data Duty { shift: Text, team: Text, starts: Moment, ends: Moment }
+
+// Plans the shifts that are under way, or start before `until`.
+pub fn survey(state: State, now: Moment, until: Moment) -> Outlook {
+  shifts = state.shifts_during(now - longest_overrun, until)
+  duties = duties_at(shifts, now)
+
+  var hosts = List<Supply>(), machines = List<Host>()
+  for (name, machine) in state.hosts.all().to_list() {
+    if machine.settings.is_retired and machine.phase() is :off { continue }
+    hosts.push(supply(name, machine, state.is_in_touch(machine, now), duties, now))
+    machines.push(machine)
+  }
+
+  pools = pools_for(state, shifts, machines)
+  placed = count_placed(state, machines, pools, duties, now)
+  demands = shifts.filter_map(((id, shift)) => {
+    if shift.ends <= now { return none }
+    people = shift.people.size - (placed.get(id) else 0)
+    Demand { shift: id, team: shift.team, starts: shift.starts, ends: shift.ends, people }
+  })
+
+  Outlook {
+    plan: planner.plan(hosts, pools, demands, now, until),
+    machines,
+    pools,
+    demands,
+    duties,
+  }
+}
+
+// Returns whether a host should be on: someone is working a shift there, or is booked to.
+pub fn Outlook.needs(self, name: Str, now: Moment) -> Bool {
+  at = @plan.hosts.find_where(it => it.name == name) else return false
+  @plan.hosts[at].runs.any(run => run.is_booked and run.started <= now)
+    or @machines[at].sessions().any(person => @duties.get(person) is some(duty) and duty.ends > now)
+}
+
+// `shifts` is in the order that they start, and nobody is on two at once.
+fn duties_at(shifts: [(Text, Shift)], now: Moment) -> Map<Text, Duty> {
+  var duties = Map<Text, Duty>()
+  for (id, shift) in shifts {
+    if shift.starts - schedule.early_arrival > now { break }
+    for person in shift.people {
+      if duties.get(person) is some(earlier) and earlier.ends > now { continue }
+      duties[person] = Duty { shift: id, team: shift.team, starts: shift.starts, ends: shift.ends }
+    }
+  }
+
+  duties
+}
+
+fn pools_for(state: State, shifts: [(Text, Shift)], machines: [Host]) -> Pools {
+  var pools: Pools = Map()
+  for (_, shift) in shifts {
+    if pools.has(shift.team) { continue }
+    needs = state.software_of(shift.team)
+    var pool = List<Size>()
+    for at, machine in machines {
+      if machine.has_software(needs) { pool.push(at) }
+    }
+
+    pools[shift.team] = pool
+  }
+
+  pools
+}
+
+// Counts, for each shift, the people who have a place that they can work at.
+fn count_placed(
+  state: State,
+  machines: [Host],
+  pools: Pools,
+  duties: Map<Text, Duty>,
+  now: Moment,
+) -> Map<Text, Int> {
+  var counts = Map<Text, Int>(), counted = Set<Text>()
+  for at, machine in machines {
+    if not state.is_in_touch(machine, now) { continue }
+    for person in machine.sessions() {
+      duty = duties.get(person) else continue
+      if counted.has(person) or pools.get(duty.team)?.has(at) != true { continue }
+      counted.add(person)
+      counts.increment(duty.shift)
+    }
+  }
+
+  counts
+}
+
+fn supply(
+  name: Str,
+  machine: Host,
+  is_in_touch: Bool,
+  duties: Map<Text, Duty>,
+  now: Moment,
+) -> Supply {
+  settings = machine.settings
+  finishes = machine.sessions().map(person => expected_finish(duties.get(person), now)).sorted()
+
+  // With more people than places, a place is only free once the surplus has left too.
+  places = if is_in_touch and not settings.is_retired { Size(settings.places) } else { 0 }
+  var free_at = List.filled(max(places - finishes.size, 0), now)
+  free_at.extend(finishes.last_items(places))
+
+  var runs = List<Run>()
+  if current_run(machine, now) is some(run) {
+    runs.push(if finishes.last() is some(last) { run.lasting(last) } else { run })
+  }
+
+  Supply {
+    name,
+    price: settings.hourly_price,
+    startup: machine.startup(),
+    free_at,
+    earliest_start: if machine.is_stopping() { now + planner.shutdown } else { now },
+    runs,
+  }
+}
+
+fn current_run(machine: Host, now: Moment) -> Run? {
+  if machine.is_stopping() { return none }
+  began = try machine.began()
+  rental = machine.running_rental()
+  started = if rental is none { now } else { began }
+  Run {
+    started,
+    ready_at: expected_ready(machine, began, now),
+    paid_until: started + max((now - started).round_up(1h), 1h),
+    price: if rental is some(current) { current.price } else { machine.settings.hourly_price },
+  }
+}
+
+// Someone who has stayed past their shift is expected to stay as long again. So a slow logout
+// doesn't start another host for the next shift, but real overtime does.
+fn expected_finish(duty: Duty?, now: Moment) -> Moment {
+  ends = duty?.ends else return now + longest_overrun
+  if ends > now { ends } else { now + (now - ends).clamp(1m, longest_overrun) }
+}
+
+// A start that's overdue is likewise expected to take as long again, whatever progress it shows.
+// Sooner or later another host would be ready first, and the plan turns to that.
+fn expected_ready(machine: Host, began: Moment, now: Moment) -> Moment {
+  if machine.phase() is :ready { return now }
+  due = began + machine.startup()
+  estimate = if machine.report is some(latest)
+      and latest.phase is :starting
+      and latest.progress > 0 {
+    machine.heard_at + machine.startup() * (100 - latest.progress) / 100
+  } else {
+    due
+  }
+
+  max(estimate, now + (now - due).clamp(0s, longest_overrun))
+}
