@@ -9,18 +9,26 @@ import ./state { database }
 
 // These are kinds of caller, and not ranks: none may do another's work.
 pub const agent_role = 1
+pub const gateway_role = 2
 pub const manager_role = 3
 
 // The tokens that the operator sets.
-pub data Tokens { managers: config.Tokens }
+pub data Tokens { managers: config.Tokens, gateways: config.Tokens }
 
 pub fn read_tokens() -> Tokens {
-  Tokens { managers: config.tokens_from_env("MANAGER_TOKENS") }
+  Tokens {
+    managers: config.tokens_from_env("MANAGER_TOKENS"),
+    gateways: config.tokens_from_env("GATEWAY_TOKENS"),
+  }
 }
 
 pub fn sign_in(tokens: Tokens, request: http.SignInRequest) -> auth.SignIn<Text> {
   if auth.verify_token(request.bearer(), tokens.managers) is some(proof) {
     return auth.by_proof(proof, manager_role)
+  }
+
+  if auth.verify_token(request.bearer(), tokens.gateways) is some(proof) {
+    return auth.by_proof(proof, gateway_role)
   }
 
   auth.by_hash(request.bearer(), hash => {
@@ -42,6 +50,17 @@ pub Manager is verbs.Caller<Text> {
   fn admit(take by: SignedIn<Text>, _given: (), edit _tx: NoDatabase) -> Manager {
     if by.role != manager_role { fail error.forbidden() }
     Manager { by }
+  }
+}
+
+pub check Gateway { pub by: SignedIn<Text> }
+
+pub Gateway is verbs.Caller<Text> {
+  checks = ["gateway"]
+
+  fn admit(take by: SignedIn<Text>, _given: (), edit _tx: NoDatabase) -> Gateway {
+    if by.role != gateway_role { fail error.forbidden() }
+    Gateway { by }
   }
 }
 

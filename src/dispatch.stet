@@ -1,9 +1,10 @@
 // Acts on the plan. Each function here runs inside one change, so what it checks is still true
 // when it's saved.
 import ./host { Host }
-import ./outlook
+import ./outlook { Duty, Outlook }
 import ./report { Report }
 import ./state { State }
+import ./terms { Software }
 
 // No later shift can affect an order: a startup and a paid hour each last an hour at most.
 const lookahead = 130m
@@ -18,4 +19,59 @@ pub fn answer(edit state: State, name: Str, news: Report, now: Moment) -> Host {
   machine.give_order(is_needed, now)
   state.hosts.put(name, machine)
   machine
+}
+
+// `held_until` is none if the person already has a session on that host.
+pub data Placement { host: Text, held_until: Moment? }
+
+pub type Refusal = no_shift | no_room
+
+// Says which host a person should connect to, and holds a place there for a new session.
+pub fn place(edit state: State, person: Str, now: Moment) -> Placement {
+  view = outlook.survey(state, now, now + lookahead)
+  current = view.duty_of(person, now)
+  needs: Software = if current is some(duty) { state.software_of(duty.team) } else { [] }
+
+  // Going back to an open session needs no place and no shift, and works on a draining host.
+  for at, machine in view.machines {
+    if not machine.is_silent(now)
+        and machine.sessions().has(person)
+        and machine.has_software(needs) {
+      return Placement { host: view.plan.hosts[at].name, held_until: none }
+    }
+  }
+
+  duty = current else fail Refusal.no_shift
+  chosen = choose_host(view, person, duty, needs, now) else fail Refusal.no_room
+  name = view.plan.hosts[chosen].name
+  var machine = state.hosts.get(name) else panic("the plan's hosts are the state's")
+  hold = machine.hold_place(person, duty.team, needs, now)
+  state.hosts.put(name, machine)
+  Placement { host: name, held_until: hold.expires }
+}
+
+// Someone who is early only gets a place that was meant for their shift. Any other might keep a
+// host on for hours, or be the one that another team needs.
+fn choose_host(view: Outlook, person: Str, duty: Duty, needs: Software, now: Moment) -> Size? {
+  claim if result is some(at) { view.machines[at].can_take(person, needs, now) }
+
+  // **Nobody on a shift is turned away while there's room.**
+  claim if duty.starts <= now and result is none {
+    every machine in view.machines { not machine.can_take(person, needs, now) }
+  }
+
+  var open = List<Size>()
+  for at, machine in view.machines {
+    if machine.can_take(person, needs, now) { open.push(at) }
+  }
+
+  held = open.filter(at => view.machines[at].holds.any(hold => hold.person == person))
+  if held.first() is some(at) { return at }
+
+  for booking in view.plan.bookings_of(duty.shift) {
+    if open.has(booking.host) { return booking.host }
+  }
+
+  if now < duty.starts { return none }
+  open.min_by(at => view.plan.hosts[at].finish_gap(now, duty.ends))
 }

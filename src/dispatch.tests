@@ -68,3 +68,75 @@ test "a slow logout doesn't start a host for the next shift, but long overtime d
     expect order(edit state, "oak", off(now)) == if now <= at("13:10") { :stop } else { :prepare }
   }
 }
+
+fn host_for(edit state: State, person: Str, now: Str) -> Text {
+  place(edit state, person, at(now)).host
+}
+
+test "people are placed with their own group, whatever order they come in" {
+  var state = office(["elm", "oak"])
+  add_shift(edit state, "09:00", "12:00", ["ann", "bo"])
+  add_shift(edit state, "09:00", "17:00", ["cy", "di"])
+  for name in ["elm", "oak"] { _ = order(edit state, name, ready(at("08:55"), at("08:45"))) }
+  for (person, name) in [
+    ("ann", "oak"),
+    ("cy", "elm"),
+    ("ann", "oak"),
+    ("di", "elm"),
+    ("bo", "oak"),
+  ] {
+    expect host_for(edit state, person, "08:56") == name
+  }
+}
+
+test "nobody is sent to a host that's starting, closed, silent, full or without the software" {
+  var state = office(["oak"])
+  add_shift(edit state, "09:00", "17:00", ["ann"])
+  open = ready(at("09:10"), at("08:45"))
+  _ = order(
+    edit state,
+    "oak",
+    each(
+      Report { ..open, phase: :starting },
+      Report { ..open, accepts_logins: false },
+      Report { ..open, at: at("09:06:59") },
+      Report { ..open, sessions: ["Administrator", "Administrator"] },
+      Report { ..open, software: ["drake"] },
+    ),
+  )
+
+  expect host_for(edit state, "ann", "09:10") fails Refusal.no_room
+}
+
+test "a place that's meant for someone absent goes to whoever is there, once their shift starts" {
+  var state = office(["oak"])
+  add_shift(edit state, "08:00", "17:00", ["ann", "bo"])
+  add_shift(edit state, "09:00", "12:00", ["cy"])
+  _ = order(edit state, "oak", ready(at("08:44"), at("07:45")))
+  expect host_for(edit state, "cy", "08:44") fails Refusal.no_shift
+  _ = order(edit state, "oak", ready(at("08:59"), at("07:45")))
+  expect host_for(edit state, "cy", "08:59") fails Refusal.no_room
+  expect host_for(edit state, "cy", "09:00") == "oak"
+}
+
+test "a held place keeps a host on until a report shows that the person never came" {
+  var state = office(["oak"])
+  add_shift(edit state, "09:00", "09:38", ["ann"])
+  _ = order(edit state, "oak", ready(at("09:37"), at("08:45")))
+  expect host_for(edit state, "ann", "09:37") == "oak"
+  expect order(edit state, "oak", ready(at("09:41"), at("08:45"))) == :accept
+  expect answer(edit state, "oak", ready(at("09:41:50"), at("08:45")), at("09:42:10")).order
+    == :accept
+  expect order(edit state, "oak", ready(at("09:42:20"), at("08:45"))) == :drain
+}
+
+test "someone on overtime can reconnect, and someone on a silent host starts afresh" {
+  var state = office(["elm", "oak"])
+  add_shift(edit state, "09:00", "17:00", ["ann"])
+  expect order(edit state, "oak", ready(at("10:00"), at("08:45"), ["ann"])) == :accept
+  expect order(edit state, "elm", ready(at("10:04"), at("09:45"))) == :accept
+  expect host_for(edit state, "ann", "10:04") == "elm"
+
+  expect order(edit state, "elm", ready(at("18:00"), at("09:45"), ["ann"])) == :drain
+  expect place(edit state, "ann", at("18:00")) == Placement { host: "elm", held_until: none }
+}

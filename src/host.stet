@@ -22,11 +22,17 @@ pub type Order =
   | drain    // Let nobody new log in, and leave open sessions alone.
   | stop     // Stop the machine, or leave it off.
 
+// A place that's kept for someone who has been sent to the host, until it reports their session.
+pub data Hold { person: Text, team: Text, expires: Moment }
+
+const hold_time = 5m
+
 pub type Host {
   pub settings: Settings,
   pub readonly report: Report? = none,             // the latest
   pub readonly heard_at: Moment = Moment.epoch(),  // when that came, by the service's clock
   pub readonly rental: Rental? = none,             // the latest
+  pub readonly holds: List<Hold> = [],
   pub readonly order: Order = :stop,
   ordered_at: Moment = Moment.epoch(),  // when the order last changed
 }
@@ -35,6 +41,9 @@ pub type Host {
   claim if @order is :stop and @report is some(latest) {
     latest.sessions.is_empty() and (latest.phase is :off or not latest.accepts_logins)
   }
+
+  // Nor is anyone on their way to it.
+  claim if @order is :stop { @holds.is_empty() }
 
 pub Host is store.Row
 
@@ -50,10 +59,14 @@ pub fn Host.is_silent(self, now: Moment) -> Bool { @report is none or now - @hea
 
 pub fn Host.phase(self) -> Phase { @report?.phase else :off }
 
+// Returns whose each open session is. Logins ignore case.
 pub fn Host.sessions(self) -> List<Text> {
   latest = @report else return []
-  latest.sessions.map(login => copy login)
+  latest.sessions.map(login => login.lower_ascii())
 }
+
+// Returns everyone who takes up a place.
+pub fn Host.occupants(self) -> List<Text> { @sessions() + @holds.map(hold => hold.person) }
 
 pub fn Host.startup(self) -> Duration { @settings.startup_minutes * 1m }
 
@@ -86,6 +99,13 @@ pub fn Host.record(edit self, news: Report, now: Moment) -> Rental? {
   claim if old @report is some(latest) and news.at <= latest.at { fails }
   claim if fails { identical(self, old self) } else { @report == some(news) and @heard_at == now }
 
+  // A place stays held until the session takes it over, the wait is over or the machine is off.
+  claim if succeeds and news.phase is not :off {
+    every hold in old @holds {
+      @holds.has(hold) or @sessions().has(hold.person) or hold.expires <= now
+    }
+  }
+
   if not news.is_possible() { fail BadReport.impossible }
   if (news.at - now).abs() > max_skew { fail BadReport.wrong_clock }
   if @report is some(latest) and news.at <= latest.at { fail BadReport.stale }
@@ -103,6 +123,13 @@ pub fn Host.record(edit self, news: Report, now: Moment) -> Rental? {
   if @order is :stop and (is_new_start or not news.is_vacant()) { @order = :drain }
   @report = news
   @heard_at = now
+
+  // Only a report can end a hold. By the clock alone, its session may just not be reported yet.
+  arrived = @sessions()
+  @holds.retain(hold => {
+    news.phase is not :off and not arrived.has(hold.person) and hold.expires > min(news.at, now)
+  })
+
   past
 }
 
@@ -146,7 +173,7 @@ pub fn Host.give_order(edit self, is_needed: Bool, now: Moment) {
   // In the last five it's drained, and stopped as soon as that's safe.
   claim if is_usable
       and not is_needed
-      and @sessions().is_empty()
+      and @occupants().is_empty()
       and @rental is some(current)
       and current.is_running
       and current.started <= now {
@@ -158,7 +185,7 @@ pub fn Host.give_order(edit self, is_needed: Bool, now: Moment) {
   latest = @report else return
   is_idle_and_paid = latest.sessions.is_empty() and @has_paid_time(now)
   stays_on = not @settings.is_retired and not @is_stopping() and (is_needed or is_idle_and_paid)
-  order: Order = if stays_on {
+  order: Order = if stays_on or not @holds.is_empty() {
     if latest.phase is :ready { :accept } else { :prepare }
   } else if latest.is_vacant() {
     :stop
@@ -172,4 +199,44 @@ pub fn Host.give_order(edit self, is_needed: Bool, now: Moment) {
 
 spec fn minute_of_hour(started: Moment, now: Moment) -> Int {
   (now.micros() - started.micros()) / 60_000_000 % 60
+}
+
+// Returns whether this person could be sent here now. A place that's held for them is theirs.
+pub fn Host.can_take(self, person: Str, needs: Software, now: Moment) -> Bool {
+  // **New sessions go only to ready hosts with the right software and a free place.** It's an
+  // equation, so a host that meets all of this is never passed over.
+  claim result
+    == (@report is some(latest)
+      and latest.phase is :ready
+      and latest.accepts_logins
+      and @order is :accept
+      and not @settings.is_retired
+      and now - @heard_at <= 3m
+      and (every name in needs { latest.software.has(name) })
+      and latest.sessions.size + @holds.count(hold => hold.person != person) < @settings.places)
+
+  news = @report else return false
+  is_open = news.phase is :ready and news.accepts_logins and @order is :accept
+  taken = news.sessions.size + @holds.count(hold => hold.person != person)
+  is_open
+    and not @settings.is_retired
+    and not @is_silent(now)
+    and @has_software(needs)
+    and taken < @settings.places
+}
+
+// Keeps a place for this person, or renews the one that they have.
+pub fn Host.hold_place(edit self, person: Str, team: Str, needs: Software, now: Moment) -> Hold {
+  require @can_take(person, needs, now)
+  claim result.person == person and result.team == team and @holds.has(result)
+  claim identical(self, Host { ..old self, holds: @holds })
+
+  // The host isn't overfilled, and nobody else loses their place.
+  claim @occupants().size <= @settings.places
+  claim every other in old @holds { other.person == person or @holds.has(other) }
+
+  hold = Hold { person, team, expires: now + hold_time }
+  @holds.retain(other => other.person != person)
+  @holds.push(hold)
+  hold
 }

@@ -29,6 +29,7 @@ data HostView {
   retired: Bool,
   silent: Bool,
   order: Order,
+  held_for: List<Text>,
   report: Report?,
 }
 
@@ -44,6 +45,7 @@ fn view(name: Str, machine: Host, now: Moment) -> HostView {
     retired: is_retired,
     silent: machine.is_silent(now),
     order: machine.order,
+    held_for: machine.holds.map(hold => hold.person),
     report: machine.report,
   }
 }

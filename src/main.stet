@@ -12,6 +12,7 @@ import server/saved_state
 import ./access
 import ./agent_routes
 import ./cost_routes
+import ./gateway_routes
 import ./host_routes
 import ./shift_routes
 import ./state { database }
@@ -22,6 +23,7 @@ fn add_routes(edit router: http.Router<Text>) {
   shift_routes.add_routes(edit router)
   host_routes.add_routes(edit router)
   agent_routes.add_routes(edit router)
+  gateway_routes.add_routes(edit router)
   cost_routes.add_routes(edit router)
   router.health("/healthz", () => true)
 }

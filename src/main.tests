@@ -8,7 +8,13 @@ import ./samples { at, off, ready }
 with scenarios
 
 fn with_server(scene: fn()) {
-  scenarios.run(main, settings: ["MANAGER_TOKENS=mia:token-of-mia-the-manager"], scene)
+  scenarios.run(
+    main,
+    settings: [
+      "MANAGER_TOKENS=mia:token-of-mia-the-manager", "GATEWAY_TOKENS=gate:token-of-the-gateway",
+    ],
+    scene,
+  )
 }
 
 fn with_token(name: Str, token: Str) -> TestClient {
@@ -219,5 +225,77 @@ test "a repeated report never gets an old order to stop" {
       == "drain"
     expect send(oak, vacant).text_at("error") == "stale"
     expect manager().get("/hosts").text_at("hosts.0.order") == "drain"
+  })
+}
+
+fn gateway() -> TestClient { with_token("gate", "token-of-the-gateway") }
+
+fn ask_for_session(person: Str) -> Reply {
+  gateway().post("/sessions", json.object().put("person", person).finish())
+}
+
+// Sets up a shift that's under way, and a ready host with two places. Returns the host's agent.
+fn open_office(people: List<Text>) -> TestClient {
+  add_team("returns", ["lacerte"])
+  _ = add_shift("returns", "09:00", "17:00", people)
+  oak = add_host("oak", 2)
+  expect send(oak, ready(Clock.now(), at("08:45"))).text_at("order") == "accept"
+  oak
+}
+
+test "the gateway is told where to send someone, and then where they are" {
+  with_server(() => {
+    oak = open_office(["ann"])
+    first = ask_for_session("Ann")
+    expect first.status() == 201 and first.text_at("host") == "oak"
+    expect first.is_time_near("held_until", 5m)
+    expect manager().get("/hosts").json_at("hosts.0.held_for") == `["ann"]`
+
+    _ = send(oak, ready(at("09:01"), at("08:45"), ["ANN"]))
+    again = ask_for_session("ann")
+    expect again.status() == 200 and again.body == `{"host":"oak","held_until":null}`
+    expect manager().get("/hosts").json_at("hosts.0.held_for") == "[]"
+
+    expect ask_for_session("eve").text_at("error") == "no_shift"
+    expect each(manager(), oak).post("/sessions", `{"person":"ann"}`).status() == 403
+    expect gateway().get("/hosts").status() == 403
+  })
+}
+
+test "when three people want the last two places, only two get them" {
+  with_server(() => {
+    people: List<Text> = ["ann", "bo", "cy"]
+    _ = open_office(people)
+    replies = simulate(only: [], () => tasks.map_index(3, i => ask_for_session(people[i])))
+    expect replies.map(reply => reply.status()).sorted() == [201, 201, 409]
+  })
+}
+
+test "a host isn't both stopped and given a newcomer, whichever request comes first" {
+  with_server(() => {
+    oak = open_office(["ann"])
+    vacant = Report { ..ready(at("09:01"), at("08:45")), accepts_logins: false }
+    replies = simulate(only: [], () => tasks.map_index(2, i => {
+      if i == 0 { return ask_for_session("ann") }
+      _ = put_host("oak", 2, retired: true)
+      send(oak, vacant)
+    }))
+
+    expect replies[1].text_at("order") == if replies[0].status() == 201 { "accept" } else { "stop" }
+  })
+}
+
+test "whatever fails, a place that was promised is kept, and a retry doesn't take another" {
+  with_server(() => {
+    oak = open_office(["ann"])
+    reply = simulate(() => ask_for_session("ann"))
+    if reply.end is :status(201) {
+      expect manager().get("/hosts").json_at("hosts.0.held_for") == `["ann"]`
+    }
+
+    wait(1s)
+    _ = send(oak, ready(Clock.now(), at("08:45")))
+    expect ask_for_session("ann").status() == 201
+    expect manager().get("/hosts").json_at("hosts.0.held_for") == `["ann"]`
   })
 }

@@ -48,11 +48,17 @@ pub fn survey(state: State, now: Moment, until: Moment) -> Outlook {
   }
 }
 
+// Returns the shift that someone is on, or is about to start.
+pub fn Outlook.duty_of(self, person: Str, now: Moment) -> Duty? {
+  duty = try @duties.get(person)
+  if duty.ends > now { duty } else { none }
+}
+
 // Returns whether a host should be on: someone is working a shift there, or is booked to.
 pub fn Outlook.needs(self, name: Str, now: Moment) -> Bool {
   at = @plan.hosts.find_where(it => it.name == name) else return false
   @plan.hosts[at].runs.any(run => run.is_booked and run.started <= now)
-    or @machines[at].sessions().any(person => @duties.get(person) is some(duty) and duty.ends > now)
+    or @machines[at].sessions().any(person => @duty_of(person, now) is not none)
 }
 
 // `shifts` is in the order that they start, and nobody is on two at once.
@@ -96,7 +102,7 @@ fn count_placed(
   var counts = Map<Text, Int>(), counted = Set<Text>()
   for at, machine in machines {
     if not state.is_in_touch(machine, now) { continue }
-    for person in machine.sessions() {
+    for person in machine.occupants() {
       duty = duties.get(person) else continue
       if counted.has(person) or pools.get(duty.team)?.has(at) != true { continue }
       counted.add(person)
@@ -115,7 +121,7 @@ fn supply(
   now: Moment,
 ) -> Supply {
   settings = machine.settings
-  finishes = machine.sessions().map(person => expected_finish(duties.get(person), now)).sorted()
+  finishes = machine.occupants().map(person => expected_finish(duties.get(person), now)).sorted()
 
   // With more people than places, a place is only free once the surplus has left too.
   places = if is_in_touch and not settings.is_retired { Size(settings.places) } else { 0 }

@@ -49,6 +49,10 @@ pub data Booking { host: Size, from: Moment, people: Size }
 
 pub data Plan { hosts: List<Supply>, bookings: Map<Text, List<Booking>> }  // by shift
 
+pub fn Plan.bookings_of(self, shift: Str) -> [Booking] {
+  @bookings.get(shift) else panic("that shift was planned")
+}
+
 // Plans the shifts that start before `until`. Anyone who isn't in a booking has no place.
 pub fn plan(
   take hosts: List<Supply>,
@@ -114,14 +118,18 @@ fn Supply.offer(self, position: Size, demand: Demand, wanted: Size, now: Moment)
 
   run = Run { ..base.lasting(demand.ends), is_booked: true }
   people = min(wanted, @free_at.partition_point(free => free <= from))
-  last_finish = max(from, try @free_at.last())
   Offer {
     booking: Booking { host: position, from, people },
     run,
     is_new_run,
     extra_cost: run.price * ((run.paid_until - base.paid_until) / 1h),
-    finish_gap: (last_finish - demand.ends).abs(),
+    finish_gap: @finish_gap(from, demand.ends),
   }
+}
+
+// Returns how far apart someone who comes at `from` would finish from the last of the others.
+pub fn Supply.finish_gap(self, from: Moment, ends: Moment) -> Duration {
+  (max(from, @free_at.last() else from) - ends).abs()
 }
 
 fn Supply.accept(edit self, offer: Offer, ends: Moment) {

@@ -16,8 +16,7 @@ fn plan_day(hosts: List<Supply>, demands: [Demand]) -> Plan {
 }
 
 fn Plan.hosts_of(self, shift_name: Str) -> List<Text> {
-  made = @bookings.get(shift_name) else panic("that shift was planned")
-  made.map(booking => "{booking.people} on {@hosts[booking.host].name}")
+  @bookings_of(shift_name).map(booking => "{booking.people} on {@hosts[booking.host].name}")
 }
 
 fn Supply.paid_for(self) -> List<(Moment, Moment)> {
@@ -111,7 +110,7 @@ test "no plan overfills a host, or books one that isn't on" (
   day = plan_day(hosts, demands)
   var stays = List<(Booking, Moment)>()
   for demand in demands {
-    made = day.bookings.get(demand.shift) else panic("that shift was planned")
+    made = day.bookings_of(demand.shift)
     expect made.sum(booking => booking.people) <= demand.people
     for booking in made {
       expect demand.starts <= booking.from < demand.ends

@@ -114,6 +114,18 @@ pub State is saved_state.Stored {
 
     tx.guard_rule("a host reports only for itself", own_reports)
 
+    well_placed = hosts.all_changes(before.hosts, (_, was, machine) => {
+      (machine else return true).holds.all(hold => {
+        earlier = was else return false
+        earlier.holds.has(hold)
+          or (teams.get(hold.team) is some(team)
+            and earlier.can_take(hold.person, team.software, tx.now))
+      })
+    })
+
+    kept_places = tx.keeps_rule("a place is only held on a host that can take it", well_placed)
+    proved require kept_places
+
     none_lost = past_rentals.all_old_rows(before.past_rentals, _ => false)
       and hosts.all_changes(before.hosts, (name, was, machine) => {
         earlier = was?.rental else return true

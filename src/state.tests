@@ -103,3 +103,16 @@ test "the hours charged are the hours that the provider would bill" (uses: List<
   expect billing.charge(rentals, from, middle, now).0 + billing.charge(rentals, middle, now, now).0
     == billed
 }
+
+test "a place is only held on a host that can take it" {
+  var before = office()
+  before.teams.put("payroll", Team { software: ["gusto"] })
+  hear_from_oak(edit before, "09:00", "08:45")
+  _ = before.hosts.update("oak", oak => oak.give_order(true, at("09:00")))
+
+  (team, rule) =
+    each(("returns", ""), ("payroll", "a place is only held on a host that can take it"))
+  expect broken_by(before, "gate", access.gateway_role, state => {
+    _ = state.hosts.update("oak", oak => { _ = oak.hold_place("ann", team, [], at("09:00")) })
+  }) == rule
+}
