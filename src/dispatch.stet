@@ -62,6 +62,7 @@ fn choose_host(view: Outlook, person: Str, duty: Duty, needs: Software, now: Mom
 
   var open = List<Size>()
   for at, machine in view.machines {
+    invariant every i in open { i < at and view.machines[i].can_take(person, needs, now) }
     if machine.can_take(person, needs, now) { open.push(at) }
   }
 
