@@ -6,7 +6,7 @@ import ./report { Report }
 import ./state { State }
 import ./terms { Software }
 
-// No later shift can affect an order: a startup and a paid hour each last an hour at most.
+// No later shift can need a host yet: a startup and a paid hour each last an hour at most.
 const lookahead = 130m
 
 // Takes in a host's report, and returns the host with the order that answers it.
@@ -63,6 +63,7 @@ fn choose_host(view: Outlook, person: Str, duty: Duty, needs: Software, now: Mom
   var open = List<Size>()
   for at, machine in view.machines {
     invariant every i in open { i < at and view.machines[i].can_take(person, needs, now) }
+
     if machine.can_take(person, needs, now) { open.push(at) }
   }
 

@@ -21,7 +21,7 @@ pub data Duty { shift: Text, team: Text, starts: Moment, ends: Moment }
 
 // Plans the shifts that are under way, or start before `until`.
 pub fn survey(state: State, now: Moment, until: Moment) -> Outlook {
-  shifts = state.shifts_during(now - longest_overrun, until)
+  shifts = state.shifts_during(now - longest_overrun, until + schedule.longest_shift)
   duties = duties_at(shifts, now)
 
   var hosts = List<Supply>(), machines = List<Host>()
@@ -104,7 +104,7 @@ fn count_placed(
     if not state.is_in_touch(machine, now) { continue }
     for person in machine.occupants() {
       duty = duties.get(person) else continue
-      if counted.has(person) or pools.get(duty.team)?.has(at) != true { continue }
+      if counted.has(person) or not planner.pool_of(pools, duty.team).has(at) { continue }
       counted.add(person)
       counts.increment(duty.shift)
     }

@@ -11,6 +11,9 @@ const margin = 5m
 // How long a machine is expected to take to stop, once its last session has ended.
 pub const shutdown = 2m
 
+// The longest that people are planned to wait, so as to leave a place for another team.
+const patience = 15m
+
 // The people of one shift who don't have a place yet.
 pub data Demand { shift: Text, team: Text, starts: Moment, ends: Moment, people: Size }
 
@@ -53,7 +56,8 @@ pub fn Plan.bookings_of(self, shift: Str) -> [Booking] {
   @bookings.get(shift) else panic("that shift was planned")
 }
 
-// Plans the shifts that start before `until`. Anyone who isn't in a booking has no place.
+// Plans the shifts that start before `until`, and leaves room for the later ones that they overlap.
+// Anyone who isn't in a booking has no place.
 pub fn plan(
   take hosts: List<Supply>,
   pools: Pools,
@@ -64,26 +68,116 @@ pub fn plan(
   // Those who stay longest go first, so that shorter shifts fill the gaps that they leave.
   queue = demands.sorted_by(demand => (demand.starts, Moment.epoch() - demand.ends))
   var bookings = Map<Text, List<Booking>>()
-  for demand in queue {
+  for turn, demand in queue {
     if demand.starts >= until { break }
-    pool = pools.get(demand.team) else panic("every team has a pool")
-    bookings[demand.shift] = book(edit hosts, pool, demand, now)
+    later = queue[turn + 1..]
+    overlapping = later[..later.partition_point(other => other.starts < demand.ends)]
+    spare = spare_places(hosts, pools, demand, overlapping, now)
+    bookings[demand.shift] = book(edit hosts, pool_of(pools, demand.team), spare, demand, now)
   }
 
   Plan { hosts, bookings }
 }
 
-fn book(edit hosts: List<Supply>, pool: [Size], demand: Demand, now: Moment) -> List<Booking> {
+pub fn pool_of(pools: Pools, team: Str) -> [Size] {
+  pools.get(team) else panic("every team has a pool")
+}
+
+// Books a shift's people on the `spare` places first, and on any others if those run out.
+fn book(
+  edit hosts: List<Supply>,
+  pool: [Size],
+  take spare: List<Size>,
+  demand: Demand,
+  now: Moment,
+) -> List<Booking> {
   var made = List<Booking>(), left = demand.people
   while left > 0 {
-    offers = pool.filter_map(at => hosts[at].offer(at, demand, left, now))
-    best = offers.min_by(offer => offer.rank()) else break
-    hosts[best.booking.host].accept(best, demand.ends)
+    considerate = pool.filter_map(at => {
+      offer = try hosts[at].offer(at, demand, min(left, spare[at]), now)
+      if offer.booking.from > max(demand.starts, now + patience) { return none }
+      offer
+    })
+
+    offers = if considerate.is_empty() {
+      pool.filter_map(at => hosts[at].offer(at, demand, left, now))
+    } else {
+      considerate
+    }
+
+    best = best_offer(offers, left) else break
+    Booking { host, people, .. } = best.booking
+    hosts[host].accept(best, demand.ends)
+    spare[host] -= min(people, spare[host])
     made.push(best.booking)
-    left -= best.booking.people
+    left -= people
   }
 
   made
+}
+
+// Returns how many places on each host a shift can take, and still leave room for the overlapping
+// shifts of teams that can't use all of its hosts. Without this, whoever starts first could fill
+// the only host that has another team's software.
+fn spare_places(
+  hosts: [Supply],
+  pools: Pools,
+  demand: Demand,
+  overlapping: [Demand],
+  now: Moment,
+) -> List<Size> {
+  var spare: List<Size> = hosts.map(host => host.free_at.size)
+  if demand.people == 0 { return spare }
+
+  ours = pool_of(pools, demand.team)
+  var rivals = List<([Size], List<Demand>)>()
+  by_team = overlapping.group_by(other => copy other.team)
+  for team, demands in by_team {
+    theirs = pool_of(pools, team)
+    if not is_within(ours, theirs) { rivals.push((theirs, demands)) }
+  }
+
+  from = rivals.map(((_, demands)) => max(demands[0].starts, now)).min() else return spare
+  var free = hosts.map(host => host.places_free_by(from))
+
+  // They're given the hosts that this shift would miss least.
+  var appeal = List.filled(hosts.size, 0)
+  offers = ours.filter_map(at => hosts[at].offer(at, demand, demand.people, now))
+  for i, offer in offers.sorted_by(offer => offer.rank()) {
+    appeal[offer.booking.host] = offers.size - i
+  }
+
+  for (theirs, demands) in rivals.sorted_by(((theirs, _)) => theirs.size) {
+    var left = most_at_once(demands)
+    for at in theirs.sorted_by(at => appeal[at]) {
+      kept = min(left, free[at])
+      if kept == 0 { continue }
+      free[at] -= kept
+      spare[at] = free[at]
+      left -= kept
+    }
+  }
+
+  spare
+}
+
+// Pools are in rising order.
+fn is_within(pool: [Size], other: [Size]) -> Bool {
+  pool.all(at => other.get(other.partition_point(it => it < at)) == at)
+}
+
+fn most_at_once(demands: [Demand]) -> Size {
+  var steps = List<(Moment, Int)>(), present = 0, most = 0
+  for demand in demands {
+    steps.extend([(demand.starts, demand.people), (demand.ends, -demand.people)])
+  }
+
+  for (_, change) in steps.sorted() {
+    present += change
+    most = max(most, present)
+  }
+
+  most
 }
 
 data Offer {
@@ -100,8 +194,25 @@ fn Offer.rank(self) -> (Moment, F64, Duration) {
   (@booking.from, F64(@extra_cost.units) / F64(@booking.people), @finish_gap)
 }
 
+// The best value for each person may leave a few over, who need a second host. So one host for all
+// of them wins if it costs less than any two could.
+fn best_offer(offers: [Offer], people: Size) -> Offer? {
+  best = try offers.min_by(offer => offer.rank())
+  if best.booking.people == people { return best }
+
+  others = offers.filter(offer => {
+    offer.booking.host != best.booking.host and offer.booking.from == best.booking.from
+  })
+
+  second = others.min_by(offer => offer.extra_cost) else return best
+  for_all = others.filter(offer => offer.booking.people == people)
+  single = for_all.min_by(offer => offer.rank()) else return best
+  if single.extra_cost < best.extra_cost + second.extra_cost { single } else { best }
+}
+
 // Returns the earliest places that this host could give to up to `wanted` of a shift's people.
 fn Supply.offer(self, position: Size, demand: Demand, wanted: Size, now: Moment) -> Offer? {
+  if wanted == 0 { return none }
   needed = max(max(demand.starts, now), try @free_at.first())
   ideal_start = needed - @startup - margin
 
@@ -117,7 +228,7 @@ fn Supply.offer(self, position: Size, demand: Demand, wanted: Size, now: Moment)
   if from >= demand.ends { return none }
 
   run = Run { ..base.lasting(demand.ends), is_booked: true }
-  people = min(wanted, @free_at.partition_point(free => free <= from))
+  people = min(wanted, @places_free_by(from))
   Offer {
     booking: Booking { host: position, from, people },
     run,
@@ -125,6 +236,10 @@ fn Supply.offer(self, position: Size, demand: Demand, wanted: Size, now: Moment)
     extra_cost: run.price * ((run.paid_until - base.paid_until) / 1h),
     finish_gap: @finish_gap(from, demand.ends),
   }
+}
+
+fn Supply.places_free_by(self, time: Moment) -> Size {
+  @free_at.partition_point(free => free <= time)
 }
 
 // Returns how far apart someone who comes at `from` would finish from the last of the others.

@@ -30,6 +30,12 @@ test "the cheapest hosts are started, in time for the shift" {
   expect day.hosts[1].paid_for() == [(at("08:45"), at("17:45"))] and day.hosts[0].runs.is_empty()
 }
 
+test "one large host is started where that's cheaper than two small ones" {
+  hosts = [stopped("oak", 10), stopped("elm", 10), stopped("large", 20, price: 1.5)]
+  expect plan_day(hosts, [shift("day", "09:00", "17:00", 10)]).hosts_of("day") == ["10 on oak"]
+  expect plan_day(hosts, [shift("day", "09:00", "17:00", 11)]).hosts_of("day") == ["11 on large"]
+}
+
 test "people go with those who finish when they do" {
   day = plan_day(
     [stopped("oak", 4), stopped("elm", 4)],
@@ -91,10 +97,36 @@ test "a place passes straight on to the next shift, and those who don't fit wait
   expect day.bookings.get("afternoon") == some(one_at_one)
 }
 
+// Only the first host has the payroll team's software.
+fn plan_with_payroll(hosts: List<Supply>, returns: Demand, payroll: [Demand]) -> Plan {
+  pools: Pools =
+    Map.of_pairs([("returns", List.filled_by(hosts.size, i => Size(i))), ("payroll", [0])])
+  demands = [returns] + payroll.map(demand => Demand { ..demand, team: "payroll" })
+  plan(hosts, pools, demands, at("00:00"), at("23:59"))
+}
+
+test "the only host with a team's software is left room for it, however cheap that host is" {
+  hosts: List<Supply> = [stopped("oak", 4), stopped("elm", 4, price: 5)]
+  payroll = [shift("first", "10:00", "12:00", 3), shift("second", "12:00", "15:00", 3)]
+  day = plan_with_payroll(hosts, shift("day", "09:00", "17:00", 4), payroll)
+  expect day.hosts_of("day") == ["4 on elm"] and day.hosts_of("first") == ["3 on oak"]
+
+  shared = plan_with_payroll(hosts, shift("day", "09:00", "17:00", 1), payroll)
+  expect shared.hosts_of("day") == ["1 on oak"] and shared.hosts_of("second") == ["3 on oak"]
+}
+
+test "when there's no room for both teams, the one that starts first isn't kept waiting" {
+  hosts: List<Supply> = [stopped("oak", 2), stopped("elm", 1)]
+  day = plan_with_payroll(hosts, shift("day", "09:00", "17:00", 2), [
+    shift("pay", "10:00", "12:00", 2),
+  ])
+  expect day.hosts_of("day") == ["1 on elm", "1 on oak"] and day.hosts_of("pay") == ["1 on oak"]
+}
+
 type Few = Int where 1 <= it <= 5
 type Quarters = Int where 0 <= it <= 40
-data AnyHost { places: Few, price: Few }
-data AnyShift { starts: Quarters, length: Quarters, people: Few }
+data AnyHost { places: Few, price: Few, has_payroll: Bool }
+data AnyShift { starts: Quarters, length: Quarters, people: Few, is_payroll: Bool }
 
 test "no plan overfills a host, or books one that isn't on" (
   fleet: List<AnyHost>,
@@ -104,16 +136,23 @@ test "no plan overfills a host, or books one that isn't on" (
   demands = List.filled_by(shifts.size, i => {
     starts = at("00:00") + shifts[i].starts * 15m
     ends = starts + (shifts[i].length + 1) * 15m
-    Demand { shift: "{i}", team: "returns", starts, ends, people: shifts[i].people }
+    team = if shifts[i].is_payroll { "payroll" } else { "returns" }
+    Demand { shift: "{i}", team, starts, ends, people: shifts[i].people }
   })
 
-  day = plan_day(hosts, demands)
+  everywhere = List.filled_by(hosts.size, i => Size(i))
+  pools: Pools = Map.of_pairs([
+    ("returns", everywhere),
+    ("payroll", everywhere.filter(i => fleet[i].has_payroll)),
+  ])
+  day = plan(hosts, pools, demands, at("00:00"), at("23:59"))
   var stays = List<(Booking, Moment)>()
   for demand in demands {
     made = day.bookings_of(demand.shift)
     expect made.sum(booking => booking.people) <= demand.people
     for booking in made {
       expect demand.starts <= booking.from < demand.ends
+      expect demand.team == "returns" or fleet[booking.host].has_payroll
       stays.push((booking, demand.ends))
     }
   }
