@@ -6,15 +6,12 @@ import ./report { Report }
 import ./state { State }
 import ./terms { Software }
 
-// No later shift can need a host yet: a startup and a paid hour each last an hour at most.
-const lookahead = 130m
-
 // Takes in a host's report, and returns the host with the order that answers it.
 pub fn answer(edit state: State, name: Str, news: Report, now: Moment) -> Host {
   claim if succeeds and result.order is :stop { news.sessions.is_empty() }
 
   state.record_report(name, news, now)
-  is_needed = outlook.survey(state, now, now + lookahead).needs(name, now)
+  is_needed = outlook.survey(state, now, now).needs(name, now)
   var machine = state.hosts.get(name) else panic("a host is never removed")
   machine.give_order(is_needed, now)
   state.hosts.put(name, machine)
@@ -28,7 +25,7 @@ pub type Refusal = no_shift | no_room
 
 // Says which host a person should connect to, and holds a place there for a new session.
 pub fn place(edit state: State, person: Str, now: Moment) -> Placement {
-  view = outlook.survey(state, now, now + lookahead)
+  view = outlook.survey(state, now, now)
   current = view.duty_of(person, now)
   needs: Software = if current is some(duty) { state.software_of(duty.team) } else { [] }
 

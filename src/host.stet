@@ -59,6 +59,9 @@ pub fn Host.is_silent(self, now: Moment) -> Bool { @report is none or now - @hea
 
 pub fn Host.phase(self) -> Phase { @report?.phase else :off }
 
+// Only the past costs of such a host still matter.
+pub fn Host.is_gone(self) -> Bool { @settings.is_retired and @phase() is :off }
+
 // Returns whose each open session is. Logins ignore case.
 pub fn Host.sessions(self) -> List<Text> {
   latest = @report else return []

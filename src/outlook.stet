@@ -19,14 +19,18 @@ pub data Outlook {
 // The shift that someone is on or about to start, or else the one that they last finished.
 pub data Duty { shift: Text, team: Text, starts: Moment, ends: Moment }
 
-// Plans the shifts that are under way, or start before `until`.
-pub fn survey(state: State, now: Moment, until: Moment) -> Outlook {
+// No later shift can need a host yet: a startup and a paid hour each last an hour at most.
+const lookahead = 130m
+
+// Plans every shift that decides what the hosts do from now until `horizon`.
+pub fn survey(state: State, now: Moment, horizon: Moment) -> Outlook {
+  until = horizon + lookahead
   shifts = state.shifts_during(now - longest_overrun, until + schedule.longest_shift)
   duties = duties_at(shifts, now)
 
   var hosts = List<Supply>(), machines = List<Host>()
   for (name, machine) in state.hosts.all().to_list() {
-    if machine.settings.is_retired and machine.phase() is :off { continue }
+    if machine.is_gone() { continue }
     hosts.push(supply(name, machine, state.is_in_touch(machine, now), duties, now))
     machines.push(machine)
   }

@@ -1,0 +1,60 @@
+// What a plan says about the days ahead.
+import json { Json }
+import ./billing { Rental }
+import ./outlook { Outlook }
+import ./planner
+
+// Returns each host's rentals, as they'll be if the plan is followed.
+pub fn planned_rentals(view: Outlook) -> List<(Text, List<Rental>)> {
+  view.plan.hosts.map(
+    host => (
+      copy host.name,
+      host.runs.map(run => {
+        Rental { started: run.started, until: run.paid_until, is_running: false, price: run.price }
+      }),
+    )
+  )
+}
+
+// A shift that's likely to lack room.
+pub data Shortage {
+  shift: Text,
+  team: Text,
+  starts: Moment,
+  ends: Moment,
+  short_by: Int,           // how many have no place as it starts, or now if it's under way
+  all_placed_at: Moment?,  // none if some never get one
+  suitable_places: Int,    // on all the hosts that have the team's software, free or not
+}
+
+pub Shortage is Json { writes_null = true }
+
+// Lists those that start before `until`, in the order that they start.
+pub fn shortages(view: Outlook, now: Moment, until: Moment) -> List<Shortage> {
+  var found = List<Shortage>()
+  for demand in view.demands {
+    if demand.starts >= until { break }
+    bookings = view.plan.bookings_of(demand.shift)
+    on_time = bookings.filter(booking => booking.from <= max(demand.starts, now))
+    short_by = demand.people - on_time.sum(booking => booking.people)
+    if short_by == 0 { continue }
+
+    all_are_booked = bookings.sum(booking => booking.people) == demand.people
+    pool = planner.pool_of(view.pools, demand.team)
+    found.push(Shortage {
+      shift: demand.shift,
+      team: demand.team,
+      starts: demand.starts,
+      ends: demand.ends,
+      short_by,
+      all_placed_at: if all_are_booked {
+        bookings.map(booking => booking.from).max()
+      } else {
+        none
+      },
+      suitable_places: pool.sum(at => view.plan.hosts[at].free_at.size),
+    })
+  }
+
+  found
+}
