@@ -1,0 +1,268 @@
+// Whole days in an office, a minute at a time. The machines and people here keep their own account
+// of what's true, and the rules are checked against that and not against what the service believes.
+import random
+import ./billing
+import ./dispatch
+import ./forecast
+import ./host { Host, Places, Settings }
+import ./outlook
+import ./report { Report }
+import ./samples { at }
+import ./schedule { Roster, Shift, Team }
+import ./state { State }
+import ./terms { Name, Software, Time }
+
+data Machine {
+  name: Text,
+  places: Places,
+  software: Software,
+  boot_time: Duration,
+  started: Moment? = none,  // its latest start
+  stopped: Moment? = none,  // which may be just ahead, while it shuts down
+  accepts_logins: Bool = false,
+  hours_billed: Int = 0,
+}
+
+fn Machine.is_on(self, now: Moment) -> Bool {
+  @started is not none and now < (@stopped else now + 1s)
+}
+
+fn Machine.is_ready(self, now: Moment) -> Bool {
+  @is_on(now) and @started is some(started) and now >= started + @boot_time
+}
+
+type Whereabouts = away | sent(host: Size, lands: Moment) | working(Size) | gone
+
+data Person {
+  name: Text,
+  software: Name,
+  comes: Moment,
+  leaves: Moment,
+  state: Whereabouts = :away,
+}
+
+data World {
+  service: State = State(),
+  machines: List<Machine> = [],
+  people: List<Person> = [],
+  rng: random.Rng,
+  is_rough: Bool,  // Reports and replies are lost, and machines and people are slow.
+  minutes_waited: Int = 0,
+}
+
+fn World.up_to(edit self, minutes: Int) -> Duration {
+  if @is_rough { @rng.below(minutes + 1) * 1m } else { 0s }
+}
+
+fn World.is_lost(edit self) -> Bool { @is_rough and @rng.below(5) == 0 }
+
+fn World.add_host(edit self, places: Places, price: Int, software: Software) {
+  name = "host-{@machines.size}"
+  settings = Settings {
+    places,
+    hourly_price: billing.Price.units(price * 10_000),
+    startup_minutes: 10,
+  }
+
+  @service.hosts.put(name, Host(settings))
+  boot_time = 10m + @up_to(20)
+  @machines.push(Machine { name, places, software, boot_time })
+}
+
+// Each team is named for the one piece of software that it needs.
+fn World.add_shift(edit self, team: Name, starts: Moment, ends: Moment, size: Int) {
+  people: Roster = List.filled_by(size, i => Name("person-{@people.size + i}"))
+  @service.teams.put(team, Team { software: [team] })
+  @service.shifts.put(people[0], Shift { team, starts, ends, people })
+  for name in people {
+    (comes, leaves) = (starts + @up_to(30) - @up_to(20), ends + @up_to(90) - @up_to(30))
+    @people.push(Person { name, software: team, comes, leaves })
+  }
+}
+
+fn World.sessions_on(self, host: Size) -> report.Sessions {
+  @people.filter(person => person.state == :working(host)).map(person => report.Login(person.name))
+}
+
+fn World.users_of(self, host: Size) -> Int {
+  @people.count(person => person.state is :working(on) | :sent(on, _) and on == host)
+}
+
+fn World.run_agent(edit self, index: Size, now: Moment) {
+  machine = copy @machines[index]
+  news = Report {
+    at: now,
+    phase: if machine.is_ready(now) {
+      :ready
+    } else if machine.is_on(now) {
+      :starting
+    } else {
+      :off
+    },
+    started_at: machine.started.map(started => Time(started)),
+    stopped_at: if machine.is_on(now) {
+      none
+    } else {
+      machine.stopped.map(stopped => Time(stopped))
+    },
+    accepts_logins: machine.accepts_logins,
+    software: machine.software,
+    sessions: @sessions_on(index),
+  }
+
+  if @is_lost() { return }
+  order = dispatch.answer(edit @service, machine.name, news, now).order
+  if order is :stop { expect @users_of(index) == 0 }
+  if @is_lost() { return }
+
+  @machines[index].accepts_logins = order is :accept
+  if order is :prepare and not machine.is_on(now) {
+    @machines[index].started = now
+    @machines[index].stopped = none
+  }
+
+  if order is :stop and machine.is_on(now) and machine.stopped is none {
+    @machines[index].stopped = now + 30s + @up_to(3)
+  }
+}
+
+fn World.move_person(edit self, index: Size, now: Moment) {
+  person = copy @people[index]
+  match person.state {
+    :away if now >= person.comes => {
+      placed = dispatch.place(edit @service, person.name, now) catch _ {
+        @minutes_waited += 1
+        return
+      }
+
+      host = @machines.find_where(it => it.name == placed.host) else panic("that's a host")
+      machine = copy @machines[host]
+      expect machine.is_ready(now) and machine.stopped is none and machine.accepts_logins
+      expect machine.software.has(person.software) and @users_of(host) < machine.places
+      @people[index].state = :sent(host, now + @up_to(4))
+    }
+    :sent(host, lands) if now >= lands => {
+      expect @machines[host].is_ready(now) and @machines[host].accepts_logins
+      @people[index].state = :working(host)
+    }
+    else => {}
+  }
+}
+
+// Returns the hours that the service's cost report has for the day.
+fn World.live_through_day(edit self) -> Int {
+  for minute in 1..=1_080 {
+    now = at("06:00") + minute * 1m
+    for edit person in @people {
+      if now >= person.leaves and person.state is :away | :working(_) { person.state = :gone }
+    }
+
+    // Agents report a logout at once, so they go before those who want the place.
+    for index in 0..@machines.size { @run_agent(index, now) }
+    for index in 0..@people.size { @move_person(index, now) }
+    for edit machine in @machines {
+      if machine.is_on(now)
+          and machine.started is some(started)
+          and (now - started).seconds() % 3_600 == 0 {
+        machine.hours_billed += 1
+      }
+    }
+  }
+
+  midnight = at("00:00") + 24h
+  for machine in @machines {
+    rentals = @service.rentals_of(machine.name)
+    expect billing.charge(rentals, at("00:00"), midnight + 1s, midnight + 1s).0
+      == machine.hours_billed
+  }
+
+  @machines.sum(machine => machine.hours_billed)
+}
+
+// Returns the hours and the number of shortages that the service foresees at dawn.
+fn World.foresee(edit self) -> (Int, Int) {
+  (dawn, midnight) = (at("06:00"), at("00:00") + 24h)
+  for index in 0..@machines.size { @run_agent(index, dawn) }
+  view = outlook.survey(@service, dawn, midnight)
+  rentals = forecast.planned_rentals(view).flat_map(((_, planned)) => planned)
+  (billing.charge(rentals, dawn, midnight, dawn).0, forecast.shortages(view, dawn, midnight).size)
+}
+
+fn tax_office() -> World {
+  var world = World { rng: random.new(1), is_rough: false }
+  for _ in 0..4 { world.add_host(4, 1, ["lacerte"]) }
+  world.add_host(4, 2, ["lacerte", "gusto"])
+  world.add_shift("lacerte", at("08:00"), at("12:00"), 4)
+  world.add_shift("lacerte", at("08:00"), at("17:00"), 7)
+  world.add_shift("gusto", at("10:00"), at("14:00"), 3)
+  world.add_shift("lacerte", at("12:00"), at("16:00"), 5)
+  world.add_shift("lacerte", at("19:00"), at("21:00"), 2)
+  world
+}
+
+test "on a calm day nobody waits, the hosts cost what was forecast, and all end up off" {
+  var world = tax_office()
+
+  // Two hosts run from 07:45 to 17:45 and one to 16:45. Payroll's takes 5 hours, and the evening 3.
+  expect world.foresee() == (37, 0)
+  expect world.live_through_day() == 37
+  expect world.minutes_waited == 0
+    and world.machines.all(it => it.stopped is not none or it.started is none)
+}
+
+test "a slow logout can cost more than was forecast, since a free place is never withheld" {
+  var world = tax_office()
+  for edit person in world.people {
+    if person.leaves == at("12:00") { person.leaves += 1m }
+  }
+
+  // One of the noon shift gets the place on payroll's host, which then stays on until 16:45.
+  expect world.foresee() == (37, 0)
+  expect world.live_through_day() == 39
+}
+
+type Few = Int where 1 <= it <= 4
+type Quarters = Int where 0 <= it <= 24
+data AnyHost { places: Few, price: Few, has_gusto: Bool }
+data AnyShift { starts: Quarters, length: Quarters, size: Few, needs_gusto: Bool }
+
+fn any_office(hosts: [AnyHost], shifts: [AnyShift], seed: u64, is_rough: Bool) -> World {
+  var world = World { rng: random.new(seed), is_rough }
+  for it in hosts {
+    world.add_host(
+      it.places,
+      it.price,
+      if it.has_gusto { ["lacerte", "gusto"] } else { ["lacerte"] },
+    )
+  }
+
+  for it in shifts {
+    starts = at("07:00") + it.starts * 15m
+    team: Name = if it.needs_gusto { "gusto" } else { "lacerte" }
+    world.add_shift(team, starts, starts + (it.length + 1) * 15m, it.size)
+  }
+
+  world
+}
+
+test "on a rough day no session is cut off or misplaced, and the bill is exact" (
+  hosts: [AnyHost; 3],
+  shifts: [AnyShift; 4],
+  seed: u64,
+) {
+  set_time_limit(5m)
+  var world = any_office(hosts, shifts, seed, is_rough: true)
+  _ = world.live_through_day()
+}
+
+test "on any calm day that shows no shortage, nobody waits" (
+  hosts: [AnyHost; 3],
+  shifts: [AnyShift; 4],
+) {
+  set_time_limit(5m)
+  var world = any_office(hosts, shifts, 0, is_rough: false)
+  (_, shortages) = world.foresee()
+  _ = world.live_through_day()
+  if shortages == 0 { expect world.minutes_waited == 0 }
+  expect world.machines.all(it => not it.is_on(at("23:00")))
+}
