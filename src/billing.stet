@@ -87,7 +87,7 @@ pub fn Rental.continues(self, earlier: Rental) -> Bool {
 // latest, and the one that it replaces, if the machine has been started again.
 pub fn follow(latest: Rental?, seen: Rental) -> (Rental, Rental?) {
   // A start that's reported again, or reported a little differently, isn't a new rental.
-  claim if latest is some(was) and seen.started <= was.until {
+  claim if latest is some(was) and not is_new_start(was, seen.started) {
     result.1 is none
       and result.0.started == was.started
       and result.0.price == was.price
@@ -99,7 +99,7 @@ pub fn follow(latest: Rental?, seen: Rental) -> (Rental, Rental?) {
   }
 
   // A rental that's replaced is kept, and is over by the time that the next one starts.
-  claim if latest is some(was) and seen.started > was.until {
+  claim if latest is some(was) and is_new_start(was, seen.started) {
     result.1 is some(past)
       and past.started == was.started
       and past.price == was.price
@@ -110,11 +110,17 @@ pub fn follow(latest: Rental?, seen: Rental) -> (Rental, Rental?) {
   }
 
   was = latest else return (seen, none)
-  if seen.started <= was.until {
+  is_instant_restart = not was.is_running and was.started < was.until and was.until == seen.started
+  if seen.started <= was.until and not is_instant_restart {
     return (Rental { ..was, until: max(was.until, seen.until), is_running: seen.is_running }, none)
   }
 
   // If its stop was never reported, all that's known is that it came before this start.
   until = if was.is_running { seen.started } else { was.until }
   (seen, Rental { ..was, until, is_running: false })
+}
+
+// A machine can't have started while it was known to be on, but may have as soon as it stopped.
+spec fn is_new_start(was: Rental, started: Moment) -> Bool {
+  started > was.started and if was.is_running { started > was.until } else { started >= was.until }
 }

@@ -42,3 +42,8 @@ test "a later start is a new rental, even if the stop was missed" {
   expect follow(stopped("09:00", "09:30"), again) == (again, some(stopped("09:00", "09:30")))
   expect follow(running("09:00", "09:30"), again) == (again, some(stopped("09:00", "09:40")))
 }
+
+test "a start in the same second as the last stop is a new rental" {
+  again = running("09:30", "09:31")
+  expect follow(stopped("09:00", "09:30"), again) == (again, some(stopped("09:00", "09:30")))
+}

@@ -139,5 +139,15 @@ pub State is saved_state.Stored {
 
     kept_rentals = tx.keeps_rule("a rental is never lost, shortened or overlapped", none_lost)
     proved require kept_rentals
+
+    // With the rule above, this keeps each rental in exactly one place.
+    none_added = past_rentals.all_changes(before.past_rentals, ((name, started), _, past) => {
+      past?.started == started
+        and before.hosts.get(name)?.rental?.started == started
+        and hosts.get(name)?.rental?.started != started
+    })
+
+    kept_once = tx.keeps_rule("a rental is only filed away as it's replaced", none_added)
+    proved require kept_once
   }
 }

@@ -71,6 +71,15 @@ test "a rental is never lost, shortened or overlapped" {
   }
 }
 
+test "a rental is only filed away as it's replaced" {
+  var before = office()
+  hear_from_oak(edit before, "08:30", "08:00")
+  expect broken_by(before, "host:oak", access.agent_role, state => {
+    latest = state.rentals_of("oak")[0]
+    state.past_rentals.insert(("oak", each(at("08:00"), at("07:00"))), latest)
+  }) == "a rental is only filed away as it's replaced"
+}
+
 type Minutes = Int where 1 <= it <= 150
 
 // How a machine was really used, and how well its agent told of it.
