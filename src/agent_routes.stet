@@ -11,7 +11,9 @@ import ./host { BadReport, Order }
 import ./report { Report }
 import ./state { database }
 
-pub fn add_routes(edit router: http.Router<Text>) { router.write("POST /reports", receive) }
+pub fn add_routes(edit router: http.Router<Text>) {
+  router.with(http.Options { cpu: 1s }, group => group.write("POST /reports", receive))
+}
 
 data Answer is Json { order: Order }
 

@@ -1,5 +1,8 @@
+import server/saved_state
+import ./access
 import ./host { Order }
 import ./samples { add_shift, at, off, office, ready }
+import ./terms { Time }
 
 fn order(edit state: State, name: Str, news: Report) -> Order {
   answer(edit state, name, news, news.at).order
@@ -139,4 +142,50 @@ test "someone on overtime can reconnect, and someone on a silent host starts afr
 
   expect order(edit state, "elm", ready(at("18:00"), at("09:45"), ["ann"])) == :drain
   expect place(edit state, "ann", at("18:00")) == Placement { host: "elm", held_until: none }
+}
+
+type Minutes = Int where 0 <= it <= 70
+type Someone = ann | bo | cy | stranger
+
+data AnyReport {
+  phase: report.Phase,
+  started_ago: Minutes?,
+  stopped_ago: Minutes?,
+  progress: report.Percent,
+  accepts_logins: Bool,
+  sessions: List<Someone>,
+}
+
+type Step = wait(Minutes) | hear(AnyReport) | arrive(Someone) | retire(Bool)
+
+test "an agent that says anything at all can't break a rule or cause a panic" (steps: List<Step>) {
+  var state = office(["oak"]), now: Moment = at("09:00")
+  add_shift(edit state, "09:00", "12:00", ["ann", "bo", "cy"])
+  for step in steps {
+    now += 1s
+    before = copy state
+    match step {
+      :wait(minutes) => now += minutes * 1m
+      :hear(it) => {
+        news = Report {
+          ..off(now),
+          phase: it.phase,
+          started_at: it.started_ago.map(ago => Time(now - ago * 1m)),
+          stopped_at: it.stopped_ago.map(ago => Time(now - ago * 1m)),
+          progress: it.progress,
+          accepts_logins: it.accepts_logins,
+          sessions: it.sessions.first_items(5).map(someone => report.Login(someone.name)),
+        }
+
+        _ = order(edit state, "oak", news) catch :impossible { continue }
+      }
+      :arrive(someone) => _ = place(edit state, someone.name, now) catch _ { continue }
+      :retire(is_retired) =>
+        _ = state.hosts.update("oak", oak => { oak.settings.is_retired = is_retired })
+    }
+
+    var tx = saved_state.fake_tx("host:oak", now, access.manager_role)
+    saved_state.run_rules(before, state, edit tx)
+    expect tx.broken_rule is none
+  }
 }

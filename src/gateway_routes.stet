@@ -9,7 +9,9 @@ import ./dispatch { Refusal }
 import ./report { Login }
 import ./state { database }
 
-pub fn add_routes(edit router: http.Router<Text>) { router.write("POST /sessions", place) }
+pub fn add_routes(edit router: http.Router<Text>) {
+  router.with(http.Options { cpu: 1s }, group => group.write("POST /sessions", place))
+}
 
 data Arrival is Json { person: Login }
 

@@ -1,6 +1,8 @@
 // These tests run the real server on a simulated network, disk and clock.
 import json
 import tasks
+import server/access_test { Customer }
+import server/request_search
 import server/scenarios { Reply, TestClient, anonymous, as_user, kill, power_loss, start, wait }
 import ./report { Report }
 import ./samples { at, off, ready }
@@ -342,4 +344,35 @@ test "shifts that lack places, software or time to start a host are listed" {
     expect manager().get("/shortages?to={at("12:00")}").int_at("shifts.size") == 1
     expect gateway().get("/shortages").status() == 403
   })
+}
+
+// There's one firm, whose managers share everything, so this sets up a team with a shift and a
+// host. The next two tests find each route by themselves.
+fn set_up_team(name: Str) -> Customer {
+  add_team(name, ["lacerte"])
+  _ = add_shift(name, "09:00", "17:00", [name])
+  agent = add_host(name, 2)
+  _ = send(agent, ready(Clock.now(), at("08:45")))
+  expect ask_for_session(name).status() == 201
+  expect costs("00:00", "23:00").status() == 200
+  Customer {
+    people: [manager(), gateway()],
+    refused: [
+      (manager(), "POST /reports"),
+      (manager(), "POST /sessions"),
+      (gateway(), "/* except /sessions /healthz"),
+      (agent, "/* except /reports /healthz"),
+    ],
+  }
+}
+
+test "each route refuses the other kinds of caller" {
+  set_time_limit(5m)
+  access_test.run(with_server, set_up_team, [:shared("/*")])
+}
+
+// The search can't guess a time that a report would be accepted at, so dispatch.tests makes those.
+test "no sequence of requests breaks a rule" (seed: request_search.Seed) {
+  set_time_limit(5m)
+  request_search.run(with_server, seed, set_up_team, except: ["POST /reports"])
 }

@@ -79,14 +79,23 @@ fn duties_at(shifts: [(Text, Shift)], now: Moment) -> Map<Text, Duty> {
   duties
 }
 
+// Asking each host about each team would take most of a large plan's time, so this first lists the
+// hosts that have each piece of software.
 fn pools_for(state: State, shifts: [(Text, Shift)], machines: [Host]) -> Pools {
+  var installed = Map<Text, List<Bool>>()
+  for at, machine in machines {
+    latest = machine.report else continue
+    for name in latest.software {
+      installed.get_or_insert_by(name, () => List.filled(machines.size, false))[at] = true
+    }
+  }
+
   var pools: Pools = Map()
   for (_, shift) in shifts {
     if pools.has(shift.team) { continue }
-    needs = state.software_of(shift.team)
-    var pool = List<Size>()
-    for at, machine in machines {
-      if machine.has_software(needs) { pool.push(at) }
+    var pool = List.filled_by(machines.size, at => Size(at))
+    for name in state.software_of(shift.team) {
+      if installed.get(name) is some(is_on) { pool.retain(at => is_on[at]) } else { pool.clear() }
     }
 
     pools[shift.team] = pool
