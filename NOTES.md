@@ -13,3 +13,29 @@
 4. Nobody on a shift is turned away while a host that suits them has a free place.
 5. A host that nobody needs stays on for the hour that's been paid for, and stops before the next.
 6. Only a manager changes the schedule or sees the costs, and a host reports only for itself.
+
+## Other rules
+Planning
+- A host is told to prepare its startup time plus five minutes before it's needed.
+- People are booked where they wait least, then where they add least cost, then beside those who finish closest to them. So a slow logout at a change of shift can cost more than was forecast.
+- A shift leaves room on the hosts that an overlapping team depends on, if it has somewhere else to go. When there's no room for both, the one that starts first is booked first.
+- Someone who stays past their shift is expected to stay as long again, up to an hour. Any other session that no shift explains is expected to last another hour.
+- A start that's overdue is expected to take as long again, so another host is prepared once that would be quicker.
+- A host whose people have all finished their shifts is drained, unless the plan has more for it.
+- A host that hasn't reported for three minutes is silent. The plan does without it, its people can get a session elsewhere, and forecasts list it in `silent_hosts`.
+- When reports resume after all hosts have been silent, plans count on every host for three minutes, so that an outage of the service starts no extra ones.
+
+Sessions
+- Someone may ask for a session 15 minutes before their shift, but until it starts they only get a place that was planned for that shift.
+- Someone who has a session goes back to it, even on a draining host or after their shift, unless that host lacks their current team's software.
+- A held place is only given up on a report: that the session has begun, that five minutes have passed without it, or that the machine is off.
+- Logins are matched to the names on shifts whatever their case. Every session takes a place, whoever's it is.
+- A session that doesn't come through the gateway is only known from the next report, so until then its place may be given to someone else.
+
+Costs
+- A rental keeps the price that its host had when it was first reported.
+- A machine is charged for until it's reported off, even while it's silent. If the report then gives an earlier stop, the cost report goes down to match.
+- If a stop is never reported, the rental is taken to have lasted until the next start. If it's reported without a time, it's taken to be at that report.
+- A forecast leaves out whatever a silent host goes on to cost after its known sessions should have ended.
+- Hosts and teams are never deleted. A host that's no longer used is retired, and stays in the cost report.
+- The limit on shifts a day counts those that start in one day in UTC.

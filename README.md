@@ -1,3 +1,87 @@
 # Seasonal Desktop Host Planner
 
-An HTTP service, written in Stet, that starts and drains rented remote desktop hosts around a tax office's shifts.
+An HTTP service, written in Stet, that starts and drains rented remote desktop hosts around a tax office's shifts. It groups people who finish at similar times, uses each hour that's been paid for, and leaves open sessions alone.
+
+It has three kinds of caller, each with a bearer token:
+- **Managers** enter teams, shifts and hosts, and read costs, forecasts and shortages.
+- **Each host's agent** reports on its machine, and gets an order in the reply. It runs outside the machine, since it's what starts it.
+- **The gateway** asks which host to send each person to.
+
+## Running it
+
+    stet build
+    MANAGER_TOKENS=mia:a-long-random-manager-token GATEWAY_TOKENS=gate:a-long-random-gateway-token tmp/main
+
+Each setting is a list of `name:token` pairs, separated by commas. It listens on `HOST` and `PORT` (127.0.0.1:8080), and keeps its data in the folder `DATA` (data/).
+
+This sets up a shift that's just starting, reports a ready host, and places someone on it. It needs GNU `date`.
+
+```sh
+api() { token=$1 method=$2 path=$3; shift 3; curl -s -w '\n' -X $method "127.0.0.1:8080$path" -H "Authorization: Bearer $token" "$@"; }
+at() { date -u -d "$1" +%FT%TZ; }
+mia=a-long-random-manager-token
+
+api $mia PUT /teams/returns --json '{"software": ["lacerte-2026"]}'
+api $mia POST /shifts --json '{"team": "returns", "people": ["ann", "bo", "cy"],
+  "starts": "'$(at now)'", "ends": "'$(at '8 hours')'"}'
+api $mia PUT /hosts/oak --json '{"places": 2, "hourly_price": 0.376, "startup_minutes": 10}'
+oak=$(api $mia POST /hosts/oak/key | sed 's/.*"key":"\([^"]*\)".*/\1/')
+
+api $oak POST /reports --json '{"at": "'$(at now)'", "phase": "ready", "started_at": "'$(at '15 minutes ago')'",
+  "accepts_logins": true, "software": ["lacerte-2026"], "sessions": []}'     # {"order":"accept"}
+api a-long-random-gateway-token POST /sessions --json '{"person": "ann"}'    # {"host":"oak",…}
+
+api $mia GET "/costs?from=$(at yesterday)&to=$(at now)"   # 1 hour
+api $mia GET /forecast                                    # 8 more
+api $mia GET /shortages                                   # short by 1
+```
+
+## The API
+Times are RFC 3339, and a period includes its start but not its end. Names are 1 to 64 of a-z, 0-9, `.`, `_`, `@` and `-`. Prices have up to four decimal places. A refusal is `{"error": CODE, "message": …}`.
+
+| Managers | |
+|-|-|
+| `PUT /teams/NAME`, `GET /teams` | `software`, with any version in its name |
+| `POST /shifts`, `PUT /shifts/ID`, `DELETE /shifts/ID` | `team`, `starts`, `ends` and `people`. It's refused with `bad_length`, `unknown_team` or `double_booked` |
+| `GET /shifts?from=&limit=&cursor=` | Shifts by their start. Pass a page's `next` as the `cursor` |
+| `PUT /hosts/NAME` | `places`, `hourly_price`, `startup_minutes` and `retired`. A retired host gets nobody new, and stops once it's empty |
+| `POST /hosts/NAME/key` | A `key` for the host's agent. It's shown once, and replaces the last |
+| `GET /hosts` | Each host's settings, order, held places and latest report |
+| `GET /costs?from=&to=` | The billing hours that started in that period, and their cost, by host and in all |
+| `GET /forecast?to=` | The same for the hours still to start. `to` is two weeks ahead by default, and 120 days at most |
+| `GET /shortages?to=` | Shifts likely to lack room. `short_by` people have no place at the start, `all_placed_at` is when they all will or null, and `suitable_places` counts the places that have the team's software |
+
+**The gateway** sends `POST /sessions` with a `person`. A 201 names the `host` on which a place is held for five minutes, and a 200 names the one where they already have a session. A 409 is `no_shift`, or `no_room`, which is worth trying again in a minute.
+
+**An agent** sends `POST /reports` at least once a minute, one at a time, and at once when anything changes. If it gets no order, it carries on as it was and sends a fresh report.
+
+| Field | |
+|-|-|
+| `at` | When it looked. It has to be later than the last report's, and within two minutes of the service's clock |
+| `phase` | `off`, `starting` or `ready` |
+| `started_at`, `stopped_at` | The provider's times. A machine that's on has only `started_at`. One that's off should have both, for its last rental |
+| `progress` | While it's starting, 0 to 100. This is optional |
+| `accepts_logins` | Whether a new session could begin. Close logins before listing the sessions |
+| `software` | What's installed on its disk, even while it's off |
+| `sessions` | The login of each open session, including disconnected ones |
+
+| `order` | The agent should |
+|-|-|
+| `prepare` | Start the machine, or go on starting it |
+| `accept` | Allow logins |
+| `drain` | Refuse new logins, and let open sessions carry on and reconnect |
+| `stop` | Stop the machine, or leave it off |
+
+There may be 100 teams, 200 hosts in service with up to 100 places each, and 100 shifts a day of up to 200 people and 24 hours each. At that size a report took about 15 ms and a 120-day forecast under a second. The worst schedule that we could devise took 11 s to forecast.
+
+## What's proved, and what's tested
+These are proved, taking the agents' reports and the store's library on trust:
+- **A host's order is never `stop` while its latest report has a session, or while a place is held on it.** A machine that's on also has to have reported that it refuses logins.
+- **A new place is only given on a host that's ready, accepting, not retired, heard from within three minutes, has the team's software and has a place free.** Finding the person's team is only tested.
+- **Once a shift has started, the choice of host only comes up empty if no host that it's given could take the person.** That it's given every host is only tested.
+- **A rental's started hours are counted exactly, each in the period that it starts in.** A start that's reported again isn't a new rental. No change loses or shortens a rental, keeps one twice, or starts one before the last has ended. Reading a rental's times from a report, and gathering the rentals into the cost report, are only tested.
+- **An idle host in service that the plan doesn't need is kept on for the first 55 minutes of each billing hour, and is drained or stopped in the last five.** One that's already shutting down isn't called back.
+
+On every change, it's checked that only a manager edits teams, shifts, hosts' settings and keys, and that a host reports only for itself.
+
+The rest is only tested: who may call each route, which hosts the plan needs, how it groups people, the forecast and the shortages. The plan is greedy, so it isn't always the cheapest possible. The tests include whole simulated days with lost reports and slow machines, requests that race, crashes and disk faults, and the built server at its limits (test/largest.py).

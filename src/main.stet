@@ -1,7 +1,18 @@
 // A service that starts and drains remote desktop hosts around a tax office's shifts.
 //
+// A report or a request for a session goes to dispatch.stet. That gets a fresh plan from
+// outlook.stet and planner.stet, and host.stet decides what's safe to do about it. Forecasts read
+// the same plan further ahead.
+//
 // What must never happen, and what stops it:
-// - Anyone but a manager changes the schedule. `State.rules` refuses that, whichever route tries.
+// - A host is told to stop while it's in use. The claims on `Host` rule that out.
+// - Someone is sent to a host that isn't ready, lacks their software or is full. `Host.can_take`
+//   says what that means, and `State.rules` is proved to hold every route to it.
+// - A billing hour is missed or counted twice. billing.stet's claims cover the counting, and
+//   `State.rules` is proved to keep each rental once.
+// - Someone on a shift is turned away while there's room. `choose_host` claims that they aren't.
+// - A paid hour is thrown away, or an idle one is bought. See the claims on `Host.give_order`.
+// - A caller does another's work. access.stet refuses that, and `State.rules` guards the data.
 
 import cores
 import settings
