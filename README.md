@@ -77,7 +77,7 @@ There may be 100 teams, 200 hosts in service with up to 100 places each, and 100
 ## What's proved, and what's tested
 These are proved, taking the agents' reports and the store's library on trust:
 - **A host's order is never `stop` while its latest report has a session, or while a place is held on it.** A machine that's on also has to have reported that it refuses logins.
-- **A new place is only given on a host that's ready, accepting, not retired, heard from within three minutes, has the team's software and has a place free.** Finding the person's team is only tested.
+- **A new place is only given on a host that's ready, accepting, not retired, heard from within three minutes, has the team's software and has a place free.** That's proved of the choice, and checked again on the stored host at every placement. Finding the person's team is only tested.
 - **Once a shift has started, the choice of host only comes up empty if no host that it's given could take the person.** That it's given every host is only tested.
 - **A rental's started hours are counted exactly, each in the period that it starts in.** A start that's reported again isn't a new rental. No change loses or shortens a rental, keeps one twice, or starts one before the last has ended. Reading a rental's times from a report, and gathering the rentals into the cost report, are only tested.
 - **An idle host in service that the plan doesn't need is kept on for the first 55 minutes of each billing hour, and is drained or stopped in the last five.** One that's already shutting down isn't called back.

@@ -42,6 +42,8 @@ pub fn place(edit state: State, person: Str, now: Moment) -> Placement {
   chosen = choose_host(view, person, duty, needs, now) else fail Refusal.no_room
   name = view.plan.hosts[chosen].name
   var machine = state.hosts.get(name) else panic("the plan's hosts are the state's")
+
+  // allow(slow-guard): the choice was made on the plan's copy, and this checks the stored host.
   hold = machine.hold_place(person, duty.team, needs, now)
   state.hosts.put(name, machine)
   Placement { host: name, held_until: hold.expires }
