@@ -3,9 +3,12 @@ import json
 import tasks
 import server/access_test { Customer }
 import server/request_search
-import server/scenarios { Reply, TestClient, anonymous, as_user, kill, power_loss, start, wait }
+import server/scenarios {
+  Reply, TestClient, anonymous, as_user, kill, move_clock, power_loss, start, wait,
+}
 import ./report { Report }
-import ./samples { at, off, ready }
+import ./samples { at, off, ready, refusing }
+import ./terms { Time }
 
 with scenarios
 
@@ -343,6 +346,79 @@ test "shifts that lack places, software or time to start a host are listed" {
 
     expect manager().get("/shortages?to={at("12:00")}").int_at("shifts.size") == 1
     expect gateway().get("/shortages").status() == 403
+  })
+}
+
+// Sets up ann's team and shift at 08:54, with oak as the cheapest host. Returns oak's agent.
+fn office_before_nine(people: List<Text> = ["ann"], starts: Str = "09:00") -> TestClient {
+  move_clock(at("08:54") - Clock.now())
+  add_team("returns", ["lacerte"])
+  _ = add_shift("returns", starts, "17:00", people)
+  add_host("oak", 2, price: "1")
+}
+
+fn minutes(first: Str, last: Str) -> List<Time> {
+  List.filled_by((at(last) - at(first)) / 1m + 1, i => Time(at(first) + i * 1m))
+}
+
+// Sends a report when its time comes, and returns the order that answers it.
+fn order_for(agent: TestClient, news: Report) -> Text {
+  wait(news.at - Clock.now())
+  send(agent, news).text_at("order")
+}
+
+// Returns what the shortages say of the only shift, which has to be listed. A request takes a few
+// milliseconds, so the time is to the nearest second.
+fn shortage() -> (Int, Moment?, Int) {
+  short = manager().get("/shortages")
+  expect short.int_at("shifts.size") == 1
+  all_placed_at = json.decode<Moment?>(short.json_at("shifts.0.all_placed_at"))
+    .map(time => Moment.from_seconds((time + 500ms).seconds()))
+  (short.int_at("shifts.0.short_by"), all_placed_at, short.int_at("shifts.0.suitable_places"))
+}
+
+fn has_no_shortage() -> Bool { manager().get("/shortages").json_at("shifts") == "[]" }
+
+test "a spare is started for a host that won't take logins, which stops after its paid hour" {
+  is_restarted = each(false, true)
+  with_server(() => {
+    (oak, elm) = (office_before_nine(), add_host("elm", 2, price: "2"))
+    for now in minutes("08:55", "08:58") {
+      if is_restarted and now == at("08:57") {
+        kill()
+        start([])
+      }
+
+      expect order_for(oak, refusing(now, at("08:45"))) == "accept"
+      expect order_for(elm, off(now)) == "stop" and has_no_shortage()
+    }
+
+    expect order_for(oak, refusing(at("08:59"), at("08:45"))) == "accept"
+    expect order_for(elm, off(at("08:59"))) == "prepare"
+    expect shortage() == (1, some(at("09:09")), 2)
+    expect manager().get("/forecast").json_at("hosts")
+      == `[{"host":"elm","hours":9,"cost":18.0000}]`
+
+    for now in minutes("09:00", "09:08") {
+      expect order_for(oak, refusing(now, at("08:45"))) == "accept"
+      expect order_for(elm, Report { ..refusing(now, at("08:59")), phase: :starting }) == "prepare"
+      expect ask_for_session("ann").text_at("error") == "no_room"
+    }
+
+    expect order_for(oak, refusing(at("09:09"), at("08:45"))) == "accept"
+    expect order_for(elm, ready(at("09:09"), at("08:59"))) == "accept"
+    placed = ask_for_session("ann")
+    expect placed.status() == 201 and placed.text_at("host") == "elm"
+
+    for now in minutes("09:10", "09:40") {
+      expect order_for(oak, refusing(now, at("08:45")))
+        == if now < at("09:40") { "accept" } else { "stop" }
+      expect order_for(elm, ready(now, at("08:59"), ["ann"])) == "accept"
+    }
+
+    stopped = Report { ..off(at("09:41")), started_at: at("08:45"), stopped_at: at("09:40:30") }
+    expect order_for(oak, stopped) == "stop"
+    expect costs("00:00", "23:00").json_at("hosts.1") == `{"host":"oak","hours":1,"cost":1.0000}`
   })
 }
 

@@ -25,6 +25,10 @@ pub fn ready(now: Time, started: Time, sessions: Sessions = []) -> Report {
   Report { ..off(now), phase: :ready, started_at: started, accepts_logins: true, sessions }
 }
 
+pub fn refusing(now: Time, started: Time, sessions: Sessions = []) -> Report {
+  Report { ..ready(now, started, sessions), accepts_logins: false }
+}
+
 // Returns an office with one team, "returns", and these hosts, each of which has two places.
 pub fn office(hosts: [Str]) -> State {
   var state = State()
