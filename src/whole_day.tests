@@ -20,6 +20,7 @@ data Machine {
   started: Moment? = none,  // its latest start
   stopped: Moment? = none,  // which may be just ahead, while it shuts down
   accepts_logins: Bool = false,
+  hang: (Moment, Moment)? = none,  // from when until when it refuses logins, whatever it's told
   hours_billed: Int = 0,
 }
 
@@ -31,14 +32,21 @@ fn Machine.is_ready(self, now: Moment) -> Bool {
   @is_on(now) and @started is some(started) and now >= started + @boot_time
 }
 
+fn Machine.is_hung(self, now: Moment) -> Bool {
+  @hang is some((from, until)) and from <= now < until
+}
+
 type Whereabouts = away | sent(host: Size, lands: Moment) | working(Size) | gone
 
 data Person {
   name: Text,
+  shift: Text,
   software: Name,
   comes: Moment,
   leaves: Moment,
   state: Whereabouts = :away,
+  minutes_unlisted: Int = 0,  // of waiting on end, while their shift wasn't listed as short
+  minutes_unhelped: Int = 0,  // of waiting on end, while a spare was left off
 }
 
 data World {
@@ -76,7 +84,7 @@ fn World.add_shift(edit self, team: Name, starts: Moment, ends: Moment, size: In
   @service.shifts.put(people[0], Shift { team, starts, ends, people })
   for name in people {
     (comes, leaves) = (starts + @up_to(30) - @up_to(20), ends + @up_to(90) - @up_to(30))
-    @people.push(Person { name, software: team, comes, leaves })
+    @people.push(Person { name, shift: people[0], software: team, comes, leaves })
   }
 }
 
@@ -105,7 +113,7 @@ fn World.run_agent(edit self, index: Size, now: Moment) {
     } else {
       machine.stopped.map(stopped => Time(stopped))
     },
-    accepts_logins: machine.accepts_logins,
+    accepts_logins: machine.accepts_logins and not machine.is_hung(now),
     software: machine.software,
     sessions: @sessions_on(index),
   }
@@ -126,24 +134,48 @@ fn World.run_agent(edit self, index: Size, now: Moment) {
   }
 }
 
+// Someone has just been turned away. That mustn't go on unless a manager is warned, nor while a
+// machine that could serve them is left off.
+fn World.check_wait(edit self, index: Size, now: Moment) {
+  person = copy @people[index]
+  shortages = forecast.shortages(outlook.survey(@service, now, now), now, now + 1s)
+  is_listed = shortages.any(it => it.shift == person.shift)
+  minutes_unlisted = if is_listed { 0 } else { person.minutes_unlisted + 1 }
+
+  // A spare is no use if a place is about to come up anyway, or they're about to go home.
+  suitable = @machines.filter(it => it.software.has(person.software))
+  is_nearly_over = suitable.any(it => it.is_on(now) and not it.is_ready(now))
+    or @people.any(other => now < other.leaves <= now + 15m)
+  could_use_spare = not is_nearly_over and suitable.any(it => not it.is_on(now))
+  minutes_unhelped = if could_use_spare { person.minutes_unhelped + 1 } else { 0 }
+
+  // A machine takes a minute to open. One that hangs is found out at its fifth report.
+  allowed = 1 + 4 * suitable.count(it => it.hang is not none)
+  expect minutes_unlisted <= allowed
+  expect minutes_unhelped <= allowed
+  @people[index] = Person { ..person, minutes_unlisted, minutes_unhelped }
+}
+
 fn World.move_person(edit self, index: Size, now: Moment) {
   person = copy @people[index]
   match person.state {
     :away if now >= person.comes => {
       placed = dispatch.place(edit @service, person.name, now) catch _ {
         @minutes_waited += 1
+        if not @is_rough { @check_wait(index, now) }
         return
       }
 
       host = @machines.find_where(it => it.name == placed.host) else panic("that's a host")
       machine = copy @machines[host]
       expect machine.is_ready(now) and machine.stopped is none and machine.accepts_logins
+      expect @is_rough or not machine.is_hung(now)  // The report of a hang may have been lost.
       expect machine.software.has(person.software) and @users_of(host) < machine.places
       @people[index].state = :sent(host, now + @up_to(4))
     }
     :sent(host, lands) if now >= lands => {
       expect @machines[host].is_ready(now) and @machines[host].accepts_logins
-      @people[index].state = :working(host)
+      @people[index].state = if @machines[host].is_hung(now) { :away } else { :working(host) }
     }
     else => {}
   }
@@ -265,4 +297,38 @@ test "on any calm day that shows no shortage, nobody waits" (
   _ = world.live_through_day()
   if shortages == 0 { expect world.minutes_waited == 0 }
   expect world.machines.all(it => not it.is_on(at("23:00")))
+}
+
+data AnyHang { starts: Quarters, length: Quarters }
+
+fn World.hang_hosts(edit self, hangs: [AnyHang?]) {
+  for index, hang in hangs {
+    it = hang else continue
+    from = at("06:30") + it.starts * 15m
+    @machines[index].hang = (from, from + 2m + it.length * 29m)
+  }
+}
+
+test "whichever hosts won't take logins, nobody goes on waiting unlisted or beside a spare" (
+  hosts: [AnyHost; 3],
+  shifts: [AnyShift; 4],
+  hangs: [AnyHang?; 3],
+) {
+  set_time_limit(5m)
+  var world = any_office(hosts, shifts, 0, is_rough: false)
+  world.hang_hosts(hangs)
+  _ = world.live_through_day()
+  expect world.machines.all(it => not it.is_on(at("23:00")))
+}
+
+test "on a rough day with hosts that won't take logins, sessions are safe and the bill is exact" (
+  hosts: [AnyHost; 3],
+  shifts: [AnyShift; 4],
+  hangs: [AnyHang?; 3],
+  seed: u64,
+) {
+  set_time_limit(5m)
+  var world = any_office(hosts, shifts, seed, is_rough: true)
+  world.hang_hosts(hangs)
+  _ = world.live_through_day()
 }
