@@ -5,6 +5,8 @@
 - **When does a billing hour begin?** When the machine is started, and every 60 minutes after that until it's stopped. A provider that bills by the clock's hours would need another rule.
 - **Who asks for a new session?** The remote desktop gateway, which knows only a person's login. So a shift lists its people, and someone who is on no shift gets no new session.
 - **Should a place be kept for someone who hasn't come?** It is, until their shift ends or a manager takes them off it. That costs more than giving up on them, but nobody comes back from lunch to a stopped host.
+- **Whose clock times the wait for a host to take logins?** The agent's, by each report's `at`, so a slow delivery doesn't close a host. A gap in the reports doesn't end the wait.
+- **Should a host that hangs after every start be given up on?** It isn't. Once it reports off it's no longer closed, so the plan may choose it again, and its people lose another startup and four minutes. Several such hosts can keep being chosen ahead of a sound one, until a manager retires them.
 
 ## Rules that must always hold
 1. A host is never told to stop while it has an open session, or while someone is on their way to it.
@@ -13,6 +15,8 @@
 4. Nobody on a shift is turned away while a host that suits them has a free place.
 5. A host that nobody needs stays on for the hour that's been paid for, and stops before the next.
 6. Only a manager changes the schedule or sees the costs, and a host reports only for itself.
+7. Nobody goes on waiting for a closed host while a suitable host that could serve them is left off.
+8. A shift whose people lack a place because a host is closed is listed as short.
 
 ## Other rules
 Planning
@@ -24,6 +28,12 @@ Planning
 - A host whose people have all finished their shifts is drained, unless the plan has more for it.
 - A host that hasn't reported for three minutes is silent. The plan does without it, its people can get a session elsewhere, and forecasts list it in `silent_hosts`.
 - When reports resume after all hosts have been silent, plans count on every host for three minutes, so that an outage of the service starts no extra ones.
+
+Closed hosts
+- A host is closed once it has reported for more than three minutes that it's ready and not accepting logins, and each of those reports before the latest was answered `accept`.
+- It stays closed, whatever it's told next, until it reports that it accepts logins, is starting, or is off.
+- The plan books nobody new on it, and `suitable_places` leaves it out. People who have a session there still count as placed, and are still sent back to it.
+- It gets its orders as any host does on which nobody new is booked, so an empty one keeps its paid hour and then stops.
 
 Sessions
 - Someone may ask for a session 15 minutes before their shift, but until it starts they only get a place that was planned for that shift.

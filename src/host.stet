@@ -27,6 +27,15 @@ pub data Hold { person: Text, team: Text, expires: Moment }
 
 const hold_time = 5m
 
+// Whether a host opens when it's told to accept, going by its reports.
+type Opening =
+  | in_order
+  | awaited(since: Moment)  // Every report from then until the latest refused, and got `accept`.
+  | closed                  // That went on for too long.
+
+// The longest that a host may go on refusing logins, while it's told to accept them.
+const opening_time = 3m
+
 pub type Host {
   pub settings: Settings,
   pub readonly report: Report? = none,             // the latest
@@ -35,15 +44,21 @@ pub type Host {
   pub readonly holds: List<Hold> = [],
   pub readonly order: Order = :stop,
   ordered_at: Moment = Moment.epoch(),  // when the order last changed
+  opening: Opening = :in_order,
 }
-  // **Open sessions are left alone.** A host that's told to stop has no session, and has closed
-  // itself to logins, so that none can have begun since its report.
+  // **Open sessions are left alone.** A host that's told to stop has no session, and refuses
+  // logins, so that none can have begun since its report.
   claim if @order is :stop and @report is some(latest) {
     latest.sessions.is_empty() and (latest.phase is :off or not latest.accepts_logins)
   }
 
   // Nor is anyone on their way to it.
   claim if @order is :stop { @holds.is_empty() }
+
+  // A host that takes logins, or is starting or off, is never left out of the plan as closed.
+  claim if @opening is :closed {
+    @report is some(latest) and latest.phase is :ready and not latest.accepts_logins
+  }
 
 pub Host is store.Row
 
@@ -58,6 +73,9 @@ const max_skew = 2m
 pub fn Host.is_silent(self, now: Moment) -> Bool { @report is none or now - @heard_at > silence }
 
 pub fn Host.phase(self) -> Phase { @report?.phase else :off }
+
+// A closed host is up, but won't take logins although it was told to.
+pub fn Host.is_closed(self) -> Bool { @opening is :closed }
 
 // Only the past costs of such a host still matter.
 pub fn Host.is_gone(self) -> Bool { @settings.is_retired and @phase() is :off }
@@ -109,6 +127,11 @@ pub fn Host.record(edit self, news: Report, now: Moment) -> Rental? {
     }
   }
 
+  // A closed host stays closed for as long as it refuses logins, whatever it has been told since.
+  claim if (old self).is_closed() and news.phase is :ready and not news.accepts_logins {
+    @is_closed()
+  }
+
   if not news.is_possible() { fail BadReport.impossible }
   if (news.at - now).abs() > max_skew { fail BadReport.wrong_clock }
   if @report is some(latest) and news.at <= latest.at { fail BadReport.stale }
@@ -121,11 +144,14 @@ pub fn Host.record(edit self, news: Report, now: Moment) -> Rental? {
     past = replaced
   }
 
+  opening = @opening_after(news)
+
   // An order to stop lapses if the machine has been started again since, or is in use after all.
   is_new_start = news.phase is not :off and (not was_running or past is not none)
   if @order is :stop and (is_new_start or not news.is_vacant()) { @order = :drain }
   @report = news
   @heard_at = now
+  @opening = opening
 
   // Only a report can end a hold. By the clock alone, its session may just not be reported yet.
   arrived = @sessions()
@@ -134,6 +160,17 @@ pub fn Host.record(edit self, news: Report, now: Moment) -> Rental? {
   })
 
   past
+}
+
+// The host still has the report before `news`, and the order that answered that one.
+fn Host.opening_after(self, news: Report) -> Opening {
+  if not news.refuses_logins() { return :in_order }
+  if @is_closed() { return :closed }
+  previous = @report else return :in_order
+  if not previous.refuses_logins() or @order is not :accept { return :in_order }
+
+  since = if @opening is :awaited(first) { first } else { previous.at }
+  if news.at - since > opening_time { :closed } else { :awaited(since) }
 }
 
 fn Host.rental_seen_in(self, news: Report) -> Rental? {

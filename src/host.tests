@@ -1,5 +1,4 @@
-import ./report { Sessions }
-import ./samples { at, off, ready, settings }
+import ./samples { at, off, ready, refusing, settings }
 
 fn Host.hear(edit self, news: Report) { _ = @record(news, news.at) }
 
@@ -34,10 +33,6 @@ test "a report that contradicts itself is refused" {
   expect oak.hear(news) fails BadReport.impossible
 }
 
-fn closed(now: Str, started: Str, sessions: Sessions = []) -> Report {
-  Report { ..ready(at(now), at(started), sessions), accepts_logins: false }
-}
-
 fn Host.answer(edit self, news: Report, is_needed: Bool = false) -> Order {
   @hear(news)
   @give_order(is_needed, news.at)
@@ -48,8 +43,8 @@ test "an idle host uses up its hour, and then drains before it stops" {
   var oak = Host(settings(2))
   expect oak.answer(ready(at("10:14:59"), at("08:20"))) == :accept
   expect oak.answer(ready(at("10:15"), at("08:20"))) == :drain
-  expect oak.answer(closed("10:15:05", "08:20")) == :stop
-  expect oak.answer(closed("10:21", "08:20"), is_needed: true) == :stop
+  expect oak.answer(refusing(at("10:15:05"), at("08:20"))) == :stop
+  expect oak.answer(refusing(at("10:21"), at("08:20")), is_needed: true) == :stop
   expect oak.answer(off(at("10:22"))) == :stop
   expect oak.answer(off(at("10:23")), is_needed: true) == :prepare
 }
@@ -57,15 +52,64 @@ test "an idle host uses up its hour, and then drains before it stops" {
 test "a session that slips in before the drain keeps the host on, even a retired one" {
   var oak = Host(Settings { ..settings(2), is_retired: each(false, true) })
   expect oak.answer(ready(at("10:15"), at("08:20"))) == :drain
-  expect oak.answer(closed("10:16", "08:20", ["ann"])) == :drain
-  expect oak.answer(closed("10:17", "08:20")) == :stop
-  expect oak.answer(closed("10:18", "08:20", ["Administrator"])) == :drain
+  expect oak.answer(refusing(at("10:16"), at("08:20"), ["ann"])) == :drain
+  expect oak.answer(refusing(at("10:17"), at("08:20"))) == :stop
+  expect oak.answer(refusing(at("10:18"), at("08:20"), ["Administrator"])) == :drain
 }
 
 test "a host that's started by hand gets its paid hour, whatever the agent's clock says" {
   var oak = Host(settings(2))
   expect oak.answer(off(at("09:00"))) == :stop
-  _ = oak.record(Report { ..closed("09:03", "09:02"), phase: :starting }, at("09:01:30"))
+  _ = oak.record(Report { ..refusing(at("09:03"), at("09:02")), phase: :starting }, at("09:01:30"))
   oak.give_order(false, at("09:01:30"))
   expect oak.order == :prepare
+}
+
+test "a host is closed after more than three minutes by its reports, however late they come" {
+  var oak = Host(settings(2))
+  expect oak.answer(refusing(at("08:55"), at("08:45"))) == :accept
+  _ = oak.record(refusing(at("08:58"), at("08:45")), at("08:59"))
+  expect not oak.is_closed()
+  oak.give_order(false, at("08:59"))
+  _ = oak.record(refusing(at("08:58") + 1us, at("08:45")), at("08:59"))
+  expect oak.is_closed()
+}
+
+// Half are refusals, so that those come in runs.
+type Said = refuses | refuses_with_session | refuses_after_restart | accepts | is_starting | is_off
+type HalfMinutes = Int where 1 <= it <= 8
+data Exchange { after: HalfMinutes, said: Said, is_needed: Bool }
+
+// Looks back over all the reports and their answers, for a wait that ran out and hasn't been
+// undone.
+fn was_closed(history: [(Report, Order)]) -> Bool {
+  opened = history.find_last_where(((news, _)) => news.phase is not :ready or news.accepts_logins)
+  refusals = history[(opened else -1) + 1..]
+  for first in 0..refusals.size {
+    for last in first..refusals.size {
+      was_told = refusals[first..last].all(((_, order)) => order is :accept)
+      if was_told and refusals[last].0.at - refusals[first].0.at > 180s { return true }
+    }
+  }
+
+  false
+}
+
+test "a host is closed just when its whole history says so" (exchanges: List<Exchange>) {
+  var oak = Host(settings(2)), history = List<(Report, Order)>()
+  var started: Moment = at("08:45"), now: Moment = at("09:30")
+  for it in exchanges {
+    now += it.after * 30s
+    if it.said is :refuses_after_restart { started = now }
+    news = match it.said {
+      :refuses | :refuses_after_restart => refusing(now, started)
+      :refuses_with_session => refusing(now, started, ["zed"])
+      :accepts => ready(now, started)
+      :is_starting => Report { ..refusing(now, started), phase: :starting }
+      :is_off => off(now)
+    }
+
+    history.push((news, oak.answer(news, it.is_needed)))
+    expect oak.is_closed() == was_closed(history)
+  }
 }

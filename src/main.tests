@@ -422,6 +422,48 @@ test "a spare is started for a host that won't take logins, which stops after it
   })
 }
 
+test "a closed host's shift is short until the host takes logins" {
+  with_server(() => {
+    oak = office_before_nine()
+    for now in minutes("08:55", "09:04") {
+      expect order_for(oak, refusing(now, at("08:45"))) == "accept"
+      if now >= at("08:59") { expect shortage() == (1, none, 0) }
+    }
+
+    expect order_for(oak, ready(at("09:05"), at("08:45"))) == "accept" and has_no_shortage()
+    placed = ask_for_session("ann")
+    expect placed.status() == 201 and placed.text_at("host") == "oak"
+  })
+}
+
+test "someone with a session on a closed host keeps it, and needs no other place" {
+  with_server(() => {
+    (oak, elm) = (office_before_nine(["ann", "bo"]), add_host("elm", 2, price: "2"))
+    for now in minutes("08:55", "08:59") {
+      expect order_for(oak, refusing(now, at("08:45"), ["bo"])) == "accept"
+      expect order_for(elm, off(now)) == if now < at("08:59") { "stop" } else { "prepare" }
+    }
+
+    expect shortage() == (1, some(at("09:09")), 2)
+    for now in minutes("09:00", "09:50") {
+      expect order_for(oak, refusing(now, at("08:45"), ["bo"])) == "accept"
+      back = ask_for_session("bo")
+      expect back.status() == 200 and back.text_at("host") == "oak"
+    }
+  })
+}
+
+test "a report that accepts logins begins the wait again" {
+  with_server(() => {
+    (oak, elm) = (office_before_nine(), add_host("elm", 2, price: "2"))
+    for now in minutes("08:55", "09:02") {
+      news = Report { ..ready(now, at("08:45")), accepts_logins: now == at("08:57") }
+      expect order_for(oak, news) == "accept"
+      expect order_for(elm, off(now)) == if now < at("09:02") { "stop" } else { "prepare" }
+    }
+  })
+}
+
 // There's one firm, whose managers share everything, so this sets up a team with a shift and a
 // host. The next two tests find each route by themselves.
 fn set_up_team(name: Str) -> Customer {

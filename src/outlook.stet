@@ -133,11 +133,16 @@ fn supply(
   duties: Map<Text, Duty>,
   now: Moment,
 ) -> Supply {
+  // The planner only books the places that it's offered.
+  claim if machine.is_closed() { result.free_at.is_empty() }
+
   settings = machine.settings
   finishes = machine.occupants().map(person => expected_finish(duties.get(person), now)).sorted()
 
+  takes_newcomers = is_in_touch and not settings.is_retired and not machine.is_closed()
+  places = if takes_newcomers { Size(settings.places) } else { 0 }
+
   // With more people than places, a place is only free once the surplus has left too.
-  places = if is_in_touch and not settings.is_retired { Size(settings.places) } else { 0 }
   var free_at = List.filled(max(places - finishes.size, 0), now)
   free_at.extend(finishes.last_items(places))
 

@@ -31,6 +31,9 @@ pub fn Report.is_possible(self) -> Bool {
   }
 }
 
+// Returns whether the machine is up, but lets nobody new log in.
+pub fn Report.refuses_logins(self) -> Bool { @phase is :ready and not @accepts_logins }
+
 // Returns whether the machine has no session, and can't get one before it's told to accept again.
 pub fn Report.is_vacant(self) -> Bool {
   @sessions.is_empty() and (@phase is :off or not @accepts_logins)
