@@ -33,6 +33,7 @@ Closed hosts
 - A host is closed once it has reported for more than three minutes that it's ready and not accepting logins, and each of those reports before the latest was answered `accept`.
 - It stays closed, whatever it's told next, until it reports that it accepts logins, is starting, or is off.
 - The plan books nobody new on it, and `suitable_places` leaves it out. People who have a session there still count as placed, and are still sent back to it.
+- Someone who only has a place held there doesn't count as placed. The hold still keeps the host on until it's given up.
 - It gets its orders as any host does on which nobody new is booked, so an empty one keeps its paid hour and then stops.
 
 Sessions

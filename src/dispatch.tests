@@ -1,7 +1,8 @@
 import server/saved_state
 import ./access
+import ./forecast
 import ./host { Order }
-import ./samples { add_shift, at, off, office, ready }
+import ./samples { add_shift, at, off, office, ready, refusing }
 import ./terms { Time }
 
 fn order(edit state: State, name: Str, news: Report) -> Order {
@@ -142,6 +143,25 @@ test "someone on overtime can reconnect, and someone on a silent host starts afr
 
   expect order(edit state, "elm", ready(at("18:00"), at("09:45"), ["ann"])) == :drain
   expect place(edit state, "ann", at("18:00")) == Placement { host: "elm", held_until: none }
+}
+
+test "someone whose place is held on a closed host is planned for elsewhere, and keeps the hold" {
+  var state = office(["elm", "oak"])
+  add_shift(edit state, "09:00", "17:00", ["ann"])
+  expect order(edit state, "elm", ready(at("09:37"), at("08:45"))) == :accept
+  expect host_for(edit state, "ann", "09:37") == "elm"
+  for now in [at("09:37:10"), at("09:39"), at("09:40:10")] {
+    expect order(edit state, "elm", refusing(now, at("08:45"))) == :accept
+    expect order(edit state, "oak", off(now)) == :stop
+  }
+
+  now = at("09:40:11")
+  expect order(edit state, "elm", refusing(now, at("08:45"))) == :accept
+  expect order(edit state, "oak", off(now)) == :prepare
+  view = outlook.survey(state, now, at("23:00"))
+  expect forecast.shortages(view, now, at("23:00")).map(it => it.short_by) == [1]
+  expect view.plan.hosts[0].runs.map(run => run.paid_until) == [at("09:45")]
+  expect order(edit state, "elm", refusing(at("09:42"), at("08:45"))) == :stop
 }
 
 type Minutes = Int where 0 <= it <= 70

@@ -104,6 +104,11 @@ fn pools_for(state: State, shifts: [(Text, Shift)], machines: [Host]) -> Pools {
   pools
 }
 
+// A place that's held on a closed host is no use, since its person can't log in there.
+fn expected_users(machine: Host) -> List<Text> {
+  if machine.is_closed() { machine.sessions() } else { machine.occupants() }
+}
+
 // Counts, for each shift, the people who have a place that they can work at.
 fn count_placed(
   state: State,
@@ -115,7 +120,7 @@ fn count_placed(
   var counts = Map<Text, Int>(), counted = Set<Text>()
   for at, machine in machines {
     if not state.is_in_touch(machine, now) { continue }
-    for person in machine.occupants() {
+    for person in expected_users(machine) {
       duty = duties.get(person) else continue
       if counted.has(person) or not planner.pool_of(pools, duty.team).has(at) { continue }
       counted.add(person)
@@ -137,7 +142,8 @@ fn supply(
   claim if machine.is_closed() { result.free_at.is_empty() }
 
   settings = machine.settings
-  finishes = machine.occupants().map(person => expected_finish(duties.get(person), now)).sorted()
+  finishes =
+    expected_users(machine).map(person => expected_finish(duties.get(person), now)).sorted()
 
   takes_newcomers = is_in_touch and not settings.is_retired and not machine.is_closed()
   places = if takes_newcomers { Size(settings.places) } else { 0 }
