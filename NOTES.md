@@ -35,6 +35,7 @@ Closed hosts
 - The plan books nobody new on it, and `suitable_places` leaves it out. People who have a session there still count as placed, and are still sent back to it.
 - Someone who only has a place held there doesn't count as placed. The hold still keeps the host on until it's given up.
 - It gets its orders as any host does on which nobody new is booked, so an empty one keeps its paid hour and then stops.
+- The forecast and the shortages list it in `closed_hosts`, even if it's retired. A silent host is listed only in `silent_hosts`.
 
 Sessions
 - Someone may ask for a session 15 minutes before their shift, but until it starts they only get a place that was planned for that shift.

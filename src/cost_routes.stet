@@ -68,7 +68,18 @@ fn silent_hosts(state: State, now: Moment) -> List<Text> {
   })
 }
 
-data Forecast is Json { bill: format.Flat<Bill>, silent_hosts: List<Text> }
+// A plan books nobody new on these. One that has gone silent is only listed as that.
+fn closed_hosts(state: State, now: Moment) -> List<Text> {
+  state.hosts.all().to_list().filter_map(((name, machine)) => {
+    if machine.is_closed() and state.is_in_touch(machine, now) { copy name } else { none }
+  })
+}
+
+data Forecast is Json {
+  bill: format.Flat<Bill>,
+  silent_hosts: List<Text>,
+  closed_hosts: List<Text>,
+}
 
 // It has the hours that are still to start, so it carries on where a cost report up to now ends.
 fn cost_forecast(_: Manager, request: Request, horizon: Horizon) -> Forecast {
@@ -79,17 +90,26 @@ fn cost_forecast(_: Manager, request: Request, horizon: Horizon) -> Forecast {
     Forecast {
       bill: format.Flat(bill(rentals, now, to, now)),
       silent_hosts: silent_hosts(state, now),
+      closed_hosts: closed_hosts(state, now),
     }
   })
 }
 
-data Shortages is Json { shifts: List<Shortage>, silent_hosts: List<Text> }
+data Shortages is Json {
+  shifts: List<Shortage>,
+  silent_hosts: List<Text>,
+  closed_hosts: List<Text>,
+}
 
 fn shortages(_: Manager, request: Request, horizon: Horizon) -> Shortages {
   now = Clock.now()
   to = horizon.end(now)
   database.read(request, state => {
     shifts = forecast.shortages(outlook.survey(state, now, to), now, to)
-    Shortages { shifts, silent_hosts: silent_hosts(state, now) }
+    Shortages {
+      shifts,
+      silent_hosts: silent_hosts(state, now),
+      closed_hosts: closed_hosts(state, now),
+    }
   })
 }

@@ -361,9 +361,10 @@ fn minutes(first: Str, last: Str) -> List<Time> {
   List.filled_by((at(last) - at(first)) / 1m + 1, i => Time(at(first) + i * 1m))
 }
 
-// Sends a report when its time comes, and returns the order that answers it.
+// Sends a report just after its time, and returns the order that answers it. A wait for the time
+// itself can end a millisecond early by the server's clock.
 fn order_for(agent: TestClient, news: Report) -> Text {
-  wait(news.at - Clock.now())
+  wait(news.at + 10ms - Clock.now())
   send(agent, news).text_at("order")
 }
 
@@ -379,6 +380,13 @@ fn shortage() -> (Int, Moment?, Int) {
 
 fn has_no_shortage() -> Bool { manager().get("/shortages").json_at("shifts") == "[]" }
 
+// Returns a list of hosts that the forecast and the shortages both have.
+fn listed(field: Str) -> Text {
+  names = manager().get("/forecast").json_at(field)
+  expect manager().get("/shortages").json_at(field) == names
+  names
+}
+
 test "a spare is started for a host that won't take logins, which stops after its paid hour" {
   is_restarted = each(false, true)
   with_server(() => {
@@ -391,10 +399,12 @@ test "a spare is started for a host that won't take logins, which stops after it
 
       expect order_for(oak, refusing(now, at("08:45"))) == "accept"
       expect order_for(elm, off(now)) == "stop" and has_no_shortage()
+      expect listed("closed_hosts") == "[]"
     }
 
     expect order_for(oak, refusing(at("08:59"), at("08:45"))) == "accept"
     expect order_for(elm, off(at("08:59"))) == "prepare"
+    expect listed("closed_hosts") == `["oak"]`
     expect shortage() == (1, some(at("09:09")), 2)
     expect manager().get("/forecast").json_at("hosts")
       == `[{"host":"elm","hours":9,"cost":18.0000}]`
@@ -416,8 +426,9 @@ test "a spare is started for a host that won't take logins, which stops after it
       expect order_for(elm, ready(now, at("08:59"), ["ann"])) == "accept"
     }
 
+    expect listed("closed_hosts") == `["oak"]`
     stopped = Report { ..off(at("09:41")), started_at: at("08:45"), stopped_at: at("09:40:30") }
-    expect order_for(oak, stopped) == "stop"
+    expect order_for(oak, stopped) == "stop" and listed("closed_hosts") == "[]"
     expect costs("00:00", "23:00").json_at("hosts.1") == `{"host":"oak","hours":1,"cost":1.0000}`
   })
 }
@@ -431,6 +442,7 @@ test "a closed host's shift is short until the host takes logins" {
     }
 
     expect order_for(oak, ready(at("09:05"), at("08:45"))) == "accept" and has_no_shortage()
+    expect listed("closed_hosts") == "[]"
     placed = ask_for_session("ann")
     expect placed.status() == 201 and placed.text_at("host") == "oak"
   })
@@ -461,6 +473,37 @@ test "a report that accepts logins begins the wait again" {
       expect order_for(oak, news) == "accept"
       expect order_for(elm, off(now)) == if now < at("09:02") { "stop" } else { "prepare" }
     }
+  })
+}
+
+test "a host that refuses logins because it was told to drain isn't closed" {
+  with_server(() => {
+    (oak, elm) = (office_before_nine(starts: "11:00"), add_host("elm", 2, price: "2"))
+    for now in minutes("08:55", "09:30") {
+      expect order_for(oak, refusing(now, at("08:45"), ["zed"])) == "drain"
+      expect order_for(elm, off(now)) == "stop" and listed("closed_hosts") == "[]"
+    }
+  })
+}
+
+test "closed hosts are listed in order, and a silent one is only listed as silent" {
+  with_server(() => {
+    (oak, elm) = (office_before_nine(), add_host("elm", 2, price: "2"))
+    for now in minutes("08:55", "08:59") {
+      for agent in [oak, elm] { _ = order_for(agent, refusing(now, at("08:45"))) }
+    }
+
+    expect listed("closed_hosts") == `["elm","oak"]` and listed("silent_hosts") == "[]"
+    for now in minutes("09:00", "09:03") { _ = order_for(elm, refusing(now, at("08:45"))) }
+    expect listed("closed_hosts") == `["elm"]` and listed("silent_hosts") == `["oak"]`
+
+    // When reports resume after an outage, plans count on every host, but not on its being open.
+    kill()
+    wait_until("09:10")
+    start([])
+    _ = order_for(elm, refusing(at("09:11"), at("08:45")))
+    expect listed("closed_hosts") == `["elm","oak"]` and listed("silent_hosts") == "[]"
+    expect shortage() == (1, none, 0)
   })
 }
 
