@@ -73,12 +73,13 @@ def add_shift(n):
     call(MANAGER, "POST", "/shifts", shift, expect=201)
 
 
-def report(i):
+# An agent's clock may be two minutes out either way, so three minutes can pass without waiting.
+def report(i, seconds_ahead=-100, accepts_logins=True):
     news = {
-        "at": stamp(now()),
+        "at": stamp(now() + timedelta(seconds=seconds_ahead)),
         "phase": "ready",
         "started_at": stamp(first_start),
-        "accepts_logins": True,
+        "accepts_logins": accepts_logins,
         "software": software(i, 100),
         "sessions": [f"person-{i // 2}-{i % 2 * 100 + j}" for j in range(50)],
     }
@@ -116,6 +117,16 @@ try:
     to = stamp(now() + timedelta(days=120))
     assert call(MANAGER, "GET", f"/forecast?to={to}")["hours"] > 0
     call(MANAGER, "GET", f"/shortages?to={to}")
+
+    # One of each team's two hosts stops taking logins.
+    closing = range(0, 200, 2)
+    for i in closing:
+        assert report(i, accepts_logins=False) == "accept"
+        assert report(i, seconds_ahead=100, accepts_logins=False) == "accept"
+    names = sorted(f"host-{i}" for i in closing)
+    assert call(MANAGER, "GET", f"/forecast?to={to}")["closed_hosts"] == names
+    short = call(MANAGER, "GET", f"/shortages?to={to}")
+    assert short["closed_hosts"] == names and short["shifts"]
 
     server.terminate()
     assert server.wait(30) == 0
