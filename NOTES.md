@@ -6,7 +6,7 @@
 - **Who asks for a new session?** The remote desktop gateway, which knows only a person's login. So a shift lists its people, and someone who is on no shift gets no new session.
 - **Should a place be kept for someone who hasn't come?** It is, until their shift ends or a manager takes them off it. That costs more than giving up on them, but nobody comes back from lunch to a stopped host.
 - **Whose clock times the wait for a host to take logins?** The agent's, by each report's `at`, so a slow delivery doesn't close a host. A gap in the reports doesn't end the wait.
-- **Should a host that hangs after every start be given up on?** It isn't. Once it reports off it's no longer closed, so the plan may choose it again, and its people lose another startup and four minutes. Several such hosts can keep being chosen ahead of a sound one, until a manager retires them.
+- **Should a host that hangs after every start be given up on?** It isn't. Once it reports off it's no longer closed, so the plan may choose it again, and its people lose another startup and four minutes. With ten-minute startups, four such hosts take turns all day ahead of a dearer, sound one, until a manager retires them. They do show in `closed_hosts`.
 
 ## Rules that must always hold
 1. A host is never told to stop while it has an open session, or while someone is on their way to it.

@@ -78,12 +78,13 @@ There may be 100 teams, 200 hosts in service with up to 100 places each, and 100
 
 ## What's proved, and what's tested
 These are proved, taking the agents' reports and the store's library on trust:
-- **A host's order is never `stop` while its latest report has a session, or while a place is held on it.** A machine that's on also has to have reported that it refuses logins.
+- **A host's order is never `stop` while its latest report has a session, or while a place is held on it.** A machine that's on also has to have reported that it refuses logins. This covers closed hosts too.
 - **A new place is only given on a host that's ready, accepting, not retired, heard from within three minutes, has the team's software and has a place free.** That's proved of the choice, and checked again on the stored host at every placement. Finding the person's team is only tested.
 - **Once a shift has started, the choice of host only comes up empty if no host that it's given could take the person.** That it's given every host is only tested.
+- **A closed host offers the plan no places.** A host is only closed while its latest report is ready and not accepting logins, and another such report leaves it closed. When it becomes closed, and that a spare is then started and the shortage listed, are only tested.
 - **A rental's started hours are counted exactly, each in the period that it starts in.** A start that's reported again isn't a new rental. No change loses or shortens a rental, keeps one twice, or starts one before the last has ended. Reading a rental's times from a report, and gathering the rentals into the cost report, are only tested.
 - **An idle host in service that the plan doesn't need is kept on for the first 55 minutes of each billing hour, and is drained or stopped in the last five.** One that's already shutting down isn't called back.
 
 On every change, it's checked that only a manager edits teams, shifts, hosts' settings and keys, and that a host reports only for itself.
 
-The rest is only tested: who may call each route, which hosts the plan needs, how it groups people, the forecast and the shortages. The plan is greedy, so it isn't always the cheapest possible. The tests include whole simulated days with lost reports and slow machines, requests that race, crashes and disk faults, and the built server at its limits (test/largest.py).
+The rest is only tested: who may call each route, which hosts the plan needs, how it groups people, the forecast and the shortages. The plan is greedy, so it isn't always the cheapest possible. The tests include whole simulated days with lost reports and machines that are slow or won't take logins, requests that race, crashes and disk faults, and the built server at its limits (test/largest.py).

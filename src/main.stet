@@ -13,7 +13,7 @@
 // - Someone on a shift is turned away while there's room. `choose_host` claims that they aren't.
 // - Someone goes on waiting for a host that won't take logins, while a spare is off or no shortage
 //   is listed. `Host.record` finds such a host closed, and `supply` claims that the plan is offered
-//   none of its places. whole_day.tests checks every wait on a calm day, whatever its cause.
+//   none of its places. whole_day.tests checks the waits of whole days, whatever their cause.
 // - A paid hour is thrown away, or an idle one is bought. See the claims on `Host.give_order`.
 // - A caller does another's work. access.stet refuses that, and `State.rules` guards the data.
 
