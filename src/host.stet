@@ -132,13 +132,13 @@ pub fn Host.record(edit self, news: Report, now: Moment) -> Rental? {
     @is_closed()
   }
 
-  if not news.is_possible() { fail BadReport.impossible }
+  if not news.is_possible(now) { fail BadReport.impossible }
   if (news.at - now).abs() > max_skew { fail BadReport.wrong_clock }
   if @report is some(latest) and news.at <= latest.at { fail BadReport.stale }
 
   var past: Rental? = none
   was_running = @running_rental() is not none
-  if @rental_seen_in(news) is some(seen) {
+  if @rental_seen_in(news, now) is some(seen) {
     (current, replaced) = billing.follow(@rental, seen)
     @rental = current
     past = replaced
@@ -173,13 +173,13 @@ fn Host.opening_after(self, news: Report) -> Opening {
   if news.at - since > opening_time { :closed } else { :awaited(since) }
 }
 
-fn Host.rental_seen_in(self, news: Report) -> Rental? {
-  require news.is_possible()
+fn Host.rental_seen_in(self, news: Report, now: Moment) -> Rental? {
+  require news.is_possible(now)
 
   if news.started_at is some(started) {
     return Rental {
       started,
-      until: news.stopped_at else news.at,
+      until: news.stopped_at else max(news.at, started),
       is_running: news.phase is not :off,
       price: @settings.hourly_price,
     }

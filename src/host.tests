@@ -33,6 +33,15 @@ test "a report that contradicts itself is refused" {
   expect oak.hear(news) fails BadReport.impossible
 }
 
+test "a start or a stop that has just happened is heard from an agent whose clock is behind" {
+  var oak = Host(settings(2))
+  expect oak.record(ready(at("08:58:30"), at("09:00:31")), at("09:00:30")) fails :impossible
+  _ = oak.record(ready(at("08:58:30"), at("09:00")), at("09:00:30"))
+  stopped = Report { ..off(at("09:58")), started_at: at("09:00"), stopped_at: at("09:59:30") }
+  _ = oak.record(stopped, at("10:00"))
+  expect oak.rental?.until == some(at("09:59:30"))
+}
+
 fn Host.answer(edit self, news: Report, is_needed: Bool = false) -> Order {
   @hear(news)
   @give_order(is_needed, news.at)

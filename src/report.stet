@@ -21,12 +21,14 @@ pub data Report is Json {
   sessions: Sessions,
 }
 
-// Returns whether the report could be true of a machine.
-pub fn Report.is_possible(self) -> Bool {
+// Returns whether the report could be true of a machine. The agent's clock may be behind the
+// provider's, so a time is only in the future if it's so by the service's clock too.
+pub fn Report.is_possible(self, now: Moment) -> Bool {
+  present = max(@at, now)
   match (@phase, @started_at, @stopped_at) {
     (:off, none, none) => @sessions.is_empty()
-    (:off, some(started), some(stopped)) => @sessions.is_empty() and started <= stopped <= @at
-    (:starting | :ready, some(started), none) => started <= @at
+    (:off, some(started), some(stopped)) => @sessions.is_empty() and started <= stopped <= present
+    (:starting | :ready, some(started), none) => started <= present
     else => false
   }
 }
