@@ -8,8 +8,22 @@ pub type Price = Money where 0 <= it <= 10_000
 
 // One stretch for which a machine was on. `until` is when it stopped or, while it's running, when
 // it was last seen on. `price` is for each hour.
-pub data Rental { started: Time, until: Time, is_running: Bool, price: Price }
-  where started <= until
+pub data Rental {
+  started: Time,
+  until: Time,
+  is_running: Bool,
+  price: Price,
+
+  // While the provider has yet to give the stop, `until` only rests on the agent's reports. The
+  // provider may then put the stop as early as this.
+  earliest_stop: Time? = none,
+} where started <= (earliest_stop else until) <= until
+
+// How far a provider's times may lag behind the reports.
+pub const max_lag = 10m
+
+// The part of a rental up to this time is never taken back.
+pub fn Rental.sure_until(self) -> Time { @earliest_stop else @until }
 
 const hour = 3_600_000_000  // in microseconds
 
@@ -78,9 +92,9 @@ pub fn charge(rentals: [Rental], from: Moment, to: Moment, now: Moment) -> (Int,
   (hours, cost)
 }
 
-// Returns whether this is the same rental as `earlier`, with nothing taken off it.
+// Returns whether this is the same rental as `earlier`, with nothing taken off it that was sure.
 pub fn Rental.continues(self, earlier: Rental) -> Bool {
-  @started == earlier.started and @price == earlier.price and @until >= earlier.until
+  @started == earlier.started and @price == earlier.price and @sure_until() >= earlier.sure_until()
 }
 
 // Adds what a host has just reported to its latest rental. Returns the rental that's now the
@@ -91,7 +105,8 @@ pub fn follow(latest: Rental?, seen: Rental) -> (Rental, Rental?) {
     result.1 is none
       and result.0.started == was.started
       and result.0.price == was.price
-      and result.0.until >= was.until
+      and result.0.sure_until() == max(was.sure_until(), seen.sure_until())
+      and (result.0.until >= was.until or seen.earliest_stop is none)
       and result.0.until >= seen.until
       and result.0.is_running == seen.is_running
   } else {
@@ -104,23 +119,36 @@ pub fn follow(latest: Rental?, seen: Rental) -> (Rental, Rental?) {
       and past.started == was.started
       and past.price == was.price
       and not past.is_running
-      and was.until <= past.until <= seen.started
+      and past.sure_until() == past.until
+      and past.until == if was.is_running { seen.started } else { min(was.until, seen.started) }
   } else {
     result.1 is none
   }
 
   was = latest else return (seen, none)
-  is_instant_restart = not was.is_running and was.started < was.until and was.until == seen.started
-  if seen.started <= was.until and not is_instant_restart {
-    return (Rental { ..was, until: max(was.until, seen.until), is_running: seen.is_running }, none)
+  if was.is_over_by(seen.started) {
+    // If its stop was never reported, all that's known is that it came before this start.
+    until = if was.is_running { seen.started } else { min(was.until, seen.started) }
+    return (seen, Rental { ..was, until, is_running: false, earliest_stop: none })
   }
 
-  // If its stop was never reported, all that's known is that it came before this start.
-  until = if was.is_running { seen.started } else { was.until }
-  (seen, Rental { ..was, until, is_running: false })
+  sure = max(was.sure_until(), seen.sure_until())
+  is_final = seen.earliest_stop is none
+  until = if is_final { sure } else { max(was.until, seen.until) }
+  earliest_stop: Time? = if is_final { none } else { sure }
+  (Rental { ..was, until, is_running: seen.is_running, earliest_stop }, none)
 }
 
-// A machine can't have started while it was known to be on, but may have as soon as it stopped.
+fn Rental.is_over_by(self, start: Moment) -> Bool {
+  is_instant_restart = not @is_running and @started < @until and @until == start
+  is_told_late = start > @sure_until() and start - @started > max_lag
+  start > @until or is_instant_restart or is_told_late
+}
+
+// A machine can't have started while it was known to be on, but may have as soon as it stopped. If
+// it was only said to be on, a start is new unless it's close enough to the last to correct that.
 spec fn is_new_start(was: Rental, started: Moment) -> Bool {
-  started > was.started and if was.is_running { started > was.until } else { started >= was.until }
+  was_off = if was.is_running { started > was.until } else { started >= was.until }
+  may_have_been_off = was.earliest_stop is some(earliest) and started > earliest
+  started > was.started and (was_off or (may_have_been_off and started > was.started + 10m))
 }

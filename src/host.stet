@@ -173,22 +173,25 @@ fn Host.opening_after(self, news: Report) -> Opening {
   if news.at - since > opening_time { :closed } else { :awaited(since) }
 }
 
+// What's billed goes by the provider's times. Until those come, the report stands in for them.
 fn Host.rental_seen_in(self, news: Report, now: Moment) -> Rental? {
   require news.is_possible(now)
 
-  if news.started_at is some(started) {
-    return Rental {
-      started,
-      until: news.stopped_at else max(news.at, started),
-      is_running: news.phase is not :off,
-      price: @settings.hourly_price,
-    }
+  price = @settings.hourly_price
+  if news.phase is not :off and news.started_at is some(started) {
+    (until, earliest_stop) = (max(started, now), max(started, now - billing.max_lag))
+    return Rental { started, until, is_running: true, price, earliest_stop }
+  }
+
+  if news.started_at is some(started) and news.stopped_at is some(until) {
+    return Rental { started, until, is_running: false, price }
   }
 
   // The machine is off and the agent doesn't say since when, so it was by this report at the
   // latest.
   latest = try @running_rental()
-  Rental { ..latest, until: max(latest.until, news.at), is_running: false }
+  until = max(latest.until, min(news.at, now))
+  Rental { ..latest, until, is_running: false, earliest_stop: latest.sure_until() }
 }
 
 // Draining and stopping take a report each, and then the machine has to shut down.

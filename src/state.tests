@@ -125,3 +125,53 @@ test "a place is only held on a host that can take it" {
     _ = state.hosts.update("oak", oak => { _ = oak.hold_place("ann", team, [], at("09:00")) })
   }) == rule
 }
+
+// Each report is paired with when it comes, by the service's clock.
+fn hours_after(reports: [(Str, Report)]) -> Int {
+  var state = office()
+  for (now, news) in reports { state.record_report("oak", news, at(now)) }
+  billing.charge(
+    state.rentals_of("oak"),
+    at("00:00"),
+    at("23:00"),
+    at(reports[reports.size - 1].0),
+  ).0
+}
+
+fn on(clock: Str, started: Str) -> Report { samples.ready(at(clock), at(started)) }
+
+fn stopped(clock: Str, started: Str, until: Str) -> Report {
+  Report { ..samples.off(at(clock)), started_at: at(started), stopped_at: at(until) }
+}
+
+test "an agent whose clock is ahead neither adds an hour nor hides a restart" {
+  last_on = ("09:59", on("10:01", "09:00"))
+  expect hours_after([last_on]) == 1
+  expect hours_after([last_on, ("10:00", stopped("10:02", "09:00", "09:59:30"))]) == 1
+  expect hours_after([last_on, ("09:59:40", samples.off(at("10:01:40")))]) == 1
+  expect hours_after([("09:30", on("09:32", "09:00")), ("09:32", on("09:34", "09:31"))]) == 2
+}
+
+test "the provider's stop replaces what the reports suggested, whether it's earlier or later" {
+  (stop, hours) = each(("09:59:30", 1), ("10:00:30", 2))
+  first = ("09:50", on("09:50", "09:00"))
+  stand_in = each(
+    ("09:59", samples.off(at("09:59"))),
+    ("10:01", samples.off(at("10:01"))),
+    ("10:01", on("10:01", "09:00")),
+  )
+
+  expect hours_after([first, stand_in, ("10:05", stopped("10:05", "09:00", stop))]) == hours
+}
+
+test "a stop can't take back more than the last ten minutes that a machine was seen on" {
+  last = ("17:30", stopped("17:30", "09:00", "09:05"))
+  expect hours_after([("17:10", on("17:10", "09:00")), last]) == 8
+  expect hours_after([("17:10:01", on("17:10:01", "09:00")), last]) == 9
+  expect hours_after([("17:01", stopped("17:01", "09:00", "17:00:01")), last]) == 9
+}
+
+test "a start that's corrected just after it was given is the same rental" {
+  expect hours_after([("09:00:30", on("08:58:30", "09:00")), ("09:01", on("08:59", "09:00:02"))])
+    == 1
+}

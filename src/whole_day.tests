@@ -21,6 +21,8 @@ data Machine {
   stopped: Moment? = none,  // which may be just ahead, while it shuts down
   accepts_logins: Bool = false,
   hang: (Moment, Moment)? = none,  // from when until when it refuses logins, whatever it's told
+  clock_error: Duration = 0s,      // of its agent
+  lag: Duration = 0s,              // how long its provider takes to tell of a stop
   hours_billed: Int = 0,
 }
 
@@ -35,6 +37,19 @@ fn Machine.is_ready(self, now: Moment) -> Bool {
 fn Machine.is_hung(self, now: Moment) -> Bool {
   @hang is some((from, until)) and from <= now < until
 }
+
+// Returns the provider's times, as far as the agent can report them yet.
+fn Machine.times(self, now: Moment) -> (Moment?, Moment?) {
+  if @is_on(now) { return (@started, none) }
+  if @stopped is some(stopped) and stopped + @lag <= now {
+    (@started, stopped)
+  } else {
+    (none, none)
+  }
+}
+
+// A provider won't start a machine before it has told of the last stop.
+fn Machine.can_start(self, now: Moment) -> Bool { @started is none or @times(now).1 is not none }
 
 type Whereabouts = away | sent(host: Size, lands: Moment) | working(Size) | gone
 
@@ -98,8 +113,9 @@ fn World.users_of(self, host: Size) -> Int {
 
 fn World.run_agent(edit self, index: Size, now: Moment) {
   machine = copy @machines[index]
+  (started_at, stopped_at) = machine.times(now)
   news = Report {
-    at: now,
+    at: now + machine.clock_error,
     phase: if machine.is_ready(now) {
       :ready
     } else if machine.is_on(now) {
@@ -107,12 +123,8 @@ fn World.run_agent(edit self, index: Size, now: Moment) {
     } else {
       :off
     },
-    started_at: machine.started.map(started => Time(started)),
-    stopped_at: if machine.is_on(now) {
-      none
-    } else {
-      machine.stopped.map(stopped => Time(stopped))
-    },
+    started_at: started_at.map(time => Time(time)),
+    stopped_at: stopped_at.map(time => Time(time)),
     accepts_logins: machine.accepts_logins and not machine.is_hung(now),
     software: machine.software,
     sessions: @sessions_on(index),
@@ -124,7 +136,7 @@ fn World.run_agent(edit self, index: Size, now: Moment) {
   if @is_lost() { return }
 
   @machines[index].accepts_logins = order is :accept
-  if order is :prepare and not machine.is_on(now) {
+  if order is :prepare and machine.can_start(now) {
     @machines[index].started = now
     @machines[index].stopped = none
   }
@@ -330,5 +342,25 @@ test "on a rough day with hosts that won't take logins, sessions are safe and th
   set_time_limit(5m)
   var world = any_office(hosts, shifts, seed, is_rough: true)
   world.hang_hosts(hangs)
+  _ = world.live_through_day()
+}
+
+type Minutes = Int where 0 <= it <= 8
+type HalfMinutes = Int where -4 <= it <= 4
+data AnyTiming { clock_error: HalfMinutes, lag: Minutes }
+
+test "with wrong clocks and a provider that lags, sessions are safe and the bill is exact" (
+  hosts: [AnyHost; 3],
+  shifts: [AnyShift; 4],
+  timings: [AnyTiming; 3],
+  seed: u64,
+) {
+  set_time_limit(5m)
+  var world = any_office(hosts, shifts, seed, is_rough: true)
+  for index, timing in timings {
+    world.machines[index].clock_error = timing.clock_error * 30s
+    world.machines[index].lag = timing.lag * 1m
+  }
+
   _ = world.live_through_day()
 }
