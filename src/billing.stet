@@ -139,7 +139,8 @@ pub fn follow(latest: Rental?, seen: Rental) -> (Rental, Rental?) {
   (Rental { ..was, until, is_running: seen.is_running, earliest_stop }, none)
 }
 
-fn Rental.is_over_by(self, start: Moment) -> Bool {
+// Returns whether a start that's reported is that of a later rental.
+pub fn Rental.is_over_by(self, start: Moment) -> Bool {
   is_instant_restart = not @is_running and @started < @until and @until == start
   is_told_late = start > @sure_until() and start - @started > max_lag
   start > @until or is_instant_restart or is_told_late

@@ -3,7 +3,7 @@
 import server/store
 import ./billing { Price, Rental }
 import ./report { Phase, Report }
-import ./terms { Software }
+import ./terms { Software, Time }
 
 pub type Places = Int where 1 <= it <= 100
 pub type StartupMinutes = Int where 1 <= it <= 60
@@ -45,6 +45,9 @@ pub type Host {
   pub readonly order: Order = :stop,
   ordered_at: Moment = Moment.epoch(),  // when the order last changed
   opening: Opening = :in_order,
+
+  // When the machine was first reported on again, while the provider has yet to give that start.
+  back_on_at: Moment? = none,
 }
   // **Open sessions are left alone.** A host that's told to stop has no session, and refuses
   // logins, so that none can have begun since its report.
@@ -59,6 +62,8 @@ pub type Host {
   claim if @opening is :closed {
     @report is some(latest) and latest.phase is :ready and not latest.accepts_logins
   }
+
+  claim if @back_on_at is not none { @rental is some(last) and not last.is_running }
 
 pub Host is store.Row
 
@@ -108,6 +113,7 @@ pub fn Host.is_stopping(self) -> Bool { @order is :stop and @phase() is not :off
 // provider, so that counts as a start too.
 pub fn Host.began(self) -> Moment? {
   if @running_rental() is some(current) { return current.started }
+  if @back_on_at is some(since) { return since }
   if @order is :prepare { @ordered_at } else { none }
 }
 
@@ -136,19 +142,14 @@ pub fn Host.record(edit self, news: Report, now: Moment) -> Rental? {
   if (news.at - now).abs() > max_skew { fail BadReport.wrong_clock }
   if @report is some(latest) and news.at <= latest.at { fail BadReport.stale }
 
-  var past: Rental? = none
-  was_running = @running_rental() is not none
-  if @rental_seen_in(news, now) is some(seen) {
-    (current, replaced) = billing.follow(@rental, seen)
-    @rental = current
-    past = replaced
-  }
-
+  (rental, past, back_on_at) = @rentals_after(news, now)
   opening = @opening_after(news)
 
   // An order to stop lapses if the machine has been started again since, or is in use after all.
-  is_new_start = news.phase is not :off and (not was_running or past is not none)
+  is_new_start = news.phase is not :off and (@phase() is :off or past is not none)
   if @order is :stop and (is_new_start or not news.is_vacant()) { @order = :drain }
+  @rental = rental
+  @back_on_at = back_on_at
   @report = news
   @heard_at = now
   @opening = opening
@@ -173,18 +174,49 @@ fn Host.opening_after(self, news: Report) -> Opening {
   if news.at - since > opening_time { :closed } else { :awaited(since) }
 }
 
+// Returns the latest rental, the one that it replaces, and the new `back_on_at`.
+fn Host.rentals_after(self, news: Report, now: Moment) -> (Rental?, Rental?, Moment?) {
+  require news.is_possible(now)
+
+  var seen = @rental_seen_in(news, now) else return (@rental, none, none)
+
+  // A provider may go on giving the last start for a while. To take that at its word would charge
+  // for all the time that the machine was off.
+  if seen.is_running
+      and @rental is some(last)
+      and not last.is_running
+      and not last.is_over_by(seen.started) {
+    since = @back_on_at else now
+    if now - since <= billing.max_lag { return (last, none, since) }
+
+    // No new start is coming. If the provider gave a stop, there has to have been one even so.
+    if last.earliest_stop is none { seen = @seen_on(since, now) }
+  }
+
+  (current, replaced) = billing.follow(@rental, seen)
+  (current, replaced, none)
+}
+
+fn Host.seen_on(self, started: Time, now: Moment) -> Rental {
+  Rental {
+    started,
+    until: max(started, now),
+    is_running: true,
+    price: @settings.hourly_price,
+    earliest_stop: max(started, now - billing.max_lag),
+  }
+}
+
 // What's billed goes by the provider's times. Until those come, the report stands in for them.
 fn Host.rental_seen_in(self, news: Report, now: Moment) -> Rental? {
   require news.is_possible(now)
 
-  price = @settings.hourly_price
-  if news.phase is not :off and news.started_at is some(started) {
-    (until, earliest_stop) = (max(started, now), max(started, now - billing.max_lag))
-    return Rental { started, until, is_running: true, price, earliest_stop }
-  }
-
-  if news.started_at is some(started) and news.stopped_at is some(until) {
-    return Rental { started, until, is_running: false, price }
+  if news.started_at is some(started) {
+    until = news.stopped_at else return @seen_on(started, now)
+    is_earlier = @rental is some(last) and started < last.started and until <= last.started
+    if not is_earlier {
+      return Rental { started, until, is_running: false, price: @settings.hourly_price }
+    }
   }
 
   // The machine is off and the agent doesn't say since when, so it was by this report at the

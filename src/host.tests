@@ -122,3 +122,12 @@ test "a host is closed just when its whole history says so" (exchanges: List<Exc
     expect oak.is_closed() == was_closed(history)
   }
 }
+
+test "a host whose new start the provider hasn't given yet still gets its paid hour" {
+  var oak = Host(settings(2))
+  stopped = Report { ..off(at("09:00")), started_at: at("07:07"), stopped_at: at("08:05") }
+  expect oak.answer(stopped) == :stop
+  expect oak.answer(ready(at("09:03"), at("07:07"))) == :accept
+  expect oak.answer(ready(at("09:05"), at("09:02"))) == :accept
+  expect oak.answer(ready(at("09:57"), at("09:02"))) == :drain
+}

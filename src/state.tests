@@ -1,6 +1,7 @@
 // These tests break each rule in `State.rules` on purpose. The routes never do, so nothing else
 // would notice if a rule were weakened or removed.
 import ./samples { at }
+import ./terms { Time }
 
 fn office() -> State { samples.office(["oak"]) }
 
@@ -174,4 +175,79 @@ test "a stop can't take back more than the last ten minutes that a machine was s
 test "a start that's corrected just after it was given is the same rental" {
   expect hours_after([("09:00:30", on("08:58:30", "09:00")), ("09:01", on("08:59", "09:00:02"))])
     == 1
+}
+
+test "a machine that's on again under its last start isn't charged for the time that it was off" {
+  first = ("09:58", on("09:58", "09:00"))
+  went_off = ("09:59", each(stopped("09:59", "09:00", "09:58:30"), samples.off(at("09:59"))))
+  lagging = [first, went_off, ("14:01", on("14:01", "09:00")), ("14:11", on("14:11", "09:00"))]
+  expect hours_after(lagging) == 1
+  expect hours_after(lagging + [("14:12", on("14:12", "14:00"))]) == 2
+  expect hours_after(lagging + [("15:01", stopped("15:01", "14:00", "15:00:30"))]) == 3
+}
+
+test "a machine is charged for even if the provider never gives it a new start" {
+  first = ("09:58", on("09:58", "09:00"))
+  back = [("14:01", on("14:01", "09:00")), ("14:12", on("14:12", "09:00"))]
+  last = ("16:00", stopped("16:00", "09:00", "15:59"))
+  expect hours_after([first, ("09:59", stopped("09:59", "09:00", "09:58:30"))] + back + [last]) == 3
+
+  // Only the agent said that it was off, so here the provider is believed.
+  expect hours_after([first, ("09:59", samples.off(at("09:59")))] + back) == 6
+}
+
+test "an earlier rental's times don't say when the latest stopped" {
+  first = ("09:06", stopped("09:06", "09:00", "09:05"))
+  expect hours_after([
+    first,
+    ("10:55", on("10:55", "10:00")),
+    ("11:01", stopped("11:01", "09:00", "09:05")),
+  ]) == 3
+}
+
+type Seconds = Int where 30 <= it <= 9_000
+type Lag = Int where 0 <= it <= 540
+type ClockError = Int where -120 <= it <= 120
+data Stint { seconds_on: Seconds, seconds_off: Seconds }
+type Stints = List<Stint> where it.size <= 4
+
+// How an agent reports while its provider is behind. It may have only the provider to go by, see
+// the machine for itself, or do that and pass on old times too.
+type Habit = repeats_provider | sees_machine | mixes_both
+
+// Each machine stays on, and then off, for longer than its provider lags.
+test "the bill is the provider's, whatever its lag and the agent's clock" (
+  stints: Stints,
+  lag_seconds: Lag,
+  clock_error: ClockError,
+  habit: Habit,
+) {
+  lag = lag_seconds * 1s
+  var runs = List<(Time, Moment)>(), end: Moment = at("01:00")
+  for stint in stints {
+    stop = end + lag + 1m + stint.seconds_on * 1s
+    runs.push((end, stop))
+    end = stop + lag + 1m + stint.seconds_off * 1s
+  }
+
+  var state = office(), now: Moment = at("01:00")
+  while now <= end {
+    now += 1m
+    (started, stop) = runs.last_where(((started, _)) => started <= now - lag) else continue
+    seen_at = if habit is :repeats_provider { now - lag } else { now }
+    var news = samples.off(now + clock_error * 1s)
+    if runs.any(((from, until)) => from <= seen_at < until) {
+      news = samples.ready(news.at, started)
+    } else if stop <= now - lag {
+      news = Report { ..news, started_at: started, stopped_at: stop }
+    } else if habit is :mixes_both
+        and runs.last_where(((_, until)) => until < started) is some((from, until)) {
+      news = Report { ..news, started_at: from, stopped_at: until }
+    }
+
+    state.record_report("oak", news, now)
+  }
+
+  rentals = state.rentals_of("oak")
+  expect rentals.map(rental => (rental.started, rental.ended(now))) == runs
 }

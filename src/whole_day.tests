@@ -18,11 +18,12 @@ data Machine {
   software: Software,
   boot_time: Duration,
   started: Moment? = none,  // its latest start
+  started_before: Moment? = none,
   stopped: Moment? = none,  // which may be just ahead, while it shuts down
   accepts_logins: Bool = false,
   hang: (Moment, Moment)? = none,  // from when until when it refuses logins, whatever it's told
   clock_error: Duration = 0s,      // of its agent
-  lag: Duration = 0s,              // how long its provider takes to tell of a stop
+  lag: Duration = 0s,              // how long its provider takes to tell of a start or a stop
   hours_billed: Int = 0,
 }
 
@@ -40,7 +41,11 @@ fn Machine.is_hung(self, now: Moment) -> Bool {
 
 // Returns the provider's times, as far as the agent can report them yet.
 fn Machine.times(self, now: Moment) -> (Moment?, Moment?) {
-  if @is_on(now) { return (@started, none) }
+  started = @started else return (none, none)
+  if @is_on(now) {
+    return (if started + @lag <= now { started } else { @started_before }, none)
+  }
+
   if @stopped is some(stopped) and stopped + @lag <= now {
     (@started, stopped)
   } else {
@@ -118,7 +123,7 @@ fn World.run_agent(edit self, index: Size, now: Moment) {
     at: now + machine.clock_error,
     phase: if machine.is_ready(now) {
       :ready
-    } else if machine.is_on(now) {
+    } else if machine.is_on(now) and started_at is not none {
       :starting
     } else {
       :off
@@ -137,6 +142,7 @@ fn World.run_agent(edit self, index: Size, now: Moment) {
 
   @machines[index].accepts_logins = order is :accept
   if order is :prepare and machine.can_start(now) {
+    @machines[index].started_before = machine.started
     @machines[index].started = now
     @machines[index].stopped = none
   }
