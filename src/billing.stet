@@ -148,7 +148,7 @@ pub fn Rental.is_over_by(self, start: Moment) -> Bool {
 
 // A machine can't have started while it was known to be on, but may have as soon as it stopped. If
 // it was only said to be on, a start is new unless it's close enough to the last to correct that.
-spec fn is_new_start(was: Rental, started: Moment) -> Bool {
+pub spec fn is_new_start(was: Rental, started: Moment) -> Bool {
   was_off = if was.is_running { started > was.until } else { started >= was.until }
   may_have_been_off = was.earliest_stop is some(earliest) and started > earliest
   started > was.started and (was_off or (may_have_been_off and started > was.started + 10m))

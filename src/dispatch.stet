@@ -10,6 +10,14 @@ import ./terms { Software }
 pub fn answer(edit state: State, name: Str, news: Report, now: Moment) -> Host {
   claim if succeeds and result.order is :stop { news.sessions.is_empty() }
 
+  // The host that's stored has this report's rental, and the other hosts are left alone.
+  claim state.hosts.differs_only_at(old state.hosts, name)
+  claim if succeeds {
+    state.hosts.row(name) == result
+      and (old state.hosts).row(name) is some(before)
+      and host.is_billed_as_reported(before, news, now, result)
+  }
+
   state.record_report(name, news, now)
   is_needed = outlook.survey(state, now, now).needs(name, now)
   var machine = state.hosts.get(name) else panic("a host is never removed")

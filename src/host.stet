@@ -126,6 +126,14 @@ pub fn Host.record(edit self, news: Report, now: Moment) -> Rental? {
   claim if old @report is some(latest) and news.at <= latest.at { fails }
   claim if fails { identical(self, old self) } else { @report == some(news) and @heard_at == now }
 
+  // Any other is taken, if it could be true and its clock is within two minutes.
+  claim succeeds
+    == (news.is_possible(now)
+      and now - 2m <= news.at <= now + 2m
+      and not (old @report is some(latest) and news.at <= latest.at))
+
+  claim if succeeds { is_billed_as_reported(old self, news, now, self) }
+
   // A place stays held until the session takes it over, the wait is over or the machine is off.
   claim if succeeds and news.phase is not :off {
     every hold in old @holds {
@@ -172,6 +180,68 @@ fn Host.opening_after(self, news: Report) -> Opening {
 
   since = if @opening is :awaited(first) { first } else { previous.at }
   if news.at - since > opening_time { :closed } else { :awaited(since) }
+}
+
+// **A host's latest rental has the provider's times,** whatever the agent's clock says.
+pub spec fn is_billed_as_reported(before: Host, news: Report, now: Moment, after: Host) -> Bool {
+  is_charged_while_on(news, now, after)
+    and has_providers_start(before, news, now, after)
+    and has_providers_stop(before, news, after)
+    and leaves_room_for_stop(before, news, now, after)
+}
+
+// The only exception is the ten minutes for which a new start is waited for.
+spec fn is_charged_while_on(news: Report, now: Moment, after: Host) -> Bool {
+  is_charged = after.rental is some(latest) and latest.is_running
+  is_awaited = after.back_on_at is some(since) and now <= since + 10m
+  (is_charged or is_awaited) == (news.phase is not :off)
+}
+
+// A later start begins a rental at today's price. Nothing else does, unless a machine has been back
+// on for ten minutes without one.
+spec fn has_providers_start(before: Host, news: Report, now: Moment, after: Host) -> Bool {
+  latest = after.rental else return before.rental is none and news.started_at is none
+  is_begun = news.started_at == latest.started and latest.price == before.settings.hourly_price
+  was = before.rental else return is_begun
+  if news.started_at is some(started) and billing.is_new_start(was, started) { return is_begun }
+  (latest.started == was.started and latest.price == was.price)
+    or (before.back_on_at is some(since) and now > since + 10m and latest.started == since)
+}
+
+// A rental ends at the stop that the provider gives for it, unless it was sure to have run longer.
+// Nothing else shortens it.
+spec fn has_providers_stop(before: Host, news: Report, after: Host) -> Bool {
+  latest = after.rental else return news.stopped_at is none
+  stop = if news.stopped_at is some(time)
+      and (time > latest.started or news.started_at == latest.started) {
+    some(time)
+  } else {
+    none
+  }
+
+  if before.rental is some(was) and was.started == latest.started {
+    if stop is some(time) { return latest.until == max(time, was.sure_until()) }
+    return latest.until >= was.until
+  }
+
+  stop is none or latest.until == stop
+}
+
+// A report never takes a rental into the future. It makes it sure up to the provider's times or,
+// while it's running, up to ten minutes ago, and no further.
+spec fn leaves_room_for_stop(before: Host, news: Report, now: Moment, after: Host) -> Bool {
+  latest = after.rental else return true
+  given = max(latest.started, news.stopped_at else news.started_at else latest.started)
+  sure = if latest.is_running { max(given, now - 10m) } else { given }
+  (was_sure, was_until) = if before.rental is some(was) {
+    (was.sure_until(), was.until)
+  } else {
+    (given, given)
+  }
+
+  latest.until <= max(max(given, now), was_until)
+    and latest.sure_until() <= max(sure, was_sure)
+    and (not latest.is_running or latest.sure_until() >= now - 10m)
 }
 
 // Returns the latest rental, the one that it replaces, and the new `back_on_at`.

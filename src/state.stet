@@ -62,6 +62,13 @@ pub fn State.rentals_of(self, name: Str) -> List<Rental> {
 }
 
 pub fn State.record_report(edit self, name: Str, news: Report, now: Moment) {
+  claim if succeeds {
+    (old @hosts).row(name) is some(before)
+      and @hosts.row(name) is some(after)
+      and after.report == news
+      and host.is_billed_as_reported(before, news, now, after)
+  }
+
   var machine = @hosts.get(name) else panic("a host is never removed")
   if machine.record(news, now) is some(past) { @past_rentals.insert((name, past.started), past) }
   @hosts.put(name, machine)
