@@ -5,7 +5,7 @@ import json { Json }
 import server/http { Request }
 import server/verbs { Verbs }
 import ./access { Manager }
-import ./billing { Money, Rental }
+import ./costs { Bill }
 import ./forecast { Shortage }
 import ./outlook
 import ./state { State, database }
@@ -14,37 +14,21 @@ import ./terms { Time }
 pub fn add_routes(edit router: http.Router<Text>) {
   // These work through a whole season.
   router.with(http.Options { cpu: 20s }, group => {
-    group.read("GET /costs", costs)
+    group.read("GET /costs", past_costs)
     group.read("GET /forecast", cost_forecast)
     group.read("GET /shortages", shortages)
   })
 }
 
-data HostCost { host: Text, hours: Int, cost: Money }
-data Bill is Json { from: Moment, to: Moment, hours: Int, cost: Money, hosts: List<HostCost> }
-
-fn bill(rentals: [(Text, List<Rental>)], from: Moment, to: Moment, now: Moment) -> Bill {
-  var hosts = List<HostCost>()
-  for (name, its_rentals) in rentals {
-    (hours, cost) = billing.charge(its_rentals, from, to, now)
-    if hours > 0 { hosts.push(HostCost { host: name, hours, cost }) }
-  }
-
-  Bill { from, to, hours: hosts.sum(line => line.hours), cost: hosts.sum(line => line.cost), hosts }
-}
-
 data Period is http.Query { from: Time, to: Time }
 
-fn costs(_: Manager, request: Request, period: Period) -> Bill {
+fn past_costs(_: Manager, request: Request, period: Period) -> Bill {
   if period.from > period.to {
     fail error.bad_request("from is after to.", code: "bad_period")
   }
 
   now = Clock.now()
-  database.read(request, state => {
-    rentals = state.hosts.all().keys().map(name => (copy name, state.rentals_of(name)))
-    bill(rentals, period.from, period.to, now)
-  })
+  database.read(request, state => costs.cost_report(state, period.from, period.to, now))
 }
 
 const usual_horizon = 336h       // two weeks
@@ -88,7 +72,7 @@ fn cost_forecast(_: Manager, request: Request, horizon: Horizon) -> Forecast {
   database.read(request, state => {
     rentals = forecast.planned_rentals(outlook.survey(state, now, to))
     Forecast {
-      bill: format.Flat(bill(rentals, now, to, now)),
+      bill: format.Flat(costs.bill(rentals, now, to, now)),
       silent_hosts: silent_hosts(state, now),
       closed_hosts: closed_hosts(state, now),
     }

@@ -56,9 +56,27 @@ pub fn State.host_with_key(self, hash: Str) -> Text? {
 
 // Returns every rental that a host has had, oldest first.
 pub fn State.rentals_of(self, name: Str) -> List<Rental> {
-  var rentals = @past_rentals.all().under(name).values()
+  claim result == @stored_rentals(name)
+
+  rows = @past_rentals.all().under(name).to_list()
+  spec filed = @past_rentals.entries().filter((((owner, _), _)) => owner == name)
+  prove every row in rows { row.0.0 == name and @past_rentals.row(row.0) == row.1 }
+  prove every row in rows { @past_rentals.entries().has(row) }
+  prove every row in rows { filed.has(row) }
+  prove every row in filed { rows.has(row) }
+  prove @past_rentals.entries().strictly_sorted((a, b) => a.0 < b.0)
+  prove filed.strictly_sorted((a, b) => a.0 < b.0)
+  prove rows.strictly_sorted((a, b) => a.0 < b.0)
+  proof same_members_sorted(rows, filed, (a, b) => a.0 < b.0)
+  var rentals = rows.map(((_, past)) => past)
   if @hosts.get(name)?.rental is some(latest) { rentals.push(latest) }
   rentals
+}
+
+// Each row that's filed under the host's name, and then the host's own.
+pub spec fn State.stored_rentals(self, name: Str) -> [Rental] {
+  past = @past_rentals.entries().filter((((owner, _), _)) => owner == name).map(((_, past)) => past)
+  if @hosts.row(name)?.rental is some(latest) { past + [latest] } else { past }
 }
 
 pub fn State.record_report(edit self, name: Str, news: Report, now: Moment) {

@@ -1,5 +1,6 @@
 // These tests break each rule in `State.rules` on purpose. The routes never do, so nothing else
 // would notice if a rule were weakened or removed.
+import ./costs
 import ./samples { at }
 import ./terms { Time }
 
@@ -131,12 +132,8 @@ test "a place is only held on a host that can take it" {
 fn hours_after(reports: [(Str, Report)]) -> Int {
   var state = office()
   for (now, news) in reports { state.record_report("oak", news, at(now)) }
-  billing.charge(
-    state.rentals_of("oak"),
-    at("00:00"),
-    at("23:00"),
-    at(reports[reports.size - 1].0),
-  ).0
+  (now, _) = reports[reports.size - 1]
+  costs.cost_report(state, at("00:00"), at("23:00"), at(now)).hours
 }
 
 fn on(clock: Str, started: Str) -> Report { samples.ready(at(clock), at(started)) }

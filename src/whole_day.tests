@@ -2,6 +2,7 @@
 // of what's true, and the rules are checked against that and not against what the service believes.
 import random
 import ./billing
+import ./costs
 import ./dispatch
 import ./forecast
 import ./host { Host, Places, Settings }
@@ -220,11 +221,9 @@ fn World.live_through_day(edit self) -> Int {
   }
 
   midnight = at("00:00") + 24h
-  for machine in @machines {
-    rentals = @service.rentals_of(machine.name)
-    expect billing.charge(rentals, at("00:00"), midnight + 1s, midnight + 1s).0
-      == machine.hours_billed
-  }
+  bill = costs.cost_report(@service, at("00:00"), midnight + 1s, midnight + 1s)
+  expect bill.hosts.map(line => (copy line.host, line.hours))
+    == @machines.filter(it => it.hours_billed > 0).map(it => (copy it.name, it.hours_billed))
 
   @machines.sum(machine => machine.hours_billed)
 }
