@@ -4,6 +4,7 @@ import ./host { Host }
 import ./planner { Demand, Plan, Pools, Run, Supply }
 import ./schedule { Shift }
 import ./state { State }
+import ./terms { is_time }
 
 // The longest that something overdue is expected to go on for.
 const longest_overrun = 1h
@@ -24,12 +25,35 @@ const lookahead = 130m
 
 // Plans every shift that decides what the hosts do from now until `horizon`.
 pub fn survey(state: State, now: Moment, horizon: Moment) -> Outlook {
+  claim result.has_hosts_of(state)
+
+  // **The plan books nobody on a closed host,** nor on one that's retired or out of touch.
+  claim every _, made in result.plan.bookings {
+    every booking in made {
+      result.machines.get(booking.host) is some(machine)
+        and not machine.is_closed()
+        and not machine.settings.is_retired
+        and state.is_in_touch(machine, now)
+    }
+  }
+
   until = horizon + lookahead
   shifts = state.shifts_during(now - longest_overrun, until + schedule.longest_shift)
   duties = duties_at(shifts, now)
 
   var hosts = List<Supply>(), machines = List<Host>()
-  for (name, machine) in state.hosts.all().to_list() {
+  rows = state.hosts.all().to_list()
+  for done, (name, machine) in rows {
+    invariant hosts.size == machines.size
+    invariant every at, it in machines {
+      state.hosts.row(hosts[at].name) == it
+        and is_supply_of(hosts[at], it, state.is_in_touch(it, now))
+    }
+
+    invariant every (earlier, it) in rows[..done] {
+      it.is_gone() or any at in 0..hosts.size { hosts[at].name == earlier }
+    }
+
     if machine.is_gone() { continue }
     hosts.push(supply(name, machine, state.is_in_touch(machine, now), duties, now))
     machines.push(machine)
@@ -50,6 +74,16 @@ pub fn survey(state: State, now: Moment, horizon: Moment) -> Outlook {
     demands,
     duties,
   }
+}
+
+// It has each stored host as it is, apart from those that are retired and off.
+pub spec fn Outlook.has_hosts_of(self, state: State) -> Bool {
+  @machines.size == @plan.hosts.size
+    and (every at, machine in @machines { state.hosts.row(@plan.hosts[at].name) == machine })
+    and every (name, machine) in state.hosts.entries() {
+      (machine.settings.is_retired and machine.phase() is :off)
+        or any at in 0..@machines.size { @plan.hosts[at].name == name }
+    }
 }
 
 // Returns the shift that someone is on, or is about to start.
@@ -138,8 +172,14 @@ fn supply(
   duties: Map<Text, Duty>,
   now: Moment,
 ) -> Supply {
-  // The planner only books the places that it's offered.
+  claim result.name == name and is_supply_of(result, machine, is_in_touch)
   claim if machine.is_closed() { result.free_at.is_empty() }
+
+  // Places that are in use aren't offered as free.
+  claim if is_time(now) {
+    result.free_at.count(free => free <= now)
+      <= max(machine.settings.places - machine.sessions().size, 0)
+  }
 
   settings = machine.settings
   finishes =
@@ -150,6 +190,13 @@ fn supply(
 
   // With more people than places, a place is only free once the surplus has left too.
   var free_at = List.filled(max(places - finishes.size, 0), now)
+  prove if is_time(now) {
+    every finish in finishes { finish > now }
+  }
+
+  prove if is_time(now) { finishes.last_items(places).count(free => free <= now) == 0 }
+  prove finishes.size >= machine.sessions().size
+  prove free_at.count(free => free <= now) <= max(places - finishes.size, 0)
   free_at.extend(finishes.last_items(places))
 
   var runs = List<Run>()
@@ -165,6 +212,13 @@ fn supply(
     earliest_start: if machine.is_stopping() { now + planner.shutdown } else { now },
     runs,
   }
+}
+
+// A host offers all of its places, unless it's closed, retired or out of touch.
+spec fn is_supply_of(offered: Supply, machine: Host, is_in_touch: Bool) -> Bool {
+  is_left_out = machine.is_closed() or machine.settings.is_retired or not is_in_touch
+  offered.free_at.is_sorted()
+    and offered.free_at.size == if is_left_out { 0 } else { machine.settings.places }
 }
 
 fn current_run(machine: Host, now: Moment) -> Run? {
@@ -183,6 +237,8 @@ fn current_run(machine: Host, now: Moment) -> Run? {
 // Someone who has stayed past their shift is expected to stay as long again. So a slow logout
 // doesn't start another host for the next shift, but real overtime does.
 fn expected_finish(duty: Duty?, now: Moment) -> Moment {
+  claim result >= now and (result > now or not is_time(now))
+
   ends = duty?.ends else return now + longest_overrun
   if ends > now { ends } else { now + (now - ends).clamp(1m, longest_overrun) }
 }

@@ -48,7 +48,7 @@ pub data Supply {
 pub type Pools = Map<Text, List<Size>>
 
 // Some of a shift's people have places on a host, from a time until the shift ends.
-pub data Booking { host: Size, from: Moment, people: Size }
+pub data Booking { host: Size, from: Moment, until: Moment, people: Size }
 
 pub data Plan { hosts: List<Supply>, bookings: Map<Text, List<Booking>> }  // by shift
 
@@ -65,18 +65,91 @@ pub fn plan(
   now: Moment,
   until: Moment,
 ) -> Plan {
+  proved require every host in hosts { host.free_at.is_sorted() }
+
+  claim are_same_hosts(result.hosts, old hosts)
+
+  // **Only places that were offered are booked,** and none for two people at once.
+  claim every at, host in old hosts {
+    every time: Moment { all_seated(result.bookings, at, time) <= host.free_by(time) }
+  }
+
+  // Each booking is for people who lack a place, on a host that has their software.
+  claim every shift, made in result.bookings {
+    every booking in made {
+      booking.host < result.hosts.size
+        and booking.people <= result.hosts[booking.host].free_at.size
+        and any demand in demands {
+          demand.shift == shift and serves(booking, demand, pools, now)
+        }
+    }
+  }
+
   // Those who stay longest go first, so that shorter shifts fill the gaps that they leave.
   queue = demands.sorted_by(demand => (demand.starts, Moment.epoch() - demand.ends))
   var bookings = Map<Text, List<Booking>>()
   for turn, demand in queue {
+    invariant are_same_hosts(hosts, old hosts)
+    invariant every at, host in old hosts {
+      every time: Moment {
+        all_seated(bookings, at, time) + hosts[at].free_by(time) <= host.free_by(time)
+      }
+    }
+
+    invariant every shift, made in bookings {
+      every booking in made {
+        booking.host < hosts.size
+          and booking.people <= hosts[booking.host].free_at.size
+          and any it in demands { it.shift == shift and serves(booking, it, pools, now) }
+      }
+    }
+
     if demand.starts >= until { break }
     later = queue[turn + 1..]
     overlapping = later[..later.partition_point(other => other.starts < demand.ends)]
     spare = spare_places(hosts, pools, demand, overlapping, now)
-    bookings[demand.shift] = book(edit hosts, pool_of(pools, demand.team), spare, demand, now)
+    made = book(edit hosts, pool_of(pools, demand.team), spare, demand, now)
+    bookings.get_or_insert(demand.shift, []).append(made)
   }
 
   Plan { hosts, bookings }
+}
+
+// Planning only changes a host's runs, and when its places are free.
+pub spec fn are_same_hosts(hosts: [Supply], before: [Supply]) -> Bool {
+  hosts.size == before.size and every at in 0..hosts.size { hosts[at].is_same(before[at]) }
+}
+
+spec fn Supply.is_same(self, before: Supply) -> Bool {
+  @name == before.name
+    and @startup == before.startup
+    and @free_at.size == before.free_at.size
+    and @free_at.is_sorted()
+}
+
+spec fn Supply.free_by(self, time: Moment) -> Int { @free_at.count(free => free <= time) }
+
+// How many people a booking has on a host at a time.
+spec fn Booking.seats(self, host: Int, time: Moment) -> Int {
+  if @host == host and @from <= time < @until { @people } else { 0 }
+}
+
+spec fn seated(made: [Booking], host: Int, time: Moment) -> Int {
+  made.sum(booking => booking.seats(host, time))
+}
+
+spec fn all_seated(bookings: Map<Text, List<Booking>>, host: Int, time: Moment) -> Int {
+  bookings.values().sum(made => seated(made, host, time))
+}
+
+pub spec fn serves(booking: Booking, demand: Demand, pools: Pools, now: Moment) -> Bool {
+  booking.is_for(demand, now) and pools.get(demand.team) is some(pool) and pool.has(booking.host)
+}
+
+spec fn Booking.is_for(self, demand: Demand, now: Moment) -> Bool {
+  0 < @people <= demand.people
+    and max(demand.starts, now) <= @from < @until
+    and @until == demand.ends
 }
 
 pub fn pool_of(pools: Pools, team: Str) -> [Size] {
@@ -91,29 +164,82 @@ fn book(
   demand: Demand,
   now: Moment,
 ) -> List<Booking> {
+  proved require every host in hosts { host.free_at.is_sorted() }
+
+  claim are_same_hosts(hosts, old hosts)
+  claim result.sum(booking => booking.people) <= demand.people
+  claim every booking in result {
+    booking.is_for(demand, now)
+      and pool.has(booking.host)
+      and booking.host < hosts.size
+      and booking.people <= hosts[booking.host].free_at.size
+  }
+
+  claim every at, host in old hosts {
+    every time: Moment {
+      seated(result, at, time) + hosts[at].free_by(time) <= host.free_by(time)
+    }
+  }
+
   var made = List<Booking>(), left = demand.people
   while left > 0 {
-    considerate = pool.filter_map(at => {
-      offer = try hosts[at].offer(at, demand, min(left, spare[at]), now)
-      if offer.booking.from > max(demand.starts, now + patience) { return none }
-      offer
-    })
-
-    offers = if considerate.is_empty() {
-      pool.filter_map(at => hosts[at].offer(at, demand, left, now))
-    } else {
-      considerate
+    invariant are_same_hosts(hosts, old hosts)
+    invariant 0 <= left <= demand.people
+      and made.sum(booking => booking.people) + left == demand.people
+    invariant every booking in made {
+      booking.is_for(demand, now)
+        and pool.has(booking.host)
+        and booking.host < hosts.size
+        and booking.people <= hosts[booking.host].free_at.size
     }
 
-    best = best_offer(offers, left) else break
+    invariant every at, host in old hosts {
+      every time: Moment {
+        seated(made, at, time) + hosts[at].free_by(time) <= host.free_by(time)
+      }
+    }
+
+    best = next_offer(hosts, pool, spare, demand, left, now) else break
     Booking { host, people, .. } = best.booking
-    hosts[host].accept(best, demand.ends)
+    hosts[host].accept(best)
     spare[host] -= min(people, spare[host])
     made.push(best.booking)
     left -= people
   }
 
   made
+}
+
+fn next_offer(
+  hosts: [Supply],
+  pool: [Size],
+  spare: [Size],
+  demand: Demand,
+  left: Size,
+  now: Moment,
+) -> Offer? {
+  proved require every host in hosts { host.free_at.is_sorted() }
+
+  claim if result is some(offer) {
+    pool.has(offer.booking.host)
+      and offer.booking.host < hosts.size
+      and offer.booking.people <= left
+      and hosts[offer.booking.host].can_make(offer, demand, now)
+  }
+
+  considerate = pool.filter_map(at => {
+    offer = try hosts[at].offer(at, demand, min(left, spare[at]), now)
+    if offer.booking.from > max(demand.starts, now + patience) { return none }
+    offer
+  })
+
+  offers = if considerate.is_empty() {
+    pool.filter_map(at => hosts[at].offer(at, demand, left, now))
+  } else {
+    considerate
+  }
+
+  best_offer(offers, left)
 }
 
 // Returns how many places on each host a shift can take, and still leave room for the overlapping
@@ -197,6 +323,8 @@ fn Offer.rank(self) -> (Moment, F64, Duration) {
 // The best value for each person may leave a few over, who need a second host. So one host for all
 // of them wins if it costs less than any two could.
 fn best_offer(offers: [Offer], people: Size) -> Offer? {
+  claim if result is some(offer) { offers.has(offer) } else { offers.is_empty() }
+
   best = try offers.min_by(offer => offer.rank())
   if best.booking.people == people { return best }
 
@@ -212,6 +340,12 @@ fn best_offer(offers: [Offer], people: Size) -> Offer? {
 
 // Returns the earliest places that this host could give to up to `wanted` of a shift's people.
 fn Supply.offer(self, position: Size, demand: Demand, wanted: Size, now: Moment) -> Offer? {
+  claim if @free_at.is_sorted() and result is some(offer) {
+    offer.booking.host == position
+      and offer.booking.people <= wanted
+      and @can_make(offer, demand, now)
+  }
+
   if wanted == 0 { return none }
   needed = max(max(demand.starts, now), try @free_at.first())
   ideal_start = needed - @startup - margin
@@ -230,12 +364,20 @@ fn Supply.offer(self, position: Size, demand: Demand, wanted: Size, now: Moment)
   run = Run { ..base.lasting(demand.ends), is_booked: true }
   people = min(wanted, @places_free_by(from))
   Offer {
-    booking: Booking { host: position, from, people },
+    booking: Booking { host: position, from, until: demand.ends, people },
     run,
     is_new_run,
     extra_cost: run.price * ((run.paid_until - base.paid_until) / 1h),
     finish_gap: @finish_gap(from, demand.ends),
   }
+}
+
+spec fn Supply.can_make(self, offer: Offer, demand: Demand, now: Moment) -> Bool {
+  Booking { from, until, people, .. } = offer.booking
+  max(demand.starts, now) <= from < until
+    and until == demand.ends
+    and 0 < people <= @free_at.size
+    and @free_at[people - 1] <= from
 }
 
 fn Supply.places_free_by(self, time: Moment) -> Size {
@@ -247,8 +389,28 @@ pub fn Supply.finish_gap(self, from: Moment, ends: Moment) -> Duration {
   (max(from, @free_at.last() else from) - ends).abs()
 }
 
-fn Supply.accept(edit self, offer: Offer, ends: Moment) {
-  for edit free in @free_at[..offer.booking.people] { free = ends }
+fn Supply.accept(edit self, offer: Offer) {
+  spec booking = offer.booking
+  proved require @free_at.is_sorted() and booking.from < booking.until
+  proved require 0 < booking.people <= @free_at.size
+    and @free_at[booking.people - 1] <= booking.from
+
+  claim @is_same(old self)
+  claim every time: Moment {
+    booking.seats(booking.host, time) + @free_by(time) <= (old self).free_by(time)
+  }
+
+  for place in 0..offer.booking.people {
+    invariant @free_at.size == (old @free_at).size
+    invariant every i in place..booking.people { @free_at[i] <= booking.from }
+    invariant every time: Moment {
+      taken = if booking.from <= time < booking.until { place } else { 0 }
+      @free_by(time) + taken <= (old self).free_by(time)
+    }
+
+    @free_at[place] = offer.booking.until
+  }
+
   @free_at.sort()
   if not offer.is_new_run { _ = @runs.pop() }
   @runs.push(offer.run)

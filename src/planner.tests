@@ -91,7 +91,7 @@ test "a place passes straight on to the next shift, and those who don't fit wait
     ],
   )
 
-  one_at_one = [Booking { host: 0, from: at("13:00"), people: 1 }]
+  one_at_one = [Booking { host: 0, from: at("13:00"), until: at("17:00"), people: 1 }]
   expect day.hosts_of("noon") == []
   expect day.bookings.get("early") == some(one_at_one)
   expect day.bookings.get("afternoon") == some(one_at_one)
