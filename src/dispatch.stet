@@ -1,8 +1,9 @@
 // Acts on the plan. Each function here runs inside one change, so what it checks is still true
 // when it's saved.
-import ./host { Host }
+import ./host { Hold, Host }
 import ./outlook { Duty, Outlook }
 import ./report { Report }
+import ./schedule { Shift }
 import ./state { State }
 import ./terms { Software }
 
@@ -33,6 +34,34 @@ pub type Refusal = no_shift | no_room
 
 // Says which host a person should connect to, and holds a place there for a new session.
 pub fn place(edit state: State, person: Str, now: Moment) -> Placement {
+  // **A new session goes only to a host that can take it, with the software of the person's own
+  // team.** That's the team of the shift that they're on, or else of one that they're about to
+  // start.
+  claim if succeeds and result.held_until is some(expires) {
+    any id: Text {
+      (old state).shifts.row(id) is some(shift)
+        and shift.expects(person, now)
+        and (shift.starts <= now or not is_on_shift(old state, person, now))
+        and suits(old state, result.host, person, shift, now)
+        and state.hosts.row(result.host) is some(machine)
+        and machine.holds.has(Hold { person, team: shift.team, expires })
+    }
+  }
+
+  // Anyone else who is sent to a host has a session there.
+  claim if succeeds and result.held_until is none {
+    state.hosts.row(result.host) is some(machine) and machine.sessions().has(person)
+  }
+
+  // **Nobody on a shift is turned away while a host that suits them has a free place.**
+  claim if fails and is_on_shift(old state, person, now) {
+    any id: Text {
+      (old state).shifts.row(id) is some(shift)
+        and shift.is_worked_by(person, now)
+        and every name: Text { not suits(old state, name, person, shift, now) }
+    }
+  }
+
   view = outlook.survey(state, now, now)
   current = view.duty_of(person, now)
   needs: Software = if current is some(duty) { state.software_of(duty.team) } else { [] }
@@ -55,6 +84,18 @@ pub fn place(edit state: State, person: Str, now: Moment) -> Placement {
   hold = machine.hold_place(person, duty.team, needs, now)
   state.hosts.put(name, machine)
   Placement { host: name, held_until: hold.expires }
+}
+
+spec fn is_on_shift(state: State, person: Str, now: Moment) -> Bool {
+  any id: Text {
+    state.shifts.row(id) is some(shift) and shift.is_worked_by(person, now)
+  }
+}
+
+spec fn suits(state: State, name: Str, person: Str, shift: Shift, now: Moment) -> Bool {
+  state.teams.row(shift.team) is some(team)
+    and state.hosts.row(name) is some(machine)
+    and machine.can_take(person, team.software, now)
 }
 
 // Someone who is early only gets a place that was meant for their shift. Any other might keep a

@@ -26,6 +26,13 @@ const lookahead = 130m
 // Plans every shift that decides what the hosts do from now until `horizon`.
 pub fn survey(state: State, now: Moment, horizon: Moment) -> Outlook {
   claim result.has_hosts_of(state)
+  claim every person, duty in result.duties {
+    state.shifts.row(duty.shift) is some(shift) and duty.is_of(shift, person, now)
+  }
+
+  claim every id: Text {
+    if horizon >= now and state.shifts.row(id) is some(shift) { covers(result.duties, shift, now) }
+  }
 
   // **The plan books nobody on a closed host,** nor on one that's retired or out of touch.
   claim every _, made in result.plan.bookings {
@@ -101,16 +108,61 @@ pub fn Outlook.needs(self, name: Str, now: Moment) -> Bool {
 
 // `shifts` is in the order that they start, and nobody is on two at once.
 fn duties_at(shifts: [(Text, Shift)], now: Moment) -> Map<Text, Duty> {
+  proved require schedule.is_in_order(shifts)
+
+  claim every person, duty in result {
+    any (id, shift) in shifts { duty.shift == id and duty.is_of(shift, person, now) }
+  }
+
+  claim every (_, shift) in shifts { covers(result, shift, now) }
+
   var duties = Map<Text, Duty>()
-  for (id, shift) in shifts {
+  for done, (id, shift) in shifts {
+    invariant every person, duty in duties {
+      any (key, it) in shifts[..done] { duty.shift == key and duty.is_of(it, person, now) }
+    }
+
+    invariant every (_, it) in shifts[..done] { covers(duties, it, now) }
+
     if shift.starts - schedule.early_arrival > now { break }
-    for person in shift.people {
+    for listed, person in shift.people {
+      invariant every name, duty in duties {
+        any (key, it) in shifts[..done + 1] { duty.shift == key and duty.is_of(it, name, now) }
+      }
+
+      invariant every (_, it) in shifts[..done] { covers(duties, it, now) }
+      invariant if shift.ends > now {
+        every name in shift.people[..listed] { has_duty_by(duties, name, shift.starts, now) }
+      }
+
       if duties.get(person) is some(earlier) and earlier.ends > now { continue }
       duties[person] = Duty { shift: id, team: shift.team, starts: shift.starts, ends: shift.ends }
     }
   }
 
   duties
+}
+
+// The shift lists this person, and starts within 15 minutes if it hasn't already.
+pub spec fn Duty.is_of(self, shift: Shift, person: Str, now: Moment) -> Bool {
+  shift.lists(person)
+    and shift.starts - 15m <= now
+    and @team == shift.team
+    and @starts == shift.starts
+    and @ends == shift.ends
+}
+
+// Everyone who is due on the shift has a duty that isn't over. It may be an earlier shift.
+pub spec fn covers(duties: Map<Text, Duty>, shift: Shift, now: Moment) -> Bool {
+  if shift.starts - 15m <= now < shift.ends {
+    every person in shift.people { has_duty_by(duties, person, shift.starts, now) }
+  } else {
+    true
+  }
+}
+
+spec fn has_duty_by(duties: Map<Text, Duty>, person: Str, starts: Moment, now: Moment) -> Bool {
+  duties.get(person) is some(duty) and duty.starts <= starts and duty.ends > now
 }
 
 // Asking each host about each team would take most of a large plan's time, so this first lists the

@@ -45,8 +45,35 @@ pub const database = saved_state.Database<State>.new()
 // Returns the shifts that are under way at some time from `from` until `to`, each with its id, in
 // the order that they start.
 pub fn State.shifts_during(self, from: Moment, to: Moment) -> List<(Text, Shift)> {
-  nearby = @shifts.all_by(it => it.starts).from(from - schedule.longest_shift).before(to)
-  nearby.to_list().filter(((_, shift)) => shift.ends > from)
+  claim every (id, shift) in result {
+    @shifts.row(id) == shift and shift.starts < to and shift.ends > from
+  }
+
+  claim every id: Text {
+    if @shifts.row(id) is some(shift) and shift.starts < to and shift.ends > from {
+      result.has((id, shift))
+    }
+  }
+
+  claim schedule.is_in_order(result)
+
+  earliest = from - schedule.longest_shift
+  nearby = @shifts.all_by(it => it.starts).from(earliest).before(to).to_list()
+  prove every (id, shift) in nearby { @shifts.row(id) == shift }
+  prove every i in 0..nearby.size { nearby.map(row => row.0)[i] == nearby[i].0 }
+  prove every i in 0..nearby.size { nearby[i].1.starts < to }
+  prove schedule.is_in_order(nearby)
+  prove every id: Text {
+    if @shifts.row(id) is some(shift) and earliest <= shift.starts < to {
+      nearby.map(row => row.0).has(id)
+    }
+  }
+
+  prove every id: Text {
+    if @shifts.row(id) is some(shift) and earliest <= shift.starts < to { nearby.has((id, shift)) }
+  }
+
+  nearby.filter(((_, shift)) => shift.ends > from)
 }
 
 pub fn State.host_with_key(self, hash: Str) -> Text? {
