@@ -3,6 +3,7 @@ import ./access
 import ./forecast
 import ./host { Order }
 import ./samples { add_shift, at, off, office, ready, refusing }
+import ./schedule { Team }
 import ./terms { Time }
 
 fn order(edit state: State, name: Str, news: Report) -> Order {
@@ -121,6 +122,19 @@ test "a place that's meant for someone absent goes to whoever is there, once the
   _ = order(edit state, "oak", ready(at("08:59"), at("07:45")))
   expect host_for(edit state, "cy", "08:59") fails Refusal.no_room
   expect host_for(edit state, "cy", "09:00") == "oak"
+}
+
+test "someone who changes teams gets the software of the shift that they're on" {
+  var state = office(["elm", "oak"])
+  state.teams.put("payroll", Team { software: ["gusto"] })
+  add_shift(edit state, "09:00", "12:00", ["ann"])
+  add_shift(edit state, "12:00", "17:00", ["bo", "ann"], team: "payroll")
+  _ = order(edit state, "elm", Report { ..ready(at("11:59"), at("11:45")), software: ["gusto"] })
+  _ = order(edit state, "oak", ready(at("11:59"), at("08:45")))
+  expect host_for(edit state, "ann", "11:59:59") == "oak"
+
+  _ = order(edit state, "oak", ready(at("12:00"), at("08:45"), ["ann"]))
+  expect host_for(edit state, "ann", "12:00") == "elm"
 }
 
 test "a held place keeps a host on until a report shows that the person never came" {

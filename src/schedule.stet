@@ -30,6 +30,12 @@ pub spec fn Shift.is_worked_by(self, person: Str, now: Moment) -> Bool {
   @lists(person) and @starts <= now < @ends
 }
 
+pub spec fn Shift.clashes_with(self, other: Shift) -> Bool {
+  other.starts < @ends
+    and @starts < other.ends
+    and any person in other.people { @people.has(person) }
+}
+
 pub spec fn is_in_order(shifts: [(Text, Shift)]) -> Bool {
   every j in 0..shifts.size {
     every i in 0..j { shifts[i].1.starts <= shifts[j].1.starts }

@@ -68,14 +68,11 @@ fn save(edit state: State, id: Str, input: ShiftInput) -> ShiftView {
 
   if not state.teams.has(input.team) { fail error.conflict(code: "unknown_team") }
 
-  people = Set.of(input.people)
-  for (other_id, other) in state.shifts_during(input.starts, input.ends) {
-    if other_id != id and other.people.any(person => people.has(person)) {
-      fail error.conflict("Someone is on another shift at that time.", code: "double_booked")
-    }
+  shift = Shift { team: input.team, starts: input.starts, ends: input.ends, people: input.people }
+  if state.is_double_booked(id, shift) {
+    fail error.conflict("Someone is on another shift at that time.", code: "double_booked")
   }
 
-  shift = Shift { team: input.team, starts: input.starts, ends: input.ends, people: input.people }
   state.shifts.put(id, shift)
 
   midnight = shift.starts.round_down(24h)

@@ -76,6 +76,28 @@ pub fn State.shifts_during(self, from: Moment, to: Moment) -> List<(Text, Shift)
   nearby.filter(((_, shift)) => shift.ends > from)
 }
 
+// Returns whether someone may have a new session now, for a shift of this team.
+fn State.expects(self, person: Str, team: Str, now: Moment) -> Bool {
+  claim result == any id: Text {
+    @shifts.row(id) is some(shift) and shift.team == team and shift.expects(person, now)
+  }
+
+  nearby = @shifts_during(now, now + schedule.early_arrival + 1us)
+  nearby.any(((_, shift)) => shift.team == team and shift.expects(person, now))
+}
+
+// Returns whether one of a shift's people is on another at the same time.
+pub fn State.is_double_booked(self, id: Str, shift: Shift) -> Bool {
+  claim result == any other_id: Text {
+    other_id != id and @shifts.row(other_id) is some(other) and shift.clashes_with(other)
+  }
+
+  people = Set.of(shift.people)
+  @shifts_during(shift.starts, shift.ends).any(((other_id, other)) => {
+    other_id != id and other.people.any(person => people.has(person))
+  })
+}
+
 pub fn State.host_with_key(self, hash: Str) -> Text? {
   (name, _) = try @host_keys.find(it => it.hash, hash)
   name
@@ -154,6 +176,14 @@ pub State is saved_state.Stored {
       and teams.all_changes(before.teams, (_, _, team) => team is not none)
     tx.guard_rule("every shift has a team", teams_exist)
 
+    // So the shift that someone is on, and their team, are never in doubt.
+    one_at_a_time = shifts.all_changes(before.shifts, (id, _, shift) => {
+      not after.is_double_booked(id, shift else return true)
+    })
+
+    kept_apart = tx.keeps_rule("nobody is on two shifts at once", one_at_a_time)
+    proved require kept_apart
+
     same_hosts =
       hosts.all_changes(before.hosts, (_, was, machine) => { was?.settings == machine?.settings })
 
@@ -177,6 +207,16 @@ pub State is saved_state.Stored {
 
     kept_places = tx.keeps_rule("a place is only held on a host that can take it", well_placed)
     proved require kept_places
+
+    own_team = hosts.all_changes(before.hosts, (_, was, machine) => {
+      (machine else return true).holds.all(hold => {
+        (was is some(earlier) and earlier.holds.has(hold))
+          or before.expects(hold.person, hold.team, tx.now)
+      })
+    })
+
+    kept_teams = tx.keeps_rule("a place is only held for someone's own team", own_team)
+    proved require kept_teams
 
     none_lost = past_rentals.all_old_rows(before.past_rentals, _ => false)
       and hosts.all_changes(before.hosts, (name, was, machine) => {

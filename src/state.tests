@@ -31,6 +31,15 @@ test "every shift has a team" {
   expect broken_by(office(), "mia", access.manager_role, s => s.teams.remove("returns")) == rule
 }
 
+test "nobody is on two shifts at once" {
+  var before = office()
+  add_shift(edit before, "returns")
+  (starts, rule) = each(("17:00", ""), ("16:59", "nobody is on two shifts at once"))
+  expect broken_by(before, "mia", access.manager_role, state => {
+    samples.add_shift(edit state, starts, "18:00", ["bo", "ann"])
+  }) == rule
+}
+
 test "only a manager sets a host up" {
   rule = "only a manager sets a host up"
   expect broken_by(office(), "host:oak", access.agent_role, s => s.host_keys.put("oak", "")) == rule
@@ -115,17 +124,34 @@ test "the hours charged are the hours that the provider would bill" (uses: List<
     == billed
 }
 
+// Opens oak at 09:00, and holds a place there without asking what the team needs.
+fn broken_by_hold(take before: State, person: Str, team: Str) -> Text {
+  hear_from_oak(edit before, "09:00", "08:45")
+  _ = before.hosts.update("oak", oak => oak.give_order(true, at("09:00")))
+  broken_by(before, "gate", access.gateway_role, state => {
+    _ = state.hosts.update("oak", oak => { _ = oak.hold_place(person, team, [], at("09:00")) })
+  })
+}
+
 test "a place is only held on a host that can take it" {
   var before = office()
   before.teams.put("payroll", Team { software: ["gusto"] })
-  hear_from_oak(edit before, "09:00", "08:45")
-  _ = before.hosts.update("oak", oak => oak.give_order(true, at("09:00")))
-
   (team, rule) =
     each(("returns", ""), ("payroll", "a place is only held on a host that can take it"))
-  expect broken_by(before, "gate", access.gateway_role, state => {
-    _ = state.hosts.update("oak", oak => { _ = oak.hold_place("ann", team, [], at("09:00")) })
-  }) == rule
+  add_shift(edit before, team)
+  expect broken_by_hold(before, "ann", team) == rule
+}
+
+test "a place is only held for someone's own team" {
+  var before = office()
+  before.teams.put("audit", Team { software: [] })
+  samples.add_shift(edit before, "08:00", "09:00", ["ann"])
+  samples.add_shift(edit before, "09:15", "17:00", ["bo"])
+  samples.add_shift(edit before, "09:15:01", "17:00", ["cy"])
+
+  expect broken_by_hold(copy before, "bo", "returns") == ""
+  (person, team) = each(("bo", "audit"), ("ann", "returns"), ("cy", "returns"), ("eve", "returns"))
+  expect broken_by_hold(before, person, team) == "a place is only held for someone's own team"
 }
 
 // Each report is paired with when it comes, by the service's clock.
