@@ -1,11 +1,11 @@
 // Acts on the plan. Each function here runs inside one change, so what it checks is still true
 // when it's saved.
-import ./host { Hold, Host }
+import ./host { Hold, Host, Order }
 import ./outlook { Duty, Outlook }
 import ./report { Report }
 import ./schedule { Shift }
 import ./state { State }
-import ./terms { Software }
+import ./terms { Software, is_time }
 
 // Takes in a host's report, and returns the host with the order that answers it.
 pub fn answer(edit state: State, name: Str, news: Report, now: Moment) -> Host {
@@ -19,12 +19,62 @@ pub fn answer(edit state: State, name: Str, news: Report, now: Moment) -> Host {
       and host.is_billed_as_reported(before, news, now, result)
   }
 
+  // **A host that nobody needs stays on for the hour that's been paid for,** whatever the plan
+  // says.
+  claim if succeeds
+      and (old state.hosts).row(name)?.order != some(:stop)
+      and not result.settings.is_retired
+      and news.sessions.is_empty()
+      and minute_of_rental(result, now) is some(minute)
+      and minute < 55 {
+    result.order is :prepare | :accept
+  }
+
+  // **It stops before the next,** and then stays off.
+  claim if succeeds and is_time(now) and news.sessions.is_empty() and result.holds.is_empty() {
+    is_unpaid = if minute_of_rental(result, now) is some(minute) {
+      minute >= 55
+    } else {
+      news.phase is :off and (old state.hosts).row(name)?.order != some(:prepare)
+    }
+
+    if is_unpaid and not has_work_soon(old state, result, now) {
+      result.order == if news.is_vacant() { Order.stop } else { Order.drain }
+    }
+  }
+
   state.record_report(name, news, now)
-  is_needed = outlook.survey(state, now, now).needs(name, now)
+  view = outlook.survey(state, now, now)
+  is_needed = view.needs(name, now)
   var machine = state.hosts.get(name) else panic("a host is never removed")
+  prove if is_time(now) and machine.is_spare(now) and is_needed {
+    has_work_soon(state, machine, now)
+  }
+
+  prove if has_work_soon(state, machine, now) { has_work_soon(old state, machine, now) }
   machine.give_order(is_needed, now)
   state.hosts.put(name, machine)
   machine
+}
+
+spec fn minute_of_rental(machine: Host, now: Moment) -> Int? {
+  current = try machine.rental
+  if current.is_running and current.started <= now {
+    host.minute_of_hour(current.started, now)
+  } else {
+    none
+  }
+}
+
+// A shift that the host has the software for is under way, or starts within its startup time and
+// ten minutes: the five that are left of its hour, and a margin.
+spec fn has_work_soon(state: State, machine: Host, now: Moment) -> Bool {
+  any id: Text {
+    state.shifts.row(id) is some(shift)
+      and shift.starts - machine.startup() - 10m < now < shift.ends
+      and state.teams.row(shift.team) is some(team)
+      and outlook.has_all(machine, team.software)
+  }
 }
 
 // `held_until` is none if the person already has a session on that host.

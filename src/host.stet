@@ -133,6 +133,7 @@ pub fn Host.record(edit self, news: Report, now: Moment) -> Rental? {
       and not (old @report is some(latest) and news.at <= latest.at))
 
   claim if succeeds { is_billed_as_reported(old self, news, now, self) }
+  claim @settings == old @settings and (@order == old @order or @order is :drain)
 
   // A place stays held until the session takes it over, the wait is over or the machine is off.
   claim if succeeds and news.phase is not :off {
@@ -325,6 +326,7 @@ pub fn Host.give_order(edit self, is_needed: Bool, now: Moment) {
     (@order is :prepare | :accept) == (minute_of_hour(current.started, now) < 55)
   }
 
+  claim if not is_needed and (old self).is_spare(now) { @order is :drain | :stop }
   claim if @order is :drain and @report is some(latest) { not latest.is_vacant() }
 
   latest = @report else return
@@ -342,7 +344,18 @@ pub fn Host.give_order(edit self, is_needed: Bool, now: Moment) {
   @order = order
 }
 
-spec fn minute_of_hour(started: Moment, now: Moment) -> Int {
+// Nobody is on it or on their way, and it's off or in the last five minutes of a billing hour.
+pub spec fn Host.is_spare(self, now: Moment) -> Bool {
+  is_unpaid = if @rental is some(current) and current.is_running {
+    current.started <= now and minute_of_hour(current.started, now) >= 55
+  } else {
+    @back_on_at is none and @order is not :prepare
+  }
+
+  is_unpaid and @holds.is_empty() and @report is some(latest) and latest.sessions.is_empty()
+}
+
+pub spec fn minute_of_hour(started: Moment, now: Moment) -> Int {
   (now.micros() - started.micros()) / 60_000_000 % 60
 }
 

@@ -4,7 +4,7 @@ import ./host { Host }
 import ./planner { Demand, Plan, Pools, Run, Supply }
 import ./schedule { Shift }
 import ./state { State }
-import ./terms { is_time }
+import ./terms { Name, is_time }
 
 // The longest that something overdue is expected to go on for.
 const longest_overrun = 1h
@@ -44,6 +44,37 @@ pub fn survey(state: State, now: Moment, horizon: Moment) -> Outlook {
     }
   }
 
+  // The plan is for the stored shifts, and the hosts that have each team's software.
+  claim every demand in result.demands {
+    state.shifts.row(demand.shift) is some(shift)
+      and is_demand_of(demand, shift)
+      and shift.ends > now
+  }
+
+  claim every team, pool in result.pools { is_pool_of(pool, team, state, result.machines) }
+  claim every shift, made in result.plan.bookings {
+    every booking in made {
+      any demand in result.demands {
+        demand.shift == shift and planner.serves(booking, demand, result.pools, now)
+      }
+    }
+  }
+
+  // **A spare host is only wanted if it's booked for people who lack a place, and will soon need
+  // it.**
+  claim every at, machine in result.machines {
+    if is_time(now) and machine.is_spare(now) {
+      result.plan.hosts[at].is_idle(now, now + 5m)
+        or planner.is_booked_soon(
+          result.plan.bookings,
+          result.demands,
+          at,
+          machine.startup(),
+          now + 5m,
+        )
+    }
+  }
+
   until = horizon + lookahead
   shifts = state.shifts_during(now - longest_overrun, until + schedule.longest_shift)
   duties = duties_at(shifts, now)
@@ -57,6 +88,7 @@ pub fn survey(state: State, now: Moment, horizon: Moment) -> Outlook {
         and is_supply_of(hosts[at], it, state.is_in_touch(it, now))
     }
 
+    invariant every at, it in machines { is_idle_if_spare(hosts[at], it, now) }
     invariant every (earlier, it) in rows[..done] {
       it.is_gone() or any at in 0..hosts.size { hosts[at].name == earlier }
     }
@@ -93,6 +125,23 @@ pub spec fn Outlook.has_hosts_of(self, state: State) -> Bool {
     }
 }
 
+pub spec fn is_demand_of(demand: Demand, shift: Shift) -> Bool {
+  demand.team == shift.team and demand.starts == shift.starts and demand.ends == shift.ends
+}
+
+pub spec fn is_pool_of(pool: [Size], name: Str, state: State, machines: [Host]) -> Bool {
+  state.teams.row(name) is some(team)
+    and every at in 0..machines.size { pool.has(at) == has_all(machines[at], team.software) }
+}
+
+pub spec fn has_all(machine: Host, software: [Name]) -> Bool {
+  every name in software { is_installed(machine, name) }
+}
+
+spec fn is_installed(machine: Host, name: Str) -> Bool {
+  machine.report is some(latest) and any it in latest.software { it == name }
+}
+
 // Returns the shift that someone is on, or is about to start.
 pub fn Outlook.duty_of(self, person: Str, now: Moment) -> Duty? {
   duty = try @duties.get(person)
@@ -101,6 +150,14 @@ pub fn Outlook.duty_of(self, person: Str, now: Moment) -> Duty? {
 
 // Returns whether a host should be on: someone is working a shift there, or is booked to.
 pub fn Outlook.needs(self, name: Str, now: Moment) -> Bool {
+  proved require @machines.size == @plan.hosts.size
+  claim if result {
+    any at in 0..@plan.hosts.size {
+      @plan.hosts[at].name == name
+        and (not @plan.hosts[at].is_idle(now, now + 5m) or not @machines[at].is_spare(now))
+    }
+  }
+
   at = @plan.hosts.find_where(it => it.name == name) else return false
   @plan.hosts[at].runs.any(run => run.is_booked and run.started <= now)
     or @machines[at].sessions().any(person => @duty_of(person, now) is not none)
@@ -168,19 +225,22 @@ spec fn has_duty_by(duties: Map<Text, Duty>, person: Str, starts: Moment, now: M
 // Asking each host about each team would take most of a large plan's time, so this first lists the
 // hosts that have each piece of software.
 fn pools_for(state: State, shifts: [(Text, Shift)], machines: [Host]) -> Pools {
-  var installed = Map<Text, List<Bool>>()
-  for at, machine in machines {
-    latest = machine.report else continue
-    for name in latest.software {
-      installed.get_or_insert_by(name, () => List.filled(machines.size, false))[at] = true
-    }
-  }
+  claim every team, pool in result { is_pool_of(pool, team, state, machines) }
 
+  installed = list_installed(machines)
   var pools: Pools = Map()
   for (_, shift) in shifts {
+    invariant every team, pool in pools { is_pool_of(pool, team, state, machines) }
+
     if pools.has(shift.team) { continue }
     var pool = List.filled_by(machines.size, at => Size(at))
-    for name in state.software_of(shift.team) {
+    software = state.software_of(shift.team)
+    for done, name in software {
+      invariant every at in pool { at < machines.size }
+      invariant every at in 0..machines.size {
+        pool.has(at) == has_all(machines[at], software[..done])
+      }
+
       if installed.get(name) is some(is_on) { pool.retain(at => is_on[at]) } else { pool.clear() }
     }
 
@@ -188,6 +248,47 @@ fn pools_for(state: State, shifts: [(Text, Shift)], machines: [Host]) -> Pools {
   }
 
   pools
+}
+
+// For each piece of software, returns whether each host has it.
+fn list_installed(machines: [Host]) -> Map<Text, List<Bool>> {
+  claim every _, is_on in result { is_on.size == machines.size }
+  claim every at, machine in machines {
+    every name: Text { is_marked(result, name, at) == is_installed(machine, name) }
+  }
+
+  var installed = Map<Text, List<Bool>>()
+  for at, machine in machines {
+    invariant every _, is_on in installed { is_on.size == machines.size }
+    invariant every i, it in machines {
+      every name: Text {
+        is_marked(installed, name, i) == (i < at and is_installed(it, name))
+      }
+    }
+
+    latest = machine.report else continue
+    for done, name in latest.software {
+      invariant every _, is_on in installed { is_on.size == machines.size }
+      invariant every i, it in machines {
+        every other: Text {
+          is_marked(installed, other, i)
+            == if i == at {
+              any listed in latest.software[..done] { listed == other }
+            } else {
+              i < at and is_installed(it, other)
+            }
+        }
+      }
+
+      installed.get_or_insert_by(name, () => List.filled(machines.size, false))[at] = true
+    }
+  }
+
+  installed
+}
+
+spec fn is_marked(installed: Map<Text, List<Bool>>, name: Str, at: Int) -> Bool {
+  installed.get(name) is some(is_on) and is_on.get(at) == true
 }
 
 // A place that's held on a closed host is no use, since its person can't log in there.
@@ -225,6 +326,7 @@ fn supply(
   now: Moment,
 ) -> Supply {
   claim result.name == name and is_supply_of(result, machine, is_in_touch)
+  claim is_idle_if_spare(result, machine, now)
   claim if machine.is_closed() { result.free_at.is_empty() }
 
   // Places that are in use aren't offered as free.
@@ -271,6 +373,11 @@ spec fn is_supply_of(offered: Supply, machine: Host, is_in_touch: Bool) -> Bool 
   is_left_out = machine.is_closed() or machine.settings.is_retired or not is_in_touch
   offered.free_at.is_sorted()
     and offered.free_at.size == if is_left_out { 0 } else { machine.settings.places }
+}
+
+spec fn is_idle_if_spare(offered: Supply, machine: Host, now: Moment) -> Bool {
+  offered.startup == machine.startup()
+    and (offered.is_idle(now, now + 5m) or not is_time(now) or not machine.is_spare(now))
 }
 
 fn current_run(machine: Host, now: Moment) -> Run? {

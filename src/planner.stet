@@ -85,6 +85,17 @@ pub fn plan(
     }
   }
 
+  // **A host is only wanted now if it's booked for a shift that it has to be ready for before its
+  // paid time is up.**
+  claim every at, host in old hosts {
+    every paid: Moment {
+      if host.is_idle(now, paid) {
+        result.hosts[at].is_idle(now, paid)
+          or is_booked_soon(result.bookings, demands, at, host.startup, paid)
+      }
+    }
+  }
+
   // Those who stay longest go first, so that shorter shifts fill the gaps that they leave.
   queue = demands.sorted_by(demand => (demand.starts, Moment.epoch() - demand.ends))
   var bookings = Map<Text, List<Booking>>()
@@ -101,6 +112,14 @@ pub fn plan(
         booking.host < hosts.size
           and booking.people <= hosts[booking.host].free_at.size
           and any it in demands { it.shift == shift and serves(booking, it, pools, now) }
+      }
+    }
+
+    invariant every at, host in old hosts {
+      every paid: Moment {
+        if host.is_idle(now, paid) {
+          hosts[at].is_idle(now, paid) or is_booked_soon(bookings, demands, at, host.startup, paid)
+        }
       }
     }
 
@@ -152,6 +171,35 @@ spec fn Booking.is_for(self, demand: Demand, now: Moment) -> Bool {
     and @until == demand.ends
 }
 
+// Nothing is booked on the host that would keep it on past `paid`, or start it now.
+pub spec fn Supply.is_idle(self, now: Moment, paid: Moment) -> Bool {
+  paid > now and every run in @runs {
+    run.started > now or (not run.is_booked and run.paid_until <= paid)
+  }
+}
+
+pub spec fn Demand.is_soon(self, startup: Duration, paid: Moment) -> Bool {
+  @people > 0 and @starts - startup - 5m < paid
+}
+
+pub spec fn is_booked_soon(
+  bookings: Map<Text, List<Booking>>,
+  demands: [Demand],
+  host: Int,
+  startup: Duration,
+  paid: Moment,
+) -> Bool {
+  any demand in demands {
+    demand.is_soon(startup, paid)
+      and bookings.get(demand.shift) is some(made)
+      and has_host(made, host)
+  }
+}
+
+spec fn has_host(made: [Booking], host: Int) -> Bool {
+  any booking in made { booking.host == host }
+}
+
 pub fn pool_of(pools: Pools, team: Str) -> [Size] {
   pools.get(team) else panic("every team has a pool")
 }
@@ -181,6 +229,15 @@ fn book(
     }
   }
 
+  claim every at, host in old hosts {
+    every paid: Moment {
+      if host.is_idle(now, paid) {
+        hosts[at].is_idle(now, paid)
+          or (demand.is_soon(host.startup, paid) and has_host(result, at))
+      }
+    }
+  }
+
   var made = List<Booking>(), left = demand.people
   while left > 0 {
     invariant are_same_hosts(hosts, old hosts)
@@ -196,6 +253,15 @@ fn book(
     invariant every at, host in old hosts {
       every time: Moment {
         seated(made, at, time) + hosts[at].free_by(time) <= host.free_by(time)
+      }
+    }
+
+    invariant every at, host in old hosts {
+      every paid: Moment {
+        if host.is_idle(now, paid) {
+          hosts[at].is_idle(now, paid)
+            or (demand.is_soon(host.startup, paid) and has_host(made, at))
+        }
       }
     }
 
@@ -378,6 +444,11 @@ spec fn Supply.can_make(self, offer: Offer, demand: Demand, now: Moment) -> Bool
     and until == demand.ends
     and 0 < people <= @free_at.size
     and @free_at[people - 1] <= from
+    and every paid: Moment {
+      if @is_idle(now, paid) {
+        offer.run.started > now or demand.starts - @startup - 5m < paid
+      }
+    }
 }
 
 fn Supply.places_free_by(self, time: Moment) -> Size {
@@ -396,6 +467,7 @@ fn Supply.accept(edit self, offer: Offer) {
     and @free_at[booking.people - 1] <= booking.from
 
   claim @is_same(old self)
+  claim every run in @runs { run == offer.run or (old @runs).has(run) }
   claim every time: Moment {
     booking.seats(booking.host, time) + @free_by(time) <= (old self).free_by(time)
   }

@@ -22,9 +22,11 @@ data Machine {
   started_before: Moment? = none,
   stopped: Moment? = none,  // which may be just ahead, while it shuts down
   accepts_logins: Bool = false,
-  hang: (Moment, Moment)? = none,  // from when until when it refuses logins, whatever it's told
-  clock_error: Duration = 0s,      // of its agent
-  lag: Duration = 0s,              // how long its provider takes to tell of a start or a stop
+  was_sent_stop: Bool = true,
+  hang: (Moment, Moment)? = none,      // from when until when it refuses logins, whatever it's told
+  clock_error: Duration = 0s,          // of its agent
+  lag: Duration = 0s,                  // how long its provider takes to tell of a start or a stop
+  wanted_at: Moment = Moment.epoch(),  // when someone was last on it, or might soon have needed it
   hours_billed: Int = 0,
 }
 
@@ -56,6 +58,8 @@ fn Machine.times(self, now: Moment) -> (Moment?, Moment?) {
 
 // A provider won't start a machine before it has told of the last stop.
 fn Machine.can_start(self, now: Moment) -> Bool { @started is none or @times(now).1 is not none }
+
+fn Machine.minute_of_hour(self, now: Moment) -> Int { (now - (@started else now)) / 1m % 60 }
 
 type Whereabouts = away | sent(host: Size, lands: Moment) | working(Size) | gone
 
@@ -139,6 +143,13 @@ fn World.run_agent(edit self, index: Size, now: Moment) {
   if @is_lost() { return }
   order = dispatch.answer(edit @service, machine.name, news, now).order
   if order is :stop { expect @users_of(index) == 0 }
+
+  // Its paid hour is used. An order whose reply was lost may be repeated in the next one.
+  if order is :stop and not machine.was_sent_stop and machine.is_on(now) {
+    expect machine.minute_of_hour(now) >= 55
+  }
+
+  @machines[index].was_sent_stop = order is :stop
   if @is_lost() { return }
 
   @machines[index].accepts_logins = order is :accept
@@ -200,6 +211,21 @@ fn World.move_person(edit self, index: Size, now: Moment) {
   }
 }
 
+fn World.bill_machine(edit self, index: Size, now: Moment) {
+  software = @machines[index].software
+  is_awaited =
+    @people.any(it => it.state is :away and it.comes <= now + 15m and software.has(it.software))
+  if is_awaited or @users_of(index) > 0 { @machines[index].wanted_at = now }
+
+  edit machine = @machines[index]
+  if machine.is_on(now) and machine.minute_of_hour(now) == 0 {
+    machine.hours_billed += 1
+
+    // No hour is bought for nobody, though draining and stopping take a minute each.
+    expect @is_rough or now - machine.wanted_at <= 2m
+  }
+}
+
 // Returns the hours that the service's cost report has for the day.
 fn World.live_through_day(edit self) -> Int {
   for minute in 1..=1_080 {
@@ -211,13 +237,7 @@ fn World.live_through_day(edit self) -> Int {
     // Agents report a logout at once, so they go before those who want the place.
     for index in 0..@machines.size { @run_agent(index, now) }
     for index in 0..@people.size { @move_person(index, now) }
-    for edit machine in @machines {
-      if machine.is_on(now)
-          and machine.started is some(started)
-          and (now - started).seconds() % 3_600 == 0 {
-        machine.hours_billed += 1
-      }
-    }
+    for index in 0..@machines.size { @bill_machine(index, now) }
   }
 
   midnight = at("00:00") + 24h
