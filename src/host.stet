@@ -301,6 +301,14 @@ fn Host.rental_seen_in(self, news: Report, now: Moment) -> Rental? {
 const closing_time = 5m
 
 fn Host.has_paid_time(self, now: Moment) -> Bool {
+  // The start that was ordered is already over, so to go on preparing would buy a new hour.
+  if @phase() is :off
+      and @rental is some(last)
+      and not last.is_running
+      and last.until >= @ordered_at {
+    return false
+  }
+
   age = max(now - (@began() else return false), 0s)
   age - age.round_down(1h) < 1h - closing_time
 }
@@ -327,6 +335,18 @@ pub fn Host.give_order(edit self, is_needed: Bool, now: Moment) {
   }
 
   claim if not is_needed and (old self).is_spare(now) { @order is :drain | :stop }
+
+  // A machine that has stopped since its order isn't started again for nobody.
+  claim if not is_needed
+      and @holds.is_empty()
+      and @report is some(latest)
+      and latest.phase is :off
+      and @rental is some(last)
+      and not last.is_running
+      and last.until >= old @ordered_at {
+    @order is :drain | :stop
+  }
+
   claim if @order is :drain and @report is some(latest) { not latest.is_vacant() }
 
   latest = @report else return

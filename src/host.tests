@@ -131,3 +131,18 @@ test "a host whose new start the provider hasn't given yet still gets its paid h
   expect oak.answer(ready(at("09:05"), at("09:02"))) == :accept
   expect oak.answer(ready(at("09:57"), at("09:02"))) == :drain
 }
+
+test "a host that's stopped while it starts is only started again if it's needed" {
+  var oak = Host(settings(2))
+  is_needed = each(false, true)
+  expect oak.answer(Report { ..refusing(at("09:01"), at("09:00")), phase: :starting }) == :prepare
+  stopped = Report { ..off(at("09:03")), started_at: at("09:00"), stopped_at: at("09:02") }
+  expect oak.answer(stopped, is_needed) == if is_needed { :prepare } else { :stop }
+}
+
+test "a start that may have been asked for gets its paid hour" {
+  var oak = Host(settings(2))
+  stopped = Report { ..off(at("09:03")), started_at: at("08:00"), stopped_at: at("08:58") }
+  expect oak.answer(stopped, is_needed: true) == :prepare
+  expect oak.answer(Report { ..stopped, at: at("09:04") }) == :prepare
+}
