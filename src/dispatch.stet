@@ -11,12 +11,13 @@ import ./terms { Software, is_time }
 pub fn answer(edit state: State, name: Str, news: Report, now: Moment) -> Host {
   claim if succeeds and result.order is :stop { news.sessions.is_empty() }
 
-  // The host that's stored has this report's rental, and the other hosts are left alone.
+  // The host that's stored has taken in this report, and the other hosts are left alone.
   claim state.hosts.differs_only_at(old state.hosts, name)
   claim if succeeds {
     state.hosts.row(name) == result
       and (old state.hosts).row(name) is some(before)
       and host.is_billed_as_reported(before, news, now, result)
+      and host.opening_follows(before, result)
   }
 
   // **A host that nobody needs stays on for the hour that's been paid for,** whatever the plan

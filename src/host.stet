@@ -1,5 +1,7 @@
 // One rented host: what its manager and its agent have said about it, and what it has been told.
 // Only this module can change a host's order, so its claims hold for every route.
+part proofs/closing
+
 import server/store
 import ./billing { Price, Rental }
 import ./report { Phase, Report }
@@ -147,6 +149,9 @@ pub fn Host.record(edit self, news: Report, now: Moment) -> Rental? {
     @is_closed()
   }
 
+  // proofs/closing.stet shows what this means over any number of reports.
+  claim if succeeds { opening_follows(old self, self) }
+
   if not news.is_possible(now) { fail BadReport.impossible }
   if (news.at - now).abs() > max_skew { fail BadReport.wrong_clock }
   if @report is some(latest) and news.at <= latest.at { fail BadReport.stale }
@@ -170,6 +175,31 @@ pub fn Host.record(edit self, news: Report, now: Moment) -> Rental? {
   })
 
   past
+}
+
+// How one more report moves the wait for a host to take logins.
+pub spec fn opening_follows(before: Host, after: Host) -> Bool {
+  is_waiting = before.is_refusing() and before.order is :accept
+  is_overdue = is_waiting and after.reported_at() - before.waiting_since() > 3m
+  is_closed = after.is_refusing() and (before.is_closed() or is_overdue)
+  is_awaited = after.is_refusing() and is_waiting and not is_closed
+  after.report is not none
+    and (before.report is none or before.reported_at() < after.reported_at())
+    and after.is_closed() == is_closed
+    and (after.opening is :awaited(_)) == is_awaited
+    and (not is_awaited or after.waiting_since() == before.waiting_since())
+}
+
+spec fn Host.is_refusing(self) -> Bool {
+  @report is some(latest) and latest.phase is :ready and not latest.accepts_logins
+}
+
+spec fn Host.reported_at(self) -> Moment {
+  if @report is some(latest) { latest.at } else { Moment.epoch() }
+}
+
+spec fn Host.waiting_since(self) -> Moment {
+  if @opening is :awaited(since) { since } else { @reported_at() }
 }
 
 // The host still has the report before `news`, and the order that answered that one.

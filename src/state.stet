@@ -134,6 +134,7 @@ pub fn State.record_report(edit self, name: Str, news: Report, now: Moment) {
       and @hosts.row(name) is some(after)
       and after.report == news
       and host.is_billed_as_reported(before, news, now, after)
+      and host.opening_follows(before, after)
   }
 
   var machine = @hosts.get(name) else panic("a host is never removed")
