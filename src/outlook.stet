@@ -75,6 +75,16 @@ pub fn survey(state: State, now: Moment, horizon: Moment) -> Outlook {
     }
   }
 
+  // **If some of a shift's people get no place, no empty host that could serve them is left off.**
+  claim every demand in result.demands {
+    if demand.starts < horizon {
+      result.plan.bookings.get(demand.shift) is some(made)
+        and result.pools.get(demand.team) is some(pool)
+        and (made.sum(booking => booking.people) >= demand.people
+          or every at in pool { not result.is_left_off(at, state, demand, now) })
+    }
+  }
+
   until = horizon + lookahead
   shifts = state.shifts_during(now - longest_overrun, until + schedule.longest_shift)
   duties = duties_at(shifts, now)
@@ -89,6 +99,10 @@ pub fn survey(state: State, now: Moment, horizon: Moment) -> Outlook {
     }
 
     invariant every at, it in machines { is_idle_if_spare(hosts[at], it, now) }
+    invariant every at, it in machines {
+      is_offered_at_once(hosts[at], it, state.is_in_touch(it, now), now)
+    }
+
     invariant every (earlier, it) in rows[..done] {
       it.is_gone() or any at in 0..hosts.size { hosts[at].name == earlier }
     }
@@ -123,6 +137,29 @@ pub spec fn Outlook.has_hosts_of(self, state: State) -> Bool {
       (machine.settings.is_retired and machine.phase() is :off)
         or any at in 0..@machines.size { @plan.hosts[at].name == name }
     }
+}
+
+// The host is in service and could be ready before the shift ends, but the plan never has it on.
+spec fn Outlook.is_left_off(self, at: Int, state: State, demand: Demand, now: Moment) -> Bool {
+  @machines.get(at) is some(machine)
+    and @plan.hosts.get(at) is some(planned)
+    and planned.runs.is_empty()
+    and is_free_to_start(machine, state.is_in_touch(machine, now), now)
+    and now + machine.startup() < demand.ends
+}
+
+spec fn is_free_to_start(machine: Host, is_in_touch: Bool, now: Moment) -> Bool {
+  is_time(now)
+    and is_in_touch
+    and not machine.settings.is_retired
+    and machine.phase() is :off
+    and machine.sessions().is_empty()
+    and machine.holds.is_empty()
+}
+
+spec fn is_offered_at_once(offered: Supply, machine: Host, is_in_touch: Bool, now: Moment) -> Bool {
+  not is_free_to_start(machine, is_in_touch, now)
+    or (offered.free_at.first() == now and offered.earliest_start == now)
 }
 
 pub spec fn is_demand_of(demand: Demand, shift: Shift) -> Bool {
@@ -327,6 +364,7 @@ fn supply(
 ) -> Supply {
   claim result.name == name and is_supply_of(result, machine, is_in_touch)
   claim is_idle_if_spare(result, machine, now)
+  claim is_offered_at_once(result, machine, is_in_touch, now)
   claim if machine.is_closed() { result.free_at.is_empty() }
 
   // Places that are in use aren't offered as free.

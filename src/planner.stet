@@ -4,6 +4,7 @@
 // agree with each other and with the latest reports. It only proposes: host.stet decides what's
 // safe.
 import ./billing { Price }
+import ./terms { is_time }
 
 // A host is started this much earlier than it has to be, in case it's slow.
 const margin = 5m
@@ -96,6 +97,11 @@ pub fn plan(
     }
   }
 
+  // **Nobody is left without a place while a host that could serve them is left off.**
+  claim every demand in demands {
+    demand.starts >= until or is_settled(demand, result.bookings, result.hosts, pools, now)
+  }
+
   // Those who stay longest go first, so that shorter shifts fill the gaps that they leave.
   queue = demands.sorted_by(demand => (demand.starts, Moment.epoch() - demand.ends))
   var bookings = Map<Text, List<Booking>>()
@@ -123,6 +129,8 @@ pub fn plan(
       }
     }
 
+    invariant every done in queue[..turn] { is_settled(done, bookings, hosts, pools, now) }
+
     if demand.starts >= until { break }
     later = queue[turn + 1..]
     overlapping = later[..later.partition_point(other => other.starts < demand.ends)]
@@ -144,6 +152,7 @@ spec fn Supply.is_same(self, before: Supply) -> Bool {
     and @startup == before.startup
     and @free_at.size == before.free_at.size
     and @free_at.is_sorted()
+    and (not @runs.is_empty() or self == before)
 }
 
 spec fn Supply.free_by(self, time: Moment) -> Int { @free_at.count(free => free <= time) }
@@ -200,6 +209,35 @@ spec fn has_host(made: [Booking], host: Int) -> Bool {
   any booking in made { booking.host == host }
 }
 
+// All of its people are booked, or else no host that's left could help them.
+pub spec fn is_settled(
+  demand: Demand,
+  bookings: Map<Text, List<Booking>>,
+  hosts: [Supply],
+  pools: Pools,
+  now: Moment,
+) -> Bool {
+  bookings.get(demand.shift) is some(made)
+    and pools.get(demand.team) is some(pool)
+    and (made.sum(booking => booking.people) >= demand.people
+      or is_used_up(pool, hosts, demand, now))
+}
+
+spec fn is_used_up(pool: [Size], hosts: [Supply], demand: Demand, now: Moment) -> Bool {
+  every at in pool {
+    at < hosts.size and not hosts[at].could_start_for(demand, now)
+  }
+}
+
+// The plan has the host off throughout, though it could have a place before the shift ends.
+spec fn Supply.could_start_for(self, demand: Demand, now: Moment) -> Bool {
+  @runs.is_empty()
+    and @free_at.size > 0
+    and 0s <= @startup <= 1h
+    and max(max(demand.starts, now), max(@free_at[0], @earliest_start + @startup)) < demand.ends
+    and is_time(now)
+}
+
 pub fn pool_of(pools: Pools, team: Str) -> [Size] {
   pools.get(team) else panic("every team has a pool")
 }
@@ -216,6 +254,8 @@ fn book(
 
   claim are_same_hosts(hosts, old hosts)
   claim result.sum(booking => booking.people) <= demand.people
+  claim result.sum(booking => booking.people) == demand.people
+    or is_used_up(pool, hosts, demand, now)
   claim every booking in result {
     booking.is_for(demand, now)
       and pool.has(booking.host)
@@ -292,6 +332,8 @@ fn next_offer(
       and offer.booking.people <= left
       and hosts[offer.booking.host].can_make(offer, demand, now)
   }
+
+  claim if result is none and left > 0 { is_used_up(pool, hosts, demand, now) }
 
   considerate = pool.filter_map(at => {
     offer = try hosts[at].offer(at, demand, min(left, spare[at]), now)
@@ -411,6 +453,8 @@ fn Supply.offer(self, position: Size, demand: Demand, wanted: Size, now: Moment)
       and offer.booking.people <= wanted
       and @can_make(offer, demand, now)
   }
+
+  claim if wanted > 0 and @could_start_for(demand, now) { result is not none }
 
   if wanted == 0 { return none }
   needed = max(max(demand.starts, now), try @free_at.first())
