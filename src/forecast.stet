@@ -2,7 +2,7 @@
 import json { Json }
 import ./billing { Rental }
 import ./outlook { Outlook }
-import ./planner
+import ./planner { Demand }
 
 // Returns each host's rentals, as they'll be if the plan is followed.
 pub fn planned_rentals(view: Outlook) -> List<(Text, List<Rental>)> {
@@ -31,8 +31,26 @@ pub Shortage is Json { writes_null = true }
 
 // Lists those that start before `until`, in the order that they start.
 pub fn shortages(view: Outlook, now: Moment, until: Moment) -> List<Shortage> {
+  // **A shift is listed, with how many it's short by, just when the plan doesn't book all who lack
+  // a place on time.**
+  claim every shortage in result {
+    any demand in view.demands { shortage.is_of(demand, view, now) }
+  }
+
+  claim if outlook.are_in_order(view.demands) {
+    every demand in view.demands {
+      demand.starts >= until or is_listed_if_short(demand, result, view, now)
+    }
+  }
+
   var found = List<Shortage>()
-  for demand in view.demands {
+  for done, demand in view.demands {
+    invariant every shortage in found {
+      any it in view.demands { shortage.is_of(it, view, now) }
+    }
+
+    invariant every it in view.demands[..done] { is_listed_if_short(it, found, view, now) }
+
     if demand.starts >= until { break }
     bookings = view.plan.bookings_of(demand.shift)
     on_time = bookings.filter(booking => booking.from <= max(demand.starts, now))
@@ -57,4 +75,19 @@ pub fn shortages(view: Outlook, now: Moment, until: Moment) -> List<Shortage> {
   }
 
   found
+}
+
+spec fn count_late(demand: Demand, view: Outlook, now: Moment) -> Int {
+  bookings = view.plan.bookings.get(demand.shift) else return demand.people
+  demand.people - bookings
+    .filter(booking => booking.from <= max(demand.starts, now))
+    .sum(booking => booking.people)
+}
+
+spec fn Shortage.is_of(self, demand: Demand, view: Outlook, now: Moment) -> Bool {
+  @shift == demand.shift and @short_by == count_late(demand, view, now) and @short_by != 0
+}
+
+spec fn is_listed_if_short(demand: Demand, listed: [Shortage], view: Outlook, now: Moment) -> Bool {
+  count_late(demand, view, now) == 0 or any shortage in listed { shortage.is_of(demand, view, now) }
 }

@@ -85,6 +85,16 @@ pub fn survey(state: State, now: Moment, horizon: Moment) -> Outlook {
     }
   }
 
+  // Every shift asks for a place for each of its people who has none that they can use.
+  claim are_in_order(result.demands)
+  claim every id: Text {
+    if state.shifts.row(id) is some(shift) and shift.starts < horizon and now < shift.ends {
+      any demand in result.demands {
+        demand.shift == id and demand.people >= count_unplaced(shift, state, result.machines, now)
+      }
+    }
+  }
+
   until = horizon + lookahead
   shifts = state.shifts_during(now - longest_overrun, until + schedule.longest_shift)
   duties = duties_at(shifts, now)
@@ -160,6 +170,25 @@ spec fn is_free_to_start(machine: Host, is_in_touch: Bool, now: Moment) -> Bool 
 spec fn is_offered_at_once(offered: Supply, machine: Host, is_in_touch: Bool, now: Moment) -> Bool {
   not is_free_to_start(machine, is_in_touch, now)
     or (offered.free_at.first() == now and offered.earliest_start == now)
+}
+
+pub spec fn are_in_order(demands: [Demand]) -> Bool {
+  every j in 0..demands.size {
+    every i in 0..j { demands[i].starts <= demands[j].starts }
+  }
+}
+
+spec fn count_unplaced(shift: Shift, state: State, machines: [Host], now: Moment) -> Int {
+  shift.people.size - shift.people.count(person => has_place(person, state, machines, now))
+}
+
+// They have a session, or a place that's held on a host that isn't closed.
+spec fn has_place(person: Str, state: State, machines: [Host], now: Moment) -> Bool {
+  any machine in machines {
+    state.is_in_touch(machine, now)
+      and (machine.sessions().has(person)
+        or (not machine.is_closed() and any hold in machine.holds { hold.person == person }))
+  }
 }
 
 pub spec fn is_demand_of(demand: Demand, shift: Shift) -> Bool {
@@ -341,18 +370,66 @@ fn count_placed(
   duties: Map<Text, Duty>,
   now: Moment,
 ) -> Map<Text, Int> {
+  proved require every person, duty in duties {
+    state.shifts.row(duty.shift) is some(shift) and shift.lists(person)
+  }
+
+  claim every id: Text {
+    if state.shifts.row(id) is some(shift) {
+      (result.get(id) else 0)
+        <= shift.people.count(person => has_place(person, state, machines, now))
+    }
+  }
+
   var counts = Map<Text, Int>(), counted = Set<Text>()
   for at, machine in machines {
+    invariant every person in counted { has_place(person, state, machines, now) }
+    invariant is_within_count(counts, counted, state)
+
     if not state.is_in_touch(machine, now) { continue }
     for person in expected_users(machine) {
+      invariant every name in counted { has_place(name, state, machines, now) }
+      invariant is_within_count(counts, counted, state)
+
       duty = duties.get(person) else continue
       if counted.has(person) or not planner.pool_of(pools, duty.team).has(at) { continue }
+      spec before = counted
       counted.add(person)
+      prove every id: Text {
+        if state.shifts.row(id) is some(shift) {
+          grows_by_one(shift.people, before, counted, person)
+        }
+      } by {
+        if state.shifts.row(id) is some(shift) {
+          adding_counts(shift.people, before, counted, person)
+        }
+      }
+
       counts.increment(duty.shift)
     }
   }
 
   counts
+}
+
+spec fn is_within_count(counts: Map<Text, Int>, counted: Set<Text>, state: State) -> Bool {
+  every id: Text {
+    if state.shifts.row(id) is some(shift) {
+      (counts.get(id) else 0) <= shift.people.count(person => counted.has(person))
+    }
+  }
+}
+
+spec fn grows_by_one(people: [Name], before: Set<Text>, after: Set<Text>, added: Str) -> Bool {
+  step = if people.any(person => person == added) { 1 } else { 0 }
+  people.count(person => after.has(person)) >= people.count(person => before.has(person)) + step
+}
+
+proof fn adding_counts(people: [Name], before: Set<Text>, after: Set<Text>, added: Str) {
+  require after.has(added)
+    and not before.has(added)
+    and every person in before { after.has(person) }
+  claim grows_by_one(people, before, after, added)
 }
 
 fn supply(
