@@ -210,6 +210,29 @@ test "each started hour is charged once, at the price when its rental began" {
   })
 }
 
+test "the cost report has the provider's times once they come, with a crash in between" {
+  clock_error = each(-110s, 110s)
+  with_server(() => {
+    oak = add_host("oak", 2)
+    for (clock, news) in [
+      ("09:28", ready(at("09:28"), at("08:30"))),
+      ("09:32", off(at("09:32"))),
+      ("09:33", Report { ..off(at("09:33")), started_at: at("08:30"), stopped_at: at("09:29") }),
+      ("12:00", ready(at("12:00"), at("08:30"))),
+      ("12:04", ready(at("12:04"), at("11:59"))),
+      ("13:00", Report { ..off(at("13:00")), started_at: at("11:59"), stopped_at: at("12:59:30") }),
+    ] {
+      wait_until(clock)
+      expect send(oak, Report { ..news, at: news.at + clock_error }).status() == 200
+      power_loss()
+      start([])
+    }
+
+    expect costs("00:00", "11:59").int_at("hours") == 1
+    expect costs("11:59", "23:00").int_at("hours") == 2
+  })
+}
+
 test "whatever fails while a restart is reported, both rentals are charged once" {
   with_server(() => {
     oak = add_host("oak", 2)
