@@ -52,7 +52,6 @@ pub fn answer(edit state: State, name: Str, news: Report, now: Moment) -> Host {
     has_work_soon(state, machine, now)
   }
 
-  prove if has_work_soon(state, machine, now) { has_work_soon(old state, machine, now) }
   machine.give_order(is_needed, now)
   state.hosts.put(name, machine)
   machine

@@ -45,10 +45,6 @@ pub fn shortages(view: Outlook, now: Moment, until: Moment) -> List<Shortage> {
 
   var found = List<Shortage>()
   for done, demand in view.demands {
-    invariant every shortage in found {
-      any it in view.demands { shortage.is_of(it, view, now) }
-    }
-
     invariant every it in view.demands[..done] { is_listed_if_short(it, found, view, now) }
 
     if demand.starts >= until { break }

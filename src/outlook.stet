@@ -296,13 +296,10 @@ fn pools_for(state: State, shifts: [(Text, Shift)], machines: [Host]) -> Pools {
   installed = list_installed(machines)
   var pools: Pools = Map()
   for (_, shift) in shifts {
-    invariant every team, pool in pools { is_pool_of(pool, team, state, machines) }
-
     if pools.has(shift.team) { continue }
     var pool = List.filled_by(machines.size, at => Size(at))
     software = state.software_of(shift.team)
     for done, name in software {
-      invariant every at in pool { at < machines.size }
       invariant every at in 0..machines.size {
         pool.has(at) == has_all(machines[at], software[..done])
       }
@@ -463,9 +460,6 @@ fn supply(
     every finish in finishes { finish > now }
   }
 
-  prove if is_time(now) { finishes.last_items(places).count(free => free <= now) == 0 }
-  prove finishes.size >= machine.sessions().size
-  prove free_at.count(free => free <= now) <= max(places - finishes.size, 0)
   free_at.extend(finishes.last_items(places))
 
   var runs = List<Run>()

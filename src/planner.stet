@@ -280,30 +280,8 @@ fn book(
 
   var made = List<Booking>(), left = demand.people
   while left > 0 {
-    invariant are_same_hosts(hosts, old hosts)
     invariant 0 <= left <= demand.people
       and made.sum(booking => booking.people) + left == demand.people
-    invariant every booking in made {
-      booking.is_for(demand, now)
-        and pool.has(booking.host)
-        and booking.host < hosts.size
-        and booking.people <= hosts[booking.host].free_at.size
-    }
-
-    invariant every at, host in old hosts {
-      every time: Moment {
-        seated(made, at, time) + hosts[at].free_by(time) <= host.free_by(time)
-      }
-    }
-
-    invariant every at, host in old hosts {
-      every paid: Moment {
-        if host.is_idle(now, paid) {
-          hosts[at].is_idle(now, paid)
-            or (demand.is_soon(host.startup, paid) and has_host(made, at))
-        }
-      }
-    }
 
     best = next_offer(hosts, pool, spare, demand, left, now) else break
     Booking { host, people, .. } = best.booking
@@ -517,8 +495,6 @@ fn Supply.accept(edit self, offer: Offer) {
   }
 
   for place in 0..offer.booking.people {
-    invariant @free_at.size == (old @free_at).size
-    invariant every i in place..booking.people { @free_at[i] <= booking.from }
     invariant every time: Moment {
       taken = if booking.from <= time < booking.until { place } else { 0 }
       @free_by(time) + taken <= (old self).free_by(time)

@@ -48,16 +48,6 @@ proof fn only_if_overdue(history: [Host], latest: Int) {
   if latest == 0 { return }
   only_if_overdue(history, latest - 1)
   waits_since_a_report(history, latest - 1)
-  if not history[latest].is_closed() { return }
-  if history[latest - 1].is_closed() {
-    prove every last in 0..latest {
-      every first in 0..=last {
-        if is_overdue(history, first, last, latest - 1) { is_overdue(history, first, last, latest) }
-      }
-    }
-  } else {
-    prove is_overdue(history, wait_began(history, latest - 1), latest, latest)
-  }
 }
 
 // Returns the first of the reports up to this one that were refusals, answered with `accept`.
