@@ -1,5 +1,7 @@
 // Turns the stored shifts and reports into what the planner needs, and makes a plan. The guesses
 // about how long people and machines will take are all here.
+part proofs/outlook
+
 import ./host { Host }
 import ./planner { Demand, Plan, Pools, Run, Supply }
 import ./schedule { Shift }
@@ -26,6 +28,8 @@ const lookahead = 130m
 // Plans every shift that decides what the hosts do from now until `horizon`.
 pub fn survey(state: State, now: Moment, horizon: Moment) -> Outlook {
   claim result.has_hosts_of(state)
+
+  // Each duty is a stored shift of that person's, and everyone who is due on a shift has one.
   claim every person, duty in result.duties {
     state.shifts.row(duty.shift) is some(shift) and duty.is_of(shift, person, now)
   }
@@ -165,11 +169,6 @@ spec fn is_free_to_start(machine: Host, is_in_touch: Bool, now: Moment) -> Bool 
     and machine.phase() is :off
     and machine.sessions().is_empty()
     and machine.holds.is_empty()
-}
-
-spec fn is_offered_at_once(offered: Supply, machine: Host, is_in_touch: Bool, now: Moment) -> Bool {
-  not is_free_to_start(machine, is_in_touch, now)
-    or (offered.free_at.first() == now and offered.earliest_start == now)
 }
 
 pub spec fn are_in_order(demands: [Demand]) -> Bool {
@@ -350,10 +349,6 @@ fn list_installed(machines: [Host]) -> Map<Text, List<Bool>> {
   installed
 }
 
-spec fn is_marked(installed: Map<Text, List<Bool>>, name: Str, at: Int) -> Bool {
-  installed.get(name) is some(is_on) and is_on.get(at) == true
-}
-
 // A place that's held on a closed host is no use, since its person can't log in there.
 fn expected_users(machine: Host) -> List<Text> {
   if machine.is_closed() { machine.sessions() } else { machine.occupants() }
@@ -409,26 +404,6 @@ fn count_placed(
   counts
 }
 
-spec fn is_within_count(counts: Map<Text, Int>, counted: Set<Text>, state: State) -> Bool {
-  every id: Text {
-    if state.shifts.row(id) is some(shift) {
-      (counts.get(id) else 0) <= shift.people.count(person => counted.has(person))
-    }
-  }
-}
-
-spec fn grows_by_one(people: [Name], before: Set<Text>, after: Set<Text>, added: Str) -> Bool {
-  step = if people.any(person => person == added) { 1 } else { 0 }
-  people.count(person => after.has(person)) >= people.count(person => before.has(person)) + step
-}
-
-proof fn adding_counts(people: [Name], before: Set<Text>, after: Set<Text>, added: Str) {
-  require after.has(added)
-    and not before.has(added)
-    and every person in before { after.has(person) }
-  claim grows_by_one(people, before, after, added)
-}
-
 fn supply(
   name: Str,
   machine: Host,
@@ -475,18 +450,6 @@ fn supply(
     earliest_start: if machine.is_stopping() { now + planner.shutdown } else { now },
     runs,
   }
-}
-
-// A host offers all of its places, unless it's closed, retired or out of touch.
-spec fn is_supply_of(offered: Supply, machine: Host, is_in_touch: Bool) -> Bool {
-  is_left_out = machine.is_closed() or machine.settings.is_retired or not is_in_touch
-  offered.free_at.is_sorted()
-    and offered.free_at.size == if is_left_out { 0 } else { machine.settings.places }
-}
-
-spec fn is_idle_if_spare(offered: Supply, machine: Host, now: Moment) -> Bool {
-  offered.startup == machine.startup()
-    and (offered.is_idle(now, now + 5m) or not is_time(now) or not machine.is_spare(now))
 }
 
 fn current_run(machine: Host, now: Moment) -> Run? {

@@ -1,0 +1,43 @@
+// The terms and lemmas that only outlook.stet's helpers and loops need.
+part of outlook
+
+// A host offers all of its places, unless it's closed, retired or out of touch.
+spec fn is_supply_of(offered: Supply, machine: Host, is_in_touch: Bool) -> Bool {
+  is_left_out = machine.is_closed() or machine.settings.is_retired or not is_in_touch
+  offered.free_at.is_sorted()
+    and offered.free_at.size == if is_left_out { 0 } else { machine.settings.places }
+}
+
+spec fn is_idle_if_spare(offered: Supply, machine: Host, now: Moment) -> Bool {
+  offered.startup == machine.startup()
+    and (offered.is_idle(now, now + 5m) or not is_time(now) or not machine.is_spare(now))
+}
+
+spec fn is_offered_at_once(offered: Supply, machine: Host, is_in_touch: Bool, now: Moment) -> Bool {
+  not is_free_to_start(machine, is_in_touch, now)
+    or (offered.free_at.first() == now and offered.earliest_start == now)
+}
+
+spec fn is_marked(installed: Map<Text, List<Bool>>, name: Str, at: Int) -> Bool {
+  installed.get(name) is some(is_on) and is_on.get(at) == true
+}
+
+spec fn is_within_count(counts: Map<Text, Int>, counted: Set<Text>, state: State) -> Bool {
+  every id: Text {
+    if state.shifts.row(id) is some(shift) {
+      (counts.get(id) else 0) <= shift.people.count(person => counted.has(person))
+    }
+  }
+}
+
+spec fn grows_by_one(people: [Name], before: Set<Text>, after: Set<Text>, added: Str) -> Bool {
+  step = if people.any(person => person == added) { 1 } else { 0 }
+  people.count(person => after.has(person)) >= people.count(person => before.has(person)) + step
+}
+
+proof fn adding_counts(people: [Name], before: Set<Text>, after: Set<Text>, added: Str) {
+  require after.has(added)
+    and not before.has(added)
+    and every person in before { after.has(person) }
+  claim grows_by_one(people, before, after, added)
+}
