@@ -3,6 +3,7 @@
 ## Open questions about the spec
 - **How does a stopped host hear that it should prepare?** The spec names no provider's API, so the service calls nobody. Each host has an agent, which runs outside the rented machine, reports at least once a minute even while the machine is off, and gets its order in the reply.
 - **When does a billing hour begin?** When the machine is started, and every 60 minutes after that until it's stopped. A provider that bills by the clock's hours would need another rule.
+- **How late can a provider's times be?** Ten minutes is assumed. Within that, the bill goes by the provider's times and not by what the agent saw. A provider that's later still, or a machine that's stopped and started again before either time is told, can be billed wrongly. Costs, below, says how.
 - **Who asks for a new session?** The remote desktop gateway, which knows only a person's login. So a shift lists its people, and someone who is on no shift gets no new session.
 - **Should a place be kept for someone who hasn't come?** It is, until their shift ends or a manager takes them off it. That costs more than giving up on them, but nobody comes back from lunch to a stopped host.
 - **Whose clock times the wait for a host to take logins?** The agent's, by each report's `at`, so a slow delivery doesn't close a host. A gap in the reports doesn't end the wait.
@@ -25,6 +26,7 @@ Planning
 - A shift leaves room on the hosts that an overlapping team depends on, if it has somewhere else to go. When there's no room for both, the one that starts first is booked first.
 - Someone who stays past their shift is expected to stay as long again, up to an hour. Any other session that no shift explains is expected to last another hour.
 - A start that's overdue is expected to take as long again, so another host is prepared once that would be quicker.
+- A host that's stopped or fails while it's starting is only started again if the plan needs it.
 - A host whose people have all finished their shifts is drained, unless the plan has more for it.
 - A host that hasn't reported for three minutes is silent. The plan does without it, its people can get a session elsewhere, and forecasts list it in `silent_hosts`.
 - When reports resume after all hosts have been silent, plans count on every host for three minutes, so that an outage of the service starts no extra ones.
@@ -46,8 +48,11 @@ Sessions
 
 Costs
 - A rental keeps the price that its host had when it was first reported.
-- A machine is charged for until it's reported off, even while it's silent. If the report then gives an earlier stop, the cost report goes down to match.
-- If a stop is never reported, the rental is taken to have lasted until the next start. If it's reported without a time, it's taken to be at that report.
+- A machine is charged for until it's reported off, even while it's silent. If the report then gives an earlier stop, the cost report goes down to match, but to no more than ten minutes before the machine was last seen on. A stop that the provider has given is never moved earlier.
+- If a stop is never reported, the rental is taken to have lasted until the next start. If it's reported without a time, or with an earlier rental's times, it's taken to be at that report until the provider gives the time.
+- A start that moves by up to ten minutes, to a time when the machine was reported on, is the same rental and keeps its first start.
+- A machine that's on again under its last start isn't charged for until the provider gives the new one. If none has come after ten minutes, a new rental is taken to have begun when it was first reported on. But if the provider never gave the stop either, the last rental is taken to have gone on throughout.
+- A provider's time is only refused as being in the future if it's so by both the agent's clock and the service's.
 - A forecast leaves out whatever a silent host goes on to cost after its known sessions should have ended.
 - Hosts and teams are never deleted. A host that's no longer used is retired, and stays in the cost report.
 - The limit on shifts a day counts those that start in one day in UTC.

@@ -7,14 +7,16 @@
 // What must never happen, and what stops it:
 // - A host is told to stop while it's in use. The claims on `Host` rule that out.
 // - Someone is sent to a host that isn't ready, lacks their software or is full. `Host.can_take`
-//   says what that means, and `State.rules` is proved to hold every route to it.
-// - A billing hour is missed or counted twice. billing.stet's claims cover the counting, and
-//   `State.rules` is proved to keep each rental once.
-// - Someone on a shift is turned away while there's room. `choose_host` claims that they aren't.
+//   says what that means, and `State.rules` is proved to hold every route to it, for their own
+//   team.
+// - A billing hour is missed or counted twice. `host.is_billed_as_reported` ties a rental to its
+//   reports, `State.rules` is proved to keep it once, and `costs.cost_report` to count it once.
+// - Someone on a shift is turned away while there's room. `dispatch.place` claims that they aren't.
 // - Someone goes on waiting for a host that won't take logins, while a spare is off or no shortage
-//   is listed. `Host.record` finds such a host closed, and `supply` claims that the plan is offered
-//   none of its places. whole_day.tests checks the waits of whole days, whatever their cause.
-// - A paid hour is thrown away, or an idle one is bought. See the claims on `Host.give_order`.
+//   is listed. proofs/closing.stet says when such a host is closed, and `outlook.survey` claims
+//   that the plan does without it. whole_day.tests checks the waits of whole days, whatever their
+//   cause.
+// - A paid hour is thrown away, or an idle one is bought. See the claims on `dispatch.answer`.
 // - A caller does another's work. access.stet refuses that, and `State.rules` guards the data.
 
 import cores
