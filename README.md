@@ -98,12 +98,12 @@ The numbers are those of the rules in NOTES.md. The proofs take the agents' repo
 **Paid hours (5)**
 - A host in service that has no session is kept on for the first 55 minutes of each billing hour, whatever the plan says. One that's already shutting down isn't called back.
 - In the last five minutes, the plan only wants an empty host if it has booked people there who lack a place, for a shift that starts within the host's startup time and ten minutes. If no shift that the host has the software for is under way or that close, it's drained or stopped. The same holds for starting a host that's off and hasn't been told to prepare.
-- Only tested: that people who have a place aren't booked another, when a host that has sessions is drained, and the paid hour of a machine whose start the provider has yet to give.
+- Only tested: that people who have a place aren't booked another, when a host that has sessions is drained, and the paid hour of a machine that's started by hand or whose start the provider has yet to give.
 
 **Closed hosts and shortages (7 and 8)**
 - A host is closed just when its reports have refused logins for more than three minutes while it was told to accept, and have refused them ever since.
 - The plan books nobody on a closed or retired host, one that it has lost touch with, or one without the team's software. It books only the places that it's offered, and none for two people at once.
-- If the plan leaves some of a shift's people with no place, it uses every suitable host that's off, in touch and could be ready before the shift ends.
+- If the plan leaves some of a shift's people with no place, it uses every suitable host that's off, in service, in touch and could be ready before the shift ends.
 - A shift is listed as short unless the plan books a place on time for each of its people who has no session, and no hold on a host that isn't closed.
 - Only tested: that the plan picks the shortest wait, that a host it picks is told to prepare in time, and the lists of closed and silent hosts.
 

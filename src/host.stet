@@ -215,16 +215,19 @@ fn Host.opening_after(self, news: Report) -> Opening {
 
 // **A host's latest rental has the provider's times,** whatever the agent's clock says.
 pub spec fn is_billed_as_reported(before: Host, news: Report, now: Moment, after: Host) -> Bool {
-  is_charged_while_on(news, now, after)
+  is_charged_while_on(before, news, now, after)
     and has_providers_start(before, news, now, after)
     and has_providers_stop(before, news, after)
     and leaves_room_for_stop(before, news, now, after)
 }
 
 // The only exception is the ten minutes for which a new start is waited for.
-spec fn is_charged_while_on(news: Report, now: Moment, after: Host) -> Bool {
+spec fn is_charged_while_on(before: Host, news: Report, now: Moment, after: Host) -> Bool {
   is_charged = after.rental is some(latest) and latest.is_running
-  is_awaited = after.back_on_at is some(since) and now <= since + 10m
+  is_awaited = after.back_on_at is some(since)
+    and since == (before.back_on_at else now)
+    and now <= since + 10m
+    and before.running_rental() is none
   (is_charged or is_awaited) == (news.phase is not :off)
 }
 

@@ -24,6 +24,20 @@ pub data Report is Json {
 // Returns whether the report could be true of a machine. The agent's clock may be behind the
 // provider's, so a time is only in the future if it's so by the service's clock too.
 pub fn Report.is_possible(self, now: Moment) -> Bool {
+  // A true report is never called impossible, whatever the agent's clock says.
+  claim if @started_at is some(started) and started <= now {
+    is_on = @phase is not :off and @stopped_at is none
+    is_off = @phase is :off
+      and @sessions.is_empty()
+      and @stopped_at is some(stopped)
+      and started <= stopped <= now
+    result or not (is_on or is_off)
+  }
+
+  claim if @phase is :off and @sessions.is_empty() and @started_at is none and @stopped_at is none {
+    result
+  }
+
   present = max(@at, now)
   match (@phase, @started_at, @stopped_at) {
     (:off, none, none) => @sessions.is_empty()
