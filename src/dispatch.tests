@@ -54,6 +54,19 @@ test "a silent host is replaced, but not when it was the service that was down" 
   expect order(edit state, "oak", off(at("10:04"))) == :prepare
 }
 
+test "an outage of under three minutes doesn't start a spare either" {
+  var state = office(["elm", "oak"])
+  add_shift(edit state, "09:00", "17:00", ["ann"])
+  for minute in 0..5 {
+    now = at("09:56") + minute * 1m
+    expect order(edit state, "elm", ready(now, at("08:45"), ["ann"])) == :accept
+    expect order(edit state, "oak", off(now + 30s)) == :stop
+  }
+
+  // The service is down from 10:00:40 until 10:03:10.
+  expect order(edit state, "oak", off(at("10:03:30"))) == :stop
+}
+
 test "a host drains around overtime, and takes newcomers again if the plan needs it" {
   var state = office(["oak"])
   add_shift(edit state, "09:00", "17:00", ["ann"])
