@@ -67,6 +67,57 @@ test "an outage of under three minutes doesn't start a spare either" {
   expect order(edit state, "oak", off(at("10:03:30"))) == :stop
 }
 
+type Second = Int where 0 <= it < 60
+
+// Every agent reports each `period` seconds, and the outage begins in the second minute.
+fn starts_spare(period: Int, busy_at: Second, spare_at: Second, begins: Int, length: Int) -> Bool {
+  var state = office(["elm", "oak"])
+  add_shift(edit state, "09:00", "17:00", ["ann"])
+  _ = order(edit state, "elm", ready(at("09:59:59"), at("08:45"), ["ann"]))
+  for second in 0..length + 240 {
+    if 0 <= second - 60 - begins < length { continue }
+    now = at("10:00") + second * 1s
+    if second % period == spare_at % period and order(edit state, "oak", off(now)) is not :stop {
+      return true
+    }
+
+    if second % period == busy_at % period {
+      _ = order(edit state, "elm", ready(now, at("08:45"), ["ann"]))
+    }
+  }
+
+  false
+}
+
+test "no outage starts a spare, however long it is and whenever the agents report" (
+  busy_at: Second,
+  spare_at: Second,
+  begins: Second,
+) {
+  for period in [60, 55, 40, 15] {
+    for length in 0..=300 by 20 {
+      expect not starts_spare(period, busy_at, spare_at, begins, length)
+    }
+  }
+}
+
+// An agent that sleeps for a minute between its reports is a little late each time.
+test "a host that has died is replaced, even if the only other agent is always late" (
+  late: Second,
+) {
+  var state = office(["elm", "oak"])
+  add_shift(edit state, "09:00", "17:00", ["ann"])
+  for minute in 0..=5 {
+    _ = order(edit state, "elm", ready(at("09:55") + minute * 1m, at("08:45"), ["ann"]))
+  }
+
+  var now: Moment = at("10:00")
+  while order(edit state, "oak", off(now)) is :stop {
+    expect now <= at("10:04")
+    now += 1m + late * 1s
+  }
+}
+
 test "a host drains around overtime, and takes newcomers again if the plan needs it" {
   var state = office(["oak"])
   add_shift(edit state, "09:00", "17:00", ["ann"])
