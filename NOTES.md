@@ -29,7 +29,7 @@ Planning
 - A host that's stopped or fails while it's starting is only started again if the plan needs it.
 - A host whose people have all finished their shifts is drained, unless the plan has more for it.
 - A host that hasn't reported for three minutes is silent. The plan does without it, its people can get a session elsewhere, and forecasts list it in `silent_hosts`.
-- When reports resume after all hosts have been silent, plans count on every host for three minutes, so that an outage of the service starts no extra ones.
+- When reports resume after all hosts have been silent, plans count on every host for three minutes, so that an outage of the service starts no extra ones. For a shorter outage, they leave out of a host's silence the latest time that no host was heard, apart from its first minute.
 
 Closed hosts
 - A host is closed once it has reported for more than three minutes that it's ready and not accepting logins, and each of those reports before the latest was answered `accept`.

@@ -71,7 +71,8 @@ pub Host is store.Row
 
 pub fn Host.new(settings: Settings) -> Host { Host { settings } }
 
-// Agents report at least once a minute, so a silent host has missed two reports.
+// Agents report at least this often, so a silent host has missed two reports.
+pub const report_interval = 1m
 pub const silence = 3m
 
 // How far a report's time may be from the service's clock.

@@ -22,7 +22,11 @@ pub type State {
 
   last_report_at: Moment = Moment.epoch(),  // from any host
   hearing_since: Moment = Moment.epoch(),   // when reports last resumed after all had been silent
+  lull: Lull? = none,                       // the latest
 }
+
+// A time for which no host was heard, from when every one of them was overdue.
+data Lull { from: Moment, until: Moment }
 
 pub State is store.Tables
 
@@ -142,14 +146,33 @@ pub fn State.record_report(edit self, name: Str, news: Report, now: Moment) {
   @hosts.put(name, machine)
 
   if now - @last_report_at > host.silence { @hearing_since = now }
+  all_due_at = @last_report_at + host.report_interval
+  if now > all_due_at { @lull = Lull { from: all_due_at, until: now } }
   @last_report_at = now
 }
 
 // Returns whether a plan may count on a host. After an outage of the service, every host is silent
 // until its next report, and the first to be heard mustn't be started to replace all the rest.
 pub fn State.is_in_touch(self, machine: Host, now: Moment) -> Bool {
-  not machine.is_silent(now)
-    or (machine.report is not none and now - @hearing_since <= host.silence)
+  claim if machine.report is not none and now - machine.heard_at <= 3m { result }
+
+  // Any other is only counted on just after reports have resumed.
+  claim if result and machine.is_silent(now) {
+    machine.report is not none
+      and (now - @hearing_since <= 3m or (@lull is some(lull) and now - lull.until <= 3m))
+  }
+
+  if machine.report is none { return false }
+  if now - @hearing_since <= host.silence { return true }
+
+  // An outage that's too short to silence every host still silences those heard longest ago.
+  excused = if @lull is some(lull) and machine.heard_at < lull.from < lull.until {
+    lull.until - lull.from
+  } else {
+    0s
+  }
+
+  now - machine.heard_at - excused <= host.silence
 }
 
 pub fn State.software_of(self, team: Str) -> Software {
@@ -165,8 +188,16 @@ pub State is saved_state.Stored {
 
   fn rules(before: State, after: State, edit tx: Tx) {
     // A new table won't compile until it's listed here.
-    State { teams, shifts, hosts, host_keys, past_rentals, last_report_at: _, hearing_since: _ } =
-      after
+    State {
+      teams,
+      shifts,
+      hosts,
+      host_keys,
+      past_rentals,
+      last_report_at: _,
+      hearing_since: _,
+      lull: _,
+    } = after
 
     same_schedule = teams.all_changes(before.teams, (_, _, _) => false)
       and shifts.all_changes(before.shifts, (_, _, _) => false)
