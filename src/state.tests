@@ -219,6 +219,14 @@ test "a machine is charged for even if the provider never gives it a new start" 
   expect hours_after([first, ("09:59", samples.off(at("09:59")))] + back) == 6
 }
 
+test "a start from before the machine was reported off isn't charged for the time since" {
+  // The agent gives no times while the machine is off, so the service never heard of 02:00.
+  earlier: List<(Str, Report)> = each([], [("01:01", stopped("01:01", "00:30", "01:00"))])
+  lagging = earlier + [("14:00", samples.off(at("14:00"))), ("14:01", on("14:01", "02:00"))]
+  expect hours_after(lagging) == earlier.size + 1
+  expect hours_after(lagging + [("14:05", on("14:05", "14:00:30"))]) == earlier.size + 2
+}
+
 test "an earlier rental's times don't say when the latest stopped" {
   first = ("09:06", stopped("09:06", "09:00", "09:05"))
   expect hours_after([
