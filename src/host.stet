@@ -220,6 +220,15 @@ pub spec fn is_billed_as_reported(before: Host, news: Report, now: Moment, after
     and has_providers_start(before, news, now, after)
     and has_providers_stop(before, news, after)
     and leaves_room_for_stop(before, news, now, after)
+    and is_uncharged_while_off(before, after)
+}
+
+// When a machine that was off comes on, its charge doesn't reach back past the report that it was
+// off, by more than a provider may lag.
+spec fn is_uncharged_while_off(before: Host, after: Host) -> Bool {
+  latest = after.running_rental() else return true
+  was_on = before.running_rental() is not none or before.back_on_at is not none
+  was_on or latest.started >= before.heard_at - 10m
 }
 
 // The only exception is the ten minutes for which a new start is waited for.
