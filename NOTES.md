@@ -52,6 +52,7 @@ Costs
 - If a stop is never reported, the rental is taken to have lasted until the next start. If it's reported without a time, or with an earlier rental's times, it's taken to be at that report until the provider gives the time.
 - A start that moves by up to ten minutes, to a time when the machine was reported on, is the same rental and keeps its first start.
 - A machine that's on again under its last start isn't charged for until the provider gives the new one. If none has come after ten minutes, a new rental is taken to have begun when it was first reported on. But if the provider never gave the stop either, the last rental is taken to have gone on throughout.
+- A start that the service has never heard of is taken for such a last start if the machine was reported off more than ten minutes after it. It's billed as a rental of one hour, unless the provider gives its stop or no new start comes.
 - A provider's time is only refused as being in the future if it's so by both the agent's clock and the service's.
 - A forecast leaves out whatever a silent host goes on to cost after its known sessions should have ended.
 - Hosts and teams are never deleted. A host that's no longer used is retired, and stays in the cost report.

@@ -305,10 +305,21 @@ fn Host.rentals_after(self, news: Report, now: Moment) -> (Rental?, Rental?, Mom
 
     // No new start is coming. If the provider gave a stop, there has to have been one even so.
     if last.earliest_stop is none { seen = @seen_on(since, now) }
+  } else if seen.is_running and @was_off_after(seen.started) {
+    // This is a last start too, of a rental that was never reported. Only its first hour is known.
+    missed = Rental { ..seen, until: seen.started, is_running: false, earliest_stop: seen.started }
+    (current, replaced) = billing.follow(@rental, missed)
+    return (current, replaced, now)
   }
 
   (current, replaced) = billing.follow(@rental, seen)
   (current, replaced, none)
+}
+
+// Returns whether the latest report had the machine off, when a start at this time would have been
+// known.
+fn Host.was_off_after(self, started: Moment) -> Bool {
+  @running_rental() is none and @back_on_at is none and @heard_at - started > billing.max_lag
 }
 
 fn Host.seen_on(self, started: Time, now: Moment) -> Rental {
