@@ -138,6 +138,46 @@ test "a slow logout doesn't start a host for the next shift, but long overtime d
   }
 }
 
+fn short_shifts(state: State, now: Moment) -> List<Text> {
+  forecast.shortages(outlook.survey(state, now, at("23:00")), now, at("23:00")).map(it => it.shift)
+}
+
+test "no host is started for people who leave their sessions open over lunch" {
+  var state = office(["elm", "oak"])
+  _ = state.hosts.update("oak", oak => { oak.settings.startup_minutes = 15 })
+  add_shift(edit state, "09:00", "12:00", ["ann", "bo"])
+  add_shift(edit state, "13:00", "17:00", ["bo", "ann"])
+  for minute in 0..70 {
+    now = at("11:55") + minute * 1m
+    _ = order(edit state, "elm", ready(now, at("08:45"), ["ann", "bo"]))
+    expect order(edit state, "oak", off(now)) == :stop
+  }
+}
+
+test "a place isn't promised to another team if its user goes straight on to their next shift" {
+  var state = office(["elm", "oak"])
+  state.teams.put("payroll", Team { software: ["gusto"] })
+  add_shift(edit state, "09:00", "12:00", ["ann", "bo"])
+  add_shift(edit state, "12:00", "17:00", ["bo", "ann"])
+  add_shift(edit state, "12:00", "17:00", ["cy"], team: "payroll")
+  now = at("11:50")
+  busy = Report { ..ready(now, at("08:45"), ["ann", "bo"]), software: ["gusto", "lacerte"] }
+  expect order(edit state, "elm", busy) == :accept
+  oak_order = order(edit state, "oak", off(now))
+  expect short_shifts(state, now) == ["cy"] and oak_order == :stop
+}
+
+test "a session is no place for a next shift whose software its host lacks" {
+  var state = office(["elm", "oak"])
+  state.teams.put("payroll", Team { software: ["gusto"] })
+  add_shift(edit state, "09:00", "12:00", ["ann"])
+  add_shift(edit state, "12:00", "17:00", ["bo", "ann"], team: "payroll")
+  _ = order(edit state, "elm", ready(at("11:45"), at("08:45"), ["ann"]))
+  expect order(edit state, "oak", Report { ..off(at("11:45")), software: ["gusto"] }) == :prepare
+  view = outlook.survey(state, at("11:45"), at("23:00"))
+  expect view.demands.map(demand => demand.people) == [0, 2]
+}
+
 fn host_for(edit state: State, person: Str, now: Str) -> Text {
   place(edit state, person, at(now)).host
 }
