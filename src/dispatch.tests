@@ -3,7 +3,7 @@ import ./access
 import ./forecast
 import ./host { Order }
 import ./samples { add_shift, at, off, office, ready, refusing }
-import ./schedule { Team }
+import ./schedule { Shift, Team }
 import ./terms { Time }
 
 fn order(edit state: State, name: Str, news: Report) -> Order {
@@ -176,6 +176,36 @@ test "a session is no place for a next shift whose software its host lacks" {
   expect order(edit state, "oak", Report { ..off(at("11:45")), software: ["gusto"] }) == :prepare
   view = outlook.survey(state, at("11:45"), at("23:00"))
   expect view.demands.map(demand => demand.people) == [0, 2]
+}
+
+type Quarters = Int where 0 <= it <= 6
+data Stint { gap: Quarters, length: Quarters }
+
+test "people who never log out are never short of a place, and no dearer host is started for them" (
+  days: [[Stint; 3]; 2],
+  startup_minutes: host.StartupMinutes,
+) {
+  var state = office(["elm", "oak"])
+  _ = state.hosts.update("oak", oak => {
+    oak.settings = host.Settings { places: 2, hourly_price: 5, startup_minutes }
+  })
+
+  people: [terms.Name; 2] = ["ann", "bo"]
+  for i, person in people {
+    var ends: Moment = at("09:00")
+    for stint in days[i] {
+      starts = ends + stint.gap * 15m
+      ends = starts + (stint.length + 1) * 15m
+      shift = Shift { team: "returns", starts, ends, people: [person] }
+      state.shifts.put("{person} {starts}", shift)
+    }
+  }
+
+  for step in 0..90 {
+    now = at("08:00") + step * 7m
+    _ = order(edit state, "elm", ready(now, at("07:45"), ["ann", "bo"]))
+    expect order(edit state, "oak", off(now)) == :stop and short_shifts(state, now) == []
+  }
 }
 
 fn host_for(edit state: State, person: Str, now: Str) -> Text {
