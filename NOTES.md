@@ -25,6 +25,7 @@ Planning
 - People are booked where they wait least, then where they add least cost, then beside those who finish closest to them. So a slow logout at a change of shift can cost more than was forecast.
 - A shift leaves room on the hosts that an overlapping team depends on, if it has somewhere else to go. When there's no room for both, the one that starts first is booked first.
 - Someone who stays past their shift is expected to stay as long again, up to an hour. Any other session that no shift explains is expected to last another hour.
+- Someone who is expected to still be logged in when their next shift starts keeps their place for it, if that host has its software. Someone who isn't logged in yet is booked afresh for each shift, so a shortage that they'll cause by staying on is only listed once they're placed.
 - A start that's overdue is expected to take as long again, so another host is prepared once that would be quicker.
 - A host that's stopped or fails while it's starting is only started again if the plan needs it.
 - A host whose people have all finished their shifts is drained, unless the plan has more for it.

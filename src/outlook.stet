@@ -103,34 +103,30 @@ pub fn survey(state: State, now: Moment, horizon: Moment) -> Outlook {
   shifts = state.shifts_during(now - longest_overrun, until + schedule.longest_shift)
   duties = duties_at(shifts, now)
 
-  var hosts = List<Supply>(), machines = List<Host>()
-  rows = state.hosts.all().to_list()
+  rows = state.hosts.all().to_list().filter(((_, machine)) => not machine.is_gone())
+  machines = rows.map(((_, machine)) => machine)
+  pools = pools_for(state, shifts, machines)
+  var stays = stays_at(state, machines, duties, now)
+  carry_over(edit stays, shifts, pools, now)
+
+  var hosts = List<Supply>()
   for done, (name, machine) in rows {
-    invariant hosts.size == machines.size
-    invariant every at, it in machines {
-      state.hosts.row(hosts[at].name) == it
-        and is_supply_of(hosts[at], it, state.is_in_touch(it, now))
+    invariant hosts.size == done
+    invariant every at, it in machines[..done] {
+      hosts[at].name == rows[at].0 and is_supply_of(hosts[at], it, state.is_in_touch(it, now))
     }
 
-    invariant every at, it in machines { is_idle_if_spare(hosts[at], it, now) }
-    invariant every at, it in machines {
+    invariant every at, it in machines[..done] { is_idle_if_spare(hosts[at], it, now) }
+    invariant every at, it in machines[..done] {
       is_offered_at_once(hosts[at], it, state.is_in_touch(it, now), now)
     }
 
-    invariant every (earlier, it) in rows[..done] {
-      it.is_gone() or any at in 0..hosts.size { hosts[at].name == earlier }
-    }
-
-    if machine.is_gone() { continue }
-    hosts.push(supply(name, machine, state.is_in_touch(machine, now), duties, now))
-    machines.push(machine)
+    hosts.push(supply(name, machine, state.is_in_touch(machine, now), duties, stays, now))
   }
 
-  pools = pools_for(state, shifts, machines)
-  placed = count_placed(state, machines, pools, duties, now)
   demands = shifts.filter_map(((id, shift)) => {
     if shift.ends <= now { return none }
-    people = shift.people.size - (placed.get(id) else 0)
+    people = shift.people.size - count_placed(shift, planner.pool_of(pools, shift.team), stays)
     Demand { shift: id, team: shift.team, starts: shift.starts, ends: shift.ends, people }
   })
 
@@ -354,54 +350,56 @@ fn expected_users(machine: Host) -> List<Text> {
   if machine.is_closed() { machine.sessions() } else { machine.occupants() }
 }
 
-// Counts, for each shift, the people who have a place that they can work at.
-fn count_placed(
+// The hosts on which someone has a place, and when they're expected to leave.
+data Stay { hosts: List<Size>, until: Moment }
+
+// `pool` is the hosts that have the shift's software.
+fn Stay.serves(self, shift: Shift, pool: [Size]) -> Bool {
+  @until >= shift.starts and @hosts.any(at => pool.has(at))
+}
+
+// Returns the stay of each person who has a place that they can use, as far as their duty says.
+fn stays_at(
   state: State,
   machines: [Host],
-  pools: Pools,
   duties: Map<Text, Duty>,
   now: Moment,
-) -> Map<Text, Int> {
-  proved require every person, duty in duties {
-    state.shifts.row(duty.shift) is some(shift) and shift.lists(person)
-  }
+) -> Map<Text, Stay> {
+  claim every person, _ in result { has_place(person, state, machines, now) }
+  claim are_ahead(result, now)
 
-  claim every id: Text {
-    if state.shifts.row(id) is some(shift) {
-      (result.get(id) else 0)
-        <= shift.people.count(person => has_place(person, state, machines, now))
-    }
-  }
-
-  var counts = Map<Text, Int>(), counted = Set<Text>()
+  var stays = Map<Text, Stay>()
   for at, machine in machines {
-    invariant every person in counted { has_place(person, state, machines, now) }
-    invariant is_within_count(counts, counted, state)
-
     if not state.is_in_touch(machine, now) { continue }
     for person in expected_users(machine) {
-      invariant every name in counted { has_place(name, state, machines, now) }
-      invariant is_within_count(counts, counted, state)
-
-      duty = duties.get(person) else continue
-      if counted.has(person) or not planner.pool_of(pools, duty.team).has(at) { continue }
-      spec before = counted
-      counted.add(person)
-      prove every id: Text {
-        if state.shifts.row(id) is some(shift) {
-          grows_by_one(shift.people, before, counted, person)
-        }
-      } by {
-        if state.shifts.row(id) is some(shift) {
-          adding_counts(shift.people, before, counted, person)
-        }
-      }
-
-      counts.increment(duty.shift)
+      until = expected_finish(duties.get(person), now)
+      stays.get_or_insert(person, Stay { hosts: [], until }).hosts.push(at)
     }
   }
 
-  counts
+  stays
+}
+
+// Someone who is still there when their next shift starts is sent back to their session, so they
+// keep their place until that one ends too.
+fn carry_over(edit stays: Map<Text, Stay>, shifts: [(Text, Shift)], pools: Pools, now: Moment) {
+  claim every person, _ in stays { (old stays).has(person) }
+  claim if are_ahead(old stays, now) { are_ahead(stays, now) }
+
+  for (_, shift) in shifts {
+    if shift.ends <= now { continue }
+    pool = planner.pool_of(pools, shift.team)
+    for person in shift.people {
+      edit stay = stays.get(person) else continue
+      if stay.serves(shift, pool) { stay.until = max(stay.until, shift.ends) }
+    }
+  }
+}
+
+fn count_placed(shift: Shift, pool: [Size], stays: Map<Text, Stay>) -> Size {
+  claim result <= shift.people.count(person => stays.has(person))
+
+  shift.people.count(person => stays.get(person) is some(stay) and stay.serves(shift, pool))
 }
 
 fn supply(
@@ -409,8 +407,11 @@ fn supply(
   machine: Host,
   is_in_touch: Bool,
   duties: Map<Text, Duty>,
+  stays: Map<Text, Stay>,
   now: Moment,
 ) -> Supply {
+  proved require are_ahead(stays, now)
+
   claim result.name == name and is_supply_of(result, machine, is_in_touch)
   claim is_idle_if_spare(result, machine, now)
   claim is_offered_at_once(result, machine, is_in_touch, now)
@@ -423,8 +424,9 @@ fn supply(
   }
 
   settings = machine.settings
-  finishes =
-    expected_users(machine).map(person => expected_finish(duties.get(person), now)).sorted()
+  finishes = expected_users(machine)
+    .map(person => stays.get(person)?.until else expected_finish(duties.get(person), now))
+    .sorted()
 
   takes_newcomers = is_in_touch and not settings.is_retired and not machine.is_closed()
   places = if takes_newcomers { Size(settings.places) } else { 0 }

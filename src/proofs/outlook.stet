@@ -1,4 +1,4 @@
-// The terms and lemmas that only outlook.stet's helpers and loops need.
+// The terms that only outlook.stet's helpers and loops need.
 part of outlook
 
 // A host offers all of its places, unless it's closed, retired or out of touch.
@@ -22,22 +22,6 @@ spec fn is_marked(installed: Map<Text, List<Bool>>, name: Str, at: Int) -> Bool 
   installed.get(name) is some(is_on) and is_on.get(at) == true
 }
 
-spec fn is_within_count(counts: Map<Text, Int>, counted: Set<Text>, state: State) -> Bool {
-  every id: Text {
-    if state.shifts.row(id) is some(shift) {
-      (counts.get(id) else 0) <= shift.people.count(person => counted.has(person))
-    }
-  }
-}
-
-spec fn grows_by_one(people: [Name], before: Set<Text>, after: Set<Text>, added: Str) -> Bool {
-  step = if people.any(person => person == added) { 1 } else { 0 }
-  people.count(person => after.has(person)) >= people.count(person => before.has(person)) + step
-}
-
-proof fn adding_counts(people: [Name], before: Set<Text>, after: Set<Text>, added: Str) {
-  require after.has(added)
-    and not before.has(added)
-    and every person in before { after.has(person) }
-  claim grows_by_one(people, before, after, added)
+spec fn are_ahead(stays: Map<Text, Stay>, now: Moment) -> Bool {
+  every _, stay in stays { stay.until >= now and (stay.until > now or not is_time(now)) }
 }
