@@ -46,6 +46,39 @@ test "another host is prepared once a start is as overdue as a new one would tak
   }
 }
 
+test "a start that's stuck is replaced even by a host that takes an hour to start" {
+  var state = office(["elm", "oak"])
+  _ = state.hosts.update("oak", oak => { oak.settings.startup_minutes = 60 })
+  add_shift(edit state, "09:00", "17:00", ["ann"])
+  var now: Moment = at("08:45")
+  loop {
+    expect order(edit state, "elm", starting(now, "08:45", 0)) == :prepare
+    if order(edit state, "oak", off(now)) is :prepare { break }
+    expect now <= at("10:00")
+    now += 1m
+  }
+}
+
+test "a host that fails whenever it's started is replaced, as one that's stuck would be" {
+  var state = office(["elm", "oak"])
+  _ = state.hosts.update("oak", oak => { oak.settings.hourly_price = 2 })
+  add_shift(edit state, "09:00", "17:00", ["ann"])
+  var oak_order = Order.stop
+  for started in ["08:45", "08:50", "08:55", "09:00", "09:05"] {
+    for minute in 1..=4 {
+      now = at(started) + minute * 1m
+      _ = order(edit state, "elm", starting(now, started, 0))
+      oak_order = order(edit state, "oak", off(now))
+    }
+
+    failed_at = at(started) + 5m
+    failed = Report { ..off(failed_at), started_at: at(started), stopped_at: failed_at - 10s }
+    _ = order(edit state, "elm", failed)
+  }
+
+  expect oak_order == :prepare
+}
+
 test "a silent host is replaced, but not when it was the service that was down" {
   var state = office(["elm", "oak"])
   add_shift(edit state, "09:00", "17:00", ["ann"])

@@ -370,6 +370,17 @@ test "on a rough day with hosts that won't take logins, sessions are safe and th
   _ = world.live_through_day()
 }
 
+test "hosts that hang after every start don't take turns ahead of a dearer, sound one" {
+  var world = World { rng: random.new(1), is_rough: false }
+  for price in [1, 1, 1, 1, 2] { world.add_host(2, price, ["lacerte"]) }
+  for index in 0..4 { world.machines[index].hang = (at("06:00"), at("23:00")) }
+  world.add_shift("lacerte", at("09:00"), at("17:00"), 1)
+  _ = world.live_through_day()
+
+  // Each is tried once, for a quarter of an hour.
+  expect world.minutes_waited <= 60
+}
+
 type Minutes = Int where 0 <= it <= 8
 type HalfMinutes = Int where -4 <= it <= 4
 data AnyTiming { clock_error: HalfMinutes, lag: Minutes }
