@@ -13,6 +13,11 @@ import ./schedule { Roster, Shift, Team }
 import ./state { State }
 import ./terms { Name, Software, Time }
 
+type BeforeReady = Int where 1 <= it <= 9
+
+// What goes wrong every time that a machine is told to start.
+type Flaw = stays_off | crashes(minutes: BeforeReady) | never_ready | hangs
+
 data Machine {
   name: Text,
   places: Places,
@@ -28,6 +33,7 @@ data Machine {
   lag: Duration = 0s,                  // how long its provider takes to tell of a start or a stop
   wanted_at: Moment = Moment.epoch(),  // when someone was last on it, or might soon have needed it
   hours_billed: Int = 0,
+  flaw: Flaw? = none,
 }
 
 fn Machine.is_on(self, now: Moment) -> Bool {
@@ -35,11 +41,12 @@ fn Machine.is_on(self, now: Moment) -> Bool {
 }
 
 fn Machine.is_ready(self, now: Moment) -> Bool {
+  if @flaw is some(:never_ready) { return false }
   @is_on(now) and @started is some(started) and now >= started + @boot_time
 }
 
 fn Machine.is_hung(self, now: Moment) -> Bool {
-  @hang is some((from, until)) and from <= now < until
+  @flaw is some(:hangs) or (@hang is some((from, until)) and from <= now < until)
 }
 
 // Returns the provider's times, as far as the agent can report them yet.
@@ -57,7 +64,9 @@ fn Machine.times(self, now: Moment) -> (Moment?, Moment?) {
 }
 
 // A provider won't start a machine before it has told of the last stop.
-fn Machine.can_start(self, now: Moment) -> Bool { @started is none or @times(now).1 is not none }
+fn Machine.can_start(self, now: Moment) -> Bool {
+  @flaw is not some(:stays_off) and (@started is none or @times(now).1 is not none)
+}
 
 fn Machine.minute_of_hour(self, now: Moment) -> Int { (now - (@started else now)) / 1m % 60 }
 
@@ -156,7 +165,11 @@ fn World.run_agent(edit self, index: Size, now: Moment) {
   if order is :prepare and machine.can_start(now) {
     @machines[index].started_before = machine.started
     @machines[index].started = now
-    @machines[index].stopped = none
+    @machines[index].stopped = if machine.flaw is some(:crashes(minutes)) {
+      now + minutes * 1m
+    } else {
+      none
+    }
   }
 
   if order is :stop and machine.is_on(now) and machine.stopped is none {
@@ -179,10 +192,11 @@ fn World.check_wait(edit self, index: Size, now: Moment) {
   could_use_spare = not is_nearly_over and suitable.any(it => not it.is_on(now))
   minutes_unhelped = if could_use_spare { person.minutes_unhelped + 1 } else { 0 }
 
-  // A machine takes a minute to open. One that hangs is found out at its fifth report.
-  allowed = 1 + 4 * suitable.count(it => it.hang is not none)
+  // A machine takes a minute to open. One that hangs is found out at its fifth report, and one that
+  // stays off when it's as overdue as a new start would take.
+  allowed = 1 + 4 * suitable.count(it => it.hang is not none or it.flaw is some(:hangs))
   expect minutes_unlisted <= allowed
-  expect minutes_unhelped <= allowed
+  expect minutes_unhelped <= allowed + 21 * suitable.count(it => it.flaw is some(:stays_off))
   @people[index] = Person { ..person, minutes_unlisted, minutes_unhelped }
 }
 
@@ -379,6 +393,21 @@ test "hosts that hang after every start don't take turns ahead of a dearer, soun
 
   // Each is tried once, for a quarter of an hour.
   expect world.minutes_waited <= 60
+}
+
+test "whatever goes wrong with the cheaper hosts' starts, each delays a shift only once" (
+  flaws: [Flaw; 5],
+  starts: Quarters,
+) {
+  set_time_limit(5m)
+  var world = World { rng: random.new(1), is_rough: false }
+  for price in [1, 1, 1, 1, 1, 2] { world.add_host(2, price, ["lacerte"]) }
+  for index, flaw in flaws { world.machines[index].flaw = flaw }
+  world.add_shift("lacerte", at("07:00") + starts * 15m, at("21:00"), 1)
+  _ = world.live_through_day()
+
+  // Each has its ten minutes, three to open, and then as long as another start would take.
+  expect world.minutes_waited <= flaws.size * 25
 }
 
 type Minutes = Int where 0 <= it <= 8
