@@ -7,7 +7,7 @@
 - **Who asks for a new session?** The remote desktop gateway, which knows only a person's login. So a shift lists its people, and someone who is on no shift gets no new session.
 - **Should a place be kept for someone who hasn't come?** It is, until their shift ends or a manager takes them off it. That costs more than giving up on them, but nobody comes back from lunch to a stopped host.
 - **Whose clock times the wait for a host to take logins?** The agent's, by each report's `at`, so a slow delivery doesn't close a host. A gap in the reports doesn't end the wait.
-- **Should a host that hangs after every start be given up on?** It isn't. Once it reports off it's no longer closed, so the plan may choose it again, and its people lose another startup and four minutes. With ten-minute startups, four such hosts take turns all day ahead of a dearer, sound one, until a manager retires them. They do show in `closed_hosts`.
+- **Should a host that fails after every start be given up on for good?** It isn't. It's passed over for the shifts that it has kept waiting, but each later shift tries it again, and loses a quarter of an hour or so and a paid hour, until a manager retires it. One that hangs shows in `closed_hosts` while it's up. One that never gets ready is in no list.
 
 ## Rules that must always hold
 1. A host is never told to stop while it has an open session, or while someone is on their way to it.
@@ -26,7 +26,7 @@ Planning
 - A shift leaves room on the hosts that an overlapping team depends on, if it has somewhere else to go. When there's no room for both, the one that starts first is booked first.
 - Someone who stays past their shift is expected to stay as long again, up to an hour. Any other session that no shift explains is expected to last another hour.
 - Someone who is expected to still be logged in when their next shift starts keeps their place for it, if that host has its software. Someone who isn't logged in yet is booked afresh for each shift, so a shortage that they'll cause by staying on is only listed once they're placed.
-- A start that's overdue is expected to take as long again, so another host is prepared once that would be quicker.
+- A start that's overdue is expected to take as long again, so another host is prepared once that would be quicker. For the shifts that a host has kept waiting, that counts all its tries since it last took logins or was left alone for an hour. Such a host is still tried again if the only other choice is to wait for someone to leave.
 - A host that's stopped or fails while it's starting is only started again if the plan needs it.
 - A host whose people have all finished their shifts is drained, unless the plan has more for it.
 - A host that hasn't reported for three minutes is silent. The plan does without it, its people can get a session elsewhere, and forecasts list it in `silent_hosts`.

@@ -79,6 +79,40 @@ test "a host that fails whenever it's started is replaced, as one that's stuck w
   expect oak_order == :prepare
 }
 
+// Elm is the cheaper host. It was stuck for an hour, and has been off since 09:45.
+fn after_stuck_start() -> State {
+  var state = office(["elm", "oak"])
+  _ = state.hosts.update("oak", oak => { oak.settings.hourly_price = 2 })
+  for minute in 0..60 {
+    _ = order(edit state, "elm", starting(at("08:45") + minute * 1m, "08:45", 0))
+  }
+
+  expect order(edit state, "elm", off(at("09:45"))) == :stop
+  state
+}
+
+test "a host that kept one shift waiting is tried afresh for a later one" {
+  var state = after_stuck_start()
+  add_shift(edit state, "13:00", "17:00", ["ann"])
+  expect order(edit state, "oak", off(at("12:44"))) == :stop
+  expect order(edit state, "elm", off(at("12:45"))) == :prepare
+  for minute in 1..=10 {
+    now = at("12:45") + minute * 1m
+    expect order(edit state, "elm", starting(now, "12:45", 0)) == :prepare
+    expect order(edit state, "oak", off(now)) == :stop
+  }
+}
+
+test "a host that kept a shift waiting is only tried again if no other has a place" {
+  var state = after_stuck_start()
+  add_shift(edit state, "09:00", "17:00", ["ann"])
+  is_full = each(false, true)
+  if is_full { add_shift(edit state, "08:00", "10:10", ["bo", "cy"]) }
+  news = if is_full { ready(at("09:46"), at("07:45"), ["bo", "cy"]) } else { off(at("09:46")) }
+  _ = order(edit state, "oak", news)
+  expect order(edit state, "elm", off(at("09:46"))) == if is_full { :prepare } else { :stop }
+}
+
 test "a silent host is replaced, but not when it was the service that was down" {
   var state = office(["elm", "oak"])
   add_shift(edit state, "09:00", "17:00", ["ann"])

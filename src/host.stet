@@ -38,6 +38,12 @@ type Opening =
 // The longest that a host may go on refusing logins, while it's told to accept them.
 const opening_time = 3m
 
+// How long a host has been told to prepare or accept without taking logins, over all its tries.
+data Wait { length: Duration, until: Moment }
+
+// A host that has been left alone for this long has its next try timed afresh.
+const rest = 1h
+
 pub type Host {
   pub settings: Settings,
   pub readonly report: Report? = none,             // the latest
@@ -47,6 +53,7 @@ pub type Host {
   pub readonly order: Order = :stop,
   ordered_at: Moment = Moment.epoch(),  // when the order last changed
   opening: Opening = :in_order,
+  wait: Wait? = none,
 
   // When the machine was first reported on again, while the provider has yet to give that start.
   back_on_at: Moment? = none,
@@ -159,6 +166,7 @@ pub fn Host.record(edit self, news: Report, now: Moment) -> Rental? {
 
   (rental, past, back_on_at) = @rentals_after(news, now)
   opening = @opening_after(news)
+  @wait = @wait_after(news, now)
 
   // An order to stop lapses if the machine has been started again since, or is in use after all.
   is_new_start = news.phase is not :off and (@phase() is :off or past is not none)
@@ -212,6 +220,26 @@ fn Host.opening_after(self, news: Report) -> Opening {
 
   since = if @opening is :awaited(first) { first } else { previous.at }
   if news.at - since > opening_time { :closed } else { :awaited(since) }
+}
+
+fn Host.wait_after(self, news: Report, now: Moment) -> Wait? {
+  if news.phase is :ready and news.accepts_logins { return none }
+  if @order is :drain | :stop { return @wait }
+
+  so_far = if @wait is some(wait) and now - wait.until < rest { wait.length } else { 0s }
+
+  // Nothing is known of the time for which it was silent.
+  Wait { length: so_far + (now - @heard_at).clamp(0s, silence), until: now }
+}
+
+// The host was `by` later than it should have been in taking logins, and still hadn't at `at`.
+pub data Overdue { by: Duration, at: Moment }
+
+pub fn Host.overdue(self) -> Overdue? {
+  wait = try @wait
+  allowed = if @phase() is :ready { @startup() + opening_time } else { @startup() }
+  by = wait.length - allowed
+  if by > 0s { Overdue { by, at: wait.until } } else { none }
 }
 
 // **A host's latest rental has the provider's times,** whatever the agent's clock says.

@@ -451,6 +451,7 @@ fn supply(
     free_at,
     earliest_start: if machine.is_stopping() { now + planner.shutdown } else { now },
     runs,
+    overdue: machine.overdue(),
   }
 }
 

@@ -4,6 +4,7 @@
 // agree with each other and with the latest reports. It only proposes: host.stet decides what's
 // safe.
 import ./billing { Price }
+import ./host { Overdue }
 import ./terms { is_time }
 
 // A host is started this much earlier than it has to be, in case it's slow.
@@ -43,6 +44,7 @@ pub data Supply {
   free_at: List<Moment>,   // when each of its places is next free, earliest first
   earliest_start: Moment,  // of a new run
   runs: List<Run> = [],
+  overdue: Overdue? = none,
 }
 
 // For each team, the hosts that have its software, as positions in the list of hosts.
@@ -315,17 +317,30 @@ fn next_offer(
 
   considerate = pool.filter_map(at => {
     offer = try hosts[at].offer(at, demand, min(left, spare[at]), now)
-    if offer.booking.from > max(demand.starts, now + patience) { return none }
+    if offer.likely_from > max(demand.starts, now + patience) { return none }
     offer
   })
 
-  offers = if considerate.is_empty() {
+  var offers = if considerate.is_empty() {
     pool.filter_map(at => hosts[at].offer(at, demand, left, now))
   } else {
     considerate
   }
 
+  drop_laggards(edit offers)
   best_offer(offers, left)
+}
+
+// A host that has kept a shift waiting gives way to any that's likely to be ready sooner. It's
+// still worth another try if the only other choice is to wait for someone to leave.
+fn drop_laggards(edit offers: List<Offer>) {
+  claim offers.is_empty() == (old offers).is_empty()
+  claim every offer in offers { (old offers).has(offer) }
+
+  if offers.all(offer => offer.likely_from == offer.booking.from) { return }
+  soonest =
+    offers.filter(offer => not offer.is_queued).min_by(offer => offer.likely_from) else return
+  offers.retain(offer => offer.likely_from <= max(offer.booking.from, soonest.likely_from))
 }
 
 // Returns how many places on each host a shift can take, and still leave room for the overlapping
@@ -396,6 +411,8 @@ data Offer {
   booking: Booking,
   run: Run,  // as it would be with the booking
   is_new_run: Bool,
+  is_queued: Bool,      // whether it waits for someone to leave
+  likely_from: Moment,  // later than the booking says, if the host has kept this shift waiting
   extra_cost: billing.Money,
   finish_gap: Duration,  // between these people and the last of the host's others
 }
@@ -455,9 +472,17 @@ fn Supply.offer(self, position: Size, demand: Demand, wanted: Size, now: Moment)
     booking: Booking { host: position, from, until: demand.ends, people },
     run,
     is_new_run,
+    is_queued: needed > max(demand.starts, now),
+    likely_from: max(from, max(base.started, now) + @delay_to(demand)),
     extra_cost: run.price * ((run.paid_until - base.paid_until) / 1h),
     finish_gap: @finish_gap(from, demand.ends),
   }
+}
+
+// A host that has kept a shift waiting is likely to take as long again, even if it starts afresh.
+fn Supply.delay_to(self, demand: Demand) -> Duration {
+  overdue = @overdue else return 0s
+  if overdue.at >= demand.starts - @startup - margin { overdue.by } else { 0s }
 }
 
 spec fn Supply.can_make(self, offer: Offer, demand: Demand, now: Moment) -> Bool {
