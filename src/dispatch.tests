@@ -325,6 +325,15 @@ test "a place that's meant for someone absent goes to whoever is there, once the
   expect host_for(edit state, "cy", "09:00") == "oak"
 }
 
+test "someone early doesn't get the place of someone who is on a break" {
+  var state = office(["oak"])
+  add_shift(edit state, "08:00", each("17:00", "09:00"), ["ann", "bo"])
+  add_shift(edit state, "09:00", "18:00", ["cy"])
+  _ = order(edit state, "oak", ready(at("08:45"), at("07:45"), ["ann"]))
+  expect host_for(edit state, "cy", "08:45") fails Refusal.no_room
+  expect host_for(edit state, "bo", "08:46") == "oak"
+}
+
 test "someone who changes teams gets the software of the shift that they're on" {
   var state = office(["elm", "oak"])
   state.teams.put("payroll", Team { software: ["gusto"] })
