@@ -334,6 +334,46 @@ test "someone early doesn't get the place of someone who is on a break" {
   expect host_for(edit state, "bo", "08:46") == "oak"
 }
 
+type Places = Int where 1 <= it <= 4
+type Count = Int where 0 <= it <= 4
+data Crew { size: Places, quarters_past_nine: Quarters }
+
+// Adds a shift, and returns its people.
+fn add_crew(edit state: State, name: Str, starts: Str, crew: Crew) -> List<terms.Name> {
+  people: schedule.Roster = List.filled_by(crew.size, i => terms.Name("{name}-{i}"))
+  ends = at("09:00") + crew.quarters_past_nine * 15m + 1s
+  state.shifts.put(name, Shift { team: "returns", starts: at(starts), ends, people })
+  people
+}
+
+fn count_admitted(edit state: State, people: [terms.Name]) -> Size {
+  var admitted = 0
+  for person in people {
+    _ = place(edit state, person, at("08:50")) catch :no_room { continue }
+    admitted += 1
+  }
+
+  admitted
+}
+
+test "people who come early get the places that are over, and cost nobody on shift theirs" (
+  places: Places,
+  working: Crew,
+  next: Crew,
+  present: Count,
+) {
+  var state = office(["oak"])
+  _ = state.hosts.update("oak", oak => { oak.settings.places = places })
+  on_shift = add_crew(edit state, "working", "08:00", working)
+  early = add_crew(edit state, "next", "09:00", next)
+  _ = order(edit state, "oak", ready(at("08:50"), at("07:45")))
+
+  arrived = min(present, working.size)
+  before = count_admitted(edit state, on_shift[..arrived])
+  expect count_admitted(edit state, early) == (places - working.size).clamp(0, next.size)
+  expect before + count_admitted(edit state, on_shift[arrived..]) == min(places, working.size)
+}
+
 test "someone who changes teams gets the software of the shift that they're on" {
   var state = office(["elm", "oak"])
   state.teams.put("payroll", Team { software: ["gusto"] })
