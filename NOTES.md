@@ -41,7 +41,7 @@ Closed hosts
 - The forecast and the shortages list it in `closed_hosts`, even if it's retired. A silent host is listed only in `silent_hosts`.
 
 Sessions
-- Someone may ask for a session 15 minutes before their shift, but until it starts they only get a place that was planned for that shift.
+- Someone may ask for a session 15 minutes before their shift, but until it starts they only get a place that was planned for that shift, and isn't kept for anyone who is due sooner.
 - Someone who has a session goes back to it, even on a draining host or after their shift, unless that host lacks their current team's software.
 - A held place is only given up on a report: that the session has begun, that five minutes have passed without it, or that the machine is off.
 - Logins are matched to the names on shifts whatever their case. Every session takes a place, whoever's it is.

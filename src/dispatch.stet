@@ -2,6 +2,7 @@
 // when it's saved.
 import ./host { Hold, Host, Order }
 import ./outlook { Duty, Outlook }
+import ./planner { Booking }
 import ./report { Report }
 import ./schedule { Shift }
 import ./state { State }
@@ -169,9 +170,18 @@ fn choose_host(view: Outlook, person: Str, duty: Duty, needs: Software, now: Mom
   if held.first() is some(at) { return at }
 
   for booking in view.plan.bookings_of(duty.shift) {
-    if open.has(booking.host) { return booking.host }
+    if open.has(booking.host) and (duty.starts <= now or has_place_over(view, booking)) {
+      return booking.host
+    }
   }
 
   if now < duty.starts { return none }
   open.min_by(at => view.plan.hosts[at].finish_gap(now, duty.ends))
+}
+
+// Returns whether a booking's host has a free place besides those that are kept for earlier ones.
+fn has_place_over(view: Outlook, booking: Booking) -> Bool {
+  machine = view.machines[booking.host]
+  kept = view.plan.booked_before(booking.host, booking.from)
+  machine.occupants().size + kept < machine.settings.places
 }

@@ -59,6 +59,16 @@ pub fn Plan.bookings_of(self, shift: Str) -> [Booking] {
   @bookings.get(shift) else panic("that shift was planned")
 }
 
+// Counts the people who are booked to come to a host before `time`.
+pub fn Plan.booked_before(self, host: Size, time: Moment) -> Int {
+  var people = 0
+  for _, made in @bookings {
+    people += made.filter(it => it.host == host and it.from < time).sum(it => it.people)
+  }
+
+  people
+}
+
 // Plans the shifts that start before `until`, and leaves room for the later ones that they overlap.
 // Anyone who isn't in a booking has no place.
 pub fn plan(
