@@ -1,6 +1,7 @@
 #!/usr/bin/env python3
 # Runs the built server at its limits: 200 hosts of 100 places, 100 teams, and 100 shifts of 200
-# people each day. DAYS says for how many days, and may be up to 120.
+# people each day, with names of the greatest length. DAYS says for how many days, and
+# slow/whole_season.sh runs all 120.
 import http.client
 import json
 import os
@@ -55,6 +56,10 @@ def software(first, count):
     return [f"tax-package-{(first + i) % 110}" for i in range(count)]
 
 
+def person(team, i):
+    return f"person-{team}-{i}@".ljust(64, "x")
+
+
 def add_host(i):
     settings = {"places": 100, "hourly_price": 1 + i % 7, "startup_minutes": 10}
     call(MANAGER, "PUT", f"/hosts/host-{i}", settings)
@@ -68,7 +73,7 @@ def add_shift(n):
         "team": f"team-{team}",
         "starts": stamp(starts),
         "ends": stamp(starts + timedelta(hours=24, minutes=-5 * team)),
-        "people": [f"person-{team}-{i}" for i in range(200)],
+        "people": [person(team, i) for i in range(200)],
     }
     call(MANAGER, "POST", "/shifts", shift, expect=201)
 
@@ -81,7 +86,7 @@ def report(i, seconds_ahead=-100, accepts_logins=True):
         "started_at": stamp(first_start),
         "accepts_logins": accepts_logins,
         "software": software(i, 100),
-        "sessions": [f"person-{i // 2}-{i % 2 * 100 + j}" for j in range(50)],
+        "sessions": [person(i // 2, i % 2 * 100 + j) for j in range(50)],
     }
     return call(keys[i], "POST", "/reports", news)["order"]
 
@@ -110,7 +115,7 @@ try:
         page = call(MANAGER, "GET", f"/shifts?limit=200&cursor={cursor}")
         listed, cursor = listed + len(page["shifts"]), page["next"]
     assert listed == 100 * DAYS
-    call(GATEWAY, "POST", "/sessions", {"person": "person-0-99"}, expect=201)
+    call(GATEWAY, "POST", "/sessions", {"person": person(0, 99)}, expect=201)
 
     costs = call(MANAGER, "GET", f"/costs?from={stamp(first_start)}&to={stamp(now())}")
     assert costs["hours"] == 400 and costs["cost"] == sum(2 * (1 + i % 7) for i in range(200))

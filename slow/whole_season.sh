@@ -1,0 +1,12 @@
+#!/bin/sh
+# Runs test/largest.py with shifts on all 120 days that a forecast can cover. Entering them takes
+# over a minute, so the gate doesn't run this.
+set -e
+cd "$(dirname "$0")/.."
+project=$PWD
+stet build
+
+folder=$(mktemp -d)
+trap 'rm -rf "$folder"' EXIT
+cd "$folder"
+DAYS=120 PORT=${PORT:-8190} PROGRAM="$project/tmp/main" python3 "$project/test/largest.py"
