@@ -13,7 +13,7 @@ import ./terms { Time }
 
 pub fn add_routes(edit router: http.Router<Text>) {
   // These work through a whole season, whose shifts may list 2.4 million names of 64 bytes.
-  router.with(http.Options { cpu: 20s, memory: 1 << 30 }, group => {
+  router.with(http.Options { cpu: 30s, memory: 1 << 30 }, group => {
     group.read("GET /costs", past_costs)
     group.read("GET /forecast", cost_forecast)
     group.read("GET /shortages", shortages)

@@ -325,32 +325,38 @@ fn next_offer(
 
   claim if result is none and left > 0 { is_used_up(pool, hosts, demand, now) }
 
-  considerate = pool.filter_map(at => {
+  var offers = pool.filter_map(at => {
     offer = try hosts[at].offer(at, demand, min(left, spare[at]), now)
-    if offer.likely_from > max(demand.starts, now + patience) { return none }
+    if hosts[at].likely_from(offer, demand, now) > max(demand.starts, now + patience) {
+      return none
+    }
+
     offer
   })
 
-  var offers = if considerate.is_empty() {
-    pool.filter_map(at => hosts[at].offer(at, demand, left, now))
-  } else {
-    considerate
+  if offers.is_empty() {
+    offers = pool.filter_map(at => hosts[at].offer(at, demand, left, now))
   }
 
-  drop_laggards(edit offers)
+  drop_laggards(edit offers, hosts, demand, now)
   best_offer(offers, left)
 }
 
 // A host that has kept a shift waiting gives way to any that's likely to be ready sooner. It's
 // still worth another try if the only other choice is to wait for someone to leave.
-fn drop_laggards(edit offers: List<Offer>) {
+fn drop_laggards(edit offers: List<Offer>, hosts: [Supply], demand: Demand, now: Moment) {
   claim offers.is_empty() == (old offers).is_empty()
   claim every offer in offers { (old offers).has(offer) }
 
-  if offers.all(offer => offer.likely_from == offer.booking.from) { return }
-  soonest =
-    offers.filter(offer => not offer.is_queued).min_by(offer => offer.likely_from) else return
-  offers.retain(offer => offer.likely_from <= max(offer.booking.from, soonest.likely_from))
+  if offers.all(offer => hosts[offer.booking.host].overdue is none) { return }
+  soonest = offers
+      .filter(offer => hosts[offer.booking.host].places_free_by(max(demand.starts, now)) > 0)
+      .map(offer => hosts[offer.booking.host].likely_from(offer, demand, now))
+      .min()
+    else return
+  offers.retain(offer => {
+    hosts[offer.booking.host].likely_from(offer, demand, now) <= max(offer.booking.from, soonest)
+  })
 }
 
 // Returns how many places on each host a shift can take, and still leave room for the overlapping
@@ -421,8 +427,6 @@ data Offer {
   booking: Booking,
   run: Run,  // as it would be with the booking
   is_new_run: Bool,
-  is_queued: Bool,      // whether it waits for someone to leave
-  likely_from: Moment,  // later than the booking says, if the host has kept this shift waiting
   extra_cost: billing.Money,
   finish_gap: Duration,  // between these people and the last of the host's others
 }
@@ -482,17 +486,18 @@ fn Supply.offer(self, position: Size, demand: Demand, wanted: Size, now: Moment)
     booking: Booking { host: position, from, until: demand.ends, people },
     run,
     is_new_run,
-    is_queued: needed > max(demand.starts, now),
-    likely_from: max(from, max(base.started, now) + @delay_to(demand)),
     extra_cost: run.price * ((run.paid_until - base.paid_until) / 1h),
     finish_gap: @finish_gap(from, demand.ends),
   }
 }
 
 // A host that has kept a shift waiting is likely to take as long again, even if it starts afresh.
-fn Supply.delay_to(self, demand: Demand) -> Duration {
-  overdue = @overdue else return 0s
-  if overdue.at >= demand.starts - @startup - margin { overdue.by } else { 0s }
+fn Supply.likely_from(self, offer: Offer, demand: Demand, now: Moment) -> Moment {
+  if @overdue is some(overdue) and overdue.at >= demand.starts - @startup - margin {
+    max(offer.booking.from, max(offer.run.started, now) + overdue.by)
+  } else {
+    offer.booking.from
+  }
 }
 
 spec fn Supply.can_make(self, offer: Offer, demand: Demand, now: Moment) -> Bool {
