@@ -491,6 +491,9 @@ pub fn Host.hold_place(edit self, person: Str, team: Str, needs: Software, now: 
   claim result.person == person and result.team == team and @holds.has(result)
   claim identical(self, Host { ..old self, holds: @holds })
 
+  // They have five minutes to get there, before a report can end the hold.
+  claim result.expires == now + 5m
+
   // The host isn't overfilled, and nobody else loses their place.
   claim @occupants().size <= @settings.places
   claim every other in old @holds { other.person == person or @holds.has(other) }
