@@ -3,11 +3,14 @@
 ## Open questions about the spec
 - **How does a stopped host hear that it should prepare?** The spec names no provider's API, so the service calls nobody. Each host has an agent, which runs outside the rented machine, reports at least once a minute even while the machine is off, and gets its order in the reply.
 - **When does a billing hour begin?** When the machine is started, and every 60 minutes after that until it's stopped. A provider that bills by the clock's hours would need another rule.
-- **How late can a provider's times be?** Ten minutes is assumed. Within that, the bill goes by the provider's times and not by what the agent saw. A provider that's later still, or a machine that's stopped and started again before either time is told, can be billed wrongly. Costs, below, says how.
+- **How late can a provider's times be?** Ten minutes is assumed. Within that, the bill goes by the provider's times and not by what the agent saw. A provider that's later still, or a machine that's stopped and started again before either time is told, can be billed wrongly, and nobody can correct the bill. So can a host whose very first report has an old start. Costs, below, says how. With an agent that gives no times for a stop, a start that's told 11 minutes late bills the whole night before it. The alternative is to let a later report, or a manager, amend a rental.
+- **Should someone be sent back to a session on a host that hasn't been heard from?** They aren't, even in the minute after an outage of the service, when it's probably fine. They get a second session elsewhere, and the first keeps its host on. The alternative is to send them back, or have them wait a minute, at the risk that the host is really down.
+- **Should a change to a team's software keep people from their open sessions?** It does. If a manager adds software that no host has yet, the team gets `no_room`, even to reconnect. The alternative is to send them back when no better place is free.
+- **What if a machine is told to stop and stays on?** It's taken to be shutting down for as long as that lasts. It's billed, takes nobody, and is left out of the forecast's cost and its lists of hosts. The alternative is to list it, or take it back into use, after some minutes.
 - **Who asks for a new session?** The remote desktop gateway, which knows only a person's login. So a shift lists its people, and someone who is on no shift gets no new session.
 - **Should a place be kept for someone who hasn't come?** It is, until their shift ends or a manager takes them off it. That costs more than giving up on them, but nobody comes back from lunch to a stopped host.
 - **Whose clock times the wait for a host to take logins?** The agent's, by each report's `at`, so a slow delivery doesn't close a host. A gap in the reports doesn't end the wait.
-- **Should a host that fails after every start be given up on for good?** It isn't. It's passed over for the shifts that it has kept waiting, but each later shift tries it again, and loses a quarter of an hour or so and a paid hour, until a manager retires it. One that hangs shows in `closed_hosts` while it's up. One that never gets ready is in no list.
+- **Should a host that fails after every start be given up on for good?** It isn't. It's passed over for the shifts that it has kept waiting, but each later shift tries it again, and loses a quarter of an hour or so and a paid hour, until a manager retires it. One that hangs shows in `closed_hosts` while it's up. One that never gets ready is in no list, and one that takes logins for a moment before it fails isn't passed over at all.
 
 ## Rules that must always hold
 1. A host is never told to stop while it has an open session, or while someone is on their way to it.

@@ -61,11 +61,11 @@ The forecast and the shortages both name, in order, the hosts on which the plan 
 |-|-|
 | `at` | When it looked. It has to be later than the last report's, and within two minutes of the service's clock |
 | `phase` | `off`, `starting` or `ready` |
-| `started_at`, `stopped_at` | The provider's times. A machine that's on has only `started_at`. One that's off should have both, for its last rental. They may be up to ten minutes late: until then, repeat the last start for a machine that's on, and give neither time for one that's off |
+| `started_at`, `stopped_at` | The provider's times. A machine that's on has only `started_at`. One that's off should have both, for its last rental. They may be up to ten minutes late: until then, repeat the last start for a machine that's on (or, if it has none, give the time that it was asked to start), and give neither time for one that's off |
 | `progress` | While it's starting, 0 to 100. This is optional |
 | `accepts_logins` | Whether a new session could begin. Close logins before listing the sessions |
-| `software` | What's installed on its disk, even while it's off |
-| `sessions` | The login of each open session, including disconnected ones |
+| `software` | What's installed on its disk, even while it's off. That's at most 100 names, spelled as the teams spell them, so leave out what no team needs |
+| `sessions` | The login of each open session, including disconnected ones. There may be 500, of up to 100 bytes each |
 
 | `order` | The agent should |
 |-|-|
@@ -74,40 +74,41 @@ The forecast and the shortages both name, in order, the hosts on which the plan 
 | `drain` | Refuse new logins, and let open sessions carry on and reconnect |
 | `stop` | Stop the machine, or leave it off |
 
-There may be 100 teams, 200 hosts in service with up to 100 places each, and 100 shifts a day of up to 200 people and 24 hours each. At that size a report took about 15 ms and a 120-day forecast under a second. The worst schedule that we could devise took 11 s to forecast.
+There may be 100 teams, 200 hosts in service with up to 100 places each, and 100 shifts a day of up to 200 people and 24 hours each. At that size a report took 15 to 25 ms. A 120-day forecast took 1 to 5 s, and with the longest names the server then needed 700 MB. The worst schedule that we could devise took about 15 s to forecast, and up to 0.3 s for a report.
 
 ## What's proved, and what's tested
 The numbers are those of the rules in NOTES.md. The proofs take the agents' reports and the store's library on trust, and some assume that the service's clock is between 2020 and 2099. They cover the functions that the routes call. Reading a request, signing in and writing the reply are only tested.
 
 **Stopping (1)**
-- A host's order is never `stop` while its latest report has a session, or while a place is held on it. A machine that's on also has to have reported that it refuses logins. This covers closed hosts too.
+- A host's order is never `stop` while its latest report has a session, or while a place is held on it. A machine that's on also has to have reported that it refuses logins. This covers closed hosts too. A place is held for five minutes, unless the session begins or the machine goes off.
 
 **Sessions (2 and 4)**
 - A new place is only held on a host that's ready, accepting, not retired, heard from within three minutes, has a place free, and has the software of the person's own team. That's the team of the shift that they're on, or else of one that starts within 15 minutes.
 - Someone whose shift is under way is only refused if no stored host could take them. Anyone who is sent back to a host has a session there.
 - No route can hold a place on a host that can't take it or for someone who isn't due with that team, or put someone on two shifts at once.
-- Only tested: which of several hosts is chosen, that someone early gets a place, and that someone with a session is sent back to it.
+- Only tested: which of several hosts is chosen, that someone early gets a place and doesn't take one that's kept for others, and that someone with a session is sent back to it.
 
 **Costs (3)**
 - A report is taken if its times are possible, its clock is within two minutes and it's newer than the last.
 - A rental begins at the provider's start and ends at the provider's stop, whatever the agent's clock says. A start that's reported again isn't a new rental, and a machine that's reported on is being charged for. NOTES.md has the exceptions, for times that are late or missing.
+- The report that a machine has come on never charges it from more than ten minutes before it was last reported off. A later report may, if no newer start comes within ten minutes.
 - No route loses a rental, keeps one twice, or starts one before the last has ended. None takes back more than a guessed stop and the last ten minutes that a machine was seen on.
 - The cost report has each stored rental once, under its own host and at its own price. Its started hours are counted exactly, each in the period that it starts in.
 - Only tested: the time that's guessed for a stop, and that a whole run of late or lost reports ends in the provider's bill.
 
 **Paid hours (5)**
 - A host in service that has no session is kept on for the first 55 minutes of each billing hour, whatever the plan says. One that's already shutting down isn't called back.
-- In the last five minutes, the plan only wants an empty host if it has booked people there who lack a place, for a shift that starts within the host's startup time and ten minutes. If no shift that the host has the software for is under way or that close, it's drained or stopped. The same holds for starting a host that's off and hasn't been told to prepare.
-- Only tested: that people who have a place aren't booked another, when a host that has sessions is drained, and the paid hour of a machine that's started by hand or whose start the provider has yet to give.
+- In the last five minutes, the plan only wants an empty host if it has booked people there, for a shift that starts within the host's startup time and ten minutes. If no shift that the host has the software for is under way or that close, it's drained or stopped. The same holds for starting a host that's off and hasn't been told to prepare.
+- Only tested: that people who have a place aren't booked another, for this shift or their next, that an outage of the service starts no spare, when a host that has sessions is drained, and the paid hour of a machine that's started by hand or whose start the provider has yet to give.
 
 **Closed hosts and shortages (7 and 8)**
 - A host is closed just when its reports have refused logins for more than three minutes while it was told to accept, and have refused them ever since.
-- The plan books nobody on a closed or retired host, one that it has lost touch with, or one without the team's software. It books only the places that it's offered, and none for two people at once.
-- If the plan leaves some of a shift's people with no place, it uses every suitable host that's off, in service, in touch and could be ready before the shift ends.
+- The plan books nobody on a closed or retired host, one that it has lost touch with, or one without the team's software. It's in touch with any host that was heard within three minutes, and with others only for three minutes after a gap in all reports. It books only the places that it's offered, and none for two people at once.
+- If the plan leaves some of a shift's people with no place, it uses every suitable host that's off, in service, in touch and could be ready before the shift ends. A place counts here however late in the shift it comes.
 - A shift is listed as short unless the plan books a place on time for each of its people who has no session, and no hold on a host that isn't closed.
-- Only tested: that the plan picks the shortest wait, that a host it picks is told to prepare in time, and the lists of closed and silent hosts.
+- Only tested: that the plan picks the shortest wait, that hosts which keep failing to start give way to a sound one, that a host it picks is told to prepare in time, and the lists of closed and silent hosts.
 
 **Checked at run time (6)**
 - On every change, it's checked that only a manager edits teams, shifts, hosts' settings and keys, that a host reports only for itself, and that every shift has a team.
 
-The rest is only tested: who may call each route and so who sees the costs, how the plan groups people, and the forecast. The plan is greedy, so it isn't always the cheapest possible. The tests include whole simulated days with lost reports, wrong clocks, providers that lag and machines that are slow or won't take logins. They also have requests that race, crashes and disk faults, and the built server at its limits (test/largest.py).
+The rest is only tested: who may call each route and so who sees the costs, how the plan groups people, and the forecast. The plan is greedy, so it isn't always the cheapest possible. The tests include whole simulated days with lost reports, wrong clocks, providers that lag and machines that are slow, fail to start or won't take logins. They also have requests that race, crashes and disk faults, and the built server at its limits (test/largest.py, and slow/whole_season.sh for all 120 days).

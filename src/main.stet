@@ -16,6 +16,9 @@
 //   is listed. proofs/closing.stet says when such a host is closed, and `outlook.survey` claims
 //   that the plan does without it. whole_day.tests checks the waits of whole days, whatever their
 //   cause.
+// - Hosts that keep failing to start are tried over and over, while a sound one is off.
+//   `planner.drop_laggards` passes them over, and whole_day.tests checks that for each kind of
+//   fault.
 // - A paid hour is thrown away, or an idle one is bought. See the claims on `dispatch.answer`.
 // - A caller does another's work. access.stet refuses that, and `State.rules` guards the data.
 
