@@ -372,9 +372,13 @@ test "shifts that lack places, software or time to start a host are listed" {
   })
 }
 
-// Sets up ann's team and shift at 08:54, with oak as the cheapest host. Returns oak's agent.
-fn office_before_nine(people: List<Text> = ["ann"], starts: Str = "09:00") -> TestClient {
-  move_clock(at("08:54") - Clock.now())
+// Sets up ann's team and shift at `now`, with oak as the cheapest host. Returns oak's agent.
+fn office_before_nine(
+  people: List<Text> = ["ann"],
+  starts: Str = "09:00",
+  now: Str = "08:54",
+) -> TestClient {
+  move_clock(at(now) - Clock.now())
   add_team("returns", ["lacerte"])
   _ = add_shift("returns", starts, "17:00", people)
   add_host("oak", 2, price: "1")
@@ -527,6 +531,120 @@ test "closed hosts are listed in order, and a silent one is only listed as silen
     _ = order_for(elm, refusing(at("09:11"), at("08:45")))
     expect listed("closed_hosts") == `["elm","oak"]` and listed("silent_hosts") == "[]"
     expect shortage() == (1, none, 0)
+  })
+}
+
+// A machine that starts whenever it's told to, and is off again four minutes later.
+data Crasher { agent: TestClient, started: Time? = none }
+
+fn crashing_oak() -> Crasher { Crasher { agent: office_before_nine(now: "07:59") } }
+
+// Reports on each minute. Returns when it was told to start, since it's told to stay off otherwise.
+fn Crasher.starts(edit self, first: Str, last: Str) -> List<Time> {
+  var starts = List<Time>()
+  for now in minutes(first, last) {
+    if @started is some(started) and now < started + 4m {
+      expect order_for(@agent, starting(now, started)) == "prepare"
+      continue
+    }
+
+    stopped_at = @started.map(started => Time(started + 230s))
+    order = order_for(@agent, Report { ..off(now), started_at: @started, stopped_at })
+    if order == "stop" { continue }
+    expect order == "prepare"
+    @started = now
+    starts.push(now)
+  }
+
+  starts
+}
+
+fn starting(now: Time, started: Time) -> Report {
+  Report { ..refusing(now, started), phase: :starting }
+}
+
+test "a host whose starts fail three times is named, and then only tried every half hour" {
+  is_restarted = each(false, true)
+  with_server(() => {
+    var oak = crashing_oak()
+    expect oak.starts("08:00", "08:56") == [at("08:45"), at("08:49"), at("08:53")]
+    expect listed("failing_hosts") == "[]"
+    expect oak.starts("08:57", "08:57") == [] and listed("failing_hosts") == `["oak"]`
+    expect shortage() == (1, some(at("09:37")), 2)
+
+    expect oak.starts("08:58", "09:10") == []
+    if is_restarted {
+      kill()
+      start([])
+    }
+
+    expect listed("failing_hosts") == `["oak"]` and shortage() == (1, some(at("09:37")), 2)
+    expect oak.starts("09:11", "10:01") == [at("09:27"), at("10:01")]
+    _ = oak.starts("10:02", "17:30")
+    expect costs("00:00", "23:00").int_at("hours") == 17
+  })
+}
+
+test "saving a failing host's settings gives it three more tries" {
+  with_server(() => {
+    var oak = crashing_oak()
+    expect oak.starts("08:00", "08:59").size == 3
+    wait_until("08:59:30")
+    expect put_host("oak", 2, price: "1").status() == 200 and listed("failing_hosts") == "[]"
+    expect oak.starts("09:00", "09:11") == [at("09:00"), at("09:04"), at("09:08")]
+    expect listed("failing_hosts") == "[]"
+    expect oak.starts("09:12", "09:12") == [] and listed("failing_hosts") == `["oak"]`
+  })
+}
+
+test "a failing host is listed until it takes logins" {
+  with_server(() => {
+    var oak = crashing_oak()
+    expect oak.starts("08:00", "09:27").last() == some(at("09:27"))
+    for now in minutes("09:28", "09:36") {
+      expect order_for(oak.agent, starting(now, at("09:27"))) == "prepare"
+    }
+
+    expect order_for(oak.agent, refusing(at("09:37"), at("09:27"))) == "accept"
+    expect listed("failing_hosts") == `["oak"]`
+    expect order_for(oak.agent, ready(at("09:38"), at("09:27"))) == "accept"
+    expect listed("failing_hosts") == "[]" and sent_to("ann") == (201, "oak")
+  })
+}
+
+fn sent_to(person: Str) -> (Int, Text) {
+  reply = ask_for_session(person)
+  (reply.status(), reply.text_at("host"))
+}
+
+test "a sound host takes over from a failing one, which is then left off" {
+  with_server(() => {
+    var oak = crashing_oak(), elm_started: Time? = none
+    elm = add_host("elm", 2, price: "2")
+    for now in minutes("08:00", "17:00") {
+      clock = "{now}"[11..16]
+      _ = oak.starts(clock, clock)
+      started = elm_started else {
+        if order_for(elm, off(now)) == "prepare" {
+          elm_started = now
+        } else {
+          expect now < at("08:57")
+        }
+
+        continue
+      }
+
+      if now < started + 10m {
+        expect order_for(elm, starting(now, started)) == "prepare"
+      } else if now == started + 10m {
+        expect order_for(elm, ready(now, started)) == "accept" and sent_to("ann") == (201, "elm")
+      } else {
+        _ = order_for(elm, ready(now, started, ["ann"]))
+      }
+    }
+
+    expect costs("00:00", "23:00").json_at("hosts.1") == `{"host":"oak","hours":3,"cost":3.0000}`
+    expect listed("failing_hosts") == `["oak"]`
   })
 }
 
