@@ -1,0 +1,62 @@
+// Machines that go wrong in any way. Each test keeps its own account of what really happened, and
+// checks the service's orders and warnings against that.
+import ./dispatch
+import ./host { Order }
+import ./report { Report }
+import ./samples { add_shift, at, off, office, ready, refusing }
+import ./state { State }
+import ./terms { Time }
+
+fn order(edit state: State, news: Report) -> Order {
+  dispatch.answer(edit state, "oak", news, news.at).order
+}
+
+type Minutes = Int where 1 <= it <= 12
+type Lag = Int where 0 <= it <= 3
+
+// What a machine gets as far as, before it's off again. No report has an unseen one on.
+type Fate = unseen | starting | refusing_logins | taking_logins
+
+// `lag` is how many minutes the provider takes to tell of the start, and then of the stop.
+data Try { fate: Fate, minutes: Minutes, lag: Lag }
+
+// Reports on a machine from its start until it's off. Returns when it was first reported to have
+// run and stopped, and the report that gives its times.
+fn run(edit state: State, it: Try, started: Time, last_start: Time?) -> (Moment, Report) {
+  stopped_at = Time(started + it.minutes * 1m + 30s)
+  for minute in 1..=it.minutes {
+    now = started + minute * 1m
+    told = if minute > it.lag { started } else { last_start else started }
+    _ = order(edit state, match it.fate {
+      :unseen => off(now)
+      :starting => Report { ..refusing(now, told), phase: :starting }
+      :refusing_logins => refusing(now, told)
+      :taking_logins => ready(now, told)
+    })
+  }
+
+  off_at = stopped_at + 30s
+  for minute in 0..it.lag { _ = order(edit state, off(off_at + minute * 1m)) }
+  timed = Report { ..off(off_at + it.lag * 1m), started_at: started, stopped_at }
+  (if it.fate is :unseen { timed.at } else { off_at }, timed)
+}
+
+test "a host that's needed is started at once, or half an hour after three failures in a row" (
+  tries: [Try; 10],
+) {
+  var state = office(["oak"]), news = off(at("01:00"))
+  add_shift(edit state, "01:00", "23:00", ["ann"])
+  var failures = 0, due: Moment = news.at
+  for it in tries {
+    while news.at < due {
+      expect order(edit state, news) == :stop
+      news.at += 1m
+    }
+
+    expect order(edit state, news) == :prepare
+    (ended_at, timed) = run(edit state, it, news.at, news.started_at)
+    failures = if it.fate is :taking_logins { 0 } else { failures + 1 }
+    due = if failures >= 3 { ended_at + 30m } else { ended_at }
+    news = timed
+  }
+}
