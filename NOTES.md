@@ -21,6 +21,7 @@
 6. Only a manager changes the schedule or sees the costs, and a host reports only for itself.
 7. Nobody goes on waiting for a closed host while a suitable host that could serve them is left off.
 8. A shift whose people lack a place because a host is closed is listed as short.
+9. A failing host is never told to start within 30 minutes of its latest failure.
 
 ## Other rules
 Planning
@@ -42,6 +43,12 @@ Closed hosts
 - Someone who only has a place held there doesn't count as placed. The hold still keeps the host on until it's given up.
 - It gets its orders as any host does on which nobody new is booked, so an empty one keeps its paid hour and then stops.
 - The forecast and the shortages list it in `closed_hosts`, even if it's retired. A silent host is listed only in `silent_hosts`.
+
+Failing hosts
+- A start has failed if the host was told `prepare`, and its machine ran and is off again without having reported that it's ready and accepts logins. That includes a closed host that's stopped, a run that's only known from the provider's times, and one that's only known to be over because the next has begun. Each counts once.
+- After three in a row, the host is failing, until it reports that it accepts logins or a manager saves its settings, even unchanged. Its count then begins again.
+- While it's off, it isn't told `prepare` until 30 minutes after the report of its latest failure, going by each report's `at`. If it's started by hand, it gets its orders as any host does.
+- The plan counts on no earlier start, and until then it isn't a host that could serve anyone. Its places stay in `suitable_places`.
 
 Sessions
 - Someone may ask for a session 15 minutes before their shift, but until it starts they only get a place that was planned for that shift, and isn't kept for anyone who is due sooner.

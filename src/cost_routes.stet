@@ -6,9 +6,9 @@ import server/http { Request }
 import server/verbs { Verbs }
 import ./access { Manager }
 import ./costs { Bill }
-import ./forecast { Shortage }
+import ./forecast { Faults, Shortage }
 import ./outlook
-import ./state { State, database }
+import ./state { database }
 import ./terms { Time }
 
 pub fn add_routes(edit router: http.Router<Text>) {
@@ -45,25 +45,7 @@ fn Horizon.end(self, now: Moment) -> Moment {
   to
 }
 
-// A plan leaves these out, so a manager needs them to make sense of it.
-fn silent_hosts(state: State, now: Moment) -> List<Text> {
-  state.hosts.all().to_list().filter_map(((name, machine)) => {
-    if machine.is_gone() or state.is_in_touch(machine, now) { none } else { copy name }
-  })
-}
-
-// A plan books nobody new on these. One that has gone silent is only listed as that.
-fn closed_hosts(state: State, now: Moment) -> List<Text> {
-  state.hosts.all().to_list().filter_map(((name, machine)) => {
-    if machine.is_closed() and state.is_in_touch(machine, now) { copy name } else { none }
-  })
-}
-
-data Forecast is Json {
-  bill: format.Flat<Bill>,
-  silent_hosts: List<Text>,
-  closed_hosts: List<Text>,
-}
+data Forecast is Json { bill: format.Flat<Bill>, faults: format.Flat<Faults> }
 
 // It has the hours that are still to start, so it carries on where a cost report up to now ends.
 fn cost_forecast(_: Manager, request: Request, horizon: Horizon) -> Forecast {
@@ -73,27 +55,18 @@ fn cost_forecast(_: Manager, request: Request, horizon: Horizon) -> Forecast {
     rentals = forecast.planned_rentals(outlook.survey(state, now, to))
     Forecast {
       bill: format.Flat(costs.bill(rentals, now, to, now)),
-      silent_hosts: silent_hosts(state, now),
-      closed_hosts: closed_hosts(state, now),
+      faults: format.Flat(forecast.faults(state, now)),
     }
   })
 }
 
-data Shortages is Json {
-  shifts: List<Shortage>,
-  silent_hosts: List<Text>,
-  closed_hosts: List<Text>,
-}
+data Shortages is Json { shifts: List<Shortage>, faults: format.Flat<Faults> }
 
 fn shortages(_: Manager, request: Request, horizon: Horizon) -> Shortages {
   now = Clock.now()
   to = horizon.end(now)
   database.read(request, state => {
     shifts = forecast.shortages(outlook.survey(state, now, to), now, to)
-    Shortages {
-      shifts,
-      silent_hosts: silent_hosts(state, now),
-      closed_hosts: closed_hosts(state, now),
-    }
+    Shortages { shifts, faults: format.Flat(forecast.faults(state, now)) }
   })
 }

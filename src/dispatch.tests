@@ -113,6 +113,25 @@ test "a host that kept a shift waiting is only tried again if no other has a pla
   expect order(edit state, "elm", off(at("09:46"))) == if is_full { :prepare } else { :stop }
 }
 
+test "a failing host doesn't count as the room that's left for another team" {
+  var state = office(["ash", "elm", "oak"])
+  _ = state.hosts.update("ash", ash => { ash.settings.hourly_price = 2 })
+  _ = state.hosts.update("oak", oak => { oak.settings.hourly_price = 3 })
+  state.teams.put("payroll", Team { software: ["gusto"] })
+  add_shift(edit state, "09:10", "17:00", ["cy", "di"], team: "payroll")
+  for minute in 0..=3 {
+    now = at("08:55") + minute * 1m
+    failed = Report { ..off(now), software: ["gusto"], started_at: now - 1m, stopped_at: now - 30s }
+    expect order(edit state, "oak", failed) == if minute < 3 { :prepare } else { :stop }
+  }
+
+  add_shift(edit state, "09:00", "17:00", ["ann", "bo"])
+  now = at("08:58")
+  _ = order(edit state, "ash", ready(now, at("08:45")))
+  _ = order(edit state, "elm", Report { ..ready(now, at("08:45")), software: ["gusto", "lacerte"] })
+  expect short_shifts(state, now) == []
+}
+
 test "a silent host is replaced, but not when it was the service that was down" {
   var state = office(["elm", "oak"])
   add_shift(edit state, "09:00", "17:00", ["ann"])

@@ -1,6 +1,7 @@
 // Machines that go wrong in any way. Each test keeps its own account of what really happened, and
 // checks the service's orders and warnings against that.
 import ./dispatch
+import ./forecast
 import ./host { Order }
 import ./report { Report }
 import ./samples { add_shift, at, off, office, ready, refusing }
@@ -54,6 +55,7 @@ test "a host that's needed is started at once, or half an hour after three failu
     }
 
     expect order(edit state, news) == :prepare
+    expect forecast.faults(state, news.at).failing_hosts.has("oak") == (failures >= 3)
     (ended_at, timed) = run(edit state, it, news.at, news.started_at)
     failures = if it.fate is :taking_logins { 0 } else { failures + 1 }
     due = if failures >= 3 { ended_at + 30m } else { ended_at }

@@ -3,6 +3,7 @@ import json { Json }
 import ./billing { Rental }
 import ./outlook { Outlook }
 import ./planner { Demand }
+import ./state { State }
 
 // Returns each host's rentals, as they'll be if the plan is followed.
 pub fn planned_rentals(view: Outlook) -> List<(Text, List<Rental>)> {
@@ -14,6 +15,33 @@ pub fn planned_rentals(view: Outlook) -> List<(Text, List<Rental>)> {
       }),
     )
   )
+}
+
+// The hosts that something is wrong with, by name. A manager needs them to make sense of a plan.
+pub data Faults is Json {
+  silent_hosts: List<Text> = [],
+  closed_hosts: List<Text> = [],
+  failing_hosts: List<Text> = [],
+}
+
+// A host that has gone silent is only listed as that.
+pub fn faults(state: State, now: Moment) -> Faults {
+  // **A host that's failing, and isn't silent, is named to the managers.**
+  claim every (name, machine) in state.hosts.entries() {
+    if machine.is_failing() and not machine.is_silent(now) { result.failing_hosts.has(name) }
+  }
+
+  var found = Faults {}
+  for (name, machine) in state.hosts.all().to_list() {
+    if state.is_in_touch(machine, now) {
+      if machine.is_closed() { found.closed_hosts.push(name) }
+      if machine.is_failing() { found.failing_hosts.push(name) }
+    } else if not machine.is_gone() {
+      found.silent_hosts.push(name)
+    }
+  }
+
+  found
 }
 
 // A shift that's likely to lack room.

@@ -1,6 +1,6 @@
 // One rented host: what its manager and its agent have said about it, and what it has been told.
 // Only this module can change a host's order, so its claims hold for every route.
-part proofs/closing
+part starts, proofs/closing
 
 import server/store
 import ./billing { Price, Rental }
@@ -54,6 +54,7 @@ pub type Host {
   ordered_at: Moment = Moment.epoch(),  // when the order last changed
   opening: Opening = :in_order,
   wait: Wait? = none,
+  starts: Starts = Starts {},
 
   // When the machine was first reported on again, while the provider has yet to give that start.
   back_on_at: Moment? = none,
@@ -66,6 +67,14 @@ pub type Host {
 
   // Nor is anyone on their way to it.
   claim if @order is :stop { @holds.is_empty() }
+
+  // **A failing host is never told to start within 30 minutes of its latest failure.** While it's
+  // off, nobody is on it or on their way, which would call for a start.
+  claim if @starts.failures >= 3 and @report is some(latest) and latest.phase is :off {
+    (@order is not :prepare or latest.at - @starts.failed_at >= 30m)
+      and latest.sessions.is_empty()
+      and @holds.is_empty()
+  }
 
   // A host that takes logins, or is starting or off, is never left out of the plan as closed.
   claim if @opening is :closed {
@@ -95,11 +104,7 @@ pub fn Host.is_closed(self) -> Bool { @opening is :closed }
 // Only the past costs of such a host still matter.
 pub fn Host.is_gone(self) -> Bool { @settings.is_retired and @phase() is :off }
 
-// Returns whose each open session is. Logins ignore case.
-pub fn Host.sessions(self) -> List<Text> {
-  latest = @report else return []
-  latest.sessions.map(login => login.lower_ascii())
-}
+pub fn Host.sessions(self) -> List<Text> { (@report else return []).people() }
 
 // Returns everyone who takes up a place.
 pub fn Host.occupants(self) -> List<Text> { @sessions() + @holds.map(hold => hold.person) }
@@ -166,19 +171,24 @@ pub fn Host.record(edit self, news: Report, now: Moment) -> Rental? {
 
   (rental, past, back_on_at) = @rentals_after(news, now)
   opening = @opening_after(news)
+  starts = @starts_after(news, past is not none and @running_rental() is not none, now)
   @wait = @wait_after(news, now)
 
   // An order to stop lapses if the machine has been started again since, or is in use after all.
   is_new_start = news.phase is not :off and (@phase() is :off or past is not none)
   if @order is :stop and (is_new_start or not news.is_vacant()) { @order = :drain }
+
+  // An order to prepare lapses too, so that no plan takes a paused host for one that's starting.
+  if @order is :prepare and starts.forbid_start(news) { @order = :drain }
   @rental = rental
   @back_on_at = back_on_at
   @report = news
   @heard_at = now
   @opening = opening
+  @starts = starts
 
   // Only a report can end a hold. By the clock alone, its session may just not be reported yet.
-  arrived = @sessions()
+  arrived = news.people()
   @holds.retain(hold => {
     news.phase is not :off and not arrived.has(hold.person) and hold.expires > min(news.at, now)
   })
@@ -223,7 +233,7 @@ fn Host.opening_after(self, news: Report) -> Opening {
 }
 
 fn Host.wait_after(self, news: Report, now: Moment) -> Wait? {
-  if news.phase is :ready and news.accepts_logins { return none }
+  if news.takes_logins() { return none }
   if @order is :drain | :stop { return @wait }
 
   so_far = if @wait is some(wait) and now - wait.until < rest { wait.length } else { 0s }
@@ -401,8 +411,10 @@ pub fn Host.give_order(edit self, is_needed: Bool, now: Moment) {
   claim identical(self, Host { ..old self, order: @order, ordered_at: @ordered_at })
   claim if @order is :accept and @report is some(latest) { latest.phase is :ready }
 
-  spec is_usable =
-    old @report is not none and not old @settings.is_retired and not (old self).is_stopping()
+  spec is_usable = old @report is not none
+    and not old @settings.is_retired
+    and not (old self).is_stopping()
+    and not (old self).is_paused()
   claim if is_usable and is_needed { @order is :prepare | :accept }
 
   // **Paid hours are used fully.** An idle host stays on for the first 55 minutes of each hour.
@@ -433,7 +445,8 @@ pub fn Host.give_order(edit self, is_needed: Bool, now: Moment) {
 
   latest = @report else return
   is_idle_and_paid = latest.sessions.is_empty() and @has_paid_time(now)
-  stays_on = not @settings.is_retired and not @is_stopping() and (is_needed or is_idle_and_paid)
+  may_be_on = not @settings.is_retired and not @is_stopping() and not @is_paused()
+  stays_on = may_be_on and (is_needed or is_idle_and_paid)
   order: Order = if stays_on or not @holds.is_empty() {
     if latest.phase is :ready { :accept } else { :prepare }
   } else if latest.is_vacant() {

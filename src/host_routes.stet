@@ -73,7 +73,7 @@ fn save(manager: Manager, request: Request, name: Name, input: HostInput) -> Res
   settings = Settings { places, hourly_price, startup_minutes, is_retired: retired }
   database.write(request, manager.by, (state, tx) => {
     var machine = state.hosts.get(name) else Host(settings)
-    machine.settings = settings
+    machine.save_settings(settings)
     state.hosts.put(name, machine)
 
     in_service = state.hosts.all().values().count(other => not other.settings.is_retired)

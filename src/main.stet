@@ -19,6 +19,8 @@
 // - Hosts that keep failing to start are tried over and over, while a sound one is off.
 //   `planner.drop_laggards` passes them over, and whole_day.tests checks that for each kind of
 //   fault.
+// - A host that crashes while starting runs up a bill unseen. starts.stet counts its failures, a
+//   claim on `Host` spaces out its starts, and `forecast.faults` claims that it's named.
 // - A paid hour is thrown away, or an idle one is bought. See the claims on `dispatch.answer`.
 // - A caller does another's work. access.stet refuses that, and `State.rules` guards the data.
 

@@ -163,6 +163,7 @@ spec fn is_free_to_start(machine: Host, is_in_touch: Bool, now: Moment) -> Bool 
     and is_in_touch
     and not machine.settings.is_retired
     and machine.phase() is :off
+    and not machine.is_paused()
     and machine.sessions().is_empty()
     and machine.holds.is_empty()
 }
@@ -431,8 +432,12 @@ fn supply(
   takes_newcomers = is_in_touch and not settings.is_retired and not machine.is_closed()
   places = if takes_newcomers { Size(settings.places) } else { 0 }
 
+  // A paused host has no room to leave for another team, and isn't worth passing another over for.
+  next_try = machine.next_try(now)
+  empty_from = if machine.is_paused() { next_try + machine.startup() } else { now }
+
   // With more people than places, a place is only free once the surplus has left too.
-  var free_at = List.filled(max(places - finishes.size, 0), now)
+  var free_at = List.filled(max(places - finishes.size, 0), empty_from)
   prove if is_time(now) {
     every finish in finishes { finish > now }
   }
@@ -449,7 +454,11 @@ fn supply(
     price: settings.hourly_price,
     startup: machine.startup(),
     free_at,
-    earliest_start: if machine.is_stopping() { now + planner.shutdown } else { now },
+    earliest_start: if machine.is_stopping() {
+      max(now + planner.shutdown, next_try)
+    } else {
+      next_try
+    },
     runs,
     overdue: machine.overdue(),
   }

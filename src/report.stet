@@ -47,6 +47,11 @@ pub fn Report.is_possible(self, now: Moment) -> Bool {
   }
 }
 
+// Returns whose each open session is. Logins ignore case.
+pub fn Report.people(self) -> List<Text> { @sessions.map(login => login.lower_ascii()) }
+
+pub fn Report.takes_logins(self) -> Bool { @phase is :ready and @accepts_logins }
+
 // Returns whether the machine is up, but lets nobody new log in.
 pub fn Report.refuses_logins(self) -> Bool { @phase is :ready and not @accepts_logins }
 
