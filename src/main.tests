@@ -648,6 +648,26 @@ test "a sound host takes over from a failing one, which is then left off" {
   })
 }
 
+// At 10:00 both hosts are accepting, and oak has ann's session. Returns oak's and elm's agents.
+fn office_at_ten(people: List<Text>) -> (TestClient, TestClient) {
+  (oak, elm) = (office_before_nine(people, now: "09:59"), add_host("elm", 2, price: "2"))
+  expect order_for(oak, ready(at("10:00"), at("08:45"), ["ann"])) == "accept"
+  expect order_for(elm, ready(at("10:00"), at("09:30"))) == "accept"
+  (oak, elm)
+}
+
+test "someone whose host lacks their team's new software goes back to it, until another has it" {
+  with_server(() => {
+    (_, elm) = office_at_ten(["ann", "bo"])
+    add_team("returns", ["lacerte", "drake"])
+    expect sent_to("ann") == (200, "oak")
+    expect ask_for_session("bo").text_at("error") == "no_room" and shortage() == (2, none, 0)
+
+    upgraded = Report { ..ready(at("10:01"), at("09:30")), software: ["lacerte", "drake"] }
+    expect order_for(elm, upgraded) == "accept" and sent_to("ann") == (201, "elm")
+  })
+}
+
 // There's one firm, whose managers share everything, so this sets up a team with a shift and a
 // host. The next two tests find each route by themselves.
 fn set_up_team(name: Str) -> Customer {
