@@ -113,6 +113,14 @@ pub fn place(edit state: State, person: Str, now: Moment) -> Placement {
     }
   }
 
+  // **Nobody is refused while they have a session on a host that isn't silent.** Only a machine
+  // that's on can report one.
+  claim if fails {
+    every (_, machine) in (old state).hosts.entries() {
+      machine.is_silent(now) or machine.phase() is :off or not machine.sessions().has(person)
+    }
+  }
+
   view = outlook.survey(state, now, now)
   current = view.duty_of(person, now)
   needs: Software = if current is some(duty) { state.software_of(duty.team) } else { [] }
