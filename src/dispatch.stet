@@ -113,6 +113,16 @@ pub fn place(edit state: State, person: Str, now: Moment) -> Placement {
     }
   }
 
+  // Nor are they sent back to a session that lacks their software.
+  claim if succeeds and result.held_until is none and is_on_shift(old state, person, now) {
+    any id: Text {
+      (old state).shifts.row(id) is some(shift)
+        and shift.is_worked_by(person, now)
+        and (is_equipped(old state, result.host, shift)
+          or every name: Text { not suits(old state, name, person, shift, now) })
+    }
+  }
+
   // **Nobody is refused while they have a session on a host that isn't silent.** Only a machine
   // that's on can report one.
   claim if fails {
@@ -126,16 +136,18 @@ pub fn place(edit state: State, person: Str, now: Moment) -> Placement {
   needs: Software = if current is some(duty) { state.software_of(duty.team) } else { [] }
 
   // Going back to an open session needs no place and no shift, and works on a draining host.
-  for at, machine in view.machines {
-    if not machine.is_silent(now)
-        and machine.sessions().has(person)
-        and machine.has_software(needs) {
-      return Placement { host: view.plan.hosts[at].name, held_until: none }
-    }
+  theirs = hosts_to_return_to(view, person, now)
+  if theirs.first_where(at => view.machines[at].has_software(needs)) is some(at) {
+    return Placement { host: view.plan.hosts[at].name, held_until: none }
   }
 
   duty = current else fail Refusal.no_shift
-  chosen = choose_host(view, person, duty, needs, now) else fail Refusal.no_room
+  chosen = choose_host(view, person, duty, needs, now) else {
+    // A session that lacks some of their software is better than none.
+    at = theirs.first() else fail Refusal.no_room
+    return Placement { host: view.plan.hosts[at].name, held_until: none }
+  }
+
   name = view.plan.hosts[chosen].name
   var machine = state.hosts.get(name) else panic("the plan's hosts are the state's")
 
@@ -151,10 +163,23 @@ spec fn is_on_shift(state: State, person: Str, now: Moment) -> Bool {
   }
 }
 
+spec fn is_equipped(state: State, name: Str, shift: Shift) -> Bool {
+  state.teams.row(shift.team) is some(team)
+    and state.hosts.row(name) is some(machine)
+    and machine.has_software(team.software)
+}
+
 spec fn suits(state: State, name: Str, person: Str, shift: Shift, now: Moment) -> Bool {
   state.teams.row(shift.team) is some(team)
     and state.hosts.row(name) is some(machine)
     and machine.can_take(person, team.software, now)
+}
+
+// Returns the hosts on which someone has a session that they can be sent back to.
+fn hosts_to_return_to(view: Outlook, person: Str, now: Moment) -> List<Size> {
+  List.filled_by(view.machines.size, at => Size(at)).filter(at => {
+    not view.machines[at].is_silent(now) and view.machines[at].sessions().has(person)
+  })
 }
 
 // Someone who is early only gets a place that was meant for their shift. Any other might keep a
