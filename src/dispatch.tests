@@ -428,6 +428,58 @@ test "someone on overtime can reconnect, and someone on a silent host starts afr
   expect place(edit state, "ann", at("18:00")) == Placement { host: "elm", held_until: none }
 }
 
+// Elm reports each minute until 10:00, and oak, which has ann's session, until `oak_heard`.
+fn before_outage(oak_heard: Moment) -> State {
+  var state = office(["elm", "oak"])
+  add_shift(edit state, "09:00", "17:00", ["ann", "bo"])
+  for minute in 0..=20 {
+    now = at("09:40") + minute * 1m
+    if now <= oak_heard {
+      _ = order(edit state, "oak", ready(now, at("08:45"), ["ann"]))
+    }
+
+    _ = order(edit state, "elm", ready(now, at("09:30")))
+  }
+
+  state
+}
+
+test "a session is counted on for three minutes after an outage, unless its host was silent before" {
+  (oak_heard, is_counted_on) =
+    each(("10:00", true), ("09:57", true), ("09:56", false), ("09:50", false))
+  var state = before_outage(at(oak_heard))
+  for minute in 0..=4 {
+    now = at("10:10:05") + minute * 1m
+    _ = order(edit state, "elm", ready(now, at("09:30")))
+    expect place(edit state, "ann", now)
+      == if is_counted_on and now <= at("10:13:05") {
+        Placement { host: "oak", held_until: none }
+      } else {
+        Placement { host: "elm", held_until: now + 5m }
+      }
+  }
+}
+
+test "after an outage, a session on a host that has reported comes first" {
+  var state = office(["elm", "oak"])
+  add_shift(edit state, "09:00", "17:00", ["ann"])
+  for name in ["elm", "oak"] {
+    _ = order(edit state, name, ready(at("10:00"), at("08:45"), ["ann"]))
+  }
+
+  first = each("elm", "oak")
+  _ = order(edit state, first, ready(at("10:10"), at("08:45"), ["ann"]))
+  expect host_for(edit state, "ann", "10:10") == first
+}
+
+test "after an outage, a host that has yet to report takes back its own people and nobody new" {
+  var state = before_outage(at("10:00"))
+  _ = order(edit state, "elm", off(at("10:10")))
+  expect host_for(edit state, "bo", "10:10") fails Refusal.no_room
+  state.teams.put("returns", Team { software: each(["lacerte"], ["drake"]) })
+  expect host_for(edit state, "ann", "10:10") == "oak"
+}
+
 test "someone whose place is held on a closed host is planned for elsewhere, and keeps the hold" {
   var state = office(["elm", "oak"])
   add_shift(edit state, "09:00", "17:00", ["ann"])

@@ -668,6 +668,22 @@ test "someone whose host lacks their team's new software goes back to it, until 
   })
 }
 
+test "after an outage, someone goes back to their session though another host reported first" {
+  with_server(() => {
+    (_, elm) = office_at_ten(["ann"])
+    kill()
+    wait_until("10:10")
+    start([])
+    expect order_for(elm, ready(at("10:10:05"), at("09:30"))) == "accept"
+    expect sent_to("ann") == (200, "oak")
+
+    // The service knows which hosts it was counting on, even if it's restarted again.
+    power_loss()
+    start([])
+    expect sent_to("ann") == (200, "oak")
+  })
+}
+
 // There's one firm, whose managers share everything, so this sets up a team with a shift and a
 // host. The next two tests find each route by themselves.
 fn set_up_team(name: Str) -> Customer {
