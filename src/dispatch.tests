@@ -187,6 +187,35 @@ test "no outage starts a spare, however long it is and whenever the agents repor
   }
 }
 
+type Length = Int where 0 <= it <= 900
+
+test "no outage gives someone a second session, or sends them back to a host that died before it" (
+  oak_at: Second,
+  elm_at: Second,
+  begins: Second,
+  length: Length,
+  has_oak_died: Bool,
+) {
+  var state = office(["elm", "oak"]), has_resumed = false
+  add_shift(edit state, "09:00", "17:00", ["ann"])
+  _ = order(edit state, "oak", ready(at("09:54:59"), at("08:45"), ["ann"]))
+  for second in -300..begins + length + 240 {
+    if 0 <= second - begins < length { continue }
+    now = at("10:00") + second * 1s
+    (is_oak_due, is_elm_due) =
+      (second.floor_mod(60) == oak_at and not has_oak_died, second.floor_mod(60) == elm_at)
+    if is_oak_due {
+      _ = order(edit state, "oak", ready(now, at("08:45"), ["ann"]))
+    }
+
+    if is_elm_due { _ = order(edit state, "elm", ready(now, at("09:30"))) }
+    if second >= begins and (is_oak_due or is_elm_due) { has_resumed = true }
+    if has_resumed {
+      expect place(edit state, "ann", now).host == if has_oak_died { "elm" } else { "oak" }
+    }
+  }
+}
+
 // An agent that sleeps for a minute between its reports is a little late each time.
 test "a host that has died is replaced, even if the only other agent is always late" (
   late: Second,
