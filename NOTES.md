@@ -4,7 +4,6 @@
 - **How does a stopped host hear that it should prepare?** The spec names no provider's API, so the service calls nobody. Each host has an agent, which runs outside the rented machine, reports at least once a minute even while the machine is off, and gets its order in the reply.
 - **When does a billing hour begin?** When the machine is started, and every 60 minutes after that until it's stopped. A provider that bills by the clock's hours would need another rule.
 - **How late can a provider's times be?** Ten minutes is assumed. Within that, the bill goes by the provider's times and not by what the agent saw. A provider that's later still, or a machine that's stopped and started again before either time is told, can be billed wrongly, and nobody can correct the bill. So can a host whose very first report has an old start. Costs, below, says how. With an agent that gives no times for a stop, a start that's told 11 minutes late bills the whole night before it. The alternative is to let a later report, or a manager, amend a rental.
-- **Should someone be sent back to a session on a host that hasn't been heard from?** They aren't, even in the minute after an outage of the service, when it's probably fine. They get a second session elsewhere, and the first keeps its host on. The alternative is to send them back, or have them wait a minute, at the risk that the host is really down.
 - **What if a machine is told to stop and stays on?** It's taken to be shutting down for as long as that lasts. It's billed, takes nobody, and is left out of the forecast's cost and its lists of hosts. The alternative is to list it, or take it back into use, after some minutes.
 - **Who asks for a new session?** The remote desktop gateway, which knows only a person's login. So a shift lists its people, and someone who is on no shift gets no new session.
 - **Should a place be kept for someone who hasn't come?** It is, until their shift ends or a manager takes them off it. That costs more than giving up on them, but nobody comes back from lunch to a stopped host.
@@ -53,6 +52,7 @@ Failing hosts
 Sessions
 - Someone may ask for a session 15 minutes before their shift, but until it starts they only get a place that was planned for that shift, and isn't kept for anyone who is due sooner.
 - Someone who has a session goes back to it, even on a draining host or after their shift. If that host lacks their current team's software, they count as lacking a place, and get a new one if they ask when one is free. Until then they still go back.
+- While plans count on a host because of an outage, its sessions are treated as those of a host that isn't silent, unless it was already silent at the last report before the outage. A session on a host that has since reported comes first. New sessions still need a report within three minutes.
 - A held place is only given up on a report: that the session has begun, that five minutes have passed without it, or that the machine is off.
 - Logins are matched to the names on shifts whatever their case. Every session takes a place, whoever's it is.
 - A session that doesn't come through the gateway is only known from the next report, so until then its place may be given to someone else.

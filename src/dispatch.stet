@@ -123,11 +123,21 @@ pub fn place(edit state: State, person: Str, now: Moment) -> Placement {
     }
   }
 
-  // **Nobody is refused while they have a session on a host that isn't silent.** Only a machine
-  // that's on can report one.
+  // **Nobody is refused while they have a session on a host that isn't silent,** or that's only
+  // silent because of an outage.
   claim if fails {
-    every (_, machine) in (old state).hosts.entries() {
-      machine.is_silent(now) or machine.phase() is :off or not machine.sessions().has(person)
+    every name: Text { not has_session(old state, name, person, now) }
+  }
+
+  // Nor do they get a second session, if that host has their software.
+  claim if succeeds and result.held_until is not none {
+    any id: Text {
+      (old state).shifts.row(id) is some(shift)
+        and shift.expects(person, now)
+        and (shift.starts <= now or not is_on_shift(old state, person, now))
+        and every name: Text {
+          not (has_session(old state, name, person, now) and is_equipped(old state, name, shift))
+        }
     }
   }
 
@@ -136,12 +146,19 @@ pub fn place(edit state: State, person: Str, now: Moment) -> Placement {
   needs: Software = if current is some(duty) { state.software_of(duty.team) } else { [] }
 
   // Going back to an open session needs no place and no shift, and works on a draining host.
-  theirs = hosts_to_return_to(view, person, now)
+  theirs = hosts_to_return_to(state, view, person, now)
   if theirs.first_where(at => view.machines[at].has_software(needs)) is some(at) {
     return Placement { host: view.plan.hosts[at].name, held_until: none }
   }
 
   duty = current else fail Refusal.no_shift
+  prove state.shifts.row(duty.shift) is some(shift)
+    and shift.expects(person, now)
+    and (shift.starts <= now or not is_on_shift(state, person, now))
+    and every name: Text {
+      not (has_session(state, name, person, now) and is_equipped(state, name, shift))
+    }
+
   chosen = choose_host(view, person, duty, needs, now) else {
     // A session that lacks some of their software is better than none.
     at = theirs.first() else fail Refusal.no_room
@@ -163,6 +180,14 @@ spec fn is_on_shift(state: State, person: Str, now: Moment) -> Bool {
   }
 }
 
+// Only a machine that's on can report a session.
+spec fn has_session(state: State, name: Str, person: Str, now: Moment) -> Bool {
+  state.hosts.row(name) is some(machine)
+    and machine.phase() is not :off
+    and machine.sessions().has(person)
+    and (not machine.is_silent(now) or state.trusts_sessions(machine, now))
+}
+
 spec fn is_equipped(state: State, name: Str, shift: Shift) -> Bool {
   state.teams.row(shift.team) is some(team)
     and state.hosts.row(name) is some(machine)
@@ -175,11 +200,28 @@ spec fn suits(state: State, name: Str, person: Str, shift: Shift, now: Moment) -
     and machine.can_take(person, team.software, now)
 }
 
-// Returns the hosts on which someone has a session that they can be sent back to.
-fn hosts_to_return_to(view: Outlook, person: Str, now: Moment) -> List<Size> {
-  List.filled_by(view.machines.size, at => Size(at)).filter(at => {
-    not view.machines[at].is_silent(now) and view.machines[at].sessions().has(person)
-  })
+// Returns the hosts on which someone has a session that they can be sent back to. Any that have yet
+// to report after an outage come last.
+fn hosts_to_return_to(state: State, view: Outlook, person: Str, now: Moment) -> List<Size> {
+  proved require view.has_hosts_of(state)
+
+  claim every at in result {
+    at < view.machines.size and view.machines[at].sessions().has(person)
+  }
+
+  claim every name: Text {
+    if has_session(state, name, person, now) {
+      any at in result { view.plan.hosts[at].name == name }
+    }
+  }
+
+  List
+    .filled_by(view.machines.size, at => Size(at))
+    .filter(
+      at => state.trusts_sessions(view.machines[at], now)
+        and view.machines[at].sessions().has(person)
+    )
+    .sorted_by(at => view.machines[at].is_silent(now))
 }
 
 // Someone who is early only gets a place that was meant for their shift. Any other might keep a

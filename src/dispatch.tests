@@ -450,7 +450,10 @@ test "someone on overtime can reconnect, and someone on a silent host starts afr
   var state = office(["elm", "oak"])
   add_shift(edit state, "09:00", "17:00", ["ann"])
   expect order(edit state, "oak", ready(at("10:00"), at("08:45"), ["ann"])) == :accept
-  expect order(edit state, "elm", ready(at("10:04"), at("09:45"))) == :accept
+  for minute in 1..=4 {
+    expect order(edit state, "elm", ready(at("10:00") + minute * 1m, at("09:45"))) == :accept
+  }
+
   expect host_for(edit state, "ann", "10:04") == "elm"
 
   expect order(edit state, "elm", ready(at("18:00"), at("09:45"), ["ann"])) == :drain

@@ -23,6 +23,7 @@ pub type State {
   last_report_at: Moment = Moment.epoch(),  // from any host
   hearing_since: Moment = Moment.epoch(),   // when reports last resumed after all had been silent
   lull: Lull? = none,                       // the latest
+  outage_began: Moment = Moment.epoch(),    // the last report before `hearing_since`
 }
 
 // A time for which no host was heard, from when every one of them was overdue.
@@ -145,7 +146,11 @@ pub fn State.record_report(edit self, name: Str, news: Report, now: Moment) {
   if machine.record(news, now) is some(past) { @past_rentals.insert((name, past.started), past) }
   @hosts.put(name, machine)
 
-  if now - @last_report_at > host.silence { @hearing_since = now }
+  if now - @last_report_at > host.silence {
+    @outage_began = @last_report_at
+    @hearing_since = now
+  }
+
   all_due_at = @last_report_at + host.report_interval
   if now > all_due_at { @lull = Lull { from: all_due_at, until: now } }
   @last_report_at = now
@@ -175,6 +180,18 @@ pub fn State.is_in_touch(self, machine: Host, now: Moment) -> Bool {
   now - machine.heard_at - excused <= host.silence
 }
 
+// Returns whether people are sent back to their sessions on a host. Just after an outage, plans
+// count even on a host that had died before it, and nobody should be sent there.
+pub fn State.trusts_sessions(self, machine: Host, now: Moment) -> Bool {
+  claim result
+    == (machine.report is not none
+      and (now - machine.heard_at <= 3m
+        or (@is_in_touch(machine, now) and @outage_began - machine.heard_at <= 3m)))
+
+  not machine.is_silent(now)
+    or (@is_in_touch(machine, now) and not machine.is_silent(@outage_began))
+}
+
 pub fn State.software_of(self, team: Str) -> Software {
   (@teams.get(team) else panic("every shift has a team")).software
 }
@@ -197,6 +214,7 @@ pub State is saved_state.Stored {
       last_report_at: _,
       hearing_since: _,
       lull: _,
+      outage_began: _,
     } = after
 
     same_schedule = teams.all_changes(before.teams, (_, _, _) => false)
