@@ -132,6 +132,20 @@ test "a failing host doesn't count as the room that's left for another team" {
   expect short_shifts(state, now) == []
 }
 
+test "a spare is started in place of a host that never stops" {
+  var state = office(["elm", "oak"])
+  _ = state.hosts.update("elm", elm => {
+    elm.settings = host.Settings { places: 2, hourly_price: 2, startup_minutes: 15 }
+  })
+
+  add_shift(edit state, "09:30", "17:00", ["ann"])
+  for minute in 0..=15 {
+    now = at("08:55") + minute * 1m
+    expect order(edit state, "oak", refusing(now, at("08:00"))) == :stop
+    expect order(edit state, "elm", off(now)) == if now < at("09:10") { :stop } else { :prepare }
+  }
+}
+
 test "a silent host is replaced, but not when it was the service that was down" {
   var state = office(["elm", "oak"])
   add_shift(edit state, "09:00", "17:00", ["ann"])

@@ -684,6 +684,35 @@ test "after an outage, someone goes back to their session though another host re
   })
 }
 
+test "a machine that ignores its order to stop is named, and not counted on until it's off" {
+  is_restarted = each(false, true)
+  with_server(() => {
+    oak = office_before_nine(starts: "12:00")
+    for now in minutes("08:55", "09:29") {
+      if is_restarted and now == at("09:02") {
+        kill()
+        start([])
+      }
+
+      expect order_for(oak, refusing(now, at("08:00"))) == "stop"
+      if now <= at("09:05") {
+        expect has_no_shortage() and listed("stuck_hosts") == "[]"
+      } else {
+        expect shortage() == (1, none, 0) and listed("stuck_hosts") == `["oak"]`
+      }
+    }
+
+    stopped = Report { ..off(at("09:30")), started_at: at("08:00"), stopped_at: at("09:29:30") }
+    expect order_for(oak, stopped) == "stop"
+    expect has_no_shortage() and listed("stuck_hosts") == "[]"
+    expect costs("00:00", "23:00").int_at("hours") == 2
+    for now in minutes("09:31", "11:45") {
+      expect order_for(oak, Report { ..stopped, at: now })
+        == if now < at("11:45") { "stop" } else { "prepare" }
+    }
+  })
+}
+
 // There's one firm, whose managers share everything, so this sets up a team with a shift and a
 // host. The next two tests find each route by themselves.
 fn set_up_team(name: Str) -> Customer {
