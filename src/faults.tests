@@ -3,6 +3,7 @@
 import ./dispatch
 import ./forecast
 import ./host { Order }
+import ./outlook
 import ./report { Report }
 import ./samples { add_shift, at, off, office, ready, refusing }
 import ./state { State }
@@ -60,5 +61,52 @@ test "a host that's needed is started at once, or half an hour after three failu
     failures = if it.fate is :taking_logins { 0 } else { failures + 1 }
     due = if failures >= 3 { ended_at + 30m } else { ended_at }
     news = timed
+  }
+}
+
+type HalfMinutes = Int where 1 <= it <= 12
+type Sequel = stops | gets_session | takes_logins | restarts | hangs_starting
+
+// From the end of a paid hour, a machine stays on for some reports, and then does something else.
+data Overstay { gaps: List<HalfMinutes>, sequel: Sequel }
+
+// Looks back over the reports that had the machine on, and were answered `stop`, in a row.
+fn was_stuck(history: [(Report, Order)]) -> Bool {
+  other = history.find_last_where(((news, answer)) => news.phase is :off or answer is not :stop)
+  times = history[(other else -1) + 1..].map(((news, _)) => news.at)
+  times.any(time => time - times[0] > 600s)
+}
+
+test "a host's places are counted on unless it has ignored stop for over ten minutes" (
+  overstays: [Overstay; 4],
+) {
+  var state = office(["oak"]), history = List<(Report, Order)>()
+  add_shift(edit state, "22:00", "23:00", ["ann", "bo", "cy"])
+  var started: Moment = at("01:00"), now: Moment = at("01:55")
+  for it in overstays {
+    var reports: List<Report> = [refusing(now, started)]
+    for gap in it.gaps.first_items(20) {
+      now += gap * 30s
+      reports.push(refusing(now, started))
+    }
+
+    now += 1m
+    reports.push(match it.sequel {
+      :stops => Report { ..off(now), started_at: started, stopped_at: now - 1s }
+      :gets_session => refusing(now, started, ["zed"])
+      :takes_logins => ready(now, started)
+      :restarts => ready(now, now)
+      :hangs_starting => Report { ..refusing(now, started), phase: :starting }
+    })
+
+    for news in reports {
+      history.push((news, order(edit state, news)))
+      short = forecast.shortages(outlook.survey(state, news.at, at("23:00")), news.at, at("23:00"))
+      is_left_out = was_stuck(history) or state.hosts.get("oak")?.is_closed() == true
+      expect short.map(shortage => shortage.suitable_places) == [if is_left_out { 0 } else { 2 }]
+    }
+
+    if it.sequel is :stops | :restarts { started = now }
+    now = started + (now - started + 6m).round_up(1h) - 5m
   }
 }
