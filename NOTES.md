@@ -4,7 +4,6 @@
 - **How does a stopped host hear that it should prepare?** The spec names no provider's API, so the service calls nobody. Each host has an agent, which runs outside the rented machine, reports at least once a minute even while the machine is off, and gets its order in the reply.
 - **When does a billing hour begin?** When the machine is started, and every 60 minutes after that until it's stopped. A provider that bills by the clock's hours would need another rule.
 - **How late can a provider's times be?** Ten minutes is assumed. Within that, the bill goes by the provider's times and not by what the agent saw. A provider that's later still, or a machine that's stopped and started again before either time is told, can be billed wrongly, and nobody can correct the bill. So can a host whose very first report has an old start. Costs, below, says how. With an agent that gives no times for a stop, a start that's told 11 minutes late bills the whole night before it. The alternative is to let a later report, or a manager, amend a rental.
-- **What if a machine is told to stop and stays on?** It's taken to be shutting down for as long as that lasts. It's billed, takes nobody, and is left out of the forecast's cost and its lists of hosts. The alternative is to list it, or take it back into use, after some minutes.
 - **Who asks for a new session?** The remote desktop gateway, which knows only a person's login. So a shift lists its people, and someone who is on no shift gets no new session.
 - **Should a place be kept for someone who hasn't come?** It is, until their shift ends or a manager takes them off it. That costs more than giving up on them, but nobody comes back from lunch to a stopped host.
 - **Whose clock times the wait for a host to take logins?** The agent's, by each report's `at`, so a slow delivery doesn't close a host. A gap in the reports doesn't end the wait.
@@ -21,6 +20,7 @@
 8. A shift whose people lack a place because a host is closed is listed as short.
 9. A failing host is never told to start within 30 minutes of its latest failure.
 10. Nobody is refused while they have a session on a host that isn't silent.
+11. A host that's failing or stuck, and isn't silent, is named to the managers.
 
 ## Other rules
 Planning
@@ -48,6 +48,11 @@ Failing hosts
 - After three in a row, the host is failing, until it reports that it accepts logins or a manager saves its settings, even unchanged. Its count then begins again.
 - While it's off, it isn't told `prepare` until 30 minutes after the report of its latest failure, going by each report's `at`. If it's started by hand, it gets its orders as any host does.
 - The plan counts on no earlier start, and until then it isn't a host that could serve anyone. Its places stay in `suitable_places`.
+
+Stuck hosts
+- A host is stuck once a report that has it on is answered `stop` more than ten minutes after the first such report in a row, going by each report's `at`. That ends when it reports off, or gets another order.
+- It's still taken to be shutting down, since the stop may yet arrive. So it's billed, is never called back for a shift, and is left out of the forecast's cost.
+- The plan books nobody on it, and `suitable_places` leaves it out. It's listed in `stuck_hosts` even if it's retired.
 
 Sessions
 - Someone may ask for a session 15 minutes before their shift, but until it starts they only get a place that was planned for that shift, and isn't kept for anyone who is due sooner.

@@ -51,7 +51,7 @@ Times are RFC 3339, and a period includes its start but not its end. Names are 1
 | `GET /forecast?to=` | The same for the hours still to start. `to` is two weeks ahead by default, and 120 days at most |
 | `GET /shortages?to=` | Shifts likely to lack room. `short_by` people have no place at the start, `all_placed_at` is when they all will or null, and `suitable_places` counts the places that have the team's software |
 
-The forecast and the shortages both name, in order, the hosts that something is wrong with. `silent_hosts` have stopped reporting, and are in no other list. `closed_hosts` are up, but went on refusing logins for more than three minutes while they were told to accept. Such a host is used again once it reports that it accepts logins, is starting or is off. `failing_hosts` have had three starts in a row that ended before they took logins. Each is only tried again 30 minutes after its latest failure, until it takes logins or a manager saves its settings, even unchanged.
+The forecast and the shortages both name, in order, the hosts that something is wrong with. `silent_hosts` have stopped reporting, and are in no other list. `closed_hosts` are up, but went on refusing logins for more than three minutes while they were told to accept. Such a host is used again once it reports that it accepts logins, is starting or is off. `failing_hosts` have had three starts in a row that ended before they took logins. Each is only tried again 30 minutes after its latest failure, until it takes logins or a manager saves its settings, even unchanged. `stuck_hosts` are still on, and being billed, after more than ten minutes of being told to stop. The plan books nobody on a silent, closed or stuck host.
 
 **The gateway** sends `POST /sessions` with a `person`. A 201 names the `host` on which a place is held for five minutes, and a 200 names the one where they already have a session. A 409 is `no_shift`, or `no_room`, which is worth trying again in a minute.
 

@@ -104,6 +104,7 @@ test "a host's places are counted on unless it has ignored stop for over ten min
       short = forecast.shortages(outlook.survey(state, news.at, at("23:00")), news.at, at("23:00"))
       is_left_out = was_stuck(history) or state.hosts.get("oak")?.is_closed() == true
       expect short.map(shortage => shortage.suitable_places) == [if is_left_out { 0 } else { 2 }]
+      expect forecast.faults(state, news.at).stuck_hosts.has("oak") == was_stuck(history)
     }
 
     if it.sequel is :stops | :restarts { started = now }

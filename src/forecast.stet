@@ -22,13 +22,17 @@ pub data Faults is Json {
   silent_hosts: List<Text> = [],
   closed_hosts: List<Text> = [],
   failing_hosts: List<Text> = [],
+  stuck_hosts: List<Text> = [],
 }
 
 // A host that has gone silent is only listed as that.
 pub fn faults(state: State, now: Moment) -> Faults {
-  // **A host that's failing, and isn't silent, is named to the managers.**
+  // **A host that's failing or stuck, and isn't silent, is named to the managers.**
   claim every (name, machine) in state.hosts.entries() {
-    if machine.is_failing() and not machine.is_silent(now) { result.failing_hosts.has(name) }
+    if not machine.is_silent(now) {
+      (result.failing_hosts.has(name) or not machine.is_failing())
+        and (result.stuck_hosts.has(name) or not machine.is_stuck())
+    }
   }
 
   var found = Faults {}
@@ -36,6 +40,7 @@ pub fn faults(state: State, now: Moment) -> Faults {
     if state.is_in_touch(machine, now) {
       if machine.is_closed() { found.closed_hosts.push(name) }
       if machine.is_failing() { found.failing_hosts.push(name) }
+      if machine.is_stuck() { found.stuck_hosts.push(name) }
     } else if not machine.is_gone() {
       found.silent_hosts.push(name)
     }

@@ -56,6 +56,10 @@ pub type Host {
   wait: Wait? = none,
   starts: Starts = Starts {},
 
+  // The `at` of the first report in a row that had the machine on and was answered `stop`. It's set
+  // by the report after that one.
+  told_to_stop_at: Moment? = none,
+
   // When the machine was first reported on again, while the provider has yet to give that start.
   back_on_at: Moment? = none,
 }
@@ -124,6 +128,17 @@ pub fn Host.running_rental(self) -> Rental? {
 // A machine that's shutting down can't be called back.
 pub fn Host.is_stopping(self) -> Bool { @order is :stop and @phase() is not :off }
 
+// The longest that a machine may stay on, while it's told to stop.
+const stopping_time = 10m
+
+// A stuck machine has been told to stop for too long, and is still on.
+pub fn Host.is_stuck(self) -> Bool {
+  @is_stopping()
+    and @report is some(latest)
+    and @told_to_stop_at is some(first)
+    and latest.at - first > stopping_time
+}
+
 // When the machine was started. An agent that was told to prepare may already have asked the
 // provider, so that counts as a start too.
 pub fn Host.began(self) -> Moment? {
@@ -173,6 +188,7 @@ pub fn Host.record(edit self, news: Report, now: Moment) -> Rental? {
   opening = @opening_after(news)
   starts = @starts_after(news, past is not none and @running_rental() is not none, now)
   @wait = @wait_after(news, now)
+  @told_to_stop_at = if @is_stopping() { @told_to_stop_at else @report?.at } else { none }
 
   // An order to stop lapses if the machine has been started again since, or is in use after all.
   is_new_start = news.phase is not :off and (@phase() is :off or past is not none)

@@ -23,6 +23,8 @@
 //   fault.
 // - A host that crashes while starting runs up a bill unseen. starts.stet counts its failures, a
 //   claim on `Host` spaces out its starts, and `forecast.faults` claims that it's named.
+// - A machine that ignores `stop` is billed unseen, or counted on. `forecast.faults` claims that
+//   it's named, and `outlook.survey` that it's never booked.
 // - A paid hour is thrown away, or an idle one is bought. See the claims on `dispatch.answer`.
 // - A caller does another's work. access.stet refuses that, and `State.rules` guards the data.
 

@@ -713,6 +713,31 @@ test "a machine that ignores its order to stop is named, and not counted on unti
   })
 }
 
+test "failing and stuck hosts are listed in order, and a silent one is only listed as silent" {
+  with_server(() => {
+    (oak, elm) = (office_before_nine(["ann", "bo", "cy"]), add_host("elm", 2, price: "2"))
+    (yew, ash) = (add_host("yew", 2), add_host("ash", 2))
+    for name in ["yew", "ash"] { expect put_host(name, 2, retired: true).status() == 200 }
+    for now in minutes("08:55", "09:10") {
+      if now == at("09:07") {
+        expect listed("failing_hosts") == `["elm","oak"]`
+          and listed("stuck_hosts") == `["ash","yew"]`
+      }
+
+      last = min(now, at("08:58"))
+      crashed = Report { ..off(now), started_at: last - 50s, stopped_at: last - 20s }
+      for (failing, stuck, until) in [(oak, yew, "09:10"), (elm, ash, "09:06")] {
+        if now > at(until) { continue }
+        _ = order_for(failing, crashed)
+        expect order_for(stuck, refusing(now, at("08:00"))) == "stop"
+      }
+    }
+
+    expect listed("failing_hosts") == `["oak"]` and listed("stuck_hosts") == `["yew"]`
+    expect listed("silent_hosts") == `["ash","elm"]`
+  })
+}
+
 // There's one firm, whose managers share everything, so this sets up a team with a shift and a
 // host. The next two tests find each route by themselves.
 fn set_up_team(name: Str) -> Customer {

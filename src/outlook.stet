@@ -38,11 +38,12 @@ pub fn survey(state: State, now: Moment, horizon: Moment) -> Outlook {
     if horizon >= now and state.shifts.row(id) is some(shift) { covers(result.duties, shift, now) }
   }
 
-  // **The plan books nobody on a closed host,** nor on one that's retired or out of touch.
+  // **The plan books nobody on a closed or stuck host,** nor on one that's retired or out of touch.
   claim every _, made in result.plan.bookings {
     every booking in made {
       result.machines.get(booking.host) is some(machine)
         and not machine.is_closed()
+        and not machine.is_stuck()
         and not machine.settings.is_retired
         and state.is_in_touch(machine, now)
     }
@@ -429,7 +430,8 @@ fn supply(
     .map(person => stays.get(person)?.until else expected_finish(duties.get(person), now))
     .sorted()
 
-  takes_newcomers = is_in_touch and not settings.is_retired and not machine.is_closed()
+  takes_newcomers =
+    is_in_touch and not settings.is_retired and not machine.is_closed() and not machine.is_stuck()
   places = if takes_newcomers { Size(settings.places) } else { 0 }
 
   // A paused host has no room to leave for another team, and isn't worth passing another over for.

@@ -1,9 +1,10 @@
 // The terms that only outlook.stet's helpers and loops need.
 part of outlook
 
-// A host offers all of its places, unless it's closed, retired or out of touch.
+// A host offers all of its places, unless it's closed, stuck, retired or out of touch.
 spec fn is_supply_of(offered: Supply, machine: Host, is_in_touch: Bool) -> Bool {
-  is_left_out = machine.is_closed() or machine.settings.is_retired or not is_in_touch
+  is_left_out =
+    machine.is_closed() or machine.is_stuck() or machine.settings.is_retired or not is_in_touch
   offered.free_at.is_sorted()
     and offered.free_at.size == if is_left_out { 0 } else { machine.settings.places }
 }
