@@ -227,6 +227,33 @@ test "a start from before the machine was reported off isn't charged for the tim
   expect hours_after(lagging + [("14:05", on("14:05", "14:00:30"))]) == earlier.size + 2
 }
 
+// Oak reports on each minute from `first` through `last`.
+fn hear_each_minute(edit state: State, first: Moment, last: Moment, started: Time?) {
+  for minute in 0..=(last - first) / 1m {
+    now = first + minute * 1m
+    state.record_report(
+      "oak",
+      if started is some(time) { samples.ready(now, time) } else { samples.off(now) },
+      now,
+    )
+  }
+}
+
+test "a night that a machine was off isn't billed, though its next start is told 11 minutes late" {
+  var state = office()
+  (evening, morning) = (at("16:00") - 24h, at("08:01"))
+  was_seen = each(true, false)
+  if was_seen {
+    hear_each_minute(edit state, evening, evening + 49m, evening)
+  }
+
+  hear_each_minute(edit state, evening + 50m, at("08:00"), none)
+  hear_each_minute(edit state, morning, at("08:12"), evening)
+  hear_each_minute(edit state, at("08:13"), at("08:30"), morning)
+  expect costs.cost_report(state, evening, at("23:00"), at("08:30")).hours == 2
+  expect state.rentals_of("oak").map(rental => rental.started) == [evening, morning]
+}
+
 test "an earlier rental's times don't say when the latest stopped" {
   first = ("09:06", stopped("09:06", "09:00", "09:05"))
   expect hours_after([
