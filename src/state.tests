@@ -309,3 +309,27 @@ test "the bill is the provider's, whatever its lag and the agent's clock" (
   rentals = state.rentals_of("oak")
   expect rentals.map(rental => (rental.started, rental.ended(now))) == runs
 }
+
+// Reports have the machine off for `minutes_off`, and then on for `minutes_on` more than the
+// provider is late with its start.
+type LongOff = Int where 12 <= it <= 150
+type Late = Int where 0 <= it <= 90
+data Break { minutes_off: LongOff, minutes_late: Late, minutes_on: Minutes }
+
+test "time that a machine spent off is never billed, however late the provider gives a start" (
+  breaks: [Break; 3],
+) {
+  var state = office(), runs: List<(Time, Moment)> = [(at("00:00"), at("00:30"))]
+  hear_each_minute(edit state, at("00:00"), at("00:29"), at("00:00"))
+  for it in breaks {
+    (last_start, stop) = runs[runs.size - 1]
+    started = stop + it.minutes_off * 1m
+    told = started + it.minutes_late * 1m
+    end = told + it.minutes_on * 1m
+    hear_each_minute(edit state, stop, started - 1m, none)
+    hear_each_minute(edit state, started, told - 1m, last_start)
+    hear_each_minute(edit state, told, end - 1m, started)
+    runs.push((started, end))
+    expect state.rentals_of("oak").map(rental => (rental.started, rental.ended(end))) == runs
+  }
+}
