@@ -3,7 +3,7 @@
 ## Open questions about the spec
 - **How does a stopped host hear that it should prepare?** The spec names no provider's API, so the service calls nobody. Each host has an agent, which runs outside the rented machine, reports at least once a minute even while the machine is off, and gets its order in the reply.
 - **When does a billing hour begin?** When the machine is started, and every 60 minutes after that until it's stopped. A provider that bills by the clock's hours would need another rule.
-- **How late can a provider's times be?** Ten minutes is assumed. Within that, the bill goes by the provider's times and not by what the agent saw. A provider that's later still, or a machine that's stopped and started again before either time is told, can be billed wrongly, and nobody can correct the bill. So can a host whose very first report has an old start. Costs, below, says how. With an agent that gives no times for a stop, a start that's told 11 minutes late bills the whole night before it. The alternative is to let a later report, or a manager, amend a rental.
+- **How late can a provider's times be?** Ten minutes is assumed. Within that, the bill goes by the provider's times and not by what the agent saw. A provider that's later still, or a machine that's stopped and started again before either time is told, can be billed wrongly, and nobody can correct the bill. So can a host whose very first report has an old start. Costs, below, says how. The alternative is to let a later report, or a manager, amend a rental.
 - **Who asks for a new session?** The remote desktop gateway, which knows only a person's login. So a shift lists its people, and someone who is on no shift gets no new session.
 - **Should a place be kept for someone who hasn't come?** It is, until their shift ends or a manager takes them off it. That costs more than giving up on them, but nobody comes back from lunch to a stopped host.
 - **Whose clock times the wait for a host to take logins?** The agent's, by each report's `at`, so a slow delivery doesn't close a host. A gap in the reports doesn't end the wait.
@@ -65,10 +65,10 @@ Sessions
 Costs
 - A rental keeps the price that its host had when it was first reported.
 - A machine is charged for until it's reported off, even while it's silent. If the report then gives an earlier stop, the cost report goes down to match, but to no more than ten minutes before the machine was last seen on. A stop that the provider has given is never moved earlier.
-- If a stop is never reported, the rental is taken to have lasted until the next start. If it's reported without a time, or with an earlier rental's times, it's taken to be at that report until the provider gives the time.
+- If a stop is never reported, the rental is taken to have lasted until the next start. If it's reported without a time, or with an earlier rental's times, it's taken to be at that report until the provider gives the time. Once reports in a row that the machine is off have spanned more than ten minutes, by their `at`, that stop is real, just as if the provider had given it.
 - A start that moves by up to ten minutes, to a time when the machine was reported on, is the same rental and keeps its first start.
-- A machine that's on again under its last start isn't charged for until the provider gives the new one. If none has come after ten minutes, a new rental is taken to have begun when it was first reported on. But if the provider never gave the stop either, the last rental is taken to have gone on throughout.
-- A start that the service has never heard of is taken for such a last start if the machine was reported off more than ten minutes after it. It's billed as a rental of one hour, unless the provider gives its stop or no new start comes.
+- A machine that's on again under its last start isn't charged for until the provider gives the new one. If none has come after ten minutes, a new rental is taken to have begun when it was first reported on. But if the stop was never given or taken as real, the last rental is taken to have gone on throughout.
+- A start that the service has never heard of is taken for such a last start if the machine was reported off more than ten minutes after it. It's billed as a rental of one hour, unless the provider gives its stop, or no new start comes and it had been reported off for ten minutes at most.
 - A provider's time is only refused as being in the future if it's so by both the agent's clock and the service's.
 - A forecast leaves out whatever a silent host goes on to cost after its known sessions should have ended.
 - Hosts and teams are never deleted. A host that's no longer used is retired, and stays in the cost report.

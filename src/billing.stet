@@ -25,6 +25,9 @@ pub const max_lag = 10m
 // The part of a rental up to this time is never taken back.
 pub fn Rental.sure_until(self) -> Time { @earliest_stop else @until }
 
+// Returns the rental as it would be if the provider had given its stop.
+pub fn Rental.with_real_stop(self) -> Rental { Rental { ..self, earliest_stop: none } }
+
 const hour = 3_600_000_000  // in microseconds
 
 // Counts the billing hours that start before `time`, for a machine that's on from `started` until

@@ -62,6 +62,9 @@ pub type Host {
 
   // When the machine was first reported on again, while the provider has yet to give that start.
   back_on_at: Moment? = none,
+
+  // The `at` of the first report in a row that has the machine off.
+  off_since: Moment? = none,
 }
   // **Open sessions are left alone.** A host that's told to stop has no session, and refuses
   // logins, so that none can have begun since its report.
@@ -196,7 +199,8 @@ pub fn Host.record(edit self, news: Report, now: Moment) -> Rental? {
 
   // An order to prepare lapses too, so that no plan takes a paused host for one that's starting.
   if @order is :prepare and starts.forbid_start(news) { @order = :drain }
-  @rental = rental
+  @rental = if @has_stayed_off(news) { rental.map(last => last.with_real_stop()) } else { rental }
+  @off_since = if news.phase is :off { @off_since else news.at } else { none }
   @back_on_at = back_on_at
   @report = news
   @heard_at = now
@@ -275,6 +279,29 @@ pub spec fn is_billed_as_reported(before: Host, news: Report, now: Moment, after
     and has_providers_stop(before, news, after)
     and leaves_room_for_stop(before, news, now, after)
     and is_uncharged_while_off(before, after)
+    and keeps_real_stop(before, news, after)
+}
+
+// Once reports that a machine is off have spanned more than ten minutes, its stop is real. A rental
+// with a real stop never runs on, unless the machine was reported back on by then.
+spec fn keeps_real_stop(before: Host, news: Report, after: Host) -> Bool {
+  first_off = if news.phase is :off { some(before.off_since else news.at) } else { none }
+  if after.off_since != first_off { return false }
+  latest = after.rental else return true
+  if is_long_off(before, news) {
+    return latest.earliest_stop is none and not latest.is_running
+  }
+
+  was = before.rental else return true
+  is_revived = was.earliest_stop is none
+    and not was.is_running
+    and latest.is_running
+    and latest.started == was.started
+  not is_revived or (before.back_on_at is some(since) and since <= was.until)
+}
+
+spec fn is_long_off(before: Host, news: Report) -> Bool {
+  news.phase is :off and before.off_since is some(first) and news.at - first > 10m
 }
 
 // When a machine that was off comes on, its charge doesn't reach back past the report that it was
@@ -326,7 +353,7 @@ spec fn has_providers_stop(before: Host, news: Report, after: Host) -> Bool {
 }
 
 // A report never takes a rental into the future. It makes it sure up to the provider's times or,
-// while it's running, up to ten minutes ago, and no further.
+// while it's running, up to ten minutes ago, and no further unless the machine has long been off.
 spec fn leaves_room_for_stop(before: Host, news: Report, now: Moment, after: Host) -> Bool {
   latest = after.rental else return true
   given = max(latest.started, news.stopped_at else news.started_at else latest.started)
@@ -338,7 +365,7 @@ spec fn leaves_room_for_stop(before: Host, news: Report, now: Moment, after: Hos
   }
 
   latest.until <= max(max(given, now), was_until)
-    and latest.sure_until() <= max(sure, was_sure)
+    and (latest.sure_until() <= max(sure, was_sure) or is_long_off(before, news))
     and (not latest.is_running or latest.sure_until() >= now - 10m)
 }
 
@@ -357,12 +384,14 @@ fn Host.rentals_after(self, news: Report, now: Moment) -> (Rental?, Rental?, Mom
     since = @back_on_at else now
     if now - since <= billing.max_lag { return (last, none, since) }
 
-    // No new start is coming. If the provider gave a stop, there has to have been one even so.
+    // No new start is coming. If the stop was real, there has to have been one even so.
     if last.earliest_stop is none { seen = @seen_on(since, now) }
   } else if seen.is_running and @was_off_after(seen.started) {
     // This is a last start too, of a rental that was never reported. Only its first hour is known.
     missed = Rental { ..seen, until: seen.started, is_running: false, earliest_stop: seen.started }
-    (current, replaced) = billing.follow(@rental, missed)
+    is_over = @report is some(latest) and @has_stayed_off(latest)
+    (current, replaced) =
+      billing.follow(@rental, if is_over { missed.with_real_stop() } else { missed })
     return (current, replaced, now)
   }
 
@@ -374,6 +403,12 @@ fn Host.rentals_after(self, news: Report, now: Moment) -> (Rental?, Rental?, Mom
 // known.
 fn Host.was_off_after(self, started: Moment) -> Bool {
   @running_rental() is none and @back_on_at is none and @heard_at - started > billing.max_lag
+}
+
+// Returns whether reports have had the machine off, up to this one, for longer than a provider may
+// lag. Its stop is then real, whether or not the provider gives it.
+fn Host.has_stayed_off(self, news: Report) -> Bool {
+  news.phase is :off and @off_since is some(first) and news.at - first > billing.max_lag
 }
 
 fn Host.seen_on(self, started: Time, now: Moment) -> Rental {

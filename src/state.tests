@@ -254,6 +254,27 @@ test "a night that a machine was off isn't billed, though its next start is told
   expect state.rentals_of("oak").map(rental => rental.started) == [evening, morning]
 }
 
+test "a guessed stop is as good as the provider's after more than ten minutes of reports" {
+  (last_off, is_real) = each(("10:11", false), ("10:11:01", true))
+  went_off: List<(Str, Report)> = [
+    ("09:58", on("09:58", "09:00")),
+    ("10:01", samples.off(at("10:01"))),
+    (last_off, samples.off(at(last_off))),
+  ]
+  back = [("14:01", on("14:01", "09:00")), ("14:12", on("14:12", "09:00"))]
+  expect hours_after(went_off + back) == if is_real { 3 } else { 6 }
+
+  // The provider may still move it later, but not earlier.
+  expect hours_after(went_off + [("12:00", stopped("12:00", "09:00", "11:01"))]) == 3
+  expect hours_after(went_off + [("12:00", stopped("12:00", "09:00", "09:59"))])
+    == if is_real { 2 } else { 1 }
+}
+
+test "a restart that no report saw, in a rental's first ten minutes, is billed an hour short" {
+  (restart, hours) = each(("09:10", 1), ("09:10:01", 2))
+  expect hours_after([("09:11", on("09:11", "09:00")), ("09:12", on("09:12", restart))]) == hours
+}
+
 test "an earlier rental's times don't say when the latest stopped" {
   first = ("09:06", stopped("09:06", "09:00", "09:05"))
   expect hours_after([
