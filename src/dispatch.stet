@@ -215,13 +215,16 @@ fn hosts_to_return_to(state: State, view: Outlook, person: Str, now: Moment) -> 
     }
   }
 
-  List
-    .filled_by(view.machines.size, at => Size(at))
-    .filter(
-      at => state.trusts_sessions(view.machines[at], now)
-        and view.machines[at].sessions().has(person)
-    )
-    .sorted_by(at => view.machines[at].is_silent(now))
+  var found = List<Size>()
+  for at, machine in view.machines {
+    invariant every i, it in view.machines[..at] {
+      found.has(i) or not (state.trusts_sessions(it, now) and it.sessions().has(person))
+    }
+
+    if state.trusts_sessions(machine, now) and machine.sessions().has(person) { found.push(at) }
+  }
+
+  found.sorted_by(at => view.machines[at].is_silent(now))
 }
 
 // Someone who is early only gets a place that was meant for their shift. Any other might keep a
