@@ -91,6 +91,17 @@ def report(i, seconds_ahead=-100, accepts_logins=True):
     return call(keys[i], "POST", "/reports", news)["order"]
 
 
+def report_off(i, seconds_ahead, **times):
+    news = {
+        "at": stamp(now() + timedelta(seconds=seconds_ahead)),
+        "phase": "off",
+        "accepts_logins": False,
+        "software": software(i, 100),
+        "sessions": [],
+    }
+    return call(keys[i], "POST", "/reports", {**news, **times})["order"]
+
+
 first_start = now() - timedelta(minutes=90)
 server = start()
 try:
@@ -132,6 +143,21 @@ try:
     assert call(MANAGER, "GET", f"/forecast?to={to}")["closed_hosts"] == names
     short = call(MANAGER, "GET", f"/shortages?to={to}")
     assert short["closed_hosts"] == names and short["shifts"]
+
+    # Some of the others go off, and then fail to start three times.
+    failing = range(1, 200, 10)
+    for i in failing:
+        orders = [report_off(i, 0)]
+        for seconds_ahead in [10, 20, 30]:
+            moment = stamp(now() + timedelta(seconds=seconds_ahead - 5))
+            orders.append(report_off(i, seconds_ahead, started_at=moment, stopped_at=moment))
+        assert orders == ["prepare", "prepare", "prepare", "stop"], (i, orders)
+    names = sorted(f"host-{i}" for i in failing)
+    for route in ["forecast", "shortages"]:
+        assert call(MANAGER, "GET", f"/{route}?to={to}")["failing_hosts"] == names
+
+    call(MANAGER, "PUT", "/teams/team-99", {"software": ["not-installed"]})
+    assert call(GATEWAY, "POST", "/sessions", {"person": person(99, 0)})["host"] == "host-198"
 
     server.terminate()
     assert server.wait(30) == 0
