@@ -1,13 +1,8 @@
 # Notes
 
 ## Open questions about the spec
-- **How does a stopped host hear that it should prepare?** The spec names no provider's API, so the service calls nobody. Each host has an agent, which runs outside the rented machine, reports at least once a minute even while the machine is off, and gets its order in the reply.
-- **When does a billing hour begin?** When the machine is started, and every 60 minutes after that until it's stopped. A provider that bills by the clock's hours would need another rule.
-- **How late can a provider's times be?** Ten minutes is assumed. Within that, the bill goes by the provider's times and not by what the agent saw. A provider that's later still, or a machine that's stopped and started again before either time is told, can be billed wrongly, and nobody can correct the bill. So can a host whose very first report has an old start. Costs, below, says how. The alternative is to let a later report, or a manager, amend a rental.
-- **Who asks for a new session?** The remote desktop gateway, which knows only a person's login. So a shift lists its people, and someone who is on no shift gets no new session.
-- **Should a place be kept for someone who hasn't come?** It is, until their shift ends or a manager takes them off it. That costs more than giving up on them, but nobody comes back from lunch to a stopped host.
-- **Whose clock times the wait for a host to take logins?** The agent's, by each report's `at`, so a slow delivery doesn't close a host. A gap in the reports doesn't end the wait.
-- **Should a host that fails after every start be given up on for good?** It isn't. It's passed over for the shifts that it has kept waiting, but each later shift tries it again, and loses a quarter of an hour or so and a paid hour, until a manager retires it. One that hangs shows in `closed_hosts` while it's up. One that never gets ready is in no list, and one that takes logins for a moment before it fails isn't passed over at all.
+- **Should a provider that's over ten minutes late still be able to lower a bill?** It can't, since a guessed stop is by then as real as one that it gave. If a billing hour began between the true stop and the first report that the machine was off, that hour stays on the bill. The alternative is to let the provider's first word move such a stop earlier.
+- **Does an outage count before any host has reported again?** It doesn't, so in those seconds someone whose host is silent gets `no_room`. After an outage of two to three minutes, they may get a second session on a host that isn't silent yet. A host that doesn't report between two outages counts as silent before the second. The alternative is to send people back in these cases too, at the risk that the host is really down.
 
 ## Rules that must always hold
 1. A host is never told to stop while it has an open session, or while someone is on their way to it.
@@ -23,20 +18,26 @@
 11. A host that's failing or stuck, and isn't silent, is named to the managers.
 
 ## Other rules
+Agents and the gateway
+- The service calls nobody. Each host has an agent, which runs outside the rented machine, reports at least once a minute even while the machine is off, and gets its order in the reply.
+- The gateway asks for each new session, and knows only a person's login. So a shift lists its people, and someone who is on no shift gets no new session.
+
 Planning
 - A host is told to prepare its startup time plus five minutes before it's needed.
 - People are booked where they wait least, then where they add least cost, then beside those who finish closest to them. So a slow logout at a change of shift can cost more than was forecast.
 - A shift leaves room on the hosts that an overlapping team depends on, if it has somewhere else to go. When there's no room for both, the one that starts first is booked first.
 - Someone who stays past their shift is expected to stay as long again, up to an hour. Any other session that no shift explains is expected to last another hour.
+- A place is kept for someone who hasn't come, until their shift ends or a manager takes them off it.
 - Someone who is expected to still be logged in when their next shift starts keeps their place for it, if that host has its software. Someone who isn't logged in yet is booked afresh for each shift, so a shortage that they'll cause by staying on is only listed once they're placed.
 - A start that's overdue is expected to take as long again, so another host is prepared once that would be quicker. For the shifts that a host has kept waiting, that counts all its tries since it last took logins or was left alone for an hour. Such a host is still tried again if the only other choice is to wait for someone to leave.
+- No host is given up on until a manager retires it. Each later shift tries it again, even if it's failing, and may lose a quarter of an hour or so and a paid hour. One that stays off or never finishes starting is in no list, and one that takes logins for a moment before it fails isn't passed over at all.
 - A host that's stopped or fails while it's starting is only started again if the plan needs it.
 - A host whose people have all finished their shifts is drained, unless the plan has more for it.
 - A host that hasn't reported for three minutes is silent. The plan does without it, its people can get a session elsewhere, and forecasts list it in `silent_hosts`.
 - When reports resume after all hosts have been silent, plans count on every host for three minutes, so that an outage of the service starts no extra ones. For a shorter outage, they leave out of a host's silence the latest time that no host was heard, apart from its first minute.
 
 Closed hosts
-- A host is closed once it has reported for more than three minutes that it's ready and not accepting logins, and each of those reports before the latest was answered `accept`.
+- A host is closed once it has reported for more than three minutes that it's ready and not accepting logins, and each of those reports before the latest was answered `accept`. That goes by each report's `at`, so a slow delivery doesn't close a host, and a gap in the reports doesn't end the wait.
 - It stays closed, whatever it's told next, until it reports that it accepts logins, is starting, or is off.
 - The plan books nobody new on it, and `suitable_places` leaves it out. People who have a session there still count as placed, and are still sent back to it.
 - Someone who only has a place held there doesn't count as placed. The hold still keeps the host on until it's given up.
@@ -63,6 +64,9 @@ Sessions
 - A session that doesn't come through the gateway is only known from the next report, so until then its place may be given to someone else.
 
 Costs
+- A billing hour begins when the machine is started, and every 60 minutes after that until it's stopped.
+- A provider's times may be ten minutes late. Within that, the bill goes by them and not by what the agent saw. A provider that's later still, a machine that's stopped and started again before either time is told, or a host whose very first report has an old start can be billed wrongly, in the ways below.
+- Nobody amends a bill.
 - A rental keeps the price that its host had when it was first reported.
 - A machine is charged for until it's reported off, even while it's silent. If the report then gives an earlier stop, the cost report goes down to match, but to no more than ten minutes before the machine was last seen on. A stop that the provider has given is never moved earlier.
 - If a stop is never reported, the rental is taken to have lasted until the next start. If it's reported without a time, or with an earlier rental's times, it's taken to be at that report until the provider gives the time. Once reports in a row that the machine is off have spanned more than ten minutes, by their `at`, that stop is real, just as if the provider had given it.

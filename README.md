@@ -53,7 +53,7 @@ Times are RFC 3339, and a period includes its start but not its end. Names are 1
 
 The forecast and the shortages both name, in order, the hosts that something is wrong with. `silent_hosts` have stopped reporting, and are in no other list. `closed_hosts` are up, but went on refusing logins for more than three minutes while they were told to accept. Such a host is used again once it reports that it accepts logins, is starting or is off. `failing_hosts` have had three starts in a row that ended before they took logins. Each is only tried again 30 minutes after its latest failure, until it takes logins or a manager saves its settings, even unchanged. `stuck_hosts` are still on, and being billed, after more than ten minutes of being told to stop. The plan books nobody on a silent, closed or stuck host.
 
-**The gateway** sends `POST /sessions` with a `person`. A 201 names the `host` on which a place is held for five minutes, and a 200 names the one where they already have a session. A 409 is `no_shift`, or `no_room`, which is worth trying again in a minute.
+**The gateway** sends `POST /sessions` with a `person`. A 201 names the `host` on which a place is held for five minutes, and a 200 names the one where they already have a session. If that host lacks some of their team's software, they get a 201 instead if they ask when a suitable place is free. A 409 is `no_shift`, or `no_room`, which is worth trying again in a minute.
 
 **An agent** sends `POST /reports` at least once a minute, one at a time, and at once when anything changes. If it gets no order, it carries on as it was and sends a fresh report.
 
@@ -74,6 +74,8 @@ The forecast and the shortages both name, in order, the hosts that something is 
 | `drain` | Refuse new logins, and let open sessions carry on and reconnect |
 | `stop` | Stop the machine, or leave it off |
 
+Nobody can amend a bill, and it has one known limit even with a prompt provider: a restart that no report saw, in a rental's first ten minutes, is billed an hour short. NOTES.md says what happens if the provider's times are later than ten minutes.
+
 There may be 100 teams, 200 hosts in service with up to 100 places each, and 100 shifts a day of up to 200 people and 24 hours each. At that size a report took 15 to 25 ms. A 120-day forecast took 1 to 5 s, and with the longest names the server then needed 700 MB. The worst schedule that we could devise took about 15 s to forecast, and up to 0.3 s for a report.
 
 ## What's proved, and what's tested
@@ -82,19 +84,21 @@ The numbers are those of the rules in NOTES.md. The proofs take the agents' repo
 **Stopping (1)**
 - A host's order is never `stop` while its latest report has a session, or while a place is held on it. A machine that's on also has to have reported that it refuses logins. This covers closed hosts too. A place is held for five minutes, unless the session begins or the machine goes off.
 
-**Sessions (2 and 4)**
+**Sessions (2, 4 and 10)**
 - A new place is only held on a host that's ready, accepting, not retired, heard from within three minutes, has a place free, and has the software of the person's own team. That's the team of the shift that they're on, or else of one that starts within 15 minutes.
 - Someone whose shift is under way is only refused if no stored host could take them. Anyone who is sent back to a host has a session there.
+- Nobody is refused while they have a session on a host that isn't silent, or that plans count on after an outage and that wasn't silent before it. If that host has their team's software, they get no second session. If it doesn't, someone whose shift is under way is only sent back there when no host could take them.
 - No route can hold a place on a host that can't take it or for someone who isn't due with that team, or put someone on two shifts at once.
-- Only tested: which of several hosts is chosen, that someone early gets a place and doesn't take one that's kept for others, and that someone with a session is sent back to it.
+- Only tested: which of several hosts or sessions is chosen, that someone early gets a place and doesn't take one that's kept for others, and when an outage is taken to begin and end.
 
 **Costs (3)**
 - A report is taken if its times are possible, its clock is within two minutes and it's newer than the last.
 - A rental begins at the provider's start and ends at the provider's stop, whatever the agent's clock says. A start that's reported again isn't a new rental, and a machine that's reported on is being charged for. NOTES.md has the exceptions, for times that are late or missing.
-- The report that a machine has come on never charges it from more than ten minutes before it was last reported off. A later report may, if no newer start comes within ten minutes.
+- The report that a machine has come on never charges it from more than ten minutes before it was last reported off. A later report may, if no newer start comes within ten minutes and the stop wasn't real.
+- A stop is real once the provider gives it, or reports that the machine is off have spanned more than ten minutes. That rental is then not taken to be running again, unless the machine was reported back on by the time of its stop.
 - No route loses a rental, keeps one twice, or starts one before the last has ended. None takes back more than a guessed stop and the last ten minutes that a machine was seen on.
 - The cost report has each stored rental once, under its own host and at its own price. Its started hours are counted exactly, each in the period that it starts in.
-- Only tested: the time that's guessed for a stop, and that a whole run of late or lost reports ends in the provider's bill.
+- Only tested: the time that's guessed for a stop, the end of a rental that no report saw, and that a whole run of late or lost reports ends in the provider's bill.
 
 **Paid hours (5)**
 - A host in service that has no session is kept on for the first 55 minutes of each billing hour, whatever the plan says. One that's already shutting down isn't called back.
@@ -103,12 +107,17 @@ The numbers are those of the rules in NOTES.md. The proofs take the agents' repo
 
 **Closed hosts and shortages (7 and 8)**
 - A host is closed just when its reports have refused logins for more than three minutes while it was told to accept, and have refused them ever since.
-- The plan books nobody on a closed or retired host, one that it has lost touch with, or one without the team's software. It's in touch with any host that was heard within three minutes, and with others only for three minutes after a gap in all reports. It books only the places that it's offered, and none for two people at once.
-- If the plan leaves some of a shift's people with no place, it uses every suitable host that's off, in service, in touch and could be ready before the shift ends. A place counts here however late in the shift it comes.
+- The plan books nobody on a closed, stuck or retired host, one that it has lost touch with, or one without the team's software. It's in touch with any host that was heard within three minutes, and with others only for three minutes after a gap in all reports. It books only the places that it's offered, and none for two people at once.
+- If the plan leaves some of a shift's people with no place, it uses every suitable host that's off, in service, in touch and could be ready before the shift ends, unless it's failing and waiting for its next try. A place counts here however late in the shift it comes.
 - A shift is listed as short unless the plan books a place on time for each of its people who has no session, and no hold on a host that isn't closed.
 - Only tested: that the plan picks the shortest wait, that hosts which keep failing to start give way to a sound one, that a host it picks is told to prepare in time, and the lists of closed and silent hosts.
+
+**Failing and stuck hosts (9 and 11)**
+- Once three failures in a row have been counted, a host that's off is never told `prepare` within 30 minutes of the latest, by its reports' own times. Saving its settings begins the count again.
+- A host that has been found to be failing or stuck, and isn't silent, is in that list.
+- Only tested: counting the failures, finding that a host is stuck, that no other host is in those lists, and that the plan counts on no earlier start.
 
 **Checked at run time (6)**
 - On every change, it's checked that only a manager edits teams, shifts, hosts' settings and keys, that a host reports only for itself, and that every shift has a team.
 
-The rest is only tested: who may call each route and so who sees the costs, how the plan groups people, and the forecast. The plan is greedy, so it isn't always the cheapest possible. The tests include whole simulated days with lost reports, wrong clocks, providers that lag and machines that are slow, fail to start or won't take logins. They also have requests that race, crashes and disk faults, and the built server at its limits (test/largest.py, and slow/whole_season.sh for all 120 days).
+The rest is only tested: who may call each route and so who sees the costs, how the plan groups people, and the forecast. The plan is greedy, so it isn't always the cheapest possible. The tests include whole simulated days with lost reports, wrong clocks, providers that lag and machines that are slow, fail to start or won't take logins, and drawn runs of failed starts, ignored stops and outages. They also have requests that race, crashes and disk faults, and the built server at its limits (test/largest.py, and slow/whole_season.sh for all 120 days).
