@@ -34,6 +34,9 @@ data Machine {
   wanted_at: Moment = Moment.epoch(),  // when someone was last on it, or might soon have needed it
   hours_billed: Int = 0,
   flaw: Flaw? = none,
+  is_trying: Bool = false,  // It has been started, and hasn't taken logins yet.
+  failures: Int = 0,        // of its starts, in a row
+  failed_at: Moment = Moment.epoch(),
 }
 
 fn Machine.is_on(self, now: Moment) -> Bool {
@@ -48,6 +51,19 @@ fn Machine.is_ready(self, now: Moment) -> Bool {
 fn Machine.is_hung(self, now: Moment) -> Bool {
   @flaw is some(:hangs) or (@hang is some((from, until)) and from <= now < until)
 }
+
+fn Machine.count_failures(edit self, news: Report, now: Moment) {
+  if news.phase is :ready and news.accepts_logins {
+    @failures = 0
+    @is_trying = false
+  } else if @is_trying and not @is_on(now) {
+    @failures += 1
+    @failed_at = now
+    @is_trying = false
+  }
+}
+
+fn Machine.is_resting(self, now: Moment) -> Bool { @failures >= 3 and now - @failed_at < 30m }
 
 // Returns the provider's times, as far as the agent can report them yet.
 fn Machine.times(self, now: Moment) -> (Moment?, Moment?) {
@@ -153,6 +169,10 @@ fn World.run_agent(edit self, index: Size, now: Moment) {
   order = dispatch.answer(edit @service, machine.name, news, now).order
   if order is :stop { expect @users_of(index) == 0 }
 
+  // On a rough day, the service may not have heard of every failure.
+  @machines[index].count_failures(news, now)
+  if @machines[index].is_resting(now) { expect @is_rough or order is :stop }
+
   // Its paid hour is used. An order whose reply was lost may be repeated in the next one.
   if order is :stop and not machine.was_sent_stop and machine.is_on(now) {
     expect machine.minute_of_hour(now) >= 55
@@ -165,6 +185,7 @@ fn World.run_agent(edit self, index: Size, now: Moment) {
   if order is :prepare and machine.can_start(now) {
     @machines[index].started_before = machine.started
     @machines[index].started = now
+    @machines[index].is_trying = true
     @machines[index].stopped = if machine.flaw is some(:crashes(minutes)) {
       now + minutes * 1m
     } else {
@@ -189,7 +210,8 @@ fn World.check_wait(edit self, index: Size, now: Moment) {
   suitable = @machines.filter(it => it.software.has(person.software))
   is_nearly_over = suitable.any(it => it.is_on(now) and not it.is_ready(now))
     or @people.any(other => now < other.leaves <= now + 15m)
-  could_use_spare = not is_nearly_over and suitable.any(it => not it.is_on(now))
+  could_use_spare =
+    not is_nearly_over and suitable.any(it => not it.is_on(now) and not it.is_resting(now))
   minutes_unhelped = if could_use_spare { person.minutes_unhelped + 1 } else { 0 }
 
   // A machine takes a minute to open. One that hangs is found out at its fifth report, and one that
@@ -370,6 +392,14 @@ test "whichever hosts won't take logins, nobody goes on waiting unlisted or besi
   world.hang_hosts(hangs)
   _ = world.live_through_day()
   expect world.machines.all(it => not it.is_on(at("23:00")))
+}
+
+test "the only host hangs after each start, and is given a rest after the third" {
+  var world = World { rng: random.new(1), is_rough: false }
+  world.add_host(1, 1, ["gusto"])
+  world.add_shift("gusto", at("07:00"), at("10:00"), 1)
+  world.hang_hosts([AnyHang { starts: 0, length: 7 }])
+  expect world.live_through_day() == 3 and world.machines[0].failures == 3
 }
 
 test "on a rough day with hosts that won't take logins, sessions are safe and the bill is exact" (
