@@ -1,8 +1,7 @@
 # Notes
 
 ## Open questions about the spec
-- **Should a provider that's over ten minutes late still be able to lower a bill?** It can't, since a guessed stop is by then as real as one that it gave. If a billing hour began between the true stop and the first report that the machine was off, that hour stays on the bill. The alternative is to let the provider's first word move such a stop earlier.
-- **Does an outage count before any host has reported again?** It doesn't, so in those seconds someone whose host is silent gets `no_room`. After an outage of two to three minutes, they may get a second session on a host that isn't silent yet. A host that doesn't report between two outages counts as silent before the second. The alternative is to send people back in these cases too, at the risk that the host is really down.
+- **Should a pattern that's deleted, and then saved again under the same name, remember what was done by hand?** It doesn't, since it's a new pattern. A holiday has to be entered again, and a shift that outlived the old pattern is a single one, which may make the save `double_booked`. The alternative is to keep those days for the name, but then nothing could ever give such a day back to a pattern.
 
 ## Rules that must always hold
 1. A host is never told to stop while it has an open session, or while someone is on their way to it.
@@ -16,18 +15,32 @@
 9. A failing host is never told to start within 30 minutes of its latest failure.
 10. Nobody is refused while they have a session on a host that isn't silent.
 11. A host that's failing or stuck, and isn't silent, is named to the managers.
+12. Saving or deleting a pattern never undoes what a manager did to one shift, or alters a shift that has started.
+13. Nobody is on two shifts at once, however those were entered.
 
 ## Other rules
 Agents and the gateway
 - The service calls nobody. Each host has an agent, which runs outside the rented machine, reports at least once a minute even while the machine is off, and gets its order in the reply.
 - The gateway asks for each new session, and knows only a person's login. So a shift lists its people, and someone who is on no shift gets no new session.
 
+Patterns
+- A shift belongs to the local day on which its pattern started it, even after a manager has moved it. Any `PUT` of it that succeeds counts as a change by hand, even if it changes nothing.
+- A shift that hasn't started is removed if the pattern's new times for its day would already have ended. A day that's dropped and taken up again gets a new id.
+- A save is judged by the schedule that it would leave, so a day that's over or left alone can't be at fault. `unknown_team` comes first, even for a pattern that makes no shift. Otherwise the earliest local day at fault decides the refusal, whatever is wrong with later ones.
+- A pattern that would make a shift after 2099 is a 400, as that shift would be.
+
+Absences
+- Being away goes only by when a shift starts. So an absence that begins during a shift doesn't take anyone off it.
+- A shift that all of its people are away from is still listed, and still counts toward the 100 a day. For plans and the gateway, it's as if it had been deleted.
+- Someone who is away keeps a session or a held place that they already have, as when a manager takes them off a shift.
+- An absence may be for any name, even one that's on no shift.
+
 Planning
 - A host is told to prepare its startup time plus five minutes before it's needed.
 - People are booked where they wait least, then where they add least cost, then beside those who finish closest to them. So a slow logout at a change of shift can cost more than was forecast.
 - A shift leaves room on the hosts that an overlapping team depends on, if it has somewhere else to go. When there's no room for both, the one that starts first is booked first.
 - Someone who stays past their shift is expected to stay as long again, up to an hour. Any other session that no shift explains is expected to last another hour.
-- A place is kept for someone who hasn't come, until their shift ends or a manager takes them off it.
+- A place is kept for someone who hasn't come, until their shift ends or a manager takes them off it or marks them away.
 - Someone who is expected to still be logged in when their next shift starts keeps their place for it, if that host has its software. Someone who isn't logged in yet is booked afresh for each shift, so a shortage that they'll cause by staying on is only listed once they're placed.
 - A start that's overdue is expected to take as long again, so another host is prepared once that would be quicker. For the shifts that a host has kept waiting, that counts all its tries since it last took logins or was left alone for an hour. Such a host is still tried again if the only other choice is to wait for someone to leave.
 - No host is given up on until a manager retires it. Each later shift tries it again, even if it's failing, and may lose a quarter of an hour or so and a paid hour. One that stays off or never finishes starting is in no list, and one that takes logins for a moment before it fails isn't passed over at all.
@@ -59,6 +72,7 @@ Sessions
 - Someone may ask for a session 15 minutes before their shift, but until it starts they only get a place that was planned for that shift, and isn't kept for anyone who is due sooner.
 - Someone who has a session goes back to it, even on a draining host or after their shift. If that host lacks their current team's software, they count as lacking a place, and get a new one if they ask when one is free. Until then they still go back.
 - While plans count on a host because of an outage, its sessions are treated as those of a host that isn't silent, unless it was already silent at the last report before the outage. A session on a host that has since reported comes first. New sessions still need a report within three minutes.
+- An outage only counts from the first report after it. Until then, someone whose host is silent gets `no_room`, or after an outage of two to three minutes may get a second session on a host that isn't silent yet. A host that doesn't report between two outages counts as silent before the second.
 - A held place is only given up on a report: that the session has begun, that five minutes have passed without it, or that the machine is off.
 - Logins are matched to the names on shifts whatever their case. Every session takes a place, whoever's it is.
 - A session that doesn't come through the gateway is only known from the next report, so until then its place may be given to someone else.
@@ -70,6 +84,7 @@ Costs
 - A rental keeps the price that its host had when it was first reported.
 - A machine is charged for until it's reported off, even while it's silent. If the report then gives an earlier stop, the cost report goes down to match, but to no more than ten minutes before the machine was last seen on. A stop that the provider has given is never moved earlier.
 - If a stop is never reported, the rental is taken to have lasted until the next start. If it's reported without a time, or with an earlier rental's times, it's taken to be at that report until the provider gives the time. Once reports in a row that the machine is off have spanned more than ten minutes, by their `at`, that stop is real, just as if the provider had given it.
+- So a provider that's over ten minutes late can't lower a bill. If a billing hour began between the true stop and the first report that the machine was off, that hour stays on it.
 - A start that moves by up to ten minutes, to a time when the machine was reported on, is the same rental and keeps its first start.
 - A machine that's on again under its last start isn't charged for until the provider gives the new one. If none has come after ten minutes, a new rental is taken to have begun when it was first reported on. But if the stop was never given or taken as real, the last rental is taken to have gone on throughout.
 - A start that the service has never heard of is taken for such a last start if the machine was reported off more than ten minutes after it. It's billed as a rental of one hour, unless the provider gives its stop, or no new start comes and it had been reported off for ten minutes at most.
