@@ -34,6 +34,7 @@ import system
 import server/config
 import server/http
 import server/saved_state
+import ./absence_routes
 import ./access
 import ./agent_routes
 import ./cost_routes
@@ -46,6 +47,7 @@ import ./team_routes
 fn add_routes(edit router: http.Router<Text>) {
   team_routes.add_routes(edit router)
   shift_routes.add_routes(edit router)
+  absence_routes.add_routes(edit router)
   host_routes.add_routes(edit router)
   agent_routes.add_routes(edit router)
   gateway_routes.add_routes(edit router)

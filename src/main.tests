@@ -1,6 +1,7 @@
 // These tests run the real server on a simulated network, disk and clock.
 import json
 import tasks
+import time
 import server/access_test { Customer }
 import server/request_search
 import server/scenarios {
@@ -738,11 +739,74 @@ test "failing and stuck hosts are listed in order, and a silent one is only list
   })
 }
 
+// Returns a time in March 2027, as in `march(9, "06:00")`.
+fn march(day: Int, clock: Str) -> Time { at(clock) + (day - 1) * 24h }
+
+fn post_absence(person: Str, starts: Moment, ends: Moment) -> Reply {
+  body = json.object().put("person", person).put("starts", "{starts}").put("ends", "{ends}")
+  manager().post("/absences", body.finish())
+}
+
+fn add_absence(person: Str, starts: Moment, ends: Moment) -> Text {
+  reply = post_absence(person, starts, ends)
+  expect reply.status() == 201
+  reply.text_at("id")
+}
+
+// Returns one field of each item in a reply's list, as JSON.
+fn column(reply: Reply, list: Str, field: Str) -> List<Text> {
+  List.filled_by(reply.int_at("{list}.size"), i => reply.json_at("{list}.{i}.{field}"))
+}
+
+fn absent(query: Str) -> Text {
+  column(manager().get("/absences?{query}"), "absences", "person").join(" ")
+}
+
+test "absences that end after a time are listed as they start, and can be removed" {
+  with_server(() => {
+    added = post_absence("ann", march(9, "06:00"), march(10, "06:00"))
+    expect added.status() == 201 and added.text_at("person") == "ann"
+    expect time.parse(added.text_at("starts")) == some(march(9, "06:00"))
+    expect time.parse(added.text_at("ends")) == some(march(10, "06:00"))
+    _ = add_absence("ann", march(9, "12:00"), march(12, "06:00"))
+    _ = add_absence("bo", march(11, "06:00") - 4_320h, march(11, "06:00"))
+    _ = add_absence("cy", march(2, "06:00"), march(3, "06:00"))
+    kill()
+    start([])
+
+    expect absent("") == `"bo" "cy" "ann" "ann"`
+    expect absent("from={march(11, "05:59:59")}") == `"bo" "ann"`
+    expect absent("from={march(11, "06:00")}") == `"ann"`
+
+    query = "from={march(4, "00:00")}&limit=2"
+    first = manager().get("/absences?{query}")
+    expect first.int_at("absences.size") == 2 and first.json_at("absences.1") == added.body
+    last = manager().get("/absences?{query}&cursor={first.text_at("next")}")
+    expect last.int_at("absences.size") == 1 and last.json_at("next") == "null"
+
+    path = "/absences/{added.text_at("id")}"
+    expect manager().delete(path).status() == 204 and absent("") == `"bo" "cy" "ann"`
+    expect manager().delete(path).status() == 404
+  })
+}
+
+test "an absence lasts for more than no time, and at most 180 days" {
+  with_server(() => {
+    for length in [-1s, 0s, 4_320h + 1s] {
+      reply = post_absence("ann", at("09:00"), at("09:00") + length)
+      expect reply.status() == 400 and reply.text_at("error") == "bad_length"
+    }
+
+    expect post_absence("Ann", at("09:00"), at("10:00")).status() == 400 and absent("") == ""
+  })
+}
+
 // There's one firm, whose managers share everything, so this sets up a team with a shift and a
 // host. The next two tests find each route by themselves.
 fn set_up_team(name: Str) -> Customer {
   add_team(name, ["lacerte"])
   _ = add_shift(name, "09:00", "17:00", [name])
+  _ = add_absence(name, march(2, "00:00"), march(3, "00:00"))
   agent = add_host(name, 2)
   _ = send(agent, ready(Clock.now(), at("08:45")))
   expect ask_for_session(name).status() == 201

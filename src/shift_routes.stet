@@ -4,6 +4,7 @@ import json { Json }
 import server/http { Request, Response }
 import server/verbs { Verbs }
 import ./access { Manager }
+import ./paging { Wanted }
 import ./schedule { Roster, Shift }
 import ./state { State, database }
 import ./terms { Name, Time }
@@ -23,9 +24,6 @@ data ShiftView is Json { id: Text, team: Text, starts: Moment, ends: Moment, peo
 fn view(id: Str, shift: Shift) -> ShiftView {
   ShiftView { id, team: shift.team, starts: shift.starts, ends: shift.ends, people: shift.people }
 }
-
-type PageSize = Int where 1 <= it <= 200
-data Wanted is http.Query { from: Time?, cursor: Text = "", limit: PageSize = 50 }
 
 data ShiftPage { shifts: List<ShiftView>, next: Text? }
 ShiftPage is Json { writes_null = true }

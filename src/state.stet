@@ -2,6 +2,7 @@
 import error
 import server/saved_state { Tx }
 import server/store
+import ./absence { Absence }
 import ./access
 import ./billing { Rental }
 import ./host { Host }
@@ -20,6 +21,9 @@ pub type State {
   // Every rental but each host's latest, which is in its Host. The key is the host and the start.
   pub past_rentals: store.Table<(Text, Moment), Rental> = store.Table(),
 
+  // by id
+  pub absences: store.Table<Text, Absence, store.InMemory, AbsenceIndexes> = store.Table(),
+
   last_report_at: Moment = Moment.epoch(),  // from any host
   hearing_since: Moment = Moment.epoch(),   // when reports last resumed after all had been silent
   lull: Lull? = none,                       // the latest
@@ -37,6 +41,12 @@ pub data ShiftIndexes { starts: store.Index<Moment> }
 
 ShiftIndexes is store.Indexes<Text, Shift> {
   fn add_keys(edit self, _id: Text, shift: Shift) { @starts.add(shift.starts) }
+}
+
+pub data AbsenceIndexes { starts: store.Index<Moment> }
+
+AbsenceIndexes is store.Indexes<Text, Absence> {
+  fn add_keys(edit self, _id: Text, away: Absence) { @starts.add(away.starts) }
 }
 
 pub data KeyIndexes { hash: store.Index<Text> }
@@ -211,6 +221,7 @@ pub State is saved_state.Stored {
       hosts,
       host_keys,
       past_rentals,
+      absences,
       last_report_at: _,
       hearing_since: _,
       lull: _,
@@ -219,6 +230,7 @@ pub State is saved_state.Stored {
 
     same_schedule = teams.all_changes(before.teams, (_, _, _) => false)
       and shifts.all_changes(before.shifts, (_, _, _) => false)
+      and absences.all_changes(before.absences, (_, _, _) => false)
     by_manager = tx.role == access.manager_role
     tx.guard_rule("only a manager changes the schedule", by_manager or same_schedule)
 

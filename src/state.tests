@@ -23,6 +23,9 @@ test "only a manager changes the schedule" {
   expect broken_by(office(), "mia", access.manager_role, s => add_shift(edit s, "returns")) == ""
   expect broken_by(office(), "", 0, s => add_shift(edit s, "returns")) == rule
   expect broken_by(office(), "", 0, s => s.teams.put("audit", Team { software: [] })) == rule
+
+  away = Absence { person: "ann", starts: at("09:00"), ends: at("17:00") }
+  expect broken_by(office(), "", 0, s => s.absences.put("a", away)) == rule
 }
 
 test "every shift has a team" {
