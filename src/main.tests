@@ -801,6 +801,28 @@ test "an absence lasts for more than no time, and at most 180 days" {
   })
 }
 
+fn shifts(field: Str) -> List<Text> { column(manager().get("/shifts?limit=200"), "shifts", field) }
+
+test "a shift lists who is away as it starts, whichever was entered first" {
+  with_server(() => {
+    add_team("returns", [])
+    _ = add_shift("returns", "08:00", "10:00", ["cy", "bo", "ann"])
+    _ = add_absence("ann", at("08:00"), at("12:00"))
+    long = add_absence("cy", at("10:00:01") - 4_320h, at("10:00:01"))
+    _ = add_absence("cy", at("07:00"), at("08:30"))
+    _ = add_absence("bo", at("08:00:01"), at("10:00"))
+    later = post_shift("returns", "10:00", "12:00", ["ann", "bo", "cy"])
+    expect later.json_at("away") == `["ann","cy"]` and later.int_at("people.size") == 3
+    expect shifts("away") == [`["cy","ann"]`, `["ann","cy"]`]
+    expect manager().get("/shifts?from={at("10:00")}").json_at("shifts.0") == later.body
+
+    expect manager().delete("/absences/{long}").status() == 204
+    expect shifts("away") == [`["cy","ann"]`, `["ann"]`]
+    moved = shift_json("returns", at("12:00"), at("13:00"), ["ann"])
+    expect manager().put("/shifts/{later.text_at("id")}", moved).json_at("away") == "[]"
+  })
+}
+
 // There's one firm, whose managers share everything, so this sets up a team with a shift and a
 // host. The next two tests find each route by themselves.
 fn set_up_team(name: Str) -> Customer {

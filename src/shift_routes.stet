@@ -3,6 +3,7 @@ import error
 import json { Json }
 import server/http { Request, Response }
 import server/verbs { Verbs }
+import ./absence { Leave }
 import ./access { Manager }
 import ./paging { Wanted }
 import ./schedule { Roster, Shift }
@@ -19,19 +20,30 @@ pub fn add_routes(edit router: http.Router<Text>) {
   router.write("DELETE /shifts/:id", remove)
 }
 
-data ShiftView is Json { id: Text, team: Text, starts: Moment, ends: Moment, people: Roster }
+data ShiftView is Json {
+  id: Text,
+  team: Text,
+  starts: Moment,
+  ends: Moment,
+  people: Roster,
+  away: List<Name>,
+}
 
-fn view(id: Str, shift: Shift) -> ShiftView {
-  ShiftView { id, team: shift.team, starts: shift.starts, ends: shift.ends, people: shift.people }
+fn view(id: Str, shift: Shift, leave: Leave) -> ShiftView {
+  Shift { team, starts, ends, people } = shift
+  away = people.filter(person => leave.excuses(person, starts))
+  ShiftView { id, team, starts, ends, people, away }
 }
 
 data ShiftPage { shifts: List<ShiftView>, next: Text? }
 ShiftPage is Json { writes_null = true }
 
 fn list(_: Manager, request: Request, wanted: Wanted) -> ShiftPage {
+  from = wanted.from else Moment.epoch()
   database.read(request, state => {
-    rows = state.shifts.all_by(it => it.starts).from(wanted.from else Moment.epoch())
-    page = rows.page(wanted.cursor, wanted.limit, (id, shift) => some(view(id, shift)))
+    leave = state.leave_during(from, terms.latest)
+    rows = state.shifts.all_by(it => it.starts).from(from)
+    page = rows.page(wanted.cursor, wanted.limit, (id, shift) => some(view(id, shift, leave)))
     ShiftPage { shifts: page.items, next: page.next }
   })
 }
@@ -76,5 +88,5 @@ fn save(edit state: State, id: Str, input: ShiftInput) -> ShiftView {
   midnight = shift.starts.round_down(24h)
   that_day = state.shifts.all_by(it => it.starts).from(midnight).before(midnight + 24h)
   if that_day.count() > max_shifts_a_day { fail error.conflict(code: "too_many_shifts") }
-  view(id, shift)
+  view(id, shift, state.leave_during(shift.starts, shift.ends))
 }

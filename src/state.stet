@@ -2,7 +2,7 @@
 import error
 import server/saved_state { Tx }
 import server/store
-import ./absence { Absence }
+import ./absence { Absence, Leave }
 import ./access
 import ./billing { Rental }
 import ./host { Host }
@@ -89,6 +89,24 @@ pub fn State.shifts_during(self, from: Moment, to: Moment) -> List<(Text, Shift)
   }
 
   nearby.filter(((_, shift)) => shift.ends > from)
+}
+
+// Returns the absences that bear on shifts which start from `from` until `to`.
+pub fn State.leave_during(self, from: Moment, to: Moment) -> Leave {
+  claim every person: Text {
+    every starts: Moment {
+      if from <= starts < to { result.excuses(person, starts) == @is_away(person, starts) }
+    }
+  }
+
+  Leave.of(@absences.all_by(it => it.starts).from(from - absence.longest).before(to).to_list())
+}
+
+// **Someone is away from every shift of theirs that starts during one of their absences.**
+pub spec fn State.is_away(self, person: Str, starts: Moment) -> Bool {
+  any id: Text {
+    @absences.row(id) is some(away) and away.excuses(person, starts)
+  }
 }
 
 // Returns whether someone may have a new session now, for a shift of this team.

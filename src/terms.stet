@@ -16,7 +16,7 @@ pub type Software = List<Name> where it.size <= 100
 pub type Time = Moment where earliest <= it < latest, "must be from 2020 to 2099"
 
 const earliest = Moment.from_seconds(1_577_836_800)
-const latest = Moment.from_seconds(4_102_444_800)
+pub const latest = Moment.from_seconds(4_102_444_800)
 
 // Claims leave out other moments, since arithmetic on a Moment is clamped at the ends of its range.
 pub spec fn is_time(moment: Moment) -> Bool { earliest <= moment < latest }
