@@ -4,7 +4,7 @@ import ./host { Hold, Host, Order }
 import ./outlook { Duty, Outlook }
 import ./planner { Booking }
 import ./report { Report }
-import ./schedule { Shift }
+import ./schedule { Staffing }
 import ./state { State }
 import ./terms { Software, is_time }
 
@@ -71,7 +71,7 @@ spec fn minute_of_rental(machine: Host, now: Moment) -> Int? {
 // ten minutes: the five that are left of its hour, and a margin.
 spec fn has_work_soon(state: State, machine: Host, now: Moment) -> Bool {
   any id: Text {
-    state.shifts.row(id) is some(shift)
+    state.staffing(id) is some(shift)
       and shift.starts - machine.startup() - 10m < now < shift.ends
       and state.teams.row(shift.team) is some(team)
       and outlook.has_all(machine, team.software)
@@ -90,7 +90,7 @@ pub fn place(edit state: State, person: Str, now: Moment) -> Placement {
   // start.
   claim if succeeds and result.held_until is some(expires) {
     any id: Text {
-      (old state).shifts.row(id) is some(shift)
+      (old state).staffing(id) is some(shift)
         and shift.expects(person, now)
         and (shift.starts <= now or not is_on_shift(old state, person, now))
         and suits(old state, result.host, person, shift, now)
@@ -107,7 +107,7 @@ pub fn place(edit state: State, person: Str, now: Moment) -> Placement {
   // **Nobody on a shift is turned away while a host that suits them has a free place.**
   claim if fails and is_on_shift(old state, person, now) {
     any id: Text {
-      (old state).shifts.row(id) is some(shift)
+      (old state).staffing(id) is some(shift)
         and shift.is_worked_by(person, now)
         and every name: Text { not suits(old state, name, person, shift, now) }
     }
@@ -116,7 +116,7 @@ pub fn place(edit state: State, person: Str, now: Moment) -> Placement {
   // Nor are they sent back to a session that lacks their software.
   claim if succeeds and result.held_until is none and is_on_shift(old state, person, now) {
     any id: Text {
-      (old state).shifts.row(id) is some(shift)
+      (old state).staffing(id) is some(shift)
         and shift.is_worked_by(person, now)
         and (is_equipped(old state, result.host, shift)
           or every name: Text { not suits(old state, name, person, shift, now) })
@@ -132,7 +132,7 @@ pub fn place(edit state: State, person: Str, now: Moment) -> Placement {
   // Nor do they get a second session, if that host has their software.
   claim if succeeds and result.held_until is not none {
     any id: Text {
-      (old state).shifts.row(id) is some(shift)
+      (old state).staffing(id) is some(shift)
         and shift.expects(person, now)
         and (shift.starts <= now or not is_on_shift(old state, person, now))
         and every name: Text {
@@ -152,7 +152,7 @@ pub fn place(edit state: State, person: Str, now: Moment) -> Placement {
   }
 
   duty = current else fail Refusal.no_shift
-  prove state.shifts.row(duty.shift) is some(shift)
+  prove state.staffing(duty.shift) is some(shift)
     and shift.expects(person, now)
     and (shift.starts <= now or not is_on_shift(state, person, now))
     and every name: Text {
@@ -176,7 +176,7 @@ pub fn place(edit state: State, person: Str, now: Moment) -> Placement {
 
 spec fn is_on_shift(state: State, person: Str, now: Moment) -> Bool {
   any id: Text {
-    state.shifts.row(id) is some(shift) and shift.is_worked_by(person, now)
+    state.staffing(id) is some(shift) and shift.is_worked_by(person, now)
   }
 }
 
@@ -188,13 +188,13 @@ spec fn has_session(state: State, name: Str, person: Str, now: Moment) -> Bool {
     and (not machine.is_silent(now) or state.trusts_sessions(machine, now))
 }
 
-spec fn is_equipped(state: State, name: Str, shift: Shift) -> Bool {
+spec fn is_equipped(state: State, name: Str, shift: Staffing) -> Bool {
   state.teams.row(shift.team) is some(team)
     and state.hosts.row(name) is some(machine)
     and machine.has_software(team.software)
 }
 
-spec fn suits(state: State, name: Str, person: Str, shift: Shift, now: Moment) -> Bool {
+spec fn suits(state: State, name: Str, person: Str, shift: Staffing, now: Moment) -> Bool {
   state.teams.row(shift.team) is some(team)
     and state.hosts.row(name) is some(machine)
     and machine.can_take(person, team.software, now)

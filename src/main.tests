@@ -823,6 +823,21 @@ test "a shift lists who is away as it starts, whichever was entered first" {
   })
 }
 
+test "someone who is away gets no new session, keeps an open one, and can't be booked twice" {
+  with_server(() => {
+    oak = open_office(["ann", "bo"])
+    _ = add_absence("ann", at("06:00"), at("09:00:01"))
+    away = add_absence("bo", at("06:00"), at("09:00:01"))
+    expect order_for(oak, ready(at("09:01"), at("08:45"), ["ann"])) == "drain"
+    expect ask_for_session("bo").text_at("error") == "no_shift" and sent_to("ann") == (200, "oak")
+    expect post_shift("returns", "12:00", "13:00", ["bo"]).text_at("error") == "double_booked"
+
+    expect manager().delete("/absences/{away}").status() == 204
+    expect order_for(oak, ready(at("09:02"), at("08:45"), ["ann"])) == "accept"
+    expect sent_to("bo") == (201, "oak")
+  })
+}
+
 // There's one firm, whose managers share everything, so this sets up a team with a shift and a
 // host. The next two tests find each route by themselves.
 fn set_up_team(name: Str) -> Customer {

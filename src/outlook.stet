@@ -1,10 +1,11 @@
 // Turns the stored shifts and reports into what the planner needs, and makes a plan. The guesses
-// about how long people and machines will take are all here.
+// about how long people and machines will take are all here. A shift is always a `Staffing`, which
+// leaves out anyone who is away.
 part proofs/outlook
 
 import ./host { Host }
 import ./planner { Demand, Plan, Pools, Run, Supply }
-import ./schedule { Shift }
+import ./schedule { Staffing }
 import ./state { State }
 import ./terms { Name, is_time }
 
@@ -31,11 +32,11 @@ pub fn survey(state: State, now: Moment, horizon: Moment) -> Outlook {
 
   // Each duty is a stored shift of that person's, and everyone who is due on a shift has one.
   claim every person, duty in result.duties {
-    state.shifts.row(duty.shift) is some(shift) and duty.is_of(shift, person, now)
+    state.staffing(duty.shift) is some(shift) and duty.is_of(shift, person, now)
   }
 
   claim every id: Text {
-    if horizon >= now and state.shifts.row(id) is some(shift) { covers(result.duties, shift, now) }
+    if horizon >= now and state.staffing(id) is some(shift) { covers(result.duties, shift, now) }
   }
 
   // **The plan books nobody on a closed or stuck host,** nor on one that's retired or out of touch.
@@ -51,9 +52,7 @@ pub fn survey(state: State, now: Moment, horizon: Moment) -> Outlook {
 
   // The plan is for the stored shifts, and the hosts that have each team's software.
   claim every demand in result.demands {
-    state.shifts.row(demand.shift) is some(shift)
-      and is_demand_of(demand, shift)
-      and shift.ends > now
+    state.staffing(demand.shift) is some(shift) and is_demand_of(demand, shift) and shift.ends > now
   }
 
   claim every team, pool in result.pools { is_pool_of(pool, team, state, result.machines) }
@@ -93,7 +92,7 @@ pub fn survey(state: State, now: Moment, horizon: Moment) -> Outlook {
   // Every shift asks for a place for each of its people who has none that they can use.
   claim are_in_order(result.demands)
   claim every id: Text {
-    if state.shifts.row(id) is some(shift) and shift.starts < horizon and now < shift.ends {
+    if state.staffing(id) is some(shift) and shift.starts < horizon and now < shift.ends {
       any demand in result.demands {
         demand.shift == id and demand.people >= count_unplaced(shift, state, result.machines, now)
       }
@@ -101,7 +100,7 @@ pub fn survey(state: State, now: Moment, horizon: Moment) -> Outlook {
   }
 
   until = horizon + lookahead
-  shifts = state.shifts_during(now - longest_overrun, until + schedule.longest_shift)
+  shifts = state.staffing_during(now - longest_overrun, until + schedule.longest_shift)
   duties = duties_at(shifts, now)
 
   rows = state.hosts.all().to_list().filter(((_, machine)) => not machine.is_gone())
@@ -175,7 +174,7 @@ pub spec fn are_in_order(demands: [Demand]) -> Bool {
   }
 }
 
-spec fn count_unplaced(shift: Shift, state: State, machines: [Host], now: Moment) -> Int {
+spec fn count_unplaced(shift: Staffing, state: State, machines: [Host], now: Moment) -> Int {
   shift.people.size - shift.people.count(person => has_place(person, state, machines, now))
 }
 
@@ -188,7 +187,7 @@ spec fn has_place(person: Str, state: State, machines: [Host], now: Moment) -> B
   }
 }
 
-pub spec fn is_demand_of(demand: Demand, shift: Shift) -> Bool {
+pub spec fn is_demand_of(demand: Demand, shift: Staffing) -> Bool {
   demand.team == shift.team and demand.starts == shift.starts and demand.ends == shift.ends
 }
 
@@ -227,7 +226,7 @@ pub fn Outlook.needs(self, name: Str, now: Moment) -> Bool {
 }
 
 // `shifts` is in the order that they start, and nobody is on two at once.
-fn duties_at(shifts: [(Text, Shift)], now: Moment) -> Map<Text, Duty> {
+fn duties_at(shifts: [(Text, Staffing)], now: Moment) -> Map<Text, Duty> {
   proved require schedule.is_in_order(shifts)
 
   claim every person, duty in result {
@@ -264,7 +263,7 @@ fn duties_at(shifts: [(Text, Shift)], now: Moment) -> Map<Text, Duty> {
 }
 
 // The shift lists this person, and starts within 15 minutes if it hasn't already.
-pub spec fn Duty.is_of(self, shift: Shift, person: Str, now: Moment) -> Bool {
+pub spec fn Duty.is_of(self, shift: Staffing, person: Str, now: Moment) -> Bool {
   shift.lists(person)
     and shift.starts - 15m <= now
     and @team == shift.team
@@ -273,7 +272,7 @@ pub spec fn Duty.is_of(self, shift: Shift, person: Str, now: Moment) -> Bool {
 }
 
 // Everyone who is due on the shift has a duty that isn't over. It may be an earlier shift.
-pub spec fn covers(duties: Map<Text, Duty>, shift: Shift, now: Moment) -> Bool {
+pub spec fn covers(duties: Map<Text, Duty>, shift: Staffing, now: Moment) -> Bool {
   if shift.starts - 15m <= now < shift.ends {
     every person in shift.people { has_duty_by(duties, person, shift.starts, now) }
   } else {
@@ -287,7 +286,7 @@ spec fn has_duty_by(duties: Map<Text, Duty>, person: Str, starts: Moment, now: M
 
 // Asking each host about each team would take most of a large plan's time, so this first lists the
 // hosts that have each piece of software.
-fn pools_for(state: State, shifts: [(Text, Shift)], machines: [Host]) -> Pools {
+fn pools_for(state: State, shifts: [(Text, Staffing)], machines: [Host]) -> Pools {
   claim every team, pool in result { is_pool_of(pool, team, state, machines) }
 
   installed = list_installed(machines)
@@ -356,7 +355,7 @@ fn expected_users(machine: Host) -> List<Text> {
 data Stay { hosts: List<Size>, until: Moment }
 
 // `pool` is the hosts that have the shift's software.
-fn Stay.serves(self, shift: Shift, pool: [Size]) -> Bool {
+fn Stay.serves(self, shift: Staffing, pool: [Size]) -> Bool {
   @until >= shift.starts and @hosts.any(at => pool.has(at))
 }
 
@@ -384,7 +383,7 @@ fn stays_at(
 
 // Someone who is still there when their next shift starts is sent back to their session, so they
 // keep their place until that one ends too.
-fn carry_over(edit stays: Map<Text, Stay>, shifts: [(Text, Shift)], pools: Pools, now: Moment) {
+fn carry_over(edit stays: Map<Text, Stay>, shifts: [(Text, Staffing)], pools: Pools, now: Moment) {
   claim every person, _ in stays { (old stays).has(person) }
   claim if are_ahead(old stays, now) { are_ahead(stays, now) }
 
@@ -398,7 +397,7 @@ fn carry_over(edit stays: Map<Text, Stay>, shifts: [(Text, Shift)], pools: Pools
   }
 }
 
-fn count_placed(shift: Shift, pool: [Size], stays: Map<Text, Stay>) -> Size {
+fn count_placed(shift: Staffing, pool: [Size], stays: Map<Text, Stay>) -> Size {
   claim result <= shift.people.count(person => stays.has(person))
 
   shift.people.count(person => stays.get(person) is some(stay) and stay.serves(shift, pool))

@@ -17,26 +17,29 @@ pub data Shift { team: Name, starts: Time, ends: Time, people: Roster }
 
 pub fn is_fair_length(starts: Moment, ends: Moment) -> Bool { 0s < ends - starts <= longest_shift }
 
-pub fn Shift.lists(self, person: Str) -> Bool { @people.any(name => name == person) }
-
-// Returns whether someone may have a new session for this shift.
-pub fn Shift.expects(self, person: Str, now: Moment) -> Bool {
-  claim result == (@lists(person) and @starts - 15m <= now < @ends)
-
-  @starts - early_arrival <= now < @ends and @lists(person)
-}
-
-pub spec fn Shift.is_worked_by(self, person: Str, now: Moment) -> Bool {
-  @lists(person) and @starts <= now < @ends
-}
-
 pub spec fn Shift.clashes_with(self, other: Shift) -> Bool {
   other.starts < @ends
     and @starts < other.ends
     and any person in other.people { @people.has(person) }
 }
 
-pub spec fn is_in_order(shifts: [(Text, Shift)]) -> Bool {
+// A shift without the people who are away from it. Plans and the gateway only go by these.
+pub data Staffing { team: Name, starts: Time, ends: Time, people: List<Name> }
+
+pub fn Staffing.lists(self, person: Str) -> Bool { @people.any(name => name == person) }
+
+// Returns whether someone may have a new session for this shift.
+pub fn Staffing.expects(self, person: Str, now: Moment) -> Bool {
+  claim result == (@lists(person) and @starts - 15m <= now < @ends)
+
+  @starts - early_arrival <= now < @ends and @lists(person)
+}
+
+pub spec fn Staffing.is_worked_by(self, person: Str, now: Moment) -> Bool {
+  @lists(person) and @starts <= now < @ends
+}
+
+pub spec fn is_in_order(shifts: [(Text, Staffing)]) -> Bool {
   every j in 0..shifts.size {
     every i in 0..j { shifts[i].1.starts <= shifts[j].1.starts }
   }

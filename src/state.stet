@@ -7,7 +7,7 @@ import ./access
 import ./billing { Rental }
 import ./host { Host }
 import ./report { Report }
-import ./schedule { Shift, Team }
+import ./schedule { Shift, Staffing, Team }
 import ./terms { Software }
 
 pub type State {
@@ -59,7 +59,7 @@ pub const database = saved_state.Database<State>.new()
 
 // Returns the shifts that are under way at some time from `from` until `to`, each with its id, in
 // the order that they start.
-pub fn State.shifts_during(self, from: Moment, to: Moment) -> List<(Text, Shift)> {
+fn State.shifts_during(self, from: Moment, to: Moment) -> List<(Text, Shift)> {
   claim every (id, shift) in result {
     @shifts.row(id) == shift and shift.starts < to and shift.ends > from
   }
@@ -70,14 +70,19 @@ pub fn State.shifts_during(self, from: Moment, to: Moment) -> List<(Text, Shift)
     }
   }
 
-  claim schedule.is_in_order(result)
+  claim every j in 0..result.size {
+    every i in 0..j { result[i].1.starts <= result[j].1.starts }
+  }
 
   earliest = from - schedule.longest_shift
   nearby = @shifts.all_by(it => it.starts).from(earliest).before(to).to_list()
   prove every (id, shift) in nearby { @shifts.row(id) == shift }
   prove every i in 0..nearby.size { nearby.map(row => row.0)[i] == nearby[i].0 }
   prove every i in 0..nearby.size { nearby[i].1.starts < to }
-  prove schedule.is_in_order(nearby)
+  prove every j in 0..nearby.size {
+    every i in 0..j { nearby[i].1.starts <= nearby[j].1.starts }
+  }
+
   prove every id: Text {
     if @shifts.row(id) is some(shift) and earliest <= shift.starts < to {
       nearby.map(row => row.0).has(id)
@@ -109,13 +114,54 @@ pub spec fn State.is_away(self, person: Str, starts: Moment) -> Bool {
   }
 }
 
+// **It's as if a manager had taken those who are away off the shift,** or deleted it if that's all
+// of them.
+pub spec fn State.staffing(self, id: Str) -> Staffing? {
+  Shift { team, starts, ends, people } = try @shifts.row(id)
+  present = people.filter(person => not @is_away(person, starts))
+  if present.is_empty() { none } else { Staffing { team, starts, ends, people: present } }
+}
+
+// Like `shifts_during`, but without those who are away.
+pub fn State.staffing_during(self, from: Moment, to: Moment) -> List<(Text, Staffing)> {
+  claim every (id, shift) in result {
+    @staffing(id) == shift and shift.starts < to and shift.ends > from
+  }
+
+  claim every id: Text {
+    if @staffing(id) is some(shift) and shift.starts < to and shift.ends > from {
+      result.has((id, shift))
+    }
+  }
+
+  claim schedule.is_in_order(result)
+
+  leave = @leave_during(from - schedule.longest_shift, to)
+  var found = List<(Text, Staffing)>()
+  shifts = @shifts_during(from, to)
+  for (id, shift) in take shifts {
+    var staffed = Staffing {
+      team: shift.team,
+      starts: shift.starts,
+      ends: shift.ends,
+      people: take shift.people,
+    }
+
+    starts = staffed.starts
+    staffed.people.retain(person => not leave.excuses(person, starts))
+    if not staffed.people.is_empty() { found.push((id, staffed)) }
+  }
+
+  found
+}
+
 // Returns whether someone may have a new session now, for a shift of this team.
 fn State.expects(self, person: Str, team: Str, now: Moment) -> Bool {
   claim result == any id: Text {
-    @shifts.row(id) is some(shift) and shift.team == team and shift.expects(person, now)
+    @staffing(id) is some(shift) and shift.team == team and shift.expects(person, now)
   }
 
-  nearby = @shifts_during(now, now + schedule.early_arrival + 1us)
+  nearby = @staffing_during(now, now + schedule.early_arrival + 1us)
   nearby.any(((_, shift)) => shift.team == team and shift.expects(person, now))
 }
 

@@ -151,9 +151,17 @@ test "a place is only held for someone's own team" {
   samples.add_shift(edit before, "08:00", "09:00", ["ann"])
   samples.add_shift(edit before, "09:15", "17:00", ["bo"])
   samples.add_shift(edit before, "09:15:01", "17:00", ["cy"])
+  samples.add_shift(edit before, "09:00", "17:00", ["di"])
+  before.absences.put("a", Absence { person: "di", starts: at("09:00"), ends: at("10:00") })
 
   expect broken_by_hold(copy before, "bo", "returns") == ""
-  (person, team) = each(("bo", "audit"), ("ann", "returns"), ("cy", "returns"), ("eve", "returns"))
+  (person, team) = each(
+    ("bo", "audit"),
+    ("ann", "returns"),
+    ("cy", "returns"),
+    ("di", "returns"),
+    ("eve", "returns"),
+  )
   expect broken_by_hold(before, person, team) == "a place is only held for someone's own team"
 }
 
