@@ -1,6 +1,7 @@
 // Values that several test files use.
 import time
 import ./host { Host, Places, Settings }
+import ./pattern { Pattern }
 import ./report { Report, Sessions }
 import ./schedule { Roster, Shift, Team }
 import ./state { State }
@@ -40,4 +41,20 @@ pub fn office(hosts: [Str]) -> State {
 // The shift's id is the name of its first person.
 pub fn add_shift(edit state: State, starts: Str, ends: Str, people: Roster, team: Str = "returns") {
   state.shifts.put(people[0], Shift { team, starts: at(starts), ends: at(ends), people })
+}
+
+pub fn date(text: Str) -> time.Date { time.Date.parse(text) else panic("that's a date") }
+
+// Two working weeks, with a change of the clocks between them.
+pub fn days() -> Pattern {
+  Pattern {
+    team: "returns",
+    people: ["ann", "bo"],
+    weekdays: [:mon, :tue, :wed, :thu, :fri],
+    starts: "09:00",
+    ends: "17:00",
+    zone: "America/Chicago",
+    first_day: date("2027-03-08"),
+    last_day: date("2027-03-19"),
+  }
 }
