@@ -77,7 +77,7 @@ test "being away is the same as being taken off the shift" (
     starts = at("09:00") + it.starts * 30m
     team = if it.is_payroll { "payroll" } else { "returns" }
     shift = Shift { team, starts, ends: starts + (it.length + 1) * 30m, people }
-    if marked.is_double_booked("{i}", shift) { continue }
+    if marked.double_booked("{i}", shift) is not none { continue }
     marked.shifts.put("{i}", shift)
     if not present.is_empty() {
       rewritten.shifts.put("{i}", Shift { ..shift, people: present })

@@ -40,6 +40,7 @@ import ./agent_routes
 import ./cost_routes
 import ./gateway_routes
 import ./host_routes
+import ./pattern_routes
 import ./shift_routes
 import ./state { database }
 import ./team_routes
@@ -47,6 +48,7 @@ import ./team_routes
 fn add_routes(edit router: http.Router<Text>) {
   team_routes.add_routes(edit router)
   shift_routes.add_routes(edit router)
+  pattern_routes.add_routes(edit router)
   absence_routes.add_routes(edit router)
   host_routes.add_routes(edit router)
   agent_routes.add_routes(edit router)

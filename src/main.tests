@@ -7,8 +7,9 @@ import server/request_search
 import server/scenarios {
   Reply, TestClient, anonymous, as_user, kill, move_clock, power_loss, start, wait,
 }
+import ./pattern { Pattern }
 import ./report { Report }
-import ./samples { at, off, ready, refusing }
+import ./samples { at, date, days, off, ready, refusing }
 import ./terms { Time }
 
 with scenarios
@@ -838,12 +839,175 @@ test "someone who is away gets no new session, keeps an open one, and can't be b
   })
 }
 
+fn with_returns(scene: fn()) {
+  with_server(() => {
+    move_clock(at("00:00") - Clock.now())
+    add_team("returns", ["lacerte"])
+    scene()
+  })
+}
+
+fn put_pattern(name: Str, weekly: Pattern) -> Reply {
+  manager().put("/patterns/{name}", json.encode(weekly))
+}
+
+// Saves the pattern "days", and returns its kept days.
+fn save_days(weekly: Pattern = days()) -> Text {
+  reply = put_pattern("days", weekly)
+  expect reply.status() == 200
+  reply.json_at("kept_days")
+}
+
+fn one_day(day: Str, starts: Str, ends: Str, person: Str) -> Pattern {
+  (first_day, last_day) = (date(day), date(day))
+  weekdays = copy pattern.Weekday.all
+  Pattern { ..days(), people: [person], weekdays, starts, ends, first_day, last_day }
+}
+
+fn shift_times() -> List<(Moment, Moment)> {
+  (starts, ends) = (shifts("starts"), shifts("ends"))
+  List.filled_by(starts.size, i => (json.decode<Moment>(starts[i]), json.decode<Moment>(ends[i])))
+}
+
+fn in_march(dates: [Int], starts: Str, ends: Str) -> List<(Moment, Moment)> {
+  dates.map(day => (march(day, starts), march(day, ends)))
+}
+
+fn move_to(now: Moment) { move_clock(now - Clock.now()) }
+
+test "a pattern makes a shift on each of its days, and saving it again changes nothing" {
+  with_returns(() => {
+    fields = `"team":"returns","people":["ann","bo"],"weekdays":["mon","tue","wed","thu","fri"],`
+      + `"starts":"09:00","ends":"17:00","zone":"America/Chicago",`
+      + `"first_day":"2027-03-08","last_day":"2027-03-19"`
+    saved = manager().put("/patterns/days", "\{{fields}}")
+    expect saved.status() == 200 and saved.body == "\{\"name\":\"days\",{fields},\"kept_days\":[]}"
+    expect shift_times()
+      == in_march([8, 9, 10, 11, 12], "15:00", "23:00")
+        + in_march([15, 16, 17, 18, 19], "14:00", "22:00")
+    expect shifts("pattern").all(it => it == `"days"`) and shifts("away").all(it => it == "[]")
+
+    before = manager().get("/shifts").body
+    kill()
+    start([])
+    expect manager().get("/patterns").json_at("patterns") == "[\{\"name\":\"days\",{fields}}]"
+    expect save_days() == "[]" and manager().get("/shifts").body == before
+    expect post_shift("returns", "09:00", "17:00", ["ann"]).json_at("pattern") == "null"
+  })
+}
+
+fn expect_refusal(reply: Reply, status: Int, code: Str, words: [Str] = []) {
+  expect reply.status() == status and reply.text_at("error") == code
+  for word in words { expect reply.text_at("message").contains(word) }
+}
+
+test "patterns allow for the clocks, which can make a shift too long or too short" {
+  with_returns(() => {
+    expect put_pattern("c", one_day("2027-03-13", "22:00", "06:00", "ann")).status() == 200
+    expect put_pattern("a", one_day("2027-03-14", "02:30", "08:00", "bo")).status() == 200
+    expect put_pattern("b", one_day("2027-11-07", "01:30", "08:00", "cy")).status() == 200
+    for (day, starts, ends) in [
+      ("2027-11-06", "09:00", "09:00"),
+      ("2027-03-14", "02:30", "03:15"),
+    ] {
+      expect_refusal(put_pattern("d", one_day(day, starts, ends, "di")), 400, "bad_length", [day])
+    }
+
+    autumn = date("2027-11-07").start_of_day()
+    expect shift_times() == [
+      (march(14, "04:00"), march(14, "11:00")),
+      (march(14, "08:30"), march(14, "13:00")),
+      (autumn + 390m, autumn + 14h),
+    ]
+
+    expect column(manager().get("/patterns"), "patterns", "name") == [`"a"`, `"b"`, `"c"`]
+  })
+}
+
+test "a save that would book someone twice changes nothing" {
+  with_returns(() => {
+    for day in [18, 17] {
+      single = shift_json("returns", march(day, "21:00"), march(day, "23:00"), ["cy", "bo"])
+      expect manager().post("/shifts", single).status() == 201
+    }
+
+    expect_refusal(put_pattern("days", days()), 409, "double_booked", ["2027-03-17", " bo "])
+    expect manager().get("/patterns").json_at("patterns") == "[]" and shifts("id").size == 2
+
+    expect save_days(Pattern { ..days(), ends: "16:00" }) == "[]" and shifts("id").size == 12
+    before = (manager().get("/patterns").body, manager().get("/shifts").body)
+    expect_refusal(put_pattern("days", days()), 409, "double_booked")
+    expect (manager().get("/patterns").body, manager().get("/shifts").body) == before
+  })
+}
+
+test "a pattern that's first saved during a shift makes that shift, but no earlier one" {
+  with_returns(() => {
+    move_to(march(9, "16:00"))
+    expect save_days() == "[]" and shifts("id").size == 9
+    expect shift_times()[0] == (march(9, "15:00"), march(9, "23:00"))
+    _ = send(add_host("oak", 2), ready(Clock.now(), march(9, "15:45")))
+    expect sent_to("ann") == (201, "oak")
+  })
+}
+
+test "a shift that hasn't started can be moved to a time that has, and is then kept" {
+  with_returns(() => {
+    _ = save_days()
+    ids = shifts("id")
+    move_to(march(9, "14:30"))
+    expect save_days(Pattern { ..days(), starts: "08:00" }) == "[]" and shifts("id") == ids
+    expect shift_times()[..2] == in_march([8], "15:00", "23:00") + in_march([9], "14:00", "23:00")
+    expect save_days() == `["2027-03-09"]` and shift_times()[1].0 == march(9, "14:00")
+  })
+}
+
+test "a pattern that makes no sense is refused" {
+  with_returns(() => {
+    for (good, bad) in [
+      ("America/Chicago", "America/Nowhere"),
+      (`["mon","tue","wed","thu","fri"]`, "[]"),
+      (`"tue"`, `"mon"`),
+      (`"tue"`, `"Tuesday"`),
+      ("17:00", "24:00"),
+      ("17:00", "17:00:30"),
+      ("09:00", "9:00"),
+      (`"bo"`, `"ann"`),
+      ("2027-03-19", "2027-03-07"),
+      ("2027-03-19", "2027-09-04"),
+      ("2027-", "2100-"),
+    ] {
+      reply = manager().put("/patterns/days", json.encode(days()).replace(good, bad))
+      expect_refusal(reply, 400, "bad_request")
+    }
+
+    expect_refusal(put_pattern("days", Pattern { ..days(), team: "audit" }), 409, "unknown_team")
+    _ = save_days(Pattern { ..days(), last_day: date("2027-09-03") })
+    expect shifts("id").size == 130
+  })
+}
+
+test "there are at most 200 patterns, which make at most 100 shifts a day" {
+  with_returns(() => {
+    for i in 0..200 {
+      weekly = one_day("2027-03-1{i % 2}", "09:00", "17:00", "person-{i}")
+      expect put_pattern("pattern-{i}", weekly).status() == 200
+    }
+
+    expect_refusal(put_pattern("pattern-1", days()), 409, "too_many_shifts", ["2027-03-10"])
+    elsewhere = one_day("2027-03-12", "09:00", "17:00", "ann")
+    expect_refusal(put_pattern("another", elsewhere), 409, "too_many_patterns")
+    expect put_pattern("pattern-0", one_day("2027-03-10", "10:00", "17:00", "ann")).status() == 200
+  })
+}
+
 // There's one firm, whose managers share everything, so this sets up a team with a shift and a
 // host. The next two tests find each route by themselves.
 fn set_up_team(name: Str) -> Customer {
   add_team(name, ["lacerte"])
   _ = add_shift(name, "09:00", "17:00", [name])
   _ = add_absence(name, march(2, "00:00"), march(3, "00:00"))
+  expect put_pattern(name, Pattern { ..days(), team: name, people: [name] }).status() == 200
   agent = add_host(name, 2)
   _ = send(agent, ready(Clock.now(), at("08:45")))
   expect ask_for_session(name).status() == 201

@@ -10,9 +10,6 @@ import ./schedule { Roster, Shift }
 import ./state { State, database }
 import ./terms { Name, Time }
 
-// This bounds the work of planning, which each host's report waits for.
-const max_shifts_a_day = 100
-
 pub fn add_routes(edit router: http.Router<Text>) {
   router.read("GET /shifts", list)
   router.write("POST /shifts", add)
@@ -20,19 +17,22 @@ pub fn add_routes(edit router: http.Router<Text>) {
   router.write("DELETE /shifts/:id", remove)
 }
 
-data ShiftView is Json {
+data ShiftView {
   id: Text,
   team: Text,
   starts: Moment,
   ends: Moment,
   people: Roster,
   away: List<Name>,
+  pattern: Text?,
 }
 
-fn view(id: Str, shift: Shift, leave: Leave) -> ShiftView {
+ShiftView is Json { writes_null = true }
+
+fn view(state: State, id: Str, shift: Shift, leave: Leave) -> ShiftView {
   Shift { team, starts, ends, people } = shift
   away = people.filter(person => leave.excuses(person, starts))
-  ShiftView { id, team, starts, ends, people, away }
+  ShiftView { id, team, starts, ends, people, away, pattern: state.origins.get(id)?.pattern }
 }
 
 data ShiftPage { shifts: List<ShiftView>, next: Text? }
@@ -43,7 +43,8 @@ fn list(_: Manager, request: Request, wanted: Wanted) -> ShiftPage {
   database.read(request, state => {
     leave = state.leave_during(from, terms.latest)
     rows = state.shifts.all_by(it => it.starts).from(from)
-    page = rows.page(wanted.cursor, wanted.limit, (id, shift) => some(view(id, shift, leave)))
+    page =
+      rows.page(wanted.cursor, wanted.limit, (id, shift) => some(view(state, id, shift, leave)))
     ShiftPage { shifts: page.items, next: page.next }
   })
 }
@@ -79,14 +80,11 @@ fn save(edit state: State, id: Str, input: ShiftInput) -> ShiftView {
   if not state.teams.has(input.team) { fail error.conflict(code: "unknown_team") }
 
   shift = Shift { team: input.team, starts: input.starts, ends: input.ends, people: input.people }
-  if state.is_double_booked(id, shift) {
+  if state.double_booked(id, shift) is not none {
     fail error.conflict("Someone is on another shift at that time.", code: "double_booked")
   }
 
   state.shifts.put(id, shift)
-
-  midnight = shift.starts.round_down(24h)
-  that_day = state.shifts.all_by(it => it.starts).from(midnight).before(midnight + 24h)
-  if that_day.count() > max_shifts_a_day { fail error.conflict(code: "too_many_shifts") }
-  view(id, shift, state.leave_during(shift.starts, shift.ends))
+  if state.is_day_overfull(shift.starts) { fail error.conflict(code: "too_many_shifts") }
+  view(state, id, shift, state.leave_during(shift.starts, shift.ends))
 }

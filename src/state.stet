@@ -1,14 +1,16 @@
 // The stored data, and the rules that every change to it has to pass.
 import error
+import time { Date }
 import server/saved_state { Tx }
 import server/store
 import ./absence { Absence, Leave }
 import ./access
 import ./billing { Rental }
 import ./host { Host }
+import ./pattern { Pattern }
 import ./report { Report }
 import ./schedule { Shift, Staffing, Team }
-import ./terms { Software }
+import ./terms { Name, Software }
 
 pub type State {
   pub teams: store.Table<Text, Team> = store.Table(),                                  // by name
@@ -24,11 +26,19 @@ pub type State {
   // by id
   pub absences: store.Table<Text, Absence, store.InMemory, AbsenceIndexes> = store.Table(),
 
+  pub patterns: store.Table<Text, Pattern> = store.Table(),  // by name
+
+  // Where each of the patterns' shifts came from, by the shift's id.
+  pub origins: store.Table<Text, Origin, store.InMemory, OriginIndexes> = store.Table(),
+
   last_report_at: Moment = Moment.epoch(),  // from any host
   hearing_since: Moment = Moment.epoch(),   // when reports last resumed after all had been silent
   lull: Lull? = none,                       // the latest
   outage_began: Moment = Moment.epoch(),    // the last report before `hearing_since`
 }
+
+// `day` is the local date on which the pattern started the shift.
+pub data Origin { pattern: Text, day: Date }
 
 // A time for which no host was heard, from when every one of them was overdue.
 data Lull { from: Moment, until: Moment }
@@ -47,6 +57,14 @@ pub data AbsenceIndexes { starts: store.Index<Moment> }
 
 AbsenceIndexes is store.Indexes<Text, Absence> {
   fn add_keys(edit self, _id: Text, away: Absence) { @starts.add(away.starts) }
+}
+
+pub data OriginIndexes { day: store.Index<(Text, Date)> }
+
+OriginIndexes is store.Indexes<Text, Origin> {
+  fn add_keys(edit self, _id: Text, origin: Origin) {
+    @day.add_unique((origin.pattern, origin.day))
+  }
 }
 
 pub data KeyIndexes { hash: store.Index<Text> }
@@ -165,16 +183,38 @@ fn State.expects(self, person: Str, team: Str, now: Moment) -> Bool {
   nearby.any(((_, shift)) => shift.team == team and shift.expects(person, now))
 }
 
-// Returns whether one of a shift's people is on another at the same time.
-pub fn State.is_double_booked(self, id: Str, shift: Shift) -> Bool {
-  claim result == any other_id: Text {
+// Returns one of a shift's people who is on another at the same time, even if they're away.
+pub fn State.double_booked(self, id: Str, shift: Shift) -> Name? {
+  claim (result is not none) == any other_id: Text {
     other_id != id and @shifts.row(other_id) is some(other) and shift.clashes_with(other)
   }
 
   people = Set.of(shift.people)
-  @shifts_during(shift.starts, shift.ends).any(((other_id, other)) => {
-    other_id != id and other.people.any(person => people.has(person))
-  })
+  for (other_id, other) in @shifts_during(shift.starts, shift.ends) {
+    if other_id == id { continue }
+    if other.people.first_where(person => people.has(person)) is some(person) { return person }
+  }
+
+  none
+}
+
+// This bounds the work of planning, which each host's report waits for.
+const max_shifts_a_day = 100
+
+// Returns whether too many shifts start on the same day as this time, in UTC.
+pub fn State.is_day_overfull(self, starts: Moment) -> Bool {
+  midnight = starts.round_down(24h)
+  @shifts.all_by(it => it.starts).from(midnight).before(midnight + 24h).count() > max_shifts_a_day
+}
+
+// Returns the origins of a pattern's shifts, each with the shift's id, in the order of their days.
+pub fn State.origins_of(self, name: Str) -> List<(Text, Origin)> {
+  @origins.all_by(it => it.day).under(name).to_list()
+}
+
+// Returns whether a pattern has to leave one of its shifts alone.
+pub fn State.is_kept(self, id: Str, now: Moment) -> Bool {
+  @shifts.get(id) is some(shift) and shift.starts <= now
 }
 
 pub fn State.host_with_key(self, hash: Str) -> Text? {
@@ -286,6 +326,8 @@ pub State is saved_state.Stored {
       host_keys,
       past_rentals,
       absences,
+      patterns,
+      origins,
       last_report_at: _,
       hearing_since: _,
       lull: _,
@@ -295,6 +337,8 @@ pub State is saved_state.Stored {
     same_schedule = teams.all_changes(before.teams, (_, _, _) => false)
       and shifts.all_changes(before.shifts, (_, _, _) => false)
       and absences.all_changes(before.absences, (_, _, _) => false)
+      and patterns.all_changes(before.patterns, (_, _, _) => false)
+      and origins.all_changes(before.origins, (_, _, _) => false)
     by_manager = tx.role == access.manager_role
     tx.guard_rule("only a manager changes the schedule", by_manager or same_schedule)
 
@@ -304,7 +348,7 @@ pub State is saved_state.Stored {
 
     // So the shift that someone is on, and their team, are never in doubt.
     one_at_a_time = shifts.all_changes(before.shifts, (id, _, shift) => {
-      not after.is_double_booked(id, shift else return true)
+      after.double_booked(id, shift else return true) is none
     })
 
     kept_apart = tx.keeps_rule("nobody is on two shifts at once", one_at_a_time)

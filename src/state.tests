@@ -26,6 +26,10 @@ test "only a manager changes the schedule" {
 
   away = Absence { person: "ann", starts: at("09:00"), ends: at("17:00") }
   expect broken_by(office(), "", 0, s => s.absences.put("a", away)) == rule
+  expect broken_by(office(), "", 0, s => s.patterns.put("days", samples.days())) == rule
+
+  origin = Origin { pattern: "days", day: samples.date("2027-03-01") }
+  expect broken_by(office(), "", 0, s => s.origins.put("s", origin)) == rule
 }
 
 test "every shift has a team" {
