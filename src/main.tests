@@ -1001,6 +1001,52 @@ test "there are at most 200 patterns, which make at most 100 shifts a day" {
   })
 }
 
+fn shift_path(position: Int) -> Text {
+  "/shifts/{manager().get("/shifts").text_at("shifts.{position}.id")}"
+}
+
+// Saves "days", gives the 10th as a holiday, and makes the 11th a late night. Returns the ten ids.
+fn days_with_exceptions() -> List<Text> {
+  _ = save_days()
+  ids = shifts("id")
+  late = shift_json("returns", march(11, "15:00"), march(12, "01:00"), ["ann", "bo"])
+  expect manager().put(shift_path(3), late).text_at("pattern") == "days"
+  expect manager().delete(shift_path(2)).status() == 204
+  ids
+}
+
+test "a save leaves alone the shifts that have started or were changed by hand" {
+  with_returns(() => {
+    ids = days_with_exceptions()
+    move_to(march(9, "16:00"))
+    before = manager().get("/shifts?limit=3").json_at("shifts")
+    weekdays: List<pattern.Weekday> = [:mon, :tue, :wed, :thu]
+    expect save_days(Pattern { ..days(), people: ["ann", "cy"], starts: "08:00", weekdays })
+      == `["2027-03-09","2027-03-11"]`
+    expect manager().get("/shifts?limit=3").json_at("shifts") == before
+    expect shifts("id") == [0, 1, 3, 5, 6, 7, 8].map(i => ids[i])
+    expect shifts("people")[3..].all(people => people == `["ann","cy"]`)
+    expect shift_times()[3..] == in_march([15, 16, 17, 18], "13:00", "22:00")
+  })
+}
+
+test "a change by hand outlasts a restart, and its day's being dropped and taken up again" {
+  with_returns(() => {
+    _ = days_with_exceptions()
+    before = shift_times()
+    expect save_days(Pattern { ..days(), first_day: date("2027-03-15") }) == `["2027-03-11"]`
+    expect shifts("id").size == 6
+    power_loss()
+    start([])
+    expect save_days() == `["2027-03-11"]` and shift_times() == before
+
+    // One that's refused isn't a change.
+    clashing = shift_json("returns", march(9, "15:00"), march(9, "16:00"), ["ann"])
+    expect manager().put(shift_path(0), clashing).text_at("error") == "double_booked"
+    expect save_days() == `["2027-03-11"]`
+  })
+}
+
 // There's one firm, whose managers share everything, so this sets up a team with a shift and a
 // host. The next two tests find each route by themselves.
 fn set_up_team(name: Str) -> Customer {

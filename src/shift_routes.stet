@@ -60,6 +60,7 @@ fn add(manager: Manager, request: Request, input: ShiftInput) -> Response {
 fn change(manager: Manager, request: Request, id: Str, input: ShiftInput) -> Response {
   database.write(request, manager.by, (state, _) => {
     if not state.shifts.has(id) { fail error.not_found() }
+    state.note_change_by_hand(id)
     http.json_of(200, save(edit state, id, input))
   })
 }
@@ -67,6 +68,7 @@ fn change(manager: Manager, request: Request, id: Str, input: ShiftInput) -> Res
 fn remove(manager: Manager, request: Request, id: Str) -> Response {
   database.write(request, manager.by, (state, _) => {
     if not state.shifts.has(id) { fail error.not_found() }
+    state.note_change_by_hand(id)
     state.shifts.remove(id)
     http.empty(204)
   })

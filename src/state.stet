@@ -28,7 +28,8 @@ pub type State {
 
   pub patterns: store.Table<Text, Pattern> = store.Table(),  // by name
 
-  // Where each of the patterns' shifts came from, by the shift's id.
+  // Where each of the patterns' shifts came from, by the shift's id. A row outlasts a shift that a
+  // manager deletes, so that its day gets no other.
   pub origins: store.Table<Text, Origin, store.InMemory, OriginIndexes> = store.Table(),
 
   last_report_at: Moment = Moment.epoch(),  // from any host
@@ -38,7 +39,7 @@ pub type State {
 }
 
 // `day` is the local date on which the pattern started the shift.
-pub data Origin { pattern: Text, day: Date }
+pub data Origin { pattern: Text, day: Date, is_changed_by_hand: Bool = false }
 
 // A time for which no host was heard, from when every one of them was overdue.
 data Lull { from: Moment, until: Moment }
@@ -214,7 +215,16 @@ pub fn State.origins_of(self, name: Str) -> List<(Text, Origin)> {
 
 // Returns whether a pattern has to leave one of its shifts alone.
 pub fn State.is_kept(self, id: Str, now: Moment) -> Bool {
-  @shifts.get(id) is some(shift) and shift.starts <= now
+  @is_changed_by_hand(id) or (@shifts.get(id) is some(shift) and shift.starts <= now)
+}
+
+fn State.is_changed_by_hand(self, id: Str) -> Bool {
+  @origins.get(id) is some(origin) and origin.is_changed_by_hand
+}
+
+// Keeps a shift's pattern, if it has one, from touching that day again.
+pub fn State.note_change_by_hand(edit self, id: Str) {
+  _ = @origins.update(id, origin => { origin.is_changed_by_hand = true })
 }
 
 pub fn State.host_with_key(self, hash: Str) -> Text? {
@@ -353,6 +363,19 @@ pub State is saved_state.Stored {
 
     kept_apart = tx.keeps_rule("nobody is on two shifts at once", one_at_a_time)
     proved require kept_apart
+
+    only_by_hand = shifts.all_changes(before.shifts, (id, _, _) => {
+      not (before.origins.has(id) and before.is_kept(id, tx.now)) or after.is_changed_by_hand(id)
+    })
+
+    tx.guard_rule("a shift that its pattern has to keep is only changed by hand", only_by_hand)
+
+    remembered = origins.all_changes(before.origins, (_, was, _) => {
+      earlier = was else return true
+      not (earlier.is_changed_by_hand and patterns.has(earlier.pattern))
+    })
+
+    tx.guard_rule("a pattern never forgets a change by hand", remembered)
 
     same_hosts =
       hosts.all_changes(before.hosts, (_, was, machine) => { was?.settings == machine?.settings })

@@ -47,6 +47,46 @@ test "nobody is on two shifts at once" {
   }) == rule
 }
 
+// Ann's shift, "s", comes from the pattern "days".
+fn office_with_pattern(starts: Str, is_changed_by_hand: Bool) -> State {
+  var state = office()
+  state.patterns.put("days", samples.days())
+  state.shifts.put("s", Shift {
+    team: "returns",
+    starts: at(starts),
+    ends: at("17:00"),
+    people: ["ann"],
+  })
+
+  state.origins.put("s", Origin {
+    pattern: "days",
+    day: samples.date("2027-03-01"),
+    is_changed_by_hand,
+  })
+
+  state
+}
+
+test "a shift that its pattern has to keep is only changed by hand" {
+  (starts, rule) = each(
+    ("09:00:01", ""),
+    ("09:00", "a shift that its pattern has to keep is only changed by hand"),
+  )
+
+  before = office_with_pattern(starts, false)
+  expect broken_by(before, "mia", access.manager_role, s => s.shifts.remove("s")) == rule
+  expect broken_by(before, "mia", access.manager_role, state => {
+    state.note_change_by_hand("s")
+    state.shifts.remove("s")
+  }) == ""
+}
+
+test "a pattern never forgets a change by hand" {
+  (is_changed, rule) = each((false, ""), (true, "a pattern never forgets a change by hand"))
+  before = office_with_pattern("10:00", is_changed)
+  expect broken_by(before, "mia", access.manager_role, s => s.origins.remove("s")) == rule
+}
+
 test "only a manager sets a host up" {
   rule = "only a manager sets a host up"
   expect broken_by(office(), "host:oak", access.agent_role, s => s.host_keys.put("oak", "")) == rule
