@@ -1015,7 +1015,7 @@ fn days_with_exceptions() -> List<Text> {
   ids
 }
 
-test "a save leaves alone the shifts that have started or were changed by hand" {
+test "saving or deleting a pattern leaves the shifts that have started or were changed by hand" {
   with_returns(() => {
     ids = days_with_exceptions()
     move_to(march(9, "16:00"))
@@ -1027,6 +1027,11 @@ test "a save leaves alone the shifts that have started or were changed by hand" 
     expect shifts("id") == [0, 1, 3, 5, 6, 7, 8].map(i => ids[i])
     expect shifts("people")[3..].all(people => people == `["ann","cy"]`)
     expect shift_times()[3..] == in_march([15, 16, 17, 18], "13:00", "22:00")
+
+    expect manager().delete("/patterns/days").status() == 204
+    expect manager().get("/shifts").json_at("shifts") == before.replace(`"days"`, "null")
+    expect manager().get("/patterns").json_at("patterns") == "[]"
+    expect manager().delete("/patterns/days").status() == 404
   })
 }
 
@@ -1044,6 +1049,16 @@ test "a change by hand outlasts a restart, and its day's being dropped and taken
     clashing = shift_json("returns", march(9, "15:00"), march(9, "16:00"), ["ann"])
     expect manager().put(shift_path(0), clashing).text_at("error") == "double_booked"
     expect save_days() == `["2027-03-11"]`
+  })
+}
+
+test "a pattern that's deleted and saved again is a new one" {
+  with_returns(() => {
+    _ = days_with_exceptions()
+    expect manager().delete("/patterns/days").status() == 204
+    expect_refusal(put_pattern("days", days()), 409, "double_booked", ["2027-03-11"])
+    expect manager().delete(shift_path(0)).status() == 204
+    expect save_days() == "[]" and shifts("id").size == 10
   })
 }
 

@@ -15,6 +15,7 @@ const max_patterns = 200
 
 pub fn add_routes(edit router: http.Router<Text>) {
   router.read("GET /patterns", list)
+  router.write("DELETE /patterns/:name", remove)
 
   // allow(mass-assignment): a Pattern has only what a manager enters.
   router.with_errors(explain, group => group.write("PUT /patterns/:name", save))
@@ -43,6 +44,14 @@ fn save(manager: Manager, request: Request, name: Name, weekly: Pattern) -> Resp
 
     if state.patterns.size() > max_patterns { fail error.conflict(code: "too_many_patterns") }
     http.json_of(200, PatternView { name, weekly: format.Flat(weekly), kept_days })
+  })
+}
+
+fn remove(manager: Manager, request: Request, name: Name) -> Response {
+  database.write(request, manager.by, (state, tx) => {
+    if not state.patterns.has(name) { fail error.not_found() }
+    season.remove(edit state, name, tx.now)
+    http.empty(204)
   })
 }
 

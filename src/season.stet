@@ -51,6 +51,13 @@ pub fn save(
     .map(((_, origin)) => origin.day)
 }
 
+// The shifts that have started or were changed by hand stay, as single ones.
+pub fn remove(edit state: State, name: Str, now: Moment) {
+  _ = remove_loose_shifts(edit state, name, now)
+  for (id, _) in state.origins_of(name) { state.origins.remove(id) }
+  state.patterns.remove(name)
+}
+
 // Removes the shifts that a pattern may still change, and returns the id that each day's had.
 fn remove_loose_shifts(edit state: State, name: Str, now: Moment) -> Map<Date, Text> {
   var ids = Map<Date, Text>()
