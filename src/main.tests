@@ -1062,6 +1062,102 @@ test "a pattern that's deleted and saved again is a new one" {
   })
 }
 
+// Returns how many each shift is short by up to the 20th, and the hours that are forecast.
+fn outlook_to_20th() -> (Text, Int) {
+  to = march(20, "00:00")
+  short = column(manager().get("/shortages?to={to}"), "shifts", "short_by")
+  (short.join(""), manager().get("/forecast?to={to}").int_at("hours"))
+}
+
+test "absences lower a pattern's shortages and its forecast, until they're deleted" {
+  with_returns(() => {
+    _ = send(add_host("oak", 1), off(Clock.now()))
+    _ = save_days()
+    expect outlook_to_20th() == ("1".repeat(10), 90)
+
+    bo = add_absence("bo", march(9, "06:00"), march(11, "15:00"))
+    expect shifts("away")[..4] == ["[]", `["bo"]`, `["bo"]`, "[]"]
+    expect outlook_to_20th() == ("1".repeat(8), 90)
+
+    ann = add_absence("ann", march(9, "06:00"), march(10, "06:00"))
+    for _ in 0..2 {
+      expect shifts("away")[..4] == ["[]", `["ann","bo"]`, `["bo"]`, "[]"]
+      expect outlook_to_20th() == ("1".repeat(8), 81) and save_days() == "[]"
+    }
+
+    for id in [ann, bo] { expect manager().delete("/absences/{id}").status() == 204 }
+    expect outlook_to_20th() == ("1".repeat(10), 90)
+  })
+}
+
+test "a host isn't stopped under someone who is marked away from a pattern's shift" {
+  with_returns(() => {
+    _ = save_days()
+    move_to(march(9, "16:00"))
+    (oak, started) = (add_host("oak", 2), march(9, "14:45"))
+    expect send(oak, ready(Clock.now(), started, ["ann"])).text_at("order") == "accept"
+    for person in ["ann", "bo"] {
+      _ = add_absence(person, march(9, "06:00"), march(10, "06:00"))
+    }
+
+    expect ask_for_session("bo").text_at("error") == "no_shift" and sent_to("ann") == (200, "oak")
+    for minute in 1..=60 {
+      expect order_for(oak, refusing(march(9, "16:00") + minute * 1m, started, ["ann"])) == "drain"
+    }
+
+    single = shift_json("returns", march(9, "20:00"), march(9, "21:00"), ["bo"])
+    expect_refusal(manager().post("/shifts", single), 409, "double_booked")
+  })
+}
+
+test "only managers may use patterns and absences" {
+  with_returns(() => {
+    for other in [gateway(), add_host("oak", 2)] {
+      expect other.put("/patterns/days", json.encode(days())).status() == 403
+      expect other.post("/absences", "\{}").status() == 403
+      for path in ["/patterns", "/absences"] {
+        expect other.get(path).status() == 403 and other.delete("{path}/days").status() == 403
+      }
+    }
+  })
+}
+
+test "when two patterns and a single shift want someone at the same time, only one gets them" {
+  with_returns(() => {
+    single = shift_json("returns", march(17, "21:00"), march(17, "23:00"), ["bo"])
+    statuses = simulate(only: [], () => tasks.map_index(3, i => {
+      reply = if i == 0 { manager().post("/shifts", single) } else { put_pattern("p{i}", days()) }
+      reply.status()
+    }))
+
+    expect statuses.count(status => status == 409) == 2
+    expect shifts("id").size == if statuses[0] == 201 { 1 } else { 10 }
+  })
+}
+
+test "a holiday isn't undone by a save at the same time" {
+  with_returns(() => {
+    _ = save_days()
+    holiday = shift_path(2)
+    statuses = simulate(only: [], () => tasks.map_index(2, i => {
+      if i == 0 { return manager().delete(holiday).status() }
+      put_pattern("days", Pattern { ..days(), people: ["cy"] }).status()
+    }))
+
+    expect statuses == [204, 200] and shifts("people") == List.filled(9, Text(`["cy"]`))
+  })
+}
+
+test "whatever fails, a pattern is saved with all of its shifts or not at all" {
+  with_returns(() => {
+    _ = save_days()
+    reply = simulate(() => put_pattern("days", Pattern { ..days(), people: ["cy"] }))
+    people = manager().get("/patterns").json_at("patterns.0.people")
+    expect people == `["cy"]` or reply.end is not :status(200)
+    expect shifts("people") == List.filled(10, people)
+  })
+}
+
 // There's one firm, whose managers share everything, so this sets up a team with a shift and a
 // host. The next two tests find each route by themselves.
 fn set_up_team(name: Str) -> Customer {
