@@ -17,8 +17,11 @@ pub fn add_routes(edit router: http.Router<Text>) {
   router.read("GET /patterns", list)
   router.write("DELETE /patterns/:name", remove)
 
-  // allow(mass-assignment): a Pattern has only what a manager enters.
-  router.with_errors(explain, group => group.write("PUT /patterns/:name", save))
+  // A save may check each of 180 shifts against 40,000 names.
+  router.with(http.Options { cpu: 5s }, slow => {
+    // allow(mass-assignment): a Pattern has only what a manager enters.
+    slow.with_errors(explain, group => group.write("PUT /patterns/:name", save))
+  })
 }
 
 data PatternView is Json { name: Text, weekly: format.Flat<Pattern>, kept_days: List<Date>? = none }

@@ -76,43 +76,22 @@ KeyIndexes is store.Indexes<Text, Text> {
 
 pub const database = saved_state.Database<State>.new()
 
-// Returns the shifts that are under way at some time from `from` until `to`, each with its id, in
-// the order that they start.
-fn State.shifts_during(self, from: Moment, to: Moment) -> List<(Text, Shift)> {
-  claim every (id, shift) in result {
-    @shifts.row(id) == shift and shift.starts < to and shift.ends > from
-  }
-
+// Returns the ids of the shifts that start from `from` until `to`, in that order. Callers read the
+// rows in place, since copying their people would take longer than most uses of them.
+fn State.shifts_starting(self, from: Moment, to: Moment) -> List<Text> {
   claim every id: Text {
-    if @shifts.row(id) is some(shift) and shift.starts < to and shift.ends > from {
-      result.has((id, shift))
-    }
+    result.has(id) == (@shifts.row(id) is some(shift) and from <= shift.starts < to)
   }
 
   claim every j in 0..result.size {
-    every i in 0..j { result[i].1.starts <= result[j].1.starts }
-  }
-
-  earliest = from - schedule.longest_shift
-  nearby = @shifts.all_by(it => it.starts).from(earliest).before(to).to_list()
-  prove every (id, shift) in nearby { @shifts.row(id) == shift }
-  prove every i in 0..nearby.size { nearby.map(row => row.0)[i] == nearby[i].0 }
-  prove every i in 0..nearby.size { nearby[i].1.starts < to }
-  prove every j in 0..nearby.size {
-    every i in 0..j { nearby[i].1.starts <= nearby[j].1.starts }
-  }
-
-  prove every id: Text {
-    if @shifts.row(id) is some(shift) and earliest <= shift.starts < to {
-      nearby.map(row => row.0).has(id)
+    every i in 0..j {
+      @shifts.row(result[i]) is some(a)
+        and @shifts.row(result[j]) is some(b)
+        and a.starts <= b.starts
     }
   }
 
-  prove every id: Text {
-    if @shifts.row(id) is some(shift) and earliest <= shift.starts < to { nearby.has((id, shift)) }
-  }
-
-  nearby.filter(((_, shift)) => shift.ends > from)
+  @shifts.all_by(it => it.starts).from(from).before(to).keys()
 }
 
 // Returns the absences that bear on shifts which start from `from` until `to`.
@@ -123,7 +102,12 @@ pub fn State.leave_during(self, from: Moment, to: Moment) -> Leave {
     }
   }
 
-  Leave.of(@absences.all_by(it => it.starts).from(from - absence.longest).before(to).to_list())
+  var leave = Leave {}
+  for row in @absences.all_by(it => it.starts).from(from - absence.longest).before(to) {
+    row.read(away => if away.ends > from { leave.add(away) })
+  }
+
+  leave
 }
 
 // **Someone is away from every shift of theirs that starts during one of their absences.**
@@ -141,7 +125,8 @@ pub spec fn State.staffing(self, id: Str) -> Staffing? {
   if present.is_empty() { none } else { Staffing { team, starts, ends, people: present } }
 }
 
-// Like `shifts_during`, but without those who are away.
+// Returns the shifts that are under way at some time from `from` until `to`, each with its id and
+// without those who are away, in the order that they start.
 pub fn State.staffing_during(self, from: Moment, to: Moment) -> List<(Text, Staffing)> {
   claim every (id, shift) in result {
     @staffing(id) == shift and shift.starts < to and shift.ends > from
@@ -155,20 +140,13 @@ pub fn State.staffing_during(self, from: Moment, to: Moment) -> List<(Text, Staf
 
   claim schedule.is_in_order(result)
 
-  leave = @leave_during(from - schedule.longest_shift, to)
+  earliest = from - schedule.longest_shift
+  leave = @leave_during(earliest, to)
   var found = List<(Text, Staffing)>()
-  shifts = @shifts_during(from, to)
-  for (id, shift) in take shifts {
-    var staffed = Staffing {
-      team: shift.team,
-      starts: shift.starts,
-      ends: shift.ends,
-      people: take shift.people,
-    }
-
-    starts = staffed.starts
-    staffed.people.retain(person => not leave.excuses(person, starts))
-    if not staffed.people.is_empty() { found.push((id, staffed)) }
+  for id in @shifts_starting(earliest, to) {
+    staffed =
+      @shifts.read(id, shift => if shift.ends > from { leave.staffing(shift) } else { none })
+    if staffed is some(some(shift)) { found.push((id, shift)) }
   }
 
   found
@@ -191,9 +169,14 @@ pub fn State.double_booked(self, id: Str, shift: Shift) -> Name? {
   }
 
   people = Set.of(shift.people)
-  for (other_id, other) in @shifts_during(shift.starts, shift.ends) {
+  for other_id in @shifts_starting(shift.starts - schedule.longest_shift, shift.ends) {
     if other_id == id { continue }
-    if other.people.first_where(person => people.has(person)) is some(person) { return person }
+    on_both = @shifts.read(other_id, other => {
+      if other.ends <= shift.starts { return none }
+      other.people.first_where(person => people.has(person)).map(person => Name(person))
+    })
+
+    if on_both is some(some(person)) { return person }
   }
 
   none

@@ -1,7 +1,8 @@
 #!/usr/bin/env python3
 # Runs the built server at its limits: 200 hosts of 100 places, 100 teams, and 100 shifts of 200
-# people each day, with names of the greatest length. DAYS says for how many days, and
-# slow/whole_season.sh runs all 120.
+# people each day, with names of the greatest length, and then 5,000 absences and 200 patterns. DAYS
+# says for how many days there are single shifts, and PATTERN_DAYS how many each pattern covers.
+# slow/whole_season.sh runs all 120 and 180.
 import http.client
 import json
 import os
@@ -13,6 +14,7 @@ from datetime import datetime, timedelta, timezone
 
 PORT = int(os.environ["PORT"])
 DAYS = int(os.environ.get("DAYS", 7))
+PATTERN_DAYS = int(os.environ.get("PATTERN_DAYS", 7))
 MANAGER, GATEWAY = "token-of-mia-the-manager", "token-of-the-gateway"
 slowest = {}
 
@@ -40,8 +42,8 @@ def call(token, method, path, body=None, expect=200):
     connection.close()
     route = method + " /" + path.split("?")[0].split("/")[1]
     slowest[route] = max(slowest.get(route, 0), time.monotonic() - began)
-    assert response.status == expect, (method, path, response.status, text)
-    return json.loads(text)
+    assert response.status == expect, (method, path, response.status, text[:500])
+    return json.loads(text) if text else None
 
 
 def now():
@@ -78,6 +80,41 @@ def add_shift(n):
     call(MANAGER, "POST", "/shifts", shift, expect=201)
 
 
+# Half of those who have no session are away from every shift.
+def add_absence(n):
+    i, team = divmod(n, 100)
+    ends = first_start + timedelta(days=180)
+    away = {"person": person(team, 150 + i), "starts": stamp(first_start), "ends": stamp(ends)}
+    return call(MANAGER, "POST", "/absences", away, expect=201)["id"]
+
+
+# The patterns follow the single shifts, 100 at a time. They last 24 hours and are staggered, so each
+# shift overlaps as many others as it can.
+def put_pattern(n, minutes_later=0, expect=200):
+    season, team = divmod(n, 100)
+    first_day = first_start.date() + timedelta(days=DAYS + 1 + season * PATTERN_DAYS)
+    clock = "%02d:%02d" % divmod(team * 14 + minutes_later, 60)
+    pattern = {
+        "team": f"team-{team}",
+        "people": [person(team, i) for i in range(200)],
+        "weekdays": ["mon", "tue", "wed", "thu", "fri", "sat", "sun"],
+        "starts": clock,
+        "ends": clock,
+        "zone": "UTC",
+        "first_day": str(first_day),
+        "last_day": str(first_day + timedelta(days=PATTERN_DAYS - 1)),
+    }
+    return call(MANAGER, "PUT", f"/patterns/pattern-{n}", pattern, expect)
+
+
+def every(items):
+    cursor = ""
+    while cursor is not None:
+        page = call(MANAGER, "GET", f"/{items}?limit=200&cursor={cursor}")
+        yield from page[items]
+        cursor = page["next"]
+
+
 # An agent's clock may be two minutes out either way, so three minutes can pass without waiting.
 def report(i, seconds_ahead=-100, accepts_logins=True):
     news = {
@@ -89,6 +126,12 @@ def report(i, seconds_ahead=-100, accepts_logins=True):
         "sessions": [person(i // 2, i % 2 * 100 + j) for j in range(50)],
     }
     return call(keys[i], "POST", "/reports", news)["order"]
+
+
+def time_reports(when):
+    began = time.monotonic()
+    assert "stop" not in [report(i) for i in range(200)]
+    print(f"a round of 200 reports took {time.monotonic() - began:.1f} s {when}")
 
 
 def report_off(i, seconds_ahead, **times):
@@ -111,9 +154,11 @@ try:
         keys = list(pool.map(add_host, range(200)))
         list(pool.map(add_shift, range(100 * DAYS)))
 
-    began = time.monotonic()
-    assert "stop" not in [report(i) for i in range(200)]
-    print(f"a round of 200 reports took {time.monotonic() - began:.1f} s")
+    time_reports("as the hosts are first heard")
+    time_reports("with no absences")
+    with ThreadPoolExecutor(8) as pool:
+        absences = list(pool.map(add_absence, range(5000)))
+    time_reports("with 5,000 absences")
 
     # What was saved outlasts a kill.
     server.kill()
@@ -121,11 +166,9 @@ try:
     server = start()
     assert len(call(MANAGER, "GET", "/hosts")["hosts"]) == 200
     assert len(call(MANAGER, "GET", "/teams")["teams"]) == 100
-    listed, cursor = 0, ""
-    while cursor is not None:
-        page = call(MANAGER, "GET", f"/shifts?limit=200&cursor={cursor}")
-        listed, cursor = listed + len(page["shifts"]), page["next"]
-    assert listed == 100 * DAYS
+    assert [len(shift["away"]) for shift in every("shifts")] == [50] * 100 * DAYS
+    assert sorted(away["id"] for away in every("absences")) == sorted(absences)
+    assert call(GATEWAY, "POST", "/sessions", {"person": person(0, 150)}, 409)["error"] == "no_shift"
     call(GATEWAY, "POST", "/sessions", {"person": person(0, 99)}, expect=201)
 
     costs = call(MANAGER, "GET", f"/costs?from={stamp(first_start)}&to={stamp(now())}")
@@ -158,6 +201,15 @@ try:
 
     call(MANAGER, "PUT", "/teams/team-99", {"software": ["not-installed"]})
     assert call(GATEWAY, "POST", "/sessions", {"person": person(99, 0)})["host"] == "host-198"
+
+    for n in range(200):
+        assert put_pattern(n)["kept_days"] == []
+    assert len(call(MANAGER, "GET", "/patterns")["patterns"]) == 200
+    assert put_pattern(50, minutes_later=1, expect=409)["error"] == "double_booked"
+    put_pattern(150, minutes_later=1)
+    call(MANAGER, "DELETE", "/patterns/pattern-0", expect=204)
+    call(MANAGER, "DELETE", f"/absences/{absences[0]}", expect=204)
+    assert sum(shift["pattern"] is not None for shift in every("shifts")) == 199 * PATTERN_DAYS
 
     server.terminate()
     assert server.wait(30) == 0
