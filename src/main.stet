@@ -26,6 +26,12 @@
 // - A machine that ignores `stop` is billed unseen, or counted on. `forecast.faults` claims that
 //   it's named, and `outlook.survey` that it's never booked.
 // - A paid hour is thrown away, or an idle one is bought. See the claims on `dispatch.answer`.
+// - A pattern undoes what a manager did to one shift, or alters one that has started. `season.save`
+//   and `season.remove` claim that they don't, and `State.rules` guards those shifts.
+// - Someone is on two shifts at once, however those were entered. `State.rules` is proved to hold
+//   every route to that.
+// - Someone who is away is planned for, or given a new session. Plans and the gateway only read
+//   `State.staffing`, which leaves them out.
 // - A caller does another's work. access.stet refuses that, and `State.rules` guards the data.
 
 import cores

@@ -103,8 +103,17 @@ pub fn State.leave_during(self, from: Moment, to: Moment) -> Leave {
   }
 
   var leave = Leave {}
-  for row in @absences.all_by(it => it.starts).from(from - absence.longest).before(to) {
-    row.read(away => if away.ends > from { leave.add(away) })
+  nearby = @absences.all_by(it => it.starts).from(from - absence.longest).before(to).values()
+  for done, away in nearby {
+    invariant every person: Text {
+      every starts: Moment {
+        if from <= starts {
+          leave.excuses(person, starts) == any it in nearby[..done] { it.excuses(person, starts) }
+        }
+      }
+    }
+
+    if away.ends > from { leave.add(away) }
   }
 
   leave
@@ -143,7 +152,17 @@ pub fn State.staffing_during(self, from: Moment, to: Moment) -> List<(Text, Staf
   earliest = from - schedule.longest_shift
   leave = @leave_during(earliest, to)
   var found = List<(Text, Staffing)>()
-  for id in @shifts_starting(earliest, to) {
+  ids = @shifts_starting(earliest, to)
+  for done, id in ids {
+    invariant every it in ids[..done] {
+      if @staffing(it) is some(shift) and shift.ends > from { found.has((it, shift)) }
+    }
+
+    invariant schedule.is_in_order(found)
+    invariant every (_, shift) in found {
+      every later in ids[done..] { @shifts.row(later) is some(it) and shift.starts <= it.starts }
+    }
+
     staffed =
       @shifts.read(id, shift => if shift.ends > from { leave.staffing(shift) } else { none })
     if staffed is some(some(shift)) { found.push((id, shift)) }
@@ -164,12 +183,15 @@ fn State.expects(self, person: Str, team: Str, now: Moment) -> Bool {
 
 // Returns one of a shift's people who is on another at the same time, even if they're away.
 pub fn State.double_booked(self, id: Str, shift: Shift) -> Name? {
-  claim (result is not none) == any other_id: Text {
-    other_id != id and @shifts.row(other_id) is some(other) and shift.clashes_with(other)
-  }
+  claim (result is not none) == @has_clash(id, shift)
 
   people = Set.of(shift.people)
-  for other_id in @shifts_starting(shift.starts - schedule.longest_shift, shift.ends) {
+  nearby = @shifts_starting(shift.starts - schedule.longest_shift, shift.ends)
+  for done, other_id in nearby {
+    invariant every it in nearby[..done] {
+      it == id or (@shifts.row(it) is some(other) and not shift.clashes_with(other))
+    }
+
     if other_id == id { continue }
     on_both = @shifts.read(other_id, other => {
       if other.ends <= shift.starts { return none }
@@ -180,6 +202,12 @@ pub fn State.double_booked(self, id: Str, shift: Shift) -> Name? {
   }
 
   none
+}
+
+pub spec fn State.has_clash(self, id: Str, shift: Shift) -> Bool {
+  any other_id: Text {
+    other_id != id and @shifts.row(other_id) is some(other) and shift.clashes_with(other)
+  }
 }
 
 // This bounds the work of planning, which each host's report waits for.
@@ -193,6 +221,11 @@ pub fn State.is_day_overfull(self, starts: Moment) -> Bool {
 
 // Returns the origins of a pattern's shifts, each with the shift's id, in the order of their days.
 pub fn State.origins_of(self, name: Str) -> List<(Text, Origin)> {
+  claim every (id, origin) in result { @origins.row(id) == origin and origin.pattern == name }
+  claim every id: Text {
+    if @origins.row(id) is some(origin) and origin.pattern == name { result.has((id, origin)) }
+  }
+
   @origins.all_by(it => it.day).under(name).to_list()
 }
 
