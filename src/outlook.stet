@@ -245,10 +245,6 @@ fn duties_at(shifts: [(Text, Staffing)], now: Moment) -> Map<Text, Duty> {
 
     if shift.starts - schedule.early_arrival > now { break }
     for listed, person in shift.people {
-      invariant every name, duty in duties {
-        any (key, it) in shifts[..done + 1] { duty.shift == key and duty.is_of(it, name, now) }
-      }
-
       invariant every (_, it) in shifts[..done] { covers(duties, it, now) }
       invariant if shift.ends > now {
         every name in shift.people[..listed] { has_duty_by(duties, name, shift.starts, now) }

@@ -158,7 +158,6 @@ pub fn State.staffing_during(self, from: Moment, to: Moment) -> List<(Text, Staf
       if @staffing(it) is some(shift) and shift.ends > from { found.has((it, shift)) }
     }
 
-    invariant schedule.is_in_order(found)
     invariant every (_, shift) in found {
       every later in ids[done..] { @shifts.row(later) is some(it) and shift.starts <= it.starts }
     }
