@@ -3,7 +3,7 @@
 An HTTP service, written in Stet, that starts and drains rented remote desktop hosts around a tax office's shifts. It groups people who finish at similar times, uses each hour that's been paid for, and leaves open sessions alone.
 
 It has three kinds of caller, each with a bearer token:
-- **Managers** enter teams, shifts and hosts, and read costs, forecasts and shortages.
+- **Managers** enter teams, shifts, weekly patterns, absences and hosts, and read costs, forecasts and shortages.
 - **Each host's agent** reports on its machine, and gets an order in the reply. It runs outside the machine, since it's what starts it.
 - **The gateway** asks which host to send each person to.
 
@@ -14,7 +14,7 @@ It has three kinds of caller, each with a bearer token:
 
 Each setting is a list of `name:token` pairs, separated by commas. It listens on `HOST` and `PORT` (127.0.0.1:8080), and keeps its data in the folder `DATA` (data/).
 
-This sets up a shift that's just starting, reports a ready host, and places someone on it. It needs GNU `date`.
+This sets up a shift that's just starting, reports a ready host, and places someone on it. It then enters the next 100 days as a pattern, and a week's leave. It needs GNU `date`.
 
 ```sh
 api() { token=$1 method=$2 path=$3; shift 3; curl -s -w '\n' -X $method "127.0.0.1:8080$path" -H "Authorization: Bearer $token" "$@"; }
@@ -34,6 +34,13 @@ api a-long-random-gateway-token POST /sessions --json '{"person": "ann"}'    # {
 api $mia GET "/costs?from=$(at yesterday)&to=$(at now)"   # 1 hour
 api $mia GET /forecast                                    # 8 more
 api $mia GET /shortages                                   # short by 1
+
+day() { date -u -d "$1" +%F; }
+api $mia PUT /patterns/days --json '{"team": "returns", "people": ["ann", "bo"],
+  "weekdays": ["mon", "tue", "wed", "thu", "fri"], "starts": "09:00", "ends": "17:00", "zone": "America/Chicago",
+  "first_day": "'$(day '2 days')'", "last_day": "'$(day '101 days')'"}'      # {…,"kept_days":[]}
+api $mia POST /absences --json '{"person": "bo", "starts": "'$(at '7 days')'", "ends": "'$(at '14 days')'"}'
+api $mia GET "/shifts?from=$(at '7 days')&limit=1"        # {…,"away":["bo"],"pattern":"days"}
 ```
 
 ## The API
@@ -42,14 +49,24 @@ Times are RFC 3339, and a period includes its start but not its end. Names are 1
 | Managers | |
 |-|-|
 | `PUT /teams/NAME`, `GET /teams` | `software`, with any version in its name |
-| `POST /shifts`, `PUT /shifts/ID`, `DELETE /shifts/ID` | `team`, `starts`, `ends` and `people`. It's refused with `bad_length`, `unknown_team` or `double_booked` |
-| `GET /shifts?from=&limit=&cursor=` | Shifts by their start. Pass a page's `next` as the `cursor` |
+| `POST /shifts`, `PUT /shifts/ID`, `DELETE /shifts/ID` | `team`, `starts`, `ends` and `people`. It's refused with `bad_length`, `unknown_team`, `double_booked` or `too_many_shifts` |
+| `GET /shifts?from=&limit=&cursor=` | Shifts by their start. Pass a page's `next` as the `cursor`. Each also has its `pattern`, or null, and those of its people who are `away` |
+| `PUT /patterns/NAME` | `team`, `people`, `weekdays` (`mon` to `sun`), `starts` and `ends` (`00:00` to `23:59`), `zone` (an IANA name), and `first_day` and `last_day`, which are both included and cover 1 to 180 days |
+| `GET /patterns`, `DELETE /patterns/NAME` | Patterns by name. Deleting one removes its shifts, but those that have started or were changed by hand stay as single ones |
+| `POST /absences`, `DELETE /absences/ID` | `person`, `starts` and `ends`. It's `bad_length` unless that's over zero and at most 180 days. Absences may overlap |
+| `GET /absences?from=&limit=&cursor=` | The absences that end after `from`, by their start |
 | `PUT /hosts/NAME` | `places`, `hourly_price`, `startup_minutes` and `retired`. A retired host gets nobody new, and stops once it's empty |
 | `POST /hosts/NAME/key` | A `key` for the host's agent. It's shown once, and replaces the last |
 | `GET /hosts` | Each host's settings, order, held places and latest report |
 | `GET /costs?from=&to=` | The billing hours that started in that period, and their cost, by host and in all |
 | `GET /forecast?to=` | The same for the hours still to start. `to` is two weeks ahead by default, and 120 days at most |
 | `GET /shortages?to=` | Shifts likely to lack room. `short_by` people have no place at the start, `all_placed_at` is when they all will or null, and `suitable_places` counts the places that have the team's software |
+
+**A pattern** makes one shift on each of its weekdays, unless that shift would already have ended. Its times are local, and if `ends` isn't later it's on the next day. A time that the clocks repeat means the first, and one that they skip moves forward by the jump. The zones' rules are built into the program, so if a country changes its rules, build it with newer ones and save its patterns again.
+
+Saving a pattern again adds, changes and removes its shifts to match, and a day that stays keeps its id. It leaves a day alone if its shift has started, or a manager has changed or deleted it by its id, which is how to enter a holiday or a late night. The reply's `kept_days` lists those days whose shift hasn't ended. A save is all or nothing. It's refused as a single shift is, with the earliest day at fault in the message, or with `too_many_patterns`.
+
+**Someone is away** from each shift of theirs that starts during one of their absences. Plans, forecasts, shortages and the gateway do without them, but they stay in its `people` and still count for `double_booked`.
 
 The forecast and the shortages both name, in order, the hosts that something is wrong with. `silent_hosts` have stopped reporting, and are in no other list. `closed_hosts` are up, but went on refusing logins for more than three minutes while they were told to accept. Such a host is used again once it reports that it accepts logins, is starting or is off. `failing_hosts` have had three starts in a row that ended before they took logins. Each is only tried again 30 minutes after its latest failure, until it takes logins or a manager saves its settings, even unchanged. `stuck_hosts` are still on, and being billed, after more than ten minutes of being told to stop. The plan books nobody on a silent, closed or stuck host.
 
@@ -76,10 +93,10 @@ The forecast and the shortages both name, in order, the hosts that something is 
 
 Nobody can amend a bill, and it has one known limit even with a prompt provider: a restart that no report saw, in a rental's first ten minutes, is billed an hour short. NOTES.md says what happens if the provider's times are later than ten minutes.
 
-There may be 100 teams, 200 hosts in service with up to 100 places each, and 100 shifts a day of up to 200 people and 24 hours each. At that size a report took 15 to 25 ms. A 120-day forecast took 1 to 5 s, and with the longest names the server then needed 700 MB. The worst schedule that we could devise took about 15 s to forecast, and up to 0.3 s for a report.
+There may be 100 teams, 200 patterns, 200 hosts in service with up to 100 places each, and 100 shifts a day of up to 200 people and 24 hours each. At that size a report took 15 to 25 ms, even with 5,000 absences, and saving a 180-day pattern took about 0.5 s, which reports wait for. A 120-day forecast took 1 to 5 s, and with the longest names the server then needed 700 MB. The worst schedule that we could devise took about 15 s to forecast, and up to 0.3 s for a report.
 
 ## What's proved, and what's tested
-The numbers are those of the rules in NOTES.md. The proofs take the agents' reports and the store's library on trust, and some assume that the service's clock is between 2020 and 2099. They cover the functions that the routes call. Reading a request, signing in and writing the reply are only tested.
+The numbers are those of the rules in NOTES.md. The proofs take the agents' reports and the store's library on trust, and some assume that the service's clock is between 2020 and 2099. They cover the functions that the routes call. In the rules on sessions and plans, a shift's people are those who aren't away from it. Reading a request, signing in and writing the reply are only tested.
 
 **Stopping (1)**
 - A host's order is never `stop` while its latest report has a session, or while a place is held on it. A machine that's on also has to have reported that it refuses logins. This covers closed hosts too. A place is held for five minutes, unless the session begins or the machine goes off.
@@ -88,7 +105,7 @@ The numbers are those of the rules in NOTES.md. The proofs take the agents' repo
 - A new place is only held on a host that's ready, accepting, not retired, heard from within three minutes, has a place free, and has the software of the person's own team. That's the team of the shift that they're on, or else of one that starts within 15 minutes.
 - Someone whose shift is under way is only refused if no stored host could take them. Anyone who is sent back to a host has a session there.
 - Nobody is refused while they have a session on a host that isn't silent, or that plans count on after an outage and that wasn't silent before it. If that host has their team's software, they get no second session. If it doesn't, someone whose shift is under way is only sent back there when no host could take them.
-- No route can hold a place on a host that can't take it or for someone who isn't due with that team, or put someone on two shifts at once.
+- No route can hold a place on a host that can't take it or for someone who isn't due with that team.
 - Only tested: which of several hosts or sessions is chosen, that someone early gets a place and doesn't take one that's kept for others, and when an outage is taken to begin and end.
 
 **Costs (3)**
@@ -117,7 +134,15 @@ The numbers are those of the rules in NOTES.md. The proofs take the agents' repo
 - A host that has been found to be failing or stuck, and isn't silent, is in that list.
 - Only tested: counting the failures, finding that a host is stuck, that no other host is in those lists, and that the plan counts on no earlier start.
 
-**Checked at run time (6)**
-- On every change, it's checked that only a manager edits teams, shifts, hosts' settings and keys, that a host reports only for itself, and that every shift has a team.
+**Patterns and absences (12 and 13)**
+- No route can put someone on two shifts at once, even if they're away from one.
+- Saving a pattern never alters or removes a shift that has started, that's marked as changed by hand, or that isn't its own. It adds no shift on the day of one of its own that has started or is so marked, even if that one was deleted.
+- Deleting a pattern removes just its shifts that haven't started and aren't so marked, and alters no other.
+- Plans and the gateway leave someone out of a shift just when it starts during one of their absences.
+- Only tested: that changing or deleting a shift marks it, which shifts a pattern makes and at what times, that ids are kept, `kept_days`, a refusal's code and day, a shift's `away` list, and that being away gives the same plan as being taken off.
 
-The rest is only tested: who may call each route and so who sees the costs, how the plan groups people, and the forecast. The plan is greedy, so it isn't always the cheapest possible. The tests include whole simulated days with lost reports, wrong clocks, providers that lag and machines that are slow, fail to start or won't take logins, and drawn runs of failed starts, ignored stops and outages. They also have requests that race, crashes and disk faults, and the built server at its limits (test/largest.py, and slow/whole_season.sh for all 120 days).
+**Checked at run time (6 and 12)**
+- On every change, it's checked that only a manager edits teams, shifts, patterns, absences, hosts' settings and keys, that a host reports only for itself, and that every shift has a team.
+- It's also checked that a pattern's shift that has started is only changed along with a mark that it was by hand, and that such a mark lasts as long as its pattern.
+
+The rest is only tested: who may call each route and so who sees the costs, how the plan groups people, and the forecast. The plan is greedy, so it isn't always the cheapest possible. The tests include whole simulated days with lost reports, wrong clocks, providers that lag and machines that are slow, fail to start or won't take logins, and drawn runs of failed starts, ignored stops and outages, and of patterns and exceptions over a change of the clocks. They also have requests that race, crashes and disk faults, and the built server at its limits (test/largest.py, and slow/whole_season.sh for all 120 days and the longest patterns).
