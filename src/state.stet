@@ -23,7 +23,7 @@ pub type State {
   // Every rental but each host's latest, which is in its Host. The key is the host and the start.
   pub past_rentals: store.Table<(Text, Moment), Rental> = store.Table(),
 
-  // by id
+  // By id. No shift stores who is away from it, so an absence never has to edit one.
   pub absences: store.Table<Text, Absence, store.InMemory, AbsenceIndexes> = store.Table(),
 
   pub patterns: store.Table<Text, Pattern> = store.Table(),  // by name
