@@ -1,7 +1,7 @@
 # Notes
 
 ## Open questions about the spec
-- **Should a pattern that's deleted, and then saved again under the same name, remember what was done by hand?** It doesn't, since it's a new pattern. A holiday has to be entered again, and a shift that outlived the old pattern is a single one, which may make the save `double_booked`. The alternative is to keep those days for the name, but then nothing could ever give such a day back to a pattern.
+None.
 
 ## Rules that must always hold
 1. A host is never told to stop while it has an open session, or while someone is on their way to it.
@@ -17,6 +17,7 @@
 11. A host that's failing or stuck, and isn't silent, is named to the managers.
 12. Saving or deleting a pattern never undoes what a manager did to one shift, or alters a shift that has started.
 13. Nobody is on two shifts at once, however those were entered.
+14. An agent is only told to log someone off while a manager's request for that login on that host stands.
 
 ## Other rules
 Agents and the gateway
@@ -28,6 +29,7 @@ Patterns
 - A shift that hasn't started is removed if the pattern's new times for its day would already have ended. A day that's dropped and taken up again gets a new id.
 - A save is judged by the schedule that it would leave, so a day that's over or left alone can't be at fault. `unknown_team` comes first, even for a pattern that makes no shift. Otherwise the earliest local day at fault decides the refusal, whatever is wrong with later ones.
 - A pattern that would make a shift after 2099 is a 400, as that shift would be.
+- A pattern that's deleted and saved again under the same name is a new one. Its holidays have to be entered again, and a shift that outlived the old pattern is a single one, which may make the save `double_booked`.
 
 Absences
 - Being away goes only by when a shift starts. So an absence that begins during a shift doesn't take anyone off it.
@@ -39,7 +41,7 @@ Planning
 - A host is told to prepare its startup time plus five minutes before it's needed.
 - People are booked where they wait least, then where they add least cost, then beside those who finish closest to them. So a slow logout at a change of shift can cost more than was forecast.
 - A shift leaves room on the hosts that an overlapping team depends on, if it has somewhere else to go. When there's no room for both, the one that starts first is booked first.
-- Someone who stays past their shift is expected to stay as long again, up to an hour. Any other session that no shift explains is expected to last another hour.
+- Someone who stays past their shift is expected to stay as long again, up to an hour. Any other session that no shift explains is expected to last another hour. A session that's being logged off counts as over.
 - A place is kept for someone who hasn't come, until their shift ends or a manager takes them off it or marks them away.
 - Someone who is expected to still be logged in when their next shift starts keeps their place for it, if that host has its software. Someone who isn't logged in yet is booked afresh for each shift, so a shortage that they'll cause by staying on is only listed once they're placed.
 - A start that's overdue is expected to take as long again, so another host is prepared once that would be quicker. For the shifts that a host has kept waiting, that counts all its tries since it last took logins or was left alone for an hour. Such a host is still tried again if the only other choice is to wait for someone to leave.
@@ -52,7 +54,7 @@ Planning
 Closed hosts
 - A host is closed once it has reported for more than three minutes that it's ready and not accepting logins, and each of those reports before the latest was answered `accept`. That goes by each report's `at`, so a slow delivery doesn't close a host, and a gap in the reports doesn't end the wait.
 - It stays closed, whatever it's told next, until it reports that it accepts logins, is starting, or is off.
-- The plan books nobody new on it, and `suitable_places` leaves it out. People who have a session there still count as placed, and are still sent back to it.
+- The plan books nobody new on it, and `suitable_places` leaves it out. People who have a session there are still sent back to it, and count as placed unless it's being logged off.
 - Someone who only has a place held there doesn't count as placed. The hold still keeps the host on until it's given up.
 - It gets its orders as any host does on which nobody new is booked, so an empty one keeps its paid hour and then stops.
 - The forecast and the shortages list it in `closed_hosts`, even if it's retired. A silent host is listed only in `silent_hosts`.
@@ -76,6 +78,13 @@ Sessions
 - A held place is only given up on a report: that the session has begun, that five minutes have passed without it, or that the machine is off.
 - Logins are matched to the names on shifts whatever their case. Every session takes a place, whoever's it is.
 - A session that doesn't come through the gateway is only known from the next report, so until then its place may be given to someone else.
+
+Logging off
+- A request ignores the case of any letter, so `josé` covers `JOSÉ`. Accents and a domain still count.
+- Its five minutes go by the service's clock. A report that's refused doesn't end it, and it may be made on a host that's silent or retired.
+- Only plans count the session as over. Until a report no longer lists it, it takes a place that the gateway gives to nobody else, and its host is drained rather than stopped.
+- Someone who is logged off during their shift is planned for again, as if they hadn't come yet.
+- A request stands if the gateway sends its person to another host.
 
 Costs
 - A billing hour begins when the machine is started, and every 60 minutes after that until it's stopped.
