@@ -15,7 +15,7 @@ pub fn add_routes(edit router: http.Router<Text>) {
   router.with(http.Options { cpu: 1s }, group => group.write("POST /reports", receive))
 }
 
-data Answer is Json { order: Order }
+data Answer is Json { order: Order, log_off: List<Text>? }
 
 fn receive(agent: Agent, request: Request, news: Report) -> Response {
   // A report's time already tells a repeat apart, and a repeat mustn't get an old reply.
@@ -26,7 +26,9 @@ fn receive(agent: Agent, request: Request, news: Report) -> Response {
       fail refusal(e)
     }
 
-    http.json_of(200, Answer { order: machine.order })
+    logins = machine.logins_to_log_off(tx.now)
+    log_off = if logins.is_empty() { none } else { some(logins) }
+    http.json_of(200, Answer { order: machine.order, log_off })
   })
 }
 

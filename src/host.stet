@@ -1,10 +1,11 @@
 // One rented host: what its manager and its agent have said about it, and what it has been told.
 // Only this module can change a host's order, so its claims hold for every route.
-part starts, proofs/closing
+part log_offs, starts, proofs/closing
 
+import unicode
 import server/store
 import ./billing { Price, Rental }
-import ./report { Phase, Report }
+import ./report { Login, Phase, Report }
 import ./terms { Software, Time }
 
 pub type Places = Int where 1 <= it <= 100
@@ -65,6 +66,9 @@ pub type Host {
 
   // The `at` of the first report in a row that has the machine off.
   off_since: Moment? = none,
+
+  // Some of these may have run out since the latest report.
+  pub readonly log_offs: List<LogOff> = [],
 }
   // **Open sessions are left alone.** A host that's told to stop has no session, and refuses
   // logins, so that none can have begun since its report.
@@ -206,6 +210,7 @@ pub fn Host.record(edit self, news: Report, now: Moment) -> Rental? {
   @heard_at = now
   @opening = opening
   @starts = starts
+  @log_offs = @log_offs_after(news, now)
 
   // Only a report can end a hold. By the clock alone, its session may just not be reported yet.
   arrived = news.people()

@@ -8,7 +8,7 @@ import server/verbs { Verbs }
 import ./access { Manager }
 import ./billing { Price }
 import ./host { Host, Order, Places, Settings, StartupMinutes }
-import ./report { Report }
+import ./report { Login, Report }
 import ./state { database }
 import ./terms { Name }
 
@@ -19,6 +19,7 @@ pub fn add_routes(edit router: http.Router<Text>) {
   router.read("GET /hosts", list)
   router.write("PUT /hosts/:name", save)
   router.write("POST /hosts/:name/key", issue_key)
+  router.write("POST /hosts/:name/log_off", log_off)
 }
 
 data HostView {
@@ -30,6 +31,7 @@ data HostView {
   silent: Bool,
   order: Order,
   held_for: List<Text>,
+  log_off: List<Text>,
   report: Report?,
 }
 
@@ -46,6 +48,7 @@ fn view(name: Str, machine: Host, now: Moment) -> HostView {
     silent: machine.is_silent(now),
     order: machine.order,
     held_for: machine.holds.map(hold => hold.person),
+    log_off: machine.logins_to_log_off(now),
     report: machine.report,
   }
 }
@@ -89,5 +92,20 @@ fn issue_key(manager: Manager, request: Request, name: Name) -> Response {
     key = auth.new_token()
     state.host_keys.put(name, codec.hex(key.hash))
     http.json(201, json.object().put("host", name).finish()).with_token("key", key)
+  })
+}
+
+data LogOffInput is Json { login: Login }
+
+// The host's agent is told in the replies to its reports.
+fn log_off(manager: Manager, request: Request, name: Name, input: LogOffInput) -> Response {
+  database.write(request, manager.by, (state, tx) => {
+    var machine = error.found(state.hosts.get(name))
+    machine.ask_to_log_off(input.login, tx.now) catch _ {
+      fail error.conflict("That host's latest report doesn't list that login.", code: "no_session")
+    }
+
+    state.hosts.put(name, machine)
+    http.empty(204)
   })
 }

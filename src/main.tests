@@ -8,7 +8,7 @@ import server/scenarios {
   Reply, TestClient, anonymous, as_user, kill, move_clock, power_loss, start, wait,
 }
 import ./pattern { Pattern }
-import ./report { Report }
+import ./report { Report, Sessions }
 import ./samples { at, date, days, off, ready, refusing }
 import ./terms { Time }
 
@@ -1158,6 +1158,121 @@ test "whatever fails, a pattern is saved with all of its shifts or not at all" {
   })
 }
 
+// It's 19:10, and ann went home at 17:00 without logging off. Returns oak's agent.
+fn forgotten_session(sessions: Sessions = ["Ann"], places: Int = 2) -> TestClient {
+  add_team("returns", ["lacerte"])
+  _ = add_shift("returns", "09:00", "17:00", ["ann"])
+  oak = add_host("oak", places)
+  move_to(at("19:09"))
+  expect order_for(oak, refusing(at("19:10"), at("08:45"), sessions)) == "drain"
+  oak
+}
+
+fn post_log_off(name: Str, login: Str) -> Reply {
+  manager().post("/hosts/{name}/log_off", json.object().put("login", login).finish())
+}
+
+fn ask_to_log_off(login: Str = "ann") { expect post_log_off("oak", login).status() == 204 }
+
+// Reports these sessions, and returns the reply's `log_off`, or "" if it's left out. The time is
+// just after `clock`, so that five whole minutes have passed since a request at an earlier one.
+fn told(agent: TestClient, clock: Str, sessions: Sessions) -> Text {
+  wait(at(clock) + 200ms - Clock.now())
+  reply = send(agent, refusing(at(clock), at("08:45"), sessions))
+  expect reply.status() == 200
+  if reply.body.contains("log_off") { reply.json_at("log_off") } else { "" }
+}
+
+// Returns each host's `log_off`, as managers see it.
+fn shown() -> List<Text> { column(manager().get("/hosts"), "hosts", "log_off") }
+
+test "an agent is told to log someone off until their session has gone, even after a restart" {
+  is_restarted = each(false, true)
+  with_server(() => {
+    oak = forgotten_session()
+    expect shown() == ["[]"]
+    ask_to_log_off()
+    expect shown() == [`["Ann"]`]
+    if is_restarted {
+      power_loss()
+      start([])
+    }
+
+    expect told(oak, "19:11", ["Ann"]) == `["Ann"]`
+    expect told(oak, "19:12", []) == "" and shown() == ["[]"]
+  })
+}
+
+test "a request doesn't cover a session that begins after the last has gone" {
+  with_server(() => {
+    oak = forgotten_session()
+    ask_to_log_off()
+    expect told(oak, "19:11", []) == "" and told(oak, "19:12", ["Ann"]) == ""
+  })
+}
+
+test "a request ends five minutes after a manager last asked" {
+  (is_repeated, last, over) = each((false, "19:14:59", "19:15"), (true, "19:17:59", "19:18"))
+  with_server(() => {
+    oak = forgotten_session()
+    ask_to_log_off()
+    expect told(oak, "19:13", ["Ann"]) == `["Ann"]`
+    if is_repeated { ask_to_log_off() }
+    expect told(oak, last, ["Ann"]) == `["Ann"]`
+    wait(at(over) + 300ms - Clock.now())
+    expect shown() == ["[]"] and told(oak, over, ["Ann"]) == ""
+  })
+}
+
+test "logins are told as the report has them, once each, and only to their own host" {
+  with_server(() => {
+    sessions: Sessions = [`TAX\bo`, "Ann", "ann", "Ann"]
+    (oak, elm) = (forgotten_session(sessions), add_host("elm", 2))
+    expect told(elm, "19:10", ["ann"]) == ""
+    ask_to_log_off()
+    ask_to_log_off(`tax\bo`)
+    expect told(oak, "19:11", sessions) == `["TAX\\bo","Ann","ann"]`
+    expect told(elm, "19:11", ["ann"]) == "" and shown() == ["[]", `["TAX\\bo","Ann","ann"]`]
+    expect told(oak, "19:12", ["cy", "ANN", `Tax\Bo`, "bo"]) == `["ANN","Tax\\Bo"]`
+  })
+}
+
+test "a request ignores the case of any letter, but not its accent" {
+  with_server(() => {
+    sessions: Sessions = ["JOSÉ", "jose", "José"]
+    oak = forgotten_session(sessions)
+    ask_to_log_off("josÉ")
+    expect told(oak, "19:11", sessions) == `["JOSÉ","José"]`
+  })
+}
+
+test "a request needs a manager, a host and a login that it lists" {
+  with_server(() => {
+    oak = forgotten_session()
+    _ = add_host("elm", 2)
+    expect_refusal(post_log_off("oak", "bo"), 409, "no_session")
+    expect_refusal(post_log_off("elm", "ann"), 409, "no_session")
+    expect post_log_off("ash", "ann").status() == 404
+    expect post_log_off("oak", "").status() == 400
+    expect manager().post("/hosts/oak/log_off", "\{}").status() == 400
+    for other in [gateway(), oak] {
+      expect other.post("/hosts/oak/log_off", `{"login":"ann"}`).status() == 403
+    }
+
+    expect told(oak, "19:11", ["Ann"]) == ""
+  })
+}
+
+test "a request outlasts a report that's refused, and the saving of its host's settings" {
+  with_server(() => {
+    oak = forgotten_session()
+    ask_to_log_off()
+    expect_refusal(send(oak, refusing(at("19:09"), at("08:45"))), 409, "stale")
+    expect put_host("oak", 2, retired: true).json_at("log_off") == `["Ann"]`
+    expect told(oak, "19:11", ["Ann"]) == `["Ann"]`
+  })
+}
+
 // There's one firm, whose managers share everything, so this sets up a team with a shift and a
 // host. The next two tests find each route by themselves.
 fn set_up_team(name: Str) -> Customer {
@@ -1166,8 +1281,9 @@ fn set_up_team(name: Str) -> Customer {
   _ = add_absence(name, march(2, "00:00"), march(3, "00:00"))
   expect put_pattern(name, Pattern { ..days(), team: name, people: [name] }).status() == 200
   agent = add_host(name, 2)
-  _ = send(agent, ready(Clock.now(), at("08:45")))
+  _ = send(agent, ready(Clock.now(), at("08:45"), ["zed"]))
   expect ask_for_session(name).status() == 201
+  expect post_log_off(name, "zed").status() == 204
   expect costs("00:00", "23:00").status() == 200
   Customer {
     people: [manager(), gateway()],

@@ -43,6 +43,12 @@ pub fn add_shift(edit state: State, starts: Str, ends: Str, people: Roster, team
   state.shifts.put(people[0], Shift { team, starts: at(starts), ends: at(ends), people })
 }
 
+pub fn ask_to_log_off(edit state: State, name: Str, login: Str, now: Moment) {
+  var machine = state.hosts.get(name) else panic("that's a host")
+  machine.ask_to_log_off(login, now)
+  state.hosts.put(name, machine)
+}
+
 pub fn date(text: Str) -> time.Date { time.Date.parse(text) else panic("that's a date") }
 
 // Two working weeks, with a change of the clocks between them.

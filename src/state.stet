@@ -404,6 +404,15 @@ pub State is saved_state.Stored {
 
     tx.guard_rule("a host reports only for itself", own_reports)
 
+    well_asked = hosts.all_changes(before.hosts, (_, was, machine) => {
+      (machine else return true).log_offs.all(asked => {
+        (by_manager and asked.asked_at == tx.now)
+          or (was is some(earlier) and earlier.log_offs.has(asked))
+      })
+    })
+
+    tx.guard_rule("only a manager asks for a log-off, and only as of now", well_asked)
+
     well_placed = hosts.all_changes(before.hosts, (_, was, machine) => {
       (machine else return true).holds.all(hold => {
         earlier = was else return false

@@ -106,6 +106,26 @@ test "a host reports only for itself" {
   expect broken_by(office(), "host:elm", role, s => hear_from_oak(edit s, "09:00", "08:00")) == rule
 }
 
+test "only a manager asks for a log-off, and only as of now" {
+  var before = office()
+  before.record_report("oak", samples.ready(at("08:58"), at("08:00"), ["ann"]), at("08:58"))
+  if each(false, true) {
+    samples.ask_to_log_off(edit before, "oak", "ann", at("08:58"))
+  }
+
+  rule = "only a manager asks for a log-off, and only as of now"
+  for (caller, role, asked_at, broken) in [
+    ("mia", access.manager_role, "09:00", ""),
+    ("mia", access.manager_role, "09:00:01", rule),
+    ("gate", access.gateway_role, "09:00", rule),
+    ("host:oak", access.agent_role, "09:00", rule),
+  ] {
+    expect broken_by(before, caller, role, state => {
+      samples.ask_to_log_off(edit state, "oak", "ann", at(asked_at))
+    }) == broken
+  }
+}
+
 test "a rental is never lost, shortened or overlapped" {
   var before = office()
   hear_from_oak(edit before, "07:30", "07:00")
