@@ -85,6 +85,7 @@ Logging off
 - Only plans count the session as over. Until a report no longer lists it, it takes a place that the gateway gives to nobody else, and its host is drained rather than stopped.
 - Someone who is logged off during their shift is planned for again, as if they hadn't come yet.
 - A request stands if the gateway sends its person to another host.
+- Someone is only sent back once the end of their request has been saved. So while the disk takes no writes at all, the gateway gets a 5xx for them until the request runs out.
 
 Costs
 - A billing hour begins when the machine is started, and every 60 minutes after that until it's stopped.

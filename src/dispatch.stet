@@ -148,7 +148,7 @@ pub fn place(edit state: State, person: Str, now: Moment) -> Placement {
   // Going back to an open session needs no place and no shift, and works on a draining host.
   theirs = hosts_to_return_to(state, view, person, now)
   if theirs.first_where(at => view.machines[at].has_software(needs)) is some(at) {
-    return Placement { host: view.plan.hosts[at].name, held_until: none }
+    return send_back(edit state, view.plan.hosts[at].name, person, now)
   }
 
   duty = current else fail Refusal.no_shift
@@ -162,7 +162,7 @@ pub fn place(edit state: State, person: Str, now: Moment) -> Placement {
   chosen = choose_host(view, person, duty, needs, now) else {
     // A session that lacks some of their software is better than none.
     at = theirs.first() else fail Refusal.no_room
-    return Placement { host: view.plan.hosts[at].name, held_until: none }
+    return send_back(edit state, view.plan.hosts[at].name, person, now)
   }
 
   name = view.plan.hosts[chosen].name
@@ -172,6 +172,17 @@ pub fn place(edit state: State, person: Str, now: Moment) -> Placement {
   hold = machine.hold_place(person, duty.team, needs, now)
   state.hosts.put(name, machine)
   Placement { host: name, held_until: hold.expires }
+}
+
+// Someone who goes back to their session hasn't forgotten it, so they mustn't be logged off.
+fn send_back(edit state: State, name: Str, person: Str, now: Moment) -> Placement {
+  var machine = state.hosts.get(name) else panic("the plan's hosts are the state's")
+  if machine.is_logging_off(person, now) {
+    machine.cancel_log_off(person)
+    state.hosts.put(name, machine)
+  }
+
+  Placement { host: name, held_until: none }
 }
 
 spec fn is_on_shift(state: State, person: Str, now: Moment) -> Bool {

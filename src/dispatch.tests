@@ -2,7 +2,7 @@ import server/saved_state
 import ./access
 import ./forecast
 import ./host { Order }
-import ./samples { add_shift, at, off, office, ready, refusing }
+import ./samples { add_shift, ask_to_log_off, at, off, office, ready, refusing }
 import ./schedule { Shift, Team }
 import ./terms { Time }
 
@@ -543,6 +543,34 @@ test "someone whose place is held on a closed host is planned for elsewhere, and
   expect forecast.shortages(view, now, at("23:00")).map(it => it.short_by) == [1]
   expect view.plan.hosts[0].runs.map(run => run.paid_until) == [at("09:45")]
   expect order(edit state, "elm", refusing(at("09:42"), at("08:45"))) == :stop
+}
+
+fn to_log_off(state: State, name: Str, now: Moment) -> List<Text> {
+  (state.hosts.get(name) else panic("that's a host")).logins_to_log_off(now)
+}
+
+test "going back to a session ends only that person's request, and only on that host" {
+  var state = office(["elm", "oak"])
+  now = at("19:10")
+  for name in ["elm", "oak"] {
+    _ = order(edit state, name, refusing(now, at("08:45"), ["Émile", "bo"]))
+    for login in ["émile", "bo"] { ask_to_log_off(edit state, name, login, now) }
+  }
+
+  expect place(edit state, "Émile", now) == Placement { host: "elm", held_until: none }
+  expect to_log_off(state, "elm", now) == ["bo"]
+  expect to_log_off(state, "oak", now) == ["Émile", "bo"]
+}
+
+test "a request on a host that lacks someone's software only ends if they're sent back to it" {
+  var state = office(["elm", "oak"])
+  add_shift(edit state, "09:00", "17:00", ["ann"])
+  (now, is_elm_up) = (at("10:00"), each(false, true))
+  _ = order(edit state, "oak", Report { ..ready(now, at("08:45"), ["ann"]), software: ["drake"] })
+  _ = order(edit state, "elm", if is_elm_up { ready(now, at("09:30")) } else { off(now) })
+  ask_to_log_off(edit state, "oak", "ann", now)
+  expect host_for(edit state, "ann", "10:00") == if is_elm_up { "elm" } else { "oak" }
+  expect to_log_off(state, "oak", now).has("ann") == is_elm_up
 }
 
 type Minutes = Int where 0 <= it <= 70

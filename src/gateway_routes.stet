@@ -26,6 +26,8 @@ fn place(gateway: Gateway, request: Request, arrival: Arrival) -> Response {
       fail refusal(e)
     }
 
+    // Going back to a session may end a request to log off, and a full store mustn't prevent it.
+    if placed.held_until is none { tx.allow_when_full() }
     view = PlacementView { host: placed.host, held_until: placed.held_until }
     if placed.held_until is none { http.json_of(200, view) } else { http.json_of(201, view) }
   })

@@ -18,6 +18,15 @@ pub fn Host.ask_to_log_off(edit self, login: Str, now: Moment) {
   @log_offs.push(asked)
 }
 
+pub fn Host.is_logging_off(self, login: Str, now: Moment) -> Bool {
+  @leaving(now).has(unicode.fold_simple(login))
+}
+
+pub fn Host.cancel_log_off(edit self, login: Str) {
+  folded = unicode.fold_simple(login)
+  @log_offs.retain(it => it.login != folded)
+}
+
 // Returns what the agent is to log off, spelled and ordered as in its latest report.
 pub fn Host.logins_to_log_off(self, now: Moment) -> List<Text> {
   leaving = @leaving(now)

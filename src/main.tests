@@ -5,7 +5,7 @@ import time
 import server/access_test { Customer }
 import server/request_search
 import server/scenarios {
-  Reply, TestClient, anonymous, as_user, kill, move_clock, power_loss, start, wait,
+  Reply, TestClient, anonymous, as_user, kill, move_clock, power_loss, set_disk_fault, start, wait,
 }
 import ./pattern { Pattern }
 import ./report { Report, Sessions }
@@ -1208,6 +1208,30 @@ test "a request doesn't cover a session that begins after the last has gone" {
     oak = forgotten_session()
     ask_to_log_off()
     expect told(oak, "19:11", []) == "" and told(oak, "19:12", ["Ann"]) == ""
+  })
+}
+
+test "a request ends when the gateway sends that person back" {
+  with_server(() => {
+    oak = forgotten_session()
+    ask_to_log_off()
+    wait_until("19:10:30")
+    expect sent_to("ann") == (200, "oak")
+    power_loss()
+    start([])
+    expect told(oak, "19:11", ["Ann"]) == ""
+  })
+}
+
+test "while nothing can be saved, going back to a session only waits for a request that stands" {
+  with_server(() => {
+    oak = forgotten_session(["Ann", "bo"])
+    ask_to_log_off()
+    expect told(oak, "19:14", ["Ann", "bo"]) == `["Ann"]`
+    set_disk_fault(:full)
+    expect ask_for_session("ann").status() == 507 and sent_to("bo") == (200, "oak")
+    wait_until("19:15:01")
+    expect sent_to("ann") == (200, "oak")
   })
 }
 
