@@ -573,6 +573,45 @@ test "a request on a host that lacks someone's software only ends if they're sen
   expect to_log_off(state, "oak", now).has("ann") == is_elm_up
 }
 
+test "a session that's being logged off keeps its place, and its host, until it has gone" {
+  var state = office(["oak"])
+  _ = order(edit state, "oak", refusing(at("19:43"), at("08:45"), ["ann", "zed"]))
+  for login in ["ann", "zed"] { ask_to_log_off(edit state, "oak", login, at("19:43")) }
+  expect order(edit state, "oak", refusing(at("19:44:59"), at("08:45"), ["ann", "zed"])) == :drain
+  view = outlook.survey(state, at("19:44:59"), at("23:00"))
+  expect view.plan.hosts[0].runs.map(run => run.paid_until) == [at("19:45")]
+
+  add_shift(edit state, "19:45", "23:00", ["bo"])
+  expect order(edit state, "oak", ready(at("19:45"), at("08:45"), ["ann", "zed"])) == :accept
+  expect host_for(edit state, "bo", "19:45") fails Refusal.no_room
+  _ = order(edit state, "oak", ready(at("19:46"), at("08:45"), ["zed"]))
+  expect host_for(edit state, "bo", "19:46") == "oak"
+}
+
+test "someone who is logged off during their shift is planned for afresh" {
+  var state = office(["elm", "oak"])
+  _ = state.hosts.update("oak", oak => { oak.settings.hourly_price = 2 })
+  add_shift(edit state, "09:00", "17:00", ["ann"])
+  _ = order(edit state, "elm", ready(at("10:00"), at("09:30")))
+  expect order(edit state, "oak", ready(at("10:00"), at("08:45"), ["ann"])) == :accept
+  ask_to_log_off(edit state, "oak", "ann", at("10:00"))
+  expect order(edit state, "oak", ready(at("10:01"), at("08:45"), ["ann"])) == :drain
+  view = outlook.survey(state, at("10:01"), at("23:00"))
+  expect view.plan.bookings_of("ann").map(booking => booking.host) == [0]
+}
+
+test "a drained host is only opened for someone who awaits a log-off once the request runs out" {
+  var state = office(["elm", "oak"])
+  add_shift(edit state, "09:00", "17:00", ["ann", "bo"])
+  for minute in 0..=5 {
+    now = at("10:00") + minute * 1m
+    _ = order(edit state, "elm", ready(now, at("08:45"), ["ann", "zed"]))
+    if minute == 0 { ask_to_log_off(edit state, "elm", "zed", now) }
+    expect order(edit state, "oak", refusing(now, at("08:45"), ["cy"]))
+      == if minute < 5 { :drain } else { :accept }
+  }
+}
+
 type Minutes = Int where 0 <= it <= 70
 type Someone = ann | bo | cy | stranger
 

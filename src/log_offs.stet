@@ -39,6 +39,16 @@ pub fn Host.logins_to_log_off(self, now: Moment) -> List<Text> {
   found.into_list()
 }
 
+// Returns whose each session is, apart from those that are being logged off. Plans go by this, but
+// it's never safe to stop a host or give a place away on it.
+pub fn Host.lasting_sessions(self, now: Moment) -> List<Text> {
+  leaving = @leaving(now)
+  if leaving.is_empty() { return @sessions() }
+  @logins()
+    .filter(login => not leaving.has(unicode.fold_simple(login)))
+    .map(login => login.lower_ascii())
+}
+
 fn Host.logins(self) -> [Login] { (@report else return []).sessions }
 
 // Returns the folded login of each request that stands.

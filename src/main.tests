@@ -1186,13 +1186,15 @@ fn told(agent: TestClient, clock: Str, sessions: Sessions) -> Text {
 // Returns each host's `log_off`, as managers see it.
 fn shown() -> List<Text> { column(manager().get("/hosts"), "hosts", "log_off") }
 
+fn forecast_hours() -> Int { manager().get("/forecast").int_at("hours") }
+
 test "an agent is told to log someone off until their session has gone, even after a restart" {
   is_restarted = each(false, true)
   with_server(() => {
     oak = forgotten_session()
-    expect shown() == ["[]"]
+    expect shown() == ["[]"] and forecast_hours() == 1
     ask_to_log_off()
-    expect shown() == [`["Ann"]`]
+    expect shown() == [`["Ann"]`] and forecast_hours() == 0
     if is_restarted {
       power_loss()
       start([])
@@ -1200,6 +1202,40 @@ test "an agent is told to log someone off until their session has gone, even aft
 
     expect told(oak, "19:11", ["Ann"]) == `["Ann"]`
     expect told(oak, "19:12", []) == "" and shown() == ["[]"]
+  })
+}
+
+test "a host whose forgotten session is logged off uses its paid hour, and then stops" {
+  with_server(() => {
+    oak = forgotten_session()
+    ask_to_log_off()
+    expect order_for(oak, refusing(at("19:11"), at("08:45"), ["Ann"])) == "drain"
+    expect order_for(oak, refusing(at("19:12"), at("08:45"))) == "accept"
+    for now in minutes("19:13", "19:39") {
+      expect order_for(oak, ready(now, at("08:45"))) == "accept"
+    }
+
+    expect order_for(oak, ready(at("19:40"), at("08:45"))) == "drain"
+    expect order_for(oak, refusing(at("19:41"), at("08:45"))) == "stop"
+    stopped = Report { ..off(at("19:42")), started_at: at("08:45"), stopped_at: at("19:41:30") }
+    expect order_for(oak, stopped) == "stop" and costs("00:00", "23:59").int_at("hours") == 11
+  })
+}
+
+test "a shift isn't short of a place that a session being logged off has" {
+  with_server(() => {
+    oak = forgotten_session(places: 1)
+    _ = add_shift("returns", "19:30", "23:00", ["bo"])
+    expect shortage() == (1, some(at("20:10")), 1)
+    ask_to_log_off()
+    expect has_no_shortage()
+
+    expect order_for(oak, refusing(at("19:11"), at("08:45"))) == "accept"
+    for now in minutes("19:12", "19:30") {
+      expect order_for(oak, ready(now, at("08:45"))) == "accept"
+    }
+
+    expect sent_to("bo") == (201, "oak")
   })
 }
 
@@ -1219,7 +1255,7 @@ test "a request ends when the gateway sends that person back" {
     expect sent_to("ann") == (200, "oak")
     power_loss()
     start([])
-    expect told(oak, "19:11", ["Ann"]) == ""
+    expect told(oak, "19:11", ["Ann"]) == "" and forecast_hours() == 1
   })
 }
 
@@ -1242,9 +1278,10 @@ test "a request ends five minutes after a manager last asked" {
     ask_to_log_off()
     expect told(oak, "19:13", ["Ann"]) == `["Ann"]`
     if is_repeated { ask_to_log_off() }
-    expect told(oak, last, ["Ann"]) == `["Ann"]`
+    expect told(oak, last, ["Ann"]) == `["Ann"]` and forecast_hours() == 0
     wait(at(over) + 300ms - Clock.now())
-    expect shown() == ["[]"] and told(oak, over, ["Ann"]) == ""
+    expect shown() == ["[]"] and forecast_hours() == 1
+    expect told(oak, over, ["Ann"]) == "" and forecast_hours() == 1
   })
 }
 
@@ -1304,7 +1341,7 @@ fn set_up_team(name: Str) -> Customer {
   _ = add_shift(name, "09:00", "17:00", [name])
   _ = add_absence(name, march(2, "00:00"), march(3, "00:00"))
   expect put_pattern(name, Pattern { ..days(), team: name, people: [name] }).status() == 200
-  agent = add_host(name, 2)
+  agent = add_host(name, 3)
   _ = send(agent, ready(Clock.now(), at("08:45"), ["zed"]))
   expect ask_for_session(name).status() == 201
   expect post_log_off(name, "zed").status() == 204

@@ -1,6 +1,6 @@
 // Turns the stored shifts and reports into what the planner needs, and makes a plan. The guesses
 // about how long people and machines will take are all here. A shift is always a `Staffing`, which
-// leaves out anyone who is away.
+// leaves out anyone who is away, and a session that's being logged off counts as over.
 part proofs/outlook
 
 import ./host { Host }
@@ -178,11 +178,12 @@ spec fn count_unplaced(shift: Staffing, state: State, machines: [Host], now: Mom
   shift.people.size - shift.people.count(person => has_place(person, state, machines, now))
 }
 
-// They have a session, or a place that's held on a host that isn't closed.
+// They have a session that isn't being logged off, or a place that's held on a host that isn't
+// closed.
 spec fn has_place(person: Str, state: State, machines: [Host], now: Moment) -> Bool {
   any machine in machines {
     state.is_in_touch(machine, now)
-      and (machine.sessions().has(person)
+      and (machine.lasting_sessions(now).has(person)
         or (not machine.is_closed() and any hold in machine.holds { hold.person == person }))
   }
 }
@@ -222,7 +223,7 @@ pub fn Outlook.needs(self, name: Str, now: Moment) -> Bool {
 
   at = @plan.hosts.find_where(it => it.name == name) else return false
   @plan.hosts[at].runs.any(run => run.is_booked and run.started <= now)
-    or @machines[at].sessions().any(person => @duty_of(person, now) is not none)
+    or @machines[at].lasting_sessions(now).any(person => @duty_of(person, now) is not none)
 }
 
 // `shifts` is in the order that they start, and nobody is on two at once.
@@ -343,8 +344,9 @@ fn list_installed(machines: [Host]) -> Map<Text, List<Bool>> {
 }
 
 // A place that's held on a closed host is no use, since its person can't log in there.
-fn expected_users(machine: Host) -> List<Text> {
-  if machine.is_closed() { machine.sessions() } else { machine.occupants() }
+fn expected_users(machine: Host, now: Moment) -> List<Text> {
+  present = machine.lasting_sessions(now)
+  if machine.is_closed() { present } else { present + machine.holds.map(hold => hold.person) }
 }
 
 // The hosts on which someone has a place, and when they're expected to leave.
@@ -368,7 +370,7 @@ fn stays_at(
   var stays = Map<Text, Stay>()
   for at, machine in machines {
     if not state.is_in_touch(machine, now) { continue }
-    for person in expected_users(machine) {
+    for person in expected_users(machine, now) {
       until = expected_finish(duties.get(person), now)
       stays.get_or_insert(person, Stay { hosts: [], until }).hosts.push(at)
     }
@@ -414,14 +416,14 @@ fn supply(
   claim is_offered_at_once(result, machine, is_in_touch, now)
   claim if machine.is_closed() { result.free_at.is_empty() }
 
-  // Places that are in use aren't offered as free.
+  // Places that are in use aren't offered as free, unless their sessions are being logged off.
   claim if is_time(now) {
     result.free_at.count(free => free <= now)
-      <= max(machine.settings.places - machine.sessions().size, 0)
+      <= max(machine.settings.places - machine.lasting_sessions(now).size, 0)
   }
 
   settings = machine.settings
-  finishes = expected_users(machine)
+  finishes = expected_users(machine, now)
     .map(person => stays.get(person)?.until else expected_finish(duties.get(person), now))
     .sorted()
 
