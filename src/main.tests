@@ -1334,6 +1334,36 @@ test "a request outlasts a report that's refused, and the saving of its host's s
   })
 }
 
+test "requests, a report and a return at the same time each keep their effect" {
+  with_server(() => {
+    oak = forgotten_session(["Ann", "bo", "cy", "di"])
+    ask_to_log_off("cy")
+    statuses = simulate(only: [], () => tasks.map_index(5, i => match i {
+      0 => post_log_off("oak", "ann").status()
+      1 => post_log_off("oak", "bo").status()
+      2 => post_log_off("oak", "di").status()
+      3 => ask_for_session("cy").status()
+      else => send(oak, refusing(at("19:10:01"), at("08:45"), ["Ann", "bo", "cy"])).status()
+    }))
+
+    // Di's session had gone either before her request, or after it.
+    expect statuses == [204, 204, 204, 200, 200] or statuses == [204, 204, 409, 200, 200]
+    expect told(oak, "19:11", ["Ann", "bo", "cy", "di"]) == `["Ann","bo"]`
+  })
+}
+
+test "whatever fails, someone who was sent back isn't logged off" {
+  with_server(() => {
+    oak = forgotten_session()
+    ask_to_log_off()
+    reply = simulate(() => ask_for_session("ann"))
+    wait(1s)
+    if reply.end is :status(200) {
+      expect send(oak, refusing(Clock.now(), at("08:45"), ["Ann"])).body == `{"order":"drain"}`
+    }
+  })
+}
+
 // There's one firm, whose managers share everything, so this sets up a team with a shift and a
 // host. The next two tests find each route by themselves.
 fn set_up_team(name: Str) -> Customer {
