@@ -2,7 +2,8 @@
 # Runs the built server at its limits: 200 hosts of 100 places, 100 teams, and 100 shifts of 200
 # people each day, with names of the greatest length, and then 5,000 absences and 200 patterns. DAYS
 # says for how many days there are single shifts, and PATTERN_DAYS how many each pattern covers.
-# slow/whole_season.sh runs all 120 and 180.
+# Last, CROWDED hosts get 500 sessions each, and are asked to log some off. slow/whole_season.sh runs
+# all 120, 180 and 200.
 import http.client
 import json
 import os
@@ -15,6 +16,7 @@ from datetime import datetime, timedelta, timezone
 PORT = int(os.environ["PORT"])
 DAYS = int(os.environ.get("DAYS", 7))
 PATTERN_DAYS = int(os.environ.get("PATTERN_DAYS", 7))
+CROWDED = int(os.environ.get("CROWDED", 20))
 MANAGER, GATEWAY = "token-of-mia-the-manager", "token-of-the-gateway"
 slowest = {}
 
@@ -41,6 +43,8 @@ def call(token, method, path, body=None, expect=200):
     text = response.read()
     connection.close()
     route = method + " /" + path.split("?")[0].split("/")[1]
+    if path.endswith("/log_off"):
+        route += "/log_off"
     slowest[route] = max(slowest.get(route, 0), time.monotonic() - began)
     assert response.status == expect, (method, path, response.status, text[:500])
     return json.loads(text) if text else None
@@ -145,6 +149,28 @@ def report_off(i, seconds_ahead, **times):
     return call(keys[i], "POST", "/reports", {**news, **times})["order"]
 
 
+def logins(i):
+    return [f"{i}-{j}".rjust(100, "X") for j in range(500)]
+
+
+# Returns the logins that each host is told to log off.
+def time_crowded_reports(when):
+    began = time.monotonic()
+    told = []
+    for i in range(CROWDED):
+        news = {
+            "at": stamp(now() + timedelta(seconds=110)),
+            "phase": "ready",
+            "started_at": stamp(first_start),
+            "accepts_logins": True,
+            "software": software(i, 100),
+            "sessions": logins(i),
+        }
+        told.append(call(keys[i], "POST", "/reports", news).get("log_off", []))
+    print(f"a round of {CROWDED} reports took {time.monotonic() - began:.1f} s {when}")
+    return told
+
+
 first_start = now() - timedelta(minutes=90)
 server = start()
 try:
@@ -210,6 +236,18 @@ try:
     call(MANAGER, "DELETE", "/patterns/pattern-0", expect=204)
     call(MANAGER, "DELETE", f"/absences/{absences[0]}", expect=204)
     assert sum(shift["pattern"] is not None for shift in every("shifts")) == 199 * PATTERN_DAYS
+
+    assert time_crowded_reports("as the hosts get 500 sessions each") == [[]] * CROWDED
+    leaving = [logins(0)] + [logins(i)[-1:] for i in range(1, CROWDED)]
+    for i in range(CROWDED):
+        for login in leaving[i]:
+            call(MANAGER, "POST", f"/hosts/host-{i}/log_off", {"login": login.lower()}, expect=204)
+    assert time_crowded_reports("with a log-off on each") == leaving
+    assert call(GATEWAY, "POST", "/sessions", {"person": leaving[0].pop()})["host"] == "host-0"
+    shown = {host["name"]: host["log_off"] for host in call(MANAGER, "GET", "/hosts")["hosts"]}
+    assert shown == {f"host-{i}": leaving[i] if i < CROWDED else [] for i in range(200)}
+    assert call(MANAGER, "GET", f"/forecast?to={to}")["hours"] > 0
+    call(MANAGER, "GET", f"/shortages?to={to}")
 
     server.terminate()
     assert server.wait(30) == 0
