@@ -19,6 +19,7 @@ pub fn answer(edit state: State, name: Str, news: Report, now: Moment) -> Host {
       and (old state.hosts).row(name) is some(before)
       and host.is_billed_as_reported(before, news, now, result)
       and host.opening_follows(before, result)
+      and host.log_offs_follow(before, news, now, result)
   }
 
   // **A host that nobody needs stays on for the hour that's been paid for,** whatever the plan
@@ -32,8 +33,12 @@ pub fn answer(edit state: State, name: Str, news: Report, now: Moment) -> Host {
     result.order is :prepare | :accept
   }
 
-  // **It stops before the next,** and then stays off.
-  claim if succeeds and is_time(now) and news.sessions.is_empty() and result.holds.is_empty() {
+  // **It stops before the next,** and then stays off. A session that's being logged off is no
+  // reason to keep it open.
+  claim if succeeds
+      and is_time(now)
+      and (every login in news.sessions { result.has_request(login, now) })
+      and result.holds.is_empty() {
     is_unpaid = if minute_of_rental(result, now) is some(minute) {
       minute >= 55
     } else {
@@ -52,6 +57,9 @@ pub fn answer(edit state: State, name: Str, news: Report, now: Moment) -> Host {
   prove if is_time(now) and machine.is_spare(now) and is_needed {
     has_work_soon(state, machine, now)
   }
+
+  prove machine.lasting_sessions(now).is_empty()
+    or not every login in news.sessions { machine.has_request(login, now) }
 
   machine.give_order(is_needed, now)
   state.hosts.put(name, machine)
@@ -102,6 +110,11 @@ pub fn place(edit state: State, person: Str, now: Moment) -> Placement {
   // Anyone else who is sent to a host has a session there.
   claim if succeeds and result.held_until is none {
     state.hosts.row(result.host) is some(machine) and machine.sessions().has(person)
+  }
+
+  // **They aren't then logged off from it.**
+  claim if succeeds and result.held_until is none {
+    state.hosts.row(result.host) is some(machine) and not machine.has_request(person, now)
   }
 
   // **Nobody on a shift is turned away while a host that suits them has a free place.**

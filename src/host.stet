@@ -184,6 +184,8 @@ pub fn Host.record(edit self, news: Report, now: Moment) -> Rental? {
     @is_closed()
   }
 
+  claim if succeeds { log_offs_follow(old self, news, now, self) }
+
   // proofs/closing.stet shows what this means over any number of reports.
   claim if succeeds { opening_follows(old self, self) }
 
@@ -195,6 +197,7 @@ pub fn Host.record(edit self, news: Report, now: Moment) -> Rental? {
   opening = @opening_after(news)
   starts = @starts_after(news, past is not none and @running_rental() is not none, now)
   @wait = @wait_after(news, now)
+  @log_offs = @log_offs_after(news, now)
   @told_to_stop_at = if @is_stopping() { @told_to_stop_at else @report?.at } else { none }
 
   // An order to stop lapses if the machine has been started again since, or is in use after all.
@@ -210,7 +213,6 @@ pub fn Host.record(edit self, news: Report, now: Moment) -> Rental? {
   @heard_at = now
   @opening = opening
   @starts = starts
-  @log_offs = @log_offs_after(news, now)
 
   // Only a report can end a hold. By the clock alone, its session may just not be reported yet.
   arrived = news.people()
@@ -515,7 +517,8 @@ pub fn Host.give_order(edit self, is_needed: Bool, now: Moment) {
   @order = order
 }
 
-// Nobody is on it or on their way, and it's off or in the last five minutes of a billing hour.
+// Nobody is staying on it or on their way, and it's off or in the last five minutes of a billing
+// hour.
 pub spec fn Host.is_spare(self, now: Moment) -> Bool {
   is_unpaid = if @rental is some(current) and current.is_running {
     current.started <= now and minute_of_hour(current.started, now) >= 55
@@ -523,7 +526,7 @@ pub spec fn Host.is_spare(self, now: Moment) -> Bool {
     @back_on_at is none and @order is not :prepare
   }
 
-  is_unpaid and @holds.is_empty() and @report is some(latest) and latest.sessions.is_empty()
+  is_unpaid and @holds.is_empty() and @report is not none and @lasting_sessions(now).is_empty()
 }
 
 pub spec fn minute_of_hour(started: Moment, now: Moment) -> Int {

@@ -32,6 +32,9 @@
 //   every route to that.
 // - Someone who is away is planned for, or given a new session. Plans and the gateway only read
 //   `State.staffing`, which leaves them out.
+// - Someone is logged off without a manager's request that stands. `Host.logins_to_log_off` claims
+//   that they aren't, `dispatch.answer` and `dispatch.place` that a request ends when it should,
+//   and `State.rules` guards who makes one.
 // - A caller does another's work. access.stet refuses that, and `State.rules` guards the data.
 
 import cores

@@ -181,6 +181,7 @@ spec fn count_unplaced(shift: Staffing, state: State, machines: [Host], now: Mom
 // They have a session that isn't being logged off, or a place that's held on a host that isn't
 // closed.
 spec fn has_place(person: Str, state: State, machines: [Host], now: Moment) -> Bool {
+  opaque
   any machine in machines {
     state.is_in_touch(machine, now)
       and (machine.lasting_sessions(now).has(person)

@@ -279,6 +279,7 @@ pub fn State.record_report(edit self, name: Str, news: Report, now: Moment) {
       and after.report == news
       and host.is_billed_as_reported(before, news, now, after)
       and host.opening_follows(before, after)
+      and host.log_offs_follow(before, news, now, after)
   }
 
   var machine = @hosts.get(name) else panic("a host is never removed")
