@@ -1,7 +1,7 @@
 # Notes
 
 ## Open questions about the spec
-None.
+- **Should a drained host be opened for someone whose planned place is still being logged off?** It isn't, since plans count that session as over. They get a free place on any host that's accepting, and otherwise `no_room` until the agent reports the log-off, or the request runs out and the plan turns to another host. Rule 4 is read, as before, as being about hosts that are accepting. Opening the other would spare that wait, but could keep it on for the whole shift.
 
 ## Rules that must always hold
 1. A host is never told to stop while it has an open session, or while someone is on their way to it.
@@ -83,7 +83,6 @@ Logging off
 - A request ignores the case of any letter, so `josé` covers `JOSÉ`. Accents and a domain still count.
 - Its five minutes go by the service's clock. A report that's refused doesn't end it, and it may be made on a host that's silent or retired.
 - Only plans count the session as over. Until a report no longer lists it, it takes a place that the gateway gives to nobody else, and its host is drained rather than stopped.
-- So someone who is booked on that place waits for the log-off, and no other host is started or opened for them until the request has run out. They still get a free place on any host that's accepting.
 - Someone who is logged off during their shift is planned for again, as if they hadn't come yet.
 - A request stands if the gateway sends its person to another host.
 - Someone is only sent back once the end of their request has been saved. So while the disk takes no writes at all, the gateway gets a 5xx for them until the request runs out.

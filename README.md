@@ -3,7 +3,7 @@
 An HTTP service, written in Stet, that starts and drains rented remote desktop hosts around a tax office's shifts. It groups people who finish at similar times, uses each hour that's been paid for, and leaves open sessions alone.
 
 It has three kinds of caller, each with a bearer token:
-- **Managers** enter teams, shifts, weekly patterns, absences and hosts, and read costs, forecasts and shortages.
+- **Managers** enter teams, shifts, weekly patterns, absences and hosts, read costs, forecasts and shortages, and have forgotten sessions logged off.
 - **Each host's agent** reports on its machine, and gets an order in the reply. It runs outside the machine, since it's what starts it.
 - **The gateway** asks which host to send each person to.
 
@@ -57,7 +57,8 @@ Times are RFC 3339, and a period includes its start but not its end. Names are 1
 | `GET /absences?from=&limit=&cursor=` | The absences that end after `from`, by their start |
 | `PUT /hosts/NAME` | `places`, `hourly_price`, `startup_minutes` and `retired`. A retired host gets nobody new, and stops once it's empty |
 | `POST /hosts/NAME/key` | A `key` for the host's agent. It's shown once, and replaces the last |
-| `GET /hosts` | Each host's settings, order, held places and latest report |
+| `POST /hosts/NAME/log_off` | `login`, whatever its case. It's a 204 if the host's latest report lists it, and otherwise a 409 `no_session` |
+| `GET /hosts` | Each host's settings, order, held places, `log_off` list and latest report |
 | `GET /costs?from=&to=` | The billing hours that started in that period, and their cost, by host and in all |
 | `GET /forecast?to=` | The same for the hours still to start. `to` is two weeks ahead by default, and 120 days at most |
 | `GET /shortages?to=` | Shifts likely to lack room. `short_by` people have no place at the start, `all_placed_at` is when they all will or null, and `suitable_places` counts the places that have the team's software |
@@ -67,6 +68,8 @@ Times are RFC 3339, and a period includes its start but not its end. Names are 1
 Saving a pattern again adds, changes and removes its shifts to match, and a day that stays keeps its id. It leaves a day alone if its shift has started, or a manager has changed or deleted it by its id, which is how to enter a holiday or a late night. The reply's `kept_days` lists those days whose shift hasn't ended. A save is all or nothing. It's refused as a single shift is, with the earliest day at fault in the message, or with `too_many_patterns`.
 
 **Someone is away** from each shift of theirs that starts during one of their absences. Plans, forecasts, shortages and the gateway do without them, but they stay in its `people` and still count for `double_booked`.
+
+**A request to log someone off** covers all of that login's sessions on that host, and none elsewhere. While it stands, the host's agent is told to log them off, `GET /hosts` shows the same `log_off` list, and plans, forecasts and shortages count those sessions as over. The host still isn't stopped, nor the place given to anyone else, until a report shows that they've gone. A request outlasts a restart. It ends when a report doesn't list the login, when the gateway sends that person back to that host, or five minutes after a manager last asked.
 
 The forecast and the shortages both name, in order, the hosts that something is wrong with. `silent_hosts` have stopped reporting, and are in no other list. `closed_hosts` are up, but went on refusing logins for more than three minutes while they were told to accept. Such a host is used again once it reports that it accepts logins, is starting or is off. `failing_hosts` have had three starts in a row that ended before they took logins. Each is only tried again 30 minutes after its latest failure, until it takes logins or a manager saves its settings, even unchanged. `stuck_hosts` are still on, and being billed, after more than ten minutes of being told to stop. The plan books nobody on a silent, closed or stuck host.
 
@@ -91,9 +94,11 @@ The forecast and the shortages both name, in order, the hosts that something is 
 | `drain` | Refuse new logins, and let open sessions carry on and reconnect |
 | `stop` | Stop the machine, or leave it off |
 
+A reply may also have `log_off`, as in `{"order":"drain","log_off":["Ann"]}`. Whatever the order, the agent should then log off every session of those logins, including disconnected ones, and go on listing each until it has gone. They're spelled and ordered as in its report, with each spelling once. It should act at once, and never keep a list for later, since the person may come back. The field is repeated while the request stands, and left out if there's none.
+
 Nobody can amend a bill, and it has one known limit even with a prompt provider: a restart that no report saw, in a rental's first ten minutes, is billed an hour short. NOTES.md says what happens if the provider's times are later than ten minutes.
 
-There may be 100 teams, 200 patterns, 200 hosts in service with up to 100 places each, and 100 shifts a day of up to 200 people and 24 hours each. At that size a report took 15 to 25 ms, even with 5,000 absences, and saving a 180-day pattern took about 0.5 s, which reports wait for. A 120-day forecast took 1 to 5 s, and with the longest names the server then needed 700 MB. The worst schedule that we could devise took about 15 s to forecast, and up to 0.3 s for a report.
+There may be 100 teams, 200 patterns, 200 hosts in service with up to 100 places each, and 100 shifts a day of up to 200 people and 24 hours each. At that size a report took 15 to 25 ms, even with 5,000 absences, and saving a 180-day pattern took about 0.5 s, which reports wait for. A 120-day forecast took 1 to 5 s, and with the longest names the server then needed 700 MB. The worst schedule that we could devise took about 15 s to forecast, and up to 0.3 s for a report. With 500 sessions on every host a report took about 80 ms, or 100 ms when 76,000 of them were being logged off.
 
 ## What's proved, and what's tested
 The numbers are those of the rules in NOTES.md. The proofs take the agents' reports and the store's library on trust, and some assume that the service's clock is between 2020 and 2099. They cover the functions that the routes call. In the rules on sessions and plans, a shift's people are those who aren't away from it. Reading a request, signing in and writing the reply are only tested.
@@ -120,13 +125,14 @@ The numbers are those of the rules in NOTES.md. The proofs take the agents' repo
 **Paid hours (5)**
 - A host in service that has no session is kept on for the first 55 minutes of each billing hour, whatever the plan says. One that's already shutting down isn't called back.
 - In the last five minutes, the plan only wants an empty host if it has booked people there, for a shift that starts within the host's startup time and ten minutes. If no shift that the host has the software for is under way or that close, it's drained or stopped. The same holds for starting a host that's off and hasn't been told to prepare.
-- Only tested: that people who have a place aren't booked another, for this shift or their next, that an outage of the service starts no spare, when a host that has sessions is drained, and the paid hour of a machine that's started by hand or whose start the provider has yet to give.
+- A host is drained in the same way if all of its sessions are being logged off.
+- Only tested: that people who have a place aren't booked another, for this shift or their next, that an outage of the service starts no spare, when a host that has other sessions is drained, and the paid hour of a machine that's started by hand or whose start the provider has yet to give.
 
 **Closed hosts and shortages (7 and 8)**
 - A host is closed just when its reports have refused logins for more than three minutes while it was told to accept, and have refused them ever since.
 - The plan books nobody on a closed, stuck or retired host, one that it has lost touch with, or one without the team's software. It's in touch with any host that was heard within three minutes, and with others only for three minutes after a gap in all reports. It books only the places that it's offered, and none for two people at once.
 - If the plan leaves some of a shift's people with no place, it uses every suitable host that's off, in service, in touch and could be ready before the shift ends, unless it's failing and waiting for its next try. A place counts here however late in the shift it comes.
-- A shift is listed as short unless the plan books a place on time for each of its people who has no session, and no hold on a host that isn't closed.
+- A shift is listed as short unless the plan books a place on time for each of its people who has no session, or only ones that are being logged off, and no hold on a host that isn't closed.
 - Only tested: that the plan picks the shortest wait, that hosts which keep failing to start give way to a sound one, that a host it picks is told to prepare in time, and the lists of closed and silent hosts.
 
 **Failing and stuck hosts (9 and 11)**
@@ -141,8 +147,15 @@ The numbers are those of the rules in NOTES.md. The proofs take the agents' repo
 - Plans and the gateway leave someone out of a shift just when it starts during one of their absences.
 - Only tested: that changing or deleting a shift marks it, which shifts a pattern makes and at what times, that ids are kept, `kept_days`, a refusal's code and day, a shift's `away` list, and that being away gives the same plan as being taken off.
 
-**Checked at run time (6 and 12)**
+**Logging off (14)**
+- A host's `log_off` list has just those logins in its latest report for which it has a request, whatever their case, that's under five minutes old.
+- A request is taken just when that report lists the login, and no other login gains or loses one.
+- A report never adds or renews a request, and one that's taken ends those whose login it doesn't list. Someone whom the gateway sends back to a host then has no request standing there.
+- Only tested: the list's order and that each spelling is in it once, which spellings are the same login, that the gateway ends no other request, that a request outlasts a restart, and that the plan is what it would be had the session gone.
+
+**Checked at run time (6, 12 and 14)**
 - On every change, it's checked that only a manager edits teams, shifts, patterns, absences, hosts' settings and keys, that a host reports only for itself, and that every shift has a team.
 - It's also checked that a pattern's shift that has started is only changed along with a mark that it was by hand, and that such a mark lasts as long as its pattern.
+- A request to log off is only made or renewed by a manager, and only with the time of that change.
 
-The rest is only tested: who may call each route and so who sees the costs, how the plan groups people, and the forecast. The plan is greedy, so it isn't always the cheapest possible. The tests include whole simulated days with lost reports, wrong clocks, providers that lag and machines that are slow, fail to start or won't take logins, and drawn runs of failed starts, ignored stops and outages, and of patterns and exceptions over a change of the clocks. They also have requests that race, crashes and disk faults, and the built server at its limits (test/largest.py, and slow/whole_season.sh for all 120 days and the longest patterns).
+The rest is only tested: who may call each route and so who sees the costs, how the plan groups people, and the forecast. The plan is greedy, so it isn't always the cheapest possible. The tests include whole simulated days with lost reports, wrong clocks, providers that lag and machines that are slow, fail to start or won't take logins, and drawn runs of failed starts, ignored stops, outages and log-offs, and of patterns and exceptions over a change of the clocks. They also have requests that race, crashes and disk faults, and the built server at its limits (test/largest.py, and slow/whole_season.sh for all 120 days, the longest patterns and 500 sessions on every host).
