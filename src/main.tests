@@ -1352,6 +1352,19 @@ test "requests, a report and a return at the same time each keep their effect" {
   })
 }
 
+test "a request that races with the end of its session never covers the next" {
+  with_server(() => {
+    oak = forgotten_session()
+    statuses = simulate(only: [], () => tasks.map_index(2, i => {
+      if i == 0 { return post_log_off("oak", "ann").status() }
+      send(oak, refusing(at("19:10:01"), at("08:45"))).status()
+    }))
+
+    expect statuses == [204, 200] or statuses == [409, 200]
+    expect told(oak, "19:11", ["Ann"]) == ""
+  })
+}
+
 test "whatever fails, someone who was sent back isn't logged off" {
   with_server(() => {
     oak = forgotten_session()
