@@ -101,39 +101,45 @@ Nobody can amend a bill, and it has one known limit even with a prompt provider:
 There may be 100 teams, 200 patterns, 200 hosts in service with up to 100 places each, and 100 shifts a day of up to 200 people and 24 hours each. At that size a report took 15 to 25 ms, even with 5,000 absences, and saving a 180-day pattern took about 0.5 s, which reports wait for. A 120-day forecast took 1 to 5 s, and with the longest names the server then needed 700 MB. The worst schedule that we could devise took about 15 s to forecast, and up to 0.3 s for a report. With 500 sessions on every host a report took about 80 ms, or 100 ms when 76,000 of them were being logged off.
 
 ## What's proved, and what's tested
-The numbers are those of the rules in NOTES.md. The proofs take the agents' reports and the store's library on trust, and some assume that the service's clock is between 2020 and 2099. They cover the functions that the routes call. In the rules on sessions and plans, a shift's people are those who aren't away from it. Reading a request, signing in and writing the reply are only tested.
+The numbers are those of the rules in NOTES.md. The proofs take the agents' reports and the store's library on trust, and some assume that the service's clock is between 2020 and 2099. Reading a request, signing in and writing the reply are only tested. So is matching a login to a person, which ignores only the case of A to Z: `Bo` is bo, but `TAX\bo` is someone else. In the rules on sessions and plans, a shift's people are those who aren't away from it.
 
 **Stopping (1)**
 - A host's order is never `stop` while its latest report has a session, or while a place is held on it. A machine that's on also has to have reported that it refuses logins. This covers closed hosts too. A place is held for five minutes, unless the session begins or the machine goes off.
 
 **Sessions (2, 4 and 10)**
 - A new place is only held on a host that's ready, accepting, not retired, heard from within three minutes, has a place free, and has the software of the person's own team. That's the team of the shift that they're on, or else of one that starts within 15 minutes.
-- Someone whose shift is under way is only refused if no stored host could take them. Anyone who is sent back to a host has a session there.
-- Nobody is refused while they have a session on a host that isn't silent, or that plans count on after an outage and that wasn't silent before it. If that host has their team's software, they get no second session. If it doesn't, someone whose shift is under way is only sent back there when no host could take them.
-- No route can hold a place on a host that can't take it or for someone who isn't due with that team.
+- Someone whose shift is under way is only refused if there's no such host. A free place on a drained host doesn't count.
+- Anyone who is sent back to a host has a session there.
+- Nobody is refused while they have a session on a host that isn't silent. Once reports resume after an outage, that briefly includes the hosts that only the outage silenced.
+- If that host has their team's software, they get no second session. If it doesn't, and their shift is under way, they're only sent back when no suitable place is free.
+- No route can hold a place on a host that can't take it, or for someone who isn't due with that team.
 - Only tested: which of several hosts or sessions is chosen, that someone early gets a place and doesn't take one that's kept for others, and when an outage is taken to begin and end.
 
 **Costs (3)**
 - A report is taken if its times are possible, its clock is within two minutes and it's newer than the last.
-- A rental begins at the provider's start and ends at the provider's stop, whatever the agent's clock says. A start that's reported again isn't a new rental, and a machine that's reported on is being charged for. NOTES.md has the exceptions, for times that are late or missing.
+- A rental, which is one run of a machine, goes from the reported `started_at` to the reported `stopped_at`, whatever the agent's clock says. NOTES.md has the exceptions, for times that are late or missing.
+- The same start, reported again, isn't a new rental. A start that's later than a running machine's last report always is, even if it only corrects a time that the agent gave while it waited for the provider's.
+- A machine that's reported on is being charged for, unless it has come back on and its new start hasn't been given. That wait ends at the first report after ten minutes, so it goes on while the agent is silent.
+- A stop is real once the provider gives it, or the machine has been reported off for more than ten minutes. That rental then never runs again, unless the machine was reported back on by the time of its stop.
 - The report that a machine has come on never charges it from more than ten minutes before it was last reported off. A later report may, if no newer start comes within ten minutes and the stop wasn't real.
-- A stop is real once the provider gives it, or reports that the machine is off have spanned more than ten minutes. That rental is then not taken to be running again, unless the machine was reported back on by the time of its stop.
 - No route loses a rental, keeps one twice, or starts one before the last has ended. None takes back more than a guessed stop and the last ten minutes that a machine was seen on.
 - The cost report has each stored rental once, under its own host and at its own price. Its started hours are counted exactly, each in the period that it starts in.
 - Only tested: the time that's guessed for a stop, the end of a rental that no report saw, and that a whole run of late or lost reports ends in the provider's bill.
 
 **Paid hours (5)**
 - A host in service that has no session is kept on for the first 55 minutes of each billing hour, whatever the plan says. One that's already shutting down isn't called back.
-- In the last five minutes, the plan only wants an empty host if it has booked people there, for a shift that starts within the host's startup time and ten minutes. If no shift that the host has the software for is under way or that close, it's drained or stopped. The same holds for starting a host that's off and hasn't been told to prepare.
-- A host is drained in the same way if all of its sessions are being logged off.
+- In the last five minutes, the plan only keeps an empty host if it has booked people there for a shift that's near. That means under way, or starting within the host's startup time and ten minutes.
+- If no shift that it has the software for is near, it's told to drain, and then to stop once it reports that it refuses logins. One whose sessions are all being logged off is drained too.
+- A host that's off, and hasn't been told to prepare, is likewise only started for a shift that's near.
 - Only tested: that people who have a place aren't booked another, for this shift or their next, that an outage of the service starts no spare, when a host that has other sessions is drained, and the paid hour of a machine that's started by hand or whose start the provider has yet to give.
 
 **Closed hosts and shortages (7 and 8)**
 - A host is closed just when its reports have refused logins for more than three minutes while it was told to accept, and have refused them ever since.
-- The plan books nobody on a closed, stuck or retired host, one that it has lost touch with, or one without the team's software. It's in touch with any host that was heard within three minutes, and with others only for three minutes after a gap in all reports. It books only the places that it's offered, and none for two people at once.
-- If the plan leaves some of a shift's people with no place, it uses every suitable host that's off, in service, in touch and could be ready before the shift ends, unless it's failing and waiting for its next try. A place counts here however late in the shift it comes.
-- A shift is listed as short unless the plan books a place on time for each of its people who has no session, or only ones that are being logged off, and no hold on a host that isn't closed.
-- Only tested: that the plan picks the shortest wait, that hosts which keep failing to start give way to a sound one, that a host it picks is told to prepare in time, and the lists of closed and silent hosts.
+- The plan books nobody on a closed, stuck or retired host, or on one without the team's software. It only books a silent host for three minutes after a gap in all reports.
+- It never books one place for two people at once. When a place that's in use will be free is a guess, and one whose session is being logged off is taken to be free now.
+- If the plan has no place for some of a shift's people, even a late one, it leaves no suitable host off that could be ready before the shift ends. It may start that host for another shift. This leaves out hosts that are retired, silent, or failing and waiting for their next try.
+- A shift is listed as short unless each of its people has a place now, or is booked one on time. Having a place means a session that isn't being logged off, or a hold on a host that isn't closed.
+- Only tested: that a shift is still listed when someone's place lacks its software or won't last until it starts, that the plan picks the shortest wait, that hosts which keep failing to start give way to a sound one, that a host it picks is told to prepare in time, and the lists of closed and silent hosts.
 
 **Failing and stuck hosts (9 and 11)**
 - Once three failures in a row have been counted, a host that's off is never told `prepare` within 30 minutes of the latest, by its reports' own times. Saving its settings begins the count again.
@@ -144,13 +150,14 @@ The numbers are those of the rules in NOTES.md. The proofs take the agents' repo
 - No route can put someone on two shifts at once, even if they're away from one.
 - Saving a pattern never alters or removes a shift that has started, that's marked as changed by hand, or that isn't its own. It adds no shift on the day of one of its own that has started or is so marked, even if that one was deleted.
 - Deleting a pattern removes just its shifts that haven't started and aren't so marked, and alters no other.
-- Plans and the gateway leave someone out of a shift just when it starts during one of their absences.
-- Only tested: that changing or deleting a shift marks it, which shifts a pattern makes and at what times, that ids are kept, `kept_days`, a refusal's code and day, a shift's `away` list, and that being away gives the same plan as being taken off.
+- The shifts that plans and the gateway read leave someone out just when the shift starts during one of their absences.
+- Only tested: that changing or deleting a shift marks it, which shifts a pattern makes and at what times, that ids are kept, `kept_days`, a refusal's code and day, a shift's `away` list, and that the plan books no place for someone who is away.
 
 **Logging off (14)**
-- A host's `log_off` list has just those logins in its latest report for which it has a request, whatever their case, that's under five minutes old.
-- A request is taken just when that report lists the login, and no other login gains or loses one.
-- A report never adds or renews a request, and one that's taken ends those whose login it doesn't list. Someone whom the gateway sends back to a host then has no request standing there.
+- A host's `log_off` list has a login just when its latest report lists it, and a request for it on that host is under five minutes old and hasn't been ended.
+- A request is taken just when that report lists the login, and it changes nothing for any other login.
+- A report never adds or renews a request. If the report is taken and doesn't list the login, it ends the request.
+- Someone whom the gateway sends back to a host then has no request standing there.
 - Only tested: the list's order and that each spelling is in it once, which spellings are the same login, that the gateway ends no other request, that a request outlasts a restart, and that the plan is what it would be had the session gone.
 
 **Checked at run time (6, 12 and 14)**
