@@ -536,6 +536,44 @@ test "closed hosts are listed in order, and a silent one is only listed as silen
   })
 }
 
+// Oak has zed's forgotten session, and its first `accept` was lost. Returns its agent, at 08:54.
+fn after_lost_accept() -> TestClient {
+  oak = office_before_nine(now: "08:49")
+  expect put_host("oak", 4, price: "1").status() == 200
+  for now in [at("08:50"), at("08:54")] {
+    expect order_for(oak, refusing(now, at("07:30"), ["zed"])) == "accept"
+  }
+
+  expect listed("closed_hosts") == `["oak"]`
+  oak
+}
+
+test "a host with a forgotten session can open again, after a lost reply has closed it" {
+  with_server(() => {
+    oak = after_lost_accept()
+    for now in minutes("08:55", "09:00") {
+      expect order_for(oak, ready(now, at("07:30"), ["zed"])) == "accept"
+      expect listed("closed_hosts") == "[]" and has_no_shortage()
+    }
+
+    expect sent_to("ann") == (201, "oak")
+  })
+}
+
+test "a closed host with a session is told to accept, and gets nobody new, until it's retired" {
+  with_server(() => {
+    oak = after_lost_accept()
+    for now in minutes("08:55", "09:10") {
+      expect order_for(oak, refusing(now, at("07:30"), ["zed"])) == "accept"
+    }
+
+    expect listed("closed_hosts") == `["oak"]` and shortage() == (1, none, 0)
+    expect ask_for_session("ann").text_at("error") == "no_room"
+    expect put_host("oak", 4, price: "1", retired: true).status() == 200
+    expect order_for(oak, refusing(at("09:11"), at("07:30"), ["zed"])) == "drain"
+  })
+}
+
 // A machine that starts whenever it's told to, and is off again four minutes later.
 data Crasher { agent: TestClient, started: Time? = none }
 
