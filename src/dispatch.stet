@@ -50,6 +50,15 @@ pub fn answer(edit state: State, name: Str, news: Report, now: Moment) -> Host {
     }
   }
 
+  // **A closed host in service is never told to drain while it has a session that isn't being
+  // logged off.** It can't be stopped, so its agent could never open it again.
+  claim if succeeds
+      and result.is_closed()
+      and not result.settings.is_retired
+      and any login in news.sessions { not result.has_request(login, now) } {
+    result.order is :accept
+  }
+
   state.record_report(name, news, now)
   view = outlook.survey(state, now, now)
   is_needed = view.needs(name, now)
