@@ -18,6 +18,7 @@
 12. Saving or deleting a pattern never undoes what a manager did to one shift, or alters a shift that has started.
 13. Nobody is on two shifts at once, however those were entered.
 14. An agent is only told to log someone off while a manager's request for that login on that host stands.
+15. A closed host in service is never told to drain while it has a session that isn't being logged off.
 
 ## Other rules
 Agents and the gateway
@@ -47,7 +48,7 @@ Planning
 - A start that's overdue is expected to take as long again, so another host is prepared once that would be quicker. For the shifts that a host has kept waiting, that counts all its tries since it last took logins or was left alone for an hour. Such a host is still tried again if the only other choice is to wait for someone to leave.
 - No host is given up on until a manager retires it. Each later shift tries it again, even if it's failing, and may lose a quarter of an hour or so and a paid hour. One that stays off or never finishes starting is in no list, and one that takes logins for a moment before it fails isn't passed over at all.
 - A host that's stopped or fails while it's starting is only started again if the plan needs it.
-- A host whose people have all finished their shifts is drained, unless the plan has more for it.
+- A host whose people have all finished their shifts is drained, unless the plan has more for it or it's closed.
 - A host that hasn't reported for three minutes is silent. The plan does without it, its people can get a session elsewhere, and forecasts list it in `silent_hosts`.
 - When reports resume after all hosts have been silent, plans count on every host for three minutes, so that an outage of the service starts no extra ones. For a shorter outage, they leave out of a host's silence the latest time that no host was heard, apart from its first minute.
 
@@ -56,7 +57,7 @@ Closed hosts
 - It stays closed, whatever it's told next, until it reports that it accepts logins, is starting, or is off.
 - The plan books nobody new on it, and `suitable_places` leaves it out. People who have a session there are still sent back to it, and count as placed unless it's being logged off.
 - Someone who only has a place held there doesn't count as placed. The hold still keeps the host on until it's given up.
-- It gets its orders as any host does on which nobody new is booked, so an empty one keeps its paid hour and then stops.
+- While it has a session that isn't being logged off, it's told `accept` so that it can open again, unless it's retired. Otherwise it gets its orders as any host does on which nobody new is booked, so an empty one keeps its paid hour and then stops.
 - The forecast and the shortages list it in `closed_hosts`, even if it's retired. A silent host is listed only in `silent_hosts`.
 
 Failing hosts

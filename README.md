@@ -71,7 +71,7 @@ Saving a pattern again adds, changes and removes its shifts to match, and a day 
 
 **A request to log someone off** covers all of that login's sessions on that host, and none elsewhere. While it stands, the host's agent is told to log them off, `GET /hosts` shows the same `log_off` list, and plans, forecasts and shortages count those sessions as over. The host still isn't stopped, nor the place given to anyone else, until a report shows that they've gone. A request outlasts a restart. It ends when a report doesn't list the login, when the gateway sends that person back to that host, or five minutes after a manager last asked.
 
-The forecast and the shortages both name, in order, the hosts that something is wrong with. `silent_hosts` have stopped reporting, and are in no other list. `closed_hosts` are up, but went on refusing logins for more than three minutes while they were told to accept. Such a host is used again once it reports that it accepts logins, is starting or is off. `failing_hosts` have had three starts in a row that ended before they took logins. Each is only tried again 30 minutes after its latest failure, until it takes logins or a manager saves its settings, even unchanged. `stuck_hosts` are still on, and being billed, after more than ten minutes of being told to stop. The plan books nobody on a silent, closed or stuck host.
+The forecast and the shortages both name, in order, the hosts that something is wrong with. `silent_hosts` have stopped reporting, and are in no other list. `closed_hosts` are up, but went on refusing logins for more than three minutes while they were told to accept. Such a host is used again once it reports that it accepts logins, is starting or is off. Unless it's retired, it goes on being told to accept while it has a session that isn't being logged off. `failing_hosts` have had three starts in a row that ended before they took logins. Each is only tried again 30 minutes after its latest failure, until it takes logins or a manager saves its settings, even unchanged. `stuck_hosts` are still on, and being billed, after more than ten minutes of being told to stop. The plan books nobody on a silent, closed or stuck host.
 
 **The gateway** sends `POST /sessions` with a `person`. A 201 names the `host` on which a place is held for five minutes, and a 200 names the one where they already have a session. If that host lacks some of their team's software, they get a 201 instead if they ask when a suitable place is free. A 409 is `no_shift`, or `no_room`, which is worth trying again in a minute.
 
@@ -133,8 +133,9 @@ The numbers are those of the rules in NOTES.md. The proofs take the agents' repo
 - A host that's off, and hasn't been told to prepare, is likewise only started for a shift that's near.
 - Only tested: that people who have a place aren't booked another, for this shift or their next, that an outage of the service starts no spare, when a host that has other sessions is drained, and the paid hour of a machine that's started by hand or whose start the provider has yet to give.
 
-**Closed hosts and shortages (7 and 8)**
+**Closed hosts and shortages (7, 8 and 15)**
 - A host is closed just when its reports have refused logins for more than three minutes while it was told to accept, and have refused them ever since.
+- A closed host that isn't retired is told to accept while it has a session that isn't being logged off.
 - The plan books nobody on a closed, stuck or retired host, or on one without the team's software. It only books a silent host for three minutes after a gap in all reports.
 - It never books one place for two people at once. When a place that's in use will be free is a guess, and one whose session is being logged off is taken to be free now.
 - If the plan has no place for some of a shift's people, even a late one, it leaves no suitable host off that could be ready before the shift ends. It may start that host for another shift. This leaves out hosts that are retired, silent, or failing and waiting for their next try.

@@ -503,8 +503,11 @@ pub fn Host.give_order(edit self, is_needed: Bool, now: Moment) {
 
   latest = @report else return
   is_idle_and_paid = latest.sessions.is_empty() and @has_paid_time(now)
+
+  // No plan needs a closed host, so if one that can't be stopped were drained it would never open.
+  is_closed_in_use = @is_closed() and not @lasting_sessions(now).is_empty()
   may_be_on = not @settings.is_retired and not @is_stopping() and not @is_paused()
-  stays_on = may_be_on and (is_needed or is_idle_and_paid)
+  stays_on = may_be_on and (is_needed or is_idle_and_paid or is_closed_in_use)
   order: Order = if stays_on or not @holds.is_empty() {
     if latest.phase is :ready { :accept } else { :prepare }
   } else if latest.is_vacant() {

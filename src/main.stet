@@ -18,6 +18,8 @@
 //   is listed. proofs/closing.stet says when such a host is closed, and `outlook.survey` claims
 //   that the plan does without it. whole_day.tests checks the waits of whole days, whatever their
 //   cause.
+// - A sound host stays closed because it's never told to open. `dispatch.answer` claims that one
+//   with a session is told to accept.
 // - Hosts that keep failing to start are tried over and over, while a sound one is off.
 //   `planner.drop_laggards` passes them over, and whole_day.tests checks that for each kind of
 //   fault.
