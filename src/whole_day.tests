@@ -95,6 +95,7 @@ data Person {
   comes: Moment,
   leaves: Moment,
   state: Whereabouts = :away,
+  host: Size? = none,         // where they were last sent
   minutes_unlisted: Int = 0,  // of waiting on end, while their shift wasn't listed as short
   minutes_unhelped: Int = 0,  // of waiting on end, while a spare was left off
 }
@@ -238,6 +239,7 @@ fn World.move_person(edit self, index: Size, now: Moment) {
       expect @is_rough or not machine.is_hung(now)  // The report of a hang may have been lost.
       expect machine.software.has(person.software) and @users_of(host) < machine.places
       @people[index].state = :sent(host, now + @up_to(4))
+      @people[index].host = host
     }
     :sent(host, lands) if now >= lands => {
       expect @machines[host].is_ready(now) and @machines[host].accepts_logins
@@ -324,6 +326,33 @@ test "a slow logout can cost more than was forecast, since a free place is never
   // One of the noon shift gets the place on payroll's host, which then stays on until 16:45.
   expect world.foresee() == (37, 0)
   expect world.live_through_day() == 39
+}
+
+// Returns the hours that are forecast at dawn and their cost, which the day's bill has to match.
+fn World.live_as_forecast(edit self) -> (Int, billing.Money) {
+  (dawn, midnight) = (at("06:00"), at("00:00") + 24h)
+  expect @foresee().1 == 0
+  planned = forecast.planned_rentals(outlook.survey(@service, dawn, midnight))
+  foreseen = costs.bill(planned, dawn, midnight, dawn)
+  _ = @live_through_day()
+  expect @minutes_waited == 0 and costs.cost_report(@service, dawn, midnight, midnight) == foreseen
+  (foreseen.hours, foreseen.cost)
+}
+
+test "a shift leaves a team its only host, though two others could take turns on the alternative" {
+  (ash, elm, oak) = (0, 1, 2)
+  var world = World { rng: random.new(1), is_rough: false }
+  world.add_host(1, 1, ["w", "z"])
+  world.add_host(1, 2, ["w", "x", "z"])
+  world.add_host(1, 1, ["x", "y"])
+  world.add_shift("x", at("08:00"), at("17:00"), 1)
+  world.add_shift("y", at("09:00"), at("17:00"), 1)
+  world.add_shift("z", at("09:00"), at("12:00"), 1)
+  world.add_shift("w", at("13:00"), at("17:00"), 1)
+  world.service.teams.put("w", Team { software: each(["z"], ["w"]) })
+
+  expect world.live_as_forecast() == (28, 38)
+  expect world.people.filter_map(person => person.host) == [elm, oak, ash, ash]
 }
 
 type Few = Int where 1 <= it <= 4
