@@ -41,7 +41,7 @@ Absences
 Planning
 - A host is told to prepare its startup time plus five minutes before it's needed.
 - People are booked where they wait least, then where they add least cost, then beside those who finish closest to them. So a slow logout at a change of shift can cost more than was forecast.
-- A shift leaves room on the hosts that an overlapping team depends on, if it has somewhere else to go. When there's no room for both, the one that starts first is booked first.
+- A shift leaves room on the hosts that an overlapping team depends on, if it has somewhere else to go. They depend on a place if, at some moment in that shift, fewer people could be at work without it. When there's no room for both, the one that starts first is booked first.
 - Someone who stays past their shift is expected to stay as long again, up to an hour. Any other session that no shift explains is expected to last another hour. A session that's being logged off counts as over.
 - A place is kept for someone who hasn't come, until their shift ends or a manager takes them off it or marks them away.
 - Someone who is expected to still be logged in when their next shift starts keeps their place for it, if that host has its software. Someone who isn't logged in yet is booked afresh for each shift, so a shortage that they'll cause by staying on is only listed once they're placed.

@@ -3,8 +3,10 @@
 // A plan is never stored. It's made afresh for each order, placement and forecast, so the three
 // agree with each other and with the latest reports. It only proposes: host.stet decides what's
 // safe.
+import bitset { BitSet }
 import ./billing { Price }
 import ./host { Overdue }
+import ./room { Rival, Wish }
 import ./terms { is_time }
 
 // A host is started this much earlier than it has to be, in case it's slow.
@@ -116,6 +118,7 @@ pub fn plan(
 
   // Those who stay longest go first, so that shorter shifts fill the gaps that they leave.
   queue = demands.sorted_by(demand => (demand.starts, Moment.epoch() - demand.ends))
+  pool_sets = Map.of_pairs(pools.map((team, pool) => (copy team, BitSet.of(pool))))
   var bookings = Map<Text, List<Booking>>()
   for turn, demand in queue {
     invariant are_same_hosts(hosts, old hosts)
@@ -146,8 +149,8 @@ pub fn plan(
     if demand.starts >= until { break }
     later = queue[turn + 1..]
     overlapping = later[..later.partition_point(other => other.starts < demand.ends)]
-    spare = spare_places(hosts, pools, demand, overlapping, now)
-    made = book(edit hosts, pool_of(pools, demand.team), spare, demand, now)
+    rivals = rivals_of(demand, overlapping, pool_sets)
+    made = book(edit hosts, pool_of(pools, demand.team), rivals, demand, now)
     bookings.get_or_insert(demand.shift, []).append(made)
   }
 
@@ -254,11 +257,11 @@ pub fn pool_of(pools: Pools, team: Str) -> [Size] {
   pools.get(team) else panic("every team has a pool")
 }
 
-// Books a shift's people on the `spare` places first, and on any others if those run out.
+// Books a shift's people on the places that its rivals can spare, and on others if those run out.
 fn book(
   edit hosts: List<Supply>,
   pool: [Size],
-  take spare: List<Size>,
+  rivals: [List<Rival>],
   demand: Demand,
   now: Moment,
 ) -> List<Booking> {
@@ -290,12 +293,25 @@ fn book(
     }
   }
 
-  var made = List<Booking>(), left = demand.people
+  var spare = spare_places(hosts, pool, rivals, demand, now)
+  all_rivals = rivals.flat_map(team => team.filter(rival => rival.people > 0))
+  var made = List<Booking>(), left = demand.people, none_spare_at: Moment? = none
   while left > 0 {
     invariant 0 <= left <= demand.people
       and made.sum(booking => booking.people) + left == demand.people
 
-    best = next_offer(hosts, pool, spare, demand, left, now) else break
+    wanted = next_offer(hosts, pool, spare, demand, left, now) else break
+
+    // Each booking only leaves less room, so a search that has failed isn't repeated.
+    is_hopeless = all_rivals.is_empty() or none_spare_at == wanted.booking.from
+    spared = if is_hopeless {
+      none
+    } else {
+      give_way(wanted, hosts, pool, all_rivals, demand, left, now)
+    }
+
+    if spared is none { none_spare_at = wanted.booking.from }
+    best = spared else wanted
     Booking { host, people, .. } = best.booking
     hosts[host].accept(best)
     spare[host] -= min(people, spare[host])
@@ -342,6 +358,31 @@ fn next_offer(
   best_offer(offers, left)
 }
 
+// Returns as much of the `wanted` offer as the rivals can spare, or else the best other that they
+// can. It's none if they depend on every place that's worth waiting for.
+fn give_way(
+  wanted: Offer,
+  hosts: [Supply],
+  pool: [Size],
+  rivals: [Rival],
+  demand: Demand,
+  left: Size,
+  now: Moment,
+) -> Offer? {
+  if room.first_spare([wanted.wish()], rivals, hosts) is some(wish) {
+    return hosts[wish.host].offer(wish.host, demand, wish.people, now)
+  }
+
+  latest = max(wanted.booking.from, now + patience)
+  others = pool
+    .filter_map(at => hosts[at].offer(at, demand, left, now))
+    .filter(offer => hosts[offer.booking.host].likely_from(offer, demand, now) <= latest)
+    .sorted_by(offer => offer.rank())
+  wishes = others.map(offer => offer.wish())
+  Wish { host, people, .. } = try room.first_spare(wishes, rivals, hosts)
+  hosts[host].offer(host, demand, people, now)
+}
+
 // A host that has kept a shift waiting gives way to any that's likely to be ready sooner. It's
 // still worth another try if the only other choice is to wait for someone to leave.
 fn drop_laggards(edit offers: List<Offer>, hosts: [Supply], demand: Demand, now: Moment) {
@@ -359,28 +400,35 @@ fn drop_laggards(edit offers: List<Offer>, hosts: [Supply], demand: Demand, now:
   })
 }
 
-// Returns how many places on each host a shift can take, and still leave room for the overlapping
-// shifts of teams that can't use all of its hosts. Without this, whoever starts first could fill
-// the only host that has another team's software.
+// Returns, team by team, those of the `overlapping` shifts that can't use all of this one's hosts.
+// To any other, it makes no difference which place is taken.
+fn rivals_of(demand: Demand, overlapping: [Demand], pools: Map<Text, BitSet>) -> List<List<Rival>> {
+  from pools, overlapping
+
+  if demand.people == 0 { return [] }
+  ours = pools.get(demand.team) else panic("every team has a pool")
+  var rivals = Map<Str, List<Rival>>()
+  for other in overlapping {
+    pool = pools.get(other.team) else panic("every team has a pool")
+    if pool.has_all(ours) { continue }
+    rivals.get_or_insert(other.team, [])
+      .push(Rival { pool, starts: other.starts, ends: other.ends, people: other.people })
+  }
+
+  rivals.values()
+}
+
+// Returns how many places on each host a shift can take, and still leave each rival team places of
+// its own throughout. That's only a first choice, since teams can take turns or move over.
 fn spare_places(
   hosts: [Supply],
-  pools: Pools,
+  ours: [Size],
+  rivals: [List<Rival>],
   demand: Demand,
-  overlapping: [Demand],
   now: Moment,
 ) -> List<Size> {
   var spare: List<Size> = hosts.map(host => host.free_at.size)
-  if demand.people == 0 { return spare }
-
-  ours = pool_of(pools, demand.team)
-  var rivals = List<([Size], List<Demand>)>()
-  by_team = overlapping.group_by(other => copy other.team)
-  for team, demands in by_team {
-    theirs = pool_of(pools, team)
-    if not is_within(ours, theirs) { rivals.push((theirs, demands)) }
-  }
-
-  from = rivals.map(((_, demands)) => max(demands[0].starts, now)).min() else return spare
+  from = rivals.map(team => max(team[0].starts, now)).min() else return spare
   var free = hosts.map(host => host.places_free_by(from))
 
   // They're given the hosts that this shift would miss least.
@@ -390,9 +438,12 @@ fn spare_places(
     appeal[offer.booking.host] = offers.size - i
   }
 
-  for (theirs, demands) in rivals.sorted_by(((theirs, _)) => theirs.size) {
-    var left = most_at_once(demands)
-    for at in theirs.sorted_by(at => appeal[at]) {
+  by_appeal = List.filled_by(hosts.size, at => Size(at)).sorted_by(at => appeal[at])
+  for team in rivals.sorted_by(team => team[0].pool.count()) {
+    var left = most_at_once(team)
+    for at in by_appeal {
+      if left == 0 { break }
+      if not team[0].pool.has(at) { continue }
       kept = min(left, free[at])
       if kept == 0 { continue }
       free[at] -= kept
@@ -404,15 +455,10 @@ fn spare_places(
   spare
 }
 
-// Pools are in rising order.
-fn is_within(pool: [Size], other: [Size]) -> Bool {
-  pool.all(at => other.get(other.partition_point(it => it < at)) == at)
-}
-
-fn most_at_once(demands: [Demand]) -> Size {
+fn most_at_once(shifts: [Rival]) -> Size {
   var steps = List<(Moment, Int)>(), present = 0, most = 0
-  for demand in demands {
-    steps.extend([(demand.starts, demand.people), (demand.ends, -demand.people)])
+  for shift in shifts {
+    steps.extend([(shift.starts, shift.people), (shift.ends, -shift.people)])
   }
 
   for (_, change) in steps.sorted() {
@@ -435,6 +481,10 @@ data Offer {
 // and that also keeps people who finish late off a host that could have stopped early.
 fn Offer.rank(self) -> (Moment, F64, Duration) {
   (@booking.from, F64(@extra_cost.units) / F64(@booking.people), @finish_gap)
+}
+
+fn Offer.wish(self) -> Wish {
+  Wish { host: @booking.host, from: @booking.from, people: @booking.people }
 }
 
 // The best value for each person may leave a few over, who need a second host. So one host for all
@@ -513,7 +563,7 @@ spec fn Supply.can_make(self, offer: Offer, demand: Demand, now: Moment) -> Bool
     }
 }
 
-fn Supply.places_free_by(self, time: Moment) -> Size {
+pub fn Supply.places_free_by(self, time: Moment) -> Size {
   @free_at.partition_point(free => free <= time)
 }
 

@@ -1,0 +1,182 @@
+// Says which places other shifts depend on.
+//
+// They depend on a place if, at some moment, fewer of their people could be at work without it.
+// Each moment is judged by itself, as if people could change hosts. So this misses a place that's
+// only needed because they can't.
+import bitset { BitSet }
+import ./planner { Supply }
+
+// The people of one shift who lack a place, and the hosts that have their software.
+pub data Rival { pool: read BitSet, starts: Moment, ends: Moment, people: Size }
+
+// Someone would like these places from a time, until after all of the rivals have started.
+pub data Wish { host: Size, from: Moment, people: Size }
+
+// Returns the first wish that the rivals can spare a place for, cut down to what they can spare.
+pub fn first_spare(take wishes: List<Wish>, rivals: [Rival], hosts: [Supply]) -> Wish? {
+  while wishes.first()?.from is some(from) {
+    // As time goes on places only come free, so room is tightest just as a rival starts.
+    var moments = [from] + rivals.map(rival => max(rival.starts, from)).sorted()
+    moments.dedup()
+
+    var seating = Seating(rivals, hosts)
+    wished = wishes.size
+    for time in moments {
+      seating.move_on_to(time)
+      while wishes.first() is some(wish) and wish.from <= time {
+        spared = seating.spare(wish.host, wish.people)
+        if spared > 0 {
+          wishes[0].people = spared
+          break
+        }
+
+        wishes.retain(it => it.from > time or seating.unsearched.has(it.host))
+      }
+
+      if wishes.is_empty() { return none }
+    }
+
+    // Otherwise the wish that's now first has yet to be tried at the earlier moments.
+    if wishes.size == wished { return wishes[0] }
+  }
+
+  none
+}
+
+data Seat { rival: Size, people: Size }
+
+// How one host's places are used.
+data Room { places: Size = 0, free: Size = 0, seats: List<Seat> = [] }
+
+// As many as possible of the people who are at work at one moment, each on a host that suits them.
+// It's a maximum matching, which is mended as people come and go rather than made afresh.
+type Seating {
+  rivals: [Rival],
+  hosts: [Supply],
+  waiting: List<Size>,  // by rival
+  rooms: List<Room>,    // by host
+  time: Moment = Moment.epoch(),
+  with_free_place: BitSet = BitSet(),
+
+  // A search for a place looks at each host once. If it fails, none can be freed on any of them.
+  unsearched: BitSet = BitSet(),
+}
+
+fn Seating.new(rivals: [Rival], hosts: [Supply]) -> Seating {
+  waiting = rivals.map(rival => rival.people)
+  Seating { rivals, hosts, waiting, rooms: List.filled(hosts.size, Room {}) }
+}
+
+fn Seating.move_on_to(edit self, time: Moment) {
+  for host, supply in @hosts {
+    if supply.free_at.get(@rooms[host].places) is some(next) and next <= time {
+      opened = supply.places_free_by(time) - @rooms[host].places
+      @rooms[host].places += opened
+      @change_free(host, opened)
+    }
+  }
+
+  for index, rival in @rivals {
+    if not (@time < rival.ends <= time) { continue }
+    for host in rival.pool.iter() {
+      at = @rooms[host].seats.find_where(seat => seat.rival == index) else continue
+      @unseat(host, at, @rooms[host].seats[at].people)
+    }
+  }
+
+  @time = time
+  @begin_search()
+  for index, rival in @rivals {
+    while rival.starts <= time < rival.ends and @waiting[index] > 0 {
+      seated = @find_places(index, @waiting[index])
+      if seated == 0 { break }
+      @waiting[index] -= seated
+      @begin_search()
+    }
+  }
+}
+
+// Returns how many of a host's places could be left empty, up to `wanted`.
+fn Seating.spare(edit self, host: Size, wanted: Size) -> Size {
+  var held = 0
+  loop {
+    more = min(@rooms[host].free, wanted - held)
+    held += more
+    @change_free(host, -more)
+    if held == wanted or @move_off(host, wanted - held) == 0 { break }
+    @begin_search()
+  }
+
+  @change_free(host, held)
+  held
+}
+
+fn Seating.begin_search(edit self) { _ = @unsearched.add_range(0, @hosts.size) }
+
+// Seats up to `wanted` of a rival's people on one host, and returns how many. Others move if need
+// be.
+fn Seating.find_places(edit self, rival: Size, wanted: Size) -> Size {
+  pool = @rivals[rival].pool
+  if first_shared(pool, @with_free_place) is some(host) {
+    return @seat(host, rival, min(@rooms[host].free, wanted))
+  }
+
+  while first_shared(pool, @unsearched) is some(host) {
+    // allow(may-not-terminate): each call goes on to a host that hasn't been searched.
+    freed = @move_off(host, wanted)
+    if freed > 0 { return @seat(host, rival, freed) }
+  }
+
+  0
+}
+
+// Moves up to `wanted` people from a full host to another, and returns how many.
+fn Seating.move_off(edit self, host: Size, wanted: Size) -> Size {
+  if not @unsearched.remove(host) { return 0 }
+  for at in 0..@rooms[host].seats.size {
+    Seat { rival, people } = @rooms[host].seats[at]
+    moved = @find_places(rival, min(people, wanted))
+    if moved > 0 {
+      @unseat(host, at, moved)
+      return moved
+    }
+  }
+
+  0
+}
+
+fn Seating.seat(edit self, host: Size, rival: Size, people: Size) -> Size {
+  if edit @rooms[host].seats.first_where(seat => seat.rival == rival) is some(seat) {
+    seat.people += people
+  } else {
+    @rooms[host].seats.push(Seat { rival, people })
+  }
+
+  @change_free(host, -people)
+  people
+}
+
+fn Seating.unseat(edit self, host: Size, at: Size, people: Size) {
+  edit seats = @rooms[host].seats
+  seats[at].people -= people
+  if seats[at].people == 0 { _ = seats.swap_remove(at) }
+  @change_free(host, people)
+}
+
+fn Seating.change_free(edit self, host: Size, change: Int) {
+  @rooms[host].free += change
+  if @rooms[host].free > 0 { @with_free_place.add(host) } else { @with_free_place.remove(host) }
+}
+
+// Searches spend most of their time here, so this takes 64 hosts at once.
+fn first_shared(some_hosts: BitSet, other_hosts: BitSet) -> Size? {
+  for i, word in some_hosts.key() {
+    shared = word & try other_hosts.key().get(i)
+    if shared != 0 { return i * 64 + shared.trailing_zeros() }
+  }
+
+  none
+}
+
+expect first_shared(BitSet.of([3, 70, 199]), BitSet.of([4, 71, 199])) == 199
+expect first_shared(BitSet.of([3, 70, 199]), BitSet.of([4, 71])) is none
