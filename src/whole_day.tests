@@ -355,6 +355,31 @@ test "a shift leaves a team its only host, though two others could take turns on
   expect world.people.filter_map(person => person.host) == [elm, oak, ash, ash]
 }
 
+test "a spare that's off is no reason to give away the ready place that another team needs" {
+  (ash, elm, oak) = (0, 1, 2)
+  var world = World { rng: random.new(1), is_rough: false }
+  world.add_host(2, 3, ["x", "y"])
+  world.add_host(1, 1, ["x"])
+  world.add_host(2, 1, ["x", "y"])
+  startup_minutes: host.StartupMinutes = each(10, 30)
+  _ = world.service.hosts.update("host-{ash}", it => {
+    it.settings.startup_minutes = startup_minutes
+  })
+
+  world.machines[ash].boot_time = startup_minutes * 1m
+
+  // People ask in the order of this list.
+  world.add_shift("x", at("09:00"), at("17:00"), 1)
+  world.add_shift("y", at("09:00"), at("16:00"), 2)
+  world.people.swap(0, each(0..3))
+  world.people.swap(1, each(1..3))
+
+  expect world.live_as_forecast() == (17, 17) and world.machines[ash].started is none
+  for person in world.people {
+    expect person.host == if person.software == "x" { elm } else { oak }
+  }
+}
+
 type Few = Int where 1 <= it <= 4
 type Quarters = Int where 0 <= it <= 24
 data AnyHost { places: Few, price: Few, has_gusto: Bool }
