@@ -6,7 +6,7 @@ import ./dispatch
 import ./host { Host, Settings }
 import ./outlook
 import ./report { Report }
-import ./samples { at, off }
+import ./samples { at, off, ready, refusing }
 import ./schedule { Roster, Shift, Team }
 import ./state { State }
 import ./terms { Name }
@@ -14,7 +14,9 @@ import ./terms { Name }
 // Each team is named for the one piece of software that it needs.
 const teams: List<Name> = ["w", "x", "y", "z"]
 
-data Machine { name: Text, software: List<Name>, free: Int }
+// `opens` is the soonest that it could take logins.
+data Machine { name: Text, software: List<Name>, free: Int, opens: Moment }
+
 data Worker { name: Name, team: Name, starts: Moment, ends: Moment }
 
 // `waiting` is everyone who has no place yet.
@@ -30,7 +32,7 @@ fn any_office(edit rng: random.Rng) -> Office {
     office.service.hosts.put(name, Host(Settings { places, hourly_price, startup_minutes: 10 }))
 
     software = teams.filter(_ => rng.below(2) == 0)
-    office.machines.push(Machine { name, software, free: places })
+    office.machines.push(Machine { name, software, free: places, opens: at("06:12") })
     office.hear(name, Report { ..off(at("06:00")), software })
   }
 
@@ -64,12 +66,13 @@ fn most_seated(people: [Worker], edit machines: List<Machine>) -> Int {
 // Returns whether, at some time in this person's shift, fewer of the others could be at work if the
 // person had a place on this host.
 fn Office.is_depended_on(self, host: Size, person: Worker) -> Bool {
-  others = @waiting.filter(other => other != person)
+  others = @waiting.filter(other => other.name != person.name)
   for other in others {
     time = max(other.starts, person.starts)
     if time >= person.ends { continue }
     at_work = others.filter(it => it.starts <= time < it.ends)
-    var machines = copy @machines
+    var machines =
+      @machines.map(it => Machine { ..it, free: if it.opens <= time { it.free } else { 0 } })
     before = most_seated(at_work, edit machines)
     machines[host].free -= 1
     if most_seated(at_work, edit machines) < before { return true }
@@ -126,5 +129,80 @@ test "when all the shifts are at work together, as many people are booked as cou
     plan = outlook.survey(office.service, at("06:00"), at("23:00")).plan
     expect plan.bookings.values().sum(made => made.sum(booking => booking.people))
       == most_seated(office.waiting, edit office.machines)
+  }
+}
+
+type Readiness = open | drained | starting | off
+
+// Has each host report at 09:00, before there's any shift. One that isn't open needs a report to
+// get its order, and another to say that it has opened.
+fn Office.wake_at_nine(edit self, edit rng: random.Rng) {
+  now = at("09:00")
+  for i in 0..@machines.size {
+    Machine { name, software, .. } = copy @machines[i]
+    started = now - (1 + rng.below(9)) * 1m
+    (news, opens) = match [Readiness.open, :open, :drained, :starting, :off][rng.below(5)] {
+      :open => (ready(now, at("08:45")), now)
+      :drained => (refusing(now, at("08:45")), now + 2m)
+      :starting => (Report { ..refusing(now, started), phase: :starting }, started + 12m)
+      :off => (off(now), now + 12m)
+    }
+
+    @hear(name, Report { ..news, software })
+    @machines[i].opens = opens
+  }
+}
+
+test "nobody is sent to a place that another shift depends on, if they could have another at once" (
+  seed: u64,
+) {
+  var rng = random.new(seed)
+  now = at("09:00")
+  for _ in 0..100 {
+    var office = any_office(edit rng)
+    office.wake_at_nine(edit rng)
+    for _ in 0..4 {
+      starts = now + [-1h, 0s, 0s, 5m, 11m, 2h][rng.below(6)]
+      ends = at("12:00") + rng.below(3) * 2h
+      office.add_shift(teams[rng.below(4)], starts, ends, 1 + rng.below(2))
+    }
+
+    var due = office.waiting.filter(person => person.starts <= now)
+    rng.shuffle(edit due)
+    for person in due {
+      choices = office.hosts_for(person).filter(i => office.machines[i].opens == now)
+      if choices.is_empty() { continue }
+      placed = dispatch.place(edit office.service, person.name, now)
+      given = office.machines.find_where(it => it.name == placed.host) else panic("that's a host")
+      office.expect_fair(Worker { ..person, starts: now }, given, choices)
+      office.machines[given].free -= 1
+      office.waiting.retain(other => other != person)
+    }
+  }
+}
+
+test "nobody is booked a place that a later shift depends on, if they could have another as soon" (
+  seed: u64,
+) {
+  var rng = random.new(seed)
+  now = at("09:00")
+  for _ in 0..300 {
+    var office = any_office(edit rng)
+    office.wake_at_nine(edit rng)
+
+    // Plans go by when a machine is ready.
+    for edit machine in office.machines { machine.opens = max(machine.opens - 2m, now) }
+    office.add_shift("x", at("08:00"), at("17:00"), 1)
+    for _ in 0..3 {
+      starts = now + [0s, 5m, 11m, 2h][rng.below(4)]
+      ends = at("12:00") + rng.below(3) * 2h
+      office.add_shift(teams[rng.below(4)], starts, ends, 1 + rng.below(2))
+    }
+
+    first = copy office.waiting[0]
+    plan = outlook.survey(office.service, now, now).plan
+    booking = plan.bookings_of(first.name).first() else continue
+    choices = office.hosts_for(first).filter(i => office.machines[i].opens <= booking.from)
+    office.expect_fair(Worker { ..first, starts: booking.from }, booking.host, choices)
   }
 }
