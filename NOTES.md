@@ -19,6 +19,7 @@
 13. Nobody is on two shifts at once, however those were entered.
 14. An agent is only told to log someone off while a manager's request for that login on that host stands.
 15. A closed host in service is never told to drain while it has a session that isn't being logged off.
+16. Nobody is given a place that an overlapping shift depends on, if they could have one as soon that no such shift needs.
 
 ## Other rules
 Agents and the gateway
@@ -41,7 +42,9 @@ Absences
 Planning
 - A host is told to prepare its startup time plus five minutes before it's needed.
 - People are booked where they wait least, then where they add least cost, then beside those who finish closest to them. So a slow logout at a change of shift can cost more than was forecast.
-- A shift leaves room on the hosts that an overlapping team depends on, if it has somewhere else to go. They depend on a place if, at some moment in that shift, fewer people could be at work without it. When there's no room for both, the one that starts first is booked first.
+- A shift leaves room on the hosts that an overlapping team depends on, if it has somewhere else to go. They depend on a place if, at some moment in that shift, fewer people could be at work without it, or could have begun on time. When there's no room for both, the one that starts first is booked first.
+- People are planned to wait up to 15 minutes so as not to leave another team without a place, but never just to save it a wait for a start.
+- The gateway also leaves room, among the hosts that are open. It allows two minutes for any other to open once it's ready. Someone on a shift still gets a free place that another team depends on, if it's the only kind.
 - Someone who stays past their shift is expected to stay as long again, up to an hour. Any other session that no shift explains is expected to last another hour. A session that's being logged off counts as over.
 - A place is kept for someone who hasn't come, until their shift ends or a manager takes them off it or marks them away.
 - Someone who is expected to still be logged in when their next shift starts keeps their place for it, if that host has its software. Someone who isn't logged in yet is booked afresh for each shift, so a shortage that they'll cause by staying on is only listed once they're placed.

@@ -63,7 +63,7 @@ Times are RFC 3339, and a period includes its start but not its end. Names are 1
 | `GET /forecast?to=` | The same for the hours still to start. `to` is two weeks ahead by default, and 120 days at most |
 | `GET /shortages?to=` | Shifts likely to lack room. `short_by` people have no place at the start, `all_placed_at` is when they all will or null, and `suitable_places` counts the places that have the team's software |
 
-**A shift leaves room** on the hosts that an overlapping team depends on, if it has somewhere else to go. But the plan doesn't find room in every schedule that has it. It books one shift at a time, doesn't look past the shifts that overlap that one, and can miss a place that's only needed because people can't change hosts during a shift. So a shift may be listed as short, and go short, although some other arrangement would have fitted everyone in.
+**A shift leaves room** on the hosts that an overlapping team depends on, if it has somewhere else to go. A spare that can't be ready in time for that team doesn't count as room for it. But the plan doesn't find room in every schedule that has it. It books one shift at a time, doesn't look past the shifts that overlap that one, and can miss a place that's only needed because people can't change hosts during a shift. So a shift may be listed as short, and go short, although some other arrangement would have fitted everyone in.
 
 **A pattern** makes one shift on each of its weekdays, unless that shift would already have ended. Its times are local, and if `ends` isn't later it's on the next day. A time that the clocks repeat means the first, and one that they skip moves forward by the jump. The zones' rules are built into the program, so if a country changes its rules, build it with newer ones and save its patterns again.
 

@@ -280,14 +280,18 @@ fn choose_host(view: Outlook, person: Str, duty: Duty, needs: Software, now: Mom
   held = open.filter(at => view.machines[at].holds.any(hold => hold.person == person))
   if held.first() is some(at) { return at }
 
-  for booking in view.plan.bookings_of(duty.shift) {
-    if open.has(booking.host) and (duty.starts <= now or has_place_over(view, booking)) {
-      return booking.host
-    }
+  booked = view.plan.bookings_of(duty.shift).filter(booking => open.has(booking.host))
+  if now < duty.starts {
+    return booked.first_where(booking => has_place_over(view, booking))?.host
   }
 
-  if now < duty.starts { return none }
-  open.min_by(at => view.plan.hosts[at].finish_gap(now, duty.ends))
+  // The hosts that were booked for their shift come first, but those may not be open yet.
+  open.sort_by(at => {
+    turn = booked.find_where(booking => booking.host == at) else booked.size
+    (turn, view.plan.hosts[at].finish_gap(now, duty.ends))
+  })
+
+  view.first_spare(open, duty, now) else open.first()
 }
 
 // Returns whether a booking's host has a free place besides those that are kept for earlier ones.

@@ -112,6 +112,11 @@ pub fn Host.phase(self) -> Phase { @report?.phase else :off }
 // A closed host is up, but won't take logins although it was told to.
 pub fn Host.is_closed(self) -> Bool { @opening is :closed }
 
+// An open host takes logins, and hasn't been told to refuse them.
+pub fn Host.is_open(self) -> Bool {
+  @order is :accept and @report is some(latest) and latest.takes_logins()
+}
+
 // Only the past costs of such a host still matter.
 pub fn Host.is_gone(self) -> Bool { @settings.is_retired and @phase() is :off }
 
@@ -551,9 +556,8 @@ pub fn Host.can_take(self, person: Str, needs: Software, now: Moment) -> Bool {
       and latest.sessions.size + @holds.count(hold => hold.person != person) < @settings.places)
 
   news = @report else return false
-  is_open = news.phase is :ready and news.accepts_logins and @order is :accept
   taken = news.sessions.size + @holds.count(hold => hold.person != person)
-  is_open
+  @is_open()
     and not @settings.is_retired
     and not @is_silent(now)
     and @has_software(needs)

@@ -12,6 +12,8 @@
 // - A billing hour is missed or counted twice. `host.is_billed_as_reported` ties a rental to its
 //   reports, `State.rules` is proved to keep it once, and `costs.cost_report` to count it once.
 // - Someone on a shift is turned away while there's room. `dispatch.place` claims that they aren't.
+// - Someone is given a place that another shift depends on, while they could have had another.
+//   room.stet finds such places for the plan and the gateway, and scarce.tests checks both.
 // - Someone is kept from their open session. `dispatch.place` claims that they're never refused,
 //   nor given a second one while the first suits them, even just after an outage.
 // - Someone goes on waiting for a host that won't take logins, while a spare is off or no shortage

@@ -5,6 +5,7 @@ part proofs/outlook
 
 import ./host { Host }
 import ./planner { Demand, Plan, Pools, Run, Supply }
+import ./room { Wish }
 import ./schedule { Staffing }
 import ./state { State }
 import ./terms { Name, is_time }
@@ -14,7 +15,8 @@ const longest_overrun = 1h
 
 pub data Outlook {
   plan: Plan,
-  machines: List<Host>,  // in the order of the plan's hosts
+  machines: List<Host>,    // in the order of the plan's hosts
+  unbooked: List<Supply>,  // those hosts before anyone was booked
   pools: Pools,
   demands: List<Demand>,
   duties: Map<Text, Duty>,  // by person
@@ -133,6 +135,7 @@ pub fn survey(state: State, now: Moment, horizon: Moment) -> Outlook {
   Outlook {
     plan: planner.plan(hosts, pools, demands, now, until),
     machines,
+    unbooked: hosts,
     pools,
     demands,
     duties,
@@ -225,6 +228,31 @@ pub fn Outlook.needs(self, name: Str, now: Moment) -> Bool {
   at = @plan.hosts.find_where(it => it.name == name) else return false
   @plan.hosts[at].runs.any(run => run.is_booked and run.started <= now)
     or @machines[at].lasting_sessions(now).any(person => @duty_of(person, now) is not none)
+}
+
+// A host that isn't open needs a report to get its order, and another to say that it has opened.
+const time_to_open = 2 * host.report_interval
+
+// Returns the first of these open hosts where a newcomer would keep no other shift waiting. Failing
+// that, it's the first where they'd only be kept waiting for a host to open, or else to start.
+pub fn Outlook.first_spare(self, open: [Size], duty: Duty, now: Moment) -> Size? {
+  pools = planner.as_sets(@pools)
+  overlapping = @demands.filter(it => it.people > 0 and it.starts < duty.ends)
+  rivals = planner.rivals_of(duty.team, overlapping, pools).flat_map(team => team)
+  wishes = open.map(at => Wish { host: at, from: now, people: 1 })
+
+  ready_at = @unbooked.map(it => it.ready_at())
+  open_at = List.filled_by(ready_at.size, at => {
+    if @machines[at].is_open() { now } else { ready_at[at] + time_to_open }
+  })
+
+  for usable_at in [open_at, ready_at, List.filled(ready_at.size, now)] {
+    if room.first_spare(copy wishes, rivals, @unbooked, usable_at) is some(wish) {
+      return wish.host
+    }
+  }
+
+  none
 }
 
 // `shifts` is in the order that they start, and nobody is on two at once.

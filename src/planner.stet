@@ -118,7 +118,7 @@ pub fn plan(
 
   // Those who stay longest go first, so that shorter shifts fill the gaps that they leave.
   queue = demands.sorted_by(demand => (demand.starts, Moment.epoch() - demand.ends))
-  pool_sets = Map.of_pairs(pools.map((team, pool) => (copy team, BitSet.of(pool))))
+  pool_sets = as_sets(pools)
   var bookings = Map<Text, List<Booking>>()
   for turn, demand in queue {
     invariant are_same_hosts(hosts, old hosts)
@@ -149,7 +149,7 @@ pub fn plan(
     if demand.starts >= until { break }
     later = queue[turn + 1..]
     overlapping = later[..later.partition_point(other => other.starts < demand.ends)]
-    rivals = rivals_of(demand, overlapping, pool_sets)
+    rivals = if demand.people > 0 { rivals_of(demand.team, overlapping, pool_sets) } else { [] }
     made = book(edit hosts, pool_of(pools, demand.team), rivals, demand, now)
     bookings.get_or_insert(demand.shift, []).append(made)
   }
@@ -369,18 +369,39 @@ fn give_way(
   left: Size,
   now: Moment,
 ) -> Offer? {
-  if room.first_spare([wanted.wish()], rivals, hosts) is some(wish) {
-    return hosts[wish.host].offer(wish.host, demand, wish.people, now)
+  soon = wanted.booking.from
+  ready_at = hosts.map(host => host.ready_at())
+  var spared = room.first_spare([wanted.wish()], rivals, hosts, ready_at)
+  if spared is none {
+    spared =
+      room.first_spare(wishes_by(soon, hosts, pool, demand, left, now), rivals, hosts, ready_at)
   }
 
-  latest = max(wanted.booking.from, now + patience)
-  others = pool
-    .filter_map(at => hosts[at].offer(at, demand, left, now))
-    .filter(offer => hosts[offer.booking.host].likely_from(offer, demand, now) <= latest)
-    .sorted_by(offer => offer.rank())
-  wishes = others.map(offer => offer.wish())
-  Wish { host, people, .. } = try room.first_spare(wishes, rivals, hosts)
+  // To keep a rival waiting for a start is better than to leave it no place, and only that is worth
+  // a wait of this shift's own.
+  if spared is none and (soon < now + patience or ready_at.any(time => time > soon)) {
+    others = wishes_by(max(soon, now + patience), hosts, pool, demand, left, now)
+    spared = room.first_spare([wanted.wish()] + others, rivals, hosts, List.filled(hosts.size, now))
+  }
+
+  Wish { host, people, .. } = try spared
   hosts[host].offer(host, demand, people, now)
+}
+
+// Returns the places that a shift is likely to be able to have by a time, best first.
+fn wishes_by(
+  time: Moment,
+  hosts: [Supply],
+  pool: [Size],
+  demand: Demand,
+  left: Size,
+  now: Moment,
+) -> List<Wish> {
+  pool
+    .filter_map(at => hosts[at].offer(at, demand, left, now))
+    .filter(offer => hosts[offer.booking.host].likely_from(offer, demand, now) <= time)
+    .sorted_by(offer => offer.rank())
+    .map(offer => offer.wish())
 }
 
 // A host that has kept a shift waiting gives way to any that's likely to be ready sooner. It's
@@ -400,13 +421,16 @@ fn drop_laggards(edit offers: List<Offer>, hosts: [Supply], demand: Demand, now:
   })
 }
 
-// Returns, team by team, those of the `overlapping` shifts that can't use all of this one's hosts.
+pub fn as_sets(pools: Pools) -> Map<Text, BitSet> {
+  Map.of_pairs(pools.map((team, pool) => (copy team, BitSet.of(pool))))
+}
+
+// Returns, team by team, those of the `overlapping` shifts that can't use all of this team's hosts.
 // To any other, it makes no difference which place is taken.
-fn rivals_of(demand: Demand, overlapping: [Demand], pools: Map<Text, BitSet>) -> List<List<Rival>> {
+pub fn rivals_of(team: Str, overlapping: [Demand], pools: Map<Text, BitSet>) -> List<List<Rival>> {
   from pools, overlapping
 
-  if demand.people == 0 { return [] }
-  ours = pools.get(demand.team) else panic("every team has a pool")
+  ours = pools.get(team) else panic("every team has a pool")
   var rivals = Map<Str, List<Rival>>()
   for other in overlapping {
     pool = pools.get(other.team) else panic("every team has a pool")
@@ -562,6 +586,9 @@ spec fn Supply.can_make(self, offer: Offer, demand: Demand, now: Moment) -> Bool
       }
     }
 }
+
+// The soonest that it could be ready, or that it was.
+pub fn Supply.ready_at(self) -> Moment { @runs.last()?.ready_at else (@earliest_start + @startup) }
 
 pub fn Supply.places_free_by(self, time: Moment) -> Size {
   @free_at.partition_point(free => free <= time)

@@ -13,34 +13,59 @@ pub data Rival { pool: read BitSet, starts: Moment, ends: Moment, people: Size }
 pub data Wish { host: Size, from: Moment, people: Size }
 
 // Returns the first wish that the rivals can spare a place for, cut down to what they can spare.
-pub fn first_spare(take wishes: List<Wish>, rivals: [Rival], hosts: [Supply]) -> Wish? {
+// None of them then has to go without, or to wait for a host's time in `usable_at`.
+pub fn first_spare(
+  take wishes: List<Wish>,
+  rivals: [Rival],
+  hosts: [Supply],
+  usable_at: [Moment],
+) -> Wish? {
   while wishes.first()?.from is some(from) {
-    // As time goes on places only come free, so room is tightest just as a rival starts.
-    var moments = [from] + rivals.map(rival => max(rival.starts, from)).sorted()
-    moments.dedup()
-
-    var seating = Seating(rivals, hosts)
     wished = wishes.size
-    for time in moments {
-      seating.move_on_to(time)
-      while wishes.first() is some(wish) and wish.from <= time {
-        spared = seating.spare(wish.host, wish.people)
-        if spared > 0 {
-          wishes[0].people = spared
-          break
-        }
+    cut_down(edit wishes, rivals, hosts, from)
 
-        wishes.retain(it => it.from > time or seating.unsearched.has(it.host))
+    // They're seated again without the hosts that they'd have to wait for.
+    late = List.filled_by(hosts.size, host => Size(host)).filter(host => usable_at[host] > from)
+    if not late.is_empty() {
+      var pools = rivals.map(rival => copy rival.pool)
+      for i, rival in rivals {
+        for host in late {
+          if usable_at[host] > rival.starts { pools[i].remove(host) }
+        }
       }
 
-      if wishes.is_empty() { return none }
+      on_time = List.filled_by(rivals.size, i => Rival { ..rivals[i], pool: pools[i] })
+      cut_down(edit wishes, on_time, hosts, from)
     }
 
-    // Otherwise the wish that's now first has yet to be tried at the earlier moments.
+    // Otherwise the wish that's now first has yet to be tried at every moment.
     if wishes.size == wished { return wishes[0] }
   }
 
   none
+}
+
+// Goes through the moments from `from` on, and cuts the first wish down to what can be spared at
+// each. If that's nothing, it's dropped, along with any others that are found to be as hopeless.
+fn cut_down(edit wishes: List<Wish>, rivals: [Rival], hosts: [Supply], from: Moment) {
+  // As time goes on places only come free, so room is tightest just as a rival starts.
+  var moments = [from] + rivals.map(rival => max(rival.starts, from)).sorted()
+  moments.dedup()
+
+  var seating = Seating(rivals, hosts)
+  for time in moments {
+    if wishes.is_empty() { return }
+    seating.move_on_to(time)
+    while wishes.first() is some(wish) and wish.from <= time {
+      spared = seating.spare(wish.host, wish.people)
+      if spared > 0 {
+        wishes[0].people = spared
+        break
+      }
+
+      wishes.retain(it => it.from > time or seating.unsearched.has(it.host))
+    }
+  }
 }
 
 data Seat { rival: Size, people: Size }

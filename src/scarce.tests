@@ -50,13 +50,20 @@ fn Office.add_shift(edit self, team: Name, starts: Moment, ends: Moment, size: I
   for name in people { @waiting.push(Worker { name, team, starts, ends }) }
 }
 
-fn most_seated(people: [Worker], edit machines: List<Machine>) -> Int {
+// If there's a time in `on_time_from`, people only use the hosts that have opened by then or by the
+// start of their shift.
+fn most_seated(
+  people: [Worker],
+  edit machines: List<Machine>,
+  on_time_from: Moment? = none,
+) -> Int {
   person = people.first() else return 0
-  var most = most_seated(people[1..], edit machines)
+  var most = most_seated(people[1..], edit machines, on_time_from)
   for i in 0..machines.size {
     if machines[i].free == 0 or not machines[i].software.has(person.team) { continue }
+    if on_time_from is some(from) and machines[i].opens > max(person.starts, from) { continue }
     machines[i].free -= 1
-    most = max(most, 1 + most_seated(people[1..], edit machines))
+    most = max(most, 1 + most_seated(people[1..], edit machines, on_time_from))
     machines[i].free += 1
   }
 
@@ -65,25 +72,33 @@ fn most_seated(people: [Worker], edit machines: List<Machine>) -> Int {
 
 // Returns whether, at some time in this person's shift, fewer of the others could be at work if the
 // person had a place on this host.
-fn Office.is_depended_on(self, host: Size, person: Worker) -> Bool {
+fn Office.is_depended_on(self, host: Size, person: Worker, on_time_from: Moment?) -> Bool {
   others = @waiting.filter(other => other.name != person.name)
   for other in others {
     time = max(other.starts, person.starts)
     if time >= person.ends { continue }
     at_work = others.filter(it => it.starts <= time < it.ends)
-    var machines =
-      @machines.map(it => Machine { ..it, free: if it.opens <= time { it.free } else { 0 } })
-    before = most_seated(at_work, edit machines)
+    var machines = copy @machines
+    before = most_seated(at_work, edit machines, on_time_from)
     machines[host].free -= 1
-    if most_seated(at_work, edit machines) < before { return true }
+    if most_seated(at_work, edit machines, on_time_from) < before { return true }
   }
 
   false
 }
 
+// What it would do to someone else, from the least to the worst.
+type Harm = harmless | keeps_waiting | leaves_no_place
+
+fn Office.harm(self, host: Size, person: Worker) -> Harm {
+  if @is_depended_on(host, person, none) { return :leaves_no_place }
+  if @is_depended_on(host, person, person.starts) { :keeps_waiting } else { :harmless }
+}
+
 // `choices` is the hosts on which they could have had a place as soon.
 fn Office.expect_fair(self, person: Worker, given: Size, choices: [Size]) {
-  expect not @is_depended_on(given, person) or choices.all(host => @is_depended_on(host, person))
+  done = @harm(given, person)
+  expect done is :harmless or choices.all(host => Int(@harm(host, person)) >= Int(done))
 }
 
 fn Office.hosts_for(self, person: Worker) -> List<Size> {

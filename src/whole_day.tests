@@ -380,6 +380,20 @@ test "a spare that's off is no reason to give away the ready place that another 
   }
 }
 
+test "a host that's off is no use to a shift that has begun, even by the time that the next does" {
+  var world = World { rng: random.new(1), is_rough: false }
+  world.add_host(2, 3, ["x", "z"])
+  world.add_host(3, 2, ["x"])
+  world.add_host(3, 2, ["x", "y", "z"])
+  world.add_host(1, 3, ["x", "y"])
+  world.add_shift("y", at("09:00"), at("13:00"), 2)
+  world.add_shift("x", at("09:00"), at("16:00"), 1)
+  world.add_shift("z", at("09:15"), at("13:15"), 3)
+  world.people.swap(1, 2)
+  _ = world.live_through_day()
+  expect world.minutes_waited == 0
+}
+
 type Few = Int where 1 <= it <= 4
 type Quarters = Int where 0 <= it <= 24
 data AnyHost { places: Few, price: Few, has_gusto: Bool }
