@@ -236,6 +236,8 @@ const time_to_open = 2 * host.report_interval
 // Returns the first of these open hosts where a newcomer would keep no other shift waiting. Failing
 // that, it's the first where they'd only be kept waiting for a host to open, or else to start.
 pub fn Outlook.first_spare(self, open: [Size], duty: Duty, now: Moment) -> Size? {
+  claim if result is some(at) { open.has(at) }
+
   pools = planner.as_sets(@pools)
   overlapping = @demands.filter(it => it.people > 0 and it.starts < duty.ends)
   rivals = planner.rivals_of(duty.team, overlapping, pools).flat_map(team => team)

@@ -332,13 +332,7 @@ fn next_offer(
 ) -> Offer? {
   proved require every host in hosts { host.free_at.is_sorted() }
 
-  claim if result is some(offer) {
-    pool.has(offer.booking.host)
-      and offer.booking.host < hosts.size
-      and offer.booking.people <= left
-      and hosts[offer.booking.host].can_make(offer, demand, now)
-  }
-
+  claim if result is some(offer) { offer.is_open_to(demand, left, hosts, pool, now) }
   claim if result is none and left > 0 { is_used_up(pool, hosts, demand, now) }
 
   var offers = pool.filter_map(at => {
@@ -369,6 +363,11 @@ fn give_way(
   left: Size,
   now: Moment,
 ) -> Offer? {
+  proved require every host in hosts { host.free_at.is_sorted() }
+  proved require pool.has(wanted.booking.host) and wanted.booking.people <= left
+
+  claim if result is some(offer) { offer.is_open_to(demand, left, hosts, pool, now) }
+
   soon = wanted.booking.from
   ready_at = hosts.map(host => host.ready_at())
   var spared = room.first_spare([wanted.wish()], rivals, hosts, ready_at)
@@ -397,6 +396,10 @@ fn wishes_by(
   left: Size,
   now: Moment,
 ) -> List<Wish> {
+  proved require every host in hosts { host.free_at.is_sorted() }
+
+  claim every wish in result { pool.has(wish.host) and wish.people <= left }
+
   pool
     .filter_map(at => hosts[at].offer(at, demand, left, now))
     .filter(offer => hosts[offer.booking.host].likely_from(offer, demand, now) <= time)
@@ -572,6 +575,21 @@ fn Supply.likely_from(self, offer: Offer, demand: Demand, now: Moment) -> Moment
   } else {
     offer.booking.from
   }
+}
+
+// One of the shift's hosts can make the offer, which is for no more than `left` people.
+spec fn Offer.is_open_to(
+  self,
+  demand: Demand,
+  left: Int,
+  hosts: [Supply],
+  pool: [Size],
+  now: Moment,
+) -> Bool {
+  pool.has(@booking.host)
+    and @booking.host < hosts.size
+    and @booking.people <= left
+    and hosts[@booking.host].can_make(self, demand, now)
 }
 
 spec fn Supply.can_make(self, offer: Offer, demand: Demand, now: Moment) -> Bool {

@@ -12,6 +12,10 @@ pub data Rival { pool: read BitSet, starts: Moment, ends: Moment, people: Size }
 // Someone would like these places from a time, until after all of the rivals have started.
 pub data Wish { host: Size, from: Moment, people: Size }
 
+pub spec fn Wish.is_part_of(self, wishes: [Wish]) -> Bool {
+  any it in wishes { it.host == @host and @people <= it.people }
+}
+
 // Returns the first wish that the rivals can spare a place for, cut down to what they can spare.
 // None of them then has to go without, or to wait for a host's time in `usable_at`.
 pub fn first_spare(
@@ -20,7 +24,11 @@ pub fn first_spare(
   hosts: [Supply],
   usable_at: [Moment],
 ) -> Wish? {
+  claim if result is some(wish) { wish.is_part_of(old wishes) }
+
   while wishes.first()?.from is some(from) {
+    invariant every wish in wishes { wish.is_part_of(old wishes) }
+
     wished = wishes.size
     cut_down(edit wishes, rivals, hosts, from)
 
@@ -48,6 +56,8 @@ pub fn first_spare(
 // Goes through the moments from `from` on, and cuts the first wish down to what can be spared at
 // each. If that's nothing, it's dropped, along with any others that are found to be as hopeless.
 fn cut_down(edit wishes: List<Wish>, rivals: [Rival], hosts: [Supply], from: Moment) {
+  claim every wish in wishes { wish.is_part_of(old wishes) }
+
   // As time goes on places only come free, so room is tightest just as a rival starts.
   var moments = [from] + rivals.map(rival => max(rival.starts, from)).sorted()
   moments.dedup()
@@ -123,6 +133,8 @@ fn Seating.move_on_to(edit self, time: Moment) {
 
 // Returns how many of a host's places could be left empty, up to `wanted`.
 fn Seating.spare(edit self, host: Size, wanted: Size) -> Size {
+  claim result <= wanted
+
   var held = 0
   loop {
     more = min(@rooms[host].free, wanted - held)
