@@ -688,6 +688,58 @@ test "a sound host takes over from a failing one, which is then left off" {
   })
 }
 
+// Oak has never run, so its agent gives the time that it asked for the start. Returns that agent.
+fn first_start() -> TestClient {
+  oak = office_before_nine(now: "08:44")
+  expect order_for(oak, off(at("08:45"))) == "prepare"
+  expect order_for(oak, starting(at("08:45:01"), at("08:45"))) == "prepare"
+  oak
+}
+
+fn stopped_report(now: Str, started: Str, stopped: Str) -> Report {
+  Report { ..off(at(now)), started_at: at(started), stopped_at: at(stopped) }
+}
+
+fn hours_from(clock: Str) -> Int { costs(clock, "23:59").int_at("hours") }
+
+// Returns whether a billing hour started in the second that begins at this time.
+fn has_hour_at(clock: Str) -> Bool {
+  manager().get("/costs?from={at(clock)}&to={at(clock) + 1s}").int_at("hours") == 1
+}
+
+test "a first start is billed once, though the provider's time is later than the agent's" {
+  with_server(() => {
+    oak = first_start()
+    for now in minutes("08:46", "17:41") {
+      _ = order_for(
+        oak,
+        if now < at("08:56") { starting(now, at("08:45:20")) } else { ready(now, at("08:45:20")) },
+      )
+      if now == at("08:46") { expect hours_from("00:00") == 1 }
+    }
+
+    _ = order_for(oak, stopped_report("17:42", "08:45:20", "17:41:30"))
+    expect hours_from("00:00") == 9 and has_hour_at("08:45")
+  })
+}
+
+test "a machine that was starting is on a new rental if that's over ten minutes later" {
+  (started, hours) = each(("08:55", 1), ("08:55:01", 2))
+  with_server(() => {
+    _ = order_for(first_start(), starting(at("08:56"), at(started)))
+    expect hours_from("00:00") == hours
+  })
+}
+
+test "a machine that was reported off is on a new rental, however soon it starts again" {
+  with_server(() => {
+    oak = first_start()
+    _ = order_for(oak, stopped_report("08:47", "08:45", "08:46:30"))
+    _ = order_for(oak, starting(at("08:48"), at("08:47:20")))
+    expect hours_from("00:00") == 2
+  })
+}
+
 // At 10:00 both hosts are accepting, and oak has ann's session. Returns oak's and elm's agents.
 fn office_at_ten(people: List<Text>) -> (TestClient, TestClient) {
   (oak, elm) = (office_before_nine(people, now: "09:59"), add_host("elm", 2, price: "2"))
