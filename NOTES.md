@@ -64,7 +64,7 @@ Closed hosts
 - The forecast and the shortages list it in `closed_hosts`, even if it's retired. A silent host is listed only in `silent_hosts`.
 
 Failing hosts
-- A start has failed if the host was told `prepare`, and its machine ran and is off again without having reported that it's ready and accepts logins. That includes a closed host that's stopped, a run that's only known from the provider's times, and one that's only known to be over because the next has begun. Each counts once.
+- A start has failed if the host was told `prepare`, and its machine ran and is off again without having reported that it's ready and accepts logins. That includes a closed host that's stopped, a run that's only known from the provider's times, and one that's only known to be over because a new rental has begun. Each counts once.
 - After three in a row, the host is failing, until it reports that it accepts logins or a manager saves its settings, even unchanged. Its count then begins again.
 - While it's off, it isn't told `prepare` until 30 minutes after the report of its latest failure, going by each report's `at`. If it's started by hand, it gets its orders as any host does.
 - The plan counts on no earlier start, and until then it isn't a host that could serve anyone. Its places stay in `suitable_places`.
@@ -99,7 +99,7 @@ Costs
 - A machine is charged for until it's reported off, even while it's silent. If the report then gives an earlier stop, the cost report goes down to match, but to no more than ten minutes before the machine was last seen on. A stop that the provider has given is never moved earlier.
 - If a stop is never reported, the rental is taken to have lasted until the next start. If it's reported without a time, or with an earlier rental's times, it's taken to be at that report until the provider gives the time. Once reports in a row that the machine is off have spanned more than ten minutes, by their `at`, that stop is real, just as if the provider had given it.
 - So a provider that's over ten minutes late can't lower a bill. If a billing hour began between the true stop and the first report that the machine was off, that hour stays on it.
-- A start that moves by up to ten minutes, to a time when the machine was reported on, is the same rental and keeps its first start.
+- A start that's up to ten minutes after a running rental's first start is that same rental, if the report before said `starting`, or the machine was reported on at that time. It keeps its first start, and hasn't failed.
 - A machine that's on again under its last start isn't charged for until the provider gives the new one. If none has come after ten minutes, a new rental is taken to have begun when it was first reported on. But if the stop was never given or taken as real, the last rental is taken to have gone on throughout.
 - A start that the service has never heard of is taken for such a last start if the machine was reported off more than ten minutes after it. It's billed as a rental of one hour, unless the provider gives its stop, or no new start comes and it had been reported off for ten minutes at most.
 - A provider's time is only refused as being in the future if it's so by both the agent's clock and the service's.

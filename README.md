@@ -98,7 +98,7 @@ The forecast and the shortages both name, in order, the hosts that something is 
 
 A reply may also have `log_off`, as in `{"order":"drain","log_off":["Ann"]}`. Whatever the order, the agent should then log off every session of those logins, including disconnected ones, and go on listing each until it has gone. They're spelled and ordered as in its report, with each spelling once. It should act at once, and never keep a list for later, since the person may come back. The field is repeated while the request stands, and left out if there's none.
 
-Nobody can amend a bill, and it has one known limit even with a prompt provider: a restart that no report saw, in a rental's first ten minutes, is billed an hour short. NOTES.md says what happens if the provider's times are later than ten minutes.
+Nobody can amend a bill, and it has one known limit even with a prompt provider: a restart that no report saw, in a rental's first ten minutes, is billed an hour short, since reports can't tell it from a correction of the start. NOTES.md says what happens if the provider's times are later than ten minutes.
 
 There may be 100 teams, 200 patterns, 200 hosts in service with up to 100 places each, and 100 shifts a day of up to 200 people and 24 hours each. At that size a report took 15 to 25 ms, even with 5,000 absences, and saving a 180-day pattern took about 0.5 s, which reports wait for. A 120-day forecast took 1 to 5 s, and with the longest names the server then needed 700 MB. The worst schedule that we could devise took about 15 s to forecast, and up to 0.3 s for a report. With 500 sessions on every host a report took about 80 ms, or 100 ms when 76,000 of them were being logged off.
 
@@ -120,7 +120,7 @@ The numbers are those of the rules in NOTES.md. The proofs take the agents' repo
 **Costs (3)**
 - A report is taken if its times are possible, its clock is within two minutes and it's newer than the last.
 - A rental, which is one run of a machine, goes from the reported `started_at` to the reported `stopped_at`, whatever the agent's clock says. NOTES.md has the exceptions, for times that are late or missing.
-- The same start, reported again, isn't a new rental. A start that's later than a running machine's last report always is, even if it only corrects a time that the agent gave while it waited for the provider's.
+- The same start, reported again, isn't a new rental. Nor is one that's up to ten minutes after a running rental's first start, if the report before said `starting`. Any other start that's later than a running machine's last report is a new rental.
 - A machine that's reported on is being charged for, unless it has come back on and its new start hasn't been given. That wait ends at the first report after ten minutes, so it goes on while the agent is silent.
 - A stop is real once the provider gives it, or the machine has been reported off for more than ten minutes. That rental then never runs again, unless the machine was reported back on by the time of its stop.
 - The report that a machine has come on never charges it from more than ten minutes before it was last reported off. A later report may, if no newer start comes within ten minutes and the stop wasn't real.

@@ -334,15 +334,28 @@ spec fn is_charged_while_on(before: Host, news: Report, now: Moment, after: Host
   (is_charged or is_awaited) == (news.phase is not :off)
 }
 
-// A later start begins a rental at today's price. Nothing else does, unless a machine has been back
-// on for ten minutes without one.
+// A later start begins a rental at today's price, unless it corrects the last. Nothing else does,
+// unless a machine has been back on for ten minutes without one.
 spec fn has_providers_start(before: Host, news: Report, now: Moment, after: Host) -> Bool {
   latest = after.rental else return before.rental is none and news.started_at is none
   is_begun = news.started_at == latest.started and latest.price == before.settings.hourly_price
   was = before.rental else return is_begun
-  if news.started_at is some(started) and billing.is_new_start(was, started) { return is_begun }
+  if news.started_at is some(started)
+      and billing.is_new_start(was, started)
+      and not is_correction(before, was, started) {
+    return is_begun
+  }
+
   (latest.started == was.started and latest.price == was.price)
     or (before.back_on_at is some(since) and now > since + 10m and latest.started == since)
+}
+
+// The start is up to ten minutes after the rental's first. The report before had that rental
+// starting, or gave this same time.
+spec fn is_correction(before: Host, was: Rental, started: Moment) -> Bool {
+  started <= was.started + 10m
+    and before.report is some(previous)
+    and ((previous.phase is :starting and was.is_running) or previous.started_at == started)
 }
 
 // A rental ends at the stop that the provider gives for it, unless it was sure to have run longer.
@@ -386,6 +399,7 @@ fn Host.rentals_after(self, news: Report, now: Moment) -> (Rental?, Rental?, Mom
   require news.is_possible(now)
 
   var seen = @rental_seen_in(news, now) else return (@rental, none, none)
+  if @rental is some(last) and @is_corrected_by(last, seen.started) { seen.started = last.started }
 
   // A provider may go on giving the last start for a while. To take that at its word would charge
   // for all the time that the machine was off.
@@ -409,6 +423,14 @@ fn Host.rentals_after(self, news: Report, now: Moment) -> (Rental?, Rental?, Mom
 
   (current, replaced) = billing.follow(@rental, seen)
   (current, replaced, none)
+}
+
+// An agent gives the time that it asked for a start until the provider gives a later one. No report
+// can tell that from a restart, so it's taken for a correction, and stays one while it's repeated.
+fn Host.is_corrected_by(self, last: Rental, started: Moment) -> Bool {
+  previous = @report else return false
+  is_starting = previous.phase is :starting and last.is_running
+  0s < started - last.started <= billing.max_lag and (is_starting or previous.started_at == started)
 }
 
 // Returns whether the latest report had the machine off, when a start at this time would have been

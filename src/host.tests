@@ -192,7 +192,11 @@ test "a start has failed even if that's only told once the order has changed" {
 
 test "a start has failed if the next has begun, though the report that it was off was lost" {
   var oak = twice_failed()
-  for (now, started, is_failing) in [("09:03", "09:02", false), ("09:06", "09:05", true)] {
+  for (now, started, is_failing) in [
+    ("09:03", "09:02", false),
+    ("09:06", "09:05", false),  // This may only correct the first.
+    ("09:13", "09:12:01", true),
+  ] {
     expect oak.answer(Report { ..refusing(at(now), at(started)), phase: :starting }) == :prepare
     expect oak.is_failing() == is_failing
   }
