@@ -740,6 +740,44 @@ test "a machine that was reported off is on a new rental, however soon it starts
   })
 }
 
+// Oak's agent goes silent at 08:46, before the provider has given its new start. Returns that
+// agent.
+fn silent_after_start() -> TestClient {
+  oak = office_before_nine(now: "08:44")
+  expect order_for(oak, stopped_report("08:45", "01:00", "01:55")) == "prepare"
+  expect order_for(oak, starting(at("08:46"), at("01:00"))) == "prepare"
+  oak
+}
+
+test "a machine is charged for once the wait for its start is over, though its agent is silent" {
+  with_server(() => {
+    _ = silent_after_start()
+    wait_until("08:55:59")
+    expect hours_from("08:00") == 0 and forecast_hours() == 1
+    wait_until("08:56:01")
+    expect hours_from("08:00") == 1 and forecast_hours() == 0
+    wait_until("17:00")
+    expect hours_from("08:00") == 9 and forecast_hours() == 0
+
+    kill()
+    start([])
+    expect hours_from("08:00") == 9 and hours_from("00:00") == 10
+  })
+}
+
+test "the bill goes by the provider's times when a silent agent comes back with them" {
+  (news, hours) =
+    each((ready(at("17:01"), at("08:45:20")), 9), (stopped_report("17:01", "08:45:20", "09:30"), 1))
+
+  with_server(() => {
+    oak = silent_after_start()
+    wait_until("17:00")
+    expect hours_from("08:00") == 9 and has_hour_at("08:46")
+    _ = order_for(oak, news)
+    expect hours_from("08:00") == hours and has_hour_at("08:45:20")
+  })
+}
+
 // At 10:00 both hosts are accepting, and oak has ann's session. Returns oak's and elm's agents.
 fn office_at_ten(people: List<Text>) -> (TestClient, TestClient) {
   (oak, elm) = (office_before_nine(people, now: "09:59"), add_host("elm", 2, price: "2"))
