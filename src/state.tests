@@ -1,6 +1,8 @@
 // These tests break each rule in `State.rules` on purpose. The routes never do, so nothing else
 // would notice if a rule were weakened or removed.
 import ./costs
+import ./forecast
+import ./outlook
 import ./samples { at }
 import ./terms { Time }
 
@@ -427,5 +429,43 @@ test "time that a machine spent off is never billed, however late the provider g
     hear_each_minute(edit state, told, end - 1m, started)
     runs.push((started, end))
     expect state.rentals_of("oak").map(rental => (rental.started, rental.ended(end))) == runs
+  }
+}
+
+// What a report says of the machine, and which times it has.
+type Sighting = on_with_last_start | on_with_new_start | off_with_times | off_without_times
+type Pause = Int where 1 <= it <= 15
+
+// Returns the hours that have started, by the ten minutes that each started in, and those to come.
+fn past_and_future(state: State, now: Moment) -> (List<costs.Bill>, costs.Bill) {
+  past = List.filled_by(72, i => {
+    from = at("00:00") + i * 10m
+    costs.cost_report(state, from, from + 10m, now)
+  })
+
+  planned = forecast.planned_rentals(outlook.survey(state, now, at("23:00")))
+  (past, costs.bill(planned, now, at("23:00"), now))
+}
+
+test "the bill and the forecast are the same whether an agent is silent or repeats itself" (
+  sightings: [(Sighting, Pause); 6],
+  silence: Minutes,
+) {
+  var state = office(), now: Moment = at("06:00"), started: Moment = at("01:00")
+  for (sighting, pause) in sightings {
+    now += pause * 1m
+    if sighting is :on_with_new_start { started = now - 20s }
+    news = match sighting {
+      :on_with_last_start | :on_with_new_start => samples.ready(now, started)
+      :off_with_times => Report { ..samples.off(now), started_at: started, stopped_at: now - 30s }
+      :off_without_times => samples.off(now)
+    }
+
+    state.record_report("oak", news, now)
+    for later in [now + 10m, now + 10m + 1s, now + silence * 1m] {
+      var heard = copy state
+      heard.record_report("oak", Report { ..news, at: later }, later)
+      expect past_and_future(state, later) == past_and_future(heard, later)
+    }
   }
 }
