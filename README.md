@@ -121,11 +121,11 @@ The numbers are those of the rules in NOTES.md. The proofs take the agents' repo
 - A report is taken if its times are possible, its clock is within two minutes and it's newer than the last.
 - A rental, which is one run of a machine, goes from the reported `started_at` to the reported `stopped_at`, whatever the agent's clock says. NOTES.md has the exceptions, for times that are late or missing.
 - The same start, reported again, isn't a new rental. Nor is one that's up to ten minutes after a running rental's first start, if the report before said `starting`. Any other start that's later than a running machine's last report is a new rental.
-- A machine that's reported on is being charged for, unless it has come back on and its new start hasn't been given. That wait ends at the first report after ten minutes, so it goes on while the agent is silent.
+- A machine that's reported on is being charged for, unless it has come back on and its new start hasn't been given. That wait ends after ten minutes, even if the agent is silent. A new rental is then charged from when it was first reported on, unless the last may have gone on throughout.
 - A stop is real once the provider gives it, or the machine has been reported off for more than ten minutes. That rental then never runs again, unless the machine was reported back on by the time of its stop.
 - The report that a machine has come on never charges it from more than ten minutes before it was last reported off. A later report may, if no newer start comes within ten minutes and the stop wasn't real.
 - No route loses a rental, keeps one twice, or starts one before the last has ended. None takes back more than a guessed stop and the last ten minutes that a machine was seen on.
-- The cost report has each stored rental once, under its own host and at its own price. Its started hours are counted exactly, each in the period that it starts in.
+- The cost report has each rental once, including one whose start is overdue, under its own host and at its own price. Its started hours are counted exactly, each in the period that it starts in.
 - Only tested: the time that's guessed for a stop, the end of a rental that no report saw, and that a whole run of late or lost reports ends in the provider's bill.
 
 **Paid hours (5)**

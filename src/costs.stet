@@ -12,19 +12,19 @@ pub fn cost_report(state: State, from: Moment, to: Moment, now: Moment) -> Bill 
   require from <= to
 
   // **Every started billing hour is counted exactly once.** Each host counts once, retired or not,
-  // and so does each rental that's stored for it.
-  claim result.hours
-    == state.hosts.entries().sum(((name, _)) => hours_of(state.stored_rentals(name), from, to, now))
-  claim result.cost.units
-    == state.hosts.entries().sum(((name, _)) => cost_of(state.stored_rentals(name), from, to, now))
+  // and so does each rental that's stored or presumed for it.
+  claim result.hours == state.hosts.entries()
+    .sum(((name, _)) => hours_of(state.charged_rentals(name, now), from, to, now))
+  claim result.cost.units == state.hosts.entries()
+    .sum(((name, _)) => cost_of(state.charged_rentals(name, now), from, to, now))
 
   // Each line has its own host's hours.
   claim every line in result.hosts {
-    line.hours == hours_of(state.stored_rentals(line.host), from, to, now)
-      and line.cost.units == cost_of(state.stored_rentals(line.host), from, to, now)
+    line.hours == hours_of(state.charged_rentals(line.host, now), from, to, now)
+      and line.cost.units == cost_of(state.charged_rentals(line.host, now), from, to, now)
   }
 
-  rentals = state.hosts.all().to_list().map(((name, _)) => (copy name, state.rentals_of(name)))
+  rentals = state.hosts.all().to_list().map(((name, _)) => (copy name, state.rentals_of(name, now)))
   bill(rentals, from, to, now)
 }
 

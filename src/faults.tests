@@ -146,5 +146,5 @@ test "a start is billed once and fails once, though its agent first gives the ti
   }
 
   expect order(edit state, news) == :stop
-  expect state.rentals_of("oak").map(rental => rental.started) == asked
+  expect state.rentals_of("oak", news.at).map(rental => rental.started) == asked
 }

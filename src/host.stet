@@ -407,11 +407,7 @@ fn Host.rentals_after(self, news: Report, now: Moment) -> (Rental?, Rental?, Mom
       and @rental is some(last)
       and not last.is_running
       and not last.is_over_by(seen.started) {
-    since = @back_on_at else now
-    if now - since <= billing.max_lag { return (last, none, since) }
-
-    // No new start is coming. If the stop was real, there has to have been one even so.
-    if last.earliest_stop is none { seen = @seen_on(since, now) }
+    seen = @presumed_rental(now) else return (last, none, @back_on_at else now)
   } else if seen.is_running and @was_off_after(seen.started) {
     // This is a last start too, of a rental that was never reported. Only its first hour is known.
     missed = Rental { ..seen, until: seen.started, is_running: false, earliest_stop: seen.started }
@@ -423,6 +419,41 @@ fn Host.rentals_after(self, news: Report, now: Moment) -> (Rental?, Rental?, Mom
 
   (current, replaced) = billing.follow(@rental, seen)
   (current, replaced, none)
+}
+
+// Returns what a machine that has come back on is taken to be on, once the wait for its start is
+// over. If its last stop was real, there has to have been a new start even so.
+fn Host.presumed_rental(self, now: Moment) -> Rental? {
+  (since, last) = (try @back_on_at, try @rental)
+  if now - since <= billing.max_lag { return none }
+  @seen_on(if last.earliest_stop is none { since } else { last.started }, now)
+}
+
+// Returns the latest rental, and any that's presumed to have followed it. That isn't stored while
+// the agent is silent, so that the provider's times can still replace it.
+pub fn Host.latest_rentals(self, now: Moment) -> List<Rental> {
+  // **The wait for a start ends after ten minutes, even if the agent is silent.**
+  claim if @back_on_at is some(since) and now > since + 10m {
+    @rental is some(last) and is_charged_again(last, since, result)
+  } else {
+    result == if @rental is some(last) { [last] } else { [] }
+  }
+
+  last = @rental else return []
+  (current, replaced) = billing.follow(last, @presumed_rental(now) else return [last])
+  if replaced is some(past) { [past, current] } else { [current] }
+}
+
+// The last rental has gone on throughout, or else it's kept as it was and another began at `since`.
+spec fn is_charged_again(last: Rental, since: Moment, rentals: [Rental]) -> Bool {
+  if last.earliest_stop is none and billing.is_new_start(last, since) {
+    rentals.size == 2
+      and rentals[0] == last
+      and rentals[1].started == since
+      and rentals[1].is_running
+  } else {
+    rentals.size == 1 and rentals[0].continues(last) and rentals[0].is_running
+  }
 }
 
 // An agent gives the time that it asked for a start until the provider gives a later one. No report

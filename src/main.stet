@@ -11,6 +11,7 @@
 //   team.
 // - A billing hour is missed or counted twice. `host.is_billed_as_reported` ties a rental to its
 //   reports, `State.rules` is proved to keep it once, and `costs.cost_report` to count it once.
+//   `Host.latest_rentals` claims that a silent agent doesn't put off the charge.
 // - Someone on a shift is turned away while there's room. `dispatch.place` claims that they aren't.
 // - Someone is given a place that another shift depends on, while they could have had another.
 //   room.stet finds such places for the plan and the gateway, and scarce.tests checks both.

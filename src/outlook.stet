@@ -497,7 +497,7 @@ fn supply(
 fn current_run(machine: Host, now: Moment) -> Run? {
   if machine.is_stopping() { return none }
   began = try machine.began()
-  rental = machine.running_rental()
+  rental = machine.latest_rentals(now).last_where(it => it.is_running)
   started = if rental is none { now } else { began }
   Run {
     started,

@@ -247,9 +247,9 @@ pub fn State.host_with_key(self, hash: Str) -> Text? {
   name
 }
 
-// Returns every rental that a host has had, oldest first.
-pub fn State.rentals_of(self, name: Str) -> List<Rental> {
-  claim result == @stored_rentals(name)
+// Returns every rental that a host has had by now, oldest first.
+pub fn State.rentals_of(self, name: Str, now: Moment) -> List<Rental> {
+  claim result == @charged_rentals(name, now)
 
   rows = @past_rentals.all().under(name).to_list()
   spec filed = @past_rentals.entries().filter((((owner, _), _)) => owner == name)
@@ -262,14 +262,14 @@ pub fn State.rentals_of(self, name: Str) -> List<Rental> {
   prove rows.strictly_sorted((a, b) => a.0 < b.0)
   proof same_members_sorted(rows, filed, (a, b) => a.0 < b.0)
   var rentals = rows.map(((_, past)) => past)
-  if @hosts.get(name)?.rental is some(latest) { rentals.push(latest) }
+  if @hosts.get(name) is some(machine) { rentals.append(machine.latest_rentals(now)) }
   rentals
 }
 
 // Each row that's filed under the host's name, and then the host's own.
-pub spec fn State.stored_rentals(self, name: Str) -> [Rental] {
+pub spec fn State.charged_rentals(self, name: Str, now: Moment) -> [Rental] {
   past = @past_rentals.entries().filter((((owner, _), _)) => owner == name).map(((_, past)) => past)
-  if @hosts.row(name)?.rental is some(latest) { past + [latest] } else { past }
+  if @hosts.row(name) is some(machine) { past + machine.latest_rentals(now) } else { past }
 }
 
 pub fn State.record_report(edit self, name: Str, news: Report, now: Moment) {

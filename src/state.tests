@@ -155,7 +155,7 @@ test "a rental is only filed away as it's replaced" {
   var before = office()
   hear_from_oak(edit before, "08:30", "08:00")
   expect broken_by(before, "host:oak", access.agent_role, state => {
-    latest = state.rentals_of("oak")[0]
+    latest = state.rentals_of("oak", at("09:00"))[0]
     state.past_rentals.insert(("oak", each(at("08:00"), at("07:00"))), latest)
   }) == "a rental is only filed away as it's replaced"
 }
@@ -188,7 +188,7 @@ test "the hours charged are the hours that the provider would bill" (uses: List<
   }
 
   (from, middle) = (at("00:00"), min(at("00:00") + Int(cut) * 1m, now))
-  rentals = state.rentals_of("oak")
+  rentals = state.rentals_of("oak", now)
   expect billing.charge(rentals, from, middle, now).0 + billing.charge(rentals, middle, now, now).0
     == billed
 }
@@ -328,7 +328,7 @@ test "a night that a machine was off isn't billed, though its next start is told
   hear_each_minute(edit state, morning, at("08:12"), evening)
   hear_each_minute(edit state, at("08:13"), at("08:30"), morning)
   expect costs.cost_report(state, evening, at("23:00"), at("08:30")).hours == 2
-  expect state.rentals_of("oak").map(rental => rental.started) == [evening, morning]
+  expect state.rentals_of("oak", at("08:30")).map(rental => rental.started) == [evening, morning]
 }
 
 test "a guessed stop is as good as the provider's after more than ten minutes of reports" {
@@ -404,7 +404,7 @@ test "the bill is the provider's, whatever its lag and the agent's clock" (
     state.record_report("oak", news, now)
   }
 
-  rentals = state.rentals_of("oak")
+  rentals = state.rentals_of("oak", now)
   expect rentals.map(rental => (rental.started, rental.ended(now))) == runs
 }
 
@@ -428,7 +428,7 @@ test "time that a machine spent off is never billed, however late the provider g
     hear_each_minute(edit state, started, told - 1m, last_start)
     hear_each_minute(edit state, told, end - 1m, started)
     runs.push((started, end))
-    expect state.rentals_of("oak").map(rental => (rental.started, rental.ended(end))) == runs
+    expect state.rentals_of("oak", end).map(rental => (rental.started, rental.ended(end))) == runs
   }
 }
 
