@@ -778,6 +778,21 @@ test "the bill goes by the provider's times when a silent agent comes back with 
   })
 }
 
+test "hours that were charged during a silence stay when the machine is reported off with no times" {
+  with_server(() => {
+    oak = silent_after_start()
+    expect order_for(oak, off(at("17:01"))) == "stop" and hours_from("08:00") == 9
+    (news, hours) = each(
+      (off(at("17:20")), 9),
+      (stopped_report("17:05", "08:45:20", "09:30"), 1),
+      (starting(at("17:05"), at("17:04")), 10),
+    )
+
+    _ = order_for(oak, news)
+    expect hours_from("08:00") == hours and hours_from("00:00") == hours + 1
+  })
+}
+
 // At 10:00 both hosts are accepting, and oak has ann's session. Returns oak's and elm's agents.
 fn office_at_ten(people: List<Text>) -> (TestClient, TestClient) {
   (oak, elm) = (office_before_nine(people, now: "09:59"), add_host("elm", 2, price: "2"))

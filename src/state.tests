@@ -444,7 +444,7 @@ fn past_and_future(state: State, now: Moment) -> (List<costs.Bill>, costs.Bill) 
   })
 
   planned = forecast.planned_rentals(outlook.survey(state, now, at("23:00")))
-  (past, costs.bill(planned, now, at("23:00"), now))
+  (past.filter(bill => bill.hours > 0), costs.bill(planned, now, at("23:00"), now))
 }
 
 test "the bill and the forecast are the same whether an agent is silent or repeats itself" (
@@ -466,6 +466,12 @@ test "the bill and the forecast are the same whether an agent is silent or repea
       var heard = copy state
       heard.record_report("oak", Report { ..news, at: later }, later)
       expect past_and_future(state, later) == past_and_future(heard, later)
+
+      // It's the same once the machine is reported off, if no times come with that.
+      var unheard = copy state
+      unheard.record_report("oak", samples.off(later + 1s), later)
+      heard.record_report("oak", samples.off(later + 1s), later)
+      expect past_and_future(unheard, later) == past_and_future(heard, later)
     }
   }
 }
