@@ -101,7 +101,7 @@ Costs
 - So a provider that's over ten minutes late can't lower a bill. If a billing hour began between the true stop and the first report that the machine was off, that hour stays on it.
 - A start that's up to ten minutes after a running rental's first start is that same rental, if the report before said `starting`, or the machine was reported on at that time. It keeps its first start, and hasn't failed.
 - A machine that's on again under its last start isn't charged for until the provider gives the new one. If none has come after ten minutes, a new rental is taken to have begun when it was first reported on. But if the stop was never given or taken as real, the last rental is taken to have gone on throughout.
-- That wait also ends while the agent is silent. The cost report is then what it would be had the agent just repeated its last report, and the forecast leaves those hours out. If the agent comes back with the provider's times, the bill goes by those.
+- That wait also ends while the agent is silent. The cost report is then what it would be had the agent just repeated its last report, and the forecast leaves those hours out. If the agent comes back with the provider's times, the bill goes by those. If it reports the machine off without them, the presumed start is kept, and the stop is guessed as usual.
 - A start that the service has never heard of is taken for such a last start if the machine was reported off more than ten minutes after it. It's billed as a rental of one hour, unless the provider gives its stop, or no new start comes and it had been reported off for ten minutes at most.
 - A provider's time is only refused as being in the future if it's so by both the agent's clock and the service's.
 - A forecast leaves out whatever a silent host goes on to cost after its known sessions should have ended.

@@ -399,7 +399,6 @@ fn Host.rentals_after(self, news: Report, now: Moment) -> (Rental?, Rental?, Mom
   require news.is_possible(now)
 
   var seen = @rental_seen_in(news, now) else return (@rental, none, none)
-  if @rental is some(last) and @is_corrected_by(last, seen.started) { seen.started = last.started }
 
   // A provider may go on giving the last start for a while. To take that at its word would charge
   // for all the time that the machine was off.
@@ -456,12 +455,13 @@ spec fn is_charged_again(last: Rental, since: Moment, rentals: [Rental]) -> Bool
   }
 }
 
-// An agent gives the time that it asked for a start until the provider gives a later one. No report
-// can tell that from a restart, so it's taken for a correction, and stays one while it's repeated.
-fn Host.is_corrected_by(self, last: Rental, started: Moment) -> Bool {
-  previous = @report else return false
-  is_starting = previous.phase is :starting and last.is_running
-  0s < started - last.started <= billing.max_lag and (is_starting or previous.started_at == started)
+// Returns the start that a reported one stands for. An agent may give the time that it asked for a
+// start, and then the provider's later one. No report can tell that from a restart, so it's taken
+// for a correction, and stays one while it's repeated.
+fn Host.first_start_for(self, given: Time) -> Time {
+  (previous, last) = (@report else return given, @rental else return given)
+  may_correct = (previous.phase is :starting and last.is_running) or previous.started_at == given
+  if may_correct and 0s < given - last.started <= billing.max_lag { last.started } else { given }
 }
 
 // Returns whether the latest report had the machine off, when a start at this time would have been
@@ -490,7 +490,8 @@ fn Host.seen_on(self, started: Time, now: Moment) -> Rental {
 fn Host.rental_seen_in(self, news: Report, now: Moment) -> Rental? {
   require news.is_possible(now)
 
-  if news.started_at is some(started) {
+  if news.started_at is some(given) {
+    started = @first_start_for(given)
     until = news.stopped_at else return @seen_on(started, now)
     is_earlier = @rental is some(last) and started < last.started and until <= last.started
     if not is_earlier {
@@ -499,8 +500,9 @@ fn Host.rental_seen_in(self, news: Report, now: Moment) -> Rental? {
   }
 
   // The machine is off and the agent doesn't say since when, so it was by this report at the
-  // latest.
-  latest = try @running_rental()
+  // latest. Of a rental that was only presumed, nothing is sure but its start.
+  presumed = @presumed_rental(now).map(it => @seen_on(it.started, it.started))
+  latest = try (@running_rental() else presumed)
   until = max(latest.until, min(news.at, now))
   Rental { ..latest, until, is_running: false, earliest_stop: latest.sure_until() }
 }
