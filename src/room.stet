@@ -73,7 +73,7 @@ fn cut_down(edit wishes: List<Wish>, rivals: [Rival], hosts: [Supply], from: Mom
         break
       }
 
-      wishes.retain(it => it.from > time or seating.unsearched.has(it.host))
+      wishes.retain(it => it.from > time or seating.hopeful.has(it.host))
     }
   }
 }
@@ -93,8 +93,10 @@ type Seating {
   time: Moment = Moment.epoch(),
   with_free_place: BitSet = BitSet(),
 
-  // A search for a place looks at each host once. If it fails, none can be freed on any of them.
+  // A search for a place looks at each host once. If it fails, none can be freed on any of them at
+  // this moment, so they're no longer hopeful.
   unsearched: BitSet = BitSet(),
+  hopeful: BitSet = BitSet(),
 }
 
 fn Seating.new(rivals: [Rival], hosts: [Supply]) -> Seating {
@@ -120,13 +122,14 @@ fn Seating.move_on_to(edit self, time: Moment) {
   }
 
   @time = time
-  @begin_search()
+  _ = @hopeful.add_range(0, @hosts.size)
+  @unsearched.add_all(@hopeful)
   for index, rival in @rivals {
     while rival.starts <= time < rival.ends and @waiting[index] > 0 {
       seated = @find_places(index, @waiting[index])
+      @end_search(seated)
       if seated == 0 { break }
       @waiting[index] -= seated
-      @begin_search()
     }
   }
 }
@@ -140,15 +143,19 @@ fn Seating.spare(edit self, host: Size, wanted: Size) -> Size {
     more = min(@rooms[host].free, wanted - held)
     held += more
     @change_free(host, -more)
-    if held == wanted or @move_off(host, wanted - held) == 0 { break }
-    @begin_search()
+    if held == wanted { break }
+    moved = @move_off(host, wanted - held)
+    @end_search(moved)
+    if moved == 0 { break }
   }
 
   @change_free(host, held)
   held
 }
 
-fn Seating.begin_search(edit self) { _ = @unsearched.add_range(0, @hosts.size) }
+fn Seating.end_search(edit self, found: Size) {
+  if found > 0 { @unsearched.add_all(@hopeful) } else { @hopeful.retain_all(@unsearched) }
+}
 
 // Seats up to `wanted` of a rival's people on one host, and returns how many. Others move if need
 // be.
