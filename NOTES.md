@@ -1,7 +1,8 @@
 # Notes
 
 ## Open questions about the spec
-- **Should a drained host be opened for someone whose planned place is still being logged off?** It isn't, since plans count that session as over. They get a free place on any host that's accepting, and otherwise `no_room` until the agent reports the log-off, or the request runs out and the plan turns to another host. Rule 4 is read, as before, as being about hosts that are accepting. Opening the other would spare that wait, but could keep it on for the whole shift.
+- **What if a silent agent comes back with a start that's long after the machine was first reported on?** The bill goes by the provider's times, so the presumed rental is dropped, though the machine ran for some of it. Reports can't tell a restart from a provider that was slow to start it, and nothing says when it stopped. To keep it until the new start, as with any stop that's never reported, could bill hours that it was off.
+- **Which price should a rental have while its start is overdue and its agent is silent?** It has the host's price at the time of the cost report, since that's what a report just then would store. So a change of price reaches those hours until the agent is heard.
 
 ## Rules that must always hold
 1. A host is never told to stop while it has an open session, or while someone is on their way to it.
@@ -87,6 +88,7 @@ Logging off
 - A request ignores the case of any letter, so `josé` covers `JOSÉ`. Accents and a domain still count.
 - Its five minutes go by the service's clock. A report that's refused doesn't end it, and it may be made on a host that's silent or retired.
 - Only plans count the session as over. Until a report no longer lists it, it takes a place that the gateway gives to nobody else, and its host is drained rather than stopped.
+- A drained host isn't opened for someone whose planned place is still being logged off. They get a free place on any host that's accepting, and otherwise `no_room` until the agent reports the log-off, or the request runs out and the plan turns to another host. Rule 4 is about hosts that are accepting.
 - Someone who is logged off during their shift is planned for again, as if they hadn't come yet.
 - A request stands if the gateway sends its person to another host.
 - Someone is only sent back once the end of their request has been saved. So while the disk takes no writes at all, the gateway gets a 5xx for them until the request runs out.
@@ -99,7 +101,8 @@ Costs
 - A machine is charged for until it's reported off, even while it's silent. If the report then gives an earlier stop, the cost report goes down to match, but to no more than ten minutes before the machine was last seen on. A stop that the provider has given is never moved earlier.
 - If a stop is never reported, the rental is taken to have lasted until the next start. If it's reported without a time, or with an earlier rental's times, it's taken to be at that report until the provider gives the time. Once reports in a row that the machine is off have spanned more than ten minutes, by their `at`, that stop is real, just as if the provider had given it.
 - So a provider that's over ten minutes late can't lower a bill. If a billing hour began between the true stop and the first report that the machine was off, that hour stays on it.
-- A start that's up to ten minutes after a running rental's first start is that same rental, if the report before said `starting`, or the machine was reported on at that time. It keeps its first start, and hasn't failed.
+- A start that moves by up to ten minutes, to a time when the machine was reported on, is the same rental and keeps its first start.
+- So is one that's up to ten minutes after a running rental's first start, if the report before said `starting`. That start hasn't failed.
 - A machine that's on again under its last start isn't charged for until the provider gives the new one. If none has come after ten minutes, a new rental is taken to have begun when it was first reported on. But if the stop was never given or taken as real, the last rental is taken to have gone on throughout.
 - That wait also ends while the agent is silent. The cost report is then what it would be had the agent just repeated its last report, and the forecast leaves those hours out. If the agent comes back with the provider's times, the bill goes by those. If it reports the machine off without them, the presumed start is kept, and the stop is guessed as usual.
 - A start that the service has never heard of is taken for such a last start if the machine was reported off more than ten minutes after it. It's billed as a rental of one hour, unless the provider gives its stop, or no new start comes and it had been reported off for ten minutes at most.

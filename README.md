@@ -71,7 +71,7 @@ Saving a pattern again adds, changes and removes its shifts to match, and a day 
 
 **Someone is away** from each shift of theirs that starts during one of their absences. Plans, forecasts, shortages and the gateway do without them, but they stay in its `people` and still count for `double_booked`.
 
-**A request to log someone off** covers all of that login's sessions on that host, and none elsewhere. While it stands, the host's agent is told to log them off, `GET /hosts` shows the same `log_off` list, and plans, forecasts and shortages count those sessions as over. The host still isn't stopped, nor the place given to anyone else, until a report shows that they've gone. A request outlasts a restart. It ends when a report doesn't list the login, when the gateway sends that person back to that host, or five minutes after a manager last asked.
+**A request to log someone off** covers all of that login's sessions on that host, and none elsewhere. While it stands, the host's agent is told to log them off, `GET /hosts` shows the same `log_off` list, and plans, forecasts and shortages count those sessions as over. The host still isn't stopped, nor the place given to anyone else, until a report shows that they've gone. A request outlasts a restart. It ends when a report doesn't list the login, when the gateway sends that person back to that host, or five minutes after a manager last asked. Renewing a request keeps the plan counting on that place. So if a log-off never finishes, stop renewing it: until it runs out, someone may get `no_room` with no shortage listed and no spare started.
 
 The forecast and the shortages both name, in order, the hosts that something is wrong with. `silent_hosts` have stopped reporting, and are in no other list. `closed_hosts` are up, but went on refusing logins for more than three minutes while they were told to accept. Such a host is used again once it reports that it accepts logins, is starting or is off. Unless it's retired, it goes on being told to accept while it has a session that isn't being logged off. `failing_hosts` have had three starts in a row that ended before they took logins. Each is only tried again 30 minutes after its latest failure, until it takes logins or a manager saves its settings, even unchanged. `stuck_hosts` are still on, and being billed, after more than ten minutes of being told to stop. The plan books nobody on a silent, closed or stuck host.
 
@@ -98,7 +98,7 @@ The forecast and the shortages both name, in order, the hosts that something is 
 
 A reply may also have `log_off`, as in `{"order":"drain","log_off":["Ann"]}`. Whatever the order, the agent should then log off every session of those logins, including disconnected ones, and go on listing each until it has gone. They're spelled and ordered as in its report, with each spelling once. It should act at once, and never keep a list for later, since the person may come back. The field is repeated while the request stands, and left out if there's none.
 
-Nobody can amend a bill, and it has one known limit even with a prompt provider: a restart that no report saw, in a rental's first ten minutes, is billed an hour short, since reports can't tell it from a correction of the start. NOTES.md says what happens if the provider's times are later than ten minutes.
+Nobody can amend a bill, and it has two known limits even with a prompt provider. A restart that no report saw, in a rental's first ten minutes, is billed an hour short, since reports can't tell it from a correction of the start. And if an agent goes silent before it has given a rental's start, and the machine is restarted before it's back, that rental drops off the bill. NOTES.md says what happens if the provider's times are later than ten minutes.
 
 There may be 100 teams, 200 patterns, 200 hosts in service with up to 100 places each, and 100 shifts a day of up to 200 people and 24 hours each. At that size a report took 15 to 25 ms, even with 5,000 absences, and saving a 180-day pattern took about 0.5 s, which reports wait for. A 120-day forecast took 1 to 5 s, and with the longest names the server then needed 700 MB. The worst schedule that we could devise took about 15 s to forecast, and up to 0.3 s for a report. With 500 sessions on every host a report took about 80 ms, or 100 ms when 76,000 of them were being logged off.
 
@@ -108,25 +108,25 @@ The numbers are those of the rules in NOTES.md. The proofs take the agents' repo
 **Stopping (1)**
 - A host's order is never `stop` while its latest report has a session, or while a place is held on it. A machine that's on also has to have reported that it refuses logins. This covers closed hosts too. A place is held for five minutes, unless the session begins or the machine goes off.
 
-**Sessions (2, 4 and 10)**
+**Sessions (2, 4, 10 and 16)**
 - A new place is only held on a host that's ready, accepting, not retired, heard from within three minutes, has a place free, and has the software of the person's own team. That's the team of the shift that they're on, or else of one that starts within 15 minutes.
 - Someone whose shift is under way is only refused if there's no such host. A free place on a drained host doesn't count.
 - Anyone who is sent back to a host has a session there.
 - Nobody is refused while they have a session on a host that isn't silent. Once reports resume after an outage, that briefly includes the hosts that only the outage silenced.
 - If that host has their team's software, they get no second session. If it doesn't, and their shift is under way, they're only sent back when no suitable place is free.
 - No route can hold a place on a host that can't take it, or for someone who isn't due with that team.
-- Only tested: which of several hosts or sessions is chosen, that someone early gets a place and doesn't take one that's kept for others, and when an outage is taken to begin and end.
+- Only tested: which of several hosts or sessions is chosen, that nobody is booked or given a place that another shift depends on when they could have another, that someone early gets a place and doesn't take one that's kept for others, and when an outage is taken to begin and end.
 
 **Costs (3)**
 - A report is taken if its times are possible, its clock is within two minutes and it's newer than the last.
 - A rental, which is one run of a machine, goes from the reported `started_at` to the reported `stopped_at`, whatever the agent's clock says. NOTES.md has the exceptions, for times that are late or missing.
 - The same start, reported again, isn't a new rental. Nor is one that's up to ten minutes after a running rental's first start, if the report before said `starting`. Any other start that's later than a running machine's last report is a new rental.
-- A machine that's reported on is being charged for, unless it has come back on and its new start hasn't been given. That wait ends after ten minutes, even if the agent is silent. A new rental is then charged from when it was first reported on, unless the last may have gone on throughout.
+- A machine that's reported on is being charged for, unless it has come back on and its new start hasn't been given. That wait ends after ten minutes, even if the agent is silent. A new rental is then charged from when it was first reported on, unless the last may have gone on throughout. It's only stored at the next report, whose times may replace it.
 - A stop is real once the provider gives it, or the machine has been reported off for more than ten minutes. That rental then never runs again, unless the machine was reported back on by the time of its stop.
 - The report that a machine has come on never charges it from more than ten minutes before it was last reported off. A later report may, if no newer start comes within ten minutes and the stop wasn't real.
-- No route loses a rental, keeps one twice, or starts one before the last has ended. None takes back more than a guessed stop and the last ten minutes that a machine was seen on.
+- No route loses a stored rental, keeps one twice, or starts one before the last has ended. None takes back more than a guessed stop and the last ten minutes that a machine was seen on.
 - The cost report has each rental once, including one whose start is overdue, under its own host and at its own price. Its started hours are counted exactly, each in the period that it starts in.
-- Only tested: the time that's guessed for a stop, the end of a rental that no report saw, and that a whole run of late or lost reports ends in the provider's bill.
+- Only tested: the time that's guessed for a stop, the end of a rental that no report saw, the price of a rental whose start is overdue and that the forecast leaves its hours out, and that a whole run of late or lost reports ends in the provider's bill.
 
 **Paid hours (5)**
 - A host in service that has no session is kept on for the first 55 minutes of each billing hour, whatever the plan says. One that's already shutting down isn't called back.
@@ -147,7 +147,7 @@ The numbers are those of the rules in NOTES.md. The proofs take the agents' repo
 **Failing and stuck hosts (9 and 11)**
 - Once three failures in a row have been counted, a host that's off is never told `prepare` within 30 minutes of the latest, by its reports' own times. Saving its settings begins the count again.
 - A host that has been found to be failing or stuck, and isn't silent, is in that list.
-- Only tested: counting the failures, finding that a host is stuck, that no other host is in those lists, and that the plan counts on no earlier start.
+- Only tested: counting the failures, that a corrected start isn't one, finding that a host is stuck, that no other host is in those lists, and that the plan counts on no earlier start.
 
 **Patterns and absences (12 and 13)**
 - No route can put someone on two shifts at once, even if they're away from one.
@@ -168,4 +168,4 @@ The numbers are those of the rules in NOTES.md. The proofs take the agents' repo
 - It's also checked that a pattern's shift that has started is only changed along with a mark that it was by hand, and that such a mark lasts as long as its pattern.
 - A request to log off is only made or renewed by a manager, and only with the time of that change.
 
-The rest is only tested: who may call each route and so who sees the costs, how the plan groups people, and the forecast. The plan is greedy, so it isn't always the cheapest possible. The tests include whole simulated days with lost reports, wrong clocks, providers that lag and machines that are slow, fail to start or won't take logins, and drawn runs of failed starts, ignored stops, outages and log-offs, and of patterns and exceptions over a change of the clocks. They also have requests that race, crashes and disk faults, and the built server at its limits (test/largest.py, and slow/whole_season.sh for all 120 days, the longest patterns and 500 sessions on every host).
+The rest is only tested: who may call each route and so who sees the costs, how the plan groups people, and the forecast. The plan is greedy, so it isn't always the cheapest possible. The tests include whole simulated days with lost reports, wrong clocks, providers that lag and machines that are slow, fail to start or won't take logins, and drawn runs of failed starts, ignored stops, outages and log-offs, and of patterns and exceptions over a change of the clocks. Drawn offices with mixed software are checked against every way of seating their people. They also have requests that race, crashes and disk faults, and the built server at its limits (test/largest.py, and slow/whole_season.sh for all 120 days, the longest patterns and 500 sessions on every host).
