@@ -301,6 +301,22 @@ test "when three people want the last two places, only two get them" {
   })
 }
 
+test "when two teams ask at once, the one with a choice leaves the other its only ready host" {
+  with_server(() => {
+    for team in ["x", "y"] { add_team(team, [team]) }
+    _ = add_shift("x", "09:00", "17:00", ["ann"])
+    _ = add_shift("y", "09:00", "16:00", ["bo", "cy"])
+    open = ready(Clock.now(), at("08:45"))
+    _ = send(add_host("elm", 1, price: "1"), Report { ..open, software: ["x"] })
+    _ = send(add_host("oak", 2, price: "1"), Report { ..open, software: ["x", "y"] })
+    _ = send(add_host("ash", 2, price: "3"), Report { ..off(Clock.now()), software: ["x", "y"] })
+
+    people: List<Text> = ["ann", "bo", "cy"]
+    replies = simulate(only: [], () => tasks.map_index(3, i => ask_for_session(people[i])))
+    expect replies.map(reply => reply.text_at("host")) == ["elm", "oak", "oak"]
+  })
+}
+
 test "a host isn't both stopped and given a newcomer, whichever request comes first" {
   with_server(() => {
     oak = open_office(["ann"])
