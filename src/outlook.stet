@@ -498,7 +498,7 @@ fn current_run(machine: Host, now: Moment) -> Run? {
   if machine.is_stopping() { return none }
   began = try machine.began()
   rental = machine.latest_rentals(now).last_where(it => it.is_running)
-  started = if rental is none { now } else { began }
+  started = rental?.started else now
   Run {
     started,
     ready_at: expected_ready(machine, began, now),

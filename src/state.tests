@@ -436,15 +436,16 @@ test "time that a machine spent off is never billed, however late the provider g
 type Sighting = on_with_last_start | on_with_new_start | off_with_times | off_without_times
 type Pause = Int where 1 <= it <= 15
 
-// Returns the hours that have started, by the ten minutes that each started in, and those to come.
-fn past_and_future(state: State, now: Moment) -> (List<costs.Bill>, costs.Bill) {
+// Returns the hours that have started, by the ten minutes that each started in, and what's
+// forecast.
+fn past_and_future(state: State, now: Moment) -> (List<costs.Bill>, List<Rental>) {
   past = List.filled_by(72, i => {
     from = at("00:00") + i * 10m
     costs.cost_report(state, from, from + 10m, now)
   })
 
   planned = forecast.planned_rentals(outlook.survey(state, now, at("23:00")))
-  (past.filter(bill => bill.hours > 0), costs.bill(planned, now, at("23:00"), now))
+  (past.filter(bill => bill.hours > 0), planned.flat_map(((_, rentals)) => rentals))
 }
 
 test "the bill and the forecast are the same whether an agent is silent or repeats itself" (
