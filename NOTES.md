@@ -1,9 +1,5 @@
 # Notes
 
-## Open questions about the spec
-- **What if a silent agent comes back with a start that's long after the machine was first reported on?** The bill goes by the provider's times, so the presumed rental is dropped, though the machine ran for some of it. Reports can't tell a restart from a provider that was slow to start it, and nothing says when it stopped. To keep it until the new start, as with any stop that's never reported, could bill hours that it was off.
-- **Which price should a rental have while its start is overdue and its agent is silent?** It has the host's price at the time of the cost report, since that's what a report just then would store. So a change of price reaches those hours until the agent is heard.
-
 ## Rules that must always hold
 1. A host is never told to stop while it has an open session, or while someone is on their way to it.
 2. A new session goes only to a ready host that has the team's software and a free place.
@@ -97,14 +93,14 @@ Costs
 - A billing hour begins when the machine is started, and every 60 minutes after that until it's stopped.
 - A provider's times may be ten minutes late. Within that, the bill goes by them and not by what the agent saw. A provider that's later still, a machine that's stopped and started again before either time is told, or a host whose very first report has an old start can be billed wrongly, in the ways below.
 - Nobody amends a bill.
-- A rental keeps the price that its host had when it was first reported.
+- A rental keeps the price that its host had when it was first reported. One that's presumed during a silence has the host's current price until the agent is heard.
 - A machine is charged for until it's reported off, even while it's silent. If the report then gives an earlier stop, the cost report goes down to match, but to no more than ten minutes before the machine was last seen on. A stop that the provider has given is never moved earlier.
 - If a stop is never reported, the rental is taken to have lasted until the next start. If it's reported without a time, or with an earlier rental's times, it's taken to be at that report until the provider gives the time. Once reports in a row that the machine is off have spanned more than ten minutes, by their `at`, that stop is real, just as if the provider had given it.
 - So a provider that's over ten minutes late can't lower a bill. If a billing hour began between the true stop and the first report that the machine was off, that hour stays on it.
 - A start that moves by up to ten minutes, to a time when the machine was reported on, is the same rental and keeps its first start.
 - So is one that's up to ten minutes after a running rental's first start, if the report before said `starting`. That start hasn't failed.
 - A machine that's on again under its last start isn't charged for until the provider gives the new one. If none has come after ten minutes, a new rental is taken to have begun when it was first reported on. But if the stop was never given or taken as real, the last rental is taken to have gone on throughout.
-- That wait also ends while the agent is silent. The cost report is then what it would be had the agent just repeated its last report, and the forecast leaves those hours out. If the agent comes back with the provider's times, the bill goes by those. If it reports the machine off without them, the presumed start is kept, and the stop is guessed as usual.
+- That wait also ends while the agent is silent. The cost report is then what it would be had the agent just repeated its last report, and the forecast leaves those hours out. If the agent comes back with the provider's times, the bill goes by those, even if a much later start drops the presumed rental from it. If it reports the machine off without them, the presumed start is kept, and the stop is guessed as usual.
 - A start that the service has never heard of is taken for such a last start if the machine was reported off more than ten minutes after it. It's billed as a rental of one hour, unless the provider gives its stop, or no new start comes and it had been reported off for ten minutes at most.
 - A provider's time is only refused as being in the future if it's so by both the agent's clock and the service's.
 - A forecast leaves out whatever a silent host goes on to cost after its known sessions should have ended.
