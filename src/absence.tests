@@ -4,7 +4,7 @@ import ./dispatch
 import ./forecast
 import ./outlook
 import ./report { Report }
-import ./samples { at, off, office, ready }
+import ./samples { at, off, office, order, ready }
 import ./schedule { Shift, Team }
 import ./state { State }
 
@@ -26,7 +26,7 @@ fn morning(take state: State) -> List<Text> {
       ("oak", on_oak),
       ("elm", Report { ..off(now), software: ["lacerte", "gusto"] }),
     ] {
-      said.push("{dispatch.answer(edit state, name, news, now).order}")
+      said.push("{order(edit state, name, news)}")
     }
 
     view = outlook.survey(state, now, at("23:00"))

@@ -1,18 +1,11 @@
 import server/saved_state
 import ./access
 import ./forecast
-import ./host { Order }
-import ./samples { add_shift, ask_to_log_off, at, off, office, ready, refusing }
+import ./samples {
+  add_shift, ask_to_log_off, at, off, office, order, ready, refusing, starting, stopped,
+}
 import ./schedule { Shift, Team }
 import ./terms { Time }
-
-fn order(edit state: State, name: Str, news: Report) -> Order {
-  answer(edit state, name, news, news.at).order
-}
-
-fn starting(now: Moment, started: Str, progress: report.Percent) -> Report {
-  Report { ..ready(now, at(started)), phase: :starting, accepts_logins: false, progress }
-}
 
 test "only as many hosts as a shift needs are prepared, and only just in time" {
   var state = office(["elm", "oak"])
@@ -20,7 +13,7 @@ test "only as many hosts as a shift needs are prepared, and only just in time" {
   for name in ["elm", "oak"] { expect order(edit state, name, off(at("08:44"))) == :stop }
   expect order(edit state, "oak", off(at("08:45"))) == :stop
   expect order(edit state, "elm", off(at("08:45"))) == :prepare
-  expect order(edit state, "elm", starting(at("08:46"), "08:45", 10)) == :prepare
+  expect order(edit state, "elm", starting(at("08:46"), at("08:45"), progress: 10)) == :prepare
   expect order(edit state, "oak", off(at("08:47"))) == :stop
   expect order(edit state, "elm", ready(at("08:48"), at("08:45"))) == :accept
 }
@@ -40,7 +33,7 @@ test "another host is prepared once a start is as overdue as a new one would tak
   has_begun = each(false, true)
   for minute in 1..=21 {
     now = at("08:45") + minute * 1m
-    stuck = if has_begun { starting(now, "08:45", 90) } else { off(now) }
+    stuck = if has_begun { starting(now, at("08:45"), progress: 90) } else { off(now) }
     expect order(edit state, "elm", stuck) == :prepare
     expect order(edit state, "oak", off(now)) == if minute <= 20 { :stop } else { :prepare }
   }
@@ -52,7 +45,7 @@ test "a start that's stuck is replaced even by a host that takes an hour to star
   add_shift(edit state, "09:00", "17:00", ["ann"])
   var now: Moment = at("08:45")
   loop {
-    expect order(edit state, "elm", starting(now, "08:45", 0)) == :prepare
+    expect order(edit state, "elm", starting(now, at("08:45"))) == :prepare
     if order(edit state, "oak", off(now)) is :prepare { break }
     expect now <= at("10:00")
     now += 1m
@@ -67,12 +60,12 @@ test "a host that fails whenever it's started is replaced, as one that's stuck w
   for started in ["08:45", "08:50", "08:55", "09:00", "09:05"] {
     for minute in 1..=4 {
       now = at(started) + minute * 1m
-      _ = order(edit state, "elm", starting(now, started, 0))
+      _ = order(edit state, "elm", starting(now, at(started)))
       oak_order = order(edit state, "oak", off(now))
     }
 
     failed_at = at(started) + 5m
-    failed = Report { ..off(failed_at), started_at: at(started), stopped_at: failed_at - 10s }
+    failed = stopped(failed_at, at(started), failed_at - 10s)
     _ = order(edit state, "elm", failed)
   }
 
@@ -84,7 +77,7 @@ fn after_stuck_start() -> State {
   var state = office(["elm", "oak"])
   _ = state.hosts.update("oak", oak => { oak.settings.hourly_price = 2 })
   for minute in 0..60 {
-    _ = order(edit state, "elm", starting(at("08:45") + minute * 1m, "08:45", 0))
+    _ = order(edit state, "elm", starting(at("08:45") + minute * 1m, at("08:45")))
   }
 
   expect order(edit state, "elm", off(at("09:45"))) == :stop
@@ -98,7 +91,7 @@ test "a host that kept one shift waiting is tried afresh for a later one" {
   expect order(edit state, "elm", off(at("12:45"))) == :prepare
   for minute in 1..=10 {
     now = at("12:45") + minute * 1m
-    expect order(edit state, "elm", starting(now, "12:45", 0)) == :prepare
+    expect order(edit state, "elm", starting(now, at("12:45"))) == :prepare
     expect order(edit state, "oak", off(now)) == :stop
   }
 }
@@ -121,7 +114,7 @@ test "a failing host doesn't count as the room that's left for another team" {
   add_shift(edit state, "09:10", "17:00", ["cy", "di"], team: "payroll")
   for minute in 0..=3 {
     now = at("08:55") + minute * 1m
-    failed = Report { ..off(now), software: ["gusto"], started_at: now - 1m, stopped_at: now - 30s }
+    failed = Report { ..stopped(now, now - 1m, now - 30s), software: ["gusto"] }
     expect order(edit state, "oak", failed) == if minute < 3 { :prepare } else { :stop }
   }
 

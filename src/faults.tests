@@ -1,17 +1,12 @@
 // Machines that go wrong in any way. Each test keeps its own account of what really happened, and
 // checks the service's orders and warnings against that.
-import ./dispatch
 import ./forecast
 import ./host { Order }
 import ./outlook
 import ./report { Report }
-import ./samples { add_shift, at, off, office, ready, refusing }
+import ./samples { add_shift, at, off, office, order, ready, refusing, starting, stopped }
 import ./state { State }
 import ./terms { Time }
-
-fn order(edit state: State, news: Report) -> Order {
-  dispatch.answer(edit state, "oak", news, news.at).order
-}
 
 type Minutes = Int where 1 <= it <= 12
 type Lag = Int where 0 <= it <= 3
@@ -29,17 +24,17 @@ fn run(edit state: State, it: Try, started: Time, last_start: Time?) -> (Moment,
   for minute in 1..=it.minutes {
     now = started + minute * 1m
     told = if minute > it.lag { started } else { last_start else started }
-    _ = order(edit state, match it.fate {
+    _ = order(edit state, "oak", match it.fate {
       :unseen => off(now)
-      :starting => Report { ..refusing(now, told), phase: :starting }
+      :starting => starting(now, told)
       :refusing_logins => refusing(now, told)
       :taking_logins => ready(now, told)
     })
   }
 
   off_at = stopped_at + 30s
-  for minute in 0..it.lag { _ = order(edit state, off(off_at + minute * 1m)) }
-  timed = Report { ..off(off_at + it.lag * 1m), started_at: started, stopped_at }
+  for minute in 0..it.lag { _ = order(edit state, "oak", off(off_at + minute * 1m)) }
+  timed = stopped(off_at + it.lag * 1m, started, stopped_at)
   (if it.fate is :unseen { timed.at } else { off_at }, timed)
 }
 
@@ -51,11 +46,11 @@ test "a host that's needed is started at once, or half an hour after three failu
   var failures = 0, due: Moment = news.at
   for it in tries {
     while news.at < due {
-      expect order(edit state, news) == :stop
+      expect order(edit state, "oak", news) == :stop
       news.at += 1m
     }
 
-    expect order(edit state, news) == :prepare
+    expect order(edit state, "oak", news) == :prepare
     expect forecast.faults(state, news.at).failing_hosts.has("oak") == (failures >= 3)
     (ended_at, timed) = run(edit state, it, news.at, news.started_at)
     failures = if it.fate is :taking_logins { 0 } else { failures + 1 }
@@ -92,15 +87,15 @@ test "a host's places are counted on unless it has ignored stop for over ten min
 
     now += 1m
     reports.push(match it.sequel {
-      :stops => Report { ..off(now), started_at: started, stopped_at: now - 1s }
+      :stops => stopped(now, started, now - 1s)
       :gets_session => refusing(now, started, ["zed"])
       :takes_logins => ready(now, started)
       :restarts => ready(now, now)
-      :hangs_starting => Report { ..refusing(now, started), phase: :starting }
+      :hangs_starting => starting(now, started)
     })
 
     for news in reports {
-      history.push((news, order(edit state, news)))
+      history.push((news, order(edit state, "oak", news)))
       short = forecast.shortages(outlook.survey(state, news.at, at("23:00")), news.at, at("23:00"))
       is_left_out = was_stuck(history) or state.hosts.get("oak")?.is_closed() == true
       expect short.map(shortage => shortage.suitable_places) == [if is_left_out { 0 } else { 2 }]
@@ -126,25 +121,25 @@ test "a start is billed once and fails once, though its agent first gives the ti
   var state = office(["oak"]), news = off(at("01:00")), asked = List<Time>()
   add_shift(edit state, "01:00", "23:00", ["ann"])
   for it in tries {
-    expect order(edit state, news) == :prepare
+    expect order(edit state, "oak", news) == :prepare
     expect forecast.faults(state, news.at).failing_hosts.is_empty()
     asked.push(news.at)
     (stand_in, started) = (news.at, news.at + it.delay * 1s)
-    stopped = started + it.seconds_on * 1s
+    stop = started + it.seconds_on * 1s
 
     var now: Moment = news.at + 1s, sent = 0
-    while sent == 0 or now < stopped + it.lag * 1s {
+    while sent == 0 or now < stop + it.lag * 1s {
       told = if sent > 0 and now >= started + it.lag * 1s { started } else { stand_in }
-      _ = order(edit state, Report { ..refusing(now, told), phase: :starting })
+      _ = order(edit state, "oak", starting(now, told))
       now += gaps[sent % gaps.size] * 1s
       sent += 1
     }
 
-    news = Report { ..off(now), started_at: started, stopped_at: stopped }
-    _ = order(edit state, news)
+    news = stopped(now, started, stop)
+    _ = order(edit state, "oak", news)
     news.at += 1m
   }
 
-  expect order(edit state, news) == :stop
+  expect order(edit state, "oak", news) == :stop
   expect state.rentals_of("oak", news.at).map(rental => rental.started) == asked
 }

@@ -5,7 +5,7 @@ import ./dispatch
 import ./host { NoSession }
 import ./outlook
 import ./report { Login, Report, Sessions }
-import ./samples { add_shift, ask_to_log_off, at, office, ready }
+import ./samples { add_shift, ask_to_log_off, at, office, order, ready }
 import ./state { State }
 
 type Where = elm | oak
@@ -64,8 +64,7 @@ fn compare(state: State, history: [Event], now: Moment) {
 }
 
 fn hear(edit state: State, name: Str, sessions: Sessions, now: Moment) {
-  order = dispatch.answer(edit state, name, ready(now, at("08:45"), sessions), now).order
-  expect order is not :stop
+  expect order(edit state, name, ready(now, at("08:45"), sessions)) is not :stop
 }
 
 test "a request stands just when its history says so, and plans are as if the session had gone" (

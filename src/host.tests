@@ -1,11 +1,11 @@
-import ./samples { at, off, ready, refusing, settings }
+import ./samples { at, off, ready, refusing, settings, starting, stopped }
 
 fn Host.hear(edit self, news: Report) { _ = @record(news, news.at) }
 
 test "a rental ends when the agent says, or else at the report that it's off" {
   var oak = Host(settings(2))
   oak.hear(ready(at("09:10"), at("09:00")))
-  oak.hear(Report { ..off(at("11:00")), started_at: at("09:00"), stopped_at: at("09:58") })
+  oak.hear(stopped(at("11:00"), at("09:00"), at("09:58")))
   oak.hear(off(at("11:01")))
   expect oak.rental?.until == some(at("09:58"))
 
@@ -16,7 +16,7 @@ test "a rental ends when the agent says, or else at the report that it's off" {
 
 test "a rental that began and ended between two reports is still known" {
   var oak = Host(settings(2))
-  oak.hear(Report { ..off(at("11:00")), started_at: at("09:00"), stopped_at: at("09:05") })
+  oak.hear(stopped(at("11:00"), at("09:00"), at("09:05")))
   expect oak.rental?.started == some(at("09:00"))
 }
 
@@ -25,7 +25,7 @@ test "a report that contradicts itself is refused" {
   news = each(
     Report { ..off(at("09:00")), sessions: ["ann"] },
     Report { ..off(at("09:00")), started_at: at("08:00") },
-    Report { ..off(at("09:00")), started_at: at("08:30"), stopped_at: at("08:00") },
+    stopped(at("09:00"), at("08:30"), at("08:00")),
     Report { ..off(at("09:00")), phase: :ready },
     Report { ..ready(at("09:00"), at("08:00")), stopped_at: at("08:30") },
   )
@@ -37,8 +37,8 @@ test "a start or a stop that has just happened is heard from an agent whose cloc
   var oak = Host(settings(2))
   expect oak.record(ready(at("08:58:30"), at("09:00:31")), at("09:00:30")) fails :impossible
   _ = oak.record(ready(at("08:58:30"), at("09:00")), at("09:00:30"))
-  stopped = Report { ..off(at("09:58")), started_at: at("09:00"), stopped_at: at("09:59:30") }
-  _ = oak.record(stopped, at("10:00"))
+  gone_off = stopped(at("09:58"), at("09:00"), at("09:59:30"))
+  _ = oak.record(gone_off, at("10:00"))
   expect oak.rental?.until == some(at("09:59:30"))
 }
 
@@ -69,7 +69,7 @@ test "a session that slips in before the drain keeps the host on, even a retired
 test "a host that's started by hand gets its paid hour, whatever the agent's clock says" {
   var oak = Host(settings(2))
   expect oak.answer(off(at("09:00"))) == :stop
-  _ = oak.record(Report { ..refusing(at("09:03"), at("09:02")), phase: :starting }, at("09:01:30"))
+  _ = oak.record(starting(at("09:03"), at("09:02")), at("09:01:30"))
   oak.give_order(false, at("09:01:30"))
   expect oak.order == :prepare
 }
@@ -114,7 +114,7 @@ test "a host is closed just when its whole history says so" (exchanges: List<Exc
       :refuses | :refuses_after_restart => refusing(now, started)
       :refuses_with_session => refusing(now, started, ["zed"])
       :accepts => ready(now, started)
-      :is_starting => Report { ..refusing(now, started), phase: :starting }
+      :is_starting => starting(now, started)
       :is_off => off(now)
     }
 
@@ -125,8 +125,8 @@ test "a host is closed just when its whole history says so" (exchanges: List<Exc
 
 test "a host whose new start the provider hasn't given yet still gets its paid hour" {
   var oak = Host(settings(2))
-  stopped = Report { ..off(at("09:00")), started_at: at("07:07"), stopped_at: at("08:05") }
-  expect oak.answer(stopped) == :stop
+  gone_off = stopped(at("09:00"), at("07:07"), at("08:05"))
+  expect oak.answer(gone_off) == :stop
   expect oak.answer(ready(at("09:03"), at("07:07"))) == :accept
   expect oak.answer(ready(at("09:05"), at("09:02"))) == :accept
   expect oak.answer(ready(at("09:57"), at("09:02"))) == :drain
@@ -135,20 +135,16 @@ test "a host whose new start the provider hasn't given yet still gets its paid h
 test "a host that's stopped while it starts is only started again if it's needed" {
   var oak = Host(settings(2))
   is_needed = each(false, true)
-  expect oak.answer(Report { ..refusing(at("09:01"), at("09:00")), phase: :starting }) == :prepare
-  stopped = Report { ..off(at("09:03")), started_at: at("09:00"), stopped_at: at("09:02") }
-  expect oak.answer(stopped, is_needed) == if is_needed { :prepare } else { :stop }
+  expect oak.answer(starting(at("09:01"), at("09:00"))) == :prepare
+  gone_off = stopped(at("09:03"), at("09:00"), at("09:02"))
+  expect oak.answer(gone_off, is_needed) == if is_needed { :prepare } else { :stop }
 }
 
 test "a start that may have been asked for gets its paid hour" {
   var oak = Host(settings(2))
-  stopped = Report { ..off(at("09:03")), started_at: at("08:00"), stopped_at: at("08:58") }
-  expect oak.answer(stopped, is_needed: true) == :prepare
-  expect oak.answer(Report { ..stopped, at: at("09:04") }) == :prepare
-}
-
-fn crashed(now: Moment, started: Moment) -> Report {
-  Report { ..off(now), started_at: started, stopped_at: started + 30s }
+  gone_off = stopped(at("09:03"), at("08:00"), at("08:58"))
+  expect oak.answer(gone_off, is_needed: true) == :prepare
+  expect oak.answer(Report { ..gone_off, at: at("09:04") }) == :prepare
 }
 
 // Returns a host that has had two failed starts, and was told to prepare again at 09:02.
@@ -156,8 +152,8 @@ fn twice_failed() -> Host {
   var oak = Host(settings(2))
   for news in [
     off(at("09:00")),
-    crashed(at("09:01"), at("09:00")),
-    crashed(at("09:02"), at("09:01")),
+    stopped(at("09:01"), at("09:00"), at("09:00:30")),
+    stopped(at("09:02"), at("09:01"), at("09:01:30")),
   ] {
     expect oak.answer(news, is_needed: true) == :prepare
   }
@@ -168,12 +164,13 @@ fn twice_failed() -> Host {
 test "a start only fails if it was asked for, and the machine ran" {
   var oak = twice_failed()
   for minute in 3..30 {
-    expect oak.answer(crashed(at("09:00") + minute * 1m, at("09:01")), is_needed: true) == :prepare
+    still_off = stopped(at("09:00") + minute * 1m, at("09:01"), at("09:01:30"))
+    expect oak.answer(still_off, is_needed: true) == :prepare
   }
 
   // These two are started by hand.
   expect oak.answer(off(at("09:30"))) == :stop
-  expect oak.answer(crashed(at("09:32"), at("09:31"))) == :stop
+  expect oak.answer(stopped(at("09:32"), at("09:31"), at("09:31:30"))) == :stop
   expect oak.answer(refusing(at("09:50"), at("09:40"))) == :accept
   expect oak.answer(off(at("09:51"))) == :stop and oak.starts.failures == 2
 }
@@ -181,13 +178,14 @@ test "a start only fails if it was asked for, and the machine ran" {
 test "a rental from before the order isn't a failed start, however late it's told" {
   var oak = Host(settings(2))
   expect oak.answer(off(at("09:00")), is_needed: true) == :prepare
-  expect oak.answer(crashed(at("09:01"), at("08:55"))) == :prepare and oak.starts.failures == 0
+  expect oak.answer(stopped(at("09:01"), at("08:55"), at("08:55:30"))) == :prepare
+    and oak.starts.failures == 0
 }
 
 test "a start has failed even if that's only told once the order has changed" {
   var oak = twice_failed()
   expect oak.answer(off(at("09:03"))) == :stop
-  expect oak.answer(crashed(at("09:04"), at("09:02")), is_needed: true) == :stop
+  expect oak.answer(stopped(at("09:04"), at("09:02"), at("09:02:30")), is_needed: true) == :stop
 }
 
 test "a start has failed if the next has begun, though the report that it was off was lost" {
@@ -197,7 +195,7 @@ test "a start has failed if the next has begun, though the report that it was of
     ("09:06", "09:05", false),  // This may only correct the first.
     ("09:13", "09:12:01", true),
   ] {
-    expect oak.answer(Report { ..refusing(at(now), at(started)), phase: :starting }) == :prepare
+    expect oak.answer(starting(at(now), at(started))) == :prepare
     expect oak.is_failing() == is_failing
   }
 }
@@ -206,7 +204,7 @@ test "a start that has taken logins hasn't failed, and one that only says so whi
   var oak = twice_failed()
   phase: Phase = each(:ready, :starting)
   _ = oak.answer(Report { ..ready(at("09:03"), at("09:02")), phase })
-  expect oak.answer(Report { ..refusing(at("09:04"), at("09:02")), phase: :starting }) == :prepare
+  expect oak.answer(starting(at("09:04"), at("09:02"))) == :prepare
   oak.hear(off(at("09:05")))
   expect oak.starts.failures == if phase is :ready { 0 } else { 3 }
 }
@@ -215,7 +213,7 @@ test "a failing host waits for half an hour, whatever its agent's clock says" {
   var oak = twice_failed()
   error = each(-30s, 2m)
   for (now, expected) in [("09:03", Order.stop), ("09:32:59", :stop), ("09:33", :prepare)] {
-    _ = oak.record(crashed(at(now) + error, at("09:02")), at(now))
+    _ = oak.record(stopped(at(now) + error, at("09:02"), at("09:02:30")), at(now))
     oak.give_order(true, at(now))
     expect oak.order == expected and oak.next_try(at(now)) == at("09:33")
   }
@@ -223,6 +221,6 @@ test "a failing host waits for half an hour, whatever its agent's clock says" {
 
 test "a failing host that's started by hand goes on starting" {
   var oak = twice_failed()
-  expect oak.answer(crashed(at("09:03"), at("09:02")), is_needed: true) == :stop
-  expect oak.answer(Report { ..refusing(at("09:06"), at("09:05")), phase: :starting }) == :prepare
+  expect oak.answer(stopped(at("09:03"), at("09:02"), at("09:02:30")), is_needed: true) == :stop
+  expect oak.answer(starting(at("09:06"), at("09:05"))) == :prepare
 }

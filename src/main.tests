@@ -9,7 +9,7 @@ import server/scenarios {
 }
 import ./pattern { Pattern }
 import ./report { Report, Sessions }
-import ./samples { at, date, days, off, ready, refusing }
+import ./samples { at, date, days, off, ready, refusing, starting, stopped }
 import ./terms { Time }
 
 with scenarios
@@ -193,8 +193,8 @@ test "each started hour is charged once, at the price when its rental began" {
     _ = put_host("oak", 2, price: "1")
 
     wait_until("09:40")
-    stopped = Report { ..off(at("09:40")), started_at: at("08:30"), stopped_at: at("09:31") }
-    for news in [stopped, stopped, Report { ..stopped, at: at("09:41") }] { _ = send(oak, news) }
+    gone_off = stopped(at("09:40"), at("08:30"), at("09:31"))
+    for news in [gone_off, gone_off, Report { ..gone_off, at: at("09:41") }] { _ = send(oak, news) }
     wait_until("09:50")
     _ = send(oak, ready(at("09:50"), at("09:45")))
     power_loss()
@@ -219,10 +219,10 @@ test "the cost report has the provider's times once they come, with a crash in b
     for (clock, news) in [
       ("09:28", ready(at("09:28"), at("08:30"))),
       ("09:32", off(at("09:32"))),
-      ("09:33", Report { ..off(at("09:33")), started_at: at("08:30"), stopped_at: at("09:29") }),
+      ("09:33", stopped(at("09:33"), at("08:30"), at("09:29"))),
       ("12:00", ready(at("12:00"), at("08:30"))),
       ("12:04", ready(at("12:04"), at("11:59"))),
-      ("13:00", Report { ..off(at("13:00")), started_at: at("11:59"), stopped_at: at("12:59:30") }),
+      ("13:00", stopped(at("13:00"), at("11:59"), at("12:59:30"))),
     ] {
       wait_until(clock)
       expect send(oak, Report { ..news, at: news.at + clock_error }).status() == 200
@@ -456,7 +456,7 @@ test "a spare is started for a host that won't take logins, which stops after it
 
     for now in minutes("09:00", "09:08") {
       expect order_for(oak, refusing(now, at("08:45"))) == "accept"
-      expect order_for(elm, Report { ..refusing(now, at("08:59")), phase: :starting }) == "prepare"
+      expect order_for(elm, starting(now, at("08:59"))) == "prepare"
       expect ask_for_session("ann").text_at("error") == "no_room"
     }
 
@@ -472,8 +472,8 @@ test "a spare is started for a host that won't take logins, which stops after it
     }
 
     expect listed("closed_hosts") == `["oak"]`
-    stopped = Report { ..off(at("09:41")), started_at: at("08:45"), stopped_at: at("09:40:30") }
-    expect order_for(oak, stopped) == "stop" and listed("closed_hosts") == "[]"
+    gone_off = stopped(at("09:41"), at("08:45"), at("09:40:30"))
+    expect order_for(oak, gone_off) == "stop" and listed("closed_hosts") == "[]"
     expect costs("00:00", "23:00").json_at("hosts.1") == `{"host":"oak","hours":1,"cost":1.0000}`
   })
 }
@@ -604,19 +604,15 @@ fn Crasher.starts(edit self, first: Str, last: Str) -> List<Time> {
       continue
     }
 
-    stopped_at = @started.map(started => Time(started + 230s))
-    order = order_for(@agent, Report { ..off(now), started_at: @started, stopped_at })
-    if order == "stop" { continue }
-    expect order == "prepare"
+    news = if @started is some(started) { stopped(now, started, started + 230s) } else { off(now) }
+    given = order_for(@agent, news)
+    if given == "stop" { continue }
+    expect given == "prepare"
     @started = now
     starts.push(now)
   }
 
   starts
-}
-
-fn starting(now: Time, started: Time) -> Report {
-  Report { ..refusing(now, started), phase: :starting }
 }
 
 test "a host whose starts fail three times is named, and then only tried every half hour" {
@@ -712,10 +708,6 @@ fn first_start() -> TestClient {
   oak
 }
 
-fn stopped_report(now: Str, started: Str, stopped: Str) -> Report {
-  Report { ..off(at(now)), started_at: at(started), stopped_at: at(stopped) }
-}
-
 fn hours_from(clock: Str) -> Int { costs(clock, "23:59").int_at("hours") }
 
 // Returns whether a billing hour started in the second that begins at this time.
@@ -734,7 +726,7 @@ test "a first start is billed once, though the provider's time is later than the
       if now == at("08:46") { expect hours_from("00:00") == 1 }
     }
 
-    _ = order_for(oak, stopped_report("17:42", "08:45:20", "17:41:30"))
+    _ = order_for(oak, stopped(at("17:42"), at("08:45:20"), at("17:41:30")))
     expect hours_from("00:00") == 9 and has_hour_at("08:45")
   })
 }
@@ -750,7 +742,7 @@ test "a machine that was starting is on a new rental if that's over ten minutes 
 test "a machine that was reported off is on a new rental, however soon it starts again" {
   with_server(() => {
     oak = first_start()
-    _ = order_for(oak, stopped_report("08:47", "08:45", "08:46:30"))
+    _ = order_for(oak, stopped(at("08:47"), at("08:45"), at("08:46:30")))
     _ = order_for(oak, starting(at("08:48"), at("08:47:20")))
     expect hours_from("00:00") == 2
   })
@@ -760,7 +752,7 @@ test "a machine that was reported off is on a new rental, however soon it starts
 // agent.
 fn silent_after_start() -> TestClient {
   oak = office_before_nine(now: "08:44")
-  expect order_for(oak, stopped_report("08:45", "01:00", "01:55")) == "prepare"
+  expect order_for(oak, stopped(at("08:45"), at("01:00"), at("01:55"))) == "prepare"
   expect order_for(oak, starting(at("08:46"), at("01:00"))) == "prepare"
   oak
 }
@@ -782,8 +774,10 @@ test "a machine is charged for once the wait for its start is over, though its a
 }
 
 test "the bill goes by the provider's times when a silent agent comes back with them" {
-  (news, hours) =
-    each((ready(at("17:01"), at("08:45:20")), 9), (stopped_report("17:01", "08:45:20", "09:30"), 1))
+  (news, hours) = each(
+    (ready(at("17:01"), at("08:45:20")), 9),
+    (stopped(at("17:01"), at("08:45:20"), at("09:30")), 1),
+  )
 
   with_server(() => {
     oak = silent_after_start()
@@ -800,7 +794,7 @@ test "hours that were charged during a silence stay when the machine is reported
     expect order_for(oak, off(at("17:01"))) == "stop" and hours_from("08:00") == 9
     (news, hours) = each(
       (off(at("17:20")), 9),
-      (stopped_report("17:05", "08:45:20", "09:30"), 1),
+      (stopped(at("17:05"), at("08:45:20"), at("09:30")), 1),
       (starting(at("17:05"), at("17:04")), 10),
     )
 
@@ -863,12 +857,12 @@ test "a machine that ignores its order to stop is named, and not counted on unti
       }
     }
 
-    stopped = Report { ..off(at("09:30")), started_at: at("08:00"), stopped_at: at("09:29:30") }
-    expect order_for(oak, stopped) == "stop"
+    gone_off = stopped(at("09:30"), at("08:00"), at("09:29:30"))
+    expect order_for(oak, gone_off) == "stop"
     expect has_no_shortage() and listed("stuck_hosts") == "[]"
     expect costs("00:00", "23:00").int_at("hours") == 2
     for now in minutes("09:31", "11:45") {
-      expect order_for(oak, Report { ..stopped, at: now })
+      expect order_for(oak, Report { ..gone_off, at: now })
         == if now < at("11:45") { "stop" } else { "prepare" }
     }
   })
@@ -886,7 +880,7 @@ test "failing and stuck hosts are listed in order, and a silent one is only list
       }
 
       last = min(now, at("08:58"))
-      crashed = Report { ..off(now), started_at: last - 50s, stopped_at: last - 20s }
+      crashed = stopped(now, last - 50s, last - 20s)
       for (failing, stuck, until) in [(oak, yew, "09:10"), (elm, ash, "09:06")] {
         if now > at(until) { continue }
         _ = order_for(failing, crashed)
@@ -1376,8 +1370,8 @@ test "a host whose forgotten session is logged off uses its paid hour, and then 
 
     expect order_for(oak, ready(at("19:40"), at("08:45"))) == "drain"
     expect order_for(oak, refusing(at("19:41"), at("08:45"))) == "stop"
-    stopped = Report { ..off(at("19:42")), started_at: at("08:45"), stopped_at: at("19:41:30") }
-    expect order_for(oak, stopped) == "stop" and costs("00:00", "23:59").int_at("hours") == 11
+    gone_off = stopped(at("19:42"), at("08:45"), at("19:41:30"))
+    expect order_for(oak, gone_off) == "stop" and costs("00:00", "23:59").int_at("hours") == 11
   })
 }
 

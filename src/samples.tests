@@ -1,8 +1,9 @@
-// Values that several test files use.
+// The reports, offices and steps that several test files use.
 import time
-import ./host { Host, Places, Settings }
+import ./dispatch
+import ./host { Host, Order, Places, Settings }
 import ./pattern { Pattern }
-import ./report { Report, Sessions }
+import ./report { Percent, Report, Sessions }
 import ./schedule { Roster, Shift, Team }
 import ./state { State }
 import ./terms { Time }
@@ -30,6 +31,15 @@ pub fn refusing(now: Time, started: Time, sessions: Sessions = []) -> Report {
   Report { ..ready(now, started, sessions), accepts_logins: false }
 }
 
+pub fn starting(now: Time, started: Time, progress: Percent = 0) -> Report {
+  Report { ..refusing(now, started), phase: :starting, progress }
+}
+
+// The machine is off, and the provider has given the times of its last rental.
+pub fn stopped(now: Time, started_at: Time, stopped_at: Time) -> Report {
+  Report { ..off(now), started_at, stopped_at }
+}
+
 // Returns an office with one team, "returns", and these hosts, each of which has two places.
 pub fn office(hosts: [Str]) -> State {
   var state = State()
@@ -41,6 +51,11 @@ pub fn office(hosts: [Str]) -> State {
 // The shift's id is the name of its first person.
 pub fn add_shift(edit state: State, starts: Str, ends: Str, people: Roster, team: Str = "returns") {
   state.shifts.put(people[0], Shift { team, starts: at(starts), ends: at(ends), people })
+}
+
+// Delivers a host's report at its own time, and returns the order that answers it.
+pub fn order(edit state: State, name: Str, news: Report) -> Order {
+  dispatch.answer(edit state, name, news, news.at).order
 }
 
 pub fn ask_to_log_off(edit state: State, name: Str, login: Str, now: Moment) {

@@ -6,7 +6,7 @@ import ./dispatch
 import ./host { Host, Settings }
 import ./outlook
 import ./report { Report }
-import ./samples { at, off, ready, refusing }
+import ./samples { at, off, order, ready, refusing, starting }
 import ./schedule { Roster, Shift, Team }
 import ./state { State }
 import ./terms { Name }
@@ -33,14 +33,10 @@ fn any_office(edit rng: random.Rng) -> Office {
 
     software = teams.filter(_ => rng.below(2) == 0)
     office.machines.push(Machine { name, software, free: places, opens: at("06:12") })
-    office.hear(name, Report { ..off(at("06:00")), software })
+    _ = order(edit office.service, name, Report { ..off(at("06:00")), software })
   }
 
   office
-}
-
-fn Office.hear(edit self, name: Str, news: Report) {
-  _ = dispatch.answer(edit @service, name, news, news.at)
 }
 
 // The shift's id is the name of its first person.
@@ -159,11 +155,11 @@ fn Office.wake_at_nine(edit self, edit rng: random.Rng) {
     (news, opens) = match [Readiness.open, :open, :drained, :starting, :off][rng.below(5)] {
       :open => (ready(now, at("08:45")), now)
       :drained => (refusing(now, at("08:45")), now + 2m)
-      :starting => (Report { ..refusing(now, started), phase: :starting }, started + 12m)
+      :starting => (starting(now, started), started + 12m)
       :off => (off(now), now + 12m)
     }
 
-    @hear(name, Report { ..news, software })
+    _ = order(edit @service, name, Report { ..news, software })
     @machines[i].opens = opens
   }
 }

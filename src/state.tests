@@ -3,10 +3,8 @@
 import ./costs
 import ./forecast
 import ./outlook
-import ./samples { at }
+import ./samples { add_shift, ask_to_log_off, at, date, days, off, office, ready, stopped }
 import ./terms { Time }
-
-fn office() -> State { samples.office(["oak"]) }
 
 // Returns the name of a rule that this edit breaks, or "" if it's allowed.
 fn broken_by(before: State, caller: Str, role: Int, make_edit: fn(edit State)) -> Text {
@@ -16,55 +14,49 @@ fn broken_by(before: State, caller: Str, role: Int, make_edit: fn(edit State)) -
   if tx.broken_rule is some(rule) { "{rule.text()}" } else { "" }
 }
 
-fn add_shift(edit state: State, team: Str) {
-  state.shifts.put("s", Shift { team, starts: at("09:00"), ends: at("17:00"), people: ["ann"] })
-}
-
 test "only a manager changes the schedule" {
+  before = office(["oak"])
   rule = "only a manager changes the schedule"
-  expect broken_by(office(), "mia", access.manager_role, s => add_shift(edit s, "returns")) == ""
-  expect broken_by(office(), "", 0, s => add_shift(edit s, "returns")) == rule
-  expect broken_by(office(), "", 0, s => s.teams.put("audit", Team { software: [] })) == rule
+  expect broken_by(before, "mia", access.manager_role, state => {
+    add_shift(edit state, "09:00", "17:00", ["ann"])
+  }) == ""
+
+  expect broken_by(before, "", 0, s => add_shift(edit s, "09:00", "17:00", ["ann"])) == rule
+  expect broken_by(before, "", 0, s => s.teams.put("audit", Team { software: [] })) == rule
 
   away = Absence { person: "ann", starts: at("09:00"), ends: at("17:00") }
-  expect broken_by(office(), "", 0, s => s.absences.put("a", away)) == rule
-  expect broken_by(office(), "", 0, s => s.patterns.put("days", samples.days())) == rule
+  expect broken_by(before, "", 0, s => s.absences.put("a", away)) == rule
+  expect broken_by(before, "", 0, s => s.patterns.put("days", days())) == rule
 
-  origin = Origin { pattern: "days", day: samples.date("2027-03-01") }
-  expect broken_by(office(), "", 0, s => s.origins.put("s", origin)) == rule
+  origin = Origin { pattern: "days", day: date("2027-03-01") }
+  expect broken_by(before, "", 0, s => s.origins.put("ann", origin)) == rule
 }
 
 test "every shift has a team" {
+  before = office(["oak"])
   rule = "every shift has a team"
-  expect broken_by(office(), "mia", access.manager_role, s => add_shift(edit s, "audit")) == rule
-  expect broken_by(office(), "mia", access.manager_role, s => s.teams.remove("returns")) == rule
+  expect broken_by(before, "mia", access.manager_role, state => {
+    add_shift(edit state, "09:00", "17:00", ["ann"], team: "audit")
+  }) == rule
+
+  expect broken_by(before, "mia", access.manager_role, s => s.teams.remove("returns")) == rule
 }
 
 test "nobody is on two shifts at once" {
-  var before = office()
-  add_shift(edit before, "returns")
+  var before = office(["oak"])
+  add_shift(edit before, "09:00", "17:00", ["ann"])
   (starts, rule) = each(("17:00", ""), ("16:59", "nobody is on two shifts at once"))
   expect broken_by(before, "mia", access.manager_role, state => {
-    samples.add_shift(edit state, starts, "18:00", ["bo", "ann"])
+    add_shift(edit state, starts, "18:00", ["bo", "ann"])
   }) == rule
 }
 
-// Ann's shift, "s", comes from the pattern "days".
+// Ann's shift comes from the pattern "days".
 fn office_with_pattern(starts: Str, is_changed_by_hand: Bool) -> State {
-  var state = office()
-  state.patterns.put("days", samples.days())
-  state.shifts.put("s", Shift {
-    team: "returns",
-    starts: at(starts),
-    ends: at("17:00"),
-    people: ["ann"],
-  })
-
-  state.origins.put("s", Origin {
-    pattern: "days",
-    day: samples.date("2027-03-01"),
-    is_changed_by_hand,
-  })
+  var state = office(["oak"])
+  state.patterns.put("days", days())
+  add_shift(edit state, starts, "17:00", ["ann"])
+  state.origins.put("ann", Origin { pattern: "days", day: date("2027-03-01"), is_changed_by_hand })
 
   state
 }
@@ -76,44 +68,44 @@ test "a shift that its pattern has to keep is only changed by hand" {
   )
 
   before = office_with_pattern(starts, false)
-  expect broken_by(before, "mia", access.manager_role, s => s.shifts.remove("s")) == rule
+  expect broken_by(before, "mia", access.manager_role, s => s.shifts.remove("ann")) == rule
   expect broken_by(before, "mia", access.manager_role, state => {
-    state.note_change_by_hand("s")
-    state.shifts.remove("s")
+    state.note_change_by_hand("ann")
+    state.shifts.remove("ann")
   }) == ""
 }
 
 test "a pattern never forgets a change by hand" {
   (is_changed, rule) = each((false, ""), (true, "a pattern never forgets a change by hand"))
   before = office_with_pattern("10:00", is_changed)
-  expect broken_by(before, "mia", access.manager_role, s => s.origins.remove("s")) == rule
+  expect broken_by(before, "mia", access.manager_role, s => s.origins.remove("ann")) == rule
 }
 
 test "only a manager sets a host up" {
+  before = office(["oak"])
   rule = "only a manager sets a host up"
-  expect broken_by(office(), "host:oak", access.agent_role, s => s.host_keys.put("oak", "")) == rule
-  expect broken_by(office(), "host:oak", access.agent_role, state => {
+  expect broken_by(before, "host:oak", access.agent_role, s => s.host_keys.put("oak", "")) == rule
+  expect broken_by(before, "host:oak", access.agent_role, state => {
     _ = state.hosts.update("oak", oak => { oak.settings.places = 9 })
   }) == rule
 }
 
 fn hear_from_oak(edit state: State, now: Str, started: Str) {
-  state.record_report("oak", samples.ready(at(now), at(started)), at(now))
+  state.record_report("oak", ready(at(now), at(started)), at(now))
 }
 
 test "a host reports only for itself" {
+  before = office(["oak"])
   rule = "a host reports only for itself"
   role = access.agent_role
-  expect broken_by(office(), "host:oak", role, s => hear_from_oak(edit s, "09:00", "08:00")) == ""
-  expect broken_by(office(), "host:elm", role, s => hear_from_oak(edit s, "09:00", "08:00")) == rule
+  expect broken_by(before, "host:oak", role, s => hear_from_oak(edit s, "09:00", "08:00")) == ""
+  expect broken_by(before, "host:elm", role, s => hear_from_oak(edit s, "09:00", "08:00")) == rule
 }
 
 test "only a manager asks for a log-off, and only as of now" {
-  var before = office()
-  before.record_report("oak", samples.ready(at("08:58"), at("08:00"), ["ann"]), at("08:58"))
-  if each(false, true) {
-    samples.ask_to_log_off(edit before, "oak", "ann", at("08:58"))
-  }
+  var before = office(["oak"])
+  before.record_report("oak", ready(at("08:58"), at("08:00"), ["ann"]), at("08:58"))
+  if each(false, true) { ask_to_log_off(edit before, "oak", "ann", at("08:58")) }
 
   rule = "only a manager asks for a log-off, and only as of now"
   for (caller, role, asked_at, broken) in [
@@ -123,13 +115,13 @@ test "only a manager asks for a log-off, and only as of now" {
     ("host:oak", access.agent_role, "09:00", rule),
   ] {
     expect broken_by(before, caller, role, state => {
-      samples.ask_to_log_off(edit state, "oak", "ann", at(asked_at))
+      ask_to_log_off(edit state, "oak", "ann", at(asked_at))
     }) == broken
   }
 }
 
 test "a rental is never lost, shortened or overlapped" {
-  var before = office()
+  var before = office(["oak"])
   hear_from_oak(edit before, "07:30", "07:00")
   hear_from_oak(edit before, "08:30", "08:00")
 
@@ -137,7 +129,7 @@ test "a rental is never lost, shortened or overlapped" {
   role = access.agent_role
   expect broken_by(before, "host:oak", role, s => hear_from_oak(edit s, "09:00", "08:45")) == ""
   expect broken_by(before, "host:oak", role, s => s.past_rentals.clear()) == rule
-  expect broken_by(before, "host:oak", role, s => s.hosts = office().hosts) == rule
+  expect broken_by(before, "host:oak", role, s => s.hosts = office(["oak"]).hosts) == rule
   expect broken_by(before, "host:oak", role, state => {
     hear_from_oak(edit state, "09:00", "08:45")
     state.past_rentals.remove(("oak", at("08:00")))
@@ -152,7 +144,7 @@ test "a rental is never lost, shortened or overlapped" {
 }
 
 test "a rental is only filed away as it's replaced" {
-  var before = office()
+  var before = office(["oak"])
   hear_from_oak(edit before, "08:30", "08:00")
   expect broken_by(before, "host:oak", access.agent_role, state => {
     latest = state.rentals_of("oak", at("09:00"))[0]
@@ -166,25 +158,25 @@ type Minutes = Int where 1 <= it <= 150
 data Use { minutes_on: Minutes, minutes_off: Minutes, is_seen_on: Bool, is_told_twice: Bool }
 
 test "the hours charged are the hours that the provider would bill" (uses: List<Use>, cut: u16) {
-  var state = office(), now: Moment = at("00:00"), billed = 0
+  var state = office(["oak"]), now: Moment = at("00:00"), billed = 0
   for use in uses {
-    (started, stopped) = (now, now + use.minutes_on * 1m)
+    (started, stop) = (now, now + use.minutes_on * 1m)
     var hour_starts = started
-    while hour_starts < stopped {
+    while hour_starts < stop {
       billed += 1
       hour_starts += 1h
     }
 
     if use.is_seen_on {
-      state.record_report("oak", samples.ready(started + 30s, started), started + 30s)
+      state.record_report("oak", ready(started + 30s, started), started + 30s)
     }
 
     for delay in if use.is_told_twice { [1s, 2s] } else { [1s, 1s] } {
-      news = Report { ..samples.off(stopped + delay), started_at: started, stopped_at: stopped }
+      news = stopped(stop + delay, started, stop)
       state.record_report("oak", news, news.at) catch :stale {}
     }
 
-    now = stopped + use.minutes_off * 1m
+    now = stop + use.minutes_off * 1m
   }
 
   (from, middle) = (at("00:00"), min(at("00:00") + Int(cut) * 1m, now))
@@ -203,21 +195,21 @@ fn broken_by_hold(take before: State, person: Str, team: Str) -> Text {
 }
 
 test "a place is only held on a host that can take it" {
-  var before = office()
+  var before = office(["oak"])
   before.teams.put("payroll", Team { software: ["gusto"] })
   (team, rule) =
     each(("returns", ""), ("payroll", "a place is only held on a host that can take it"))
-  add_shift(edit before, team)
+  add_shift(edit before, "09:00", "17:00", ["ann"], team)
   expect broken_by_hold(before, "ann", team) == rule
 }
 
 test "a place is only held for someone's own team" {
-  var before = office()
+  var before = office(["oak"])
   before.teams.put("audit", Team { software: [] })
-  samples.add_shift(edit before, "08:00", "09:00", ["ann"])
-  samples.add_shift(edit before, "09:15", "17:00", ["bo"])
-  samples.add_shift(edit before, "09:15:01", "17:00", ["cy"])
-  samples.add_shift(edit before, "09:00", "17:00", ["di"])
+  add_shift(edit before, "08:00", "09:00", ["ann"])
+  add_shift(edit before, "09:15", "17:00", ["bo"])
+  add_shift(edit before, "09:15:01", "17:00", ["cy"])
+  add_shift(edit before, "09:00", "17:00", ["di"])
   before.absences.put("a", Absence { person: "di", starts: at("09:00"), ends: at("10:00") })
 
   expect broken_by_hold(copy before, "bo", "returns") == ""
@@ -231,93 +223,83 @@ test "a place is only held for someone's own team" {
   expect broken_by_hold(before, person, team) == "a place is only held for someone's own team"
 }
 
-// Each report is paired with when it comes, by the service's clock.
-fn hours_after(reports: [(Str, Report)]) -> Int {
-  var state = office()
-  for (now, news) in reports { state.record_report("oak", news, at(now)) }
-  (now, _) = reports[reports.size - 1]
-  costs.cost_report(state, at("00:00"), at("23:00"), at(now)).hours
-}
-
-fn on(clock: Str, started: Str) -> Report { samples.ready(at(clock), at(started)) }
-
-fn stopped(clock: Str, started: Str, until: Str) -> Report {
-  Report { ..samples.off(at(clock)), started_at: at(started), stopped_at: at(until) }
+// Returns the hours that are billed as the last report comes. `clock_error` is how far the agent's
+// clock is ahead of the service's.
+fn hours_after(reports: [Report], clock_error: Duration = 0s) -> Int {
+  var state = office(["oak"])
+  for news in reports { state.record_report("oak", news, news.at - clock_error) }
+  now = reports[reports.size - 1].at - clock_error
+  costs.cost_report(state, at("00:00"), at("23:00"), now).hours
 }
 
 test "an agent whose clock is ahead neither adds an hour nor hides a restart" {
-  last_on = ("09:59", on("10:01", "09:00"))
-  expect hours_after([last_on]) == 1
-  expect hours_after([last_on, ("10:00", stopped("10:02", "09:00", "09:59:30"))]) == 1
-  expect hours_after([last_on, ("09:59:40", samples.off(at("10:01:40")))]) == 1
-  expect hours_after([("09:30", on("09:32", "09:00")), ("09:32", on("09:34", "09:31"))]) == 2
+  last_on = ready(at("10:01"), at("09:00"))
+  gone_off = each(stopped(at("10:02"), at("09:00"), at("09:59:30")), off(at("10:01:40")))
+  expect hours_after([last_on], clock_error: 2m) == 1
+  expect hours_after([last_on, gone_off], clock_error: 2m) == 1
+
+  restart = [ready(at("09:32"), at("09:00")), ready(at("09:34"), at("09:31"))]
+  expect hours_after(restart, clock_error: 2m) == 2
 }
 
 test "the provider's stop replaces what the reports suggested, whether it's earlier or later" {
   (stop, hours) = each(("09:59:30", 1), ("10:00:30", 2))
-  first = ("09:50", on("09:50", "09:00"))
-  stand_in = each(
-    ("09:59", samples.off(at("09:59"))),
-    ("10:01", samples.off(at("10:01"))),
-    ("10:01", on("10:01", "09:00")),
-  )
+  first = ready(at("09:50"), at("09:00"))
+  stand_in = each(off(at("09:59")), off(at("10:01")), ready(at("10:01"), at("09:00")))
 
-  expect hours_after([first, stand_in, ("10:05", stopped("10:05", "09:00", stop))]) == hours
+  expect hours_after([first, stand_in, stopped(at("10:05"), at("09:00"), at(stop))]) == hours
 }
 
 test "a stop can't take back more than the last ten minutes that a machine was seen on" {
-  last = ("17:30", stopped("17:30", "09:00", "09:05"))
-  expect hours_after([("17:10", on("17:10", "09:00")), last]) == 8
-  expect hours_after([("17:10:01", on("17:10:01", "09:00")), last]) == 9
-  expect hours_after([("17:01", stopped("17:01", "09:00", "17:00:01")), last]) == 9
+  last = stopped(at("17:30"), at("09:00"), at("09:05"))
+  expect hours_after([ready(at("17:10"), at("09:00")), last]) == 8
+  expect hours_after([ready(at("17:10:01"), at("09:00")), last]) == 9
+  expect hours_after([stopped(at("17:01"), at("09:00"), at("17:00:01")), last]) == 9
 }
 
 test "a start that's corrected just after it was given is the same rental" {
-  expect hours_after([("09:00:30", on("08:58:30", "09:00")), ("09:01", on("08:59", "09:00:02"))])
-    == 1
+  reports = [ready(at("08:58:30"), at("09:00")), ready(at("08:59"), at("09:00:02"))]
+  expect hours_after(reports, clock_error: -2m) == 1
 }
 
 test "a machine that's on again under its last start isn't charged for the time that it was off" {
-  first = ("09:58", on("09:58", "09:00"))
-  went_off = ("09:59", each(stopped("09:59", "09:00", "09:58:30"), samples.off(at("09:59"))))
-  lagging = [first, went_off, ("14:01", on("14:01", "09:00")), ("14:11", on("14:11", "09:00"))]
+  first = ready(at("09:58"), at("09:00"))
+  went_off = each(stopped(at("09:59"), at("09:00"), at("09:58:30")), off(at("09:59")))
+  lagging = [first, went_off, ready(at("14:01"), at("09:00")), ready(at("14:11"), at("09:00"))]
   expect hours_after(lagging) == 1
-  expect hours_after(lagging + [("14:12", on("14:12", "14:00"))]) == 2
-  expect hours_after(lagging + [("15:01", stopped("15:01", "14:00", "15:00:30"))]) == 3
+  expect hours_after(lagging + [ready(at("14:12"), at("14:00"))]) == 2
+  expect hours_after(lagging + [stopped(at("15:01"), at("14:00"), at("15:00:30"))]) == 3
 }
 
 test "a machine is charged for even if the provider never gives it a new start" {
-  first = ("09:58", on("09:58", "09:00"))
-  back = [("14:01", on("14:01", "09:00")), ("14:12", on("14:12", "09:00"))]
-  last = ("16:00", stopped("16:00", "09:00", "15:59"))
-  expect hours_after([first, ("09:59", stopped("09:59", "09:00", "09:58:30"))] + back + [last]) == 3
+  first = ready(at("09:58"), at("09:00"))
+  back = [ready(at("14:01"), at("09:00")), ready(at("14:12"), at("09:00"))]
+  last = stopped(at("16:00"), at("09:00"), at("15:59"))
+  expect hours_after([first, stopped(at("09:59"), at("09:00"), at("09:58:30"))] + back + [last])
+    == 3
 
   // Only the agent said that it was off, so here the provider is believed.
-  expect hours_after([first, ("09:59", samples.off(at("09:59")))] + back) == 6
+  expect hours_after([first, off(at("09:59"))] + back) == 6
 }
 
 test "a start from before the machine was reported off isn't charged for the time since" {
   // The agent gives no times while the machine is off, so the service never heard of 02:00.
-  earlier: List<(Str, Report)> = each([], [("01:01", stopped("01:01", "00:30", "01:00"))])
-  lagging = earlier + [("14:00", samples.off(at("14:00"))), ("14:01", on("14:01", "02:00"))]
+  earlier: List<Report> = each([], [stopped(at("01:01"), at("00:30"), at("01:00"))])
+  lagging = earlier + [off(at("14:00")), ready(at("14:01"), at("02:00"))]
   expect hours_after(lagging) == earlier.size + 1
-  expect hours_after(lagging + [("14:05", on("14:05", "14:00:30"))]) == earlier.size + 2
+  expect hours_after(lagging + [ready(at("14:05"), at("14:00:30"))]) == earlier.size + 2
 }
 
 // Oak reports on each minute from `first` through `last`.
 fn hear_each_minute(edit state: State, first: Moment, last: Moment, started: Time?) {
   for minute in 0..=(last - first) / 1m {
     now = first + minute * 1m
-    state.record_report(
-      "oak",
-      if started is some(time) { samples.ready(now, time) } else { samples.off(now) },
-      now,
-    )
+    state.record_report("oak", if started is some(time) { ready(now, time) } else { off(now) }, now)
   }
 }
 
 test "a night that a machine was off isn't billed, though its next start is told 11 minutes late" {
-  var state = office()
+  var state = office(["oak"])
   (evening, morning) = (at("16:00") - 24h, at("08:01"))
   was_seen = each(true, false)
   if was_seen {
@@ -333,31 +315,27 @@ test "a night that a machine was off isn't billed, though its next start is told
 
 test "a guessed stop is as good as the provider's after more than ten minutes of reports" {
   (last_off, is_real) = each(("10:11", false), ("10:11:01", true))
-  went_off: List<(Str, Report)> = [
-    ("09:58", on("09:58", "09:00")),
-    ("10:01", samples.off(at("10:01"))),
-    (last_off, samples.off(at(last_off))),
-  ]
-  back = [("14:01", on("14:01", "09:00")), ("14:12", on("14:12", "09:00"))]
+  went_off: List<Report> = [ready(at("09:58"), at("09:00")), off(at("10:01")), off(at(last_off))]
+  back = [ready(at("14:01"), at("09:00")), ready(at("14:12"), at("09:00"))]
   expect hours_after(went_off + back) == if is_real { 3 } else { 6 }
 
   // The provider may still move it later, but not earlier.
-  expect hours_after(went_off + [("12:00", stopped("12:00", "09:00", "11:01"))]) == 3
-  expect hours_after(went_off + [("12:00", stopped("12:00", "09:00", "09:59"))])
+  expect hours_after(went_off + [stopped(at("12:00"), at("09:00"), at("11:01"))]) == 3
+  expect hours_after(went_off + [stopped(at("12:00"), at("09:00"), at("09:59"))])
     == if is_real { 2 } else { 1 }
 }
 
 test "a restart that no report saw, in a rental's first ten minutes, is billed an hour short" {
   (restart, hours) = each(("09:10", 1), ("09:10:01", 2))
-  expect hours_after([("09:11", on("09:11", "09:00")), ("09:12", on("09:12", restart))]) == hours
+  expect hours_after([ready(at("09:11"), at("09:00")), ready(at("09:12"), at(restart))]) == hours
 }
 
 test "an earlier rental's times don't say when the latest stopped" {
-  first = ("09:06", stopped("09:06", "09:00", "09:05"))
+  first = stopped(at("09:06"), at("09:00"), at("09:05"))
   expect hours_after([
     first,
-    ("10:55", on("10:55", "10:00")),
-    ("11:01", stopped("11:01", "09:00", "09:05")),
+    ready(at("10:55"), at("10:00")),
+    stopped(at("11:01"), at("09:00"), at("09:05")),
   ]) == 3
 }
 
@@ -386,19 +364,19 @@ test "the bill is the provider's, whatever its lag and the agent's clock" (
     end = stop + lag + 1m + stint.seconds_off * 1s
   }
 
-  var state = office(), now: Moment = at("01:00")
+  var state = office(["oak"]), now: Moment = at("01:00")
   while now <= end {
     now += 1m
     (started, stop) = runs.last_where(((started, _)) => started <= now - lag) else continue
     seen_at = if habit is :repeats_provider { now - lag } else { now }
-    var news = samples.off(now + clock_error * 1s)
+    var news = off(now + clock_error * 1s)
     if runs.any(((from, until)) => from <= seen_at < until) {
-      news = samples.ready(news.at, started)
+      news = ready(news.at, started)
     } else if stop <= now - lag {
-      news = Report { ..news, started_at: started, stopped_at: stop }
+      news = stopped(news.at, started, stop)
     } else if habit is :mixes_both
         and runs.last_where(((_, until)) => until < started) is some((from, until)) {
-      news = Report { ..news, started_at: from, stopped_at: until }
+      news = stopped(news.at, from, until)
     }
 
     state.record_report("oak", news, now)
@@ -417,7 +395,7 @@ data Break { minutes_off: LongOff, minutes_late: Late, minutes_on: Minutes }
 test "time that a machine spent off is never billed, however late the provider gives a start" (
   breaks: [Break; 3],
 ) {
-  var state = office(), runs: List<(Time, Moment)> = [(at("00:00"), at("00:30"))]
+  var state = office(["oak"]), runs: List<(Time, Moment)> = [(at("00:00"), at("00:30"))]
   hear_each_minute(edit state, at("00:00"), at("00:29"), at("00:00"))
   for it in breaks {
     (last_start, stop) = runs[runs.size - 1]
@@ -452,14 +430,14 @@ test "the bill and the forecast are the same whether an agent is silent or repea
   sightings: [(Sighting, Pause); 6],
   silence: Minutes,
 ) {
-  var state = office(), now: Moment = at("06:00"), started: Moment = at("01:00")
+  var state = office(["oak"]), now: Moment = at("06:00"), started: Moment = at("01:00")
   for (sighting, pause) in sightings {
     now += pause * 1m
     if sighting is :on_with_new_start { started = now - 20s }
     news = match sighting {
-      :on_with_last_start | :on_with_new_start => samples.ready(now, started)
-      :off_with_times => Report { ..samples.off(now), started_at: started, stopped_at: now - 30s }
-      :off_without_times => samples.off(now)
+      :on_with_last_start | :on_with_new_start => ready(now, started)
+      :off_with_times => stopped(now, started, now - 30s)
+      :off_without_times => off(now)
     }
 
     state.record_report("oak", news, now)
@@ -470,8 +448,8 @@ test "the bill and the forecast are the same whether an agent is silent or repea
 
       // It's the same once the machine is reported off, if no times come with that.
       var unheard = copy state
-      unheard.record_report("oak", samples.off(later + 1s), later)
-      heard.record_report("oak", samples.off(later + 1s), later)
+      unheard.record_report("oak", off(later + 1s), later)
+      heard.record_report("oak", off(later + 1s), later)
       expect past_and_future(unheard, later) == past_and_future(heard, later)
     }
   }
