@@ -9,31 +9,17 @@ import server/scenarios {
 }
 import ./pattern { Pattern }
 import ./report { Report, Sessions }
-import ./samples { at, date, days, off, ready, refusing, starting, stopped }
+import ./samples { at, date, days, march, minutes, off, ready, refusing, starting, stopped }
+import ./scenes {
+  add_absence, add_host, add_team, ask_for_session, column, enter_shift, expect_refusal,
+  forecast_hours, gateway, get_costs, has_no_shortage, hosts_listed_in, hours_billed_from, manager,
+  move_to, office_at_ten, office_before_nine, only_shortage, open_office, order_for, placement_of,
+  post_absence, post_log_off, post_shift, put_host, put_pattern, send_report, shift_json,
+  wait_until, with_server, with_token,
+}
 import ./terms { Time }
 
 with scenarios
-
-fn with_server(scene: fn()) {
-  scenarios.run(
-    main,
-    settings: [
-      "MANAGER_TOKENS=mia:token-of-mia-the-manager", "GATEWAY_TOKENS=gate:token-of-the-gateway",
-    ],
-    scene,
-  )
-}
-
-fn with_token(name: Str, token: Str) -> TestClient {
-  as_user(name).with_header("authorization", "Bearer {token}")
-}
-
-fn manager() -> TestClient { with_token("mia", "token-of-mia-the-manager") }
-
-fn add_team(name: Str, software: List<Text>) {
-  body = json.object().put("software", software).finish()
-  expect manager().put("/teams/{name}", body).status() == 200
-}
 
 test "a team's software can be changed, and survives a crash" {
   with_server(() => {
@@ -62,24 +48,11 @@ test "there are at most 100 teams" {
   })
 }
 
-fn shift_json(team: Str, starts: Moment, ends: Moment, people: List<Text>) -> Text {
-  times = json.object().put("starts", "{starts}").put("ends", "{ends}")
-  times.put("team", team).put("people", people).finish()
-}
-
-fn post_shift(team: Str, starts: Str, ends: Str, people: List<Text>) -> Reply {
-  manager().post("/shifts", shift_json(team, at(starts), at(ends), people))
-}
-
-fn add_shift(team: Str, starts: Str, ends: Str, people: List<Text>) -> Text {
-  post_shift(team, starts, ends, people).text_at("id")
-}
-
 test "shifts are listed as they start, and can be changed and removed" {
   with_server(() => {
     add_team("returns", [])
-    late = add_shift("returns", "13:00", "17:00", ["ann"])
-    early = add_shift("returns", "09:00", "13:00", ["ann"])
+    late = enter_shift("returns", "13:00", "17:00", ["ann"])
+    early = enter_shift("returns", "09:00", "13:00", ["ann"])
     page = manager().get("/shifts?limit=1")
     expect page.text_at("shifts.0.id") == early
     expect manager().get("/shifts?cursor={page.text_at("next")}").text_at("shifts.0.id") == late
@@ -123,20 +96,9 @@ test "when two managers book someone for the same time, only one succeeds" {
 test "at most 100 shifts start in a day" {
   with_server(() => {
     add_team("returns", [])
-    for i in 0..100 { _ = add_shift("returns", "00:00", "17:00", ["person-{i}"]) }
+    for i in 0..100 { _ = enter_shift("returns", "00:00", "17:00", ["person-{i}"]) }
     expect post_shift("returns", "23:00", "23:30", ["ann"]).text_at("error") == "too_many_shifts"
   })
-}
-
-fn put_host(name: Str, places: Int, price: Str = "1.5", retired: Bool = false) -> Reply {
-  fields = "\"places\":{places},\"hourly_price\":{price},\"retired\":{retired}"
-  manager().put("/hosts/{name}", "\{{fields},\"startup_minutes\":10}")
-}
-
-// Adds a host, and returns its agent.
-fn add_host(name: Str, places: Int, price: Str = "1.5") -> TestClient {
-  expect put_host(name, places, price).status() == 200
-  with_token(name, manager().post("/hosts/{name}/key", "").text_at("key"))
 }
 
 test "a host's key isn't a manager's, and a new key replaces the old" {
@@ -161,17 +123,15 @@ test "at most 200 hosts are in service" {
   })
 }
 
-fn send(agent: TestClient, news: Report) -> Reply { agent.post("/reports", json.encode(news)) }
-
 test "managers see a host's latest report, and when it has gone silent" {
   with_server(() => {
     oak = add_host("oak", 2)
     expect manager().get("/hosts").json_at("hosts.0.silent") == "true"
-    expect send(oak, ready(at("09:00:30"), at("08:00"), ["ann"])).status() == 200
-    expect send(oak, ready(at("09:00:20"), at("08:00"))).text_at("error") == "stale"
-    expect send(oak, off(at("09:10"))).text_at("error") == "wrong_clock"
-    expect send(oak, ready(at("09:01"), at("09:02"))).text_at("error") == "impossible"
-    expect send(manager(), off(at("09:01"))).status() == 403
+    expect send_report(oak, ready(at("09:00:30"), at("08:00"), ["ann"])).status() == 200
+    expect send_report(oak, ready(at("09:00:20"), at("08:00"))).text_at("error") == "stale"
+    expect send_report(oak, off(at("09:10"))).text_at("error") == "wrong_clock"
+    expect send_report(oak, ready(at("09:01"), at("09:02"))).text_at("error") == "impossible"
+    expect send_report(manager(), off(at("09:01"))).status() == 403
 
     hosts = manager().get("/hosts")
     expect hosts.json_at("hosts.0.report.sessions") == `["ann"]`
@@ -181,33 +141,32 @@ test "managers see a host's latest report, and when it has gone silent" {
   })
 }
 
-fn wait_until(clock: Str) { wait(at(clock) - Clock.now()) }
-
-fn costs(from: Str, to: Str) -> Reply { manager().get("/costs?from={at(from)}&to={at(to)}") }
-
 test "each started hour is charged once, at the price when its rental began" {
   with_server(() => {
     (oak, elm) = (add_host("oak", 2, price: "0.376"), add_host("elm", 2, price: "2"))
-    _ = send(oak, ready(at("09:00"), at("08:30")))
-    _ = send(elm, ready(at("09:00"), at("08:59")))
+    _ = send_report(oak, ready(at("09:00"), at("08:30")))
+    _ = send_report(elm, ready(at("09:00"), at("08:59")))
     _ = put_host("oak", 2, price: "1")
 
     wait_until("09:40")
     gone_off = stopped(at("09:40"), at("08:30"), at("09:31"))
-    for news in [gone_off, gone_off, Report { ..gone_off, at: at("09:41") }] { _ = send(oak, news) }
+    for news in [gone_off, gone_off, Report { ..gone_off, at: at("09:41") }] {
+      _ = send_report(oak, news)
+    }
+
     wait_until("09:50")
-    _ = send(oak, ready(at("09:50"), at("09:45")))
+    _ = send_report(oak, ready(at("09:50"), at("09:45")))
     power_loss()
     start([])
 
     wait_until("10:10")
-    day = costs("00:00", "23:00")
+    day = get_costs("00:00", "23:00")
     expect day.json_at("hosts")
       == `[{"host":"elm","hours":2,"cost":4.0000},{"host":"oak","hours":3,"cost":1.7520}]`
     expect day.int_at("hours") == 5 and day.json_at("cost") == "5.7520"
-    expect costs("00:00", "09:30").int_at("hours") == 2
-    expect costs("09:30", "23:00").int_at("hours") == 3
-    expect costs("23:00", "09:30").status() == 400
+    expect get_costs("00:00", "09:30").int_at("hours") == 2
+    expect get_costs("09:30", "23:00").int_at("hours") == 3
+    expect get_costs("23:00", "09:30").status() == 400
     expect oak.get("/costs?from={at("00:00")}&to={at("23:00")}").status() == 403
   })
 }
@@ -225,24 +184,26 @@ test "the cost report has the provider's times once they come, with a crash in b
       ("13:00", stopped(at("13:00"), at("11:59"), at("12:59:30"))),
     ] {
       wait_until(clock)
-      expect send(oak, Report { ..news, at: news.at + clock_error }).status() == 200
+      expect send_report(oak, Report { ..news, at: news.at + clock_error }).status() == 200
       power_loss()
       start([])
     }
 
-    expect costs("00:00", "11:59").int_at("hours") == 1
-    expect costs("11:59", "23:00").int_at("hours") == 2
+    expect get_costs("00:00", "11:59").int_at("hours") == 1
+    expect get_costs("11:59", "23:00").int_at("hours") == 2
   })
 }
 
 test "whatever fails while a restart is reported, both rentals are charged once" {
   with_server(() => {
     oak = add_host("oak", 2)
-    _ = send(oak, ready(at("08:59"), at("08:30")))
-    _ = simulate(() => tasks.map_index(2, _ => send(oak, ready(Clock.now(), at("08:59:30")))))
+    _ = send_report(oak, ready(at("08:59"), at("08:30")))
+    _ = simulate(
+      () => tasks.map_index(2, _ => send_report(oak, ready(Clock.now(), at("08:59:30"))))
+    )
     wait(1s)
-    expect send(oak, ready(Clock.now(), at("08:59:30"))).status() == 200
-    expect costs("08:00", "09:00").int_at("hours") == 2
+    expect send_report(oak, ready(Clock.now(), at("08:59:30"))).status() == 200
+    expect get_costs("08:00", "09:00").int_at("hours") == 2
   })
 }
 
@@ -250,27 +211,13 @@ test "a repeated report never gets an old order to stop" {
   with_server(() => {
     oak = add_host("oak", 2).with_header("idempotency-key", "k")
     vacant = Report { ..ready(at("09:00"), at("08:03")), accepts_logins: false }
-    expect send(oak, vacant).text_at("order") == "stop"
-    expect send(oak, Report { ..vacant, at: at("09:00:01"), sessions: ["ann"] }).text_at("order")
+    expect send_report(oak, vacant).text_at("order") == "stop"
+    expect send_report(oak, Report { ..vacant, at: at("09:00:01"), sessions: ["ann"] })
+        .text_at("order")
       == "drain"
-    expect send(oak, vacant).text_at("error") == "stale"
+    expect send_report(oak, vacant).text_at("error") == "stale"
     expect manager().get("/hosts").text_at("hosts.0.order") == "drain"
   })
-}
-
-fn gateway() -> TestClient { with_token("gate", "token-of-the-gateway") }
-
-fn ask_for_session(person: Str) -> Reply {
-  gateway().post("/sessions", json.object().put("person", person).finish())
-}
-
-// Sets up a shift that's under way, and a ready host with two places. Returns the host's agent.
-fn open_office(people: List<Text>) -> TestClient {
-  add_team("returns", ["lacerte"])
-  _ = add_shift("returns", "09:00", "17:00", people)
-  oak = add_host("oak", 2)
-  expect send(oak, ready(Clock.now(), at("08:45"))).text_at("order") == "accept"
-  oak
 }
 
 test "the gateway is told where to send someone, and then where they are" {
@@ -281,7 +228,7 @@ test "the gateway is told where to send someone, and then where they are" {
     expect first.is_time_near("held_until", 5m)
     expect manager().get("/hosts").json_at("hosts.0.held_for") == `["ann"]`
 
-    _ = send(oak, ready(at("09:01"), at("08:45"), ["ANN"]))
+    _ = send_report(oak, ready(at("09:01"), at("08:45"), ["ANN"]))
     again = ask_for_session("ann")
     expect again.status() == 200 and again.body == `{"host":"oak","held_until":null}`
     expect manager().get("/hosts").json_at("hosts.0.held_for") == "[]"
@@ -304,12 +251,15 @@ test "when three people want the last two places, only two get them" {
 test "when two teams ask at once, the one with a choice leaves the other its only ready host" {
   with_server(() => {
     for team in ["x", "y"] { add_team(team, [team]) }
-    _ = add_shift("x", "09:00", "17:00", ["ann"])
-    _ = add_shift("y", "09:00", "16:00", ["bo", "cy"])
+    _ = enter_shift("x", "09:00", "17:00", ["ann"])
+    _ = enter_shift("y", "09:00", "16:00", ["bo", "cy"])
     open = ready(Clock.now(), at("08:45"))
-    _ = send(add_host("elm", 1, price: "1"), Report { ..open, software: ["x"] })
-    _ = send(add_host("oak", 2, price: "1"), Report { ..open, software: ["x", "y"] })
-    _ = send(add_host("ash", 2, price: "3"), Report { ..off(Clock.now()), software: ["x", "y"] })
+    _ = send_report(add_host("elm", 1, price: "1"), Report { ..open, software: ["x"] })
+    _ = send_report(add_host("oak", 2, price: "1"), Report { ..open, software: ["x", "y"] })
+    _ = send_report(add_host("ash", 2, price: "3"), Report {
+      ..off(Clock.now()),
+      software: ["x", "y"],
+    })
 
     people: List<Text> = ["ann", "bo", "cy"]
     replies = simulate(only: [], () => tasks.map_index(3, i => ask_for_session(people[i])))
@@ -324,7 +274,7 @@ test "a host isn't both stopped and given a newcomer, whichever request comes fi
     replies = simulate(only: [], () => tasks.map_index(2, i => {
       if i == 0 { return ask_for_session("ann") }
       _ = put_host("oak", 2, retired: true)
-      send(oak, vacant)
+      send_report(oak, vacant)
     }))
 
     expect replies[1].text_at("order") == if replies[0].status() == 201 { "accept" } else { "stop" }
@@ -340,7 +290,7 @@ test "whatever fails, a place that was promised is kept, and a retry doesn't tak
     }
 
     wait(1s)
-    _ = send(oak, ready(Clock.now(), at("08:45")))
+    _ = send_report(oak, ready(Clock.now(), at("08:45")))
     expect ask_for_session("ann").status() == 201
     expect manager().get("/hosts").json_at("hosts.0.held_for") == `["ann"]`
   })
@@ -349,8 +299,8 @@ test "whatever fails, a place that was promised is kept, and a retry doesn't tak
 test "the forecast has the hours that are still to start" {
   with_server(() => {
     _ = open_office(["ann"])  // Oak was started at 08:45, and is needed until 17:00.
-    _ = send(add_host("elm", 2, price: "2"), off(Clock.now()))
-    _ = add_shift("returns", "12:00", "13:00", ["bo", "cy"])
+    _ = send_report(add_host("elm", 2, price: "2"), off(Clock.now()))
+    _ = enter_shift("returns", "12:00", "13:00", ["bo", "cy"])
 
     day = manager().get("/forecast")
     expect day.json_at("hosts")
@@ -367,13 +317,13 @@ test "the forecast has the hours that are still to start" {
 test "shifts that lack places, software or time to start a host are listed" {
   with_server(() => {
     _ = open_office(["ann", "bo"])
-    _ = send(add_host("elm", 1), off(Clock.now()))
+    _ = send_report(add_host("elm", 1), off(Clock.now()))
     _ = add_host("never-heard", 50)
     add_team("payroll", ["gusto"])
-    sudden = add_shift("returns", "09:05", "10:00", ["cy"])
-    crowded = add_shift("returns", "12:00", "13:00", ["cy", "di", "ed"])
-    unequipped = add_shift("payroll", "18:00", "19:00", ["flo"])
-    _ = add_shift("returns", "17:00", "19:00", ["ann", "bo", "cy"])
+    sudden = enter_shift("returns", "09:05", "10:00", ["cy"])
+    crowded = enter_shift("returns", "12:00", "13:00", ["cy", "di", "ed"])
+    unequipped = enter_shift("payroll", "18:00", "19:00", ["flo"])
+    _ = enter_shift("returns", "17:00", "19:00", ["ann", "bo", "cy"])
 
     short = manager().get("/shortages")
     expect short.int_at("shifts.size") == 3 and short.json_at("silent_hosts") == `["never-heard"]`
@@ -390,48 +340,6 @@ test "shifts that lack places, software or time to start a host are listed" {
   })
 }
 
-// Sets up ann's team and shift at `now`, with oak as the cheapest host. Returns oak's agent.
-fn office_before_nine(
-  people: List<Text> = ["ann"],
-  starts: Str = "09:00",
-  now: Str = "08:54",
-) -> TestClient {
-  move_clock(at(now) - Clock.now())
-  add_team("returns", ["lacerte"])
-  _ = add_shift("returns", starts, "17:00", people)
-  add_host("oak", 2, price: "1")
-}
-
-fn minutes(first: Str, last: Str) -> List<Time> {
-  List.filled_by((at(last) - at(first)) / 1m + 1, i => Time(at(first) + i * 1m))
-}
-
-// Sends a report just after its time, and returns the order that answers it. A wait for the time
-// itself can end a millisecond early by the server's clock.
-fn order_for(agent: TestClient, news: Report) -> Text {
-  wait(news.at + 10ms - Clock.now())
-  send(agent, news).text_at("order")
-}
-
-// Returns what the shortages say of the only shift, which has to be listed. A request takes a few
-// milliseconds, so the time is to the nearest second.
-fn shortage() -> (Int, Moment?, Int) {
-  short = manager().get("/shortages")
-  expect short.int_at("shifts.size") == 1
-  all_placed_at = json.decode<Moment?>(short.json_at("shifts.0.all_placed_at"))
-    .map(time => Moment.from_seconds((time + 500ms).seconds()))
-  (short.int_at("shifts.0.short_by"), all_placed_at, short.int_at("shifts.0.suitable_places"))
-}
-
-fn has_no_shortage() -> Bool { manager().get("/shortages").json_at("shifts") == "[]" }
-
-// Returns a list of hosts that the forecast and the shortages both have.
-fn listed(field: Str) -> Text {
-  names = manager().get("/forecast").json_at(field)
-  expect manager().get("/shortages").json_at(field) == names
-  names
-}
-
 test "a spare is started for a host that won't take logins, which stops after its paid hour" {
   is_restarted = each(false, true)
   with_server(() => {
@@ -444,13 +352,13 @@ test "a spare is started for a host that won't take logins, which stops after it
 
       expect order_for(oak, refusing(now, at("08:45"))) == "accept"
       expect order_for(elm, off(now)) == "stop" and has_no_shortage()
-      expect listed("closed_hosts") == "[]"
+      expect hosts_listed_in("closed_hosts") == "[]"
     }
 
     expect order_for(oak, refusing(at("08:59"), at("08:45"))) == "accept"
     expect order_for(elm, off(at("08:59"))) == "prepare"
-    expect listed("closed_hosts") == `["oak"]`
-    expect shortage() == (1, some(at("09:09")), 2)
+    expect hosts_listed_in("closed_hosts") == `["oak"]`
+    expect only_shortage() == (1, some(at("09:09")), 2)
     expect manager().get("/forecast").json_at("hosts")
       == `[{"host":"elm","hours":9,"cost":18.0000}]`
 
@@ -471,10 +379,11 @@ test "a spare is started for a host that won't take logins, which stops after it
       expect order_for(elm, ready(now, at("08:59"), ["ann"])) == "accept"
     }
 
-    expect listed("closed_hosts") == `["oak"]`
+    expect hosts_listed_in("closed_hosts") == `["oak"]`
     gone_off = stopped(at("09:41"), at("08:45"), at("09:40:30"))
-    expect order_for(oak, gone_off) == "stop" and listed("closed_hosts") == "[]"
-    expect costs("00:00", "23:00").json_at("hosts.1") == `{"host":"oak","hours":1,"cost":1.0000}`
+    expect order_for(oak, gone_off) == "stop" and hosts_listed_in("closed_hosts") == "[]"
+    expect get_costs("00:00", "23:00").json_at("hosts.1")
+      == `{"host":"oak","hours":1,"cost":1.0000}`
   })
 }
 
@@ -483,11 +392,11 @@ test "a closed host's shift is short until the host takes logins" {
     oak = office_before_nine()
     for now in minutes("08:55", "09:04") {
       expect order_for(oak, refusing(now, at("08:45"))) == "accept"
-      if now >= at("08:59") { expect shortage() == (1, none, 0) }
+      if now >= at("08:59") { expect only_shortage() == (1, none, 0) }
     }
 
     expect order_for(oak, ready(at("09:05"), at("08:45"))) == "accept" and has_no_shortage()
-    expect listed("closed_hosts") == "[]"
+    expect hosts_listed_in("closed_hosts") == "[]"
     placed = ask_for_session("ann")
     expect placed.status() == 201 and placed.text_at("host") == "oak"
   })
@@ -501,7 +410,7 @@ test "someone with a session on a closed host keeps it, and needs no other place
       expect order_for(elm, off(now)) == if now < at("08:59") { "stop" } else { "prepare" }
     }
 
-    expect shortage() == (1, some(at("09:09")), 2)
+    expect only_shortage() == (1, some(at("09:09")), 2)
     for now in minutes("09:00", "09:50") {
       expect order_for(oak, refusing(now, at("08:45"), ["bo"])) == "accept"
       back = ask_for_session("bo")
@@ -526,7 +435,7 @@ test "a host that refuses logins because it was told to drain isn't closed" {
     (oak, elm) = (office_before_nine(starts: "11:00"), add_host("elm", 2, price: "2"))
     for now in minutes("08:55", "09:30") {
       expect order_for(oak, refusing(now, at("08:45"), ["zed"])) == "drain"
-      expect order_for(elm, off(now)) == "stop" and listed("closed_hosts") == "[]"
+      expect order_for(elm, off(now)) == "stop" and hosts_listed_in("closed_hosts") == "[]"
     }
   })
 }
@@ -538,17 +447,20 @@ test "closed hosts are listed in order, and a silent one is only listed as silen
       for agent in [oak, elm] { _ = order_for(agent, refusing(now, at("08:45"))) }
     }
 
-    expect listed("closed_hosts") == `["elm","oak"]` and listed("silent_hosts") == "[]"
+    expect hosts_listed_in("closed_hosts") == `["elm","oak"]`
+      and hosts_listed_in("silent_hosts") == "[]"
     for now in minutes("09:00", "09:03") { _ = order_for(elm, refusing(now, at("08:45"))) }
-    expect listed("closed_hosts") == `["elm"]` and listed("silent_hosts") == `["oak"]`
+    expect hosts_listed_in("closed_hosts") == `["elm"]`
+      and hosts_listed_in("silent_hosts") == `["oak"]`
 
     // When reports resume after an outage, plans count on every host, but not on its being open.
     kill()
     wait_until("09:10")
     start([])
     _ = order_for(elm, refusing(at("09:11"), at("08:45")))
-    expect listed("closed_hosts") == `["elm","oak"]` and listed("silent_hosts") == "[]"
-    expect shortage() == (1, none, 0)
+    expect hosts_listed_in("closed_hosts") == `["elm","oak"]`
+      and hosts_listed_in("silent_hosts") == "[]"
+    expect only_shortage() == (1, none, 0)
   })
 }
 
@@ -560,7 +472,7 @@ fn after_lost_accept() -> TestClient {
     expect order_for(oak, refusing(now, at("07:30"), ["zed"])) == "accept"
   }
 
-  expect listed("closed_hosts") == `["oak"]`
+  expect hosts_listed_in("closed_hosts") == `["oak"]`
   oak
 }
 
@@ -569,10 +481,10 @@ test "a host with a forgotten session can open again, after a lost reply has clo
     oak = after_lost_accept()
     for now in minutes("08:55", "09:00") {
       expect order_for(oak, ready(now, at("07:30"), ["zed"])) == "accept"
-      expect listed("closed_hosts") == "[]" and has_no_shortage()
+      expect hosts_listed_in("closed_hosts") == "[]" and has_no_shortage()
     }
 
-    expect sent_to("ann") == (201, "oak")
+    expect placement_of("ann") == (201, "oak")
   })
 }
 
@@ -583,7 +495,7 @@ test "a closed host with a session is told to accept, and gets nobody new, until
       expect order_for(oak, refusing(now, at("07:30"), ["zed"])) == "accept"
     }
 
-    expect listed("closed_hosts") == `["oak"]` and shortage() == (1, none, 0)
+    expect hosts_listed_in("closed_hosts") == `["oak"]` and only_shortage() == (1, none, 0)
     expect ask_for_session("ann").text_at("error") == "no_room"
     expect put_host("oak", 4, price: "1", retired: true).status() == 200
     expect order_for(oak, refusing(at("09:11"), at("07:30"), ["zed"])) == "drain"
@@ -620,9 +532,9 @@ test "a host whose starts fail three times is named, and then only tried every h
   with_server(() => {
     var oak = crashing_oak()
     expect oak.starts("08:00", "08:56") == [at("08:45"), at("08:49"), at("08:53")]
-    expect listed("failing_hosts") == "[]"
-    expect oak.starts("08:57", "08:57") == [] and listed("failing_hosts") == `["oak"]`
-    expect shortage() == (1, some(at("09:37")), 2)
+    expect hosts_listed_in("failing_hosts") == "[]"
+    expect oak.starts("08:57", "08:57") == [] and hosts_listed_in("failing_hosts") == `["oak"]`
+    expect only_shortage() == (1, some(at("09:37")), 2)
 
     expect oak.starts("08:58", "09:10") == []
     if is_restarted {
@@ -630,10 +542,11 @@ test "a host whose starts fail three times is named, and then only tried every h
       start([])
     }
 
-    expect listed("failing_hosts") == `["oak"]` and shortage() == (1, some(at("09:37")), 2)
+    expect hosts_listed_in("failing_hosts") == `["oak"]`
+      and only_shortage() == (1, some(at("09:37")), 2)
     expect oak.starts("09:11", "10:01") == [at("09:27"), at("10:01")]
     _ = oak.starts("10:02", "17:30")
-    expect costs("00:00", "23:00").int_at("hours") == 17
+    expect get_costs("00:00", "23:00").int_at("hours") == 17
   })
 }
 
@@ -642,10 +555,11 @@ test "saving a failing host's settings gives it three more tries" {
     var oak = crashing_oak()
     expect oak.starts("08:00", "08:59").size == 3
     wait_until("08:59:30")
-    expect put_host("oak", 2, price: "1").status() == 200 and listed("failing_hosts") == "[]"
+    expect put_host("oak", 2, price: "1").status() == 200
+      and hosts_listed_in("failing_hosts") == "[]"
     expect oak.starts("09:00", "09:11") == [at("09:00"), at("09:04"), at("09:08")]
-    expect listed("failing_hosts") == "[]"
-    expect oak.starts("09:12", "09:12") == [] and listed("failing_hosts") == `["oak"]`
+    expect hosts_listed_in("failing_hosts") == "[]"
+    expect oak.starts("09:12", "09:12") == [] and hosts_listed_in("failing_hosts") == `["oak"]`
   })
 }
 
@@ -658,15 +572,10 @@ test "a failing host is listed until it takes logins" {
     }
 
     expect order_for(oak.agent, refusing(at("09:37"), at("09:27"))) == "accept"
-    expect listed("failing_hosts") == `["oak"]`
+    expect hosts_listed_in("failing_hosts") == `["oak"]`
     expect order_for(oak.agent, ready(at("09:38"), at("09:27"))) == "accept"
-    expect listed("failing_hosts") == "[]" and sent_to("ann") == (201, "oak")
+    expect hosts_listed_in("failing_hosts") == "[]" and placement_of("ann") == (201, "oak")
   })
-}
-
-fn sent_to(person: Str) -> (Int, Text) {
-  reply = ask_for_session(person)
-  (reply.status(), reply.text_at("host"))
 }
 
 test "a sound host takes over from a failing one, which is then left off" {
@@ -689,14 +598,16 @@ test "a sound host takes over from a failing one, which is then left off" {
       if now < started + 10m {
         expect order_for(elm, starting(now, started)) == "prepare"
       } else if now == started + 10m {
-        expect order_for(elm, ready(now, started)) == "accept" and sent_to("ann") == (201, "elm")
+        expect order_for(elm, ready(now, started)) == "accept"
+          and placement_of("ann") == (201, "elm")
       } else {
         _ = order_for(elm, ready(now, started, ["ann"]))
       }
     }
 
-    expect costs("00:00", "23:00").json_at("hosts.1") == `{"host":"oak","hours":3,"cost":3.0000}`
-    expect listed("failing_hosts") == `["oak"]`
+    expect get_costs("00:00", "23:00").json_at("hosts.1")
+      == `{"host":"oak","hours":3,"cost":3.0000}`
+    expect hosts_listed_in("failing_hosts") == `["oak"]`
   })
 }
 
@@ -707,8 +618,6 @@ fn first_start() -> TestClient {
   expect order_for(oak, starting(at("08:45:01"), at("08:45"))) == "prepare"
   oak
 }
-
-fn hours_from(clock: Str) -> Int { costs(clock, "23:59").int_at("hours") }
 
 // Returns whether a billing hour started in the second that begins at this time.
 fn has_hour_at(clock: Str) -> Bool {
@@ -723,11 +632,11 @@ test "a first start is billed once, though the provider's time is later than the
         oak,
         if now < at("08:56") { starting(now, at("08:45:20")) } else { ready(now, at("08:45:20")) },
       )
-      if now == at("08:46") { expect hours_from("00:00") == 1 }
+      if now == at("08:46") { expect hours_billed_from("00:00") == 1 }
     }
 
     _ = order_for(oak, stopped(at("17:42"), at("08:45:20"), at("17:41:30")))
-    expect hours_from("00:00") == 9 and has_hour_at("08:45")
+    expect hours_billed_from("00:00") == 9 and has_hour_at("08:45")
   })
 }
 
@@ -735,7 +644,7 @@ test "a machine that was starting is on a new rental if that's over ten minutes 
   (started, hours) = each(("08:55", 1), ("08:55:01", 2))
   with_server(() => {
     _ = order_for(first_start(), starting(at("08:56"), at(started)))
-    expect hours_from("00:00") == hours
+    expect hours_billed_from("00:00") == hours
   })
 }
 
@@ -744,7 +653,7 @@ test "a machine that was reported off is on a new rental, however soon it starts
     oak = first_start()
     _ = order_for(oak, stopped(at("08:47"), at("08:45"), at("08:46:30")))
     _ = order_for(oak, starting(at("08:48"), at("08:47:20")))
-    expect hours_from("00:00") == 2
+    expect hours_billed_from("00:00") == 2
   })
 }
 
@@ -761,15 +670,15 @@ test "a machine is charged for once the wait for its start is over, though its a
   with_server(() => {
     _ = silent_after_start()
     wait_until("08:55:59")
-    expect hours_from("08:00") == 0 and forecast_hours() == 1
+    expect hours_billed_from("08:00") == 0 and forecast_hours() == 1
     wait_until("08:56:01")
-    expect hours_from("08:00") == 1 and forecast_hours() == 0
+    expect hours_billed_from("08:00") == 1 and forecast_hours() == 0
     wait_until("17:00")
-    expect hours_from("08:00") == 9 and forecast_hours() == 0
+    expect hours_billed_from("08:00") == 9 and forecast_hours() == 0
 
     kill()
     start([])
-    expect hours_from("08:00") == 9 and hours_from("00:00") == 10
+    expect hours_billed_from("08:00") == 9 and hours_billed_from("00:00") == 10
   })
 }
 
@@ -782,16 +691,16 @@ test "the bill goes by the provider's times when a silent agent comes back with 
   with_server(() => {
     oak = silent_after_start()
     wait_until("17:00")
-    expect hours_from("08:00") == 9 and has_hour_at("08:46")
+    expect hours_billed_from("08:00") == 9 and has_hour_at("08:46")
     _ = order_for(oak, news)
-    expect hours_from("08:00") == hours and has_hour_at("08:45:20")
+    expect hours_billed_from("08:00") == hours and has_hour_at("08:45:20")
   })
 }
 
 test "hours that were charged during a silence stay when the machine is reported off with no times" {
   with_server(() => {
     oak = silent_after_start()
-    expect order_for(oak, off(at("17:01"))) == "stop" and hours_from("08:00") == 9
+    expect order_for(oak, off(at("17:01"))) == "stop" and hours_billed_from("08:00") == 9
     (news, hours) = each(
       (off(at("17:20")), 9),
       (stopped(at("17:05"), at("08:45:20"), at("09:30")), 1),
@@ -799,27 +708,19 @@ test "hours that were charged during a silence stay when the machine is reported
     )
 
     _ = order_for(oak, news)
-    expect hours_from("08:00") == hours and hours_from("00:00") == hours + 1
+    expect hours_billed_from("08:00") == hours and hours_billed_from("00:00") == hours + 1
   })
-}
-
-// At 10:00 both hosts are accepting, and oak has ann's session. Returns oak's and elm's agents.
-fn office_at_ten(people: List<Text>) -> (TestClient, TestClient) {
-  (oak, elm) = (office_before_nine(people, now: "09:59"), add_host("elm", 2, price: "2"))
-  expect order_for(oak, ready(at("10:00"), at("08:45"), ["ann"])) == "accept"
-  expect order_for(elm, ready(at("10:00"), at("09:30"))) == "accept"
-  (oak, elm)
 }
 
 test "someone whose host lacks their team's new software goes back to it, until another has it" {
   with_server(() => {
     (_, elm) = office_at_ten(["ann", "bo"])
     add_team("returns", ["lacerte", "drake"])
-    expect sent_to("ann") == (200, "oak")
-    expect ask_for_session("bo").text_at("error") == "no_room" and shortage() == (2, none, 0)
+    expect placement_of("ann") == (200, "oak")
+    expect ask_for_session("bo").text_at("error") == "no_room" and only_shortage() == (2, none, 0)
 
     upgraded = Report { ..ready(at("10:01"), at("09:30")), software: ["lacerte", "drake"] }
-    expect order_for(elm, upgraded) == "accept" and sent_to("ann") == (201, "elm")
+    expect order_for(elm, upgraded) == "accept" and placement_of("ann") == (201, "elm")
   })
 }
 
@@ -830,12 +731,12 @@ test "after an outage, someone goes back to their session though another host re
     wait_until("10:10")
     start([])
     expect order_for(elm, ready(at("10:10:05"), at("09:30"))) == "accept"
-    expect sent_to("ann") == (200, "oak")
+    expect placement_of("ann") == (200, "oak")
 
     // The service knows which hosts it was counting on, even if it's restarted again.
     power_loss()
     start([])
-    expect sent_to("ann") == (200, "oak")
+    expect placement_of("ann") == (200, "oak")
   })
 }
 
@@ -851,16 +752,16 @@ test "a machine that ignores its order to stop is named, and not counted on unti
 
       expect order_for(oak, refusing(now, at("08:00"))) == "stop"
       if now <= at("09:05") {
-        expect has_no_shortage() and listed("stuck_hosts") == "[]"
+        expect has_no_shortage() and hosts_listed_in("stuck_hosts") == "[]"
       } else {
-        expect shortage() == (1, none, 0) and listed("stuck_hosts") == `["oak"]`
+        expect only_shortage() == (1, none, 0) and hosts_listed_in("stuck_hosts") == `["oak"]`
       }
     }
 
     gone_off = stopped(at("09:30"), at("08:00"), at("09:29:30"))
     expect order_for(oak, gone_off) == "stop"
-    expect has_no_shortage() and listed("stuck_hosts") == "[]"
-    expect costs("00:00", "23:00").int_at("hours") == 2
+    expect has_no_shortage() and hosts_listed_in("stuck_hosts") == "[]"
+    expect get_costs("00:00", "23:00").int_at("hours") == 2
     for now in minutes("09:31", "11:45") {
       expect order_for(oak, Report { ..gone_off, at: now })
         == if now < at("11:45") { "stop" } else { "prepare" }
@@ -875,8 +776,8 @@ test "failing and stuck hosts are listed in order, and a silent one is only list
     for name in ["yew", "ash"] { expect put_host(name, 2, retired: true).status() == 200 }
     for now in minutes("08:55", "09:10") {
       if now == at("09:07") {
-        expect listed("failing_hosts") == `["elm","oak"]`
-          and listed("stuck_hosts") == `["ash","yew"]`
+        expect hosts_listed_in("failing_hosts") == `["elm","oak"]`
+          and hosts_listed_in("stuck_hosts") == `["ash","yew"]`
       }
 
       last = min(now, at("08:58"))
@@ -888,31 +789,13 @@ test "failing and stuck hosts are listed in order, and a silent one is only list
       }
     }
 
-    expect listed("failing_hosts") == `["oak"]` and listed("stuck_hosts") == `["yew"]`
-    expect listed("silent_hosts") == `["ash","elm"]`
+    expect hosts_listed_in("failing_hosts") == `["oak"]`
+      and hosts_listed_in("stuck_hosts") == `["yew"]`
+    expect hosts_listed_in("silent_hosts") == `["ash","elm"]`
   })
 }
 
-// Returns a time in March 2027, as in `march(9, "06:00")`.
-fn march(day: Int, clock: Str) -> Time { at(clock) + (day - 1) * 24h }
-
-fn post_absence(person: Str, starts: Moment, ends: Moment) -> Reply {
-  body = json.object().put("person", person).put("starts", "{starts}").put("ends", "{ends}")
-  manager().post("/absences", body.finish())
-}
-
-fn add_absence(person: Str, starts: Moment, ends: Moment) -> Text {
-  reply = post_absence(person, starts, ends)
-  expect reply.status() == 201
-  reply.text_at("id")
-}
-
-// Returns one field of each item in a reply's list, as JSON.
-fn column(reply: Reply, list: Str, field: Str) -> List<Text> {
-  List.filled_by(reply.int_at("{list}.size"), i => reply.json_at("{list}.{i}.{field}"))
-}
-
-fn absent(query: Str) -> Text {
+fn absent_people(query: Str) -> Text {
   column(manager().get("/absences?{query}"), "absences", "person").join(" ")
 }
 
@@ -928,9 +811,9 @@ test "absences that end after a time are listed as they start, and can be remove
     kill()
     start([])
 
-    expect absent("") == `"bo" "cy" "ann" "ann"`
-    expect absent("from={march(11, "05:59:59")}") == `"bo" "ann"`
-    expect absent("from={march(11, "06:00")}") == `"ann"`
+    expect absent_people("") == `"bo" "cy" "ann" "ann"`
+    expect absent_people("from={march(11, "05:59:59")}") == `"bo" "ann"`
+    expect absent_people("from={march(11, "06:00")}") == `"ann"`
 
     query = "from={march(4, "00:00")}&limit=2"
     first = manager().get("/absences?{query}")
@@ -939,7 +822,7 @@ test "absences that end after a time are listed as they start, and can be remove
     expect last.int_at("absences.size") == 1 and last.json_at("next") == "null"
 
     path = "/absences/{added.text_at("id")}"
-    expect manager().delete(path).status() == 204 and absent("") == `"bo" "cy" "ann"`
+    expect manager().delete(path).status() == 204 and absent_people("") == `"bo" "cy" "ann"`
     expect manager().delete(path).status() == 404
   })
 }
@@ -951,27 +834,29 @@ test "an absence lasts for more than no time, and at most 180 days" {
       expect reply.status() == 400 and reply.text_at("error") == "bad_length"
     }
 
-    expect post_absence("Ann", at("09:00"), at("10:00")).status() == 400 and absent("") == ""
+    expect post_absence("Ann", at("09:00"), at("10:00")).status() == 400 and absent_people("") == ""
   })
 }
 
-fn shifts(field: Str) -> List<Text> { column(manager().get("/shifts?limit=200"), "shifts", field) }
+fn shift_column(field: Str) -> List<Text> {
+  column(manager().get("/shifts?limit=200"), "shifts", field)
+}
 
 test "a shift lists who is away as it starts, whichever was entered first" {
   with_server(() => {
     add_team("returns", [])
-    _ = add_shift("returns", "08:00", "10:00", ["cy", "bo", "ann"])
+    _ = enter_shift("returns", "08:00", "10:00", ["cy", "bo", "ann"])
     _ = add_absence("ann", at("08:00"), at("12:00"))
     long = add_absence("cy", at("10:00:01") - 4_320h, at("10:00:01"))
     _ = add_absence("cy", at("07:00"), at("08:30"))
     _ = add_absence("bo", at("08:00:01"), at("10:00"))
     later = post_shift("returns", "10:00", "12:00", ["ann", "bo", "cy"])
     expect later.json_at("away") == `["ann","cy"]` and later.int_at("people.size") == 3
-    expect shifts("away") == [`["cy","ann"]`, `["ann","cy"]`]
+    expect shift_column("away") == [`["cy","ann"]`, `["ann","cy"]`]
     expect manager().get("/shifts?from={at("10:00")}").json_at("shifts.0") == later.body
 
     expect manager().delete("/absences/{long}").status() == 204
-    expect shifts("away") == [`["cy","ann"]`, `["ann"]`]
+    expect shift_column("away") == [`["cy","ann"]`, `["ann"]`]
     moved = shift_json("returns", at("12:00"), at("13:00"), ["ann"])
     expect manager().put("/shifts/{later.text_at("id")}", moved).json_at("away") == "[]"
   })
@@ -983,25 +868,22 @@ test "someone who is away gets no new session, keeps an open one, and can't be b
     _ = add_absence("ann", at("06:00"), at("09:00:01"))
     away = add_absence("bo", at("06:00"), at("09:00:01"))
     expect order_for(oak, ready(at("09:01"), at("08:45"), ["ann"])) == "drain"
-    expect ask_for_session("bo").text_at("error") == "no_shift" and sent_to("ann") == (200, "oak")
+    expect ask_for_session("bo").text_at("error") == "no_shift"
+      and placement_of("ann") == (200, "oak")
     expect post_shift("returns", "12:00", "13:00", ["bo"]).text_at("error") == "double_booked"
 
     expect manager().delete("/absences/{away}").status() == 204
     expect order_for(oak, ready(at("09:02"), at("08:45"), ["ann"])) == "accept"
-    expect sent_to("bo") == (201, "oak")
+    expect placement_of("bo") == (201, "oak")
   })
 }
 
-fn with_returns(scene: fn()) {
+fn with_returns_team(scene: fn()) {
   with_server(() => {
     move_clock(at("00:00") - Clock.now())
     add_team("returns", ["lacerte"])
     scene()
   })
-}
-
-fn put_pattern(name: Str, weekly: Pattern) -> Reply {
-  manager().put("/patterns/{name}", json.encode(weekly))
 }
 
 // Saves the pattern "days", and returns its kept days.
@@ -1018,7 +900,7 @@ fn one_day(day: Str, starts: Str, ends: Str, person: Str) -> Pattern {
 }
 
 fn shift_times() -> List<(Moment, Moment)> {
-  (starts, ends) = (shifts("starts"), shifts("ends"))
+  (starts, ends) = (shift_column("starts"), shift_column("ends"))
   List.filled_by(starts.size, i => (json.decode<Moment>(starts[i]), json.decode<Moment>(ends[i])))
 }
 
@@ -1026,10 +908,8 @@ fn in_march(dates: [Int], starts: Str, ends: Str) -> List<(Moment, Moment)> {
   dates.map(day => (march(day, starts), march(day, ends)))
 }
 
-fn move_to(now: Moment) { move_clock(now - Clock.now()) }
-
 test "a pattern makes a shift on each of its days, and saving it again changes nothing" {
-  with_returns(() => {
+  with_returns_team(() => {
     fields = `"team":"returns","people":["ann","bo"],"weekdays":["mon","tue","wed","thu","fri"],`
       + `"starts":"09:00","ends":"17:00","zone":"America/Chicago",`
       + `"first_day":"2027-03-08","last_day":"2027-03-19"`
@@ -1038,7 +918,8 @@ test "a pattern makes a shift on each of its days, and saving it again changes n
     expect shift_times()
       == in_march([8, 9, 10, 11, 12], "15:00", "23:00")
         + in_march([15, 16, 17, 18, 19], "14:00", "22:00")
-    expect shifts("pattern").all(it => it == `"days"`) and shifts("away").all(it => it == "[]")
+    expect shift_column("pattern").all(it => it == `"days"`)
+      and shift_column("away").all(it => it == "[]")
 
     before = manager().get("/shifts").body
     kill()
@@ -1049,13 +930,8 @@ test "a pattern makes a shift on each of its days, and saving it again changes n
   })
 }
 
-fn expect_refusal(reply: Reply, status: Int, code: Str, words: [Str] = []) {
-  expect reply.status() == status and reply.text_at("error") == code
-  for word in words { expect reply.text_at("message").contains(word) }
-}
-
 test "patterns allow for the clocks, which can make a shift too long or too short" {
-  with_returns(() => {
+  with_returns_team(() => {
     expect put_pattern("c", one_day("2027-03-13", "22:00", "06:00", "ann")).status() == 200
     expect put_pattern("a", one_day("2027-03-14", "02:30", "08:00", "bo")).status() == 200
     expect put_pattern("b", one_day("2027-11-07", "01:30", "08:00", "cy")).status() == 200
@@ -1078,16 +954,16 @@ test "patterns allow for the clocks, which can make a shift too long or too shor
 }
 
 test "a save that would book someone twice changes nothing" {
-  with_returns(() => {
+  with_returns_team(() => {
     for day in [18, 17] {
       single = shift_json("returns", march(day, "21:00"), march(day, "23:00"), ["cy", "bo"])
       expect manager().post("/shifts", single).status() == 201
     }
 
     expect_refusal(put_pattern("days", days()), 409, "double_booked", ["2027-03-17", " bo "])
-    expect manager().get("/patterns").json_at("patterns") == "[]" and shifts("id").size == 2
+    expect manager().get("/patterns").json_at("patterns") == "[]" and shift_column("id").size == 2
 
-    expect save_days(Pattern { ..days(), ends: "16:00" }) == "[]" and shifts("id").size == 12
+    expect save_days(Pattern { ..days(), ends: "16:00" }) == "[]" and shift_column("id").size == 12
     before = (manager().get("/patterns").body, manager().get("/shifts").body)
     expect_refusal(put_pattern("days", days()), 409, "double_booked")
     expect (manager().get("/patterns").body, manager().get("/shifts").body) == before
@@ -1095,28 +971,28 @@ test "a save that would book someone twice changes nothing" {
 }
 
 test "a pattern that's first saved during a shift makes that shift, but no earlier one" {
-  with_returns(() => {
+  with_returns_team(() => {
     move_to(march(9, "16:00"))
-    expect save_days() == "[]" and shifts("id").size == 9
+    expect save_days() == "[]" and shift_column("id").size == 9
     expect shift_times()[0] == (march(9, "15:00"), march(9, "23:00"))
-    _ = send(add_host("oak", 2), ready(Clock.now(), march(9, "15:45")))
-    expect sent_to("ann") == (201, "oak")
+    _ = send_report(add_host("oak", 2), ready(Clock.now(), march(9, "15:45")))
+    expect placement_of("ann") == (201, "oak")
   })
 }
 
 test "a shift that hasn't started can be moved to a time that has, and is then kept" {
-  with_returns(() => {
+  with_returns_team(() => {
     _ = save_days()
-    ids = shifts("id")
+    ids = shift_column("id")
     move_to(march(9, "14:30"))
-    expect save_days(Pattern { ..days(), starts: "08:00" }) == "[]" and shifts("id") == ids
+    expect save_days(Pattern { ..days(), starts: "08:00" }) == "[]" and shift_column("id") == ids
     expect shift_times()[..2] == in_march([8], "15:00", "23:00") + in_march([9], "14:00", "23:00")
     expect save_days() == `["2027-03-09"]` and shift_times()[1].0 == march(9, "14:00")
   })
 }
 
 test "a pattern that makes no sense is refused" {
-  with_returns(() => {
+  with_returns_team(() => {
     for (good, bad) in [
       ("America/Chicago", "America/Nowhere"),
       (`["mon","tue","wed","thu","fri"]`, "[]"),
@@ -1136,12 +1012,12 @@ test "a pattern that makes no sense is refused" {
 
     expect_refusal(put_pattern("days", Pattern { ..days(), team: "audit" }), 409, "unknown_team")
     _ = save_days(Pattern { ..days(), last_day: date("2027-09-03") })
-    expect shifts("id").size == 130
+    expect shift_column("id").size == 130
   })
 }
 
 test "there are at most 200 patterns, which make at most 100 shifts a day" {
-  with_returns(() => {
+  with_returns_team(() => {
     for i in 0..200 {
       weekly = one_day("2027-03-1{i % 2}", "09:00", "17:00", "person-{i}")
       expect put_pattern("pattern-{i}", weekly).status() == 200
@@ -1161,7 +1037,7 @@ fn shift_path(position: Int) -> Text {
 // Saves "days", gives the 10th as a holiday, and makes the 11th a late night. Returns the ten ids.
 fn days_with_exceptions() -> List<Text> {
   _ = save_days()
-  ids = shifts("id")
+  ids = shift_column("id")
   late = shift_json("returns", march(11, "15:00"), march(12, "01:00"), ["ann", "bo"])
   expect manager().put(shift_path(3), late).text_at("pattern") == "days"
   expect manager().delete(shift_path(2)).status() == 204
@@ -1169,7 +1045,7 @@ fn days_with_exceptions() -> List<Text> {
 }
 
 test "saving or deleting a pattern leaves the shifts that have started or were changed by hand" {
-  with_returns(() => {
+  with_returns_team(() => {
     ids = days_with_exceptions()
     move_to(march(9, "16:00"))
     before = manager().get("/shifts?limit=3").json_at("shifts")
@@ -1177,8 +1053,8 @@ test "saving or deleting a pattern leaves the shifts that have started or were c
     expect save_days(Pattern { ..days(), people: ["ann", "cy"], starts: "08:00", weekdays })
       == `["2027-03-09","2027-03-11"]`
     expect manager().get("/shifts?limit=3").json_at("shifts") == before
-    expect shifts("id") == [0, 1, 3, 5, 6, 7, 8].map(i => ids[i])
-    expect shifts("people")[3..].all(people => people == `["ann","cy"]`)
+    expect shift_column("id") == [0, 1, 3, 5, 6, 7, 8].map(i => ids[i])
+    expect shift_column("people")[3..].all(people => people == `["ann","cy"]`)
     expect shift_times()[3..] == in_march([15, 16, 17, 18], "13:00", "22:00")
 
     expect manager().delete("/patterns/days").status() == 204
@@ -1189,11 +1065,11 @@ test "saving or deleting a pattern leaves the shifts that have started or were c
 }
 
 test "a change by hand outlasts a restart, and its day's being dropped and taken up again" {
-  with_returns(() => {
+  with_returns_team(() => {
     _ = days_with_exceptions()
     before = shift_times()
     expect save_days(Pattern { ..days(), first_day: date("2027-03-15") }) == `["2027-03-11"]`
-    expect shifts("id").size == 6
+    expect shift_column("id").size == 6
     power_loss()
     start([])
     expect save_days() == `["2027-03-11"]` and shift_times() == before
@@ -1206,12 +1082,12 @@ test "a change by hand outlasts a restart, and its day's being dropped and taken
 }
 
 test "a pattern that's deleted and saved again is a new one" {
-  with_returns(() => {
+  with_returns_team(() => {
     _ = days_with_exceptions()
     expect manager().delete("/patterns/days").status() == 204
     expect_refusal(put_pattern("days", days()), 409, "double_booked", ["2027-03-11"])
     expect manager().delete(shift_path(0)).status() == 204
-    expect save_days() == "[]" and shifts("id").size == 10
+    expect save_days() == "[]" and shift_column("id").size == 10
   })
 }
 
@@ -1223,18 +1099,18 @@ fn outlook_to_20th() -> (Text, Int) {
 }
 
 test "absences lower a pattern's shortages and its forecast, until they're deleted" {
-  with_returns(() => {
-    _ = send(add_host("oak", 1), off(Clock.now()))
+  with_returns_team(() => {
+    _ = send_report(add_host("oak", 1), off(Clock.now()))
     _ = save_days()
     expect outlook_to_20th() == ("1".repeat(10), 90)
 
     bo = add_absence("bo", march(9, "06:00"), march(11, "15:00"))
-    expect shifts("away")[..4] == ["[]", `["bo"]`, `["bo"]`, "[]"]
+    expect shift_column("away")[..4] == ["[]", `["bo"]`, `["bo"]`, "[]"]
     expect outlook_to_20th() == ("1".repeat(8), 90)
 
     ann = add_absence("ann", march(9, "06:00"), march(10, "06:00"))
     for _ in 0..2 {
-      expect shifts("away")[..4] == ["[]", `["ann","bo"]`, `["bo"]`, "[]"]
+      expect shift_column("away")[..4] == ["[]", `["ann","bo"]`, `["bo"]`, "[]"]
       expect outlook_to_20th() == ("1".repeat(8), 81) and save_days() == "[]"
     }
 
@@ -1244,16 +1120,17 @@ test "absences lower a pattern's shortages and its forecast, until they're delet
 }
 
 test "a host isn't stopped under someone who is marked away from a pattern's shift" {
-  with_returns(() => {
+  with_returns_team(() => {
     _ = save_days()
     move_to(march(9, "16:00"))
     (oak, started) = (add_host("oak", 2), march(9, "14:45"))
-    expect send(oak, ready(Clock.now(), started, ["ann"])).text_at("order") == "accept"
+    expect send_report(oak, ready(Clock.now(), started, ["ann"])).text_at("order") == "accept"
     for person in ["ann", "bo"] {
       _ = add_absence(person, march(9, "06:00"), march(10, "06:00"))
     }
 
-    expect ask_for_session("bo").text_at("error") == "no_shift" and sent_to("ann") == (200, "oak")
+    expect ask_for_session("bo").text_at("error") == "no_shift"
+      and placement_of("ann") == (200, "oak")
     for minute in 1..=60 {
       expect order_for(oak, refusing(march(9, "16:00") + minute * 1m, started, ["ann"])) == "drain"
     }
@@ -1264,7 +1141,7 @@ test "a host isn't stopped under someone who is marked away from a pattern's shi
 }
 
 test "only managers may use patterns and absences" {
-  with_returns(() => {
+  with_returns_team(() => {
     for other in [gateway(), add_host("oak", 2)] {
       expect other.put("/patterns/days", json.encode(days())).status() == 403
       expect other.post("/absences", "\{}").status() == 403
@@ -1276,7 +1153,7 @@ test "only managers may use patterns and absences" {
 }
 
 test "when two patterns and a single shift want someone at the same time, only one gets them" {
-  with_returns(() => {
+  with_returns_team(() => {
     single = shift_json("returns", march(17, "21:00"), march(17, "23:00"), ["bo"])
     statuses = simulate(only: [], () => tasks.map_index(3, i => {
       reply = if i == 0 { manager().post("/shifts", single) } else { put_pattern("p{i}", days()) }
@@ -1284,12 +1161,12 @@ test "when two patterns and a single shift want someone at the same time, only o
     }))
 
     expect statuses.count(status => status == 409) == 2
-    expect shifts("id").size == if statuses[0] == 201 { 1 } else { 10 }
+    expect shift_column("id").size == if statuses[0] == 201 { 1 } else { 10 }
   })
 }
 
 test "a holiday isn't undone by a save at the same time" {
-  with_returns(() => {
+  with_returns_team(() => {
     _ = save_days()
     holiday = shift_path(2)
     statuses = simulate(only: [], () => tasks.map_index(2, i => {
@@ -1297,71 +1174,65 @@ test "a holiday isn't undone by a save at the same time" {
       put_pattern("days", Pattern { ..days(), people: ["cy"] }).status()
     }))
 
-    expect statuses == [204, 200] and shifts("people") == List.filled(9, Text(`["cy"]`))
+    expect statuses == [204, 200] and shift_column("people") == List.filled(9, Text(`["cy"]`))
   })
 }
 
 test "whatever fails, a pattern is saved with all of its shifts or not at all" {
-  with_returns(() => {
+  with_returns_team(() => {
     _ = save_days()
     reply = simulate(() => put_pattern("days", Pattern { ..days(), people: ["cy"] }))
     people = manager().get("/patterns").json_at("patterns.0.people")
     expect people == `["cy"]` or reply.end is not :status(200)
-    expect shifts("people") == List.filled(10, people)
+    expect shift_column("people") == List.filled(10, people)
   })
 }
 
 // It's 19:10, and ann went home at 17:00 without logging off. Returns oak's agent.
 fn forgotten_session(sessions: Sessions = ["Ann"], places: Int = 2) -> TestClient {
   add_team("returns", ["lacerte"])
-  _ = add_shift("returns", "09:00", "17:00", ["ann"])
+  _ = enter_shift("returns", "09:00", "17:00", ["ann"])
   oak = add_host("oak", places)
   move_to(at("19:09"))
   expect order_for(oak, refusing(at("19:10"), at("08:45"), sessions)) == "drain"
   oak
 }
 
-fn post_log_off(name: Str, login: Str) -> Reply {
-  manager().post("/hosts/{name}/log_off", json.object().put("login", login).finish())
-}
-
-fn ask_to_log_off(login: Str = "ann") { expect post_log_off("oak", login).status() == 204 }
+fn request_log_off(login: Str = "ann") { expect post_log_off("oak", login).status() == 204 }
 
 // Reports these sessions, and returns the reply's `log_off`, or "" if it's left out. The time is
 // just after `clock`, so that five whole minutes have passed since a request at an earlier one.
-fn told(agent: TestClient, clock: Str, sessions: Sessions) -> Text {
+fn log_off_in_reply(agent: TestClient, clock: Str, sessions: Sessions) -> Text {
   wait(at(clock) + 200ms - Clock.now())
-  reply = send(agent, refusing(at(clock), at("08:45"), sessions))
+  reply = send_report(agent, refusing(at(clock), at("08:45"), sessions))
   expect reply.status() == 200
   if reply.body.contains("log_off") { reply.json_at("log_off") } else { "" }
 }
 
 // Returns each host's `log_off`, as managers see it.
-fn shown() -> List<Text> { column(manager().get("/hosts"), "hosts", "log_off") }
-
-fn forecast_hours() -> Int { manager().get("/forecast").int_at("hours") }
+fn log_offs_by_host() -> List<Text> { column(manager().get("/hosts"), "hosts", "log_off") }
 
 test "an agent is told to log someone off until their session has gone, even after a restart" {
   is_restarted = each(false, true)
   with_server(() => {
     oak = forgotten_session()
-    expect shown() == ["[]"] and forecast_hours() == 1
-    ask_to_log_off()
-    expect shown() == [`["Ann"]`] and forecast_hours() == 0
+    expect log_offs_by_host() == ["[]"] and forecast_hours() == 1
+    request_log_off()
+    expect log_offs_by_host() == [`["Ann"]`] and forecast_hours() == 0
     if is_restarted {
       power_loss()
       start([])
     }
 
-    expect told(oak, "19:11", ["Ann"]) == `["Ann"]`
-    expect told(oak, "19:12", []) == "" and shown() == ["[]"]
+    expect log_off_in_reply(oak, "19:11", ["Ann"]) == `["Ann"]`
+    expect log_off_in_reply(oak, "19:12", []) == "" and log_offs_by_host() == ["[]"]
   })
 }
 
 test "a host whose forgotten session is logged off uses its paid hour, and then stops" {
   with_server(() => {
     oak = forgotten_session()
-    ask_to_log_off()
+    request_log_off()
     expect order_for(oak, refusing(at("19:11"), at("08:45"), ["Ann"])) == "drain"
     expect order_for(oak, refusing(at("19:12"), at("08:45"))) == "accept"
     for now in minutes("19:13", "19:39") {
@@ -1371,16 +1242,16 @@ test "a host whose forgotten session is logged off uses its paid hour, and then 
     expect order_for(oak, ready(at("19:40"), at("08:45"))) == "drain"
     expect order_for(oak, refusing(at("19:41"), at("08:45"))) == "stop"
     gone_off = stopped(at("19:42"), at("08:45"), at("19:41:30"))
-    expect order_for(oak, gone_off) == "stop" and costs("00:00", "23:59").int_at("hours") == 11
+    expect order_for(oak, gone_off) == "stop" and get_costs("00:00", "23:59").int_at("hours") == 11
   })
 }
 
 test "a shift isn't short of a place that a session being logged off has" {
   with_server(() => {
     oak = forgotten_session(places: 1)
-    _ = add_shift("returns", "19:30", "23:00", ["bo"])
-    expect shortage() == (1, some(at("20:10")), 1)
-    ask_to_log_off()
+    _ = enter_shift("returns", "19:30", "23:00", ["bo"])
+    expect only_shortage() == (1, some(at("20:10")), 1)
+    request_log_off()
     expect has_no_shortage()
 
     expect order_for(oak, refusing(at("19:11"), at("08:45"))) == "accept"
@@ -1388,39 +1259,40 @@ test "a shift isn't short of a place that a session being logged off has" {
       expect order_for(oak, ready(now, at("08:45"))) == "accept"
     }
 
-    expect sent_to("bo") == (201, "oak")
+    expect placement_of("bo") == (201, "oak")
   })
 }
 
 test "a request doesn't cover a session that begins after the last has gone" {
   with_server(() => {
     oak = forgotten_session()
-    ask_to_log_off()
-    expect told(oak, "19:11", []) == "" and told(oak, "19:12", ["Ann"]) == ""
+    request_log_off()
+    expect log_off_in_reply(oak, "19:11", []) == ""
+      and log_off_in_reply(oak, "19:12", ["Ann"]) == ""
   })
 }
 
 test "a request ends when the gateway sends that person back" {
   with_server(() => {
     oak = forgotten_session()
-    ask_to_log_off()
+    request_log_off()
     wait_until("19:10:30")
-    expect sent_to("ann") == (200, "oak")
+    expect placement_of("ann") == (200, "oak")
     power_loss()
     start([])
-    expect told(oak, "19:11", ["Ann"]) == "" and forecast_hours() == 1
+    expect log_off_in_reply(oak, "19:11", ["Ann"]) == "" and forecast_hours() == 1
   })
 }
 
 test "while nothing can be saved, going back to a session only waits for a request that stands" {
   with_server(() => {
     oak = forgotten_session(["Ann", "bo"])
-    ask_to_log_off()
-    expect told(oak, "19:14", ["Ann", "bo"]) == `["Ann"]`
+    request_log_off()
+    expect log_off_in_reply(oak, "19:14", ["Ann", "bo"]) == `["Ann"]`
     set_disk_fault(:full)
-    expect ask_for_session("ann").status() == 507 and sent_to("bo") == (200, "oak")
+    expect ask_for_session("ann").status() == 507 and placement_of("bo") == (200, "oak")
     wait_until("19:15:01")
-    expect sent_to("ann") == (200, "oak")
+    expect placement_of("ann") == (200, "oak")
   })
 }
 
@@ -1428,13 +1300,13 @@ test "a request ends five minutes after a manager last asked" {
   (is_repeated, last, over) = each((false, "19:14:59", "19:15"), (true, "19:17:59", "19:18"))
   with_server(() => {
     oak = forgotten_session()
-    ask_to_log_off()
-    expect told(oak, "19:13", ["Ann"]) == `["Ann"]`
-    if is_repeated { ask_to_log_off() }
-    expect told(oak, last, ["Ann"]) == `["Ann"]` and forecast_hours() == 0
+    request_log_off()
+    expect log_off_in_reply(oak, "19:13", ["Ann"]) == `["Ann"]`
+    if is_repeated { request_log_off() }
+    expect log_off_in_reply(oak, last, ["Ann"]) == `["Ann"]` and forecast_hours() == 0
     wait(at(over) + 300ms - Clock.now())
-    expect shown() == ["[]"] and forecast_hours() == 1
-    expect told(oak, over, ["Ann"]) == "" and forecast_hours() == 1
+    expect log_offs_by_host() == ["[]"] and forecast_hours() == 1
+    expect log_off_in_reply(oak, over, ["Ann"]) == "" and forecast_hours() == 1
   })
 }
 
@@ -1442,12 +1314,13 @@ test "logins are told as the report has them, once each, and only to their own h
   with_server(() => {
     sessions: Sessions = [`TAX\bo`, "Ann", "ann", "Ann"]
     (oak, elm) = (forgotten_session(sessions), add_host("elm", 2))
-    expect told(elm, "19:10", ["ann"]) == ""
-    ask_to_log_off()
-    ask_to_log_off(`tax\bo`)
-    expect told(oak, "19:11", sessions) == `["TAX\\bo","Ann","ann"]`
-    expect told(elm, "19:11", ["ann"]) == "" and shown() == ["[]", `["TAX\\bo","Ann","ann"]`]
-    expect told(oak, "19:12", ["cy", "ANN", `Tax\Bo`, "bo"]) == `["ANN","Tax\\Bo"]`
+    expect log_off_in_reply(elm, "19:10", ["ann"]) == ""
+    request_log_off()
+    request_log_off(`tax\bo`)
+    expect log_off_in_reply(oak, "19:11", sessions) == `["TAX\\bo","Ann","ann"]`
+    expect log_off_in_reply(elm, "19:11", ["ann"]) == ""
+      and log_offs_by_host() == ["[]", `["TAX\\bo","Ann","ann"]`]
+    expect log_off_in_reply(oak, "19:12", ["cy", "ANN", `Tax\Bo`, "bo"]) == `["ANN","Tax\\Bo"]`
   })
 }
 
@@ -1455,8 +1328,8 @@ test "a request ignores the case of any letter, but not its accent" {
   with_server(() => {
     sessions: Sessions = ["JOSÉ", "jose", "José"]
     oak = forgotten_session(sessions)
-    ask_to_log_off("josÉ")
-    expect told(oak, "19:11", sessions) == `["JOSÉ","José"]`
+    request_log_off("josÉ")
+    expect log_off_in_reply(oak, "19:11", sessions) == `["JOSÉ","José"]`
   })
 }
 
@@ -1473,35 +1346,35 @@ test "a request needs a manager, a host and a login that it lists" {
       expect other.post("/hosts/oak/log_off", `{"login":"ann"}`).status() == 403
     }
 
-    expect told(oak, "19:11", ["Ann"]) == ""
+    expect log_off_in_reply(oak, "19:11", ["Ann"]) == ""
   })
 }
 
 test "a request outlasts a report that's refused, and the saving of its host's settings" {
   with_server(() => {
     oak = forgotten_session()
-    ask_to_log_off()
-    expect_refusal(send(oak, refusing(at("19:09"), at("08:45"))), 409, "stale")
+    request_log_off()
+    expect_refusal(send_report(oak, refusing(at("19:09"), at("08:45"))), 409, "stale")
     expect put_host("oak", 2, retired: true).json_at("log_off") == `["Ann"]`
-    expect told(oak, "19:11", ["Ann"]) == `["Ann"]`
+    expect log_off_in_reply(oak, "19:11", ["Ann"]) == `["Ann"]`
   })
 }
 
 test "requests, a report and a return at the same time each keep their effect" {
   with_server(() => {
     oak = forgotten_session(["Ann", "bo", "cy", "di"])
-    ask_to_log_off("cy")
+    request_log_off("cy")
     statuses = simulate(only: [], () => tasks.map_index(5, i => match i {
       0 => post_log_off("oak", "ann").status()
       1 => post_log_off("oak", "bo").status()
       2 => post_log_off("oak", "di").status()
       3 => ask_for_session("cy").status()
-      else => send(oak, refusing(at("19:10:01"), at("08:45"), ["Ann", "bo", "cy"])).status()
+      else => send_report(oak, refusing(at("19:10:01"), at("08:45"), ["Ann", "bo", "cy"])).status()
     }))
 
     // Di's session had gone either before her request, or after it.
     expect statuses == [204, 204, 204, 200, 200] or statuses == [204, 204, 409, 200, 200]
-    expect told(oak, "19:11", ["Ann", "bo", "cy", "di"]) == `["Ann","bo"]`
+    expect log_off_in_reply(oak, "19:11", ["Ann", "bo", "cy", "di"]) == `["Ann","bo"]`
   })
 }
 
@@ -1510,22 +1383,23 @@ test "a request that races with the end of its session never covers the next" {
     oak = forgotten_session()
     statuses = simulate(only: [], () => tasks.map_index(2, i => {
       if i == 0 { return post_log_off("oak", "ann").status() }
-      send(oak, refusing(at("19:10:01"), at("08:45"))).status()
+      send_report(oak, refusing(at("19:10:01"), at("08:45"))).status()
     }))
 
     expect statuses == [204, 200] or statuses == [409, 200]
-    expect told(oak, "19:11", ["Ann"]) == ""
+    expect log_off_in_reply(oak, "19:11", ["Ann"]) == ""
   })
 }
 
 test "whatever fails, someone who was sent back isn't logged off" {
   with_server(() => {
     oak = forgotten_session()
-    ask_to_log_off()
+    request_log_off()
     reply = simulate(() => ask_for_session("ann"))
     wait(1s)
     if reply.end is :status(200) {
-      expect send(oak, refusing(Clock.now(), at("08:45"), ["Ann"])).body == `{"order":"drain"}`
+      expect send_report(oak, refusing(Clock.now(), at("08:45"), ["Ann"])).body
+        == `{"order":"drain"}`
     }
   })
 }
@@ -1534,14 +1408,14 @@ test "whatever fails, someone who was sent back isn't logged off" {
 // host. The next two tests find each route by themselves.
 fn set_up_team(name: Str) -> Customer {
   add_team(name, ["lacerte"])
-  _ = add_shift(name, "09:00", "17:00", [name])
+  _ = enter_shift(name, "09:00", "17:00", [name])
   _ = add_absence(name, march(2, "00:00"), march(3, "00:00"))
   expect put_pattern(name, Pattern { ..days(), team: name, people: [name] }).status() == 200
   agent = add_host(name, 3)
-  _ = send(agent, ready(Clock.now(), at("08:45"), ["zed"]))
+  _ = send_report(agent, ready(Clock.now(), at("08:45"), ["zed"]))
   expect ask_for_session(name).status() == 201
   expect post_log_off(name, "zed").status() == 204
-  expect costs("00:00", "23:00").status() == 200
+  expect get_costs("00:00", "23:00").status() == 200
   Customer {
     people: [manager(), gateway()],
     refused: [

@@ -15,6 +15,14 @@ pub fn at(clock: Str) -> Time {
   time.parse("2027-03-01T{clock}{seconds}Z") else panic("that's a time of day")
 }
 
+// Returns a time in March 2027, as in `march(9, "06:00")`.
+pub fn march(day: Int, clock: Str) -> Time { at(clock) + (day - 1) * 24h }
+
+// Returns each minute from `first` through `last`.
+pub fn minutes(first: Str, last: Str) -> List<Time> {
+  List.filled_by((at(last) - at(first)) / 1m + 1, i => Time(at(first) + i * 1m))
+}
+
 pub fn settings(places: Places) -> Settings {
   Settings { places, hourly_price: 1, startup_minutes: 10 }
 }
