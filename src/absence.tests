@@ -1,11 +1,18 @@
+// Entering absences, and what it means to be away.
 import json
+import time
+import server/scenarios { kill, start }
 import ./costs
 import ./dispatch
 import ./forecast
 import ./outlook
 import ./report { Report }
-import ./samples { at, off, office, order, ready }
-import ./schedule { Shift, Team }
+import ./samples { at, march, off, office, order, ready }
+import ./scenes {
+  add_absence, add_team, ask_for_session, column, enter_shift, manager, open_office, order_for,
+  placement_of, post_absence, post_shift, shift_column, shift_json, with_server,
+}
+import ./schedule { Team }
 import ./state { State }
 
 const names: [Name; 4] = ["ann", "bo", "cy", "di"]
@@ -85,4 +92,84 @@ test "being away is the same as being taken off the shift" (
   }
 
   expect morning(marked) == morning(rewritten)
+}
+
+fn absent_people(query: Str) -> Text {
+  column(manager().get("/absences?{query}"), "absences", "person").join(" ")
+}
+
+test "absences that end after a time are listed as they start, and can be removed" with scenarios {
+  with_server(() => {
+    added = post_absence("ann", march(9, "06:00"), march(10, "06:00"))
+    expect added.status() == 201 and added.text_at("person") == "ann"
+    expect time.parse(added.text_at("starts")) == some(march(9, "06:00"))
+    expect time.parse(added.text_at("ends")) == some(march(10, "06:00"))
+    _ = add_absence("ann", march(9, "12:00"), march(12, "06:00"))
+    _ = add_absence("bo", march(11, "06:00") - 4_320h, march(11, "06:00"))
+    _ = add_absence("cy", march(2, "06:00"), march(3, "06:00"))
+    kill()
+    start([])
+
+    expect absent_people("") == `"bo" "cy" "ann" "ann"`
+    expect absent_people("from={march(11, "05:59:59")}") == `"bo" "ann"`
+    expect absent_people("from={march(11, "06:00")}") == `"ann"`
+
+    query = "from={march(4, "00:00")}&limit=2"
+    first = manager().get("/absences?{query}")
+    expect first.int_at("absences.size") == 2 and first.json_at("absences.1") == added.body
+    last = manager().get("/absences?{query}&cursor={first.text_at("next")}")
+    expect last.int_at("absences.size") == 1 and last.json_at("next") == "null"
+
+    path = "/absences/{added.text_at("id")}"
+    expect manager().delete(path).status() == 204 and absent_people("") == `"bo" "cy" "ann"`
+    expect manager().delete(path).status() == 404
+  })
+}
+
+test "an absence lasts for more than no time, and at most 180 days" with scenarios {
+  with_server(() => {
+    for length in [-1s, 0s, 4_320h + 1s] {
+      reply = post_absence("ann", at("09:00"), at("09:00") + length)
+      expect reply.status() == 400 and reply.text_at("error") == "bad_length"
+    }
+
+    expect post_absence("Ann", at("09:00"), at("10:00")).status() == 400 and absent_people("") == ""
+  })
+}
+
+test "a shift lists who is away as it starts, whichever was entered first" with scenarios {
+  with_server(() => {
+    add_team("returns", [])
+    _ = enter_shift("returns", "08:00", "10:00", ["cy", "bo", "ann"])
+    _ = add_absence("ann", at("08:00"), at("12:00"))
+    long = add_absence("cy", at("10:00:01") - 4_320h, at("10:00:01"))
+    _ = add_absence("cy", at("07:00"), at("08:30"))
+    _ = add_absence("bo", at("08:00:01"), at("10:00"))
+    later = post_shift("returns", "10:00", "12:00", ["ann", "bo", "cy"])
+    expect later.json_at("away") == `["ann","cy"]` and later.int_at("people.size") == 3
+    expect shift_column("away") == [`["cy","ann"]`, `["ann","cy"]`]
+    expect manager().get("/shifts?from={at("10:00")}").json_at("shifts.0") == later.body
+
+    expect manager().delete("/absences/{long}").status() == 204
+    expect shift_column("away") == [`["cy","ann"]`, `["ann"]`]
+    moved = shift_json("returns", at("12:00"), at("13:00"), ["ann"])
+    expect manager().put("/shifts/{later.text_at("id")}", moved).json_at("away") == "[]"
+  })
+}
+
+test "someone who is away gets no new session, keeps an open one, and can't be booked twice"
+    with scenarios {
+  with_server(() => {
+    oak = open_office(["ann", "bo"])
+    _ = add_absence("ann", at("06:00"), at("09:00:01"))
+    away = add_absence("bo", at("06:00"), at("09:00:01"))
+    expect order_for(oak, ready(at("09:01"), at("08:45"), ["ann"])) == "drain"
+    expect ask_for_session("bo").text_at("error") == "no_shift"
+      and placement_of("ann") == (200, "oak")
+    expect post_shift("returns", "12:00", "13:00", ["bo"]).text_at("error") == "double_booked"
+
+    expect manager().delete("/absences/{away}").status() == 204
+    expect order_for(oak, ready(at("09:02"), at("08:45"), ["ann"])) == "accept"
+    expect placement_of("bo") == (201, "oak")
+  })
 }

@@ -1,105 +1,21 @@
 // These tests run the real server on a simulated network, disk and clock.
 import json
 import tasks
-import time
 import server/access_test { Customer }
 import server/request_search
-import server/scenarios {
-  Reply, TestClient, anonymous, as_user, kill, move_clock, power_loss, set_disk_fault, start, wait,
-}
+import server/scenarios { TestClient, kill, power_loss, set_disk_fault, start, wait }
 import ./pattern { Pattern }
 import ./report { Report, Sessions }
-import ./samples { at, date, days, march, minutes, off, ready, refusing, starting, stopped }
+import ./samples { at, days, march, minutes, off, ready, refusing, starting, stopped }
 import ./scenes {
   add_absence, add_host, add_team, ask_for_session, column, enter_shift, expect_refusal,
   forecast_hours, gateway, get_costs, has_no_shortage, hosts_listed_in, hours_billed_from, manager,
   move_to, office_at_ten, office_before_nine, only_shortage, open_office, order_for, placement_of,
-  post_absence, post_log_off, post_shift, put_host, put_pattern, send_report, shift_json,
-  wait_until, with_server, with_token,
+  post_log_off, put_host, put_pattern, send_report, wait_until, with_server,
 }
 import ./terms { Time }
 
 with scenarios
-
-test "a team's software can be changed, and survives a crash" {
-  with_server(() => {
-    add_team("returns", ["lacerte"])
-    add_team("returns", ["lacerte", "drake"])
-    kill()
-    start([])
-    expect manager().get("/teams").json_at("teams")
-      == `[{"name":"returns","software":["lacerte","drake"]}]`
-  })
-}
-
-test "a team needs a manager, and names in lower case" {
-  with_server(() => {
-    expect anonymous().put("/teams/returns", `{"software":[]}`).status() == 401
-    expect with_token("eve", "a-token-that-nobody-has").get("/teams").status() == 401
-    expect manager().put("/teams/returns", `{"software":["Lacerte"]}`).status() == 400
-  })
-}
-
-test "there are at most 100 teams" {
-  with_server(() => {
-    for i in 0..100 { add_team("team-{i}", []) }
-    expect manager().put("/teams/another", `{"software":[]}`).text_at("error") == "too_many_teams"
-    add_team("team-0", ["drake"])
-  })
-}
-
-test "shifts are listed as they start, and can be changed and removed" {
-  with_server(() => {
-    add_team("returns", [])
-    late = enter_shift("returns", "13:00", "17:00", ["ann"])
-    early = enter_shift("returns", "09:00", "13:00", ["ann"])
-    page = manager().get("/shifts?limit=1")
-    expect page.text_at("shifts.0.id") == early
-    expect manager().get("/shifts?cursor={page.text_at("next")}").text_at("shifts.0.id") == late
-    expect manager().get("/shifts?from={at("10:00")}").int_at("shifts.size") == 1
-
-    longer = shift_json("returns", at("13:00"), at("18:00"), ["ann", "bo"])
-    expect manager().put("/shifts/{late}", longer).int_at("people.size") == 2
-    expect manager().delete("/shifts/{late}").status() == 204
-    expect manager().delete("/shifts/{late}").status() == 404
-    expect manager().put("/shifts/{late}", longer).status() == 404
-  })
-}
-
-test "a shift that makes no sense is refused" {
-  with_server(() => {
-    add_team("returns", [])
-    expect post_shift("audit", "09:00", "17:00", ["ann"]).text_at("error") == "unknown_team"
-    expect post_shift("returns", "09:00", "09:00", ["ann"]).text_at("error") == "bad_length"
-    expect post_shift("returns", "09:00", "17:00", ["ann", "ann"]).status() == 400
-    expect post_shift("returns", "09:00", "17:00", []).status() == 400
-    too_long = shift_json("returns", at("09:00"), at("09:01") + 24h, ["ann"])
-    expect manager().post("/shifts", too_long).text_at("error") == "bad_length"
-
-    overnight = shift_json("returns", at("09:01") - 24h, at("09:01"), ["ann"])
-    expect manager().post("/shifts", overnight).status() == 201
-    expect post_shift("returns", "09:00", "17:00", ["ann"]).text_at("error") == "double_booked"
-  })
-}
-
-test "when two managers book someone for the same time, only one succeeds" {
-  with_server(() => {
-    add_team("returns", [])
-    statuses = simulate(only: [], () => {
-      tasks.map_index(2, _ => post_shift("returns", "09:00", "17:00", ["ann"]).status())
-    })
-
-    expect statuses.sorted() == [201, 409]
-  })
-}
-
-test "at most 100 shifts start in a day" {
-  with_server(() => {
-    add_team("returns", [])
-    for i in 0..100 { _ = enter_shift("returns", "00:00", "17:00", ["person-{i}"]) }
-    expect post_shift("returns", "23:00", "23:30", ["ann"]).text_at("error") == "too_many_shifts"
-  })
-}
 
 test "a host's key isn't a manager's, and a new key replaces the old" {
   with_server(() => {
@@ -795,399 +711,6 @@ test "failing and stuck hosts are listed in order, and a silent one is only list
   })
 }
 
-fn absent_people(query: Str) -> Text {
-  column(manager().get("/absences?{query}"), "absences", "person").join(" ")
-}
-
-test "absences that end after a time are listed as they start, and can be removed" {
-  with_server(() => {
-    added = post_absence("ann", march(9, "06:00"), march(10, "06:00"))
-    expect added.status() == 201 and added.text_at("person") == "ann"
-    expect time.parse(added.text_at("starts")) == some(march(9, "06:00"))
-    expect time.parse(added.text_at("ends")) == some(march(10, "06:00"))
-    _ = add_absence("ann", march(9, "12:00"), march(12, "06:00"))
-    _ = add_absence("bo", march(11, "06:00") - 4_320h, march(11, "06:00"))
-    _ = add_absence("cy", march(2, "06:00"), march(3, "06:00"))
-    kill()
-    start([])
-
-    expect absent_people("") == `"bo" "cy" "ann" "ann"`
-    expect absent_people("from={march(11, "05:59:59")}") == `"bo" "ann"`
-    expect absent_people("from={march(11, "06:00")}") == `"ann"`
-
-    query = "from={march(4, "00:00")}&limit=2"
-    first = manager().get("/absences?{query}")
-    expect first.int_at("absences.size") == 2 and first.json_at("absences.1") == added.body
-    last = manager().get("/absences?{query}&cursor={first.text_at("next")}")
-    expect last.int_at("absences.size") == 1 and last.json_at("next") == "null"
-
-    path = "/absences/{added.text_at("id")}"
-    expect manager().delete(path).status() == 204 and absent_people("") == `"bo" "cy" "ann"`
-    expect manager().delete(path).status() == 404
-  })
-}
-
-test "an absence lasts for more than no time, and at most 180 days" {
-  with_server(() => {
-    for length in [-1s, 0s, 4_320h + 1s] {
-      reply = post_absence("ann", at("09:00"), at("09:00") + length)
-      expect reply.status() == 400 and reply.text_at("error") == "bad_length"
-    }
-
-    expect post_absence("Ann", at("09:00"), at("10:00")).status() == 400 and absent_people("") == ""
-  })
-}
-
-fn shift_column(field: Str) -> List<Text> {
-  column(manager().get("/shifts?limit=200"), "shifts", field)
-}
-
-test "a shift lists who is away as it starts, whichever was entered first" {
-  with_server(() => {
-    add_team("returns", [])
-    _ = enter_shift("returns", "08:00", "10:00", ["cy", "bo", "ann"])
-    _ = add_absence("ann", at("08:00"), at("12:00"))
-    long = add_absence("cy", at("10:00:01") - 4_320h, at("10:00:01"))
-    _ = add_absence("cy", at("07:00"), at("08:30"))
-    _ = add_absence("bo", at("08:00:01"), at("10:00"))
-    later = post_shift("returns", "10:00", "12:00", ["ann", "bo", "cy"])
-    expect later.json_at("away") == `["ann","cy"]` and later.int_at("people.size") == 3
-    expect shift_column("away") == [`["cy","ann"]`, `["ann","cy"]`]
-    expect manager().get("/shifts?from={at("10:00")}").json_at("shifts.0") == later.body
-
-    expect manager().delete("/absences/{long}").status() == 204
-    expect shift_column("away") == [`["cy","ann"]`, `["ann"]`]
-    moved = shift_json("returns", at("12:00"), at("13:00"), ["ann"])
-    expect manager().put("/shifts/{later.text_at("id")}", moved).json_at("away") == "[]"
-  })
-}
-
-test "someone who is away gets no new session, keeps an open one, and can't be booked twice" {
-  with_server(() => {
-    oak = open_office(["ann", "bo"])
-    _ = add_absence("ann", at("06:00"), at("09:00:01"))
-    away = add_absence("bo", at("06:00"), at("09:00:01"))
-    expect order_for(oak, ready(at("09:01"), at("08:45"), ["ann"])) == "drain"
-    expect ask_for_session("bo").text_at("error") == "no_shift"
-      and placement_of("ann") == (200, "oak")
-    expect post_shift("returns", "12:00", "13:00", ["bo"]).text_at("error") == "double_booked"
-
-    expect manager().delete("/absences/{away}").status() == 204
-    expect order_for(oak, ready(at("09:02"), at("08:45"), ["ann"])) == "accept"
-    expect placement_of("bo") == (201, "oak")
-  })
-}
-
-fn with_returns_team(scene: fn()) {
-  with_server(() => {
-    move_clock(at("00:00") - Clock.now())
-    add_team("returns", ["lacerte"])
-    scene()
-  })
-}
-
-// Saves the pattern "days", and returns its kept days.
-fn save_days(weekly: Pattern = days()) -> Text {
-  reply = put_pattern("days", weekly)
-  expect reply.status() == 200
-  reply.json_at("kept_days")
-}
-
-fn one_day(day: Str, starts: Str, ends: Str, person: Str) -> Pattern {
-  (first_day, last_day) = (date(day), date(day))
-  weekdays = copy pattern.Weekday.all
-  Pattern { ..days(), people: [person], weekdays, starts, ends, first_day, last_day }
-}
-
-fn shift_times() -> List<(Moment, Moment)> {
-  (starts, ends) = (shift_column("starts"), shift_column("ends"))
-  List.filled_by(starts.size, i => (json.decode<Moment>(starts[i]), json.decode<Moment>(ends[i])))
-}
-
-fn in_march(dates: [Int], starts: Str, ends: Str) -> List<(Moment, Moment)> {
-  dates.map(day => (march(day, starts), march(day, ends)))
-}
-
-test "a pattern makes a shift on each of its days, and saving it again changes nothing" {
-  with_returns_team(() => {
-    fields = `"team":"returns","people":["ann","bo"],"weekdays":["mon","tue","wed","thu","fri"],`
-      + `"starts":"09:00","ends":"17:00","zone":"America/Chicago",`
-      + `"first_day":"2027-03-08","last_day":"2027-03-19"`
-    saved = manager().put("/patterns/days", "\{{fields}}")
-    expect saved.status() == 200 and saved.body == "\{\"name\":\"days\",{fields},\"kept_days\":[]}"
-    expect shift_times()
-      == in_march([8, 9, 10, 11, 12], "15:00", "23:00")
-        + in_march([15, 16, 17, 18, 19], "14:00", "22:00")
-    expect shift_column("pattern").all(it => it == `"days"`)
-      and shift_column("away").all(it => it == "[]")
-
-    before = manager().get("/shifts").body
-    kill()
-    start([])
-    expect manager().get("/patterns").json_at("patterns") == "[\{\"name\":\"days\",{fields}}]"
-    expect save_days() == "[]" and manager().get("/shifts").body == before
-    expect post_shift("returns", "09:00", "17:00", ["ann"]).json_at("pattern") == "null"
-  })
-}
-
-test "patterns allow for the clocks, which can make a shift too long or too short" {
-  with_returns_team(() => {
-    expect put_pattern("c", one_day("2027-03-13", "22:00", "06:00", "ann")).status() == 200
-    expect put_pattern("a", one_day("2027-03-14", "02:30", "08:00", "bo")).status() == 200
-    expect put_pattern("b", one_day("2027-11-07", "01:30", "08:00", "cy")).status() == 200
-    for (day, starts, ends) in [
-      ("2027-11-06", "09:00", "09:00"),
-      ("2027-03-14", "02:30", "03:15"),
-    ] {
-      expect_refusal(put_pattern("d", one_day(day, starts, ends, "di")), 400, "bad_length", [day])
-    }
-
-    autumn = date("2027-11-07").start_of_day()
-    expect shift_times() == [
-      (march(14, "04:00"), march(14, "11:00")),
-      (march(14, "08:30"), march(14, "13:00")),
-      (autumn + 390m, autumn + 14h),
-    ]
-
-    expect column(manager().get("/patterns"), "patterns", "name") == [`"a"`, `"b"`, `"c"`]
-  })
-}
-
-test "a save that would book someone twice changes nothing" {
-  with_returns_team(() => {
-    for day in [18, 17] {
-      single = shift_json("returns", march(day, "21:00"), march(day, "23:00"), ["cy", "bo"])
-      expect manager().post("/shifts", single).status() == 201
-    }
-
-    expect_refusal(put_pattern("days", days()), 409, "double_booked", ["2027-03-17", " bo "])
-    expect manager().get("/patterns").json_at("patterns") == "[]" and shift_column("id").size == 2
-
-    expect save_days(Pattern { ..days(), ends: "16:00" }) == "[]" and shift_column("id").size == 12
-    before = (manager().get("/patterns").body, manager().get("/shifts").body)
-    expect_refusal(put_pattern("days", days()), 409, "double_booked")
-    expect (manager().get("/patterns").body, manager().get("/shifts").body) == before
-  })
-}
-
-test "a pattern that's first saved during a shift makes that shift, but no earlier one" {
-  with_returns_team(() => {
-    move_to(march(9, "16:00"))
-    expect save_days() == "[]" and shift_column("id").size == 9
-    expect shift_times()[0] == (march(9, "15:00"), march(9, "23:00"))
-    _ = send_report(add_host("oak", 2), ready(Clock.now(), march(9, "15:45")))
-    expect placement_of("ann") == (201, "oak")
-  })
-}
-
-test "a shift that hasn't started can be moved to a time that has, and is then kept" {
-  with_returns_team(() => {
-    _ = save_days()
-    ids = shift_column("id")
-    move_to(march(9, "14:30"))
-    expect save_days(Pattern { ..days(), starts: "08:00" }) == "[]" and shift_column("id") == ids
-    expect shift_times()[..2] == in_march([8], "15:00", "23:00") + in_march([9], "14:00", "23:00")
-    expect save_days() == `["2027-03-09"]` and shift_times()[1].0 == march(9, "14:00")
-  })
-}
-
-test "a pattern that makes no sense is refused" {
-  with_returns_team(() => {
-    for (good, bad) in [
-      ("America/Chicago", "America/Nowhere"),
-      (`["mon","tue","wed","thu","fri"]`, "[]"),
-      (`"tue"`, `"mon"`),
-      (`"tue"`, `"Tuesday"`),
-      ("17:00", "24:00"),
-      ("17:00", "17:00:30"),
-      ("09:00", "9:00"),
-      (`"bo"`, `"ann"`),
-      ("2027-03-19", "2027-03-07"),
-      ("2027-03-19", "2027-09-04"),
-      ("2027-", "2100-"),
-    ] {
-      reply = manager().put("/patterns/days", json.encode(days()).replace(good, bad))
-      expect_refusal(reply, 400, "bad_request")
-    }
-
-    expect_refusal(put_pattern("days", Pattern { ..days(), team: "audit" }), 409, "unknown_team")
-    _ = save_days(Pattern { ..days(), last_day: date("2027-09-03") })
-    expect shift_column("id").size == 130
-  })
-}
-
-test "there are at most 200 patterns, which make at most 100 shifts a day" {
-  with_returns_team(() => {
-    for i in 0..200 {
-      weekly = one_day("2027-03-1{i % 2}", "09:00", "17:00", "person-{i}")
-      expect put_pattern("pattern-{i}", weekly).status() == 200
-    }
-
-    expect_refusal(put_pattern("pattern-1", days()), 409, "too_many_shifts", ["2027-03-10"])
-    elsewhere = one_day("2027-03-12", "09:00", "17:00", "ann")
-    expect_refusal(put_pattern("another", elsewhere), 409, "too_many_patterns")
-    expect put_pattern("pattern-0", one_day("2027-03-10", "10:00", "17:00", "ann")).status() == 200
-  })
-}
-
-fn shift_path(position: Int) -> Text {
-  "/shifts/{manager().get("/shifts").text_at("shifts.{position}.id")}"
-}
-
-// Saves "days", gives the 10th as a holiday, and makes the 11th a late night. Returns the ten ids.
-fn days_with_exceptions() -> List<Text> {
-  _ = save_days()
-  ids = shift_column("id")
-  late = shift_json("returns", march(11, "15:00"), march(12, "01:00"), ["ann", "bo"])
-  expect manager().put(shift_path(3), late).text_at("pattern") == "days"
-  expect manager().delete(shift_path(2)).status() == 204
-  ids
-}
-
-test "saving or deleting a pattern leaves the shifts that have started or were changed by hand" {
-  with_returns_team(() => {
-    ids = days_with_exceptions()
-    move_to(march(9, "16:00"))
-    before = manager().get("/shifts?limit=3").json_at("shifts")
-    weekdays: List<pattern.Weekday> = [:mon, :tue, :wed, :thu]
-    expect save_days(Pattern { ..days(), people: ["ann", "cy"], starts: "08:00", weekdays })
-      == `["2027-03-09","2027-03-11"]`
-    expect manager().get("/shifts?limit=3").json_at("shifts") == before
-    expect shift_column("id") == [0, 1, 3, 5, 6, 7, 8].map(i => ids[i])
-    expect shift_column("people")[3..].all(people => people == `["ann","cy"]`)
-    expect shift_times()[3..] == in_march([15, 16, 17, 18], "13:00", "22:00")
-
-    expect manager().delete("/patterns/days").status() == 204
-    expect manager().get("/shifts").json_at("shifts") == before.replace(`"days"`, "null")
-    expect manager().get("/patterns").json_at("patterns") == "[]"
-    expect manager().delete("/patterns/days").status() == 404
-  })
-}
-
-test "a change by hand outlasts a restart, and its day's being dropped and taken up again" {
-  with_returns_team(() => {
-    _ = days_with_exceptions()
-    before = shift_times()
-    expect save_days(Pattern { ..days(), first_day: date("2027-03-15") }) == `["2027-03-11"]`
-    expect shift_column("id").size == 6
-    power_loss()
-    start([])
-    expect save_days() == `["2027-03-11"]` and shift_times() == before
-
-    // One that's refused isn't a change.
-    clashing = shift_json("returns", march(9, "15:00"), march(9, "16:00"), ["ann"])
-    expect manager().put(shift_path(0), clashing).text_at("error") == "double_booked"
-    expect save_days() == `["2027-03-11"]`
-  })
-}
-
-test "a pattern that's deleted and saved again is a new one" {
-  with_returns_team(() => {
-    _ = days_with_exceptions()
-    expect manager().delete("/patterns/days").status() == 204
-    expect_refusal(put_pattern("days", days()), 409, "double_booked", ["2027-03-11"])
-    expect manager().delete(shift_path(0)).status() == 204
-    expect save_days() == "[]" and shift_column("id").size == 10
-  })
-}
-
-// Returns how many each shift is short by up to the 20th, and the hours that are forecast.
-fn outlook_to_20th() -> (Text, Int) {
-  to = march(20, "00:00")
-  short = column(manager().get("/shortages?to={to}"), "shifts", "short_by")
-  (short.join(""), manager().get("/forecast?to={to}").int_at("hours"))
-}
-
-test "absences lower a pattern's shortages and its forecast, until they're deleted" {
-  with_returns_team(() => {
-    _ = send_report(add_host("oak", 1), off(Clock.now()))
-    _ = save_days()
-    expect outlook_to_20th() == ("1".repeat(10), 90)
-
-    bo = add_absence("bo", march(9, "06:00"), march(11, "15:00"))
-    expect shift_column("away")[..4] == ["[]", `["bo"]`, `["bo"]`, "[]"]
-    expect outlook_to_20th() == ("1".repeat(8), 90)
-
-    ann = add_absence("ann", march(9, "06:00"), march(10, "06:00"))
-    for _ in 0..2 {
-      expect shift_column("away")[..4] == ["[]", `["ann","bo"]`, `["bo"]`, "[]"]
-      expect outlook_to_20th() == ("1".repeat(8), 81) and save_days() == "[]"
-    }
-
-    for id in [ann, bo] { expect manager().delete("/absences/{id}").status() == 204 }
-    expect outlook_to_20th() == ("1".repeat(10), 90)
-  })
-}
-
-test "a host isn't stopped under someone who is marked away from a pattern's shift" {
-  with_returns_team(() => {
-    _ = save_days()
-    move_to(march(9, "16:00"))
-    (oak, started) = (add_host("oak", 2), march(9, "14:45"))
-    expect send_report(oak, ready(Clock.now(), started, ["ann"])).text_at("order") == "accept"
-    for person in ["ann", "bo"] {
-      _ = add_absence(person, march(9, "06:00"), march(10, "06:00"))
-    }
-
-    expect ask_for_session("bo").text_at("error") == "no_shift"
-      and placement_of("ann") == (200, "oak")
-    for minute in 1..=60 {
-      expect order_for(oak, refusing(march(9, "16:00") + minute * 1m, started, ["ann"])) == "drain"
-    }
-
-    single = shift_json("returns", march(9, "20:00"), march(9, "21:00"), ["bo"])
-    expect_refusal(manager().post("/shifts", single), 409, "double_booked")
-  })
-}
-
-test "only managers may use patterns and absences" {
-  with_returns_team(() => {
-    for other in [gateway(), add_host("oak", 2)] {
-      expect other.put("/patterns/days", json.encode(days())).status() == 403
-      expect other.post("/absences", "\{}").status() == 403
-      for path in ["/patterns", "/absences"] {
-        expect other.get(path).status() == 403 and other.delete("{path}/days").status() == 403
-      }
-    }
-  })
-}
-
-test "when two patterns and a single shift want someone at the same time, only one gets them" {
-  with_returns_team(() => {
-    single = shift_json("returns", march(17, "21:00"), march(17, "23:00"), ["bo"])
-    statuses = simulate(only: [], () => tasks.map_index(3, i => {
-      reply = if i == 0 { manager().post("/shifts", single) } else { put_pattern("p{i}", days()) }
-      reply.status()
-    }))
-
-    expect statuses.count(status => status == 409) == 2
-    expect shift_column("id").size == if statuses[0] == 201 { 1 } else { 10 }
-  })
-}
-
-test "a holiday isn't undone by a save at the same time" {
-  with_returns_team(() => {
-    _ = save_days()
-    holiday = shift_path(2)
-    statuses = simulate(only: [], () => tasks.map_index(2, i => {
-      if i == 0 { return manager().delete(holiday).status() }
-      put_pattern("days", Pattern { ..days(), people: ["cy"] }).status()
-    }))
-
-    expect statuses == [204, 200] and shift_column("people") == List.filled(9, Text(`["cy"]`))
-  })
-}
-
-test "whatever fails, a pattern is saved with all of its shifts or not at all" {
-  with_returns_team(() => {
-    _ = save_days()
-    reply = simulate(() => put_pattern("days", Pattern { ..days(), people: ["cy"] }))
-    people = manager().get("/patterns").json_at("patterns.0.people")
-    expect people == `["cy"]` or reply.end is not :status(200)
-    expect shift_column("people") == List.filled(10, people)
-  })
-}
-
 // It's 19:10, and ann went home at 17:00 without logging off. Returns oak's agent.
 fn forgotten_session(sessions: Sessions = ["Ann"], places: Int = 2) -> TestClient {
   add_team("returns", ["lacerte"])
@@ -1430,6 +953,18 @@ fn set_up_team(name: Str) -> Customer {
 test "each route refuses the other kinds of caller" {
   set_time_limit(5m)
   access_test.run(with_server, set_up_team, [:shared("/*")])
+}
+
+test "only managers may use patterns and absences" {
+  with_server(() => {
+    for other in [gateway(), add_host("oak", 2)] {
+      expect other.put("/patterns/days", json.encode(days())).status() == 403
+      expect other.post("/absences", "\{}").status() == 403
+      for path in ["/patterns", "/absences"] {
+        expect other.get(path).status() == 403 and other.delete("{path}/days").status() == 403
+      }
+    }
+  })
 }
 
 // The search can't guess a time that a report would be accepted at, so dispatch.tests makes those.

@@ -59,6 +59,11 @@ pub fn enter_shift(team: Str, starts: Str, ends: Str, people: List<Text>) -> Tex
   post_shift(team, starts, ends, people).text_at("id")
 }
 
+// Returns one field of each shift, in the order that they start.
+pub fn shift_column(field: Str) -> List<Text> {
+  column(manager().get("/shifts?limit=200"), "shifts", field)
+}
+
 pub fn put_pattern(name: Str, weekly: Pattern) -> Reply {
   manager().put("/patterns/{name}", json.encode(weekly))
 }
@@ -153,7 +158,7 @@ pub fn office_before_nine(
   starts: Str = "09:00",
   now: Str = "08:54",
 ) -> TestClient {
-  move_clock(at(now) - Clock.now())
+  move_to(at(now))
   add_team("returns", ["lacerte"])
   _ = enter_shift("returns", starts, "17:00", people)
   add_host("oak", 2, price: "1")
