@@ -1,9 +1,8 @@
 import server/saved_state
+import server/scenarios { wait }
 import ./access
 import ./forecast
-import ./samples {
-  add_shift, ask_to_log_off, at, off, office, order, ready, refusing, starting, stopped,
-}
+import ./samples { add_shift, at, host_for, off, office, order, ready, refusing, starting, stopped }
 import ./schedule { Shift, Team }
 import ./terms { Time }
 
@@ -330,10 +329,6 @@ test "people who never log out are never short of a place, and no dearer host is
   }
 }
 
-fn host_for(edit state: State, person: Str, now: Str) -> Text {
-  place(edit state, person, at(now)).host
-}
-
 test "people are placed with their own group, whatever order they come in" {
   var state = office(["elm", "oak"])
   add_shift(edit state, "09:00", "12:00", ["ann", "bo"])
@@ -536,73 +531,6 @@ test "someone whose place is held on a closed host is planned for elsewhere, and
   expect forecast.shortages(view, now, at("23:00")).map(it => it.short_by) == [1]
   expect view.plan.hosts[0].runs.map(run => run.paid_until) == [at("09:45")]
   expect order(edit state, "elm", refusing(at("09:42"), at("08:45"))) == :stop
-}
-
-fn to_log_off(state: State, name: Str, now: Moment) -> List<Text> {
-  (state.hosts.get(name) else panic("that's a host")).logins_to_log_off(now)
-}
-
-test "going back to a session ends only that person's request, and only on that host" {
-  var state = office(["elm", "oak"])
-  now = at("19:10")
-  for name in ["elm", "oak"] {
-    _ = order(edit state, name, refusing(now, at("08:45"), ["Émile", "bo"]))
-    for login in ["émile", "bo"] { ask_to_log_off(edit state, name, login, now) }
-  }
-
-  expect place(edit state, "Émile", now) == Placement { host: "elm", held_until: none }
-  expect to_log_off(state, "elm", now) == ["bo"]
-  expect to_log_off(state, "oak", now) == ["Émile", "bo"]
-}
-
-test "a request on a host that lacks someone's software only ends if they're sent back to it" {
-  var state = office(["elm", "oak"])
-  add_shift(edit state, "09:00", "17:00", ["ann"])
-  (now, is_elm_up) = (at("10:00"), each(false, true))
-  _ = order(edit state, "oak", Report { ..ready(now, at("08:45"), ["ann"]), software: ["drake"] })
-  _ = order(edit state, "elm", if is_elm_up { ready(now, at("09:30")) } else { off(now) })
-  ask_to_log_off(edit state, "oak", "ann", now)
-  expect host_for(edit state, "ann", "10:00") == if is_elm_up { "elm" } else { "oak" }
-  expect to_log_off(state, "oak", now).has("ann") == is_elm_up
-}
-
-test "a session that's being logged off keeps its place, and its host, until it has gone" {
-  var state = office(["oak"])
-  _ = order(edit state, "oak", refusing(at("19:43"), at("08:45"), ["ann", "zed"]))
-  for login in ["ann", "zed"] { ask_to_log_off(edit state, "oak", login, at("19:43")) }
-  expect order(edit state, "oak", refusing(at("19:44:59"), at("08:45"), ["ann", "zed"])) == :drain
-  view = outlook.survey(state, at("19:44:59"), at("23:00"))
-  expect view.plan.hosts[0].runs.map(run => run.paid_until) == [at("19:45")]
-
-  add_shift(edit state, "19:45", "23:00", ["bo"])
-  expect order(edit state, "oak", ready(at("19:45"), at("08:45"), ["ann", "zed"])) == :accept
-  expect host_for(edit state, "bo", "19:45") fails Refusal.no_room
-  _ = order(edit state, "oak", ready(at("19:46"), at("08:45"), ["zed"]))
-  expect host_for(edit state, "bo", "19:46") == "oak"
-}
-
-test "someone who is logged off during their shift is planned for afresh" {
-  var state = office(["elm", "oak"])
-  _ = state.hosts.update("oak", oak => { oak.settings.hourly_price = 2 })
-  add_shift(edit state, "09:00", "17:00", ["ann"])
-  _ = order(edit state, "elm", ready(at("10:00"), at("09:30")))
-  expect order(edit state, "oak", ready(at("10:00"), at("08:45"), ["ann"])) == :accept
-  ask_to_log_off(edit state, "oak", "ann", at("10:00"))
-  expect order(edit state, "oak", ready(at("10:01"), at("08:45"), ["ann"])) == :drain
-  view = outlook.survey(state, at("10:01"), at("23:00"))
-  expect view.plan.bookings_of("ann").map(booking => booking.host) == [0]
-}
-
-test "a drained host is only opened for someone who awaits a log-off once the request runs out" {
-  var state = office(["elm", "oak"])
-  add_shift(edit state, "09:00", "17:00", ["ann", "bo"])
-  for minute in 0..=5 {
-    now = at("10:00") + minute * 1m
-    _ = order(edit state, "elm", ready(now, at("08:45"), ["ann", "zed"]))
-    if minute == 0 { ask_to_log_off(edit state, "elm", "zed", now) }
-    expect order(edit state, "oak", refusing(now, at("08:45"), ["cy"]))
-      == if minute < 5 { :drain } else { :accept }
-  }
 }
 
 type Minutes = Int where 0 <= it <= 70

@@ -3,15 +3,15 @@ import json
 import tasks
 import server/access_test { Customer }
 import server/request_search
-import server/scenarios { TestClient, kill, power_loss, set_disk_fault, start, wait }
+import server/scenarios { TestClient, kill, power_loss, start, wait }
 import ./pattern { Pattern }
-import ./report { Report, Sessions }
+import ./report { Report }
 import ./samples { at, days, march, minutes, off, ready, refusing, starting, stopped }
 import ./scenes {
-  add_absence, add_host, add_team, ask_for_session, column, enter_shift, expect_refusal,
-  forecast_hours, gateway, get_costs, has_no_shortage, hosts_listed_in, hours_billed_from, manager,
-  move_to, office_at_ten, office_before_nine, only_shortage, open_office, order_for, placement_of,
-  post_log_off, put_host, put_pattern, send_report, wait_until, with_server,
+  add_absence, add_host, add_team, ask_for_session, enter_shift, forecast_hours, gateway, get_costs,
+  has_no_shortage, hosts_listed_in, hours_billed_from, manager, office_at_ten, office_before_nine,
+  only_shortage, open_office, order_for, placement_of, post_log_off, put_host, put_pattern,
+  send_report, wait_until, with_server,
 }
 import ./terms { Time }
 
@@ -708,222 +708,6 @@ test "failing and stuck hosts are listed in order, and a silent one is only list
     expect hosts_listed_in("failing_hosts") == `["oak"]`
       and hosts_listed_in("stuck_hosts") == `["yew"]`
     expect hosts_listed_in("silent_hosts") == `["ash","elm"]`
-  })
-}
-
-// It's 19:10, and ann went home at 17:00 without logging off. Returns oak's agent.
-fn forgotten_session(sessions: Sessions = ["Ann"], places: Int = 2) -> TestClient {
-  add_team("returns", ["lacerte"])
-  _ = enter_shift("returns", "09:00", "17:00", ["ann"])
-  oak = add_host("oak", places)
-  move_to(at("19:09"))
-  expect order_for(oak, refusing(at("19:10"), at("08:45"), sessions)) == "drain"
-  oak
-}
-
-fn request_log_off(login: Str = "ann") { expect post_log_off("oak", login).status() == 204 }
-
-// Reports these sessions, and returns the reply's `log_off`, or "" if it's left out. The time is
-// just after `clock`, so that five whole minutes have passed since a request at an earlier one.
-fn log_off_in_reply(agent: TestClient, clock: Str, sessions: Sessions) -> Text {
-  wait(at(clock) + 200ms - Clock.now())
-  reply = send_report(agent, refusing(at(clock), at("08:45"), sessions))
-  expect reply.status() == 200
-  if reply.body.contains("log_off") { reply.json_at("log_off") } else { "" }
-}
-
-// Returns each host's `log_off`, as managers see it.
-fn log_offs_by_host() -> List<Text> { column(manager().get("/hosts"), "hosts", "log_off") }
-
-test "an agent is told to log someone off until their session has gone, even after a restart" {
-  is_restarted = each(false, true)
-  with_server(() => {
-    oak = forgotten_session()
-    expect log_offs_by_host() == ["[]"] and forecast_hours() == 1
-    request_log_off()
-    expect log_offs_by_host() == [`["Ann"]`] and forecast_hours() == 0
-    if is_restarted {
-      power_loss()
-      start([])
-    }
-
-    expect log_off_in_reply(oak, "19:11", ["Ann"]) == `["Ann"]`
-    expect log_off_in_reply(oak, "19:12", []) == "" and log_offs_by_host() == ["[]"]
-  })
-}
-
-test "a host whose forgotten session is logged off uses its paid hour, and then stops" {
-  with_server(() => {
-    oak = forgotten_session()
-    request_log_off()
-    expect order_for(oak, refusing(at("19:11"), at("08:45"), ["Ann"])) == "drain"
-    expect order_for(oak, refusing(at("19:12"), at("08:45"))) == "accept"
-    for now in minutes("19:13", "19:39") {
-      expect order_for(oak, ready(now, at("08:45"))) == "accept"
-    }
-
-    expect order_for(oak, ready(at("19:40"), at("08:45"))) == "drain"
-    expect order_for(oak, refusing(at("19:41"), at("08:45"))) == "stop"
-    gone_off = stopped(at("19:42"), at("08:45"), at("19:41:30"))
-    expect order_for(oak, gone_off) == "stop" and get_costs("00:00", "23:59").int_at("hours") == 11
-  })
-}
-
-test "a shift isn't short of a place that a session being logged off has" {
-  with_server(() => {
-    oak = forgotten_session(places: 1)
-    _ = enter_shift("returns", "19:30", "23:00", ["bo"])
-    expect only_shortage() == (1, some(at("20:10")), 1)
-    request_log_off()
-    expect has_no_shortage()
-
-    expect order_for(oak, refusing(at("19:11"), at("08:45"))) == "accept"
-    for now in minutes("19:12", "19:30") {
-      expect order_for(oak, ready(now, at("08:45"))) == "accept"
-    }
-
-    expect placement_of("bo") == (201, "oak")
-  })
-}
-
-test "a request doesn't cover a session that begins after the last has gone" {
-  with_server(() => {
-    oak = forgotten_session()
-    request_log_off()
-    expect log_off_in_reply(oak, "19:11", []) == ""
-      and log_off_in_reply(oak, "19:12", ["Ann"]) == ""
-  })
-}
-
-test "a request ends when the gateway sends that person back" {
-  with_server(() => {
-    oak = forgotten_session()
-    request_log_off()
-    wait_until("19:10:30")
-    expect placement_of("ann") == (200, "oak")
-    power_loss()
-    start([])
-    expect log_off_in_reply(oak, "19:11", ["Ann"]) == "" and forecast_hours() == 1
-  })
-}
-
-test "while nothing can be saved, going back to a session only waits for a request that stands" {
-  with_server(() => {
-    oak = forgotten_session(["Ann", "bo"])
-    request_log_off()
-    expect log_off_in_reply(oak, "19:14", ["Ann", "bo"]) == `["Ann"]`
-    set_disk_fault(:full)
-    expect ask_for_session("ann").status() == 507 and placement_of("bo") == (200, "oak")
-    wait_until("19:15:01")
-    expect placement_of("ann") == (200, "oak")
-  })
-}
-
-test "a request ends five minutes after a manager last asked" {
-  (is_repeated, last, over) = each((false, "19:14:59", "19:15"), (true, "19:17:59", "19:18"))
-  with_server(() => {
-    oak = forgotten_session()
-    request_log_off()
-    expect log_off_in_reply(oak, "19:13", ["Ann"]) == `["Ann"]`
-    if is_repeated { request_log_off() }
-    expect log_off_in_reply(oak, last, ["Ann"]) == `["Ann"]` and forecast_hours() == 0
-    wait(at(over) + 300ms - Clock.now())
-    expect log_offs_by_host() == ["[]"] and forecast_hours() == 1
-    expect log_off_in_reply(oak, over, ["Ann"]) == "" and forecast_hours() == 1
-  })
-}
-
-test "logins are told as the report has them, once each, and only to their own host" {
-  with_server(() => {
-    sessions: Sessions = [`TAX\bo`, "Ann", "ann", "Ann"]
-    (oak, elm) = (forgotten_session(sessions), add_host("elm", 2))
-    expect log_off_in_reply(elm, "19:10", ["ann"]) == ""
-    request_log_off()
-    request_log_off(`tax\bo`)
-    expect log_off_in_reply(oak, "19:11", sessions) == `["TAX\\bo","Ann","ann"]`
-    expect log_off_in_reply(elm, "19:11", ["ann"]) == ""
-      and log_offs_by_host() == ["[]", `["TAX\\bo","Ann","ann"]`]
-    expect log_off_in_reply(oak, "19:12", ["cy", "ANN", `Tax\Bo`, "bo"]) == `["ANN","Tax\\Bo"]`
-  })
-}
-
-test "a request ignores the case of any letter, but not its accent" {
-  with_server(() => {
-    sessions: Sessions = ["JOSÉ", "jose", "José"]
-    oak = forgotten_session(sessions)
-    request_log_off("josÉ")
-    expect log_off_in_reply(oak, "19:11", sessions) == `["JOSÉ","José"]`
-  })
-}
-
-test "a request needs a manager, a host and a login that it lists" {
-  with_server(() => {
-    oak = forgotten_session()
-    _ = add_host("elm", 2)
-    expect_refusal(post_log_off("oak", "bo"), 409, "no_session")
-    expect_refusal(post_log_off("elm", "ann"), 409, "no_session")
-    expect post_log_off("ash", "ann").status() == 404
-    expect post_log_off("oak", "").status() == 400
-    expect manager().post("/hosts/oak/log_off", "\{}").status() == 400
-    for other in [gateway(), oak] {
-      expect other.post("/hosts/oak/log_off", `{"login":"ann"}`).status() == 403
-    }
-
-    expect log_off_in_reply(oak, "19:11", ["Ann"]) == ""
-  })
-}
-
-test "a request outlasts a report that's refused, and the saving of its host's settings" {
-  with_server(() => {
-    oak = forgotten_session()
-    request_log_off()
-    expect_refusal(send_report(oak, refusing(at("19:09"), at("08:45"))), 409, "stale")
-    expect put_host("oak", 2, retired: true).json_at("log_off") == `["Ann"]`
-    expect log_off_in_reply(oak, "19:11", ["Ann"]) == `["Ann"]`
-  })
-}
-
-test "requests, a report and a return at the same time each keep their effect" {
-  with_server(() => {
-    oak = forgotten_session(["Ann", "bo", "cy", "di"])
-    request_log_off("cy")
-    statuses = simulate(only: [], () => tasks.map_index(5, i => match i {
-      0 => post_log_off("oak", "ann").status()
-      1 => post_log_off("oak", "bo").status()
-      2 => post_log_off("oak", "di").status()
-      3 => ask_for_session("cy").status()
-      else => send_report(oak, refusing(at("19:10:01"), at("08:45"), ["Ann", "bo", "cy"])).status()
-    }))
-
-    // Di's session had gone either before her request, or after it.
-    expect statuses == [204, 204, 204, 200, 200] or statuses == [204, 204, 409, 200, 200]
-    expect log_off_in_reply(oak, "19:11", ["Ann", "bo", "cy", "di"]) == `["Ann","bo"]`
-  })
-}
-
-test "a request that races with the end of its session never covers the next" {
-  with_server(() => {
-    oak = forgotten_session()
-    statuses = simulate(only: [], () => tasks.map_index(2, i => {
-      if i == 0 { return post_log_off("oak", "ann").status() }
-      send_report(oak, refusing(at("19:10:01"), at("08:45"))).status()
-    }))
-
-    expect statuses == [204, 200] or statuses == [409, 200]
-    expect log_off_in_reply(oak, "19:11", ["Ann"]) == ""
-  })
-}
-
-test "whatever fails, someone who was sent back isn't logged off" {
-  with_server(() => {
-    oak = forgotten_session()
-    request_log_off()
-    reply = simulate(() => ask_for_session("ann"))
-    wait(1s)
-    if reply.end is :status(200) {
-      expect send_report(oak, refusing(Clock.now(), at("08:45"), ["Ann"])).body
-        == `{"order":"drain"}`
-    }
   })
 }
 

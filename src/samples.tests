@@ -66,6 +66,11 @@ pub fn order(edit state: State, name: Str, news: Report) -> Order {
   dispatch.answer(edit state, name, news, news.at).order
 }
 
+// Asks for a session, and returns the host that the person is sent to.
+pub fn host_for(edit state: State, person: Str, now: Str) -> Text {
+  dispatch.place(edit state, person, at(now)).host
+}
+
 pub fn ask_to_log_off(edit state: State, name: Str, login: Str, now: Moment) {
   var machine = state.hosts.get(name) else panic("that's a host")
   machine.ask_to_log_off(login, now)
