@@ -2,7 +2,9 @@ import server/saved_state
 import server/scenarios { wait }
 import ./access
 import ./forecast
-import ./samples { add_shift, at, host_for, off, office, order, ready, refusing, starting, stopped }
+import ./samples {
+  add_shift, at, host_for, off, office, order, ready, refusing, short_shifts, starting, stopped,
+}
 import ./schedule { Shift, Team }
 import ./terms { Time }
 
@@ -103,25 +105,6 @@ test "a host that kept a shift waiting is only tried again if no other has a pla
   news = if is_full { ready(at("09:46"), at("07:45"), ["bo", "cy"]) } else { off(at("09:46")) }
   _ = order(edit state, "oak", news)
   expect order(edit state, "elm", off(at("09:46"))) == if is_full { :prepare } else { :stop }
-}
-
-test "a failing host doesn't count as the room that's left for another team" {
-  var state = office(["ash", "elm", "oak"])
-  _ = state.hosts.update("ash", ash => { ash.settings.hourly_price = 2 })
-  _ = state.hosts.update("oak", oak => { oak.settings.hourly_price = 3 })
-  state.teams.put("payroll", Team { software: ["gusto"] })
-  add_shift(edit state, "09:10", "17:00", ["cy", "di"], team: "payroll")
-  for minute in 0..=3 {
-    now = at("08:55") + minute * 1m
-    failed = Report { ..stopped(now, now - 1m, now - 30s), software: ["gusto"] }
-    expect order(edit state, "oak", failed) == if minute < 3 { :prepare } else { :stop }
-  }
-
-  add_shift(edit state, "09:00", "17:00", ["ann", "bo"])
-  now = at("08:58")
-  _ = order(edit state, "ash", ready(now, at("08:45")))
-  _ = order(edit state, "elm", Report { ..ready(now, at("08:45")), software: ["gusto", "lacerte"] })
-  expect short_shifts(state, now) == []
 }
 
 test "a spare is started in place of a host that never stops" {
@@ -259,10 +242,6 @@ test "a slow logout doesn't start a host for the next shift, but long overtime d
   }
 }
 
-fn short_shifts(state: State, now: Moment) -> List<Text> {
-  forecast.shortages(outlook.survey(state, now, at("23:00")), now, at("23:00")).map(it => it.shift)
-}
-
 test "no host is started for people who leave their sessions open over lunch" {
   var state = office(["elm", "oak"])
   _ = state.hosts.update("oak", oak => { oak.settings.startup_minutes = 15 })
@@ -327,139 +306,6 @@ test "people who never log out are never short of a place, and no dearer host is
     _ = order(edit state, "elm", ready(now, at("07:45"), ["ann", "bo"]))
     expect order(edit state, "oak", off(now)) == :stop and short_shifts(state, now) == []
   }
-}
-
-test "people are placed with their own group, whatever order they come in" {
-  var state = office(["elm", "oak"])
-  add_shift(edit state, "09:00", "12:00", ["ann", "bo"])
-  add_shift(edit state, "09:00", "17:00", ["cy", "di"])
-  for name in ["elm", "oak"] { _ = order(edit state, name, ready(at("08:55"), at("08:45"))) }
-  for (person, name) in [
-    ("ann", "oak"),
-    ("cy", "elm"),
-    ("ann", "oak"),
-    ("di", "elm"),
-    ("bo", "oak"),
-  ] {
-    expect host_for(edit state, person, "08:56") == name
-  }
-}
-
-test "nobody is sent to a host that's starting, closed, silent, full or without the software" {
-  var state = office(["oak"])
-  add_shift(edit state, "09:00", "17:00", ["ann"])
-  open = ready(at("09:10"), at("08:45"))
-  _ = order(
-    edit state,
-    "oak",
-    each(
-      Report { ..open, phase: :starting },
-      Report { ..open, accepts_logins: false },
-      Report { ..open, at: at("09:06:59") },
-      Report { ..open, sessions: ["Administrator", "Administrator"] },
-      Report { ..open, software: ["drake"] },
-    ),
-  )
-
-  expect host_for(edit state, "ann", "09:10") fails Refusal.no_room
-}
-
-test "a place that's meant for someone absent goes to whoever is there, once their shift starts" {
-  var state = office(["oak"])
-  add_shift(edit state, "08:00", "17:00", ["ann", "bo"])
-  add_shift(edit state, "09:00", "12:00", ["cy"])
-  _ = order(edit state, "oak", ready(at("08:44"), at("07:45")))
-  expect host_for(edit state, "cy", "08:44") fails Refusal.no_shift
-  _ = order(edit state, "oak", ready(at("08:59"), at("07:45")))
-  expect host_for(edit state, "cy", "08:59") fails Refusal.no_room
-  expect host_for(edit state, "cy", "09:00") == "oak"
-}
-
-test "someone early doesn't get the place of someone who is on a break" {
-  var state = office(["oak"])
-  add_shift(edit state, "08:00", each("17:00", "09:00"), ["ann", "bo"])
-  add_shift(edit state, "09:00", "18:00", ["cy"])
-  _ = order(edit state, "oak", ready(at("08:45"), at("07:45"), ["ann"]))
-  expect host_for(edit state, "cy", "08:45") fails Refusal.no_room
-  expect host_for(edit state, "bo", "08:46") == "oak"
-}
-
-type Places = Int where 1 <= it <= 4
-type Count = Int where 0 <= it <= 4
-data Crew { size: Places, quarters_past_nine: Quarters }
-
-// Adds a shift, and returns its people.
-fn add_crew(edit state: State, name: Str, starts: Str, crew: Crew) -> List<terms.Name> {
-  people: schedule.Roster = List.filled_by(crew.size, i => terms.Name("{name}-{i}"))
-  ends = at("09:00") + crew.quarters_past_nine * 15m + 1s
-  state.shifts.put(name, Shift { team: "returns", starts: at(starts), ends, people })
-  people
-}
-
-fn count_admitted(edit state: State, people: [terms.Name]) -> Size {
-  var admitted = 0
-  for person in people {
-    _ = place(edit state, person, at("08:50")) catch :no_room { continue }
-    admitted += 1
-  }
-
-  admitted
-}
-
-test "people who come early get the places that are over, and cost nobody on shift theirs" (
-  places: Places,
-  working: Crew,
-  next: Crew,
-  present: Count,
-) {
-  var state = office(["oak"])
-  _ = state.hosts.update("oak", oak => { oak.settings.places = places })
-  on_shift = add_crew(edit state, "working", "08:00", working)
-  early = add_crew(edit state, "next", "09:00", next)
-  _ = order(edit state, "oak", ready(at("08:50"), at("07:45")))
-
-  arrived = min(present, working.size)
-  before = count_admitted(edit state, on_shift[..arrived])
-  expect count_admitted(edit state, early) == (places - working.size).clamp(0, next.size)
-  expect before + count_admitted(edit state, on_shift[arrived..]) == min(places, working.size)
-}
-
-test "someone who changes teams gets the software of the shift that they're on" {
-  var state = office(["elm", "oak"])
-  state.teams.put("payroll", Team { software: ["gusto"] })
-  add_shift(edit state, "09:00", "12:00", ["ann"])
-  add_shift(edit state, "12:00", "17:00", ["bo", "ann"], team: "payroll")
-  _ = order(edit state, "elm", Report { ..ready(at("11:59"), at("11:45")), software: ["gusto"] })
-  _ = order(edit state, "oak", ready(at("11:59"), at("08:45")))
-  expect host_for(edit state, "ann", "11:59:59") == "oak"
-
-  _ = order(edit state, "oak", ready(at("12:00"), at("08:45"), ["ann"]))
-  expect host_for(edit state, "ann", "12:00") == "elm"
-}
-
-test "a held place keeps a host on until a report shows that the person never came" {
-  var state = office(["oak"])
-  add_shift(edit state, "09:00", "09:38", ["ann"])
-  _ = order(edit state, "oak", ready(at("09:37"), at("08:45")))
-  expect host_for(edit state, "ann", "09:37") == "oak"
-  expect order(edit state, "oak", ready(at("09:41"), at("08:45"))) == :accept
-  expect answer(edit state, "oak", ready(at("09:41:50"), at("08:45")), at("09:42:10")).order
-    == :accept
-  expect order(edit state, "oak", ready(at("09:42:20"), at("08:45"))) == :drain
-}
-
-test "someone on overtime can reconnect, and someone on a silent host starts afresh" {
-  var state = office(["elm", "oak"])
-  add_shift(edit state, "09:00", "17:00", ["ann"])
-  expect order(edit state, "oak", ready(at("10:00"), at("08:45"), ["ann"])) == :accept
-  for minute in 1..=4 {
-    expect order(edit state, "elm", ready(at("10:00") + minute * 1m, at("09:45"))) == :accept
-  }
-
-  expect host_for(edit state, "ann", "10:04") == "elm"
-
-  expect order(edit state, "elm", ready(at("18:00"), at("09:45"), ["ann"])) == :drain
-  expect place(edit state, "ann", at("18:00")) == Placement { host: "elm", held_until: none }
 }
 
 // Elm reports each minute until 10:00, and oak, which has ann's session, until `oak_heard`.

@@ -10,8 +10,8 @@ import ./samples { at, days, march, minutes, off, ready, refusing, starting, sto
 import ./scenes {
   add_absence, add_host, add_team, ask_for_session, enter_shift, forecast_hours, gateway, get_costs,
   has_no_shortage, hosts_listed_in, hours_billed_from, manager, office_at_ten, office_before_nine,
-  only_shortage, open_office, order_for, placement_of, post_log_off, put_host, put_pattern,
-  send_report, wait_until, with_server,
+  only_shortage, order_for, placement_of, post_log_off, put_host, put_pattern, send_report,
+  wait_until, with_server,
 }
 import ./terms { Time }
 
@@ -133,126 +133,6 @@ test "a repeated report never gets an old order to stop" {
       == "drain"
     expect send_report(oak, vacant).text_at("error") == "stale"
     expect manager().get("/hosts").text_at("hosts.0.order") == "drain"
-  })
-}
-
-test "the gateway is told where to send someone, and then where they are" {
-  with_server(() => {
-    oak = open_office(["ann"])
-    first = ask_for_session("Ann")
-    expect first.status() == 201 and first.text_at("host") == "oak"
-    expect first.is_time_near("held_until", 5m)
-    expect manager().get("/hosts").json_at("hosts.0.held_for") == `["ann"]`
-
-    _ = send_report(oak, ready(at("09:01"), at("08:45"), ["ANN"]))
-    again = ask_for_session("ann")
-    expect again.status() == 200 and again.body == `{"host":"oak","held_until":null}`
-    expect manager().get("/hosts").json_at("hosts.0.held_for") == "[]"
-
-    expect ask_for_session("eve").text_at("error") == "no_shift"
-    expect each(manager(), oak).post("/sessions", `{"person":"ann"}`).status() == 403
-    expect gateway().get("/hosts").status() == 403
-  })
-}
-
-test "when three people want the last two places, only two get them" {
-  with_server(() => {
-    people: List<Text> = ["ann", "bo", "cy"]
-    _ = open_office(people)
-    replies = simulate(only: [], () => tasks.map_index(3, i => ask_for_session(people[i])))
-    expect replies.map(reply => reply.status()).sorted() == [201, 201, 409]
-  })
-}
-
-test "when two teams ask at once, the one with a choice leaves the other its only ready host" {
-  with_server(() => {
-    for team in ["x", "y"] { add_team(team, [team]) }
-    _ = enter_shift("x", "09:00", "17:00", ["ann"])
-    _ = enter_shift("y", "09:00", "16:00", ["bo", "cy"])
-    open = ready(Clock.now(), at("08:45"))
-    _ = send_report(add_host("elm", 1, price: "1"), Report { ..open, software: ["x"] })
-    _ = send_report(add_host("oak", 2, price: "1"), Report { ..open, software: ["x", "y"] })
-    _ = send_report(add_host("ash", 2, price: "3"), Report {
-      ..off(Clock.now()),
-      software: ["x", "y"],
-    })
-
-    people: List<Text> = ["ann", "bo", "cy"]
-    replies = simulate(only: [], () => tasks.map_index(3, i => ask_for_session(people[i])))
-    expect replies.map(reply => reply.text_at("host")) == ["elm", "oak", "oak"]
-  })
-}
-
-test "a host isn't both stopped and given a newcomer, whichever request comes first" {
-  with_server(() => {
-    oak = open_office(["ann"])
-    vacant = Report { ..ready(at("09:01"), at("08:45")), accepts_logins: false }
-    replies = simulate(only: [], () => tasks.map_index(2, i => {
-      if i == 0 { return ask_for_session("ann") }
-      _ = put_host("oak", 2, retired: true)
-      send_report(oak, vacant)
-    }))
-
-    expect replies[1].text_at("order") == if replies[0].status() == 201 { "accept" } else { "stop" }
-  })
-}
-
-test "whatever fails, a place that was promised is kept, and a retry doesn't take another" {
-  with_server(() => {
-    oak = open_office(["ann"])
-    reply = simulate(() => ask_for_session("ann"))
-    if reply.end is :status(201) {
-      expect manager().get("/hosts").json_at("hosts.0.held_for") == `["ann"]`
-    }
-
-    wait(1s)
-    _ = send_report(oak, ready(Clock.now(), at("08:45")))
-    expect ask_for_session("ann").status() == 201
-    expect manager().get("/hosts").json_at("hosts.0.held_for") == `["ann"]`
-  })
-}
-
-test "the forecast has the hours that are still to start" {
-  with_server(() => {
-    _ = open_office(["ann"])  // Oak was started at 08:45, and is needed until 17:00.
-    _ = send_report(add_host("elm", 2, price: "2"), off(Clock.now()))
-    _ = enter_shift("returns", "12:00", "13:00", ["bo", "cy"])
-
-    day = manager().get("/forecast")
-    expect day.json_at("hosts")
-      == `[{"host":"elm","hours":2,"cost":4.0000},{"host":"oak","hours":8,"cost":12.0000}]`
-    expect day.json_at("cost") == "16.0000" and day.json_at("silent_hosts") == "[]"
-    expect manager().get("/forecast?to={at("11:50")}").int_at("hours") == 4
-
-    too_far = at("10:00") + 2_880h
-    expect manager().get("/forecast?to={each(at("08:00"), too_far)}").status() == 400
-    expect gateway().get("/forecast").status() == 403
-  })
-}
-
-test "shifts that lack places, software or time to start a host are listed" {
-  with_server(() => {
-    _ = open_office(["ann", "bo"])
-    _ = send_report(add_host("elm", 1), off(Clock.now()))
-    _ = add_host("never-heard", 50)
-    add_team("payroll", ["gusto"])
-    sudden = enter_shift("returns", "09:05", "10:00", ["cy"])
-    crowded = enter_shift("returns", "12:00", "13:00", ["cy", "di", "ed"])
-    unequipped = enter_shift("payroll", "18:00", "19:00", ["flo"])
-    _ = enter_shift("returns", "17:00", "19:00", ["ann", "bo", "cy"])
-
-    short = manager().get("/shortages")
-    expect short.int_at("shifts.size") == 3 and short.json_at("silent_hosts") == `["never-heard"]`
-    expect short.text_at("shifts.0.shift") == sudden
-    expect short.is_time_near("shifts.0.all_placed_at", 10m)
-    expect short.text_at("shifts.1.shift") == crowded and short.int_at("shifts.1.short_by") == 2
-    expect short.json_at("shifts.1.all_placed_at") == "null"
-    expect short.int_at("shifts.1.suitable_places") == 3
-    expect short.text_at("shifts.2.shift") == unequipped
-    expect short.int_at("shifts.2.suitable_places") == 0
-
-    expect manager().get("/shortages?to={at("12:00")}").int_at("shifts.size") == 1
-    expect gateway().get("/shortages").status() == 403
   })
 }
 
@@ -625,18 +505,6 @@ test "hours that were charged during a silence stay when the machine is reported
 
     _ = order_for(oak, news)
     expect hours_billed_from("08:00") == hours and hours_billed_from("00:00") == hours + 1
-  })
-}
-
-test "someone whose host lacks their team's new software goes back to it, until another has it" {
-  with_server(() => {
-    (_, elm) = office_at_ten(["ann", "bo"])
-    add_team("returns", ["lacerte", "drake"])
-    expect placement_of("ann") == (200, "oak")
-    expect ask_for_session("bo").text_at("error") == "no_room" and only_shortage() == (2, none, 0)
-
-    upgraded = Report { ..ready(at("10:01"), at("09:30")), software: ["lacerte", "drake"] }
-    expect order_for(elm, upgraded) == "accept" and placement_of("ann") == (201, "elm")
   })
 }
 

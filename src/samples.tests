@@ -1,7 +1,9 @@
 // The reports, offices and steps that several test files use.
 import time
 import ./dispatch
+import ./forecast
 import ./host { Host, Order, Places, Settings }
+import ./outlook
 import ./pattern { Pattern }
 import ./report { Percent, Report, Sessions }
 import ./schedule { Roster, Shift, Team }
@@ -69,6 +71,11 @@ pub fn order(edit state: State, name: Str, news: Report) -> Order {
 // Asks for a session, and returns the host that the person is sent to.
 pub fn host_for(edit state: State, person: Str, now: Str) -> Text {
   dispatch.place(edit state, person, at(now)).host
+}
+
+// Returns the ids of today's shifts that are listed as short.
+pub fn short_shifts(state: State, now: Moment) -> List<Text> {
+  forecast.shortages(outlook.survey(state, now, at("23:00")), now, at("23:00")).map(it => it.shift)
 }
 
 pub fn ask_to_log_off(edit state: State, name: Str, login: Str, now: Moment) {

@@ -1,12 +1,15 @@
 // Small offices in which only some hosts have each team's software. Which places a shift depends on
 // is worked out here by trying every way of seating its people.
 import random
+import tasks
+import server/scenarios
 import ./billing { Price }
 import ./dispatch
 import ./host { Host, Settings }
 import ./outlook
 import ./report { Report }
-import ./samples { at, off, order, ready, refusing, starting }
+import ./samples { add_shift, at, off, order, ready, refusing, short_shifts, starting, stopped }
+import ./scenes { add_host, add_team, ask_for_session, enter_shift, send_report, with_server }
 import ./schedule { Roster, Shift, Team }
 import ./state { State }
 import ./terms { Name }
@@ -216,4 +219,43 @@ test "nobody is booked a place that a later shift depends on, if they could have
     choices = office.hosts_for(first).filter(i => office.machines[i].opens <= booking.from)
     office.expect_fair(Worker { ..first, starts: booking.from }, booking.host, choices)
   }
+}
+
+test "a failing host doesn't count as the room that's left for another team" {
+  var state = samples.office(["ash", "elm", "oak"])
+  _ = state.hosts.update("ash", ash => { ash.settings.hourly_price = 2 })
+  _ = state.hosts.update("oak", oak => { oak.settings.hourly_price = 3 })
+  state.teams.put("payroll", Team { software: ["gusto"] })
+  add_shift(edit state, "09:10", "17:00", ["cy", "di"], team: "payroll")
+  for minute in 0..=3 {
+    now = at("08:55") + minute * 1m
+    failed = Report { ..stopped(now, now - 1m, now - 30s), software: ["gusto"] }
+    expect order(edit state, "oak", failed) == if minute < 3 { :prepare } else { :stop }
+  }
+
+  add_shift(edit state, "09:00", "17:00", ["ann", "bo"])
+  now = at("08:58")
+  _ = order(edit state, "ash", ready(now, at("08:45")))
+  _ = order(edit state, "elm", Report { ..ready(now, at("08:45")), software: ["gusto", "lacerte"] })
+  expect short_shifts(state, now) == []
+}
+
+test "when two teams ask at once, the one with a choice leaves the other its only ready host"
+    with scenarios {
+  with_server(() => {
+    for team in ["x", "y"] { add_team(team, [team]) }
+    _ = enter_shift("x", "09:00", "17:00", ["ann"])
+    _ = enter_shift("y", "09:00", "16:00", ["bo", "cy"])
+    open = ready(Clock.now(), at("08:45"))
+    _ = send_report(add_host("elm", 1, price: "1"), Report { ..open, software: ["x"] })
+    _ = send_report(add_host("oak", 2, price: "1"), Report { ..open, software: ["x", "y"] })
+    _ = send_report(add_host("ash", 2, price: "3"), Report {
+      ..off(Clock.now()),
+      software: ["x", "y"],
+    })
+
+    people: List<Text> = ["ann", "bo", "cy"]
+    replies = simulate(only: [], () => tasks.map_index(3, i => ask_for_session(people[i])))
+    expect replies.map(reply => reply.text_at("host")) == ["elm", "oak", "oak"]
+  })
 }
