@@ -1,7 +1,6 @@
 import server/saved_state
 import server/scenarios { wait }
 import ./access
-import ./forecast
 import ./samples {
   add_shift, at, host_for, off, office, order, ready, refusing, short_shifts, starting, stopped,
 }
@@ -358,25 +357,6 @@ test "after an outage, a host that has yet to report takes back its own people a
   expect host_for(edit state, "bo", "10:10") fails Refusal.no_room
   state.teams.put("returns", Team { software: each(["lacerte"], ["drake"]) })
   expect host_for(edit state, "ann", "10:10") == "oak"
-}
-
-test "someone whose place is held on a closed host is planned for elsewhere, and keeps the hold" {
-  var state = office(["elm", "oak"])
-  add_shift(edit state, "09:00", "17:00", ["ann"])
-  expect order(edit state, "elm", ready(at("09:37"), at("08:45"))) == :accept
-  expect host_for(edit state, "ann", "09:37") == "elm"
-  for now in [at("09:37:10"), at("09:39"), at("09:40:10")] {
-    expect order(edit state, "elm", refusing(now, at("08:45"))) == :accept
-    expect order(edit state, "oak", off(now)) == :stop
-  }
-
-  now = at("09:40:11")
-  expect order(edit state, "elm", refusing(now, at("08:45"))) == :accept
-  expect order(edit state, "oak", off(now)) == :prepare
-  view = outlook.survey(state, now, at("23:00"))
-  expect forecast.shortages(view, now, at("23:00")).map(it => it.short_by) == [1]
-  expect view.plan.hosts[0].runs.map(run => run.paid_until) == [at("09:45")]
-  expect order(edit state, "elm", refusing(at("09:42"), at("08:45"))) == :stop
 }
 
 type Minutes = Int where 0 <= it <= 70

@@ -1,6 +1,6 @@
 // One rented host: what its manager and its agent have said about it, and what it has been told.
 // Only this module can change a host's order, so its claims hold for every route.
-part log_offs, starts, proofs/closing
+part closed_hosts, log_offs, starts, proofs/closing
 
 import unicode
 import server/store
@@ -29,15 +29,6 @@ pub type Order =
 pub data Hold { person: Text, team: Text, expires: Moment }
 
 const hold_time = 5m
-
-// Whether a host opens when it's told to accept, going by its reports.
-type Opening =
-  | in_order
-  | awaited(since: Moment)  // Every report from then until the latest refused, and got `accept`.
-  | closed                  // That went on for too long.
-
-// The longest that a host may go on refusing logins, while it's told to accept them.
-const opening_time = 3m
 
 // How long a host has been told to prepare or accept without taking logins, over all its tries.
 data Wait { length: Duration, until: Moment }
@@ -108,9 +99,6 @@ const max_skew = 2m
 pub fn Host.is_silent(self, now: Moment) -> Bool { @report is none or now - @heard_at > silence }
 
 pub fn Host.phase(self) -> Phase { @report?.phase else :off }
-
-// A closed host is up, but won't take logins although it was told to.
-pub fn Host.is_closed(self) -> Bool { @opening is :closed }
 
 // An open host takes logins, and hasn't been told to refuse them.
 pub fn Host.is_open(self) -> Bool {
@@ -226,42 +214,6 @@ pub fn Host.record(edit self, news: Report, now: Moment) -> Rental? {
   })
 
   past
-}
-
-// How one more report moves the wait for a host to take logins.
-pub spec fn opening_follows(before: Host, after: Host) -> Bool {
-  is_waiting = before.is_refusing() and before.order is :accept
-  is_overdue = is_waiting and after.reported_at() - before.waiting_since() > 3m
-  is_closed = after.is_refusing() and (before.is_closed() or is_overdue)
-  is_awaited = after.is_refusing() and is_waiting and not is_closed
-  after.report is not none
-    and (before.report is none or before.reported_at() < after.reported_at())
-    and after.is_closed() == is_closed
-    and (after.opening is :awaited(_)) == is_awaited
-    and (not is_awaited or after.waiting_since() == before.waiting_since())
-}
-
-spec fn Host.is_refusing(self) -> Bool {
-  @report is some(latest) and latest.phase is :ready and not latest.accepts_logins
-}
-
-spec fn Host.reported_at(self) -> Moment {
-  if @report is some(latest) { latest.at } else { Moment.epoch() }
-}
-
-spec fn Host.waiting_since(self) -> Moment {
-  if @opening is :awaited(since) { since } else { @reported_at() }
-}
-
-// The host still has the report before `news`, and the order that answered that one.
-fn Host.opening_after(self, news: Report) -> Opening {
-  if not news.refuses_logins() { return :in_order }
-  if @is_closed() { return :closed }
-  previous = @report else return :in_order
-  if not previous.refuses_logins() or @order is not :accept { return :in_order }
-
-  since = if @opening is :awaited(first) { first } else { previous.at }
-  if news.at - since > opening_time { :closed } else { :awaited(since) }
 }
 
 fn Host.wait_after(self, news: Report, now: Moment) -> Wait? {

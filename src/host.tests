@@ -74,55 +74,6 @@ test "a host that's started by hand gets its paid hour, whatever the agent's clo
   expect oak.order == :prepare
 }
 
-test "a host is closed after more than three minutes by its reports, however late they come" {
-  var oak = Host(settings(2))
-  expect oak.answer(refusing(at("08:55"), at("08:45"))) == :accept
-  _ = oak.record(refusing(at("08:58"), at("08:45")), at("08:59"))
-  expect not oak.is_closed()
-  oak.give_order(false, at("08:59"))
-  _ = oak.record(refusing(at("08:58") + 1us, at("08:45")), at("08:59"))
-  expect oak.is_closed()
-}
-
-// Half are refusals, so that those come in runs.
-type Said = refuses | refuses_with_session | refuses_after_restart | accepts | is_starting | is_off
-type HalfMinutes = Int where 1 <= it <= 8
-data Exchange { after: HalfMinutes, said: Said, is_needed: Bool }
-
-// Looks back over all the reports and their answers, for a wait that ran out and hasn't been
-// undone.
-fn was_closed(history: [(Report, Order)]) -> Bool {
-  opened = history.find_last_where(((news, _)) => news.phase is not :ready or news.accepts_logins)
-  refusals = history[(opened else -1) + 1..]
-  for first in 0..refusals.size {
-    for last in first..refusals.size {
-      was_told = refusals[first..last].all(((_, order)) => order is :accept)
-      if was_told and refusals[last].0.at - refusals[first].0.at > 180s { return true }
-    }
-  }
-
-  false
-}
-
-test "a host is closed just when its whole history says so" (exchanges: List<Exchange>) {
-  var oak = Host(settings(2)), history = List<(Report, Order)>()
-  var started: Moment = at("08:45"), now: Moment = at("09:30")
-  for it in exchanges {
-    now += it.after * 30s
-    if it.said is :refuses_after_restart { started = now }
-    news = match it.said {
-      :refuses | :refuses_after_restart => refusing(now, started)
-      :refuses_with_session => refusing(now, started, ["zed"])
-      :accepts => ready(now, started)
-      :is_starting => starting(now, started)
-      :is_off => off(now)
-    }
-
-    history.push((news, oak.answer(news, it.is_needed)))
-    expect oak.is_closed() == was_closed(history)
-  }
-}
-
 test "a host whose new start the provider hasn't given yet still gets its paid hour" {
   var oak = Host(settings(2))
   gone_off = stopped(at("09:00"), at("07:07"), at("08:05"))

@@ -136,168 +136,6 @@ test "a repeated report never gets an old order to stop" {
   })
 }
 
-test "a spare is started for a host that won't take logins, which stops after its paid hour" {
-  is_restarted = each(false, true)
-  with_server(() => {
-    (oak, elm) = (office_before_nine(), add_host("elm", 2, price: "2"))
-    for now in minutes("08:55", "08:58") {
-      if is_restarted and now == at("08:57") {
-        kill()
-        start([])
-      }
-
-      expect order_for(oak, refusing(now, at("08:45"))) == "accept"
-      expect order_for(elm, off(now)) == "stop" and has_no_shortage()
-      expect hosts_listed_in("closed_hosts") == "[]"
-    }
-
-    expect order_for(oak, refusing(at("08:59"), at("08:45"))) == "accept"
-    expect order_for(elm, off(at("08:59"))) == "prepare"
-    expect hosts_listed_in("closed_hosts") == `["oak"]`
-    expect only_shortage() == (1, some(at("09:09")), 2)
-    expect manager().get("/forecast").json_at("hosts")
-      == `[{"host":"elm","hours":9,"cost":18.0000}]`
-
-    for now in minutes("09:00", "09:08") {
-      expect order_for(oak, refusing(now, at("08:45"))) == "accept"
-      expect order_for(elm, starting(now, at("08:59"))) == "prepare"
-      expect ask_for_session("ann").text_at("error") == "no_room"
-    }
-
-    expect order_for(oak, refusing(at("09:09"), at("08:45"))) == "accept"
-    expect order_for(elm, ready(at("09:09"), at("08:59"))) == "accept"
-    placed = ask_for_session("ann")
-    expect placed.status() == 201 and placed.text_at("host") == "elm"
-
-    for now in minutes("09:10", "09:40") {
-      expect order_for(oak, refusing(now, at("08:45")))
-        == if now < at("09:40") { "accept" } else { "stop" }
-      expect order_for(elm, ready(now, at("08:59"), ["ann"])) == "accept"
-    }
-
-    expect hosts_listed_in("closed_hosts") == `["oak"]`
-    gone_off = stopped(at("09:41"), at("08:45"), at("09:40:30"))
-    expect order_for(oak, gone_off) == "stop" and hosts_listed_in("closed_hosts") == "[]"
-    expect get_costs("00:00", "23:00").json_at("hosts.1")
-      == `{"host":"oak","hours":1,"cost":1.0000}`
-  })
-}
-
-test "a closed host's shift is short until the host takes logins" {
-  with_server(() => {
-    oak = office_before_nine()
-    for now in minutes("08:55", "09:04") {
-      expect order_for(oak, refusing(now, at("08:45"))) == "accept"
-      if now >= at("08:59") { expect only_shortage() == (1, none, 0) }
-    }
-
-    expect order_for(oak, ready(at("09:05"), at("08:45"))) == "accept" and has_no_shortage()
-    expect hosts_listed_in("closed_hosts") == "[]"
-    placed = ask_for_session("ann")
-    expect placed.status() == 201 and placed.text_at("host") == "oak"
-  })
-}
-
-test "someone with a session on a closed host keeps it, and needs no other place" {
-  with_server(() => {
-    (oak, elm) = (office_before_nine(["ann", "bo"]), add_host("elm", 2, price: "2"))
-    for now in minutes("08:55", "08:59") {
-      expect order_for(oak, refusing(now, at("08:45"), ["bo"])) == "accept"
-      expect order_for(elm, off(now)) == if now < at("08:59") { "stop" } else { "prepare" }
-    }
-
-    expect only_shortage() == (1, some(at("09:09")), 2)
-    for now in minutes("09:00", "09:50") {
-      expect order_for(oak, refusing(now, at("08:45"), ["bo"])) == "accept"
-      back = ask_for_session("bo")
-      expect back.status() == 200 and back.text_at("host") == "oak"
-    }
-  })
-}
-
-test "a report that accepts logins begins the wait again" {
-  with_server(() => {
-    (oak, elm) = (office_before_nine(), add_host("elm", 2, price: "2"))
-    for now in minutes("08:55", "09:02") {
-      news = Report { ..ready(now, at("08:45")), accepts_logins: now == at("08:57") }
-      expect order_for(oak, news) == "accept"
-      expect order_for(elm, off(now)) == if now < at("09:02") { "stop" } else { "prepare" }
-    }
-  })
-}
-
-test "a host that refuses logins because it was told to drain isn't closed" {
-  with_server(() => {
-    (oak, elm) = (office_before_nine(starts: "11:00"), add_host("elm", 2, price: "2"))
-    for now in minutes("08:55", "09:30") {
-      expect order_for(oak, refusing(now, at("08:45"), ["zed"])) == "drain"
-      expect order_for(elm, off(now)) == "stop" and hosts_listed_in("closed_hosts") == "[]"
-    }
-  })
-}
-
-test "closed hosts are listed in order, and a silent one is only listed as silent" {
-  with_server(() => {
-    (oak, elm) = (office_before_nine(), add_host("elm", 2, price: "2"))
-    for now in minutes("08:55", "08:59") {
-      for agent in [oak, elm] { _ = order_for(agent, refusing(now, at("08:45"))) }
-    }
-
-    expect hosts_listed_in("closed_hosts") == `["elm","oak"]`
-      and hosts_listed_in("silent_hosts") == "[]"
-    for now in minutes("09:00", "09:03") { _ = order_for(elm, refusing(now, at("08:45"))) }
-    expect hosts_listed_in("closed_hosts") == `["elm"]`
-      and hosts_listed_in("silent_hosts") == `["oak"]`
-
-    // When reports resume after an outage, plans count on every host, but not on its being open.
-    kill()
-    wait_until("09:10")
-    start([])
-    _ = order_for(elm, refusing(at("09:11"), at("08:45")))
-    expect hosts_listed_in("closed_hosts") == `["elm","oak"]`
-      and hosts_listed_in("silent_hosts") == "[]"
-    expect only_shortage() == (1, none, 0)
-  })
-}
-
-// Oak has zed's forgotten session, and its first `accept` was lost. Returns its agent, at 08:54.
-fn after_lost_accept() -> TestClient {
-  oak = office_before_nine(now: "08:49")
-  expect put_host("oak", 4, price: "1").status() == 200
-  for now in [at("08:50"), at("08:54")] {
-    expect order_for(oak, refusing(now, at("07:30"), ["zed"])) == "accept"
-  }
-
-  expect hosts_listed_in("closed_hosts") == `["oak"]`
-  oak
-}
-
-test "a host with a forgotten session can open again, after a lost reply has closed it" {
-  with_server(() => {
-    oak = after_lost_accept()
-    for now in minutes("08:55", "09:00") {
-      expect order_for(oak, ready(now, at("07:30"), ["zed"])) == "accept"
-      expect hosts_listed_in("closed_hosts") == "[]" and has_no_shortage()
-    }
-
-    expect placement_of("ann") == (201, "oak")
-  })
-}
-
-test "a closed host with a session is told to accept, and gets nobody new, until it's retired" {
-  with_server(() => {
-    oak = after_lost_accept()
-    for now in minutes("08:55", "09:10") {
-      expect order_for(oak, refusing(now, at("07:30"), ["zed"])) == "accept"
-    }
-
-    expect hosts_listed_in("closed_hosts") == `["oak"]` and only_shortage() == (1, none, 0)
-    expect ask_for_session("ann").text_at("error") == "no_room"
-    expect put_host("oak", 4, price: "1", retired: true).status() == 200
-    expect order_for(oak, refusing(at("09:11"), at("07:30"), ["zed"])) == "drain"
-  })
-}
-
 // A machine that starts whenever it's told to, and is off again four minutes later.
 data Crasher { agent: TestClient, started: Time? = none }
 
