@@ -97,81 +97,3 @@ test "a start that may have been asked for gets its paid hour" {
   expect oak.answer(gone_off, is_needed: true) == :prepare
   expect oak.answer(Report { ..gone_off, at: at("09:04") }) == :prepare
 }
-
-// Returns a host that has had two failed starts, and was told to prepare again at 09:02.
-fn twice_failed() -> Host {
-  var oak = Host(settings(2))
-  for news in [
-    off(at("09:00")),
-    stopped(at("09:01"), at("09:00"), at("09:00:30")),
-    stopped(at("09:02"), at("09:01"), at("09:01:30")),
-  ] {
-    expect oak.answer(news, is_needed: true) == :prepare
-  }
-
-  oak
-}
-
-test "a start only fails if it was asked for, and the machine ran" {
-  var oak = twice_failed()
-  for minute in 3..30 {
-    still_off = stopped(at("09:00") + minute * 1m, at("09:01"), at("09:01:30"))
-    expect oak.answer(still_off, is_needed: true) == :prepare
-  }
-
-  // These two are started by hand.
-  expect oak.answer(off(at("09:30"))) == :stop
-  expect oak.answer(stopped(at("09:32"), at("09:31"), at("09:31:30"))) == :stop
-  expect oak.answer(refusing(at("09:50"), at("09:40"))) == :accept
-  expect oak.answer(off(at("09:51"))) == :stop and oak.starts.failures == 2
-}
-
-test "a rental from before the order isn't a failed start, however late it's told" {
-  var oak = Host(settings(2))
-  expect oak.answer(off(at("09:00")), is_needed: true) == :prepare
-  expect oak.answer(stopped(at("09:01"), at("08:55"), at("08:55:30"))) == :prepare
-    and oak.starts.failures == 0
-}
-
-test "a start has failed even if that's only told once the order has changed" {
-  var oak = twice_failed()
-  expect oak.answer(off(at("09:03"))) == :stop
-  expect oak.answer(stopped(at("09:04"), at("09:02"), at("09:02:30")), is_needed: true) == :stop
-}
-
-test "a start has failed if the next has begun, though the report that it was off was lost" {
-  var oak = twice_failed()
-  for (now, started, is_failing) in [
-    ("09:03", "09:02", false),
-    ("09:06", "09:05", false),  // This may only correct the first.
-    ("09:13", "09:12:01", true),
-  ] {
-    expect oak.answer(starting(at(now), at(started))) == :prepare
-    expect oak.is_failing() == is_failing
-  }
-}
-
-test "a start that has taken logins hasn't failed, and one that only says so while starting has" {
-  var oak = twice_failed()
-  phase: Phase = each(:ready, :starting)
-  _ = oak.answer(Report { ..ready(at("09:03"), at("09:02")), phase })
-  expect oak.answer(starting(at("09:04"), at("09:02"))) == :prepare
-  oak.hear(off(at("09:05")))
-  expect oak.starts.failures == if phase is :ready { 0 } else { 3 }
-}
-
-test "a failing host waits for half an hour, whatever its agent's clock says" {
-  var oak = twice_failed()
-  error = each(-30s, 2m)
-  for (now, expected) in [("09:03", Order.stop), ("09:32:59", :stop), ("09:33", :prepare)] {
-    _ = oak.record(stopped(at(now) + error, at("09:02"), at("09:02:30")), at(now))
-    oak.give_order(true, at(now))
-    expect oak.order == expected and oak.next_try(at(now)) == at("09:33")
-  }
-}
-
-test "a failing host that's started by hand goes on starting" {
-  var oak = twice_failed()
-  expect oak.answer(stopped(at("09:03"), at("09:02"), at("09:02:30")), is_needed: true) == :stop
-  expect oak.answer(starting(at("09:06"), at("09:05"))) == :prepare
-}

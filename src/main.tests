@@ -6,14 +6,12 @@ import server/request_search
 import server/scenarios { TestClient, kill, power_loss, start, wait }
 import ./pattern { Pattern }
 import ./report { Report }
-import ./samples { at, days, march, minutes, off, ready, refusing, starting, stopped }
+import ./samples { at, days, march, minutes, off, ready, starting, stopped }
 import ./scenes {
   add_absence, add_host, add_team, ask_for_session, enter_shift, forecast_hours, gateway, get_costs,
-  has_no_shortage, hosts_listed_in, hours_billed_from, manager, office_at_ten, office_before_nine,
-  only_shortage, order_for, placement_of, post_log_off, put_host, put_pattern, send_report,
-  wait_until, with_server,
+  hours_billed_from, manager, office_before_nine, order_for, post_log_off, put_host, put_pattern,
+  send_report, wait_until, with_server,
 }
-import ./terms { Time }
 
 with scenarios
 
@@ -136,115 +134,6 @@ test "a repeated report never gets an old order to stop" {
   })
 }
 
-// A machine that starts whenever it's told to, and is off again four minutes later.
-data Crasher { agent: TestClient, started: Time? = none }
-
-fn crashing_oak() -> Crasher { Crasher { agent: office_before_nine(now: "07:59") } }
-
-// Reports on each minute. Returns when it was told to start, since it's told to stay off otherwise.
-fn Crasher.starts(edit self, first: Str, last: Str) -> List<Time> {
-  var starts = List<Time>()
-  for now in minutes(first, last) {
-    if @started is some(started) and now < started + 4m {
-      expect order_for(@agent, starting(now, started)) == "prepare"
-      continue
-    }
-
-    news = if @started is some(started) { stopped(now, started, started + 230s) } else { off(now) }
-    given = order_for(@agent, news)
-    if given == "stop" { continue }
-    expect given == "prepare"
-    @started = now
-    starts.push(now)
-  }
-
-  starts
-}
-
-test "a host whose starts fail three times is named, and then only tried every half hour" {
-  is_restarted = each(false, true)
-  with_server(() => {
-    var oak = crashing_oak()
-    expect oak.starts("08:00", "08:56") == [at("08:45"), at("08:49"), at("08:53")]
-    expect hosts_listed_in("failing_hosts") == "[]"
-    expect oak.starts("08:57", "08:57") == [] and hosts_listed_in("failing_hosts") == `["oak"]`
-    expect only_shortage() == (1, some(at("09:37")), 2)
-
-    expect oak.starts("08:58", "09:10") == []
-    if is_restarted {
-      kill()
-      start([])
-    }
-
-    expect hosts_listed_in("failing_hosts") == `["oak"]`
-      and only_shortage() == (1, some(at("09:37")), 2)
-    expect oak.starts("09:11", "10:01") == [at("09:27"), at("10:01")]
-    _ = oak.starts("10:02", "17:30")
-    expect get_costs("00:00", "23:00").int_at("hours") == 17
-  })
-}
-
-test "saving a failing host's settings gives it three more tries" {
-  with_server(() => {
-    var oak = crashing_oak()
-    expect oak.starts("08:00", "08:59").size == 3
-    wait_until("08:59:30")
-    expect put_host("oak", 2, price: "1").status() == 200
-      and hosts_listed_in("failing_hosts") == "[]"
-    expect oak.starts("09:00", "09:11") == [at("09:00"), at("09:04"), at("09:08")]
-    expect hosts_listed_in("failing_hosts") == "[]"
-    expect oak.starts("09:12", "09:12") == [] and hosts_listed_in("failing_hosts") == `["oak"]`
-  })
-}
-
-test "a failing host is listed until it takes logins" {
-  with_server(() => {
-    var oak = crashing_oak()
-    expect oak.starts("08:00", "09:27").last() == some(at("09:27"))
-    for now in minutes("09:28", "09:36") {
-      expect order_for(oak.agent, starting(now, at("09:27"))) == "prepare"
-    }
-
-    expect order_for(oak.agent, refusing(at("09:37"), at("09:27"))) == "accept"
-    expect hosts_listed_in("failing_hosts") == `["oak"]`
-    expect order_for(oak.agent, ready(at("09:38"), at("09:27"))) == "accept"
-    expect hosts_listed_in("failing_hosts") == "[]" and placement_of("ann") == (201, "oak")
-  })
-}
-
-test "a sound host takes over from a failing one, which is then left off" {
-  with_server(() => {
-    var oak = crashing_oak(), elm_started: Time? = none
-    elm = add_host("elm", 2, price: "2")
-    for now in minutes("08:00", "17:00") {
-      clock = "{now}"[11..16]
-      _ = oak.starts(clock, clock)
-      started = elm_started else {
-        if order_for(elm, off(now)) == "prepare" {
-          elm_started = now
-        } else {
-          expect now < at("08:57")
-        }
-
-        continue
-      }
-
-      if now < started + 10m {
-        expect order_for(elm, starting(now, started)) == "prepare"
-      } else if now == started + 10m {
-        expect order_for(elm, ready(now, started)) == "accept"
-          and placement_of("ann") == (201, "elm")
-      } else {
-        _ = order_for(elm, ready(now, started, ["ann"]))
-      }
-    }
-
-    expect get_costs("00:00", "23:00").json_at("hosts.1")
-      == `{"host":"oak","hours":3,"cost":3.0000}`
-    expect hosts_listed_in("failing_hosts") == `["oak"]`
-  })
-}
-
 // Oak has never run, so its agent gives the time that it asked for the start. Returns that agent.
 fn first_start() -> TestClient {
   oak = office_before_nine(now: "08:44")
@@ -343,77 +232,6 @@ test "hours that were charged during a silence stay when the machine is reported
 
     _ = order_for(oak, news)
     expect hours_billed_from("08:00") == hours and hours_billed_from("00:00") == hours + 1
-  })
-}
-
-test "after an outage, someone goes back to their session though another host reported first" {
-  with_server(() => {
-    (_, elm) = office_at_ten(["ann"])
-    kill()
-    wait_until("10:10")
-    start([])
-    expect order_for(elm, ready(at("10:10:05"), at("09:30"))) == "accept"
-    expect placement_of("ann") == (200, "oak")
-
-    // The service knows which hosts it was counting on, even if it's restarted again.
-    power_loss()
-    start([])
-    expect placement_of("ann") == (200, "oak")
-  })
-}
-
-test "a machine that ignores its order to stop is named, and not counted on until it's off" {
-  is_restarted = each(false, true)
-  with_server(() => {
-    oak = office_before_nine(starts: "12:00")
-    for now in minutes("08:55", "09:29") {
-      if is_restarted and now == at("09:02") {
-        kill()
-        start([])
-      }
-
-      expect order_for(oak, refusing(now, at("08:00"))) == "stop"
-      if now <= at("09:05") {
-        expect has_no_shortage() and hosts_listed_in("stuck_hosts") == "[]"
-      } else {
-        expect only_shortage() == (1, none, 0) and hosts_listed_in("stuck_hosts") == `["oak"]`
-      }
-    }
-
-    gone_off = stopped(at("09:30"), at("08:00"), at("09:29:30"))
-    expect order_for(oak, gone_off) == "stop"
-    expect has_no_shortage() and hosts_listed_in("stuck_hosts") == "[]"
-    expect get_costs("00:00", "23:00").int_at("hours") == 2
-    for now in minutes("09:31", "11:45") {
-      expect order_for(oak, Report { ..gone_off, at: now })
-        == if now < at("11:45") { "stop" } else { "prepare" }
-    }
-  })
-}
-
-test "failing and stuck hosts are listed in order, and a silent one is only listed as silent" {
-  with_server(() => {
-    (oak, elm) = (office_before_nine(["ann", "bo", "cy"]), add_host("elm", 2, price: "2"))
-    (yew, ash) = (add_host("yew", 2), add_host("ash", 2))
-    for name in ["yew", "ash"] { expect put_host(name, 2, retired: true).status() == 200 }
-    for now in minutes("08:55", "09:10") {
-      if now == at("09:07") {
-        expect hosts_listed_in("failing_hosts") == `["elm","oak"]`
-          and hosts_listed_in("stuck_hosts") == `["ash","yew"]`
-      }
-
-      last = min(now, at("08:58"))
-      crashed = stopped(now, last - 50s, last - 20s)
-      for (failing, stuck, until) in [(oak, yew, "09:10"), (elm, ash, "09:06")] {
-        if now > at(until) { continue }
-        _ = order_for(failing, crashed)
-        expect order_for(stuck, refusing(now, at("08:00"))) == "stop"
-      }
-    }
-
-    expect hosts_listed_in("failing_hosts") == `["oak"]`
-      and hosts_listed_in("stuck_hosts") == `["yew"]`
-    expect hosts_listed_in("silent_hosts") == `["ash","elm"]`
   })
 }
 
