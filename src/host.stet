@@ -1,6 +1,6 @@
 // One rented host: what its manager and its agent have said about it, and what it has been told.
 // Only this module can change a host's order, so its claims hold for every route.
-part closed_hosts, log_offs, starts, proofs/closing
+part closed_hosts, log_offs, rentals, starts, proofs/closing, proofs/rental_rules
 
 import unicode
 import server/store
@@ -120,11 +120,6 @@ pub fn Host.has_software(self, needs: Software) -> Bool {
   needs.all(name => latest.software.has(name))
 }
 
-pub fn Host.running_rental(self) -> Rental? {
-  latest = try @rental
-  if latest.is_running { latest } else { none }
-}
-
 // A machine that's shutting down can't be called back.
 pub fn Host.is_stopping(self) -> Bool { @order is :stop and @phase() is not :off }
 
@@ -234,229 +229,6 @@ pub fn Host.overdue(self) -> Overdue? {
   allowed = if @phase() is :ready { @startup() + opening_time } else { @startup() }
   by = wait.length - allowed
   if by > 0s { Overdue { by, at: wait.until } } else { none }
-}
-
-// **A host's latest rental has the provider's times,** whatever the agent's clock says.
-pub spec fn is_billed_as_reported(before: Host, news: Report, now: Moment, after: Host) -> Bool {
-  is_charged_while_on(before, news, now, after)
-    and has_providers_start(before, news, now, after)
-    and has_providers_stop(before, news, after)
-    and leaves_room_for_stop(before, news, now, after)
-    and is_uncharged_while_off(before, after)
-    and keeps_real_stop(before, news, after)
-}
-
-// Once reports that a machine is off have spanned more than ten minutes, its stop is real. A rental
-// with a real stop never runs on, unless the machine was reported back on by then.
-spec fn keeps_real_stop(before: Host, news: Report, after: Host) -> Bool {
-  first_off = if news.phase is :off { some(before.off_since else news.at) } else { none }
-  if after.off_since != first_off { return false }
-  latest = after.rental else return true
-  if is_long_off(before, news) {
-    return latest.earliest_stop is none and not latest.is_running
-  }
-
-  was = before.rental else return true
-  is_revived = was.earliest_stop is none
-    and not was.is_running
-    and latest.is_running
-    and latest.started == was.started
-  not is_revived or (before.back_on_at is some(since) and since <= was.until)
-}
-
-spec fn is_long_off(before: Host, news: Report) -> Bool {
-  news.phase is :off and before.off_since is some(first) and news.at - first > 10m
-}
-
-// When a machine that was off comes on, its charge doesn't reach back past the report that it was
-// off, by more than a provider may lag.
-spec fn is_uncharged_while_off(before: Host, after: Host) -> Bool {
-  latest = after.running_rental() else return true
-  was_on = before.running_rental() is not none or before.back_on_at is not none
-  was_on or latest.started >= before.heard_at - 10m
-}
-
-// The only exception is the ten minutes for which a new start is waited for.
-spec fn is_charged_while_on(before: Host, news: Report, now: Moment, after: Host) -> Bool {
-  is_charged = after.rental is some(latest) and latest.is_running
-  is_awaited = after.back_on_at is some(since)
-    and since == (before.back_on_at else now)
-    and now <= since + 10m
-    and before.running_rental() is none
-  (is_charged or is_awaited) == (news.phase is not :off)
-}
-
-// A later start begins a rental at today's price, unless it corrects the last. Nothing else does,
-// unless a machine has been back on for ten minutes without one.
-spec fn has_providers_start(before: Host, news: Report, now: Moment, after: Host) -> Bool {
-  latest = after.rental else return before.rental is none and news.started_at is none
-  is_begun = news.started_at == latest.started and latest.price == before.settings.hourly_price
-  was = before.rental else return is_begun
-  if news.started_at is some(started)
-      and billing.is_new_start(was, started)
-      and not is_correction(before, was, started) {
-    return is_begun
-  }
-
-  (latest.started == was.started and latest.price == was.price)
-    or (before.back_on_at is some(since) and now > since + 10m and latest.started == since)
-}
-
-// The start is up to ten minutes after the rental's first. The report before had that rental
-// starting, or gave this same time.
-spec fn is_correction(before: Host, was: Rental, started: Moment) -> Bool {
-  started <= was.started + 10m
-    and before.report is some(previous)
-    and ((previous.phase is :starting and was.is_running) or previous.started_at == started)
-}
-
-// A rental ends at the stop that the provider gives for it, unless it was sure to have run longer.
-// Nothing else shortens it.
-spec fn has_providers_stop(before: Host, news: Report, after: Host) -> Bool {
-  latest = after.rental else return news.stopped_at is none
-  stop = if news.stopped_at is some(time)
-      and (time > latest.started or news.started_at == latest.started) {
-    some(time)
-  } else {
-    none
-  }
-
-  if before.rental is some(was) and was.started == latest.started {
-    if stop is some(time) { return latest.until == max(time, was.sure_until()) }
-    return latest.until >= was.until
-  }
-
-  stop is none or latest.until == stop
-}
-
-// A report never takes a rental into the future. It makes it sure up to the provider's times or,
-// while it's running, up to ten minutes ago, and no further unless the machine has long been off.
-spec fn leaves_room_for_stop(before: Host, news: Report, now: Moment, after: Host) -> Bool {
-  latest = after.rental else return true
-  given = max(latest.started, news.stopped_at else news.started_at else latest.started)
-  sure = if latest.is_running { max(given, now - 10m) } else { given }
-  (was_sure, was_until) = if before.rental is some(was) {
-    (was.sure_until(), was.until)
-  } else {
-    (given, given)
-  }
-
-  latest.until <= max(max(given, now), was_until)
-    and (latest.sure_until() <= max(sure, was_sure) or is_long_off(before, news))
-    and (not latest.is_running or latest.sure_until() >= now - 10m)
-}
-
-// Returns the latest rental, the one that it replaces, and the new `back_on_at`.
-fn Host.rentals_after(self, news: Report, now: Moment) -> (Rental?, Rental?, Moment?) {
-  require news.is_possible(now)
-
-  var seen = @rental_seen_in(news, now) else return (@rental, none, none)
-
-  // A provider may go on giving the last start for a while. To take that at its word would charge
-  // for all the time that the machine was off.
-  if seen.is_running
-      and @rental is some(last)
-      and not last.is_running
-      and not last.is_over_by(seen.started) {
-    seen = @presumed_rental(now) else return (last, none, @back_on_at else now)
-  } else if seen.is_running and @was_off_after(seen.started) {
-    // This is a last start too, of a rental that was never reported. Only its first hour is known.
-    missed = Rental { ..seen, until: seen.started, is_running: false, earliest_stop: seen.started }
-    is_over = @report is some(latest) and @has_stayed_off(latest)
-    (current, replaced) =
-      billing.follow(@rental, if is_over { missed.with_real_stop() } else { missed })
-    return (current, replaced, now)
-  }
-
-  (current, replaced) = billing.follow(@rental, seen)
-  (current, replaced, none)
-}
-
-// Returns what a machine that has come back on is taken to be on, once the wait for its start is
-// over. If its last stop was real, there has to have been a new start even so.
-fn Host.presumed_rental(self, now: Moment) -> Rental? {
-  (since, last) = (try @back_on_at, try @rental)
-  if now - since <= billing.max_lag { return none }
-  @seen_on(if last.earliest_stop is none { since } else { last.started }, now)
-}
-
-// Returns the latest rental, and any that's presumed to have followed it. That isn't stored while
-// the agent is silent, so that the provider's times can still replace it.
-pub fn Host.latest_rentals(self, now: Moment) -> List<Rental> {
-  // **The wait for a start ends after ten minutes, even if the agent is silent.**
-  claim if @back_on_at is some(since) and now > since + 10m {
-    @rental is some(last) and is_charged_again(last, since, result)
-  } else {
-    result == if @rental is some(last) { [last] } else { [] }
-  }
-
-  last = @rental else return []
-  (current, replaced) = billing.follow(last, @presumed_rental(now) else return [last])
-  if replaced is some(past) { [past, current] } else { [current] }
-}
-
-// The last rental has gone on throughout, or else it's kept as it was and another began at `since`.
-spec fn is_charged_again(last: Rental, since: Moment, rentals: [Rental]) -> Bool {
-  if last.earliest_stop is none and billing.is_new_start(last, since) {
-    rentals.size == 2
-      and rentals[0] == last
-      and rentals[1].started == since
-      and rentals[1].is_running
-  } else {
-    rentals.size == 1 and rentals[0].continues(last) and rentals[0].is_running
-  }
-}
-
-// Returns the start that a reported one stands for. An agent may give the time that it asked for a
-// start, and then the provider's later one. No report can tell that from a restart, so it's taken
-// for a correction, and stays one while it's repeated.
-fn Host.first_start_for(self, given: Time) -> Time {
-  (previous, last) = (@report else return given, @rental else return given)
-  may_correct = (previous.phase is :starting and last.is_running) or previous.started_at == given
-  if may_correct and 0s < given - last.started <= billing.max_lag { last.started } else { given }
-}
-
-// Returns whether the latest report had the machine off, when a start at this time would have been
-// known.
-fn Host.was_off_after(self, started: Moment) -> Bool {
-  @running_rental() is none and @back_on_at is none and @heard_at - started > billing.max_lag
-}
-
-// Returns whether reports have had the machine off, up to this one, for longer than a provider may
-// lag. Its stop is then real, whether or not the provider gives it.
-fn Host.has_stayed_off(self, news: Report) -> Bool {
-  news.phase is :off and @off_since is some(first) and news.at - first > billing.max_lag
-}
-
-fn Host.seen_on(self, started: Time, now: Moment) -> Rental {
-  Rental {
-    started,
-    until: max(started, now),
-    is_running: true,
-    price: @settings.hourly_price,
-    earliest_stop: max(started, now - billing.max_lag),
-  }
-}
-
-// What's billed goes by the provider's times. Until those come, the report stands in for them.
-fn Host.rental_seen_in(self, news: Report, now: Moment) -> Rental? {
-  require news.is_possible(now)
-
-  if news.started_at is some(given) {
-    started = @first_start_for(given)
-    until = news.stopped_at else return @seen_on(started, now)
-    is_earlier = @rental is some(last) and started < last.started and until <= last.started
-    if not is_earlier {
-      return Rental { started, until, is_running: false, price: @settings.hourly_price }
-    }
-  }
-
-  // The machine is off and the agent doesn't say since when, so it was by this report at the
-  // latest. Of a rental that was only presumed, nothing is sure but its start.
-  presumed = @presumed_rental(now).map(it => @seen_on(it.started, it.started))
-  latest = try (@running_rental() else presumed)
-  until = max(latest.until, min(news.at, now))
-  Rental { ..latest, until, is_running: false, earliest_stop: latest.sure_until() }
 }
 
 // Draining and stopping take a report each, and then the machine has to shut down.
