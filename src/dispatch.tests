@@ -1,3 +1,4 @@
+// Which sound hosts the plan has on. gateway.tests has the tests of `place`.
 import server/saved_state
 import server/scenarios { wait }
 import ./access

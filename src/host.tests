@@ -1,4 +1,34 @@
+// Setting hosts up, taking in their reports, and the orders that are safe to give them.
+import server/scenarios { wait }
 import ./samples { at, off, ready, refusing, settings, starting, stopped }
+import ./scenes { add_host, manager, put_host, send_report, with_server }
+
+test "at most 200 hosts are in service" with scenarios {
+  with_server(() => {
+    for i in 0..200 { expect put_host("host-{i}", 1).status() == 200 }
+    expect put_host("another", 1).text_at("error") == "too_many_hosts"
+    expect put_host("host-0", 1, retired: true).status() == 200
+    expect put_host("another", 1).status() == 200
+  })
+}
+
+test "managers see a host's latest report, and when it has gone silent" with scenarios {
+  with_server(() => {
+    oak = add_host("oak", 2)
+    expect manager().get("/hosts").json_at("hosts.0.silent") == "true"
+    expect send_report(oak, ready(at("09:00:30"), at("08:00"), ["ann"])).status() == 200
+    expect send_report(oak, ready(at("09:00:20"), at("08:00"))).text_at("error") == "stale"
+    expect send_report(oak, off(at("09:10"))).text_at("error") == "wrong_clock"
+    expect send_report(oak, ready(at("09:01"), at("09:02"))).text_at("error") == "impossible"
+    expect send_report(manager(), off(at("09:01"))).status() == 403
+
+    hosts = manager().get("/hosts")
+    expect hosts.json_at("hosts.0.report.sessions") == `["ann"]`
+    expect hosts.json_at("hosts.0.silent") == "false"
+    wait(181s)
+    expect manager().get("/hosts").json_at("hosts.0.silent") == "true"
+  })
+}
 
 fn Host.hear(edit self, news: Report) { _ = @record(news, news.at) }
 
@@ -46,6 +76,19 @@ test "a session that slips in before the drain keeps the host on, even a retired
   expect oak.answer(refusing(at("10:16"), at("08:20"), ["ann"])) == :drain
   expect oak.answer(refusing(at("10:17"), at("08:20"))) == :stop
   expect oak.answer(refusing(at("10:18"), at("08:20"), ["Administrator"])) == :drain
+}
+
+test "a repeated report never gets an old order to stop" with scenarios {
+  with_server(() => {
+    oak = add_host("oak", 2).with_header("idempotency-key", "k")
+    vacant = Report { ..ready(at("09:00"), at("08:03")), accepts_logins: false }
+    expect send_report(oak, vacant).text_at("order") == "stop"
+    expect send_report(oak, Report { ..vacant, at: at("09:00:01"), sessions: ["ann"] })
+        .text_at("order")
+      == "drain"
+    expect send_report(oak, vacant).text_at("error") == "stale"
+    expect manager().get("/hosts").text_at("hosts.0.order") == "drain"
+  })
 }
 
 test "a host that's started by hand gets its paid hour, whatever the agent's clock says" {

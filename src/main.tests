@@ -1,14 +1,13 @@
-// These tests run the real server on a simulated network, disk and clock.
+// Who may call what, and the searches that try every route. Other scenes are filed by subject.
 import json
 import server/access_test { Customer }
 import server/request_search
-import server/scenarios { wait }
+import server/scenarios
 import ./pattern { Pattern }
-import ./report { Report }
-import ./samples { at, days, march, off, ready }
+import ./samples { at, days, march, ready }
 import ./scenes {
   add_absence, add_host, add_team, ask_for_session, enter_shift, gateway, get_costs, manager,
-  post_log_off, put_host, put_pattern, send_report, with_server,
+  post_log_off, put_pattern, send_report, with_server,
 }
 
 with scenarios
@@ -26,43 +25,15 @@ test "a host's key isn't a manager's, and a new key replaces the old" {
   })
 }
 
-test "at most 200 hosts are in service" {
+test "only managers may use patterns and absences" {
   with_server(() => {
-    for i in 0..200 { expect put_host("host-{i}", 1).status() == 200 }
-    expect put_host("another", 1).text_at("error") == "too_many_hosts"
-    expect put_host("host-0", 1, retired: true).status() == 200
-    expect put_host("another", 1).status() == 200
-  })
-}
-
-test "managers see a host's latest report, and when it has gone silent" {
-  with_server(() => {
-    oak = add_host("oak", 2)
-    expect manager().get("/hosts").json_at("hosts.0.silent") == "true"
-    expect send_report(oak, ready(at("09:00:30"), at("08:00"), ["ann"])).status() == 200
-    expect send_report(oak, ready(at("09:00:20"), at("08:00"))).text_at("error") == "stale"
-    expect send_report(oak, off(at("09:10"))).text_at("error") == "wrong_clock"
-    expect send_report(oak, ready(at("09:01"), at("09:02"))).text_at("error") == "impossible"
-    expect send_report(manager(), off(at("09:01"))).status() == 403
-
-    hosts = manager().get("/hosts")
-    expect hosts.json_at("hosts.0.report.sessions") == `["ann"]`
-    expect hosts.json_at("hosts.0.silent") == "false"
-    wait(181s)
-    expect manager().get("/hosts").json_at("hosts.0.silent") == "true"
-  })
-}
-
-test "a repeated report never gets an old order to stop" {
-  with_server(() => {
-    oak = add_host("oak", 2).with_header("idempotency-key", "k")
-    vacant = Report { ..ready(at("09:00"), at("08:03")), accepts_logins: false }
-    expect send_report(oak, vacant).text_at("order") == "stop"
-    expect send_report(oak, Report { ..vacant, at: at("09:00:01"), sessions: ["ann"] })
-        .text_at("order")
-      == "drain"
-    expect send_report(oak, vacant).text_at("error") == "stale"
-    expect manager().get("/hosts").text_at("hosts.0.order") == "drain"
+    for other in [gateway(), add_host("oak", 2)] {
+      expect other.put("/patterns/days", json.encode(days())).status() == 403
+      expect other.post("/absences", "\{}").status() == 403
+      for path in ["/patterns", "/absences"] {
+        expect other.get(path).status() == 403 and other.delete("{path}/days").status() == 403
+      }
+    }
   })
 }
 
@@ -92,18 +63,6 @@ fn set_up_team(name: Str) -> Customer {
 test "each route refuses the other kinds of caller" {
   set_time_limit(5m)
   access_test.run(with_server, set_up_team, [:shared("/*")])
-}
-
-test "only managers may use patterns and absences" {
-  with_server(() => {
-    for other in [gateway(), add_host("oak", 2)] {
-      expect other.put("/patterns/days", json.encode(days())).status() == 403
-      expect other.post("/absences", "\{}").status() == 403
-      for path in ["/patterns", "/absences"] {
-        expect other.get(path).status() == 403 and other.delete("{path}/days").status() == 403
-      }
-    }
-  })
 }
 
 // The search can't guess a time that a report would be accepted at, so dispatch.tests makes those.
