@@ -8,7 +8,8 @@ import ./samples {
 }
 import ./scenes {
   add_host, ask_for_session, get_costs, has_no_shortage, hosts_listed_in, manager,
-  office_before_nine, only_shortage, order_for, placement_of, put_host, wait_until, with_server,
+  office_before_nine, only_shortage, order_for, placement_of, post_log_off, put_host, wait_until,
+  with_server,
 }
 
 test "a spare is started for a host that won't take logins, which stops after its paid hour"
@@ -173,6 +174,19 @@ test "a closed host with a session is told to accept, and gets nobody new, until
     expect ask_for_session("ann").text_at("error") == "no_room"
     expect put_host("oak", 4, price: "1", retired: true).status() == 200
     expect order_for(oak, refusing(at("09:11"), at("07:30"), ["zed"])) == "drain"
+  })
+}
+
+test "a closed host is only drained while its last session is being logged off" with scenarios {
+  with_server(() => {
+    oak = after_lost_accept()
+    wait_until("08:54:30")
+    expect post_log_off("oak", "zed").status() == 204
+    for now in minutes("08:55", "09:00") {
+      expect order_for(oak, refusing(now, at("07:30"), ["zed"]))
+        == if now < at("09:00") { "drain" } else { "accept" }
+      expect hosts_listed_in("closed_hosts") == `["oak"]`
+    }
   })
 }
 

@@ -5,8 +5,8 @@ import ./dispatch { Placement, Refusal, answer, place }
 import ./report { Report }
 import ./samples { add_shift, at, host_for, office, order, ready }
 import ./scenes {
-  add_team, ask_for_session, gateway, manager, office_at_ten, only_shortage, open_office, order_for,
-  placement_of, put_host, send_report, with_server,
+  add_team, ask_for_session, expect_refusal, gateway, manager, office_at_ten, office_before_nine,
+  only_shortage, open_office, order_for, placement_of, put_host, send_report, with_server,
 }
 import ./schedule { Shift, Team }
 import ./state { State }
@@ -175,6 +175,23 @@ test "someone whose host lacks their team's new software goes back to it, until 
 
     upgraded = Report { ..ready(at("10:01"), at("09:30")), software: ["lacerte", "drake"] }
     expect order_for(elm, upgraded) == "accept" and placement_of("ann") == (201, "elm")
+  })
+}
+
+test "a host whose places are lowered keeps its sessions, and takes nobody until one is free"
+    with scenarios {
+  with_server(() => {
+    oak = office_before_nine(now: "09:59")
+    expect put_host("oak", 4, price: "1").status() == 200
+    _ = order_for(oak, ready(at("10:00"), at("08:45"), ["bo", "cy", "di"]))
+    expect put_host("oak", 2, price: "1").status() == 200
+    expect_refusal(ask_for_session("ann"), 409, "no_room")
+    expect placement_of("di") == (200, "oak")
+
+    expect order_for(oak, ready(at("10:01"), at("08:45"), ["bo", "cy"])) == "accept"
+    expect_refusal(ask_for_session("ann"), 409, "no_room")
+    _ = order_for(oak, ready(at("10:02"), at("08:45"), ["bo"]))
+    expect placement_of("ann") == (201, "oak")
   })
 }
 

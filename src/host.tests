@@ -1,7 +1,10 @@
 // Setting hosts up, taking in their reports, and the orders that are safe to give them.
 import server/scenarios { wait }
 import ./samples { at, off, ready, refusing, settings, starting, stopped }
-import ./scenes { add_host, manager, put_host, send_report, with_server }
+import ./scenes {
+  add_host, hosts_listed_in, hours_billed_from, manager, office_before_nine, order_for, put_host,
+  send_report, wait_until, with_server,
+}
 
 test "at most 200 hosts are in service" with scenarios {
   with_server(() => {
@@ -121,4 +124,20 @@ test "a start that may have been asked for gets its paid hour" {
   gone_off = stopped(at("09:03"), at("08:00"), at("08:58"))
   expect oak.answer(gone_off, is_needed: true) == :prepare
   expect oak.answer(Report { ..gone_off, at: at("09:04") }) == :prepare
+}
+
+test "a retired host is only silent, and billed, if it was never reported off" with scenarios {
+  (is_reported_off, silent_hosts, hours) = each((true, "[]", 1), (false, `["oak"]`, 4))
+  with_server(() => {
+    oak = office_before_nine(now: "08:59")
+    wait_until("09:00")
+    expect put_host("oak", 4, price: "1", retired: true).status() == 200
+    expect order_for(oak, refusing(at("09:00"), at("08:45"))) == "stop"
+    if is_reported_off {
+      _ = order_for(oak, stopped(at("09:01"), at("08:45"), at("09:00:30")))
+    }
+
+    wait_until("12:00")
+    expect hosts_listed_in("silent_hosts") == silent_hosts and hours_billed_from("08:00") == hours
+  })
 }

@@ -247,6 +247,25 @@ test "saving or deleting a pattern leaves the shifts that have started or were c
   })
 }
 
+test "a shift that's put back just as it was has still been changed by hand" with scenarios {
+  with_returns_team(() => {
+    weekly = Pattern {
+      ..days(),
+      people: ["bo"],
+      weekdays: [:tue, :wed],
+      zone: "UTC",
+      first_day: date("2027-03-02"),
+      last_day: date("2027-03-03"),
+    }
+
+    _ = save_days(weekly)
+    unchanged = shift_json("returns", march(2, "09:00"), march(2, "17:00"), ["bo"])
+    expect manager().put(shift_path(0), unchanged).status() == 200
+    expect save_days(Pattern { ..weekly, ends: "18:00" }) == `["2027-03-02"]`
+    expect shift_times() == in_march([2], "09:00", "17:00") + in_march([3], "09:00", "18:00")
+  })
+}
+
 test "a change by hand outlasts a restart, and its day's being dropped and taken up again"
     with scenarios {
   with_returns_team(() => {

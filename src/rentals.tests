@@ -5,8 +5,8 @@ import ./forecast
 import ./outlook
 import ./samples { add_shift, at, minutes, off, office, order, ready, settings, starting, stopped }
 import ./scenes {
-  forecast_hours, hours_billed_from, manager, office_before_nine, order_for, wait_until,
-  with_server,
+  forecast_hours, get_costs, hours_billed_from, manager, office_before_nine, order_for, put_host,
+  wait_until, with_server,
 }
 import ./state { State }
 
@@ -373,6 +373,31 @@ test "the bill goes by the provider's times when a silent agent comes back with 
     expect hours_billed_from("08:00") == 9 and has_hour_at("08:46")
     _ = order_for(oak, news)
     expect hours_billed_from("08:00") == hours and has_hour_at("08:45:20")
+  })
+}
+
+test "a presumed rental is dropped if its agent comes back with a much later start" with scenarios {
+  with_server(() => {
+    oak = silent_after_start()
+    wait_until("17:00")
+    expect hours_billed_from("08:00") == 9
+    _ = order_for(oak, ready(at("17:01"), at("16:30")))
+    expect hours_billed_from("08:00") == 1
+  })
+}
+
+test "a presumed rental has its host's current price until the agent is heard" with scenarios {
+  with_server(() => {
+    oak = silent_after_start()
+    wait_until("12:00")
+    expect hours_billed_from("08:00") == 4
+    expect get_costs("08:00", "23:59").json_at("cost") == "4.0000"
+    expect put_host("oak", 4, price: "2").status() == 200
+    expect get_costs("08:00", "23:59").json_at("cost") == "8.0000"
+
+    _ = order_for(oak, ready(at("12:01"), at("08:45:20")))
+    expect put_host("oak", 4, price: "3").status() == 200
+    expect get_costs("08:00", "23:59").json_at("cost") == "8.0000"
   })
 }
 
