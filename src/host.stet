@@ -181,21 +181,21 @@ pub fn Host.record(edit self, news: Report, now: Moment) -> Rental? {
   if (news.at - now).abs() > max_skew { fail BadReport.wrong_clock }
   if @report is some(latest) and news.at <= latest.at { fail BadReport.stale }
 
-  (rental, past, back_on_at) = @rentals_after(news, now)
+  RentalUpdate { latest: rental, replaced, back_on_at, off_since } = @rentals_after(news, now)
   opening = @opening_after(news)
-  starts = @starts_after(news, past is not none and @running_rental() is not none, now)
+  starts = @starts_after(news, replaced is not none and @running_rental() is not none, now)
   @wait = @wait_after(news, now)
   @log_offs = @log_offs_after(news, now)
   @told_to_stop_at = if @is_stopping() { @told_to_stop_at else @report?.at } else { none }
 
   // An order to stop lapses if the machine has been started again since, or is in use after all.
-  is_new_start = news.phase is not :off and (@phase() is :off or past is not none)
+  is_new_start = news.phase is not :off and (@phase() is :off or replaced is not none)
   if @order is :stop and (is_new_start or not news.is_vacant()) { @order = :drain }
 
   // An order to prepare lapses too, so that no plan takes a paused host for one that's starting.
   if @order is :prepare and starts.forbid_start(news) { @order = :drain }
-  @rental = if @has_stayed_off(news) { rental.map(last => last.with_real_stop()) } else { rental }
-  @off_since = if news.phase is :off { @off_since else news.at } else { none }
+  @rental = rental
+  @off_since = off_since
   @back_on_at = back_on_at
   @report = news
   @heard_at = now
@@ -208,7 +208,7 @@ pub fn Host.record(edit self, news: Report, now: Moment) -> Rental? {
     news.phase is not :off and not arrived.has(hold.person) and hold.expires > min(news.at, now)
   })
 
-  past
+  replaced
 }
 
 fn Host.wait_after(self, news: Report, now: Moment) -> Wait? {
