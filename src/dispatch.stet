@@ -218,7 +218,7 @@ spec fn has_session(state: State, name: Str, person: Str, now: Moment) -> Bool {
   state.hosts.row(name) is some(machine)
     and machine.phase() is not :off
     and machine.sessions().has(person)
-    and (not machine.is_silent(now) or state.trusts_sessions(machine, now))
+    and (not machine.is_silent(now) or state.outages.trusts_sessions(machine, now))
 }
 
 spec fn is_equipped(state: State, name: Str, shift: Staffing) -> Bool {
@@ -251,10 +251,12 @@ fn hosts_to_return_to(state: State, view: Outlook, person: Str, now: Moment) -> 
   var found = List<Size>()
   for at, machine in view.machines {
     invariant every i, it in view.machines[..at] {
-      found.has(i) or not (state.trusts_sessions(it, now) and it.sessions().has(person))
+      found.has(i) or not (state.outages.trusts_sessions(it, now) and it.sessions().has(person))
     }
 
-    if state.trusts_sessions(machine, now) and machine.sessions().has(person) { found.push(at) }
+    if state.outages.trusts_sessions(machine, now) and machine.sessions().has(person) {
+      found.push(at)
+    }
   }
 
   found.sorted_by(at => view.machines[at].is_silent(now))

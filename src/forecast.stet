@@ -37,7 +37,7 @@ pub fn faults(state: State, now: Moment) -> Faults {
 
   var found = Faults {}
   for (name, machine) in state.hosts.all().to_list() {
-    if state.is_in_touch(machine, now) {
+    if state.outages.is_in_touch(machine, now) {
       if machine.is_closed() { found.closed_hosts.push(name) }
       if machine.is_failing() { found.failing_hosts.push(name) }
       if machine.is_stuck() { found.stuck_hosts.push(name) }

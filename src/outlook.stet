@@ -48,7 +48,7 @@ pub fn survey(state: State, now: Moment, horizon: Moment) -> Outlook {
         and not machine.is_closed()
         and not machine.is_stuck()
         and not machine.settings.is_retired
-        and state.is_in_touch(machine, now)
+        and state.outages.is_in_touch(machine, now)
     }
   }
 
@@ -115,15 +115,16 @@ pub fn survey(state: State, now: Moment, horizon: Moment) -> Outlook {
   for done, (name, machine) in rows {
     invariant hosts.size == done
     invariant every at, it in machines[..done] {
-      hosts[at].name == rows[at].0 and is_supply_of(hosts[at], it, state.is_in_touch(it, now))
+      hosts[at].name == rows[at].0
+        and is_supply_of(hosts[at], it, state.outages.is_in_touch(it, now))
     }
 
     invariant every at, it in machines[..done] { is_idle_if_spare(hosts[at], it, now) }
     invariant every at, it in machines[..done] {
-      is_offered_at_once(hosts[at], it, state.is_in_touch(it, now), now)
+      is_offered_at_once(hosts[at], it, state.outages.is_in_touch(it, now), now)
     }
 
-    hosts.push(supply(name, machine, state.is_in_touch(machine, now), duties, stays, now))
+    hosts.push(supply(name, machine, state.outages.is_in_touch(machine, now), duties, stays, now))
   }
 
   demands = shifts.filter_map(((id, shift)) => {
@@ -157,7 +158,7 @@ spec fn Outlook.is_left_off(self, at: Int, state: State, demand: Demand, now: Mo
   @machines.get(at) is some(machine)
     and @plan.hosts.get(at) is some(planned)
     and planned.runs.is_empty()
-    and is_free_to_start(machine, state.is_in_touch(machine, now), now)
+    and is_free_to_start(machine, state.outages.is_in_touch(machine, now), now)
     and now + machine.startup() < demand.ends
 }
 
@@ -186,7 +187,7 @@ spec fn count_unplaced(shift: Staffing, state: State, machines: [Host], now: Mom
 spec fn has_place(person: Str, state: State, machines: [Host], now: Moment) -> Bool {
   opaque
   any machine in machines {
-    state.is_in_touch(machine, now)
+    state.outages.is_in_touch(machine, now)
       and (machine.lasting_sessions(now).has(person)
         or (not machine.is_closed() and any hold in machine.holds { hold.person == person }))
   }
@@ -400,7 +401,7 @@ fn stays_at(
 
   var stays = Map<Text, Stay>()
   for at, machine in machines {
-    if not state.is_in_touch(machine, now) { continue }
+    if not state.outages.is_in_touch(machine, now) { continue }
     for person in expected_users(machine, now) {
       until = expected_finish(duties.get(person), now)
       stays.get_or_insert(person, Stay { hosts: [], until }).hosts.push(at)

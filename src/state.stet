@@ -7,6 +7,7 @@ import ./absence { Absence, Leave }
 import ./access
 import ./billing { Rental }
 import ./host { Host }
+import ./outages { Outages }
 import ./pattern { Pattern }
 import ./report { Report }
 import ./schedule { Shift, Staffing, Team }
@@ -32,19 +33,13 @@ pub type State {
   // manager deletes, so that its day gets no other.
   pub origins: store.Table<Text, Origin, store.InMemory, OriginIndexes> = store.Table(),
 
-  last_report_at: Moment = Moment.epoch(),  // from any host
-  hearing_since: Moment = Moment.epoch(),   // when reports last resumed after all had been silent
-  lull: Lull? = none,                       // the latest
-  outage_began: Moment = Moment.epoch(),    // the last report before `hearing_since`
+  pub readonly outages: Outages = Outages(),
 }
 
 // `day` is the local date on which the pattern started the shift.
 pub data Origin { pattern: Text, day: Date, is_changed_by_hand: Bool = false }
 
-// A time for which no host was heard, from when every one of them was overdue.
-data Lull { from: Moment, until: Moment }
-
-pub State is store.Tables
+pub State is store.Tables { outages as store.flat }
 
 pub fn State.new() -> State { State {} }
 
@@ -285,51 +280,7 @@ pub fn State.record_report(edit self, name: Str, news: Report, now: Moment) {
   var machine = @hosts.get(name) else panic("a host is never removed")
   if machine.record(news, now) is some(past) { @past_rentals.insert((name, past.started), past) }
   @hosts.put(name, machine)
-
-  if now - @last_report_at > host.silence {
-    @outage_began = @last_report_at
-    @hearing_since = now
-  }
-
-  all_due_at = @last_report_at + host.report_interval
-  if now > all_due_at { @lull = Lull { from: all_due_at, until: now } }
-  @last_report_at = now
-}
-
-// Returns whether a plan may count on a host. After an outage of the service, every host is silent
-// until its next report, and the first to be heard mustn't be started to replace all the rest.
-pub fn State.is_in_touch(self, machine: Host, now: Moment) -> Bool {
-  claim if machine.report is not none and now - machine.heard_at <= 3m { result }
-
-  // Any other is only counted on just after reports have resumed.
-  claim if result and machine.is_silent(now) {
-    machine.report is not none
-      and (now - @hearing_since <= 3m or (@lull is some(lull) and now - lull.until <= 3m))
-  }
-
-  if machine.report is none { return false }
-  if now - @hearing_since <= host.silence { return true }
-
-  // An outage that's too short to silence every host still silences those heard longest ago.
-  excused = if @lull is some(lull) and machine.heard_at < lull.from < lull.until {
-    lull.until - lull.from
-  } else {
-    0s
-  }
-
-  now - machine.heard_at - excused <= host.silence
-}
-
-// Returns whether people are sent back to their sessions on a host. Just after an outage, plans
-// count even on a host that had died before it, and nobody should be sent there.
-pub fn State.trusts_sessions(self, machine: Host, now: Moment) -> Bool {
-  claim result
-    == (machine.report is not none
-      and (now - machine.heard_at <= 3m
-        or (@is_in_touch(machine, now) and @outage_began - machine.heard_at <= 3m)))
-
-  not machine.is_silent(now)
-    or (@is_in_touch(machine, now) and not machine.is_silent(@outage_began))
+  @outages.note_report(now)
 }
 
 pub fn State.software_of(self, team: Str) -> Software {
@@ -354,10 +305,7 @@ pub State is saved_state.Stored {
       absences,
       patterns,
       origins,
-      last_report_at: _,
-      hearing_since: _,
-      lull: _,
-      outage_began: _,
+      outages: _,
     } = after
 
     same_schedule = teams.all_changes(before.teams, (_, _, _) => false)
