@@ -2,10 +2,10 @@
 // when it's saved.
 import ./host { Hold, Host, Order }
 import ./outlook { Duty, Outlook }
-import ./planner { Booking }
 import ./report { Report }
 import ./schedule { Staffing }
 import ./state { State }
+import ./supply { Booking }
 import ./terms { Software, is_time }
 
 // Takes in a host's report, and returns the host with the order that answers it.

@@ -2,8 +2,9 @@
 import json { Json }
 import ./billing { Rental }
 import ./outlook { Outlook }
-import ./planner { Demand }
+import ./planner
 import ./state { State }
+import ./supply { Demand }
 
 // Returns each host's rentals, as they'll be if the plan is followed.
 pub fn planned_rentals(view: Outlook) -> List<(Text, List<Rental>)> {

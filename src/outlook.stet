@@ -4,10 +4,11 @@
 part proofs/outlook
 
 import ./host { Host }
-import ./planner { Demand, Plan, Pools, Run, Supply }
+import ./planner { Plan, Pools }
 import ./room { Wish }
 import ./schedule { Staffing }
 import ./state { State }
+import ./supply { Demand, Run, Supply }
 import ./terms { Name, is_time }
 
 // The longest that something overdue is expected to go on for.
@@ -124,7 +125,8 @@ pub fn survey(state: State, now: Moment, horizon: Moment) -> Outlook {
       is_offered_at_once(hosts[at], it, state.outages.is_in_touch(it, now), now)
     }
 
-    hosts.push(supply(name, machine, state.outages.is_in_touch(machine, now), duties, stays, now))
+    is_in_touch = state.outages.is_in_touch(machine, now)
+    hosts.push(supply_of(name, machine, is_in_touch, duties, stays, now))
   }
 
   demands = shifts.filter_map(((id, shift)) => {
@@ -433,7 +435,7 @@ fn count_placed(shift: Staffing, pool: [Size], stays: Map<Text, Stay>) -> Size {
   shift.people.count(person => stays.get(person) is some(stay) and stay.serves(shift, pool))
 }
 
-fn supply(
+fn supply_of(
   name: Str,
   machine: Host,
   is_in_touch: Bool,
@@ -486,7 +488,7 @@ fn supply(
     startup: machine.startup(),
     free_at,
     earliest_start: if machine.is_stopping() {
-      max(now + planner.shutdown, next_try)
+      max(now + supply.shutdown, next_try)
     } else {
       next_try
     },

@@ -1,3 +1,4 @@
+import ./billing { Price }
 import ./samples { at }
 
 fn stopped(name: Str, places: Size, price: Price = 1) -> Supply {
@@ -19,15 +20,15 @@ fn Plan.hosts_of(self, shift_name: Str) -> List<Text> {
   @bookings_of(shift_name).map(booking => "{booking.people} on {@hosts[booking.host].name}")
 }
 
-fn Supply.paid_for(self) -> List<(Moment, Moment)> {
-  @runs.map(run => (run.started, run.paid_until))
+fn paid_for(host: Supply) -> List<(Moment, Moment)> {
+  host.runs.map(run => (run.started, run.paid_until))
 }
 
 test "the cheapest hosts are started, in time for the shift" {
   hosts = [stopped("dear", 4, price: 3), stopped("oak", 4), stopped("elm", 4, price: 2)]
   day = plan_day(hosts, [shift("day", "09:00", "17:00", 6)])
   expect day.hosts_of("day") == ["4 on oak", "2 on elm"]
-  expect day.hosts[1].paid_for() == [(at("08:45"), at("17:45"))] and day.hosts[0].runs.is_empty()
+  expect paid_for(day.hosts[1]) == [(at("08:45"), at("17:45"))] and day.hosts[0].runs.is_empty()
 }
 
 test "one large host is started where that's cheaper than two small ones" {
@@ -77,7 +78,7 @@ test "a host stays on through a gap that's paid for, and stops for a longer one"
     ],
   )
 
-  expect day.hosts[0].paid_for() == [(at("08:45"), at("11:45")), (at("14:45"), at("15:45"))]
+  expect paid_for(day.hosts[0]) == [(at("08:45"), at("11:45")), (at("14:45"), at("15:45"))]
 }
 
 test "a place passes straight on to the next shift, and those who don't fit wait for one" {

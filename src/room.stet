@@ -4,7 +4,7 @@
 // Each moment is judged by itself, as if people could change hosts. So this misses a place that's
 // only needed because they can't.
 import bitset { BitSet }
-import ./planner { Supply }
+import ./supply { Supply }
 
 // The people of one shift who lack a place, and the hosts that have their software.
 pub data Rival { pool: read BitSet, starts: Moment, ends: Moment, people: Size }
