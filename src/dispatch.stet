@@ -293,7 +293,7 @@ fn choose_host(view: Outlook, person: Str, duty: Duty, needs: Software, now: Mom
     (turn, view.plan.hosts[at].finish_gap(now, duty.ends))
   })
 
-  view.first_spare(open, duty, now) else open.first()
+  view.least_harmful(open, duty, now) else open.first()
 }
 
 // Returns whether a booking's host has a free place besides those that are kept for earlier ones.

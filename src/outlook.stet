@@ -233,31 +233,19 @@ pub fn Outlook.needs(self, name: Str, now: Moment) -> Bool {
     or @machines[at].lasting_sessions(now).any(person => @duty_of(person, now) is not none)
 }
 
-// A host that isn't open needs a report to get its order, and another to say that it has opened.
-const time_to_open = 2 * host.report_interval
-
 // Returns the first of these open hosts where a newcomer would keep no other shift waiting. Failing
 // that, it's the first where they'd only be kept waiting for a host to open, or else to start.
-pub fn Outlook.first_spare(self, open: [Size], duty: Duty, now: Moment) -> Size? {
+pub fn Outlook.least_harmful(self, open: [Size], duty: Duty, now: Moment) -> Size? {
   claim if result is some(at) { open.has(at) }
 
   pools = planner.as_sets(@pools)
-  overlapping = @demands.filter(it => it.people > 0 and it.starts < duty.ends)
-  rivals = planner.rivals_of(duty.team, overlapping, pools).flat_map(team => team)
-  wishes = open.map(at => Wish { host: at, from: now, people: 1 })
-
-  ready_at = @unbooked.map(it => it.ready_at())
-  open_at = List.filled_by(ready_at.size, at => {
-    if @machines[at].is_open() { now } else { ready_at[at] + time_to_open }
-  })
-
-  for usable_at in [open_at, ready_at, List.filled(ready_at.size, now)] {
-    if room.first_spare(copy wishes, rivals, @unbooked, usable_at) is some(wish) {
-      return wish.host
-    }
-  }
-
-  none
+  overlapping = @demands.filter(it => it.starts < duty.ends)
+  rivals = room.rivals_of(duty.team, overlapping, pools)
+  rivals.least_harmful(@unbooked, _ => open.map(at => Wish {
+    host: at,
+    from: now,
+    people: 1,
+  }))?.host
 }
 
 // `shifts` is in the order that they start, and nobody is on two at once.
@@ -494,6 +482,7 @@ fn supply_of(
     },
     runs,
     overdue: machine.overdue(),
+    is_open: machine.is_open(),
   }
 }
 

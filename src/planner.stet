@@ -4,7 +4,7 @@
 // agree with each other and with the latest reports. It only proposes: host.stet decides what's
 // safe.
 import bitset { BitSet }
-import ./room { Rival, Wish }
+import ./room { Rival, Rivals, Wish }
 import ./supply { Booking, Demand, Offer, Supply }
 
 // The longest that people are planned to wait, so as to leave a place for another team.
@@ -107,7 +107,12 @@ pub fn plan(
     if demand.starts >= until { break }
     later = queue[turn + 1..]
     overlapping = later[..later.partition_point(other => other.starts < demand.ends)]
-    rivals = if demand.people > 0 { rivals_of(demand.team, overlapping, pool_sets) } else { [] }
+    rivals = if demand.people > 0 {
+      room.rivals_of(demand.team, overlapping, pool_sets)
+    } else {
+      Rivals {}
+    }
+
     made = book(edit hosts, pool_of(pools, demand.team), rivals, demand, now)
     bookings.get_or_insert(demand.shift, []).append(made)
   }
@@ -178,7 +183,7 @@ pub fn pool_of(pools: Pools, team: Str) -> [Size] {
 fn book(
   edit hosts: List<Supply>,
   pool: [Size],
-  rivals: [List<Rival>],
+  rivals: Rivals,
   demand: Demand,
   now: Moment,
 ) -> List<Booking> {
@@ -211,7 +216,6 @@ fn book(
   }
 
   var spare = spare_places(hosts, pool, rivals, demand, now)
-  all_rivals = rivals.flat_map(team => team.filter(rival => rival.people > 0))
   var made = List<Booking>(), left = demand.people, none_spare_at: Moment? = none
   while left > 0 {
     invariant 0 <= left <= demand.people
@@ -220,11 +224,11 @@ fn book(
     wanted = next_offer(hosts, pool, spare, demand, left, now) else break
 
     // Each booking only leaves less room, so a search that has failed isn't repeated.
-    is_hopeless = all_rivals.is_empty() or none_spare_at == wanted.booking.from
+    is_hopeless = rivals.unplaced.is_empty() or none_spare_at == wanted.booking.from
     spared = if is_hopeless {
       none
     } else {
-      give_way(wanted, hosts, pool, all_rivals, demand, left, now)
+      give_way(wanted, hosts, pool, rivals, demand, left, now)
     }
 
     if spared is none { none_spare_at = wanted.booking.from }
@@ -275,7 +279,7 @@ fn give_way(
   wanted: Offer,
   hosts: [Supply],
   pool: [Size],
-  rivals: [Rival],
+  rivals: Rivals,
   demand: Demand,
   left: Size,
   now: Moment,
@@ -285,23 +289,22 @@ fn give_way(
 
   claim if result is some(offer) { offer.is_open_to(demand, left, hosts, pool, now) }
 
+  // The wanted offer usually does no harm, and then the others needn't be ranked.
+  harmless = rivals.first_unneeded([wish_for(wanted)], hosts, :opening)
   soon = wanted.booking.from
-  ready_at = hosts.map(host => host.ready_at())
-  var spared = room.first_spare([wish_for(wanted)], rivals, hosts, ready_at)
-  if spared is none {
-    spared =
-      room.first_spare(wishes_by(soon, hosts, pool, demand, left, now), rivals, hosts, ready_at)
-  }
+  found = harmless else rivals.least_harmful(hosts, allowed => match allowed {
+    :nothing => []  // Plans go by when a machine is ready, and leave its opening to the gateway.
+    :opening => wishes_by(soon, hosts, pool, demand, left, now)
+    :startup => {
+      // With no later offers to try and no host still to start, this would repeat the last step.
+      if soon >= now + patience and hosts.all(host => host.ready_at() <= soon) { return [] }
 
-  // To keep a rival waiting for a start is better than to leave it no place, and only that is worth
-  // a wait of this shift's own.
-  if spared is none and (soon < now + patience or ready_at.any(time => time > soon)) {
-    others = wishes_by(max(soon, now + patience), hosts, pool, demand, left, now)
-    spared =
-      room.first_spare([wish_for(wanted)] + others, rivals, hosts, List.filled(hosts.size, now))
-  }
+      // Only to save a rival from having no place is worth a wait of this shift's own.
+      [wish_for(wanted)] + wishes_by(max(soon, now + patience), hosts, pool, demand, left, now)
+    }
+  })
 
-  Wish { host, people, .. } = try spared
+  Wish { host, people, .. } = try found
   hosts[host].offer(host, demand, people, now)
 }
 
@@ -350,34 +353,17 @@ pub fn as_sets(pools: Pools) -> Map<Text, BitSet> {
   Map.of_pairs(pools.map((team, pool) => (copy team, BitSet.of(pool))))
 }
 
-// Returns, team by team, those of the `overlapping` shifts that can't use all of this team's hosts.
-// To any other, it makes no difference which place is taken.
-pub fn rivals_of(team: Str, overlapping: [Demand], pools: Map<Text, BitSet>) -> List<List<Rival>> {
-  from pools, overlapping
-
-  ours = pools.get(team) else panic("every team has a pool")
-  var rivals = Map<Str, List<Rival>>()
-  for other in overlapping {
-    pool = pools.get(other.team) else panic("every team has a pool")
-    if pool.has_all(ours) { continue }
-    rivals.get_or_insert(other.team, [])
-      .push(Rival { pool, starts: other.starts, ends: other.ends, people: other.people })
-  }
-
-  rivals.values()
-}
-
 // Returns how many places on each host a shift can take, and still leave each rival team places of
 // its own throughout. That's only a first choice, since teams can take turns or move over.
 fn spare_places(
   hosts: [Supply],
   ours: [Size],
-  rivals: [List<Rival>],
+  rivals: Rivals,
   demand: Demand,
   now: Moment,
 ) -> List<Size> {
   var spare: List<Size> = hosts.map(host => host.free_at.size)
-  from = rivals.map(team => max(team[0].starts, now)).min() else return spare
+  from = rivals.by_team.map(team => max(team[0].starts, now)).min() else return spare
   var free = hosts.map(host => host.places_free_by(from))
 
   // They're given the hosts that this shift would miss least.
@@ -388,7 +374,7 @@ fn spare_places(
   }
 
   by_appeal = List.filled_by(hosts.size, at => Size(at)).sorted_by(at => appeal[at])
-  for team in rivals.sorted_by(team => team[0].pool.count()) {
+  for team in rivals.by_team.sorted_by(team => team[0].pool.count()) {
     var left = most_at_once(team)
     for at in by_appeal {
       if left == 0 { break }

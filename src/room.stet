@@ -4,10 +4,36 @@
 // Each moment is judged by itself, as if people could change hosts. So this misses a place that's
 // only needed because they can't.
 import bitset { BitSet }
-import ./supply { Supply }
+import ./host { report_interval }
+import ./supply { Demand, Supply }
 
 // The people of one shift who lack a place, and the hosts that have their software.
 pub data Rival { pool: read BitSet, starts: Moment, ends: Moment, people: Size }
+
+// The shifts that compete with one team's for places.
+pub data Rivals {
+  by_team: List<List<Rival>> = [],
+  unplaced: List<Rival> = [],  // the same, without those whose people all have places
+}
+
+// Returns those of the `overlapping` shifts that can't use all of this team's hosts. To any other,
+// it makes no difference which place is taken.
+pub fn rivals_of(team: Str, overlapping: [Demand], pools: Map<Text, BitSet>) -> Rivals {
+  from pools, overlapping
+
+  ours = pools.get(team) else panic("every team has a pool")
+  var found = Map<Str, List<Rival>>()
+  for other in overlapping {
+    pool = pools.get(other.team) else panic("every team has a pool")
+    if pool.has_all(ours) { continue }
+    found.get_or_insert(other.team, [])
+      .push(Rival { pool, starts: other.starts, ends: other.ends, people: other.people })
+  }
+
+  by_team = found.values()
+  unplaced = by_team.flat_map(shifts => shifts.filter(rival => rival.people > 0))
+  Rivals { by_team, unplaced }
+}
 
 // Someone would like these places from a time, until after all of the rivals have started.
 pub data Wish { host: Size, from: Moment, people: Size }
@@ -16,13 +42,43 @@ pub spec fn Wish.is_part_of(self, wishes: [Wish]) -> Bool {
   any it in wishes { it.host == @host and @people <= it.people }
 }
 
-// Returns the first wish that the rivals can spare a place for, cut down to what they can spare.
-// None of them then has to go without, or to wait for a host's time in `usable_at`.
-pub fn first_spare(
-  take wishes: List<Wish>,
-  rivals: [Rival],
+// The most that a rival may be left to wait for, so that someone else can have a place. The cases
+// go from the least harm to the most.
+pub type AllowedWait = nothing | opening | startup
+
+// A host that isn't open needs a report to get its order, and another to say that it has opened.
+const time_to_open = 2 * report_interval
+
+// Returns when a host begins to count as room for a rival, or none if it always does.
+fn AllowedWait.counts_from(self, host: Supply) -> Moment? {
+  match self {
+    :nothing => if host.is_open { none } else { host.ready_at() + time_to_open }
+    :opening => host.ready_at()
+    :startup => none
+  }
+}
+
+// Returns the first wish that leaves the rivals the least wait, cut down to the places that do.
+// It's none if each would leave one of them no place at all. `wishes_for` gives those to try at
+// each step, best first.
+pub fn Rivals.least_harmful(
+  self,
   hosts: [Supply],
-  usable_at: [Moment],
+  wishes_for: fn(AllowedWait) -> List<Wish>,
+) -> Wish? {
+  for allowed in AllowedWait.all {
+    if @first_unneeded(wishes_for(allowed), hosts, allowed) is some(wish) { return wish }
+  }
+
+  none
+}
+
+// Returns the first wish that has a place which the rivals can do without, cut down to such places.
+pub fn Rivals.first_unneeded(
+  self,
+  take wishes: List<Wish>,
+  hosts: [Supply],
+  allowed: AllowedWait,
 ) -> Wish? {
   claim if result is some(wish) { wish.is_part_of(old wishes) }
 
@@ -30,19 +86,23 @@ pub fn first_spare(
     invariant every wish in wishes { wish.is_part_of(old wishes) }
 
     wished = wishes.size
-    cut_down(edit wishes, rivals, hosts, from)
+    cut_down(edit wishes, @unplaced, hosts, from)
 
-    // They're seated again without the hosts that they'd have to wait for.
-    late = List.filled_by(hosts.size, host => Size(host)).filter(host => usable_at[host] > from)
+    // They're seated again without the hosts that they'd have to wait too long for.
+    var late = List<(Size, Moment)>()
+    for host, offered in hosts {
+      if allowed.counts_from(offered) is some(time) and time > from { late.push((host, time)) }
+    }
+
     if not late.is_empty() {
-      var pools = rivals.map(rival => copy rival.pool)
-      for i, rival in rivals {
-        for host in late {
-          if usable_at[host] > rival.starts { pools[i].remove(host) }
+      var pools = @unplaced.map(rival => copy rival.pool)
+      for i, rival in @unplaced {
+        for (host, time) in late {
+          if time > rival.starts { pools[i].remove(host) }
         }
       }
 
-      on_time = List.filled_by(rivals.size, i => Rival { ..rivals[i], pool: pools[i] })
+      on_time = List.filled_by(pools.size, i => Rival { ..@unplaced[i], pool: pools[i] })
       cut_down(edit wishes, on_time, hosts, from)
     }
 
@@ -53,7 +113,7 @@ pub fn first_spare(
   none
 }
 
-// Goes through the moments from `from` on, and cuts the first wish down to what can be spared at
+// Goes through the moments from `from` on, and cuts the first wish down to what is unneeded at
 // each. If that's nothing, it's dropped, along with any others that are found to be as hopeless.
 fn cut_down(edit wishes: List<Wish>, rivals: [Rival], hosts: [Supply], from: Moment) {
   claim every wish in wishes { wish.is_part_of(old wishes) }
@@ -67,9 +127,9 @@ fn cut_down(edit wishes: List<Wish>, rivals: [Rival], hosts: [Supply], from: Mom
     if wishes.is_empty() { return }
     seating.move_on_to(time)
     while wishes.first() is some(wish) and wish.from <= time {
-      spared = seating.spare(wish.host, wish.people)
-      if spared > 0 {
-        wishes[0].people = spared
+      unneeded = seating.count_unneeded(wish.host, wish.people)
+      if unneeded > 0 {
+        wishes[0].people = unneeded
         break
       }
 
@@ -135,7 +195,7 @@ fn Seating.move_on_to(edit self, time: Moment) {
 }
 
 // Returns how many of a host's places could be left empty, up to `wanted`.
-fn Seating.spare(edit self, host: Size, wanted: Size) -> Size {
+fn Seating.count_unneeded(edit self, host: Size, wanted: Size) -> Size {
   claim result <= wanted
 
   var held = 0

@@ -26,7 +26,7 @@ fn most_at_work(rivals: [Rival], hosts: [Supply], time: Moment, without: Wish) -
   network.max_flow(source, sink, capacities).total
 }
 
-fn plain_spare(wish: Wish, rivals: [Rival], hosts: [Supply]) -> Wish? {
+fn plain_unneeded(wish: Wish, rivals: [Rival], hosts: [Supply]) -> Wish? {
   var people = wish.people
   for hour in 0..8 {
     time = wish.from + hour * 1h
@@ -37,7 +37,7 @@ fn plain_spare(wish: Wish, rivals: [Rival], hosts: [Supply]) -> Wish? {
   if people > 0 { Wish { ..wish, people } } else { none }
 }
 
-test "the rivals spare just the places without which as many could be at work" (seed: u64) {
+test "a place is unneeded just if as many could be at work without it" (seed: u64) {
   var rng = random.new(seed)
   now: Moment = at("09:00")
   hosts = List.filled_by(70, _ => {
@@ -64,9 +64,9 @@ test "the rivals spare just the places without which as many could be at work" (
     })
     .filter(wish => wish.people > 0)
 
-  spared = wishes.map(wish => plain_spare(wish, rivals, hosts))
+  unneeded = wishes.map(wish => plain_unneeded(wish, rivals, hosts))
   for first in 0..wishes.size {
-    expect first_spare(wishes[first..], rivals, hosts, List.filled(hosts.size, now))
-      == spared[first..].filter_map(it => it).first()
+    expect Rivals { unplaced: rivals }.first_unneeded(wishes[first..], hosts, :startup)
+      == unneeded[first..].filter_map(it => it).first()
   }
 }

@@ -39,6 +39,7 @@ pub data Supply {
   earliest_start: Moment,  // of a new run
   runs: List<Run> = [],
   overdue: Overdue? = none,
+  is_open: Bool = false,  // whether it takes logins now
 }
 
 // The soonest that it could be ready, or that it was.
