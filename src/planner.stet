@@ -179,7 +179,17 @@ pub fn pool_of(pools: Pools, team: Str) -> [Size] {
   pools.get(team) else panic("every team has a pool")
 }
 
-// Books a shift's people on the places that its rivals can spare, and on others if those run out.
+pub fn as_sets(pools: Pools) -> Map<Text, BitSet> {
+  Map.of_pairs(pools.map((team, pool) => (copy team, BitSet.of(pool))))
+}
+
+// Books a shift's people on places that its rivals can do without, and on others if those run out.
+// It leaves room in two steps, each of which covers what the other misses.
+// 1. `places_not_set_aside` gives each rival team places of its own for the whole time, and the
+//    rest are the first choice. That allows for people's not changing hosts during a shift. But
+//    it's greedy, and sets too much aside for teams that could take turns, so a team may get none.
+// 2. `give_way` has room.stet check the choice, and moves it if a rival depends on it. That's exact
+//    at each moment, but takes it that people can change hosts from one moment to the next.
 fn book(
   edit hosts: List<Supply>,
   pool: [Size],
@@ -215,13 +225,13 @@ fn book(
     }
   }
 
-  var spare = spare_places(hosts, pool, rivals, demand, now)
+  var first_choice = places_not_set_aside(hosts, pool, rivals, demand, now)
   var made = List<Booking>(), left = demand.people, none_spare_at: Moment? = none
   while left > 0 {
     invariant 0 <= left <= demand.people
       and made.sum(booking => booking.people) + left == demand.people
 
-    wanted = next_offer(hosts, pool, spare, demand, left, now) else break
+    wanted = next_offer(hosts, pool, first_choice, demand, left, now) else break
 
     // Each booking only leaves less room, so a search that has failed isn't repeated.
     is_hopeless = rivals.unplaced.is_empty() or none_spare_at == wanted.booking.from
@@ -235,7 +245,7 @@ fn book(
     best = spared else wanted
     Booking { host, people, .. } = best.booking
     hosts[host].accept(best)
-    spare[host] -= min(people, spare[host])
+    first_choice[host] -= min(people, first_choice[host])
     made.push(best.booking)
     left -= people
   }
@@ -243,10 +253,61 @@ fn book(
   made
 }
 
+// Returns how many places on each host a shift can take, and still leave each rival team places of
+// its own throughout.
+fn places_not_set_aside(
+  hosts: [Supply],
+  ours: [Size],
+  rivals: Rivals,
+  demand: Demand,
+  now: Moment,
+) -> List<Size> {
+  var first_choice: List<Size> = hosts.map(host => host.free_at.size)
+  from = rivals.by_team.map(team => max(team[0].starts, now)).min() else return first_choice
+  var free = hosts.map(host => host.places_free_by(from))
+
+  // They're given the hosts that this shift would miss least.
+  var appeal = List.filled(hosts.size, 0)
+  offers = ours.filter_map(at => hosts[at].offer(at, demand, demand.people, now))
+  for i, offer in offers.sorted_by(offer => offer.rank()) {
+    appeal[offer.booking.host] = offers.size - i
+  }
+
+  by_appeal = List.filled_by(hosts.size, at => Size(at)).sorted_by(at => appeal[at])
+  for team in rivals.by_team.sorted_by(team => team[0].pool.count()) {
+    var left = most_at_once(team)
+    for at in by_appeal {
+      if left == 0 { break }
+      if not team[0].pool.has(at) { continue }
+      kept = min(left, free[at])
+      if kept == 0 { continue }
+      free[at] -= kept
+      first_choice[at] = free[at]
+      left -= kept
+    }
+  }
+
+  first_choice
+}
+
+fn most_at_once(shifts: [Rival]) -> Size {
+  var steps = List<(Moment, Int)>(), present = 0, most = 0
+  for shift in shifts {
+    steps.extend([(shift.starts, shift.people), (shift.ends, -shift.people)])
+  }
+
+  for (_, change) in steps.sorted() {
+    present += change
+    most = max(most, present)
+  }
+
+  most
+}
+
 fn next_offer(
   hosts: [Supply],
   pool: [Size],
-  spare: [Size],
+  first_choice: [Size],
   demand: Demand,
   left: Size,
   now: Moment,
@@ -257,7 +318,7 @@ fn next_offer(
   claim if result is none and left > 0 { is_used_up(pool, hosts, demand, now) }
 
   var offers = pool.filter_map(at => {
-    offer = try hosts[at].offer(at, demand, min(left, spare[at]), now)
+    offer = try hosts[at].offer(at, demand, min(left, first_choice[at]), now)
     if hosts[at].likely_from(offer, demand, now) > max(demand.starts, now + patience) {
       return none
     }
@@ -273,8 +334,43 @@ fn next_offer(
   best_offer(offers, left)
 }
 
-// Returns as much of the `wanted` offer as the rivals can spare, or else the best other that they
-// can. It's none if they depend on every place that's worth waiting for.
+// A host that has kept a shift waiting gives way to any that's likely to be ready sooner. It's
+// still worth another try if the only other choice is to wait for someone to leave.
+fn drop_laggards(edit offers: List<Offer>, hosts: [Supply], demand: Demand, now: Moment) {
+  claim offers.is_empty() == (old offers).is_empty()
+  claim every offer in offers { (old offers).has(offer) }
+
+  if offers.all(offer => hosts[offer.booking.host].overdue is none) { return }
+  soonest = offers
+      .filter(offer => hosts[offer.booking.host].places_free_by(max(demand.starts, now)) > 0)
+      .map(offer => hosts[offer.booking.host].likely_from(offer, demand, now))
+      .min()
+    else return
+  offers.retain(offer => {
+    hosts[offer.booking.host].likely_from(offer, demand, now) <= max(offer.booking.from, soonest)
+  })
+}
+
+// The best value for each person may leave a few over, who need a second host. So one host for all
+// of them wins if it costs less than any two could.
+fn best_offer(offers: [Offer], people: Size) -> Offer? {
+  claim if result is some(offer) { offers.has(offer) } else { offers.is_empty() }
+
+  best = try offers.min_by(offer => offer.rank())
+  if best.booking.people == people { return best }
+
+  others = offers.filter(offer => {
+    offer.booking.host != best.booking.host and offer.booking.from == best.booking.from
+  })
+
+  second = others.min_by(offer => offer.extra_cost) else return best
+  for_all = others.filter(offer => offer.booking.people == people)
+  single = for_all.min_by(offer => offer.rank()) else return best
+  if single.extra_cost < best.extra_cost + second.extra_cost { single } else { best }
+}
+
+// Returns as much of the `wanted` offer as the rivals can do without, or else the best other that
+// they can. It's none if they depend on every place that's worth waiting for.
 fn give_way(
   wanted: Offer,
   hosts: [Supply],
@@ -330,94 +426,4 @@ fn wishes_by(
 
 fn wish_for(offer: Offer) -> Wish {
   Wish { host: offer.booking.host, from: offer.booking.from, people: offer.booking.people }
-}
-
-// A host that has kept a shift waiting gives way to any that's likely to be ready sooner. It's
-// still worth another try if the only other choice is to wait for someone to leave.
-fn drop_laggards(edit offers: List<Offer>, hosts: [Supply], demand: Demand, now: Moment) {
-  claim offers.is_empty() == (old offers).is_empty()
-  claim every offer in offers { (old offers).has(offer) }
-
-  if offers.all(offer => hosts[offer.booking.host].overdue is none) { return }
-  soonest = offers
-      .filter(offer => hosts[offer.booking.host].places_free_by(max(demand.starts, now)) > 0)
-      .map(offer => hosts[offer.booking.host].likely_from(offer, demand, now))
-      .min()
-    else return
-  offers.retain(offer => {
-    hosts[offer.booking.host].likely_from(offer, demand, now) <= max(offer.booking.from, soonest)
-  })
-}
-
-pub fn as_sets(pools: Pools) -> Map<Text, BitSet> {
-  Map.of_pairs(pools.map((team, pool) => (copy team, BitSet.of(pool))))
-}
-
-// Returns how many places on each host a shift can take, and still leave each rival team places of
-// its own throughout. That's only a first choice, since teams can take turns or move over.
-fn spare_places(
-  hosts: [Supply],
-  ours: [Size],
-  rivals: Rivals,
-  demand: Demand,
-  now: Moment,
-) -> List<Size> {
-  var spare: List<Size> = hosts.map(host => host.free_at.size)
-  from = rivals.by_team.map(team => max(team[0].starts, now)).min() else return spare
-  var free = hosts.map(host => host.places_free_by(from))
-
-  // They're given the hosts that this shift would miss least.
-  var appeal = List.filled(hosts.size, 0)
-  offers = ours.filter_map(at => hosts[at].offer(at, demand, demand.people, now))
-  for i, offer in offers.sorted_by(offer => offer.rank()) {
-    appeal[offer.booking.host] = offers.size - i
-  }
-
-  by_appeal = List.filled_by(hosts.size, at => Size(at)).sorted_by(at => appeal[at])
-  for team in rivals.by_team.sorted_by(team => team[0].pool.count()) {
-    var left = most_at_once(team)
-    for at in by_appeal {
-      if left == 0 { break }
-      if not team[0].pool.has(at) { continue }
-      kept = min(left, free[at])
-      if kept == 0 { continue }
-      free[at] -= kept
-      spare[at] = free[at]
-      left -= kept
-    }
-  }
-
-  spare
-}
-
-fn most_at_once(shifts: [Rival]) -> Size {
-  var steps = List<(Moment, Int)>(), present = 0, most = 0
-  for shift in shifts {
-    steps.extend([(shift.starts, shift.people), (shift.ends, -shift.people)])
-  }
-
-  for (_, change) in steps.sorted() {
-    present += change
-    most = max(most, present)
-  }
-
-  most
-}
-
-// The best value for each person may leave a few over, who need a second host. So one host for all
-// of them wins if it costs less than any two could.
-fn best_offer(offers: [Offer], people: Size) -> Offer? {
-  claim if result is some(offer) { offers.has(offer) } else { offers.is_empty() }
-
-  best = try offers.min_by(offer => offer.rank())
-  if best.booking.people == people { return best }
-
-  others = offers.filter(offer => {
-    offer.booking.host != best.booking.host and offer.booking.from == best.booking.from
-  })
-
-  second = others.min_by(offer => offer.extra_cost) else return best
-  for_all = others.filter(offer => offer.booking.people == people)
-  single = for_all.min_by(offer => offer.rank()) else return best
-  if single.extra_cost < best.extra_cost + second.extra_cost { single } else { best }
 }

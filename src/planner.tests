@@ -124,6 +124,22 @@ test "when there's no room for both teams, the one that starts first isn't kept 
   expect day.hosts_of("day") == ["1 on elm", "1 on oak"] and day.hosts_of("pay") == ["1 on oak"]
 }
 
+// Without ash there would be room at each moment, but only if "y" moved from yew to elm at 13:00.
+test "a place is set aside that's only needed because people can't change hosts" {
+  hosts: List<Supply> = [stopped("ash", 1), stopped("elm", 1), stopped("yew", 1, price: 3)]
+  pools: Pools = Map.of_pairs([("x", [0, 1]), ("y", [1, 2]), ("z", [0, 2])])
+  demands = [
+    Demand { ..shift("x", "08:00", "16:00", 1), team: "x" },
+    Demand { ..shift("y", "10:00", "15:00", 1), team: "y" },
+    Demand { ..shift("noon", "12:00", "13:00", 1), team: "x" },
+    Demand { ..shift("z", "14:00", "19:00", 1), team: "z" },
+  ]
+
+  day = plan(hosts, pools, demands, at("00:00"), at("23:59"))
+  expect demands.flat_map(demand => day.hosts_of(demand.shift))
+    == ["1 on elm", "1 on yew", "1 on ash", "1 on ash"]
+}
+
 type Few = Int where 1 <= it <= 5
 type Quarters = Int where 0 <= it <= 40
 data AnyHost { places: Few, price: Few, has_payroll: Bool }
