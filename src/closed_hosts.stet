@@ -27,14 +27,14 @@ fn Host.opening_after(self, news: Report) -> Opening {
 // How one more report moves the wait for a host to take logins.
 pub spec fn opening_follows(before: Host, after: Host) -> Bool {
   is_waiting = before.is_refusing() and before.order is :accept
-  is_overdue = is_waiting and after.reported_at() - before.waiting_since() > 3m
+  is_overdue = is_waiting and after.reported_at() - before.refusing_since() > 3m
   is_closed = after.is_refusing() and (before.is_closed() or is_overdue)
   is_awaited = after.is_refusing() and is_waiting and not is_closed
   after.report is not none
     and (before.report is none or before.reported_at() < after.reported_at())
     and after.is_closed() == is_closed
     and (after.opening is :awaited(_)) == is_awaited
-    and (not is_awaited or after.waiting_since() == before.waiting_since())
+    and (not is_awaited or after.refusing_since() == before.refusing_since())
 }
 
 spec fn Host.is_refusing(self) -> Bool {
@@ -45,6 +45,6 @@ spec fn Host.reported_at(self) -> Moment {
   if @report is some(latest) { latest.at } else { Moment.epoch() }
 }
 
-spec fn Host.waiting_since(self) -> Moment {
+spec fn Host.refusing_since(self) -> Moment {
   if @opening is :awaited(since) { since } else { @reported_at() }
 }

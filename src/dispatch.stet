@@ -63,7 +63,7 @@ pub fn answer(edit state: State, name: Str, news: Report, now: Moment) -> Host {
   view = outlook.survey(state, now, now)
   is_needed = view.needs(name, now)
   var machine = state.hosts.get(name) else panic("a host is never removed")
-  prove if is_time(now) and machine.is_spare(now) and is_needed {
+  prove if is_time(now) and machine.may_stop(now) and is_needed {
     has_work_soon(state, machine, now)
   }
 

@@ -30,12 +30,6 @@ pub data Hold { person: Text, team: Text, expires: Moment }
 
 const hold_time = 5m
 
-// How long a host has been told to prepare or accept without taking logins, over all its tries.
-data Wait { length: Duration, until: Moment }
-
-// A host that has been left alone for this long has its next try timed afresh.
-const rest = 1h
-
 pub type Host {
   pub settings: Settings,
   pub readonly report: Report? = none,             // the latest
@@ -45,7 +39,7 @@ pub type Host {
   pub readonly order: Order = :stop,
   ordered_at: Moment = Moment.epoch(),  // when the order last changed
   opening: Opening = :in_order,
-  wait: Wait? = none,
+  warm_up: WarmUp? = none,
   starts: Starts = Starts {},
 
   // The `at` of the first report in a row that had the machine on and was answered `stop`. It's set
@@ -85,7 +79,7 @@ pub type Host {
 
   claim if @back_on_at is not none { @rental is some(last) and not last.is_running }
 
-pub Host is store.Row
+pub Host is store.Row { warm_up as "wait" }
 
 pub fn Host.new(settings: Settings) -> Host { Host { settings } }
 
@@ -160,7 +154,7 @@ pub fn Host.record(edit self, news: Report, now: Moment) -> Rental? {
   claim if succeeds { is_billed_as_reported(old self, news, now, self) }
   claim @settings == old @settings and (@order == old @order or @order is :drain)
 
-  // A place stays held until the session takes it over, the wait is over or the machine is off.
+  // A place stays held until the session takes it over, it expires or the machine is off.
   claim if succeeds and news.phase is not :off {
     every hold in old @holds {
       @holds.has(hold) or @sessions().has(hold.person) or hold.expires <= now
@@ -184,7 +178,7 @@ pub fn Host.record(edit self, news: Report, now: Moment) -> Rental? {
   RentalUpdate { latest: rental, replaced, back_on_at, off_since } = @rentals_after(news, now)
   opening = @opening_after(news)
   starts = @starts_after(news, replaced is not none and @running_rental() is not none, now)
-  @wait = @wait_after(news, now)
+  @warm_up = @warm_up_after(news, now)
   @log_offs = @log_offs_after(news, now)
   @told_to_stop_at = if @is_stopping() { @told_to_stop_at else @report?.at } else { none }
 
@@ -209,26 +203,6 @@ pub fn Host.record(edit self, news: Report, now: Moment) -> Rental? {
   })
 
   replaced
-}
-
-fn Host.wait_after(self, news: Report, now: Moment) -> Wait? {
-  if news.takes_logins() { return none }
-  if @order is :drain | :stop { return @wait }
-
-  so_far = if @wait is some(wait) and now - wait.until < rest { wait.length } else { 0s }
-
-  // Nothing is known of the time for which it was silent.
-  Wait { length: so_far + (now - @heard_at).clamp(0s, silence), until: now }
-}
-
-// The host was `by` later than it should have been in taking logins, and still hadn't at `at`.
-pub data Overdue { by: Duration, at: Moment }
-
-pub fn Host.overdue(self) -> Overdue? {
-  wait = try @wait
-  allowed = if @phase() is :ready { @startup() + opening_time } else { @startup() }
-  by = wait.length - allowed
-  if by > 0s { Overdue { by, at: wait.until } } else { none }
 }
 
 // Draining and stopping take a report each, and then the machine has to shut down.
@@ -270,7 +244,7 @@ pub fn Host.give_order(edit self, is_needed: Bool, now: Moment) {
     (@order is :prepare | :accept) == (minute_of_hour(current.started, now) < 55)
   }
 
-  claim if not is_needed and (old self).is_spare(now) { @order is :drain | :stop }
+  claim if not is_needed and (old self).may_stop(now) { @order is :drain | :stop }
 
   // A machine that has stopped since its order isn't started again for nobody.
   claim if not is_needed
@@ -306,7 +280,7 @@ pub fn Host.give_order(edit self, is_needed: Bool, now: Moment) {
 
 // Nobody is staying on it or on their way, and it's off or in the last five minutes of a billing
 // hour.
-pub spec fn Host.is_spare(self, now: Moment) -> Bool {
+pub spec fn Host.may_stop(self, now: Moment) -> Bool {
   is_unpaid = if @rental is some(current) and current.is_running {
     current.started <= now and minute_of_hour(current.started, now) >= 55
   } else {

@@ -1,6 +1,10 @@
-// Turns the stored shifts and reports into what the planner needs, and makes a plan. The guesses
-// about how long people and machines will take are all here. A shift is always a `Staffing`, which
-// leaves out anyone who is away, and a session that's being logged off counts as over.
+// Turns the stored shifts and reports into what the planner needs, and makes a plan. A shift is
+// always a `Staffing`, which leaves out anyone who is away, and a session that's being logged off
+// counts as over.
+//
+// The guesses at when open sessions will end, and starts that are under way will finish, are
+// here. Those about a run that's being planned are `margin`, `shutdown` and `likely_from` in
+// supply.stet.
 part proofs/outlook
 
 import ./host { Host }
@@ -67,10 +71,10 @@ pub fn survey(state: State, now: Moment, horizon: Moment) -> Outlook {
     }
   }
 
-  // **A spare host is only wanted if it's booked for people who lack a place, and will soon need
-  // it.**
+  // **A host that may stop is only wanted if it's booked for people who lack a place, and will soon
+  // need it.**
   claim every at, machine in result.machines {
-    if is_time(now) and machine.is_spare(now) {
+    if is_time(now) and machine.may_stop(now) {
       result.plan.hosts[at].is_idle(now, now + 5m)
         or planner.is_booked_soon(
           result.plan.bookings,
@@ -120,7 +124,7 @@ pub fn survey(state: State, now: Moment, horizon: Moment) -> Outlook {
         and is_supply_of(hosts[at], it, state.outages.is_in_touch(it, now))
     }
 
-    invariant every at, it in machines[..done] { is_idle_if_spare(hosts[at], it, now) }
+    invariant every at, it in machines[..done] { is_idle_if_it_may_stop(hosts[at], it, now) }
     invariant every at, it in machines[..done] {
       is_offered_at_once(hosts[at], it, state.outages.is_in_touch(it, now), now)
     }
@@ -224,7 +228,7 @@ pub fn Outlook.needs(self, name: Str, now: Moment) -> Bool {
   claim if result {
     any at in 0..@plan.hosts.size {
       @plan.hosts[at].name == name
-        and (not @plan.hosts[at].is_idle(now, now + 5m) or not @machines[at].is_spare(now))
+        and (not @plan.hosts[at].is_idle(now, now + 5m) or not @machines[at].may_stop(now))
     }
   }
 
@@ -434,9 +438,8 @@ fn supply_of(
   proved require are_ahead(stays, now)
 
   claim result.name == name and is_supply_of(result, machine, is_in_touch)
-  claim is_idle_if_spare(result, machine, now)
+  claim is_idle_if_it_may_stop(result, machine, now)
   claim is_offered_at_once(result, machine, is_in_touch, now)
-  claim if machine.is_closed() { result.free_at.is_empty() }
 
   // Places that are in use aren't offered as free, unless their sessions are being logged off.
   claim if is_time(now) {

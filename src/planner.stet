@@ -226,7 +226,7 @@ fn book(
   }
 
   var first_choice = places_not_set_aside(hosts, pool, rivals, demand, now)
-  var made = List<Booking>(), left = demand.people, none_spare_at: Moment? = none
+  var made = List<Booking>(), left = demand.people, hopeless_at: Moment? = none
   while left > 0 {
     invariant 0 <= left <= demand.people
       and made.sum(booking => booking.people) + left == demand.people
@@ -234,15 +234,15 @@ fn book(
     wanted = next_offer(hosts, pool, first_choice, demand, left, now) else break
 
     // Each booking only leaves less room, so a search that has failed isn't repeated.
-    is_hopeless = rivals.unplaced.is_empty() or none_spare_at == wanted.booking.from
-    spared = if is_hopeless {
+    is_hopeless = rivals.unplaced.is_empty() or hopeless_at == wanted.booking.from
+    instead = if is_hopeless {
       none
     } else {
       give_way(wanted, hosts, pool, rivals, demand, left, now)
     }
 
-    if spared is none { none_spare_at = wanted.booking.from }
-    best = spared else wanted
+    if instead is none { hopeless_at = wanted.booking.from }
+    best = instead else wanted
     Booking { host, people, .. } = best.booking
     hosts[host].accept(best)
     first_choice[host] -= min(people, first_choice[host])

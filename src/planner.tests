@@ -1,7 +1,7 @@
 import ./billing { Price }
 import ./samples { at }
 
-fn stopped(name: Str, places: Size, price: Price = 1) -> Supply {
+fn host_off(name: Str, places: Size, price: Price = 1) -> Supply {
   midnight: Moment = at("00:00")
   free_at = List.filled(places, midnight)
   Supply { name, price, startup: 10m, free_at, earliest_start: midnight }
@@ -25,21 +25,21 @@ fn paid_for(host: Supply) -> List<(Moment, Moment)> {
 }
 
 test "the cheapest hosts are started, in time for the shift" {
-  hosts = [stopped("dear", 4, price: 3), stopped("oak", 4), stopped("elm", 4, price: 2)]
+  hosts = [host_off("dear", 4, price: 3), host_off("oak", 4), host_off("elm", 4, price: 2)]
   day = plan_day(hosts, [shift("day", "09:00", "17:00", 6)])
   expect day.hosts_of("day") == ["4 on oak", "2 on elm"]
   expect paid_for(day.hosts[1]) == [(at("08:45"), at("17:45"))] and day.hosts[0].runs.is_empty()
 }
 
 test "one large host is started where that's cheaper than two small ones" {
-  hosts = [stopped("oak", 10), stopped("elm", 10), stopped("large", 20, price: 1.5)]
+  hosts = [host_off("oak", 10), host_off("elm", 10), host_off("large", 20, price: 1.5)]
   expect plan_day(hosts, [shift("day", "09:00", "17:00", 10)]).hosts_of("day") == ["10 on oak"]
   expect plan_day(hosts, [shift("day", "09:00", "17:00", 11)]).hosts_of("day") == ["11 on large"]
 }
 
 test "people go with those who finish when they do" {
   day = plan_day(
-    [stopped("oak", 4), stopped("elm", 4)],
+    [host_off("oak", 4), host_off("elm", 4)],
     [
       shift("morning", "08:00", "12:00", 3),
       shift("day", "08:00", "17:00", 2),
@@ -54,7 +54,7 @@ test "people go with those who finish when they do" {
 
 test "a newcomer joins the group that finishes closest to them" {
   day = plan_day(
-    [stopped("oak", 4), stopped("elm", 4)],
+    [host_off("oak", 4), host_off("elm", 4)],
     [
       shift("dawn", "05:00", "08:30", 2),
       shift("day", "05:00", "17:00", 2),
@@ -70,7 +70,7 @@ test "a newcomer joins the group that finishes closest to them" {
 
 test "a host stays on through a gap that's paid for, and stops for a longer one" {
   day = plan_day(
-    [stopped("oak", 1)],
+    [host_off("oak", 1)],
     [
       shift("first", "09:00", "10:00", 1),
       shift("second", "10:50", "11:30", 1),
@@ -83,7 +83,7 @@ test "a host stays on through a gap that's paid for, and stops for a longer one"
 
 test "a place passes straight on to the next shift, and those who don't fit wait for one" {
   day = plan_day(
-    [stopped("oak", 2)],
+    [host_off("oak", 2)],
     [
       shift("morning", "09:00", "13:00", 2),
       shift("noon", "12:00", "12:30", 1),
@@ -107,7 +107,7 @@ fn plan_with_payroll(hosts: List<Supply>, returns: Demand, payroll: [Demand]) ->
 }
 
 test "the only host with a team's software is left room for it, however cheap that host is" {
-  hosts: List<Supply> = [stopped("oak", 4), stopped("elm", 4, price: 5)]
+  hosts: List<Supply> = [host_off("oak", 4), host_off("elm", 4, price: 5)]
   payroll = [shift("first", "10:00", "12:00", 3), shift("second", "12:00", "15:00", 3)]
   day = plan_with_payroll(hosts, shift("day", "09:00", "17:00", 4), payroll)
   expect day.hosts_of("day") == ["4 on elm"] and day.hosts_of("first") == ["3 on oak"]
@@ -117,7 +117,7 @@ test "the only host with a team's software is left room for it, however cheap th
 }
 
 test "when there's no room for both teams, the one that starts first isn't kept waiting" {
-  hosts: List<Supply> = [stopped("oak", 2), stopped("elm", 1)]
+  hosts: List<Supply> = [host_off("oak", 2), host_off("elm", 1)]
   day = plan_with_payroll(hosts, shift("day", "09:00", "17:00", 2), [
     shift("pay", "10:00", "12:00", 2),
   ])
@@ -126,7 +126,7 @@ test "when there's no room for both teams, the one that starts first isn't kept 
 
 // Without ash there would be room at each moment, but only if "y" moved from yew to elm at 13:00.
 test "a place is set aside that's only needed because people can't change hosts" {
-  hosts: List<Supply> = [stopped("ash", 1), stopped("elm", 1), stopped("yew", 1, price: 3)]
+  hosts: List<Supply> = [host_off("ash", 1), host_off("elm", 1), host_off("yew", 1, price: 3)]
   pools: Pools = Map.of_pairs([("x", [0, 1]), ("y", [1, 2]), ("z", [0, 2])])
   demands = [
     Demand { ..shift("x", "08:00", "16:00", 1), team: "x" },
@@ -149,7 +149,7 @@ test "no plan overfills a host, or books one that isn't on" (
   fleet: List<AnyHost>,
   shifts: List<AnyShift>,
 ) {
-  hosts = fleet.map(it => stopped("host", it.places, price: Price.units(it.price)))
+  hosts = fleet.map(it => host_off("host", it.places, price: Price.units(it.price)))
   demands = List.filled_by(shifts.size, i => {
     starts = at("00:00") + shifts[i].starts * 15m
     ends = starts + (shifts[i].length + 1) * 15m

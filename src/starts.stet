@@ -1,4 +1,5 @@
-// Counts a host's failed starts, and says when one that's failing may be started again.
+// Counts a host's failed starts, and says when one that's failing may be started again. It also
+// times the starts, so that plans can pass over a host that's overdue.
 part of host
 
 const max_failures = 3
@@ -83,4 +84,34 @@ fn Starts.end_try(edit self, news: Report) {
     @failures = min(@failures + 1, max_failures)
     @failed_at = news.at
   }
+}
+
+// How long a host has been told to prepare or accept without taking logins, over all its tries.
+data WarmUp { length: Duration, until: Moment }
+
+// A host that has been left alone for this long has its next try timed afresh.
+const warm_up_expiry = 1h
+
+fn Host.warm_up_after(self, news: Report, now: Moment) -> WarmUp? {
+  if news.takes_logins() { return none }
+  if @order is :drain | :stop { return @warm_up }
+
+  so_far = if @warm_up is some(warm_up) and now - warm_up.until < warm_up_expiry {
+    warm_up.length
+  } else {
+    0s
+  }
+
+  // Nothing is known of the time for which it was silent.
+  WarmUp { length: so_far + (now - @heard_at).clamp(0s, silence), until: now }
+}
+
+// The host was `by` later than it should have been in taking logins, and still hadn't at `at`.
+pub data Overdue { by: Duration, at: Moment }
+
+pub fn Host.overdue(self) -> Overdue? {
+  warm_up = try @warm_up
+  allowed = if @phase() is :ready { @startup() + opening_time } else { @startup() }
+  by = warm_up.length - allowed
+  if by > 0s { Overdue { by, at: warm_up.until } } else { none }
 }

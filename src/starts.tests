@@ -18,13 +18,13 @@ test "another host is prepared once a start is as overdue as a new one would tak
   has_begun = each(false, true)
   for minute in 1..=21 {
     now = at("08:45") + minute * 1m
-    stuck = if has_begun { starting(now, at("08:45"), progress: 90) } else { off(now) }
-    expect order(edit state, "elm", stuck) == :prepare
+    not_ready = if has_begun { starting(now, at("08:45"), progress: 90) } else { off(now) }
+    expect order(edit state, "elm", not_ready) == :prepare
     expect order(edit state, "oak", off(now)) == if minute <= 20 { :stop } else { :prepare }
   }
 }
 
-test "a start that's stuck is replaced even by a host that takes an hour to start" {
+test "a start that never finishes is replaced even by a host that takes an hour to start" {
   var state = office(["elm", "oak"])
   _ = state.hosts.update("oak", oak => { oak.settings.startup_minutes = 60 })
   add_shift(edit state, "09:00", "17:00", ["ann"])
@@ -37,7 +37,7 @@ test "a start that's stuck is replaced even by a host that takes an hour to star
   }
 }
 
-test "a host that fails whenever it's started is replaced, as one that's stuck would be" {
+test "a host that fails whenever it's started is replaced, as a slow one would be" {
   var state = office(["elm", "oak"])
   _ = state.hosts.update("oak", oak => { oak.settings.hourly_price = 2 })
   add_shift(edit state, "09:00", "17:00", ["ann"])
@@ -57,8 +57,8 @@ test "a host that fails whenever it's started is replaced, as one that's stuck w
   expect oak_order == :prepare
 }
 
-// Elm is the cheaper host. It was stuck for an hour, and has been off since 09:45.
-fn after_stuck_start() -> State {
+// Elm is the cheaper host. It was starting for an hour, and has been off since 09:45.
+fn after_slow_start() -> State {
   var state = office(["elm", "oak"])
   _ = state.hosts.update("oak", oak => { oak.settings.hourly_price = 2 })
   for minute in 0..60 {
@@ -70,7 +70,7 @@ fn after_stuck_start() -> State {
 }
 
 test "a host that kept one shift waiting is tried afresh for a later one" {
-  var state = after_stuck_start()
+  var state = after_slow_start()
   add_shift(edit state, "13:00", "17:00", ["ann"])
   expect order(edit state, "oak", off(at("12:44"))) == :stop
   expect order(edit state, "elm", off(at("12:45"))) == :prepare
@@ -82,7 +82,7 @@ test "a host that kept one shift waiting is tried afresh for a later one" {
 }
 
 test "a host that kept a shift waiting is only tried again if no other has a place" {
-  var state = after_stuck_start()
+  var state = after_slow_start()
   add_shift(edit state, "09:00", "17:00", ["ann"])
   is_full = each(false, true)
   if is_full { add_shift(edit state, "08:00", "10:10", ["bo", "cy"]) }

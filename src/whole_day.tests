@@ -63,7 +63,7 @@ fn Machine.count_failures(edit self, news: Report, now: Moment) {
   }
 }
 
-fn Machine.is_resting(self, now: Moment) -> Bool { @failures >= 3 and now - @failed_at < 30m }
+fn Machine.is_paused(self, now: Moment) -> Bool { @failures >= 3 and now - @failed_at < 30m }
 
 // Returns the provider's times, as far as the agent can report them yet.
 fn Machine.times(self, now: Moment) -> (Moment?, Moment?) {
@@ -172,7 +172,7 @@ fn World.run_agent(edit self, index: Size, now: Moment) {
 
   // On a rough day, the service may not have heard of every failure.
   @machines[index].count_failures(news, now)
-  if @machines[index].is_resting(now) { expect @is_rough or order is :stop }
+  if @machines[index].is_paused(now) { expect @is_rough or order is :stop }
 
   // Its paid hour is used. An order whose reply was lost may be repeated in the next one.
   if order is :stop and not machine.was_sent_stop and machine.is_on(now) {
@@ -212,7 +212,7 @@ fn World.check_wait(edit self, index: Size, now: Moment) {
   is_nearly_over = suitable.any(it => it.is_on(now) and not it.is_ready(now))
     or @people.any(other => now < other.leaves <= now + 15m)
   could_use_spare =
-    not is_nearly_over and suitable.any(it => not it.is_on(now) and not it.is_resting(now))
+    not is_nearly_over and suitable.any(it => not it.is_on(now) and not it.is_paused(now))
   minutes_unhelped = if could_use_spare { person.minutes_unhelped + 1 } else { 0 }
 
   // A machine takes a minute to open. One that hangs is found out at its fifth report, and one that
@@ -462,7 +462,7 @@ test "whichever hosts won't take logins, nobody goes on waiting unlisted or besi
   expect world.machines.all(it => not it.is_on(at("23:00")))
 }
 
-test "the only host hangs after each start, and is given a rest after the third" {
+test "the only host hangs after each start, and is paused after the third" {
   var world = World { rng: random.new(1), is_rough: false }
   world.add_host(1, 1, ["gusto"])
   world.add_shift("gusto", at("07:00"), at("10:00"), 1)

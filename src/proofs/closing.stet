@@ -67,8 +67,8 @@ proof fn waits_since_a_report(history: [Host], latest: Int) {
 
   spec first = wait_began(history, latest)
   claim 0 <= first <= latest
-  claim history[latest].waiting_since() == history[first].reported_at()
-  claim history[latest].waiting_since() <= history[latest].reported_at()
+  claim history[latest].refusing_since() == history[first].reported_at()
+  claim history[latest].refusing_since() <= history[latest].reported_at()
   claim every i in first..latest { history[i].is_refusing() and history[i].order is :accept }
 
   if latest > 0 { waits_since_a_report(history, latest - 1) }
@@ -78,7 +78,7 @@ proof fn waits_from(history: [Host], first: Int, last: Int, latest: Int, at: Int
   require is_history(history) and is_overdue(history, first, last, latest) and first <= at <= latest
   decreases at
   claim history[at].is_closed()
-    or (at < last and history[at].waiting_since() <= history[first].reported_at())
+    or (at < last and history[at].refusing_since() <= history[first].reported_at())
 
   if at == first {
     waits_since_a_report(history, at)

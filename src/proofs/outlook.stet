@@ -9,9 +9,9 @@ spec fn is_supply_of(offered: Supply, machine: Host, is_in_touch: Bool) -> Bool 
     and offered.free_at.size == if is_left_out { 0 } else { machine.settings.places }
 }
 
-spec fn is_idle_if_spare(offered: Supply, machine: Host, now: Moment) -> Bool {
+spec fn is_idle_if_it_may_stop(offered: Supply, machine: Host, now: Moment) -> Bool {
   offered.startup == machine.startup()
-    and (offered.is_idle(now, now + 5m) or not is_time(now) or not machine.is_spare(now))
+    and (offered.is_idle(now, now + 5m) or not is_time(now) or not machine.may_stop(now))
 }
 
 spec fn is_offered_at_once(offered: Supply, machine: Host, is_in_touch: Bool, now: Moment) -> Bool {
