@@ -1,83 +1,98 @@
 # Seasonal Desktop Host Planner
 
-An HTTP service, written in Stet, that starts and drains rented remote desktop hosts around a tax office's shifts. It groups people who finish at similar times, uses each hour that's been paid for, and leaves open sessions alone.
+A tax office that triples its staff each spring rents machines by the hour for their remote desktops. This HTTP service, written in Stet, decides when each of those machines, called hosts, should start and stop, and which one each person should use. It groups people who finish at similar times, uses each hour that has been paid for, and leaves open sessions alone. It also tells managers what the hosts have cost, what they will cost, and which shifts are likely to lack room.
 
-It has three kinds of caller, each with a bearer token:
-- **Managers** enter teams, shifts, weekly patterns, absences and hosts, read costs, forecasts and shortages, and have forgotten sessions logged off.
-- **Each host's agent** reports on its machine, and gets an order in the reply. It runs outside the machine, since it's what starts it.
-- **The gateway** asks which host to send each person to.
+The service calls nobody. It has three kinds of caller, each with a bearer token:
+- **Managers** enter the teams, their shifts and the hosts. A team needs certain software, and a host has a number of places, each of which holds one session.
+- **Each host's agent** reports on its machine, and gets an order in the reply. It runs outside the machine, since it's what asks the rental provider to start it.
+- **The remote desktop gateway** asks which host to send each person to.
+
+You supply the agents and the gateway.
 
 ## Running it
-
-    stet build
-    MANAGER_TOKENS=mia:a-long-random-manager-token GATEWAY_TOKENS=gate:a-long-random-gateway-token tmp/main
-
-Each setting is a list of `name:token` pairs, separated by commas. It listens on `HOST` and `PORT` (127.0.0.1:8080), and keeps its data in the folder `DATA` (data/).
-
-This sets up a shift that's just starting, reports a ready host, and places someone on it. It then enters the next 100 days as a pattern, and a week's leave. It needs GNU `date`.
+This example needs `curl` and GNU `date`. Run it from the top of the project. It starts the service on empty data, and plays all three callers for a shift that's just beginning.
 
 ```sh
-api() { token=$1 method=$2 path=$3; shift 3; curl -s -w '\n' -X $method "127.0.0.1:8080$path" -H "Authorization: Bearer $token" "$@"; }
-at() { date -u -d "$1" +%FT%TZ; }
-mia=a-long-random-manager-token
+stet build
+mia=a-long-random-manager-token gate=a-long-random-gateway-token
+DATA=$(mktemp -d) MANAGER_TOKENS=mia:$mia GATEWAY_TOKENS=gate:$gate tmp/main >tmp/example.log 2>&1 &
+server=$!
+curl -s -o /dev/null --retry 5 --retry-connrefused 127.0.0.1:8080/healthz
 
+api() { token=$1 method=$2 route=$3; shift 3; curl -s -w '\n' -X $method "127.0.0.1:8080$route" -H "Authorization: Bearer $token" "$@"; }
+at() { date -u -d "$1" +%FT%TZ; }
+
+# A manager enters a team, a shift of three people and a host with two places.
 api $mia PUT /teams/returns --json '{"software": ["lacerte-2026"]}'
 api $mia POST /shifts --json '{"team": "returns", "people": ["ann", "bo", "cy"],
   "starts": "'$(at now)'", "ends": "'$(at '8 hours')'"}'
 api $mia PUT /hosts/oak --json '{"places": 2, "hourly_price": 0.376, "startup_minutes": 10}'
 oak=$(api $mia POST /hosts/oak/key | sed 's/.*"key":"\([^"]*\)".*/\1/')
 
+# The host's agent reports that it's ready, and the gateway asks where ann should go.
 api $oak POST /reports --json '{"at": "'$(at now)'", "phase": "ready", "started_at": "'$(at '15 minutes ago')'",
-  "accepts_logins": true, "software": ["lacerte-2026"], "sessions": []}'     # {"order":"accept"}
-api a-long-random-gateway-token POST /sessions --json '{"person": "ann"}'    # {"host":"oak",…}
+  "accepts_logins": true, "software": ["lacerte-2026"], "sessions": []}'   # {"order":"accept"}
+api $gate POST /sessions --json '{"person": "ann"}'                        # {"host":"oak",…}
 
-api $mia GET "/costs?from=$(at yesterday)&to=$(at now)"   # 1 hour
-api $mia GET /forecast                                    # 8 more
-api $mia GET /shortages                                   # short by 1
+# The manager reads the costs, the forecast and the shortages.
+api $mia GET "/costs?from=$(at yesterday)&to=$(at now)"   # 1 hour so far
+api $mia GET /forecast                                    # 8 more to come
+api $mia GET /shortages                                   # The shift is short by 1.
 
+# The next 100 days go in as a weekly pattern, with a week's leave for bo.
 day() { date -u -d "$1" +%F; }
 api $mia PUT /patterns/days --json '{"team": "returns", "people": ["ann", "bo"],
   "weekdays": ["mon", "tue", "wed", "thu", "fri"], "starts": "09:00", "ends": "17:00", "zone": "America/Chicago",
-  "first_day": "'$(day '2 days')'", "last_day": "'$(day '101 days')'"}'      # {…,"kept_days":[]}
+  "first_day": "'$(day '2 days')'", "last_day": "'$(day '101 days')'"}'    # {…,"kept_days":[]}
 api $mia POST /absences --json '{"person": "bo", "starts": "'$(at '7 days')'", "ends": "'$(at '14 days')'"}'
 api $mia GET "/shifts?from=$(at '7 days')&limit=1"        # {…,"away":["bo"],"pattern":"days"}
+
+kill $server
 ```
 
-## The API
-Times are RFC 3339, and a period includes its start but not its end. Names are 1 to 64 of a-z, 0-9, `.`, `_`, `@` and `-`. Prices have up to four decimal places. A refusal is `{"error": CODE, "message": …}`.
+`MANAGER_TOKENS` and `GATEWAY_TOKENS` are each a list of `name:token` pairs, separated by commas. The service listens on `HOST` and `PORT` (127.0.0.1:8080 by default), and keeps its data in the folder `DATA` (data/ by default).
 
-| Managers | |
+## The API
+Times are RFC 3339, and a period includes its start but not its end. A refusal is `{"error": CODE, "message": …}`.
+
+### Managers
+
+| Route | What it takes or gives |
 |-|-|
 | `PUT /teams/NAME`, `GET /teams` | `software`, with any version in its name |
 | `POST /shifts`, `PUT /shifts/ID`, `DELETE /shifts/ID` | `team`, `starts`, `ends` and `people`. It's refused with `bad_length`, `unknown_team`, `double_booked` or `too_many_shifts` |
 | `GET /shifts?from=&limit=&cursor=` | Shifts by their start. Pass a page's `next` as the `cursor`. Each also has its `pattern`, or null, and those of its people who are `away` |
-| `PUT /patterns/NAME` | `team`, `people`, `weekdays` (`mon` to `sun`), `starts` and `ends` (`00:00` to `23:59`), `zone` (an IANA name), and `first_day` and `last_day`, which are both included and cover 1 to 180 days |
+| `PUT /patterns/NAME` | `team`, `people`, `weekdays` (`mon` to `sun`), `starts` and `ends` (`00:00` to `23:59`), `zone` (an IANA name), and `first_day` and `last_day`, which are both included |
 | `GET /patterns`, `DELETE /patterns/NAME` | Patterns by name. Deleting one removes its shifts, but those that have started or were changed by hand stay as single ones |
-| `POST /absences`, `DELETE /absences/ID` | `person`, `starts` and `ends`. It's `bad_length` unless that's over zero and at most 180 days. Absences may overlap |
+| `POST /absences`, `DELETE /absences/ID` | `person`, `starts` and `ends`. It's `bad_length` if that's no time at all, or too long. Absences may overlap |
 | `GET /absences?from=&limit=&cursor=` | The absences that end after `from`, by their start |
 | `PUT /hosts/NAME` | `places`, `hourly_price`, `startup_minutes` and `retired`. A retired host gets nobody new, and stops once it's empty |
 | `POST /hosts/NAME/key` | A `key` for the host's agent. It's shown once, and replaces the last |
 | `POST /hosts/NAME/log_off` | `login`, whatever its case. It's a 204 if the host's latest report lists it, and otherwise a 409 `no_session` |
 | `GET /hosts` | Each host's settings, order, held places, `log_off` list and latest report |
 | `GET /costs?from=&to=` | The billing hours that started in that period, and their cost, by host and in all |
-| `GET /forecast?to=` | The same for the hours still to start. `to` is two weeks ahead by default, and 120 days at most |
+| `GET /forecast?to=` | The same for the hours still to start. `to` is two weeks ahead by default |
 | `GET /shortages?to=` | Shifts likely to lack room. `short_by` people have no place at the start, `all_placed_at` is when they all will or null, and `suitable_places` counts the places that have the team's software |
 
-**A shift leaves room** on the hosts that an overlapping team depends on, if it has somewhere else to go. A spare that can't be ready in time for that team doesn't count as room for it. But the plan doesn't find room in every schedule that has it. It books one shift at a time, doesn't look past the shifts that overlap that one, and can miss a place that's only needed because people can't change hosts during a shift. So a shift may be listed as short, and go short, although some other arrangement would have fitted everyone in.
-
-**A pattern** makes one shift on each of its weekdays, unless that shift would already have ended. Its times are local, and if `ends` isn't later it's on the next day. A time that the clocks repeat means the first, and one that they skip moves forward by the jump. The zones' rules are built into the program, so if a country changes its rules, build it with newer ones and save its patterns again.
+**A pattern** makes one shift on each of its weekdays, unless that shift would already have ended. Its times are local, and if `ends` isn't later it's on the next day. A time that the clocks repeat means the first, and one that they skip moves forward by the jump.
 
 Saving a pattern again adds, changes and removes its shifts to match, and a day that stays keeps its id. It leaves a day alone if its shift has started, or a manager has changed or deleted it by its id, which is how to enter a holiday or a late night. The reply's `kept_days` lists those days whose shift hasn't ended. A save is all or nothing. It's refused as a single shift is, with the earliest day at fault in the message, or with `too_many_patterns`.
 
 **Someone is away** from each shift of theirs that starts during one of their absences. Plans, forecasts, shortages and the gateway do without them, but they stay in its `people` and still count for `double_booked`.
 
-**A request to log someone off** covers all of that login's sessions on that host, and none elsewhere. While it stands, the host's agent is told to log them off, `GET /hosts` shows the same `log_off` list, and plans, forecasts and shortages count those sessions as over. The host still isn't stopped, nor the place given to anyone else, until a report shows that they've gone. A request outlasts a restart. It ends when a report doesn't list the login, when the gateway sends that person back to that host, or five minutes after a manager last asked. Renewing a request keeps the plan counting on that place. So if a log-off never finishes, stop renewing it: until it runs out, someone may get `no_room` with no shortage listed and no spare started.
+**A request to log someone off** covers all of that login's sessions on that host, and none elsewhere. While it stands, the host's agent is told to log them off, `GET /hosts` shows the same `log_off` list, and plans, forecasts and shortages count those sessions as over. The host still isn't stopped, nor the place given to anyone else, until a report shows that they've gone. A request outlasts a restart. It ends when a report doesn't list the login, when the gateway sends that person back to that host, or five minutes after a manager last asked.
 
-The forecast and the shortages both name, in order, the hosts that something is wrong with. `silent_hosts` have stopped reporting, and are in no other list. `closed_hosts` are up, but went on refusing logins for more than three minutes while they were told to accept. Such a host is used again once it reports that it accepts logins, is starting or is off. Unless it's retired, it goes on being told to accept while it has a session that isn't being logged off. `failing_hosts` have had three starts in a row that ended before they took logins. Each is only tried again 30 minutes after its latest failure, until it takes logins or a manager saves its settings, even unchanged. `stuck_hosts` are still on, and being billed, after more than ten minutes of being told to stop. The plan books nobody on a silent, closed or stuck host.
+**Hosts that something is wrong with** are named, in order, in both the forecast and the shortages. The plan, which is how the service means to seat each shift, books nobody on a silent, closed or stuck host.
+- `silent_hosts` haven't reported for three minutes, and are in no other list.
+- `closed_hosts` are up, but went on refusing logins for more than three minutes while they were told to accept. Such a host is used again once it reports that it accepts logins, is starting or is off. Unless it's retired, it goes on being told to accept while it has a session that isn't being logged off.
+- `failing_hosts` have had three starts in a row that ended before they took logins. Each is only tried again 30 minutes after its latest failure, until it takes logins or a manager saves its settings, even unchanged. Its count then begins again.
+- `stuck_hosts` are still on, and being billed, after more than ten minutes of being told to stop.
 
-**The gateway** sends `POST /sessions` with a `person`. A 201 names the `host` on which a place is held for five minutes, and a 200 names the one where they already have a session. If that host lacks some of their team's software, they get a 201 instead if they ask when a suitable place is free. A 409 is `no_shift`, or `no_room`, which is worth trying again in a minute.
+### The gateway
+The gateway sends `POST /sessions` with a `person`. A 201 names the `host` on which a place is held for five minutes, and a 200 names the one where they already have a session. If that host lacks some of their team's software, they get a 201 instead if they ask when a suitable place is free. A 409 is `no_shift`, or `no_room`, which is worth trying again in a minute.
 
-**An agent** sends `POST /reports` at least once a minute, one at a time, and at once when anything changes. If it gets no order, it carries on as it was and sends a fresh report.
+### Agents
+An agent sends `POST /reports` at least once a minute, even while its machine is off, and at once when anything changes. It sends one at a time. If it gets no order, it carries on as it was and sends a fresh report.
 
 | Field | |
 |-|-|
@@ -86,8 +101,8 @@ The forecast and the shortages both name, in order, the hosts that something is 
 | `started_at`, `stopped_at` | The provider's times. A machine that's on has only `started_at`. One that's off should have both, for its last rental. They may be up to ten minutes late: until then, repeat the last start for a machine that's on (or, if it has none, give the time that it was asked to start), and give neither time for one that's off |
 | `progress` | While it's starting, 0 to 100. This is optional |
 | `accepts_logins` | Whether a new session could begin. Close logins before listing the sessions |
-| `software` | What's installed on its disk, even while it's off. That's at most 100 names, spelled as the teams spell them, so leave out what no team needs |
-| `sessions` | The login of each open session, including disconnected ones. There may be 500, of up to 100 bytes each |
+| `software` | What's installed on its disk, even while it's off. Spell the names as the teams do, and leave out what no team needs |
+| `sessions` | The login of each open session, including disconnected ones |
 
 | `order` | The agent should |
 |-|-|
@@ -98,74 +113,66 @@ The forecast and the shortages both name, in order, the hosts that something is 
 
 A reply may also have `log_off`, as in `{"order":"drain","log_off":["Ann"]}`. Whatever the order, the agent should then log off every session of those logins, including disconnected ones, and go on listing each until it has gone. They're spelled and ordered as in its report, with each spelling once. It should act at once, and never keep a list for later, since the person may come back. The field is repeated while the request stands, and left out if there's none.
 
-Nobody can amend a bill, and it has two known limits even with a prompt provider. A restart that no report saw, in a rental's first ten minutes, is billed an hour short, since reports can't tell it from a correction of the start. And if an agent goes silent before it has given a rental's start, and the machine is restarted before it's back, that rental drops off the bill. NOTES.md says what happens if the provider's times are later than ten minutes.
+## Limits
 
-There may be 100 teams, 200 patterns, 200 hosts in service with up to 100 places each, and 100 shifts a day of up to 200 people and 24 hours each. At that size a report took 15 to 25 ms, even with 5,000 absences, and saving a 180-day pattern took about 0.5 s, which reports wait for. A 120-day forecast took 1 to 5 s, and with the longest names the server then needed 700 MB. The worst schedule that we could devise took about 15 s to forecast, and up to 0.3 s for a report. With 500 sessions on every host a report took about 80 ms, or 100 ms when 76,000 of them were being logged off.
+### Sizes and speed
+- There may be 100 teams, 200 patterns, and 200 hosts in service with up to 100 places each.
+- Up to 100 shifts may start in one day in UTC, each with up to 200 people and lasting up to 24 hours.
+- A pattern or an absence covers at most 180 days. The forecast and the shortages look at most 120 days ahead. Times have to be from 2020 to 2099.
+- Names are 1 to 64 of a-z, 0-9, `.`, `_`, `@` and `-`. Prices have up to four decimal places.
+- A team or a report may list 100 pieces of software. A report may list 500 sessions, with logins of up to 100 bytes.
+- A body may have 65,536 bytes. 500 long logins exceed that if they're written in `\u` escapes, so send them as plain UTF-8.
 
-## What's proved, and what's tested
-The numbers are those of the rules in NOTES.md. The proofs take the agents' reports and the store's library on trust, and some assume that the service's clock is between 2020 and 2099. Reading a request, signing in and writing the reply are only tested. So is matching a login to a person, which ignores only the case of A to Z: `Bo` is bo, but `TAX\bo` is someone else. In the rules on sessions and plans, a shift's people are those who aren't away from it.
+At those sizes a report took 15 to 25 ms, even with 5,000 absences, and saving a 180-day pattern took about 0.5 s, which reports wait for. A 120-day forecast took 1 to 5 s, and with the longest names the server then needed 700 MB. The worst schedule that we could devise took about 15 s to forecast, and up to 0.3 s for a report. With 500 sessions on every host a report took about 80 ms, or 100 ms when 76,000 of them were being logged off.
 
-**Stopping (1)**
-- A host's order is never `stop` while its latest report has a session, or while a place is held on it. A machine that's on also has to have reported that it refuses logins. This covers closed hosts too. A place is held for five minutes, unless the session begins or the machine goes off.
+### Bills
+A billing hour begins when a machine is started, and every 60 minutes after that until it's stopped. One such run is a rental. The bill goes by the provider's times, which may come up to ten minutes late. If a machine's new start hasn't come by then, a rental is presumed. Nobody can amend a bill, and it can be wrong in these ways:
+- A restart that no report saw, in a rental's first ten minutes, is billed an hour short. Reports can't tell it from a correction of the start.
+- If an agent goes silent before it has given a rental's start, and the machine is restarted before it's back, that rental drops off the bill.
+- A rental that was presumed during a silence, and then reported off with no times, keeps its presumed start. It can be billed an hour short.
+- If a stop is never reported, the rental is taken to have lasted until the next start.
+- A provider that's over ten minutes late with a stop can't lower the bill. So an hour that began between the true stop and the first report that the machine was off stays on it.
+- A machine that's stopped and started again before either time is told can be billed wrongly, and so can a host whose very first report has an old start.
 
-**Sessions (2, 4, 10 and 16)**
-- A new place is only held on a host that's ready, accepting, not retired, heard from within three minutes, has a place free, and has the software of the person's own team. That's the team of the shift that they're on, or else of one that starts within 15 minutes.
-- Someone whose shift is under way is only refused if there's no such host. A free place on a drained host doesn't count.
-- Anyone who is sent back to a host has a session there.
-- Nobody is refused while they have a session on a host that isn't silent. Once reports resume after an outage, that briefly includes the hosts that only the outage silenced.
-- If that host has their team's software, they get no second session. If it doesn't, and their shift is under way, they're only sent back when no suitable place is free.
-- No route can hold a place on a host that can't take it, or for someone who isn't due with that team.
-- Only tested: which of several hosts or sessions is chosen, that nobody is booked or given a place that another shift depends on when they could have another, that someone early gets a place and doesn't take one that's kept for others, and when an outage is taken to begin and end.
+### Plans
+- The plan books one shift at a time, so it isn't always the cheapest possible. A shift for each person can cost far more than one shift for all of them.
+- The order in which people log in can undo the grouping. That, or a slow logout at a change of shift, can cost more than was forecast.
+- The plan doesn't find room in every schedule that has it. It doesn't look past the shifts that overlap the one that it's booking, and can miss a place that's only needed because people can't change hosts during a shift. So a shift may be listed as short, and go short, although another arrangement would have fitted everyone in.
+- Renewing a request to log off keeps the plan counting on that place. So if a log-off never finishes, stop renewing it. Until it runs out, someone may get `no_room` with no shortage listed and no other host started.
+- The time zones' rules are built into the program. If a country changes its rules, build the program with newer ones and save its patterns again.
 
-**Costs (3)**
-- A report is taken if its times are possible, its clock is within two minutes and it's newer than the last.
-- A rental, which is one run of a machine, goes from the reported `started_at` to the reported `stopped_at`, whatever the agent's clock says. NOTES.md has the exceptions, for times that are late or missing.
-- The same start, reported again, isn't a new rental. Nor is one that's up to ten minutes after a running rental's first start, if the report before said `starting`. Any other start that's later than a running machine's last report is a new rental.
-- A machine that's reported on is being charged for, unless it has come back on and its new start hasn't been given. That wait ends after ten minutes, even if the agent is silent. A new rental is then charged from when it was first reported on, unless the last may have gone on throughout. It's only stored at the next report, whose times may replace it.
-- A stop is real once the provider gives it, or the machine has been reported off for more than ten minutes. That rental then never runs again, unless the machine was reported back on by the time of its stop.
-- The report that a machine has come on never charges it from more than ten minutes before it was last reported off. A later report may, if no newer start comes within ten minutes and the stop wasn't real.
-- No route loses a stored rental, keeps one twice, or starts one before the last has ended. None takes back more than a guessed stop and the last ten minutes that a machine was seen on.
-- The cost report has each rental once, including one whose start is overdue, under its own host and at its own price. Its started hours are counted exactly, each in the period that it starts in.
-- Only tested: the time that's guessed for a stop, the end of a rental that no report saw, the price of a rental whose start is overdue and that the forecast leaves its hours out, and that a whole run of late or lost reports ends in the provider's bill.
+### Hosts and sessions
+- A host that ignores `drain` is billed, and is in no list.
+- A host that stays off or never finishes starting is in no list either. One that takes logins for a moment before it fails isn't even passed over for a sound one.
+- No host is given up on until a manager retires it. Each later shift tries it again, even if it's failing, and may lose a quarter of an hour or so and a paid hour.
+- Agents and the gateway have to give logins without a domain. Matching a login to a person ignores only the case of A to Z, so `Bo` is bo, but `TAX\bo` is someone else.
+- After their shift, someone with two sessions goes back to the host whose name comes first.
+- A session that doesn't come through the gateway is only known from the next report, so until then its place may be given to someone else.
+- The service only knows of its own outage from the first report after it. Until then, someone whose host seems silent gets `no_room`, or after an outage of two to three minutes may get a second session on another host.
 
-**Paid hours (5)**
-- A host in service that has no session is kept on for the first 55 minutes of each billing hour, whatever the plan says. One that's already shutting down isn't called back.
-- In the last five minutes, the plan only keeps an empty host if it has booked people there for a shift that's near. That means under way, or starting within the host's startup time and ten minutes.
-- If no shift that it has the software for is near, it's told to drain, and then to stop once it reports that it refuses logins. One whose sessions are all being logged off is drained too.
-- A host that's off, and hasn't been told to prepare, is likewise only started for a shift that's near.
-- Only tested: that people who have a place aren't booked another, for this shift or their next, that an outage of the service starts no spare, when a host that has other sessions is drained, and the paid hour of a machine that's started by hand or whose start the provider has yet to give.
+## What's proved, and what's only tested
+`stet prove --thorough` checks the proofs, which hold for every input, and `stet test --thorough --scripts` runs the tests. The proofs take the agents' reports and the store's library on trust, and some assume that the clock is between 2020 and 2099.
 
-**Closed hosts and shortages (7, 8 and 15)**
-- A host is closed just when its reports have refused logins for more than three minutes while it was told to accept, and have refused them ever since.
-- A closed host that isn't retired is told to accept while it has a session that isn't being logged off.
-- The plan books nobody on a closed, stuck or retired host, or on one without the team's software. It only books a silent host for three minutes after a gap in all reports.
-- It never books one place for two people at once. When a place that's in use will be free is a guess, and one whose session is being logged off is taken to be free now.
-- If the plan has no place for some of a shift's people, even a late one, it leaves no suitable host off that could be ready before the shift ends. It may start that host for another shift. This leaves out hosts that are retired, silent, or failing and waiting for their next try.
-- A shift is listed as short unless each of its people has a place now, or is booked one on time. Having a place means a session that isn't being logged off, or a hold on a host that isn't closed.
-- Only tested: that a shift is still listed when someone's place lacks its software or won't last until it starts, that the plan picks the shortest wait, that hosts which keep failing to start give way to a sound one, that a host it picks is told to prepare in time, and the lists of closed and silent hosts.
+### Proved
+- **Open sessions are left alone.** A host is never told to stop while its latest report has a session, or while a place is held on it. A machine that's on must also have reported that it refuses logins.
+- **New sessions go to suitable hosts.** A new place is only held for someone whose shift is under way or starts within 15 minutes, and who isn't away from it. The host is ready, accepting, not retired and not silent, and has a free place and their team's software.
+- **People aren't turned away needlessly.** Someone whose shift is under way, and who isn't away, is only refused if there's no such host. Nobody is refused while they have a session on a host that isn't silent, or given a second one if that host has their software.
+- **Each started hour is counted once.** A rental has the provider's times, unless they're late, missing or only correct a start that was already given. No request loses a stored rental, keeps one twice or makes two overlap. The cost report counts each started hour of each rental exactly once, at that rental's price and in the period that the hour starts in.
+- **Paid hours are used.** An empty host in service is kept on for the first 55 minutes of each billing hour, once its start is known, unless it was already told to stop. In the last five it's drained, and then stopped once it refuses logins, unless a place is held on it or it has the software for a shift that's near. That means under way, or starting within the host's startup time and ten minutes.
+- **Plans use only real places.** The plan never books one place for two people at once, or books a host that's closed, stuck, retired or without the software. When a place that's in use will come free is only a guess. A shift is listed as short unless each of its people already has a place or is booked one on time.
+- **Faulty hosts are dealt with.** A host is closed just when it refused logins for more than three minutes while it was told to accept, and has refused them ever since. Unless it's retired, it's told to accept while it has a session that isn't being logged off. Once a host has been found to be failing, it isn't told to start again within 30 minutes of its latest failure. One that has been found to be failing or stuck is listed, unless it's silent.
+- **The schedule stays sound.** Nobody is on two shifts at once. Saving or deleting a pattern never alters a shift that has started, or that's marked as changed by hand.
+- **Log-offs need a request.** A host's `log_off` list has a login just when its latest report lists it, and a request for it there is under five minutes old and hasn't been ended. A report without that login ends the request, and so does sending the person back.
 
-**Failing and stuck hosts (9 and 11)**
-- Once three failures in a row have been counted, a host that's off is never told `prepare` within 30 minutes of the latest, by its reports' own times. Saving its settings begins the count again.
-- A host that has been found to be failing or stuck, and isn't silent, is in that list.
-- Only tested: counting the failures, that a corrected start isn't one, finding that a host is stuck, that no other host is in those lists, and that the plan counts on no earlier start.
+### Checked on every change
+Before anything is saved, the service checks that only a manager has changed the schedule, set up a host or asked for a log-off, and that a host has reported only for itself. It also checks that every shift has a team, and that no pattern forgets a change by hand.
 
-**Patterns and absences (12 and 13)**
-- No route can put someone on two shifts at once, even if they're away from one.
-- Saving a pattern never alters or removes a shift that has started, that's marked as changed by hand, or that isn't its own. It adds no shift on the day of one of its own that has started or is so marked, even if that one was deleted.
-- Deleting a pattern removes just its shifts that haven't started and aren't so marked, and alters no other.
-- The shifts that plans and the gateway read leave someone out just when the shift starts during one of their absences.
-- Only tested: that changing or deleting a shift marks it, which shifts a pattern makes and at what times, that ids are kept, `kept_days`, a refusal's code and day, a shift's `away` list, and that the plan books no place for someone who is away.
+### Only tested
+- Reading requests, signing in, who may call each route, matching logins to people and writing replies are only tested.
+- In the plan, so are the grouping, the forecast, starting hosts in time, passing over slow ones, and leaving room for an overlapping shift. So is whether a place that someone already has will serve their next shift.
+- At the gateway, so are the choice among several hosts or sessions, and what someone gets if they come early.
+- On the bill, so are the time that's guessed for a missing stop, the price of a presumed rental, and that a whole run of late or lost reports ends in the provider's bill.
+- Counting failed starts, finding that a host is stuck, listing the silent and closed hosts, and telling an outage of the service from a host's silence are only tested.
+- So are which shifts a pattern makes, and that changing or deleting one marks it as changed by hand.
 
-**Logging off (14)**
-- A host's `log_off` list has a login just when its latest report lists it, and a request for it on that host is under five minutes old and hasn't been ended.
-- A request is taken just when that report lists the login, and it changes nothing for any other login.
-- A report never adds or renews a request. If the report is taken and doesn't list the login, it ends the request.
-- Someone whom the gateway sends back to a host then has no request standing there.
-- Only tested: the list's order and that each spelling is in it once, which spellings are the same login, that the gateway ends no other request, that a request outlasts a restart, and that the plan is what it would be had the session gone.
-
-**Checked at run time (6, 12 and 14)**
-- On every change, it's checked that only a manager edits teams, shifts, patterns, absences, hosts' settings and keys, that a host reports only for itself, and that every shift has a team.
-- It's also checked that a pattern's shift that has started is only changed along with a mark that it was by hand, and that such a mark lasts as long as its pattern.
-- A request to log off is only made or renewed by a manager, and only with the time of that change.
-
-The rest is only tested: who may call each route and so who sees the costs, how the plan groups people, and the forecast. The plan is greedy, so it isn't always the cheapest possible. The tests include whole simulated days with lost reports, wrong clocks, providers that lag and machines that are slow, fail to start or won't take logins, and drawn runs of failed starts, ignored stops, outages and log-offs, and of patterns and exceptions over a change of the clocks. Drawn offices with mixed software are checked against every way of seating their people. They also have requests that race, crashes and disk faults, and the built server at its limits (test/largest.py, and slow/whole_season.sh for all 120 days, the longest patterns and 500 sessions on every host).
+Anything that isn't listed as proved or checked is only tested. The tests include whole simulated days with lost reports, wrong clocks, late providers and faulty machines, as well as racing requests, crashes and disk faults. Small offices are checked against every way of seating their people. test/largest.py runs the built server at its limits, and slow/whole_season.sh does so for a whole season.
