@@ -1,6 +1,5 @@
 // Which sound hosts the plan has on. gateway.tests has the tests of `place`.
 import server/saved_state
-import server/scenarios { wait }
 import ./access
 import ./samples { add_shift, at, off, office, order, ready, short_shifts, starting }
 import ./schedule { Shift, Team }

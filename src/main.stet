@@ -2,7 +2,7 @@
 //
 // A report or a request for a session goes to dispatch.stet. That gets a fresh plan from
 // outlook.stet and planner.stet, and host.stet decides what's safe to do about it. Forecasts read
-// the same plan further ahead.
+// the same plan further ahead. rentals.stet turns the reports into what costs.stet adds up.
 //
 // What must never happen, and what stops it:
 // - A host is told to stop while it's in use. The claims on `Host` rule that out.
@@ -16,7 +16,8 @@
 // - Someone is given a place that another shift depends on, while they could have had another.
 //   room.stet finds such places for the plan and the gateway, and scarce.tests checks both.
 // - Someone is kept from their open session. `dispatch.place` claims that they're never refused,
-//   nor given a second one while the first suits them, even just after an outage.
+//   nor given a second one while the first suits them, even just after an outage. outages.stet says
+//   which hosts still count then.
 // - Someone goes on waiting for a host that won't take logins, while a spare is off or no shortage
 //   is listed. proofs/closing.stet says when such a host is closed, and `outlook.survey` claims
 //   that the plan does without it. whole_day.tests checks the waits of whole days, whatever their
